@@ -1,0 +1,23 @@
+// A season's teams and games.
+
+// A score or a total of scores. It's exact, so equal totals are never told apart by rounding.
+pub type Points = Decimal(4)
+
+// A position in a league's `names`.
+pub type Team = Size
+
+// `week` is only a label, and is empty if the results file has none.
+pub data Game { week: Text, home: Team, home_points: Points, away: Team, away_points: Points }
+
+// `names` is in alphabetical order, so a team's number says nothing about the order of the file.
+pub data League { names: List<Text>, games: List<Game> }
+
+pub fn points_text(points: Points) -> Text { points.text().without_trailing_zeros() }
+
+// Describes a game, as in "Week 3: Hawks 101, Owls 99.5".
+pub fn League.describe(self, game: Game) -> Text {
+  week = if game.week.is_empty() { "" } else { "Week {game.week}: " }
+  home = "{@names[game.home]} {points_text(game.home_points)}"
+  away = "{@names[game.away]} {points_text(game.away_points)}"
+  "{week}{home}, {away}"
+}

@@ -1,0 +1,50 @@
+// tiebreak RESULTS
+//
+// A full-screen editor for a league's tiebreak rules.
+import cli
+import io
+import screen_io { ScreenIo }
+import system
+import terminal
+import extra/term_ui as ui
+import ./app { App }
+import ./storage
+import ./view
+
+// Edits a league's tiebreak rules, and tries them on the games in RESULTS.
+data Options { results: cli.File }
+
+Options is cli.Cli { results as "RESULTS" }
+
+// How long the program has to finish after a signal such as SIGTERM.
+const time_to_stop = 5s
+
+// Takes over the terminal, runs the view until it ends, and then puts the terminal back.
+fn run_on_screen(edit app: App) -> ui.Ending {
+  (ending, received) = terminal.full_screen(time_to_stop, screen => with ScreenIo = screen.io() {
+    ui.run(edit app, (edit draft, edit provider) => with ui.View = edit provider {
+      view.show(edit draft)
+    })
+  })
+
+  // If a signal stopped the program, it exits by that signal once main has returned.
+  if received is some(signal) { Signals.exit_with_signal(signal) }
+  ending
+}
+
+fn main() -> u8 {
+  options = cli.read<Options>("tiebreak") catch e { return cli.report(e) }
+  season = storage.load_results(options.results.path()) catch e {
+    return io.report(1, "tiebreak: {system.unquoted_line(e.message)}")
+  }
+
+  var app = App.new(season)
+  ending = run_on_screen(edit app) catch e {
+    return io.report(1, "tiebreak: can't use the terminal: {e}")
+  }
+
+  match ending {
+    :quit => 0
+    :interrupted => 130  // as a shell reports Ctrl-C
+  }
+}

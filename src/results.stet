@@ -1,0 +1,110 @@
+// The results file, which is a CSV with one row for each game.
+import csv
+import unicode
+import ./league { Game, League, Points }
+
+const required_columns = ["home", "home_points", "away", "away_points"]
+
+// Points holds about nine times this, so no total or difference of a file's scores can overflow.
+const max_total_points: Points = 100_000_000_000_000
+
+pub data BadResults { line: Size, problem: Text }
+
+data Side { name: Text, points: Points }
+data Row { line: Size, week: Text, home: Side, away: Side }
+
+pub fn parse(text: Str) -> League {
+  rows = read_rows(text) catch csv.ParseError(e) {
+    fail BadResults { line: e.line, problem: "{e.kind.message()}" }
+  }
+
+  if rows.is_empty() { fail BadResults { line: 1, problem: "there are no games" } }
+  check_total(rows)
+
+  names = team_names(rows)
+  teams = Map.of(List.filled_by(names.size, team => team), team => (names[team], team))
+  games = rows.map(row => Game {
+    week: row.week,
+    home: teams.get(row.home.name) else panic("every name was listed"),
+    home_points: row.home.points,
+    away: teams.get(row.away.name) else panic("every name was listed"),
+    away_points: row.away.points,
+  })
+
+  League { names, games }
+}
+
+fn read_rows(text: Str) -> List<Row> {
+  var reader = csv.named_reader(text, csv.guess_separator(text))
+  reader.rename_columns(name => name.trim().lower_ascii().replace(" ", "_"))
+  for column in required_columns {
+    if not reader.names.has(column) {
+      fail BadResults { line: 1, problem: "there's no column called {column}" }
+    }
+  }
+
+  var rows = List<Row>()
+  while reader.next() {
+    home = read_side(reader, "home")
+    away = read_side(reader, "away")
+    if home.name == away.name {
+      fail BadResults { line: reader.line, problem: "{home.name} can't play itself" }
+    }
+
+    rows.push(Row { line: reader.line, week: read_cell(reader, "week"), home, away })
+  }
+
+  rows
+}
+
+fn read_side(reader: csv.Reader, side: Str) -> Side {
+  name = read_cell(reader, side)
+  if name.is_empty() {
+    fail BadResults { line: reader.line, problem: "{side} has no team" }
+  }
+
+  points = Points.read(read_cell(reader, "{side}_points")) else fail BadResults {
+    line: reader.line,
+    problem: "{side}_points isn't a score such as 98 or 101.25, with up to four decimals",
+  }
+
+  Side { name, points }
+}
+
+// A column that the file leaves out reads as empty.
+fn read_cell(reader: csv.Reader, column: Str) -> Text {
+  cell = unicode.trim(reader.get(column) else "")
+  if cell.chars.any(char => char.is_unsafe_to_print()) {
+    fail BadResults { line: reader.line, problem: "{column} has a control character" }
+  }
+
+  cell
+}
+
+fn check_total(rows: [Row]) {
+  var room = max_total_points
+  for row in rows {
+    for points in [row.home.points, row.away.points] {
+      if points > room or points < -room {
+        fail BadResults { line: row.line, problem: "the scores are too large to add up" }
+      }
+
+      room -= points.abs()
+    }
+  }
+}
+
+// Two spellings of one name are refused, since counting them as two teams would split a record.
+fn team_names(rows: [Row]) -> List<Text> {
+  var spellings = Map<Text, Text>()
+  for row in rows {
+    for name in [row.home.name, row.away.name] {
+      first = spellings.get_or_insert(unicode.name_key(name), name)
+      if first != name {
+        fail BadResults { line: row.line, problem: "{name} was spelled {first} earlier" }
+      }
+    }
+  }
+
+  spellings.entry_list().sorted_by(entry => entry.key[..]).map(entry => entry.value)
+}

@@ -1,0 +1,44 @@
+const header = "home,home_points,away,away_points\n"
+
+fn problem_with(text: Str) -> Text {
+  _ = parse(text) catch e { return "{e.line}: {e.problem}" }
+  "accepted"
+}
+
+test "teams are numbered alphabetically, whatever the order of the file" {
+  season = parse(header + "owls,99.5,Hawks,101\nZebras,-2,owls,0.0125\n")
+  expect season.names == ["Hawks", "owls", "Zebras"]
+  expect season.games.map(game => season.describe(game))
+    == ["owls 99.5, Hawks 101", "Zebras -2, owls 0.0125"]
+}
+
+test "a spreadsheet's export is read" {
+  season =
+    parse("\u{feff}Away;Away Points;Note;Week;Home;Home Points\r\n Owls ;90;x;3;A, B;100\r\n")
+  expect season.describe(season.games[0]) == "Week 3: A, B 100, Owls 90"
+}
+
+test "a mistake is reported with its line" {
+  expect problem_with("") == "1: there's no column called home"
+  expect problem_with("home,away\nA,B\n") == "1: there's no column called home_points"
+  expect problem_with(header) == "1: there are no games"
+  expect problem_with(header + "A,1,B,2\nA,1,A,2\n") == "3: A can't play itself"
+  expect problem_with(header + "A,1, ,2\n") == "2: away has no team"
+  expect problem_with(header + "Owls,1,B,2\nB,1,OWLS,2\n") == "3: OWLS was spelled Owls earlier"
+  expect problem_with(header + "\"A\nB\",1,C,2\n") == "2: home has a control character"
+  expect problem_with(header + "A,1,B\n").starts_with("2: ")
+}
+
+test "a score is never rounded or assumed" {
+  score = each("", "ten", "1.00001", "1e30")
+  expect problem_with(header + "A,1,B,{score}\n").starts_with("2: away_points isn't a score")
+}
+
+test "scores whose total could overflow are refused" {
+  expect problem_with(header + "A,6e13,B,0\nA,0,B,-4e13\n") == "accepted"
+  expect problem_with(header + "A,6e13,B,0\nA,1,B,-4e13\n")
+    == "3: the scores are too large to add up"
+  expect problem_with(header + "A,-922337203685477.5808,B,0\n") != "accepted"
+}
+
+test "no text causes a panic" (rows: Text) { _ = problem_with(header + rows) }
