@@ -1,0 +1,167 @@
+// Reads a typed sentence as a rule. Every word has to belong to a known phrase, so a sentence is
+// either understood in full or refused.
+//
+//     sentence   = restart | [lead-in] comparison [restart]
+//     comparison = [condition] [direction] [scope] measure [scope] [condition]
+//     restart    = drop-out action | action drop-out
+//
+// A restart always names the drop-out. Otherwise "most wins, if two teams are tied, start over"
+// could be read in two ways.
+import ./rule { Comparison, Condition, Direction, Measure, Restart, Rule, Scope }
+
+pub data Misread { problem: Text }
+
+const separators = ascii_set(" .,;:-")
+
+// Phrases are in lower case, without "the" or apostrophes.
+const lead_ins: List<Text> = [
+  "then", "next", "if still tied", "rank by", "rank teams by", "break ties by",
+]
+
+const drop_outs: List<Text> = [
+  "when a team drops out",
+  "if a team drops out",
+  "when one team drops out",
+  "if one team drops out",
+  "whenever a team drops out",
+]
+
+table direction_phrases(direction: Direction) -> List<Text> {
+  :highest => ["most", "more", "highest", "higher", "greatest"]
+  :lowest  => ["fewest", "fewer", "least", "lowest", "lower"]
+}
+
+table measure_phrases(measure: Measure) -> List<Text> {
+  :wins             => ["wins", "total wins"]
+  :losses           => ["losses", "total losses"]
+  :win_percentage   => ["win percentage", "winning percentage", "record"]
+  :points_scored    => ["points", "points scored", "points for", "total points"]
+  :points_allowed   => ["points allowed", "points against", "points conceded"]
+  :point_difference => ["point difference", "points difference", "point differential"]
+}
+
+table scope_phrases(scope: Scope) -> List<Text> {
+  :all_games    => ["overall", "in all games"]
+  :between_tied => [
+    "head to head",
+    "in head to head games",
+    "in games between tied teams",
+    "in games among tied teams",
+    "between tied teams",
+    "among tied teams",
+    "against each other",
+  ]
+}
+
+table condition_phrases(condition: Condition) -> List<Text> {
+  :two_tied       => [
+    "if only two teams are tied",
+    "if exactly two teams are tied",
+    "if two teams are tied",
+  ]
+  :three_or_more  => ["if three or more teams are tied", "if more than two teams are tied"]
+  :all_played     => ["if they have all played each other", "if theyve all played each other"]
+  :played_equally => [
+    "if they have all played each other equally often",
+    "if theyve all played each other equally often",
+  ]
+}
+
+table action_phrases(restart: Restart) -> List<Text> {
+  :start_over => ["start over", "start again", "restart"]
+  :carry_on   => ["carry on", "continue", "keep going", "do not start over", "dont start over"]
+}
+
+// Leagues disagree about whether allowing many points is good, so that has to be spelled out.
+table best_direction(measure: Measure) -> Direction? {
+  :losses         => :lowest
+  :points_allowed => none
+  else            => :highest
+}
+
+pub fn parse(sentence: Str) -> Rule {
+  var words = Words.of(sentence)
+  if words.restart() is some(restart) {
+    words.expect_end("the end of the sentence")
+    return :restart(restart)
+  }
+
+  while words.eat(lead_ins) {}
+  :compare(words.comparison())
+}
+
+type Words { words: List<Text>, at: Size = 0 }
+
+fn Words.of(sentence: Str) -> Words {
+  plain = sentence.lower_ascii().replace("'", "").replace("’", "")
+  words = plain.split_in(separators).filter(word => not word.is_empty() and word != "the")
+  Words { words: words.map(word => "{word}") }
+}
+
+fn Words.comparison(edit self) -> Comparison {
+  leading_condition = @choose(Condition.all, condition_phrases)
+  stated = @choose(Direction.all, direction_phrases)
+  if stated is none { _ = @eat(["best", "better"]) }
+
+  leading_scope = @choose(Scope.all, scope_phrases)
+  measure = @choose(Measure.all, measure_phrases)
+    else fail @expected("wins, losses, record, points, points allowed or point difference")
+  direction = stated
+    else best_direction(measure)
+    else fail Misread { problem: "Say whether the most or the fewest {measure.noun} go ahead." }
+
+  scope = leading_scope else @choose(Scope.all, scope_phrases) else Scope.all_games
+  condition = leading_condition else @choose(Condition.all, condition_phrases)
+  restart = @restart()
+  @expect_end(
+    if restart is not none {
+      "the end of the sentence"
+    } else {
+      "which games count, a condition or \"when a team drops out\""
+    }
+  )
+  Comparison { direction, measure, scope, condition, restart }
+}
+
+fn Words.restart(edit self) -> Restart? {
+  if @eat(drop_outs) {
+    return @choose(Restart.all, action_phrases)
+      else fail @expected("\"start over\" or \"carry on\"")
+  }
+
+  action = try @choose(Restart.all, action_phrases)
+  if not @eat(drop_outs) { fail @expected("\"when a team drops out\"") }
+  action
+}
+
+// Takes the longest phrase that comes next, so that "points allowed" isn't read as "points".
+fn Words.choose<T: Copy + Owned>(edit self, choices: [T], phrases: fn(T) -> List<Text>) -> T? {
+  best = try choices.max_by(choice => @match_size(phrases(choice)))
+  if @eat(phrases(best)) { best } else { none }
+}
+
+fn Words.eat(edit self, phrases: [Text]) -> Bool {
+  size = @match_size(phrases)
+  @at += size
+  size > 0
+}
+
+// Returns how many words the longest matching phrase has, or 0 if none of them comes next.
+fn Words.match_size(self, phrases: [Text]) -> Size {
+  var longest = 0
+  for phrase in phrases {
+    size = phrase.words().count()
+    if @words[@at..].first_items(size).join(" ") == phrase { longest = max(longest, size) }
+  }
+
+  longest
+}
+
+fn Words.expect_end(self, wanted: Str) {
+  if @at < @words.size { fail @expected(wanted) }
+}
+
+fn Words.expected(self, wanted: Str) -> Misread {
+  found = if @words.get(@at) is some(word) { ", not \"{word}\"" } else { " next" }
+  Misread { problem: "Expected {wanted}{found}." }
+}

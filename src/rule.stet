@@ -1,0 +1,65 @@
+// What a sentence in the rulebook can mean.
+
+pub table Measure  | noun: Str          | highest: Str | lowest: Str {
+  wins             | "wins"             | "most"       | "fewest"
+  losses           | "losses"           | "most"       | "fewest"
+  win_percentage   | "win percentage"   | "highest"    | "lowest"
+  points_scored    | "points scored"    | "most"       | "fewest"
+  points_allowed   | "points allowed"   | "most"       | "fewest"
+  point_difference | "point difference" | "highest"    | "lowest"
+}
+
+// Which end of the measure goes ahead.
+pub type Direction = highest | lowest
+
+pub table Scope | wording: Str {
+  all_games     | "in all games"
+  between_tied  | "in games between the tied teams"
+}
+
+pub table Condition | wording: Str {
+  two_tied          | "if only two teams are tied"
+  three_or_more     | "if three or more teams are tied"
+  all_played        | "if they have all played each other"
+  played_equally    | "if they have all played each other equally often"
+}
+
+// What happens to the teams that are still level after a sentence has separated others from them.
+pub table Restart | wording: Str {
+  start_over      | "when a team drops out, start over"
+  carry_on        | "when a team drops out, carry on"
+}
+
+pub data Comparison {
+  direction: Direction,
+  measure: Measure,
+  scope: Scope = :all_games,
+  condition: Condition? = none,
+  // For this sentence, it overrides what the rulebook says as a whole.
+  restart: Restart? = none,
+}
+
+// A `restart` sentence applies to the whole rulebook, wherever it stands.
+pub type Rule = compare(Comparison) | restart(Restart)
+
+// Words the rule in full, leaving nothing implied.
+pub fn Rule.wording(self) -> Text {
+  words = match self {
+    :compare(comparison) => comparison.wording()
+    :restart(restart) => "{restart.wording}"
+  }
+
+  "{words[..1].upper_ascii()}{words[1..]}."
+}
+
+fn Comparison.wording(self) -> Text {
+  direction = match @direction {
+    :highest => @measure.highest
+    :lowest => @measure.lowest
+  }
+
+  var words = "{direction} {@measure.noun} {@scope.wording}"
+  if @condition is some(condition) { words.add(", {condition.wording}") }
+  if @restart is some(restart) { words.add("; {restart.wording}") }
+  words
+}
