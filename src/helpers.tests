@@ -14,3 +14,29 @@ pub fn league_of(games: Str) -> League {
 pub fn rules_of(sentences: Str) -> List<Rule> {
   sentences.split('.').filter(sentence => not sentence.is_blank()).map(text => grammar.parse(text))
 }
+
+// A, B and C have two wins each, and have beaten each other in a circle. A has the most points, and
+// B and C have the same. C beat B, though B allowed fewer points.
+pub const circle = "A 30 C 10, C 20 B 19, B 11 A 10, A 50 D 0, B 10 D 0, C 10 E 5, D 9 E 1"
+
+// With few teams and low scores, a generated league is full of ties.
+type SmallTeam = Int where 0 <= it <= 5
+type SmallScore = Int where 0 <= it <= 2
+
+pub data SmallGame {
+  home: SmallTeam,
+  home_points: SmallScore,
+  away: SmallTeam,
+  away_points: SmallScore,
+}
+
+// `names` has a name for each of the six teams. Those that don't play are left out.
+pub fn small_league(games: [SmallGame], names: Str = "ABCDEF") -> League {
+  played = [SmallGame { home: 0, home_points: 1, away: 1, away_points: 0 }]
+    + games.filter(game => game.home != game.away)
+  rows = played.map(game => {
+    "{Char(names[game.home])} {game.home_points} {Char(names[game.away])} {game.away_points}"
+  })
+
+  league_of(rows.join(","))
+}

@@ -63,3 +63,9 @@ fn Comparison.wording(self) -> Text {
   if @restart is some(restart) { words.add("; {restart.wording}") }
   words
 }
+
+// Whether the rule could treat two teams differently once a third has dropped out of their tie.
+pub fn Rule.depends_on_who_is_tied(self) -> Bool {
+  self is :compare(comparison)
+    and (comparison.scope is :between_tied or comparison.condition is not none)
+}

@@ -1,0 +1,86 @@
+// A slow, plain reading of the rules, which follows one team at a time and shares no code with the
+// program.
+import ./league { Game, Team }
+import ./rule { Comparison, Restart, Rule }
+
+// Returns how many teams finish ahead of this one.
+pub fn teams_ahead(team_count: Size, games: [Game], rules: [Rule], team: Team) -> Int {
+  var tied = List.filled_by(team_count, other => Team(other))
+  var ahead = 0, at = 0
+  while tied.size > 1 and at < rules.size {
+    current = at
+    at += 1
+    :compare(comparison) = rules[current] else continue
+    if not applies(games, comparison, tied) { continue }
+
+    level = tied.filter(other => lead(games, comparison, tied, other, team) == 0)
+    if level.size == tied.size { continue }
+
+    ahead += tied.count(other => lead(games, comparison, tied, other, team) > 0)
+    tied = level
+    could_differ = rules[..at].any(earlier => {
+      earlier is :compare(seen) and (seen.scope != :all_games or seen.condition is not none)
+    })
+
+    match comparison.restart else general_restart(rules) {
+      some(:start_over) => at = 0
+      some(:carry_on) => {}
+      none => if could_differ { break }
+    }
+  }
+
+  ahead
+}
+
+fn general_restart(rules: [Rule]) -> Restart? {
+  for candidate in rules {
+    if candidate is :restart(restart) { return restart }
+  }
+
+  none
+}
+
+fn applies(games: [Game], comparison: Comparison, tied: [Team]) -> Bool {
+  counts = tied.flat_map(a => tied.filter(b => a < b).map(b => {
+    games.count(game => (game.home, game.away) == (a, b) or (game.home, game.away) == (b, a))
+  }))
+
+  is_met = match comparison.condition {
+    none => true
+    some(:two_tied) => tied.size == 2
+    some(:three_or_more) => tied.size > 2
+    some(:all_played) => not counts.has(0)
+    some(:played_equally) => not counts.has(0) and counts.min() == counts.max()
+  }
+
+  is_met and tied.all(team => fraction(games, comparison, tied, team).1 != 0)
+}
+
+// Is positive if the sentence puts `a` ahead of `b`, and 0 if they're level.
+fn lead(games: [Game], comparison: Comparison, tied: [Team], a: Team, b: Team) -> Int {
+  (a_top, a_bottom) = fraction(games, comparison, tied, a)
+  (b_top, b_bottom) = fraction(games, comparison, tied, b)
+  difference = a_top * b_bottom - b_top * a_bottom
+  if comparison.direction == :highest { difference } else { -difference }
+}
+
+fn fraction(games: [Game], comparison: Comparison, tied: [Team], team: Team) -> (Int, Int) {
+  counted = games.filter(game => {
+    comparison.scope == :all_games or (tied.has(game.home) and tied.has(game.away))
+  })
+
+  at_home = counted.filter(game => game.home == team)
+  on_the_road = counted.filter(game => game.away == team)
+  scores = at_home.map(game => (game.home_points.units, game.away_points.units))
+    + on_the_road.map(game => (game.away_points.units, game.home_points.units))
+  wins = scores.count(score => score.0 > score.1)
+  losses = scores.count(score => score.0 < score.1)
+  match comparison.measure {
+    :wins => (wins, 1)
+    :losses => (losses, 1)
+    :win_percentage => (scores.size + wins - losses, 2 * scores.size)
+    :points_scored => (scores.sum(score => score.0), 1)
+    :points_allowed => (scores.sum(score => score.1), 1)
+    :point_difference => (scores.sum(score => score.0 - score.1), 1)
+  }
+}

@@ -1,0 +1,83 @@
+import random
+import ./helpers { SmallGame, circle, league_of, rules_of, small_league }
+import ./league { League }
+import ./model
+
+fn ranked(season: League, rules: [Rule]) -> Standings {
+  rank(season.names.size, season.games, rules)
+}
+
+// Writes the standings as in "A B=C D".
+fn order(games: Str, sentences: Str) -> Text {
+  season = league_of(games)
+  places = ranked(season, rules_of(sentences)).places
+  places.map(place => place.teams.map(team => season.names[team]).join("=")).join(" ")
+}
+
+fn teams_ahead(standings: Standings, team: Team) -> Int {
+  place = standings.places.find_where(place => place.teams.has(team)) else panic("it has no place")
+  standings.places[..place].sum(above => above.teams.size)
+}
+
+const ladder = "Most wins. Most wins head to head. Most points. Fewest points allowed."
+
+test "teams that no sentence separates stay tied" {
+  expect order(circle, "") == "A=B=C=D=E"
+  expect order(circle, "Most wins. Most wins head to head.") == "A=B=C D E"
+  expect ranked(league_of(circle), rules_of("Most wins.")).unresolved()
+    == [Place { teams: [0, 1, 2], gap: :out_of_sentences }]
+}
+
+test "starting over looks again at the games between just the teams that are left" {
+  expect order(circle, ladder + "When a team drops out, start over.") == "A C B D E"
+  expect order(circle, "When a team drops out, carry on." + ladder) == "A B C D E"
+}
+
+test "a sentence's own restart overrides the rulebook's" {
+  own = ladder.replace("Most points.", "Most points; when a team drops out, start over.")
+  expect order(circle, own + "When a team drops out, carry on.") == "A C B D E"
+}
+
+test "a rulebook that doesn't say whether to start over leaves the tie unresolved" {
+  expect ranked(league_of(circle), rules_of(ladder)).unresolved()
+    == [Place { teams: [1, 2], gap: :restart_unstated }]
+}
+
+test "it needn't say, if starting over would change nothing" {
+  expect order(circle, "Most wins. Most points. Fewest points allowed.") == "A B C D E"
+}
+
+test "every team finishes where the plain model puts it" (
+  games: List<SmallGame>,
+  rules: List<Rule>,
+) {
+  season = small_league(games)
+  standings = ranked(season, rules)
+  expect standings.places.sum(place => place.teams.size) == season.names.size
+  for team in 0..season.names.size {
+    expect teams_ahead(standings, team)
+      == model.teams_ahead(season.names.size, season.games, rules, team)
+  }
+}
+
+test "shuffling the file and renaming the teams moves nobody" (
+  games: List<SmallGame>,
+  rules: List<Rule>,
+  seed: u64,
+) {
+  season = small_league(games)
+  var rng = random.new(seed), renamed = small_league(games, "FEDCBA")
+  rng.shuffle(edit renamed.games)
+  for edit game in renamed.games {
+    if rng.below(2) == 0 {
+      swap(edit game.home, edit game.away)
+      swap(edit game.home_points, edit game.away_points)
+    }
+  }
+
+  before = ranked(season, rules)
+  after = ranked(renamed, rules)
+  for team in 0..season.names.size {
+    expect teams_ahead(before, team) == teams_ahead(after, season.names.size - 1 - team)
+  }
+}
