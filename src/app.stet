@@ -1,7 +1,18 @@
 // The state of the editor, and what the commissioner can do to it. Nothing here uses a port.
 import ./league { League }
+import ./rulebook { Rulebook }
+import ./standings { Standings }
 
 // The state is copied for every key, so its large parts are frozen.
-pub data App { league: Frozen<League> }
+pub data App {
+  league: Frozen<League>,
+  rulebook: Rulebook,
+  standings: Frozen<Standings>,
+  selected: Size = 0,
+  selected_team: Size = 0,
+}
 
-pub fn App.new(take season: League) -> App { App { league: Frozen.of(season) } }
+pub fn App.new(take season: League, take book: Rulebook) -> App {
+  ranked = standings.rank(season.names.size, season.games, book.rules())
+  App { league: Frozen.of(season), rulebook: book, standings: Frozen.of(ranked) }
+}

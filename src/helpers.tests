@@ -1,8 +1,8 @@
 // Short ways to write a league and a rulebook in a test.
-import ./grammar
 import ./league { League }
 import ./results
 import ./rule { Rule }
+import ./rulebook { Rulebook, Sentence }
 
 // Reads games that are written as in "A 10 B 5, B 7 C 7".
 pub fn league_of(games: Str) -> League {
@@ -11,9 +11,16 @@ pub fn league_of(games: Str) -> League {
 }
 
 // Reads sentences that each end in a full stop.
-pub fn rules_of(sentences: Str) -> List<Rule> {
-  sentences.split('.').filter(sentence => not sentence.is_blank()).map(text => grammar.parse(text))
+pub fn rulebook_of(sentences: Str) -> Rulebook {
+  var book = Rulebook.new()
+  for text in sentences.split('.') {
+    if not text.is_blank() { book.insert(book.sentences.size, Sentence("{text}.")) }
+  }
+
+  book
 }
+
+pub fn rules_of(sentences: Str) -> List<Rule> { rulebook_of(sentences).rules() }
 
 // A, B and C have two wins each, and have beaten each other in a circle. A has the most points, and
 // B and C have the same. C beat B, though B allowed fewer points.

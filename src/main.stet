@@ -1,4 +1,4 @@
-// tiebreak RESULTS
+// tiebreak RESULTS RULEBOOK
 //
 // A full-screen editor for a league's tiebreak rules.
 import cli
@@ -11,10 +11,10 @@ import ./app { App }
 import ./storage
 import ./view
 
-// Edits a league's tiebreak rules, and tries them on the games in RESULTS.
-data Options { results: cli.File }
+// Edits the tiebreak rules in RULEBOOK, and tries them on the games in RESULTS.
+data Options { results: cli.File, rulebook: cli.File }
 
-Options is cli.Cli { results as "RESULTS" }
+Options is cli.Cli { results as "RESULTS", rulebook as "RULEBOOK" }
 
 // How long the program has to finish after a signal such as SIGTERM.
 const time_to_stop = 5s
@@ -32,13 +32,17 @@ fn run_on_screen(edit app: App) -> ui.Ending {
   ending
 }
 
+fn load(options: Options) -> App {
+  season = storage.load_results(options.results.path())
+  App.new(season, storage.load_rulebook(options.rulebook.path()).rulebook)
+}
+
 fn main() -> u8 {
   options = cli.read<Options>("tiebreak") catch e { return cli.report(e) }
-  season = storage.load_results(options.results.path()) catch e {
+  var app = load(options) catch e {
     return io.report(1, "tiebreak: {system.unquoted_line(e.message)}")
   }
 
-  var app = App.new(season)
   ending = run_on_screen(edit app) catch e {
     return io.report(1, "tiebreak: can't use the terminal: {e}")
   }

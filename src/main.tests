@@ -2,6 +2,7 @@
 import extra/tui
 import server/scenarios { HostProcess, becomes_true, run_command, start_command, write_file }
 
+const command = "results.csv rules.md"
 const two_games = "home,home_points,away,away_points\nOwls,90,Hawks,80\nHawks,95,Owls,70\n"
 
 fn screen(editor: HostProcess) -> Text {
@@ -17,7 +18,7 @@ fn press(editor: HostProcess, keys: Str, expected: Str) {
 }
 
 fn start_editor() -> HostProcess {
-  editor = start_command("results.csv", has_terminal: true)
+  editor = start_command(command, has_terminal: true)
   press(editor, "", "2 teams, 2 games")
   editor
 }
@@ -34,14 +35,18 @@ test "q quits, and Ctrl-C isn't a success" with scenarios {
 
 test "it says why it can't start" with scenarios {
   scenarios.run(main, autostart: false, () => {
-    expect run_command("results.csv").stderr.contains("results.csv: no such file")
+    expect run_command(command).stderr.contains("results.csv: no such file")
 
     write_file("results.csv", two_games + "Owls,1,Owls,2\n")
-    refused = run_command("results.csv")
+    refused = run_command(command)
     expect refused.exit_code == 1
     expect refused.stderr == "tiebreak: results.csv, line 4: Owls can't play itself\n"
 
     write_file("results.csv", two_games)
-    expect run_command("results.csv").stderr.contains("can't use the terminal")
+    expect run_command(command).stderr.contains("can't use the terminal")
+    expect run_command("results.csv results.csv").stderr.contains("this isn't a rulebook")
+
+    write_file("rules.md", "## Rules\n1. Most wins.\n2. Most goals.\n")
+    expect run_command(command).stderr.starts_with("tiebreak: rules.md, line 3: Expected wins")
   })
 }

@@ -112,3 +112,21 @@ fn Step.resumes_at(self) -> Size? {
 }
 
 pub fn Standings.unresolved(self) -> List<Place> { @places.filter(place => place.gap is not none) }
+
+// A line of the standings. Teams in an unresolved tie have the same `position`.
+pub data Entry { position: Size, team: Team, gap: Gap? }
+
+pub fn Standings.entries(self) -> List<Entry> {
+  var entries = List<Entry>()
+  for place in @places {
+    position = entries.size + 1
+    for team in place.teams { entries.push(Entry { position, team, gap: place.gap }) }
+  }
+
+  entries
+}
+
+// Returns the last sentence that separated this team from another.
+pub fn Standings.deciding_sentence(self, team: Team) -> Size? {
+  @steps.last_where(tried => tried.separates() and tried.tied.has(team))?.sentence
+}

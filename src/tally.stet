@@ -84,3 +84,8 @@ pub fn Tally.win_share(self, scale: Int) -> Int? {
   if @games() == 0 { return none }
   Int(i128(2 * @wins + @draws) * scale / (2 * @games()))
 }
+
+// Wins, losses and any draws, as in "6-4" or "6-3-1".
+pub fn Tally.record(self) -> Text {
+  if @draws == 0 { "{@wins}-{@losses}" } else { "{@wins}-{@losses}-{@draws}" }
+}

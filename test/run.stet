@@ -29,7 +29,8 @@ fn main() {
   }
 
   io.save("results.csv", sample_results)
-  :started(child) = exec.start("{program} results.csv", options) else panic("it didn't start")
+  :started(child) =
+    exec.start("{program} results.csv rules.md", options) else panic("it didn't start")
   terminal = Exec.stream(child, :input) else panic("it has no terminal")
   var screen = tui.Pane.new(80, 24, 0)
   wait_for(terminal, edit screen, "8 teams, 40 games")

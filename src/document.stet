@@ -1,0 +1,67 @@
+// The rulebook's file, which is Markdown. The editor owns the numbered list under "## Rules" and
+// the worked examples between two markers. It keeps whatever else the commissioner has written.
+import ./rulebook { Rulebook, Sentence }
+
+const rules_heading = "## Rules"
+const examples_start = "<!-- Start of the worked examples, which are rewritten at each save. -->"
+const examples_end = "<!-- End of the worked examples. -->"
+
+// The commissioner's own lines, from before and after the editor's part.
+pub data Surroundings { before: List<Text> = ["# Tiebreak rules", ""], after: List<Text> = [] }
+
+pub data Document {
+  rulebook: Rulebook = Rulebook.new(),
+  surroundings: Surroundings = Surroundings {},
+}
+
+pub data BadDocument { line: Size, problem: Text }
+
+pub fn parse(text: Str) -> Document {
+  if text.is_blank() { return Document {} }
+
+  lines = text.trim_prefix("\u{feff}").lines()
+  heading = lines.find_where(line => line.trim() == rules_heading) else fail BadDocument {
+    line: 1,
+    problem: "this isn't a rulebook, since it has no line \"{rules_heading}\"",
+  }
+
+  var book = Rulebook.new(), at = heading + 1
+  while at < lines.size and not lines[at].starts_with("#") and lines[at].trim() != examples_start {
+    if not lines[at].is_blank() { add_sentence(edit book, lines[at], at + 1) }
+    at += 1
+  }
+
+  before = lines[..heading].map(line => "{line}")
+  Document { rulebook: book, surroundings: Surroundings { before, after: own_lines(lines, at) } }
+}
+
+// A line with no number is refused, as it may be the second half of the sentence above it.
+fn add_sentence(edit book: Rulebook, line: Str, line_number: Size) {
+  typed = without_number(line) else fail BadDocument {
+    line: line_number,
+    problem: "Expected a rule such as \"1. Most wins.\"",
+  }
+
+  book.insert(book.sentences.size, Sentence(typed)) catch e {
+    fail BadDocument { line: line_number, problem: e.problem }
+  }
+}
+
+fn without_number(line: Str) -> Str? {
+  (number, rest) = line.trim().cut('.')
+  _ = try number.parse_digits(10)
+  rest
+}
+
+// Returns the lines from `first` on, without the worked examples.
+fn own_lines(lines: [Str], first: Size) -> List<Text> {
+  var own = lines[first..].map(line => "{line}")
+  start = own.find_where(line => line.trim() == examples_start) else return own
+  size = own[start..].find_where(line => line.trim() == examples_end) else fail BadDocument {
+    line: first + start + 1,
+    problem: "the worked examples don't end with \"{examples_end}\"",
+  }
+
+  own.remove_range(start, start + size + 1)
+  own
+}

@@ -1,0 +1,38 @@
+// The commissioner's sentences, in the order that they're tried.
+import unicode
+import ./grammar { Misread }
+import ./rule { Rule }
+
+// A sentence as it was typed, with its meaning.
+pub type Sentence { pub readonly text: Text, pub readonly rule: Rule }
+
+pub fn Sentence.new(typed: Str) -> Sentence {
+  text = unicode.trim(typed)
+  Sentence { text, rule: grammar.parse(text) }
+}
+
+pub type Rulebook { pub readonly sentences: List<Sentence> = [] }
+
+pub fn Rulebook.new() -> Rulebook { Rulebook {} }
+
+pub fn Rulebook.rules(self) -> List<Rule> { @sentences.map(sentence => sentence.rule) }
+
+// A second restart for the whole rulebook is refused, since it could contradict the first.
+pub fn Rulebook.insert(edit self, at: Size, take sentence: Sentence) {
+  require at <= @sentences.size
+
+  if sentence.rule is :restart(_) and @sentences.any(other => other.rule is :restart(_)) {
+    fail Misread { problem: "Another sentence already says whether to start over." }
+  }
+
+  @sentences.insert(at, sentence)
+}
+
+test "a rulebook says only once whether to start over" {
+  var book = Rulebook.new()
+  book.insert(0, Sentence("When a team drops out, start over."))
+  book.insert(0, Sentence(" Most wins; carry on if a team drops out. "))
+  expect book.insert(2, Sentence("When a team drops out, carry on.")) fails Misread { .. }
+  expect book.sentences.map(sentence => sentence.text)
+    == ["Most wins; carry on if a team drops out.", "When a team drops out, start over."]
+}
