@@ -3,11 +3,18 @@ import ./league { League }
 import ./rulebook { Rulebook }
 import ./standings { Standings }
 
+// What the lower part of the screen shows.
+pub table Page | title: Str {
+  sentence     | "Sentence"
+  standings    | "Standings"
+}
+
 // The state is copied for every key, so its large parts are frozen.
 pub data App {
   league: Frozen<League>,
   rulebook: Rulebook,
   standings: Frozen<Standings>,
+  page: Page = :sentence,
   selected: Size = 0,
   selected_team: Size = 0,
 }

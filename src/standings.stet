@@ -102,6 +102,19 @@ fn next_after(rules: [Rule], sentence: Size, comparison: Comparison) -> Next {
 
 pub fn Step.separates(self) -> Bool { @groups.size > 1 }
 
+// Whether that sentence said what to do with teams that this step left level.
+pub fn Step.restarts_by(self, sentence: Size) -> Bool {
+  @separates()
+    and @groups.any(group => group.size > 1)
+    and @next is :stated(_, source)
+    and source == sentence
+}
+
+// Whether that sentence had an effect in this step.
+pub fn Step.relies_on(self, sentence: Size) -> Bool {
+  (@separates() and @sentence == sentence) or @restarts_by(sentence)
+}
+
 // Returns the sentence that the teams who are still level go to, if the rulebook says.
 fn Step.resumes_at(self) -> Size? {
   match @next {

@@ -1,0 +1,143 @@
+// Puts the working behind the standings into words, for the screen and for saved examples.
+import unicode
+import ./league { League, Team, points_text }
+import ./rule { Comparison, Measure, Rule }
+import ./standings { Standings, Step }
+import ./step { Row, Skip }
+import ./tally { Tally }
+
+pub type Tone = heading | plain | muted | settled | unresolved
+
+pub data Line { text: Text, tone: Tone = :plain }
+
+// Explains each step in which this sentence was tried, or said what to do next.
+pub fn sentence_lines(
+  season: League,
+  rules: [Rule],
+  ranked: Standings,
+  sentence: Size,
+) -> List<Line> {
+  steps = ranked.steps.filter(tried => tried.sentence == sentence or tried.restarts_by(sentence))
+  if steps.is_empty() {
+    return [Line { text: "No tie in these results needs this sentence." }]
+  }
+
+  paragraphs(steps.map(tried => step_lines(season, rules, tried)))
+}
+
+// Says in a few words what this sentence does to the standings.
+pub fn sentence_summary(rules: [Rule], ranked: Standings, sentence: Size) -> Text {
+  times = ranked.steps.count(tried => tried.relies_on(sentence))
+  if times == 0 {
+    is_tried = ranked.steps.any(tried => tried.sentence == sentence)
+    return if is_tried { "separates nobody" } else { "not needed" }
+  }
+
+  match rules[sentence] {
+    :compare(_) => "splits {times.with_noun("tie")}"
+    :restart(_) => "used {times.with_noun("time")}"
+  }
+}
+
+pub fn paragraphs(parts: [List<Line>]) -> List<Line> { parts.join([Line { text: "" }]) }
+
+fn step_lines(season: League, rules: [Rule], tried: Step) -> List<Line> {
+  comparison = comparison_at(rules, tried.sentence)
+  who = if tried.tied.size == season.names.size {
+    "the whole league"
+  } else {
+    name_list(season, tried.tied)
+  }
+
+  var lines: List<Line> = [Line { text: "Sentence {tried.sentence + 1}, on {who}", tone: :heading }]
+  match tried.reading {
+    :skipped(skip) => lines.push(Line { text: "  Skipped: {skip_reason(season, skip)}." })
+    :compared(rows) => {
+      lines += verdict_lines(season, tried)
+      lines += row_lines(season, comparison.measure, rows)
+      if comparison.scope is :between_tied { lines += counted_games(season, tried.tied) }
+    }
+  }
+
+  lines
+}
+
+fn comparison_at(rules: [Rule], sentence: Size) -> Comparison {
+  :compare(comparison) = rules[sentence] else panic("only a comparison makes a step")
+  comparison
+}
+
+fn skip_reason(season: League, skip: Skip) -> Text {
+  match skip {
+    :unmet(condition) => "it applies {condition.wording}"
+    :no_games(team) => "{season.names[team]} played none of the others, so has no percentage"
+  }
+}
+
+fn row_lines(season: League, measure: Measure, rows: [Row]) -> List<Line> {
+  cells: List<List<Text>> = rows
+    .sorted_by(row => -row.score)
+    .map(row => [season.names[row.team], amount(measure, row.tally)])
+  unicode.format_table(cells, []).lines().map(line => Line { text: "  {line}" })
+}
+
+fn amount(measure: Measure, totals: Tally) -> Text {
+  match measure {
+    :wins => totals.wins.with_noun("win")
+    :losses => totals.losses.with_noun("loss", "losses")
+    :win_percentage => {
+      tenths = totals.win_share(1000) else panic("a team with no games isn't compared")
+      "{totals.record()} ({tenths / 10}.{tenths % 10}%)"
+    }
+    :points_scored => "{points_text(totals.scored)} scored"
+    :points_allowed => "{points_text(totals.allowed)} allowed"
+    :point_difference => {
+      sign = if totals.scored > totals.allowed { "+" } else { "" }
+      "{sign}{points_text(totals.scored - totals.allowed)}"
+    }
+  }
+}
+
+fn counted_games(season: League, tied: [Team]) -> List<Line> {
+  games = season.games.filter(game => tied.has(game.home) and tied.has(game.away))
+  if games.is_empty() {
+    return [Line { text: "  They haven't played each other.", tone: :muted }]
+  }
+
+  games.map(game => Line { text: "  Counts {season.describe(game)}", tone: :muted })
+}
+
+fn verdict_lines(season: League, tried: Step) -> List<Line> {
+  if not tried.separates() { return [Line { text: "  Separates nobody." }] }
+
+  var lines: List<Line> = [
+    Line { text: "  Separates {order(season, tried.groups)}", tone: :settled },
+  ]
+  for group in tried.groups.filter(teams => teams.size > 1) {
+    who = name_list(season, group)
+    match tried.next {
+      :makes_no_difference => {}
+      :stated(:start_over, source) =>
+        lines.push(Line { text: "  {who} start over, by sentence {source + 1}." })
+      :stated(:carry_on, source) =>
+        lines.push(Line { text: "  {who} carry on, by sentence {source + 1}." })
+      :unstated =>
+        lines.push(Line { text: "  Nothing says whether {who} start over.", tone: :unresolved })
+    }
+  }
+
+  lines
+}
+
+// Writes groups of level teams as in "Hawks > Foxes = Owls".
+fn order(season: League, groups: [List<Team>]) -> Text {
+  groups.map(group => group.map(team => season.names[team]).join(" = ")).join(" > ")
+}
+
+// Writes teams as in "Foxes, Hawks and Owls".
+pub fn name_list(season: League, teams: [Team]) -> Text {
+  names = teams.map(team => season.names[team])
+  if names.size <= 1 { return names.join("") }
+
+  "{names[..names.size - 1].join(", ")} and {names[names.size - 1]}"
+}

@@ -1,0 +1,55 @@
+import ./helpers { circle, league_of, rules_of }
+
+const restarting =
+  "Most wins. Head-to-head record. Most points. Start over if a team drops out. Fewest losses."
+
+fn explained(sentences: Str, sentence: Size) -> Text {
+  season = league_of(circle)
+  rules = rules_of(sentences)
+  ranked = standings.rank(season.names.size, season.games, rules)
+  sentence_lines(season, rules, ranked, sentence).map(line => line.text).join("\n")
+}
+
+test "a sentence is explained once for each tie, with just the games that counted" {
+  expect explained(restarting, 1) == """
+    Sentence 2, on A, B and C
+      Separates nobody.
+      A  1-1 (50.0%)
+      B  1-1 (50.0%)
+      C  1-1 (50.0%)
+      Counts A 30, C 10
+      Counts C 20, B 19
+      Counts B 11, A 10
+
+    Sentence 2, on B and C
+      Separates C > B
+      C  1-0 (100.0%)
+      B  0-1 (0.0%)
+      Counts C 20, B 19
+    """
+}
+
+test "a restart is explained by the steps that it follows" {
+  expect explained(restarting, 3) == """
+    Sentence 3, on A, B and C
+      Separates A > B = C
+      B and C start over, by sentence 4.
+      A  90 scored
+      B  40 scored
+      C  40 scored
+    """
+}
+
+test "a sentence that does nothing says why" {
+  expect explained(restarting, 4) == "No tie in these results needs this sentence."
+  expect explained("Most wins. Most points if two teams are tied.", 1)
+    == "Sentence 2, on A, B and C\n  Skipped: it applies if only two teams are tied."
+}
+
+test "each sentence is summed up" {
+  season = league_of(circle)
+  rules = rules_of(restarting)
+  ranked = standings.rank(season.names.size, season.games, rules)
+  expect List.filled_by(5, sentence => sentence_summary(rules, ranked, sentence))
+    == ["splits 1 tie", "splits 1 tie", "splits 1 tie", "used 1 time", "not needed"]
+}
