@@ -1,6 +1,6 @@
 // The state of the editor, and what the commissioner can do to it. Nothing here uses a port.
 import ./league { League }
-import ./rulebook { Rulebook }
+import ./rulebook { Rulebook, Sentence }
 import ./standings { Standings }
 
 // What the lower part of the screen shows.
@@ -9,17 +9,92 @@ pub table Page | title: Str {
   standings    | "Standings"
 }
 
+// A sentence that's being typed. It goes in at `at`, either before what's there or in place of it.
+pub data Draft { at: Size, is_replacement: Bool, text: Text }
+
+data Version { rulebook: Rulebook, selected: Size }
+
 // The state is copied for every key, so its large parts are frozen.
-pub data App {
-  league: Frozen<League>,
-  rulebook: Rulebook,
-  standings: Frozen<Standings>,
-  page: Page = :sentence,
-  selected: Size = 0,
-  selected_team: Size = 0,
+pub type App {
+  pub readonly league: Frozen<League>,
+  pub readonly rulebook: Rulebook,
+  pub readonly standings: Frozen<Standings>,
+  history: List<Frozen<Version>> = [],
+  pub draft: Draft? = none,
+  pub page: Page = :sentence,
+  pub selected: Size = 0,
+  pub selected_team: Size = 0,
 }
 
 pub fn App.new(take season: League, take book: Rulebook) -> App {
   ranked = standings.rank(season.names.size, season.games, book.rules())
   App { league: Frozen.of(season), rulebook: book, standings: Frozen.of(ranked) }
+}
+
+pub fn App.standings_by(self, book: Rulebook) -> Standings {
+  standings.rank(@league.names.size, @league.games, book.rules())
+}
+
+pub fn App.start_adding(edit self) {
+  at = if @rulebook.sentences.is_empty() { 0 } else { @selected + 1 }
+  @draft = Draft { at, is_replacement: false, text: "" }
+}
+
+pub fn App.start_editing(edit self) {
+  sentence = @rulebook.sentences.get(@selected) else return
+  @draft = Draft { at: @selected, is_replacement: true, text: sentence.text }
+}
+
+// Returns the rulebook as it would be with the draft, or fails with the reason that it can't be.
+pub fn App.rulebook_with(self, draft: Draft) -> Rulebook {
+  var book = @rulebook
+  if draft.is_replacement { book.remove(draft.at) }
+  book.insert(draft.at, Sentence(draft.text))
+  book
+}
+
+// A draft that isn't understood stays open, and the screen is already saying why.
+pub fn App.accept_draft(edit self) {
+  draft = @draft else return
+  book = @rulebook_with(draft) catch _ { return }
+  @change_to(book, draft.at)
+  @draft = none
+}
+
+pub fn App.delete_selected(edit self) {
+  if @rulebook.sentences.is_empty() { return }
+
+  var book = @rulebook
+  book.remove(@selected)
+  @change_to(book, if @selected == book.sentences.size { max(@selected - 1, 0) } else { @selected })
+}
+
+pub fn App.move_selected(edit self, offset: Int) {
+  target = @selected + offset
+  if not (0 <= target < @rulebook.sentences.size) { return }
+
+  var book = @rulebook
+  book.swap(@selected, target)
+  @change_to(book, target)
+}
+
+pub fn App.can_undo(self) -> Bool { not @history.is_empty() }
+
+pub fn App.undo(edit self) {
+  earlier = @history.pop() else return
+  @show(earlier.rulebook, earlier.selected)
+}
+
+fn App.change_to(edit self, take book: Rulebook, selected: Size) {
+  if book == @rulebook { return }
+
+  @history.push(Frozen.of(Version { rulebook: @rulebook, selected: @selected }))
+  @show(book, selected)
+}
+
+// Everything that follows from the rulebook is worked out again here.
+fn App.show(edit self, take book: Rulebook, selected: Size) {
+  @standings = Frozen.of(@standings_by(book))
+  @rulebook = book
+  @selected = selected
 }

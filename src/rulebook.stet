@@ -28,6 +28,10 @@ pub fn Rulebook.insert(edit self, at: Size, take sentence: Sentence) {
   @sentences.insert(at, sentence)
 }
 
+pub fn Rulebook.remove(edit self, at: Size) { @sentences.remove(at) }
+
+pub fn Rulebook.swap(edit self, a: Size, b: Size) { @sentences.swap(a, b) }
+
 test "a rulebook says only once whether to start over" {
   var book = Rulebook.new()
   book.insert(0, Sentence("When a team drops out, start over."))

@@ -1,16 +1,27 @@
 // What the screen shows, and what each key does.
 import extra/term_ui as ui
 import extra/tui { Style }
-import ./app { App, Page }
+import ./app { App, Draft, Page }
 import ./explain { Line, Tone }
-import ./league { points_text }
-import ./standings { Entry }
+import ./league { League, points_text }
+import ./rulebook { Rulebook }
+import ./standings { Entry, Standings }
 import ./tally { Tally }
 
 const muted = Style { dim: true }
 const warning = Style { color: :yellow, bold: true }
 
 const max_rule_rows = 7
+
+const wording_help = """
+  Begin with  most, fewest, highest, lowest or best
+  then        wins, losses, record, points, points allowed, point difference
+  Optionally  in games between the tied teams
+              if only two teams are tied, if three or more teams are tied,
+              if they have all played each other (equally often)
+  At the end of a sentence, or as one for the whole rulebook:
+              when a team drops out, start over (or carry on)
+  """
 
 table tone_style(tone: Tone) -> Style {
   :heading    => Style { bold: true }
@@ -32,10 +43,28 @@ const standings_columns = [
 pub fn show(edit state: App) {
   title_line(state)
   ui.panel("Rules", height: :fit, padding: (1, 0), () => rules_list(edit state))
-  page_tabs(edit state)
-  current_page(edit state)
-  if ui.is_pressed(:char('q'), help: "quit") { ui.quit() }
+  if state.draft is none {
+    page_tabs(edit state)
+    current_page(edit state)
+    shortcuts(edit state)
+  } else {
+    draft_editor(edit state)
+  }
+
   ui.key_help()
+}
+
+fn shortcuts(edit state: App) {
+  if ui.is_pressed(:char('a'), help: "add") { state.start_adding() }
+  if not state.rulebook.sentences.is_empty() {
+    if ui.is_pressed(:char('e'), help: "edit") { state.start_editing() }
+    if ui.is_pressed(:char('d'), help: "delete") { state.delete_selected() }
+    if ui.is_pressed(:char('['), help: "up") { state.move_selected(-1) }
+    if ui.is_pressed(:char(']'), help: "down") { state.move_selected(1) }
+  }
+
+  if state.can_undo() and ui.is_pressed(:char('u'), help: "undo") { state.undo() }
+  if ui.is_pressed(:char('q'), help: "quit") { ui.quit() }
 }
 
 fn title_line(state: App) {
@@ -51,13 +80,52 @@ fn rules_list(edit state: App) {
   sentences = state.rulebook.sentences
   rules = state.rulebook.rules()
   height = min(sentences.size + 1, max_rule_rows)
-  state.selected = ui.list("rules", sentences.size, state.selected, height: :fixed(height), at => {
-    ui.row(gap: 1, () => {
+  if sentences.is_empty() {
+    return ui.label("No rules yet. Press a to add one.", style: muted)
+  }
+
+  selected = ui.list(
+    "rules",
+    sentences.size,
+    state.selected,
+    takes_focus: state.draft is none,
+    height: :fixed(height),
+    at => ui.row(gap: 1, () => {
       ui.label("{at + 1}.")
       ui.text(sentences[at].text, width: :fill)
       ui.label(explain.sentence_summary(rules, state.standings, at), style: muted)
-    })
+    }),
+  )
+  if state.draft is none { state.selected = selected }
+  ui.autofocus("rules")
+}
+
+// Shows what the draft would do as it's typed, or else why it isn't understood.
+fn draft_editor(edit state: App) {
+  edit draft = state.draft else return
+  var is_entered = false
+  ui.panel("Sentence {draft.at + 1}", height: :fit, padding: (1, 0), () => {
+    is_entered = ui.text_input("draft", edit draft.text, placeholder: "Most wins.", max_rows: 3)
+    ui.autofocus("draft")
   })
+
+  preview = preview_lines(state, state.draft else panic("it's still open"))
+  ui.panel("Preview", height: :fill, padding: (1, 0), () => {
+    ui.scroll_list("preview", preview.size, takes_focus: false, at => indented_line(preview[at]))
+  })
+
+  if is_entered or ui.is_pressed(:enter, help: "accept") { state.accept_draft() }
+  if ui.is_pressed(:escape, help: "cancel") { state.draft = none }
+}
+
+fn preview_lines(state: App, draft: Draft) -> List<Line> {
+  book = state.rulebook_with(draft) catch e {
+    problem = Line { text: e.problem, tone: :unresolved }
+    help = wording_help.lines().map(text => Line { text })
+    return if draft.text.is_blank() { help } else { [problem] + help }
+  }
+
+  sentence_effect(state.league, book, state.standings_by(book), draft.at)
 }
 
 fn page_tabs(edit state: App) {
@@ -78,13 +146,29 @@ fn current_page(edit state: App) {
 }
 
 fn sentence_page(state: App) {
-  sentence = state.rulebook.sentences.get(state.selected) else return ui.spacer()
-  reads_as = Line { text: "Reads as: {sentence.rule.wording()}", tone: :muted }
-  steps =
-    explain.sentence_lines(state.league, state.rulebook.rules(), state.standings, state.selected)
+  if state.rulebook.sentences.is_empty() {
+    return ui.panel(
+      "What a sentence can say",
+      height: :fill,
+      padding: (1, 0),
+      () => ui.text(wording_help),
+    )
+  }
+
+  lines = sentence_effect(state.league, state.rulebook, state.standings, state.selected)
   ui.panel("What sentence {state.selected + 1} does", height: :fill, padding: (1, 0), () => {
-    scrolling_lines("sentence {state.selected}", [reads_as] + steps)
+    scrolling_lines("sentence {state.selected}", lines)
   })
+}
+
+fn sentence_effect(
+  season: League,
+  book: Rulebook,
+  ranked: Standings,
+  sentence: Size,
+) -> List<Line> {
+  reads_as = Line { text: "Reads as: {book.sentences[sentence].rule.wording()}", tone: :muted }
+  [reads_as] + explain.sentence_lines(season, book.rules(), ranked, sentence)
 }
 
 fn scrolling_lines(name: Str, lines: [Line]) {

@@ -2,6 +2,8 @@
 import ./helpers { circle, league_of, rulebook_of }
 
 const down = "\x1b[B"
+const escape = "\x1b"
+const erase_line = "\x15"
 
 type Editor { state: App, session: ui.Session }
 
@@ -17,6 +19,10 @@ fn Editor.press(edit self, keys: Str) -> Text {
   @session.send_keys(keys)
   frame = @session.render((edit provider) => with ui.View = edit provider { show(edit @state) })
   frame.text().lines().map(line => line.words().list().join(" ")).join("\n")
+}
+
+fn Editor.sentences(self) -> Text {
+  @state.rulebook.sentences.map(sentence => sentence.text).join(" ")
 }
 
 test "the standings say which sentence settled each place, and show a tie as a tie" {
@@ -37,4 +43,60 @@ test "the selected sentence shows which teams it separates" {
   expect screen.contains("Reads as: Most points scored in all games.")
   expect screen.contains("Separates A > B = C")
   expect screen.contains("2. Most wins head to head. separates nobody")
+}
+
+test "a sentence is previewed as it's typed, and added below the selected one" {
+  var editor = Editor("")
+  expect editor.press("").contains("No rules yet")
+  _ = editor.press("aMost wins.\r")
+  expect editor.press("aMost points.").contains("Separates A > B = C")
+  expect editor.sentences() == "Most wins."
+  _ = editor.press("\r")
+  expect editor.sentences() == "Most wins. Most points."
+    and editor.session.focused_name() == "rules"
+}
+
+test "a sentence that isn't understood can't be accepted" {
+  var editor = Editor("Most wins.")
+  expect editor.press("e{erase_line}Most quick goals\r").contains(`not "quick"`)
+  expect not editor.session.has_quit()
+  _ = editor.press(escape)
+  expect editor.sentences() == "Most wins." and editor.state.draft is none
+}
+
+test "the rulebook's restart can be changed, but not given twice" {
+  var editor = Editor("When a team drops out, carry on.")
+  expect editor.press("aStart over if a team drops out.\r")
+    .contains("Another sentence already says")
+  _ = editor.press(escape)
+  _ = editor.press("e{erase_line}Start over if a team drops out.\r")
+  expect editor.sentences() == "Start over if a team drops out."
+}
+
+test "sentences are moved and deleted, and each change can be undone" {
+  var editor = Editor("Most wins. Most points.")
+  expect editor.press("[]]").contains("1. Most points. splits 1 tie")
+  _ = editor.press("d")
+  expect editor.sentences() == "Most points."
+  _ = editor.press("ddu")
+  expect editor.sentences() == "Most points."
+  _ = editor.press("uuu")
+  expect editor.sentences() == "Most wins. Most points."
+}
+
+test "whatever is pressed, the standings follow the rulebook" (choices: List<u8>) {
+  var editor = Editor("Most wins. Wins head to head. Most points. Start over if a team drops out.")
+  _ = editor.press("")
+  for choice in choices.first_items(40) {
+    events = editor.session.active_events()
+    editor.session.send_event(events[choice % events.size])
+    _ = editor.press("")
+    expect editor.state.standings.value == editor.state.standings_by(editor.state.rulebook)
+  }
+}
+
+test "a screen of any size can be drawn" (columns: u8, rows: u8) {
+  var editor = Editor("Most wins.")
+  editor.session.resize((Int(columns), Int(rows)))
+  for keys in ["", "2", "aMost"] { _ = editor.press(keys) }
 }
