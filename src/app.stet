@@ -1,12 +1,18 @@
 // The state of the editor, and what the commissioner can do to it. Nothing here uses a port.
+import ./flips { Search }
 import ./league { League }
 import ./rulebook { Rulebook, Sentence }
 import ./standings { Standings }
+
+// How many games the search reads between one look at the keyboard and the next. It reads the whole
+// season for each flip.
+const games_per_turn = 500_000
 
 // What the lower part of the screen shows.
 pub table Page | title: Str {
   sentence     | "Sentence"
   standings    | "Standings"
+  flips        | "Flips"
 }
 
 // A sentence that's being typed. It goes in at `at`, either before what's there or in place of it.
@@ -19,11 +25,13 @@ pub type App {
   pub readonly league: Frozen<League>,
   pub readonly rulebook: Rulebook,
   pub readonly standings: Frozen<Standings>,
+  pub readonly search: Frozen<Search> = Frozen.of(Search.new()),
   history: List<Frozen<Version>> = [],
   pub draft: Draft? = none,
   pub page: Page = :sentence,
   pub selected: Size = 0,
   pub selected_team: Size = 0,
+  pub selected_finding: Size = 0,
 }
 
 pub fn App.new(take season: League, take book: Rulebook) -> App {
@@ -33,6 +41,19 @@ pub fn App.new(take season: League, take book: Rulebook) -> App {
 
 pub fn App.standings_by(self, book: Rulebook) -> Standings {
   standings.rank(@league.names.size, @league.games, book.rules())
+}
+
+pub fn App.is_searching(self) -> Bool { not @search.is_done(@league) }
+
+pub fn App.continue_search(edit self) {
+  var search = @search.value
+  search.advance(
+    @league,
+    @rulebook.rules(),
+    @standings,
+    games_per_turn.ceil_div(@league.games.size),
+  )
+  @search = Frozen.of(search)
 }
 
 pub fn App.start_adding(edit self) {
@@ -95,6 +116,7 @@ fn App.change_to(edit self, take book: Rulebook, selected: Size) {
 // Everything that follows from the rulebook is worked out again here.
 fn App.show(edit self, take book: Rulebook, selected: Size) {
   @standings = Frozen.of(@standings_by(book))
+  @search = Frozen.of(Search.new())
   @rulebook = book
   @selected = selected
 }

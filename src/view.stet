@@ -52,6 +52,7 @@ pub fn show(edit state: App) {
   }
 
   ui.key_help()
+  if state.is_searching() and ui.every("search", 1ms) { state.continue_search() }
 }
 
 fn shortcuts(edit state: App) {
@@ -73,7 +74,23 @@ fn title_line(state: App) {
     ui.label("League Tiebreak Writer", style: Style { bold: true })
     counts = "{season.names.size.with_noun("team")}, {season.games.size.with_noun("game")}"
     ui.label(counts, style: muted)
+    ui.spacer()
+    verdict(state)
   })
+}
+
+fn verdict(state: App) {
+  real_ties = state.standings.unresolved().size
+  near_ties = state.search.findings.size
+  if real_ties > 0 {
+    ui.label(real_ties.with_noun("unresolved tie"), style: warning)
+  } else if state.is_searching() {
+    ui.label("flipping results…", style: muted)
+  } else if near_ties > 0 {
+    ui.label("{near_ties.with_noun("flip leaves", "flips leave")} a tie", style: warning)
+  } else {
+    ui.label("no flip leaves a tie", style: tone_style(:settled))
+  }
 }
 
 fn rules_list(edit state: App) {
@@ -142,6 +159,8 @@ fn current_page(edit state: App) {
   match state.page {
     :sentence => sentence_page(state)
     :standings => ui.panel("Standings", height: :fill, () => standings_table(edit state))
+    :flips =>
+      ui.panel("Flipping one result", height: :fill, padding: (1, 0), () => flips_page(edit state))
   }
 }
 
@@ -215,4 +234,21 @@ fn standings_cell(state: App, entry: Entry, totals: Tally, column: Size) -> Text
       "sentence {sentence + 1}"
     else => "unresolved"
   }
+}
+
+fn flips_page(edit state: App) {
+  findings = state.search.findings
+  if state.is_searching() {
+    ui.progress_bar(state.search.games_done, state.league.games.size)
+  } else {
+    tried = state.search.flips_tried.with_noun("flip")
+    ui.text("Tried {tried}. Those that leave a new unresolved tie: {findings.size}.", style: muted)
+  }
+
+  state.selected_finding = ui.list("flips", findings.size, state.selected_finding, at => {
+    finding = findings[at]
+    ties = finding.ties.map(tie => explain.name_list(state.league, tie.teams)).join("; ")
+    ui.text("If {finding.flip.describe(state.league)}")
+    indented_line(Line { text: "  nothing separates {ties}", tone: :unresolved })
+  })
 }

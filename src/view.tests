@@ -21,6 +21,13 @@ fn Editor.press(edit self, keys: Str) -> Text {
   frame.text().lines().map(line => line.words().list().join(" ")).join("\n")
 }
 
+// Gives the search its turn, and returns the screen's text.
+fn Editor.wait(edit self) -> Text {
+  _ = @press("")
+  @session.advance(10ms)
+  @press("")
+}
+
 fn Editor.sentences(self) -> Text {
   @state.rulebook.sentences.map(sentence => sentence.text).join(" ")
 }
@@ -98,5 +105,17 @@ test "whatever is pressed, the standings follow the rulebook" (choices: List<u8>
 test "a screen of any size can be drawn" (columns: u8, rows: u8) {
   var editor = Editor("Most wins.")
   editor.session.resize((Int(columns), Int(rows)))
-  for keys in ["", "2", "aMost"] { _ = editor.press(keys) }
+  for keys in ["", "2", "3", "aMost"] { _ = editor.press(keys) }
+}
+
+test "flips are searched again when the rules change" {
+  var editor = Editor("Most wins. Most points. Fewest points allowed.")
+  expect editor.wait().contains("no flip leaves a tie")
+
+  _ = editor.press("3" + down + down + "d")
+  screen = editor.wait()
+  expect screen.contains("1 unresolved tie") and screen.contains("Tried 7 flips.")
+
+  _ = editor.press("d")
+  expect editor.wait().contains("If C had beaten A 30 to 10 │\n│ nothing separates A and D")
 }

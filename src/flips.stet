@@ -1,0 +1,68 @@
+// Flips one result at a time, to find the ties that the rules wouldn't have settled.
+import ./league { Game, League }
+import ./rule { Rule }
+import ./standings { Place, Standings }
+
+// The game at this position, as it might have ended.
+pub data Flip { at: Size, game: Game }
+
+// A flip, and the unresolved ties that it causes. Ties that the real results have are left out.
+pub data Finding { flip: Flip, ties: List<Place> }
+
+// A search goes through the games a few at a time, so that a long season doesn't freeze the screen.
+pub type Search {
+  pub readonly games_done: Size = 0,
+  pub readonly flips_tried: Size = 0,
+  pub readonly findings: List<Finding> = [],
+}
+
+pub fn Search.new() -> Search { Search {} }
+
+pub fn Search.is_done(self, season: League) -> Bool { @games_done == season.games.size }
+
+// Tries up to `game_count` more games. `real` is the standings that the real results give.
+pub fn Search.advance(edit self, season: League, rules: [Rule], real: Standings, game_count: Size) {
+  known = real.unresolved().map(tie => tie.teams)
+  end = min(@games_done + game_count, season.games.size)
+  var games = season.games
+  for at in @games_done..end {
+    for game in other_endings(season.games[at]) {
+      games[at] = game
+      ranked = standings.rank(season.names.size, games, rules)
+      ties = ranked.unresolved().filter(tie => not known.has(tie.teams))
+      if not ties.is_empty() { @findings.push(Finding { flip: Flip { at, game }, ties }) }
+      @flips_tried += 1
+    }
+
+    games[at] = season.games[at]
+  }
+
+  @games_done = end
+}
+
+// Swapping the scores would leave a draw as it is, so there each side in turn gets one more point.
+fn other_endings(game: Game) -> List<Game> {
+  if game.home_points != game.away_points {
+    return [Game { ..game, home_points: game.away_points, away_points: game.home_points }]
+  }
+
+  [
+    Game { ..game, home_points: game.home_points + 1 },
+    Game { ..game, away_points: game.away_points + 1 },
+  ]
+}
+
+pub fn Flip.applied_to(self, season: League) -> League {
+  var flipped = season
+  flipped.games[@at] = @game
+  flipped
+}
+
+// Describes a flip, as in "Owls had beaten Hawks 101 to 99 in week 3".
+pub fn Flip.describe(self, season: League) -> Text {
+  home = (season.names[@game.home], league.points_text(@game.home_points))
+  away = (season.names[@game.away], league.points_text(@game.away_points))
+  (winner, loser) = if @game.home_points > @game.away_points { (home, away) } else { (away, home) }
+  week = if @game.week.is_empty() { "" } else { " in week {@game.week}" }
+  "{winner.0} had beaten {loser.0} {winner.1} to {loser.1}{week}"
+}

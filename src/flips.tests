@@ -1,0 +1,65 @@
+import ./helpers { SmallGame, league_of, rules_of, small_league }
+import ./model
+
+fn searched(season: League, rules: [Rule], games_at_once: Size) -> Search {
+  real = standings.rank(season.names.size, season.games, rules)
+  var search = Search.new()
+  while not search.is_done(season) { search.advance(season, rules, real, games_at_once) }
+  search
+}
+
+fn found(games: Str, sentences: Str) -> List<(Text, List<List<Size>>)> {
+  season = league_of(games)
+  searched(season, rules_of(sentences), 100).findings
+    .map(finding => (finding.flip.describe(season), finding.ties.map(tie => tie.teams)))
+}
+
+test "a flip that makes a circle of wins is found, until a sentence settles it" {
+  games = "A 9 B 1, A 7 C 2, B 5 C 4"
+  expect found(games, "Most wins.") == [("C had beaten A 7 to 2", [[0, 1, 2]])]
+  expect found(games, "Most wins. Best point difference.").is_empty()
+}
+
+test "a draw is flipped both ways" {
+  expect found("A 2 B 1, A 5 B 5", "Most wins.") == [("B had beaten A 6 to 5", [[0, 1]])]
+  expect found("A 1 B 2, A 5 B 5", "Most wins.") == [("A had beaten B 6 to 5", [[0, 1]])]
+}
+
+test "a tie that the real results have isn't blamed on a flip" {
+  expect found("A 3 B 3, C 9 D 8", "Most points.").is_empty()
+}
+
+// Returns each set of teams that the model leaves level.
+fn model_ties(team_count: Size, games: [Game], rules: [Rule]) -> List<List<Size>> {
+  teams = List.filled_by(team_count, team => Size(team))
+  ahead = teams.map(team => model.teams_ahead(team_count, games, rules, team))
+  teams.map(count => teams.filter(team => ahead[team] == count)).filter(level => level.size > 1)
+}
+
+test "the search finds the same flips as the model, in batches of any size" (
+  games: List<SmallGame>,
+  rules: List<Rule>,
+  batch: u8,
+) {
+  season = small_league(games.first_items(12))
+  known = model_ties(season.names.size, season.games, rules)
+  var expected = List<(Size, List<List<Size>>)>()
+  for at, real in season.games {
+    (home, away) = (real.home_points, real.away_points)
+    endings: List<(league.Points, league.Points)> = if home == away {
+      [(home + 1, away), (home, away + 1)]
+    } else {
+      [(away, home)]
+    }
+
+    for (home_points, away_points) in endings {
+      changed =
+        season.games[..at] + [Game { ..real, home_points, away_points }] + season.games[at + 1..]
+      ties = model_ties(season.names.size, changed, rules).filter(tie => not known.has(tie))
+      if not ties.is_empty() { expected.push((at, ties)) }
+    }
+  }
+
+  findings = searched(season, rules, Int(batch) + 1).findings
+  expect findings.map(finding => (finding.flip.at, finding.ties.map(tie => tie.teams))) == expected
+}
