@@ -1,4 +1,5 @@
 // The state of the editor, and what the commissioner can do to it. Nothing here uses a port.
+import ./explain { Line }
 import ./flips { Search }
 import ./league { League }
 import ./rulebook { Rulebook, Sentence }
@@ -18,6 +19,9 @@ pub table Page | title: Str {
 // A sentence that's being typed. It goes in at `at`, either before what's there or in place of it.
 pub data Draft { at: Size, is_replacement: Bool, text: Text }
 
+// The steps behind one place in the standings, or one flip.
+pub data Working { title: Text, lines: List<Line> }
+
 data Version { rulebook: Rulebook, selected: Size }
 
 // The state is copied for every key, so its large parts are frozen.
@@ -28,6 +32,7 @@ pub type App {
   pub readonly search: Frozen<Search> = Frozen.of(Search.new()),
   history: List<Frozen<Version>> = [],
   pub draft: Draft? = none,
+  pub working: Frozen<Working>? = none,
   pub page: Page = :sentence,
   pub selected: Size = 0,
   pub selected_team: Size = 0,
@@ -54,6 +59,30 @@ pub fn App.continue_search(edit self) {
     games_per_turn.ceil_div(@league.games.size),
   )
   @search = Frozen.of(search)
+}
+
+pub fn App.explain_team(edit self) {
+  team = @standings.entries()[@selected_team].team
+  lines = explain.tie_lines(@league, @rulebook.rules(), @standings, team)
+  @working = Frozen.of(Working { title: "How the rules place {@league.names[team]}", lines })
+}
+
+pub fn App.explain_finding(edit self) {
+  finding = @search.findings.get(@selected_finding) else return
+  flipped = finding.flip.applied_to(@league)
+  rules = @rulebook.rules()
+  ranked = standings.rank(flipped.names.size, flipped.games, rules)
+
+  // Two unresolved ties may have come from one larger tie, which is only explained once.
+  var ties = List<List<Line>>()
+  for tie in finding.ties {
+    ties.push_unique(explain.tie_lines(flipped, rules, ranked, tie.teams[0]))
+  }
+
+  @working = Frozen.of(Working {
+    title: "If {finding.flip.describe(@league)}",
+    lines: explain.paragraphs(ties),
+  })
 }
 
 pub fn App.start_adding(edit self) {

@@ -2,7 +2,7 @@
 import unicode
 import ./league { League, Team, points_text }
 import ./rule { Comparison, Measure, Rule }
-import ./standings { Standings, Step }
+import ./standings { Gap, Standings, Step }
 import ./step { Row, Skip }
 import ./tally { Tally }
 
@@ -37,6 +37,49 @@ pub fn sentence_summary(rules: [Rule], ranked: Standings, sentence: Size) -> Tex
     :compare(_) => "splits {times.with_noun("tie")}"
     :restart(_) => "used {times.with_noun("time")}"
   }
+}
+
+// Follows the tie around this team through every step, from how it arose to how it ends.
+pub fn tie_lines(season: League, rules: [Rule], ranked: Standings, team: Team) -> List<Line> {
+  teams = ranked.tie_around(team)
+  var parts = List<List<Line>>()
+  if teams.size < season.names.size and ranked.first_split() is some(split) {
+    parts.push(origin_lines(season, rules, split, teams))
+  }
+
+  for tried in ranked.steps {
+    if tried.tied.all(other => teams.has(other)) { parts.push(step_lines(season, rules, tried)) }
+  }
+
+  parts.push(result_lines(season, ranked, teams))
+  paragraphs(parts)
+}
+
+fn origin_lines(season: League, rules: [Rule], split: Step, teams: [Team]) -> List<Line> {
+  :compared(rows) = split.reading else panic("a skipped sentence separates nobody")
+  heading = "Sentence {split.sentence + 1} leaves {name_list(season, teams)} tied"
+  measure = comparison_at(rules, split.sentence).measure
+  [Line { text: heading, tone: :heading }]
+    + row_lines(season, measure, rows.filter(row => teams.has(row.team)))
+    + next_lines(season, split, teams)
+}
+
+table gap_reason(gap: Gap) -> Str {
+  :out_of_sentences => "no sentence is left to separate them"
+  :restart_unstated => "the rules don't say whether to start over when a team drops out"
+}
+
+fn result_lines(season: League, ranked: Standings, teams: [Team]) -> List<Line> {
+  places = ranked.places.filter(place => place.teams.all(team => teams.has(team)))
+  finish = order(season, places.map(place => place.teams))
+  var lines: List<Line> = [Line { text: "Result: {finish}", tone: :heading }]
+  for place in places {
+    gap = place.gap else continue
+    text = "  {name_list(season, place.teams)} are unresolved: {gap_reason(gap)}."
+    lines.push(Line { text, tone: :unresolved })
+  }
+
+  lines
 }
 
 pub fn paragraphs(parts: [List<Line>]) -> List<Line> { parts.join([Line { text: "" }]) }
@@ -110,23 +153,20 @@ fn counted_games(season: League, tied: [Team]) -> List<Line> {
 fn verdict_lines(season: League, tried: Step) -> List<Line> {
   if not tried.separates() { return [Line { text: "  Separates nobody." }] }
 
-  var lines: List<Line> = [
-    Line { text: "  Separates {order(season, tried.groups)}", tone: :settled },
-  ]
-  for group in tried.groups.filter(teams => teams.size > 1) {
-    who = name_list(season, group)
-    match tried.next {
-      :makes_no_difference => {}
-      :stated(:start_over, source) =>
-        lines.push(Line { text: "  {who} start over, by sentence {source + 1}." })
-      :stated(:carry_on, source) =>
-        lines.push(Line { text: "  {who} carry on, by sentence {source + 1}." })
-      :unstated =>
-        lines.push(Line { text: "  Nothing says whether {who} start over.", tone: :unresolved })
-    }
-  }
+  level = tried.groups.filter(group => group.size > 1)
+  [Line { text: "  Separates {order(season, tried.groups)}", tone: :settled }]
+    + level.flat_map(group => next_lines(season, tried, group))
+}
 
-  lines
+// Says what happens to a group that this step has left level.
+fn next_lines(season: League, split: Step, group: [Team]) -> List<Line> {
+  who = name_list(season, group)
+  match split.next {
+    :makes_no_difference => []
+    :stated(:start_over, source) => [Line { text: "  {who} start over, by sentence {source + 1}." }]
+    :stated(:carry_on, source) => [Line { text: "  {who} carry on, by sentence {source + 1}." }]
+    :unstated => [Line { text: "  Nothing says whether {who} start over.", tone: :unresolved }]
+  }
 }
 
 // Writes groups of level teams as in "Hawks > Foxes = Owls".

@@ -53,3 +53,25 @@ test "each sentence is summed up" {
   expect List.filled_by(5, sentence => sentence_summary(rules, ranked, sentence))
     == ["splits 1 tie", "splits 1 tie", "splits 1 tie", "used 1 time", "not needed"]
 }
+
+test "a tie is followed from how it arose to why it's unresolved" {
+  season = league_of(circle)
+  rules = rules_of("Most wins. Most points if three or more teams are tied. Fewest points allowed.")
+  ranked = standings.rank(season.names.size, season.games, rules)
+  expect tie_lines(season, rules, ranked, 1).map(line => line.text).join("\n") == """
+    Sentence 1 leaves A, B and C tied
+      A  2 wins
+      B  2 wins
+      C  2 wins
+
+    Sentence 2, on A, B and C
+      Separates A > B = C
+      Nothing says whether B and C start over.
+      A  90 scored
+      B  40 scored
+      C  40 scored
+
+    Result: A > B = C
+      B and C are unresolved: the rules don't say whether to start over when a team drops out.
+    """
+}

@@ -143,3 +143,17 @@ pub fn Standings.entries(self) -> List<Entry> {
 pub fn Standings.deciding_sentence(self, team: Team) -> Size? {
   @steps.last_where(tried => tried.separates() and tried.tied.has(team))?.sentence
 }
+
+// Returns the tie that this team is left in by the first sentence to separate anyone. If it's left
+// in none, its place depends on the whole league, so this returns everyone.
+pub fn Standings.tie_around(self, team: Team) -> List<Team> {
+  if @first_split() is some(split)
+      and split.groups.first_where(group => group.has(team)) is some(group)
+      and group.size > 1 {
+    return group
+  }
+
+  @places.flat_map(place => place.teams).sorted()
+}
+
+pub fn Standings.first_split(self) -> Step? { @steps.first_where(tried => tried.separates()) }

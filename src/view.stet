@@ -52,6 +52,7 @@ pub fn show(edit state: App) {
   }
 
   ui.key_help()
+  working_dialog(edit state)
   if state.is_searching() and ui.every("search", 1ms) { state.continue_search() }
 }
 
@@ -64,6 +65,8 @@ fn shortcuts(edit state: App) {
     if ui.is_pressed(:char(']'), help: "down") { state.move_selected(1) }
   }
 
+  if state.page is :standings and ui.is_pressed(:enter, help: "why") { state.explain_team() }
+  if state.page is :flips and ui.is_pressed(:enter, help: "why") { state.explain_finding() }
   if state.can_undo() and ui.is_pressed(:char('u'), help: "undo") { state.undo() }
   if ui.is_pressed(:char('q'), help: "quit") { ui.quit() }
 }
@@ -148,7 +151,12 @@ fn preview_lines(state: App, draft: Draft) -> List<Line> {
 fn page_tabs(edit state: App) {
   titles = Page.all.map(page => "{Int(page) + 1} {page.title}")
   var chosen = Size(Int(state.page))
-  ui.tabs("pages", titles.map(title => title[..]), edit chosen, takes_focus: false)
+  ui.row(() => {
+    ui.tabs("pages", titles.map(title => title[..]), edit chosen, takes_focus: false)
+    ui.spacer()
+    ui.label("←→ page  Tab other pane ", style: muted)
+  })
+
   state.page = Page.all[chosen]
   for page in Page.all {
     if ui.is_pressed(:char(Char(u8('1' + Int(page))))) { state.page = page }
@@ -207,6 +215,7 @@ fn standings_table(edit state: App) {
   entries = state.standings.entries()
   totals = tally.schedules(state.league.names.size, state.league.games)
     .map(schedule => Tally.of(schedule, :all_games, []))
+  ui.autofocus("standings")
   state.selected_team = ui.table_list(
     "standings",
     standings_columns,
@@ -245,10 +254,20 @@ fn flips_page(edit state: App) {
     ui.text("Tried {tried}. Those that leave a new unresolved tie: {findings.size}.", style: muted)
   }
 
+  ui.autofocus("flips")
   state.selected_finding = ui.list("flips", findings.size, state.selected_finding, at => {
     finding = findings[at]
     ties = finding.ties.map(tie => explain.name_list(state.league, tie.teams)).join("; ")
     ui.text("If {finding.flip.describe(state.league)}")
     indented_line(Line { text: "  nothing separates {ties}", tone: :unresolved })
+  })
+}
+
+fn working_dialog(edit state: App) {
+  working = state.working else return
+  ui.dialog("working", working.title, width: :percent(96), height: :percent(90), () => {
+    scrolling_lines("steps", working.lines)
+    if ui.is_pressed(:escape, help: "close") or ui.is_pressed(:enter) { state.working = none }
+    ui.key_help()
   })
 }

@@ -112,10 +112,20 @@ test "flips are searched again when the rules change" {
   var editor = Editor("Most wins. Most points. Fewest points allowed.")
   expect editor.wait().contains("no flip leaves a tie")
 
-  _ = editor.press("3" + down + down + "d")
+  _ = editor.press(down + down + "3d")
   screen = editor.wait()
   expect screen.contains("1 unresolved tie") and screen.contains("Tried 7 flips.")
 
   _ = editor.press("d")
   expect editor.wait().contains("If C had beaten A 30 to 10 │\n│ nothing separates A and D")
+}
+
+test "Enter explains a team's place, or a flip" {
+  var editor = Editor("Most wins.")
+  screen = editor.press("2{down}\r")
+  expect screen.contains("How the rules place B") and screen.contains("Result: A = B = C")
+
+  _ = editor.press(escape)
+  _ = editor.wait()
+  expect editor.press("3\r").contains("A and D are unresolved: no sentence is left")
 }
