@@ -63,7 +63,7 @@ pub fn App.continue_search(edit self) {
 
 pub fn App.explain_team(edit self) {
   team = @standings.entries()[@selected_team].team
-  lines = explain.tie_lines(@league, @rulebook.rules(), @standings, team)
+  lines = explain.tie_lines(@league, @rulebook.rules(), @standings, @standings.tie_around([team]))
   @working = Frozen.of(Working { title: "How the rules place {@league.names[team]}", lines })
 }
 
@@ -76,7 +76,7 @@ pub fn App.explain_finding(edit self) {
   // Two unresolved ties may have come from one larger tie, which is only explained once.
   var ties = List<List<Line>>()
   for tie in finding.ties {
-    ties.push_unique(explain.tie_lines(flipped, rules, ranked, tie.teams[0]))
+    ties.push_unique(explain.tie_lines(flipped, rules, ranked, ranked.tie_around(tie.teams)))
   }
 
   @working = Frozen.of(Working {

@@ -39,9 +39,8 @@ pub fn sentence_summary(rules: [Rule], ranked: Standings, sentence: Size) -> Tex
   }
 }
 
-// Follows the tie around this team through every step, from how it arose to how it ends.
-pub fn tie_lines(season: League, rules: [Rule], ranked: Standings, team: Team) -> List<Line> {
-  teams = ranked.tie_around(team)
+// Follows a tie from how it arose to how it ends. `teams` is one that `tie_around` returned.
+pub fn tie_lines(season: League, rules: [Rule], ranked: Standings, teams: [Team]) -> List<Line> {
   var parts = List<List<Line>>()
   if teams.size < season.names.size and ranked.first_split() is some(split) {
     parts.push(origin_lines(season, rules, split, teams))

@@ -58,7 +58,7 @@ test "a tie is followed from how it arose to why it's unresolved" {
   season = league_of(circle)
   rules = rules_of("Most wins. Most points if three or more teams are tied. Fewest points allowed.")
   ranked = standings.rank(season.names.size, season.games, rules)
-  expect tie_lines(season, rules, ranked, 1).map(line => line.text).join("\n") == """
+  expect tie_lines(season, rules, ranked, [0, 1, 2]).map(line => line.text).join("\n") == """
     Sentence 1 leaves A, B and C tied
       A  2 wins
       B  2 wins

@@ -14,6 +14,8 @@ pub type Search {
   pub readonly games_done: Size = 0,
   pub readonly flips_tried: Size = 0,
   pub readonly findings: List<Finding> = [],
+  // For each sentence, the first flip in which it has an effect.
+  pub readonly first_uses: Map<Size, Flip> = Map(),
 }
 
 pub fn Search.new() -> Search { Search {} }
@@ -31,6 +33,7 @@ pub fn Search.advance(edit self, season: League, rules: [Rule], real: Standings,
       ranked = standings.rank(season.names.size, games, rules)
       ties = ranked.unresolved().filter(tie => not known.has(tie.teams))
       if not ties.is_empty() { @findings.push(Finding { flip: Flip { at, game }, ties }) }
+      @note_uses(rules.size, ranked, Flip { at, game })
       @flips_tried += 1
     }
 
@@ -38,6 +41,12 @@ pub fn Search.advance(edit self, season: League, rules: [Rule], real: Standings,
   }
 
   @games_done = end
+}
+
+fn Search.note_uses(edit self, sentence_count: Size, ranked: Standings, flip: Flip) {
+  for sentence in 0..sentence_count {
+    if not @first_uses.has(sentence) and ranked.relies_on(sentence) { @first_uses[sentence] = flip }
+  }
 }
 
 // Swapping the scores would leave a draw as it is, so there each side in turn gets one more point.

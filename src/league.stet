@@ -21,3 +21,5 @@ pub fn League.describe(self, game: Game) -> Text {
   away = "{@names[game.away]} {points_text(game.away_points)}"
   "{week}{home}, {away}"
 }
+
+pub fn League.everyone(self) -> List<Team> { List.filled_by(@names.size, team => Team(team)) }

@@ -108,3 +108,20 @@ fn team_names(rows: [Row]) -> List<Text> {
 
   spellings.entry_list().sorted_by(entry => entry.key[..]).map(entry => entry.value)
 }
+
+// Writes these games as a results file.
+pub fn write(names: [Text], games: [Game]) -> Text {
+  var writer = csv.Writer.for_programs(',', line_ending: :lf)
+  writer.write_row(["week", "home", "home_points", "away", "away_points"])
+  for game in games {
+    writer.write_row([
+      game.week,
+      names[game.home],
+      league.points_text(game.home_points),
+      names[game.away],
+      league.points_text(game.away_points),
+    ])
+  }
+
+  writer.take_text()
+}

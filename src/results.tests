@@ -42,3 +42,15 @@ test "scores whose total could overflow are refused" {
 }
 
 test "no text causes a panic" (rows: Text) { _ = problem_with(header + rows) }
+
+test "whatever was read is written so that it reads back the same" (name: Text, week: Text) {
+  odd = "{name}\",;#"
+  season = parse(
+    write([odd, "B"], [Game { week, home: 0, home_points: -0.0001, away: 1, away_points: 100 }])
+  ) catch e {
+    expect e.problem.contains("control character")
+    return
+  }
+
+  expect parse(write(season.names, season.games)) == season
+}

@@ -144,16 +144,20 @@ pub fn Standings.deciding_sentence(self, team: Team) -> Size? {
   @steps.last_where(tried => tried.separates() and tried.tied.has(team))?.sentence
 }
 
-// Returns the tie that this team is left in by the first sentence to separate anyone. If it's left
-// in none, its place depends on the whole league, so this returns everyone.
-pub fn Standings.tie_around(self, team: Team) -> List<Team> {
-  if @first_split() is some(split)
-      and split.groups.first_where(group => group.has(team)) is some(group)
-      and group.size > 1 {
-    return group
+// Returns the tie that these teams are left in by the first sentence to separate anyone. If they
+// aren't in one, their places depend on the whole league, so this returns everyone.
+pub fn Standings.tie_around(self, teams: [Team]) -> List<Team> {
+  if @first_split() is some(split) {
+    for group in split.groups {
+      if group.size > 1 and teams.all(team => group.has(team)) { return group }
+    }
   }
 
   @places.flat_map(place => place.teams).sorted()
 }
 
 pub fn Standings.first_split(self) -> Step? { @steps.first_where(tried => tried.separates()) }
+
+pub fn Standings.relies_on(self, sentence: Size) -> Bool {
+  @steps.any(tried => tried.relies_on(sentence))
+}

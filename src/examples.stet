@@ -1,0 +1,91 @@
+// Chooses the worked examples for a rulebook, and the results that each one needs.
+import ./explain { Line }
+import ./flips { Flip, Search }
+import ./league { League, Team }
+import ./results
+import ./rule { Rule }
+import ./standings { Standings }
+
+// A weak rulebook leaves a tie after almost any flip, and nobody would read them all.
+const max_flipped_ties = 5
+
+// `results` is a whole results file, from which the rules give this `working`.
+pub data Example { title: Text, working: List<Line>, results: Text }
+
+// Works out the real standings, each sentence that only a flip brings into play, and the first few
+// ties that a flip leaves unresolved. `search` has to be finished.
+pub fn choose(season: League, rules: [Rule], search: Search) -> List<Example> {
+  real = standings.rank(season.names.size, season.games, rules)
+  var examples: List<Example> = [whole_league(season, rules, real)]
+  for sentence in 0..rules.size {
+    if not real.relies_on(sentence) and search.first_uses.get(sentence) is some(flip) {
+      examples.push(sentence_at_work(season, rules, flip, sentence))
+    }
+  }
+
+  var shown = List<List<Team>>()
+  for finding in search.findings {
+    for tie in finding.ties {
+      if shown.size < max_flipped_ties and not shown.has(tie.teams) {
+        shown.push(tie.teams)
+        examples.push(unresolved_tie(season, rules, finding.flip, tie.teams))
+      }
+    }
+  }
+
+  examples
+}
+
+fn whole_league(season: League, rules: [Rule], real: Standings) -> Example {
+  Example {
+    title: "The real standings",
+    working: explain.tie_lines(season, rules, real, season.everyone()),
+    results: results.write(season.names, season.games),
+  }
+}
+
+fn sentence_at_work(season: League, rules: [Rule], flip: Flip, sentence: Size) -> Example {
+  flipped = flip.applied_to(season)
+  ranked = standings.rank(flipped.names.size, flipped.games, rules)
+  tried = ranked.steps.first_where(candidate => candidate.relies_on(sentence))
+    else panic("the search saw it used")
+  title = "Sentence {sentence + 1} would be needed if {flip.describe(season)}"
+  tie_example(title, flipped, rules, ranked, tried.tied)
+}
+
+fn unresolved_tie(season: League, rules: [Rule], flip: Flip, teams: [Team]) -> Example {
+  flipped = flip.applied_to(season)
+  ranked = standings.rank(flipped.names.size, flipped.games, rules)
+  title = "{explain.name_list(season, teams)} would be unresolved if {flip.describe(season)}"
+  tie_example(title, flipped, rules, ranked, teams)
+}
+
+// The tied teams' own games are usually enough. But an opponent with half a season can land in the
+// tie, so they're tried as a reader would try them, and otherwise the example gets every game.
+fn tie_example(
+  title: Str,
+  season: League,
+  rules: [Rule],
+  ranked: Standings,
+  teams: [Team],
+) -> Example {
+  tie = ranked.tie_around(teams)
+  working = explain.tie_lines(season, rules, ranked, tie)
+  own_games = season.games.filter(game => tie.has(game.home) or tie.has(game.away))
+  short = results.write(season.names, own_games)
+  is_enough = working_from(short, rules, tie.map(team => season.names[team])) == working
+  Example {
+    title,
+    working,
+    results: if is_enough { short } else { results.write(season.names, season.games) },
+  }
+}
+
+// Returns what the editor would show about these teams if it were opened on this results file.
+fn working_from(file: Str, rules: [Rule], names: [Text]) -> List<Line>? {
+  season = results.parse(file) catch _ { return none }
+  ranked = standings.rank(season.names.size, season.games, rules)
+  teams: List<Team> =
+    names.map(name => season.names.find(name) else panic("its games are in the file"))
+  explain.tie_lines(season, rules, ranked, ranked.tie_around(teams))
+}
