@@ -22,6 +22,9 @@ pub data Draft { at: Size, is_replacement: Bool, text: Text }
 // The steps behind one place in the standings, or one flip.
 pub data Working { title: Text, lines: List<Line> }
 
+// What the editor needs an answer to before it goes on.
+pub type Question = quit_unsaved | replace_changed_file
+
 data Version { rulebook: Rulebook, selected: Size }
 
 // The state is copied for every key, so its large parts are frozen.
@@ -30,9 +33,13 @@ pub type App {
   pub readonly rulebook: Rulebook,
   pub readonly standings: Frozen<Standings>,
   pub readonly search: Frozen<Search> = Frozen.of(Search.new()),
+  // The rules that the file had when it was last read or saved.
+  pub saved: Rulebook,
   history: List<Frozen<Version>> = [],
   pub draft: Draft? = none,
   pub working: Frozen<Working>? = none,
+  pub question: Question? = none,
+  pub notice: Line? = none,
   pub page: Page = :sentence,
   pub selected: Size = 0,
   pub selected_team: Size = 0,
@@ -41,7 +48,7 @@ pub type App {
 
 pub fn App.new(take season: League, take book: Rulebook) -> App {
   ranked = standings.rank(season.names.size, season.games, book.rules())
-  App { league: Frozen.of(season), rulebook: book, standings: Frozen.of(ranked) }
+  App { league: Frozen.of(season), rulebook: book, saved: book, standings: Frozen.of(ranked) }
 }
 
 pub fn App.standings_by(self, book: Rulebook) -> Standings {
@@ -60,6 +67,8 @@ pub fn App.continue_search(edit self) {
   )
   @search = Frozen.of(search)
 }
+
+pub fn App.is_saved(self) -> Bool { @rulebook == @saved }
 
 pub fn App.explain_team(edit self) {
   team = @standings.entries()[@selected_team].team
@@ -146,6 +155,7 @@ fn App.change_to(edit self, take book: Rulebook, selected: Size) {
 fn App.show(edit self, take book: Rulebook, selected: Size) {
   @standings = Frozen.of(@standings_by(book))
   @search = Frozen.of(Search.new())
+  @notice = none
   @rulebook = book
   @selected = selected
 }

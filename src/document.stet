@@ -1,10 +1,16 @@
 // The rulebook's file, which is Markdown. The editor owns the numbered list under "## Rules" and
 // the worked examples between two markers. It keeps whatever else the commissioner has written.
+import ./examples { Example }
 import ./rulebook { Rulebook, Sentence }
 
 const rules_heading = "## Rules"
 const examples_start = "<!-- Start of the worked examples, which are rewritten at each save. -->"
 const examples_end = "<!-- End of the worked examples. -->"
+
+const reproducing =
+  "To reproduce an example, save its CSV block as a file, and open that with this rulebook."
+
+const flipping = "To reproduce one, change that game's score in the results of Example 1."
 
 // The commissioner's own lines, from before and after the editor's part.
 pub data Surroundings { before: List<Text> = ["# Tiebreak rules", ""], after: List<Text> = [] }
@@ -64,4 +70,35 @@ fn own_lines(lines: [Str], first: Size) -> List<Text> {
 
   own.remove_range(start, start + size + 1)
   own
+}
+
+// `tie_notes` has a line for each flip that leaves an unresolved tie.
+pub fn write(around: Surroundings, book: Rulebook, worked: [Example], tie_notes: [Text]) -> Text {
+  var lines = around.before + [rules_heading, ""]
+  for at, sentence in book.sentences { lines.push("{at + 1}. {sentence.text}") }
+  lines += ["", examples_start, "", "## How the rules are read", ""]
+  for at, sentence in book.sentences { lines.push("{at + 1}. {sentence.rule.wording()}") }
+  lines += ["", "## Worked examples", "", reproducing, ""]
+  for at, example in worked { lines += example_lines(at + 1, example) }
+  lines += ["## Flips that leave an unresolved tie", ""]
+  lines += if tie_notes.is_empty() {
+    ["There are none."]
+  } else {
+    [flipping, ""] + tie_notes.map(note => "- {note}")
+  }
+
+  lines += ["", examples_end]
+  "{(lines + around.after).join("\n")}\n"
+}
+
+fn example_lines(number: Int, example: Example) -> List<Text> {
+  working = example.working.map(line => line.text).join("\n")
+  [
+    "### Example {number}: {example.title}",
+    "",
+    "```text\n{working}\n```",
+    "",
+    "```csv\n{example.results}```",
+    "",
+  ]
 }

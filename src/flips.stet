@@ -1,4 +1,5 @@
 // Flips one result at a time, to find the ties that the rules wouldn't have settled.
+import ./explain
 import ./league { Game, League }
 import ./rule { Rule }
 import ./standings { Place, Standings }
@@ -74,4 +75,8 @@ pub fn Flip.describe(self, season: League) -> Text {
   (winner, loser) = if @game.home_points > @game.away_points { (home, away) } else { (away, home) }
   week = if @game.week.is_empty() { "" } else { " in week {@game.week}" }
   "{winner.0} had beaten {loser.0} {winner.1} to {loser.1}{week}"
+}
+
+pub fn Finding.tied_names(self, season: League) -> Text {
+  @ties.map(tie => explain.name_list(season, tie.teams)).join(", or ")
 }

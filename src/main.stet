@@ -20,10 +20,10 @@ Options is cli.Cli { results as "RESULTS", rulebook as "RULEBOOK" }
 const time_to_stop = 5s
 
 // Takes over the terminal, runs the view until it ends, and then puts the terminal back.
-fn run_on_screen(edit app: App) -> ui.Ending {
+fn run_on_screen(edit app: App, file: Path) -> ui.Ending {
   (ending, received) = terminal.full_screen(time_to_stop, screen => with ScreenIo = screen.io() {
     ui.run(edit app, (edit draft, edit provider) => with ui.View = edit provider {
-      view.show(edit draft)
+      view.show(edit draft, file)
     })
   })
 
@@ -34,7 +34,13 @@ fn run_on_screen(edit app: App) -> ui.Ending {
 
 fn load(options: Options) -> App {
   season = storage.load_results(options.results.path())
-  App.new(season, storage.load_rulebook(options.rulebook.path()).rulebook)
+  App.new(season, storage.load_rulebook(options.rulebook.path()))
+}
+
+// However the editor ended, what the commissioner typed can still be copied from the terminal.
+fn print_unsaved(app: App) {
+  Console.print("These rules weren't saved:")
+  for at, sentence in app.rulebook.sentences { Console.print("{at + 1}. {sentence.text}") }
 }
 
 fn main() -> u8 {
@@ -43,10 +49,11 @@ fn main() -> u8 {
     return io.report(1, "tiebreak: {system.unquoted_line(e.message)}")
   }
 
-  ending = run_on_screen(edit app) catch e {
+  ending = run_on_screen(edit app, options.rulebook.path()) catch e {
     return io.report(1, "tiebreak: can't use the terminal: {e}")
   }
 
+  if not app.is_saved() { print_unsaved(app) }
   match ending {
     :quit => 0
     :interrupted => 130  // as a shell reports Ctrl-C

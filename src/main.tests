@@ -1,6 +1,10 @@
 // These tests run the real main on a simulated machine.
 import extra/tui
-import server/scenarios { HostProcess, becomes_true, run_command, start_command, write_file }
+import server/scenarios {
+  HostProcess, becomes_true, wait, read_file, run_command, set_disk_fault, start_command,
+  write_file,
+}
+import ./document
 
 const command = "results.csv rules.md"
 const two_games = "home,home_points,away,away_points\nOwls,90,Hawks,80\nHawks,95,Owls,70\n"
@@ -48,5 +52,104 @@ test "it says why it can't start" with scenarios {
 
     write_file("rules.md", "## Rules\n1. Most wins.\n2. Most goals.\n")
     expect run_command(command).stderr.starts_with("tiebreak: rules.md, line 3: Expected wins")
+  })
+}
+
+const one_rule = "# Ours\n\n## Rules\n\n1. Most wins.\n\n## Dues\n$20\n"
+
+fn start_on_one_rule() -> HostProcess {
+  write_file("results.csv", two_games)
+  write_file("rules.md", one_rule)
+  start_editor()
+}
+
+fn saved_file() -> Text { read_file("rules.md") else panic("the rulebook is gone") }
+
+fn saved_rules() -> Text {
+  document.parse(saved_file()).rulebook.sentences.map(sentence => sentence.text).join(" ")
+}
+
+test "a new rulebook is saved with its examples, and opens again" with scenarios {
+  scenarios.run(main, autostart: false, () => {
+    write_file("results.csv", two_games)
+    editor = start_editor()
+    press(editor, "aMost wins.\rq", "changes that aren't saved")
+    editor.type_text("s")
+    expect editor.wait_for_exit(1s) == 0
+
+    first = saved_file()
+    expect first.contains("Hawks and Owls are unresolved")
+    expect first.contains("```csv\nweek,home,home_points,away,away_points\n,Owls,90,Hawks,80\n")
+
+    press(start_editor(), "s", "Saved")
+    expect saved_file() == first and read_file("results.csv") == two_games
+  })
+}
+
+test "the commissioner's own text is kept, even if it's added while the editor is open"
+    with scenarios {
+  scenarios.run(main, autostart: false, () => {
+    editor = start_on_one_rule()
+    write_file("rules.md", one_rule + "By August.\n")
+    press(editor, "aMost points.\rs", "Saved")
+    expect saved_file().starts_with("# Ours\n\n## Rules\n\n1. Most wins.\n2. Most points.\n")
+    expect saved_file().ends_with("## Dues\n$20\nBy August.\n")
+  })
+}
+
+test "of two editors that save at once, the later asks before it replaces the other's rules"
+    with scenarios {
+  scenarios.run(main, autostart: false, () => {
+    first = start_on_one_rule()
+    second = start_editor()
+    first.type_text("aMost points.\rs")
+    second.type_text("aFewest losses.\rs")
+    wait(5s)
+
+    first_won = saved_rules() == "Most wins. Most points."
+    (winner, loser) = if first_won { (first, second) } else { (second, first) }
+    expect screen(winner).contains("Saved") and screen(loser).contains("Someone else has changed")
+    press(loser, "r", "Saved")
+    expect saved_rules()
+      == if first_won { "Most wins. Fewest losses." } else { "Most wins. Most points." }
+  })
+}
+
+test "a file that has stopped being a rulebook is left alone" with scenarios {
+  scenarios.run(main, autostart: false, () => {
+    editor = start_on_one_rule()
+    write_file("rules.md", "Shopping list")
+    press(editor, "s", "isn't a rulebook")
+    expect saved_file() == "Shopping list"
+  })
+}
+
+test "after a failed save the editor stays open, and prints the rules if it's stopped"
+    with scenarios {
+  scenarios.run(main, autostart: false, () => {
+    editor = start_on_one_rule()
+    set_disk_fault(:full)
+    press(editor, "aMost points.\rqs", "Couldn't save")
+    expect editor.exit_code() is none and saved_file() == one_rule
+
+    editor.signal(:term)
+    expect editor.wait_for_exit(10s) is not none
+    expect screen(editor).contains("These rules weren't saved:")
+      and screen(editor).contains("2. Most points.")
+  })
+}
+
+test "whatever fails during a save, the file has the old rules or the new ones" with scenarios {
+  scenarios.run(main, autostart: false, () => {
+    editor = start_on_one_rule()
+    press(editor, "aMost points.\r", "not saved")
+    simulate(() => {
+      editor.type_text("s")
+      wait(5s)
+    })
+
+    is_new = saved_rules() == "Most wins. Most points."
+    expect is_new or (saved_file() == one_rule and not screen(editor).contains("Saved"))
+    expect saved_file().ends_with("## Dues\n$20\n")
   })
 }

@@ -1,8 +1,9 @@
-// Reads the commissioner's files, and words what goes wrong with them.
+// Reads and saves the commissioner's files, and words what goes wrong with them.
 import io
-import ./document { Document }
+import ./document { Document, Surroundings }
 import ./league { League }
 import ./results
+import ./rulebook { Rulebook }
 
 pub data FileProblem { message: Text }
 
@@ -14,13 +15,38 @@ pub fn load_results(path: Path) -> League {
 }
 
 // A file that isn't there yet is an empty rulebook.
-pub fn load_rulebook(path: Path) -> Document {
-  text = io.read_text(path) catch e {
-    if e.reason is :missing { return Document {} }
+pub fn load_rulebook(path: Path) -> Rulebook {
+  contents = io.read(path) catch e {
+    if e.reason is :missing { return Rulebook.new() }
     fail FileProblem { message: "{e.unquoted()}" }
   }
 
+  read_document(path, contents).rulebook
+}
+
+fn read_document(path: Path, contents: [u8]) -> Document {
+  text = contents.utf8() else fail FileProblem { message: "{path.display()} isn't UTF-8 text" }
   document.parse(text) catch e {
     fail FileProblem { message: "{path.display()}, line {e.line}: {e.problem}" }
+  }
+}
+
+// Someone else has changed the rules in the file.
+pub data Conflict {}
+
+// The file is read again, so that text which was added to it meanwhile is kept. Its rules are only
+// replaced if `may_replace` accepts them.
+pub fn save_rulebook(
+  path: Path,
+  may_replace: pure fn(Rulebook) -> Bool,
+  write: pure fn(Surroundings) -> Text,
+) {
+  io.update(path, had => {
+    contents = had else return write(Surroundings {}).into_bytes()
+    current = read_document(path, contents)
+    if not may_replace(current.rulebook) { fail Conflict {} }
+    write(current.surroundings).into_bytes()
+  }) catch io.Error(e) {
+    fail FileProblem { message: "{e.unquoted()}" }
   }
 }

@@ -5,6 +5,7 @@ import ./app { App, Draft, Page }
 import ./explain { Line, Tone }
 import ./league { League, points_text }
 import ./rulebook { Rulebook }
+import ./saving
 import ./standings { Entry, Standings }
 import ./tally { Tally }
 
@@ -40,23 +41,27 @@ const standings_columns = [
   ui.TableColumn { title: "Settled by" },
 ]
 
-pub fn show(edit state: App) {
+// `file` is where the rulebook is saved.
+pub fn show(edit state: App, file: Path) {
   title_line(state)
-  ui.panel("Rules", height: :fit, padding: (1, 0), () => rules_list(edit state))
+  title = if state.is_saved() { "Rules" } else { "Rules (not saved)" }
+  ui.panel(title, height: :fit, padding: (1, 0), () => rules_list(edit state))
   if state.draft is none {
     page_tabs(edit state)
     current_page(edit state)
-    shortcuts(edit state)
+    shortcuts(edit state, file)
   } else {
     draft_editor(edit state)
   }
 
+  if state.notice is some(notice) { indented_line(notice) }
   ui.key_help()
   working_dialog(edit state)
+  question_dialog(edit state, file)
   if state.is_searching() and ui.every("search", 1ms) { state.continue_search() }
 }
 
-fn shortcuts(edit state: App) {
+fn shortcuts(edit state: App, file: Path) {
   if ui.is_pressed(:char('a'), help: "add") { state.start_adding() }
   if not state.rulebook.sentences.is_empty() {
     if ui.is_pressed(:char('e'), help: "edit") { state.start_editing() }
@@ -68,7 +73,10 @@ fn shortcuts(edit state: App) {
   if state.page is :standings and ui.is_pressed(:enter, help: "why") { state.explain_team() }
   if state.page is :flips and ui.is_pressed(:enter, help: "why") { state.explain_finding() }
   if state.can_undo() and ui.is_pressed(:char('u'), help: "undo") { state.undo() }
-  if ui.is_pressed(:char('q'), help: "quit") { ui.quit() }
+  if ui.is_pressed(:char('s'), help: "save") { _ = saving.save(edit state, file) }
+  if ui.is_pressed(:char('q'), help: "quit") {
+    if state.is_saved() { ui.quit() } else { state.question = :quit_unsaved }
+  }
 }
 
 fn title_line(state: App) {
@@ -257,7 +265,7 @@ fn flips_page(edit state: App) {
   ui.autofocus("flips")
   state.selected_finding = ui.list("flips", findings.size, state.selected_finding, at => {
     finding = findings[at]
-    ties = finding.ties.map(tie => explain.name_list(state.league, tie.teams)).join("; ")
+    ties = finding.tied_names(state.league)
     ui.text("If {finding.flip.describe(state.league)}")
     indented_line(Line { text: "  nothing separates {ties}", tone: :unresolved })
   })
@@ -268,6 +276,31 @@ fn working_dialog(edit state: App) {
   ui.dialog("working", working.title, width: :percent(96), height: :percent(90), () => {
     scrolling_lines("steps", working.lines)
     if ui.is_pressed(:escape, help: "close") or ui.is_pressed(:enter) { state.working = none }
+    ui.key_help()
+  })
+}
+
+fn question_dialog(edit state: App, file: Path) {
+  question = state.question else return
+  ui.dialog("{question}", "Not saved", width: :fixed(60), gap: 1, () => {
+    match question {
+      :quit_unsaved => {
+        ui.text("The rules have changes that aren't saved.")
+        if ui.is_pressed(:char('s'), help: "save and quit") and saving.save(edit state, file) {
+          ui.quit()
+        }
+
+        if ui.is_pressed(:char('x'), help: "quit without saving") { ui.quit() }
+      }
+      :replace_changed_file => {
+        ui.text("Someone else has changed the rules in {file.display()}.")
+        if ui.is_pressed(:char('r'), help: "replace theirs") {
+          _ = saving.save(edit state, file, overwrites: true)
+        }
+      }
+    }
+
+    if ui.is_pressed(:escape, help: "go back") { state.question = none }
     ui.key_help()
   })
 }

@@ -17,7 +17,10 @@ fn Editor.new(sentences: Str) -> Editor {
 // Types the keys, and returns the screen's text with each run of spaces as one.
 fn Editor.press(edit self, keys: Str) -> Text {
   @session.send_keys(keys)
-  frame = @session.render((edit provider) => with ui.View = edit provider { show(edit @state) })
+  frame = @session.render((edit provider) => with ui.View = edit provider {
+    show(edit @state, "rules.md")
+  })
+
   frame.text().lines().map(line => line.words().list().join(" ")).join("\n")
 }
 

@@ -34,9 +34,12 @@ fn main() {
   terminal = Exec.stream(child, :input) else panic("it has no terminal")
   var screen = tui.Pane.new(80, 24, 0)
   wait_for(terminal, edit screen, "8 teams, 40 games")
+  terminal.add("aMost wins.\rs".bytes)
+  wait_for(terminal, edit screen, "Saved rules.md")
   terminal.add("q".bytes)
 
   // Read to the end, since it can't end while the terminal's buffer is full.
   while tasks.limit_waits(10s, () => terminal.next()) is not none {}
   if not exec.wait_for_end(child) is :exited(0) { panic("it didn't end cleanly") }
+  if not io.read_text("rules.md").contains("1. Most wins.") { panic("the rule wasn't saved") }
 }
