@@ -132,8 +132,9 @@ fn rules_list(edit state: App) {
 fn draft_editor(edit state: App) {
   edit draft = state.draft else return
   var is_entered = false
-  ui.panel("Sentence {draft.at + 1}", height: :fit, padding: (1, 0), () => {
-    is_entered = ui.text_input("draft", edit draft.text, placeholder: "Most wins.", max_rows: 3)
+  ui.panel("Sentence {draft.at + 1} (Enter accepts it)", height: :fit, padding: (1, 0), () => {
+    is_entered =
+      ui.text_input("draft", edit draft.text, placeholder: "Type a sentence", max_rows: 3)
     ui.autofocus("draft")
   })
 
@@ -142,7 +143,7 @@ fn draft_editor(edit state: App) {
     ui.scroll_list("preview", preview.size, takes_focus: false, at => indented_line(preview[at]))
   })
 
-  if is_entered or ui.is_pressed(:enter, help: "accept") { state.accept_draft() }
+  if is_entered { state.accept_draft() }
   if ui.is_pressed(:escape, help: "cancel") { state.draft = none }
 }
 
@@ -273,7 +274,7 @@ fn flips_page(edit state: App) {
 
 fn working_dialog(edit state: App) {
   working = state.working else return
-  ui.dialog("working", working.title, width: :percent(96), height: :percent(90), () => {
+  ui.dialog("working", working.title, width: :percent(100), height: :percent(100), () => {
     scrolling_lines("steps", working.lines)
     if ui.is_pressed(:escape, help: "close") or ui.is_pressed(:enter) { state.working = none }
     ui.key_help()
