@@ -153,7 +153,13 @@ fn verdict_lines(season: League, tried: Step) -> List<Line> {
   if not tried.separates() { return [Line { text: "  Separates nobody." }] }
 
   level = tried.groups.filter(group => group.size > 1)
-  [Line { text: "  Separates {order(season, tried.groups)}", tone: :settled }]
+  split = if tried.next is :stated(:leaders_first, _) {
+    tried.groups.map(group => name_list(season, group)).join(" > ")
+  } else {
+    order(season, tried.groups)
+  }
+
+  [Line { text: "  Separates {split}", tone: :settled }]
     + level.flat_map(group => next_lines(season, tried, group))
 }
 
@@ -162,7 +168,9 @@ fn next_lines(season: League, split: Step, group: [Team]) -> List<Line> {
   who = name_list(season, group)
   match split.next {
     :makes_no_difference => []
-    :stated(:start_over, source) => [Line { text: "  {who} start over, by sentence {source + 1}." }]
+    :stated(:start_over, source) | :stated(:leaders_first, source) => [
+      Line { text: "  {who} start over, by sentence {source + 1}." },
+    ]
     :stated(:carry_on, source) => [Line { text: "  {who} carry on, by sentence {source + 1}." }]
     :unstated => [Line { text: "  Nothing says whether {who} start over.", tone: :unresolved }]
   }

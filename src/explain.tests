@@ -75,3 +75,10 @@ test "a tie is followed from how it arose to why it's unresolved" {
       B and C are unresolved: the rules don't say whether to start over when a team drops out.
     """
 }
+
+test "teams that start over behind the leaders aren't called level" {
+  sentences =
+    "Most wins. Most points head to head; place only the leaders, and start over with the rest."
+  expect explained(sentences, 1)
+    .contains("Separates A > B and C\n  B and C start over, by sentence 2.")
+}

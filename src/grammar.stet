@@ -3,7 +3,7 @@
 //
 //     sentence   = restart | [lead-in] comparison [restart]
 //     comparison = [condition] [direction] [scope] measure [scope] [condition]
-//     restart    = drop-out action | action drop-out
+//     restart    = drop-out action | action drop-out | leaders-first
 //
 // A restart always names the drop-out. Otherwise "most wins, if two teams are tied, start over"
 // could be read in two ways.
@@ -67,10 +67,16 @@ table condition_phrases(condition: Condition) -> List<Text> {
   ]
 }
 
-table action_phrases(restart: Restart) -> List<Text> {
-  :start_over => ["start over", "start again", "restart"]
-  :carry_on   => ["carry on", "continue", "keep going", "do not start over", "dont start over"]
-}
+const start_overs: List<Text> = ["start over", "start again", "restart"]
+
+const carry_ons: List<Text> = [
+  "carry on", "continue", "keep going", "do not start over", "dont start over",
+]
+
+const leaders_first: List<Text> = [
+  "place only leaders and start over with rest",
+  "place only leader and start over with rest",
+]
 
 // Leagues disagree about whether allowing many points is good, so that has to be spelled out.
 table best_direction(measure: Measure) -> Direction? {
@@ -124,14 +130,18 @@ fn Words.comparison(edit self) -> Comparison {
 }
 
 fn Words.restart(edit self) -> Restart? {
+  if @eat(leaders_first) { return :leaders_first }
   if @eat(drop_outs) {
-    return @choose(Restart.all, action_phrases)
-      else fail @expected("\"start over\" or \"carry on\"")
+    return @action() else fail @expected("\"start over\" or \"carry on\"")
   }
 
-  action = try @choose(Restart.all, action_phrases)
+  action = try @action()
   if not @eat(drop_outs) { fail @expected("\"when a team drops out\"") }
   action
+}
+
+fn Words.action(edit self) -> Restart? {
+  if @eat(start_overs) { :start_over } else if @eat(carry_ons) { :carry_on } else { none }
 }
 
 // Takes the longest phrase that comes next, so that "points allowed" isn't read as "points".

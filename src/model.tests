@@ -13,6 +13,15 @@ pub fn teams_ahead(team_count: Size, games: [Game], rules: [Rule], team: Team) -
     :compare(comparison) = rules[current] else continue
     if not applies(games, comparison, tied) { continue }
 
+    restart = comparison.restart else general_restart(rules)
+    leaders = tied.filter(a => tied.all(b => lead(games, comparison, tied, a, b) >= 0))
+    if restart == :leaders_first and not leaders.has(team) {
+      ahead += leaders.size
+      tied = tied.filter(other => not leaders.has(other))
+      at = 0
+      continue
+    }
+
     level = tied.filter(other => lead(games, comparison, tied, other, team) == 0)
     if level.size == tied.size { continue }
 
@@ -22,8 +31,8 @@ pub fn teams_ahead(team_count: Size, games: [Game], rules: [Rule], team: Team) -
       earlier is :compare(seen) and (seen.scope != :all_games or seen.condition is not none)
     })
 
-    match comparison.restart else general_restart(rules) {
-      some(:start_over) => at = 0
+    match restart {
+      some(:start_over) | some(:leaders_first) => at = 0
       some(:carry_on) => {}
       none => if could_differ { break }
     }

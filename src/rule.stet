@@ -28,6 +28,8 @@ pub table Condition | wording: Str {
 pub table Restart | wording: Str {
   start_over      | "when a team drops out, start over"
   carry_on        | "when a team drops out, carry on"
+  // Only the best score drops out, and the other teams stay tied however they scored.
+  leaders_first   | "place only the leaders, and start over with the rest"
 }
 
 pub data Comparison {

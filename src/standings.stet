@@ -79,12 +79,14 @@ fn try_sentence(
   tied: [Team],
 ) -> Step {
   reading = step.compare(schedules, comparison, tied)
+  next = next_after(rules, sentence, comparison)
   groups: List<List<Team>> = match reading {
     :skipped(_) => [copy tied]
+    :compared(rows) if next is :stated(:leaders_first, _) => step.leaders_and_rest(rows)
     :compared(rows) => step.groups_by_score(rows)
   }
 
-  Step { sentence, tied, reading, groups, next: next_after(rules, sentence, comparison) }
+  Step { sentence, tied, reading, groups, next }
 }
 
 fn next_after(rules: [Rule], sentence: Size, comparison: Comparison) -> Next {
@@ -118,7 +120,7 @@ pub fn Step.relies_on(self, sentence: Size) -> Bool {
 // Returns the sentence that the teams who are still level go to, if the rulebook says.
 fn Step.resumes_at(self) -> Size? {
   match @next {
-    :stated(:start_over, _) => 0
+    :stated(:start_over, _) | :stated(:leaders_first, _) => 0
     :stated(:carry_on, _) | :makes_no_difference => @sentence + 1
     :unstated => none
   }

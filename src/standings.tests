@@ -38,6 +38,14 @@ test "a sentence's own restart overrides the rulebook's" {
   expect order(circle, own + "When a team drops out, carry on.") == "A C B D E"
 }
 
+test "a rulebook can place only the leaders, though the others' scores differ" {
+  // B now has more points than C, who beat it.
+  games = circle.replace("B 10 D", "B 15 D")
+  expect order(games, ladder + "When a team drops out, start over.") == "A B C D E"
+  expect order(games, ladder + "Place only the leaders, and start over with the rest.")
+    == "A C B D E"
+}
+
 test "a rulebook that doesn't say whether to start over leaves the tie unresolved" {
   expect ranked(league_of(circle), rules_of(ladder)).unresolved()
     == [Place { teams: [1, 2], gap: :restart_unstated }]

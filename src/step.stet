@@ -55,3 +55,11 @@ pub fn groups_by_score(rows: [Row]) -> List<List<Team>> {
 
   groups
 }
+
+// Returns the teams with the best score, and then any others as one group.
+pub fn leaders_and_rest(rows: [Row]) -> List<List<Team>> {
+  best = rows.map(row => row.score).max() else return []
+  leaders = rows.filter(row => row.score == best).map(row => row.team)
+  rest = rows.filter(row => row.score < best).map(row => row.team)
+  if rest.is_empty() { [leaders] } else { [leaders, rest] }
+}

@@ -22,6 +22,7 @@ const wording_help = """
               if they have all played each other (equally often)
   At the end of a sentence, or as one for the whole rulebook:
               when a team drops out, start over (or carry on)
+              place only the leaders, and start over with the rest
   """
 
 table tone_style(tone: Tone) -> Style {
