@@ -29,17 +29,101 @@ pub data Place { teams: List<Team>, gap: Gap? }
 
 pub data Standings { places: List<Place>, steps: List<Step> }
 
+// Whether some step gives `a` a better score than `b`.
+spec fn is_justified(steps: [Step], a: Team, b: Team) -> Bool {
+  any tried in steps {
+    tried.reading is :compared(rows) and step.outscores(rows, a, b)
+  }
+}
+
+spec fn are_justified(places: [Place], steps: [Step]) -> Bool {
+  every j in 0..places.size {
+    every i in 0..j {
+      every a in places[i].teams {
+        every b in places[j].teams { is_justified(steps, a, b) }
+      }
+    }
+  }
+}
+
+// Whether the step applies a sentence of the rulebook, to the games that it says for its teams.
+spec fn is_by_the_book(tried: Step, schedules: [List<Meeting>], rules: [Rule]) -> Bool {
+  tried.sentence < rules.size
+    and rules[tried.sentence] is :compare(comparison)
+    and if tried.reading is :compared(rows) {
+      step.are_right(rows, schedules, comparison, tried.tied)
+    } else {
+      true
+    }
+}
+
+// Whether some step separated exactly these teams, as one group, from the rest of its tie.
+spec fn was_left_tied(steps: [Step], teams: [Team]) -> Bool {
+  any split in steps { split.groups.size > 1 and split.groups.has(teams) }
+}
+
+// Whether each step is about `tied`, or about a group that a step left tied.
+spec fn follow_from(steps: [Step], tied: [Team]) -> Bool {
+  every tried in steps { tried.tied == tied or was_left_tied(steps, tried.tied) }
+}
+
+spec fn is_placed(places: [Place], team: Team) -> Bool {
+  any place in places { place.teams.has(team) }
+}
+
 pub fn rank(team_count: Size, games: [Game], rules: [Rule]) -> Standings {
+  // Every team has a place, and is only behind those that a step scored higher.
+  claim every team in 0..team_count { is_placed(result.places, team) }
+  claim are_justified(result.places, result.steps)
+
+  // Each of those scores comes from a written sentence, and from exactly the games that it names.
+  claim every tried in result.steps {
+    tried.sentence < rules.size
+      and rules[tried.sentence] is :compare(comparison)
+      and if tried.reading is :compared(rows) {
+        every row in rows {
+          tried.tied.has(row.team)
+            and tally.adds_up(
+              row.tally,
+              tally.meetings_of(games, row.team),
+              comparison.scope,
+              tried.tied,
+            )
+            and tally.is_score(row.score, row.tally, comparison)
+        }
+      } else {
+        true
+      }
+  }
+
+  // The teams in a step are the whole league, or a group that a step left tied.
+  claim every tried in result.steps {
+    tried.tied == range_list(0, team_count) or was_left_tied(result.steps, tried.tied)
+  }
+
   everyone = List.filled_by(team_count, team => Team(team))
   settle(tally.schedules(team_count, games), rules, everyone, 0)
 }
 
 // Ranks the tied teams, beginning at the sentence `first`.
 fn settle(schedules: [List<Meeting>], rules: [Rule], tied: [Team], first: Size) -> Standings {
+  claim every team in tied { is_placed(result.places, team) }
+  claim every place in result.places {
+    every team in place.teams { tied.has(team) }
+  }
+
+  claim are_justified(result.places, result.steps)
+  claim every tried in result.steps { is_by_the_book(tried, schedules, rules) }
+  claim follow_from(result.steps, tied)
+
   if tied.size <= 1 { return one_place(tied, none) }
 
   var steps = List<Step>()
   for sentence in first..rules.size {
+    invariant every earlier in steps {
+      is_by_the_book(earlier, schedules, rules) and earlier.tied == tied
+    }
+
     :compare(comparison) = rules[sentence] else continue
     tried = try_sentence(schedules, rules, sentence, comparison, tied)
     steps.push(tried)
@@ -52,9 +136,56 @@ fn settle(schedules: [List<Meeting>], rules: [Rule], tied: [Team], first: Size) 
   Standings { ..one_place(tied, :out_of_sentences), steps }
 }
 
+// Whether each team is ahead of those in later places by one of these steps, or by its group.
+spec fn are_explained(places: [Place], steps: [Step], groups: [List<Team>]) -> Bool {
+  every j in 0..places.size {
+    every i in 0..j {
+      every a in places[i].teams {
+        every b in places[j].teams {
+          is_justified(steps, a, b) or any later in 0..groups.size {
+            groups[later].has(b) and any sooner in 0..later { groups[sooner].has(a) }
+          }
+        }
+      }
+    }
+  }
+}
+
 fn settle_groups(schedules: [List<Meeting>], rules: [Rule], split: Step) -> Standings {
+  claim every group in split.groups {
+    every team in group { is_placed(result.places, team) }
+  }
+
+  claim every place in result.places {
+    every team in place.teams {
+      any group in split.groups { group.has(team) }
+    }
+  }
+
+  claim are_explained(result.places, result.steps, split.groups)
+  claim every tried in result.steps { is_by_the_book(tried, schedules, rules) }
+  claim every tried in result.steps {
+    split.groups.has(tried.tied) or was_left_tied(result.steps, tried.tied)
+  }
+
   var all = Standings { places: [], steps: [] }
-  for group in split.groups {
+  for done, group in split.groups {
+    invariant every i in 0..done {
+      every team in split.groups[i] { is_placed(all.places, team) }
+    }
+
+    invariant every place in all.places {
+      every team in place.teams {
+        any i in 0..done { split.groups[i].has(team) }
+      }
+    }
+
+    invariant are_explained(all.places, all.steps, split.groups)
+    invariant every tried in all.steps { is_by_the_book(tried, schedules, rules) }
+    invariant every tried in all.steps {
+      split.groups.has(tried.tied) or was_left_tied(all.steps, tried.tied)
+    }
+
     ranked = match split.resumes_at() {
       some(sentence) => settle(schedules, rules, group, sentence)
       none => one_place(group, :restart_unstated)
@@ -78,6 +209,20 @@ fn try_sentence(
   comparison: Comparison,
   tied: [Team],
 ) -> Step {
+  claim result.sentence == sentence and result.tied == tied
+  claim if result.reading is :compared(rows) { step.are_right(rows, schedules, comparison, tied) }
+  claim if result.groups.size > 1 {
+    result.reading is :compared(rows) and step.are_in_order(result.groups, rows)
+  }
+
+  claim every group in result.groups {
+    every team in group { tied.has(team) }
+  }
+
+  claim every team in tied {
+    any group in result.groups { group.has(team) }
+  }
+
   reading = step.compare(schedules, comparison, tied)
   next = next_after(rules, sentence, comparison)
   groups: List<List<Team>> = match reading {

@@ -10,13 +10,56 @@ pub type Skip = unmet(Condition) | no_games(Team)
 
 pub type Reading = skipped(Skip) | compared(List<Row>)
 
+// Whether there's a row for each tied team, with that team's totals and the score that they give.
+pub spec fn are_right(
+  rows: [Row],
+  schedules: [List<Meeting>],
+  comparison: Comparison,
+  tied: [Team],
+) -> Bool {
+  rows.size == tied.size and every at, row in rows {
+    row.team == tied[at]
+      and row.team < schedules.size
+      and tally.adds_up(row.tally, schedules[row.team], comparison.scope, tied)
+      and tally.is_score(row.score, row.tally, comparison)
+  }
+}
+
+// Whether these rows give `a` a better score than `b`.
+pub spec fn outscores(rows: [Row], a: Team, b: Team) -> Bool {
+  any first in rows {
+    first.team == a and any second in rows { second.team == b and first.score > second.score }
+  }
+}
+
+// Whether each team outscores all those in later groups.
+pub spec fn are_in_order(groups: [List<Team>], rows: [Row]) -> Bool {
+  every j in 0..groups.size {
+    every i in 0..j {
+      every a in groups[i] {
+        every b in groups[j] { outscores(rows, a, b) }
+      }
+    }
+  }
+}
+
 pub fn compare(schedules: [List<Meeting>], comparison: Comparison, tied: [Team]) -> Reading {
+  claim if result is :compared(rows) { are_right(rows, schedules, comparison, tied) }
+
   if comparison.condition is some(condition) and not is_met(schedules, condition, tied) {
     return :skipped(:unmet(condition))
   }
 
   var rows = List<Row>()
-  for team in tied {
+  for done, team in tied {
+    invariant rows.size == done
+    invariant every at, row in rows {
+      row.team == tied[at]
+        and row.team < schedules.size
+        and tally.adds_up(row.tally, schedules[row.team], comparison.scope, tied)
+        and tally.is_score(row.score, row.tally, comparison)
+    }
+
     totals = Tally.of(schedules[team], comparison.scope, tied)
     score = totals.score(comparison) else return :skipped(:no_games(team))
     rows.push(Row { team, tally: totals, score })
@@ -47,8 +90,33 @@ fn times_met(schedules: [List<Meeting>], a: Team, b: Team) -> Int {
 
 // Returns the teams in groups of equal score, with the best group first.
 pub fn groups_by_score(rows: [Row]) -> List<List<Team>> {
+  claim are_in_order(result, rows)
+  claim every group in result {
+    every team in group {
+      any row in rows { row.team == team }
+    }
+  }
+
+  claim every row in rows {
+    any group in result { group.has(row.team) }
+  }
+
   var groups = List<List<Team>>(), left = copy rows
   while left.map(row => row.score).max() is some(best) {
+    invariant every row in left { rows.has(row) }
+    invariant are_in_order(groups, rows)
+    invariant every group in groups {
+      every team in group {
+        any row in rows {
+          row.team == team and every later in left { row.score > later.score }
+        }
+      }
+    }
+
+    invariant every row in rows {
+      left.has(row) or any group in groups { group.has(row.team) }
+    }
+
     groups.push(left.filter(row => row.score == best).map(row => row.team))
     left.retain(row => row.score < best)
   }
@@ -58,6 +126,17 @@ pub fn groups_by_score(rows: [Row]) -> List<List<Team>> {
 
 // Returns the teams with the best score, and then any others as one group.
 pub fn leaders_and_rest(rows: [Row]) -> List<List<Team>> {
+  claim are_in_order(result, rows)
+  claim every group in result {
+    every team in group {
+      any row in rows { row.team == team }
+    }
+  }
+
+  claim every row in rows {
+    any group in result { group.has(row.team) }
+  }
+
   best = rows.map(row => row.score).max() else return []
   leaders = rows.filter(row => row.score == best).map(row => row.team)
   rest = rows.filter(row => row.score < best).map(row => row.team)

@@ -17,10 +17,37 @@ pub data Tally {
 // have each played hundreds of millions of games.
 const percentage_scale = 1_000_000_000_000_000_000
 
+// The games that this team played, from its own side.
+pub spec fn meetings_of(games: [Game], team: Int) -> [Meeting] {
+  games.flat_map(game => sides_of(game, team))
+}
+
+spec fn sides_of(game: Game, team: Int) -> [Meeting] {
+  at_home = Meeting { opponent: game.away, scored: game.home_points, allowed: game.away_points }
+  away = Meeting { opponent: game.home, scored: game.away_points, allowed: game.home_points }
+  (if game.home == team { [at_home] } else { [] }) + (if game.away == team { [away] } else { [] })
+}
+
+// Whether these totals count every game in the scope once, and no other game.
+pub spec fn adds_up(totals: Tally, schedule: [Meeting], scope: Scope, tied: [Team]) -> Bool {
+  counted = schedule.filter(meeting => scope == :all_games or tied.has(meeting.opponent))
+  totals.wins == counted.count(meeting => meeting.scored > meeting.allowed)
+    and totals.losses == counted.count(meeting => meeting.scored < meeting.allowed)
+    and totals.draws == counted.count(meeting => meeting.scored == meeting.allowed)
+    and totals.scored.units == counted.sum(meeting => meeting.scored.units)
+    and totals.allowed.units == counted.sum(meeting => meeting.allowed.units)
+}
+
 // Returns each team's games, so that a tie's steps needn't read the rest of the league's.
 pub fn schedules(team_count: Size, games: [Game]) -> List<List<Meeting>> {
+  claim result.size == team_count
+  claim every team in 0..team_count { result[team] == meetings_of(games, team) }
+
   var by_team = List.filled(team_count, List<Meeting>())
-  for game in games {
+  for at, game in games {
+    invariant by_team.size == team_count
+    invariant every team in 0..team_count { by_team[team] == meetings_of(games[..at], team) }
+
     by_team[game.home].push(Meeting {
       opponent: game.away,
       scored: game.home_points,
@@ -38,8 +65,12 @@ pub fn schedules(team_count: Size, games: [Game]) -> List<List<Meeting>> {
 }
 
 pub fn Tally.of(schedule: [Meeting], scope: Scope, tied: [Team]) -> Tally {
+  claim adds_up(result, schedule, scope, tied)
+
   var tally = Tally {}
-  for meeting in schedule {
+  for at, meeting in schedule {
+    invariant adds_up(tally, schedule[..at], scope, tied)
+
     if scope is :between_tied and not tied.has(meeting.opponent) { continue }
 
     if meeting.scored > meeting.allowed {
@@ -59,8 +90,28 @@ pub fn Tally.of(schedule: [Meeting], scope: Scope, tied: [Team]) -> Tally {
 
 pub fn Tally.games(self) -> Int { @wins + @losses + @draws }
 
+// Whether this is the amount that the sentence names, with its sign turned if the lowest goes
+// ahead.
+pub spec fn is_score(score: Int, totals: Tally, comparison: Comparison) -> Bool {
+  amount = if comparison.direction == :highest { score } else { -score }
+  played = totals.wins + totals.losses + totals.draws
+  match comparison.measure {
+    :wins => amount == totals.wins
+    :losses => amount == totals.losses
+    :win_percentage =>
+      played > 0 and amount == (2 * totals.wins + totals.draws) * percentage_scale / (2 * played)
+    :points_scored => amount == totals.scored.units
+    :points_allowed => amount == totals.allowed.units
+    :point_difference => amount == totals.scored.units - totals.allowed.units
+  }
+}
+
 // A team with a higher score goes ahead. There's no score for a percentage of no games.
 pub fn Tally.score(self, comparison: Comparison) -> Int? {
+  claim if result is some(score) { is_score(score, self, comparison) }
+  claim (result is none)
+    == (comparison.measure == :win_percentage and @wins + @losses + @draws == 0)
+
   amount = try @amount(comparison.measure)
   match comparison.direction {
     :highest => amount
@@ -88,4 +139,40 @@ pub fn Tally.win_share(self, scale: Int) -> Int? {
 // Wins, losses and any draws, as in "6-4" or "6-3-1".
 pub fn Tally.record(self) -> Text {
   if @draws == 0 { "{@wins}-{@losses}" } else { "{@wins}-{@losses}-{@draws}" }
+}
+
+// The order of the results file changes no team's totals.
+pub proof fn order_is_ignored(
+  games: [Game],
+  shuffled: [Game],
+  team: Team,
+  scope: Scope,
+  tied: [Team],
+  totals: Tally,
+) {
+  require is_permutation(games, shuffled)
+  claim adds_up(totals, meetings_of(games, team), scope, tied)
+    == adds_up(totals, meetings_of(shuffled, team), scope, tied)
+
+  meetings_are_shuffled(games, shuffled, team)
+}
+
+proof fn meetings_are_shuffled(games: [Game], shuffled: [Game], team: Team) {
+  require is_permutation(games, shuffled)
+  claim is_permutation(meetings_of(games, team), meetings_of(shuffled, team))
+
+  prove every meeting: Meeting {
+    meetings_of(games, team).count_of(meeting) == meetings_of(shuffled, team).count_of(meeting)
+  } by {
+    count_by_game(games, team, meeting)
+    count_by_game(shuffled, team, meeting)
+    permutation_sum(games, shuffled, game => sides_of(game, team).count_of(meeting))
+  }
+}
+
+proof fn count_by_game(games: [Game], team: Team, meeting: Meeting) {
+  claim meetings_of(games, team).count_of(meeting)
+    == games.sum(game => sides_of(game, team).count_of(meeting))
+
+  if games.size > 0 { count_by_game(games[..games.size - 1], team, meeting) }
 }
