@@ -120,10 +120,6 @@ fn settle(schedules: [List<Meeting>], rules: [Rule], tied: [Team], first: Size) 
 
   var steps = List<Step>()
   for sentence in first..rules.size {
-    invariant every earlier in steps {
-      is_by_the_book(earlier, schedules, rules) and earlier.tied == tied
-    }
-
     :compare(comparison) = rules[sentence] else continue
     tried = try_sentence(schedules, rules, sentence, comparison, tied)
     steps.push(tried)
@@ -170,20 +166,10 @@ fn settle_groups(schedules: [List<Meeting>], rules: [Rule], split: Step) -> Stan
 
   var all = Standings { places: [], steps: [] }
   for done, group in split.groups {
-    invariant every i in 0..done {
-      every team in split.groups[i] { is_placed(all.places, team) }
-    }
-
     invariant every place in all.places {
       every team in place.teams {
         any i in 0..done { split.groups[i].has(team) }
       }
-    }
-
-    invariant are_explained(all.places, all.steps, split.groups)
-    invariant every tried in all.steps { is_by_the_book(tried, schedules, rules) }
-    invariant every tried in all.steps {
-      split.groups.has(tried.tied) or was_left_tied(all.steps, tried.tied)
     }
 
     ranked = match split.resumes_at() {

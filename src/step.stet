@@ -51,15 +51,7 @@ pub fn compare(schedules: [List<Meeting>], comparison: Comparison, tied: [Team])
   }
 
   var rows = List<Row>()
-  for done, team in tied {
-    invariant rows.size == done
-    invariant every at, row in rows {
-      row.team == tied[at]
-        and row.team < schedules.size
-        and tally.adds_up(row.tally, schedules[row.team], comparison.scope, tied)
-        and tally.is_score(row.score, row.tally, comparison)
-    }
-
+  for team in tied {
     totals = Tally.of(schedules[team], comparison.scope, tied)
     score = totals.score(comparison) else return :skipped(:no_games(team))
     rows.push(Row { team, tally: totals, score })

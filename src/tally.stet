@@ -45,7 +45,6 @@ pub fn schedules(team_count: Size, games: [Game]) -> List<List<Meeting>> {
 
   var by_team = List.filled(team_count, List<Meeting>())
   for at, game in games {
-    invariant by_team.size == team_count
     invariant every team in 0..team_count { by_team[team] == meetings_of(games[..at], team) }
 
     by_team[game.home].push(Meeting {
@@ -68,9 +67,7 @@ pub fn Tally.of(schedule: [Meeting], scope: Scope, tied: [Team]) -> Tally {
   claim adds_up(result, schedule, scope, tied)
 
   var tally = Tally {}
-  for at, meeting in schedule {
-    invariant adds_up(tally, schedule[..at], scope, tied)
-
+  for meeting in schedule {
     if scope is :between_tied and not tied.has(meeting.opponent) { continue }
 
     if meeting.scored > meeting.allowed {
@@ -164,6 +161,7 @@ proof fn meetings_are_shuffled(games: [Game], shuffled: [Game], team: Team) {
   prove every meeting: Meeting {
     meetings_of(games, team).count_of(meeting) == meetings_of(shuffled, team).count_of(meeting)
   } by {
+    // Each count is a sum over the games, and a sum doesn't depend on their order.
     count_by_game(games, team, meeting)
     count_by_game(shuffled, team, meeting)
     permutation_sum(games, shuffled, game => sides_of(game, team).count_of(meeting))
