@@ -45,6 +45,9 @@ fn read_rows(text: Str) -> List<Row> {
 
   var rows = List<Row>()
   while reader.next() {
+    // A spreadsheet writes a blank row as a line of commas.
+    if reader.row.all(cell => cell.is_blank()) { continue }
+
     home = read_side(reader, "home")
     away = read_side(reader, "away")
     if home.name == away.name {

@@ -18,6 +18,10 @@ test "a spreadsheet's export is read" {
   expect season.describe(season.games[0]) == "Week 3: A, B 100, Owls 90"
 }
 
+test "a spreadsheet's blank rows are passed over" {
+  expect parse(header + "A,1,B,2\n,,,\nB,3,A,4\n").games.size == 2
+}
+
 test "a mistake is reported with its line" {
   expect problem_with("") == "1: there's no column called home"
   expect problem_with("home,away\nA,B\n") == "1: there's no column called home_points"
