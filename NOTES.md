@@ -19,3 +19,20 @@
 5. A sentence is either understood in full or refused. No word of it is guessed at.
 6. Every saved example comes out the same when I run the results printed in it.
 7. Saving never loses my rules or damages another file.
+
+## Other rules
+- "Points" means points scored. "Best" means the most, or the fewest losses. For points allowed, a
+  sentence has to say most or fewest.
+- A sentence about record is skipped for a tie if one of its teams has no games that count. For the
+  other measures, such a team has 0.
+- A rulebook has at most one sentence of its own about starting over, and its position doesn't matter.
+- A flip is listed if it leaves an unresolved tie that the real results don't have.
+- A save works out the real standings, each sentence that only a flip brings into play, and the first
+  five different ties that flips leave. Every flip that leaves a tie is listed below those.
+- A save rewrites the list under "## Rules" and what's between the examples' markers, and keeps the
+  rest of the file. It asks before replacing rules that someone else changed. A file that can't be
+  read as a rulebook is never opened or overwritten.
+- Rules that aren't saved when the editor ends are printed on the terminal.
+- A results file is refused if it spells a team in two ways (Owls and OWLS), has a team play itself,
+  has a game with no score, or has scores that add up to over 100 trillion. Blank rows are passed
+  over, and a repeated row is another game.

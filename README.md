@@ -1,6 +1,68 @@
 # League Tiebreak Writer
 
-A full-screen editor for a fantasy league's tiebreak rules.
+A full-screen editor for a fantasy league's tiebreak rules. You type the rules as simple sentences,
+and it shows which teams each one separates in your real results. It flips every result in turn to
+find ties that the rules wouldn't settle, and saves the rules as Markdown with worked examples.
 
     stet build
-    tmp/main sample/results.csv sample/rules.md
+    cp sample/rules.md tmp/rules.md
+    tmp/main sample/results.csv tmp/rules.md
+
+Press 3 to see the two flips that the sample's rules can't settle. If the rulebook doesn't exist
+yet, saving creates it.
+
+| Key | What it does |
+|-|-|
+| a, e, d | Add a sentence below the selected one, edit it or delete it. A draft is previewed as you type |
+| [, ], u | Move the sentence up or down, or undo |
+| 1, 2, 3 or ←, → | Show what the sentence does, the standings or the flips |
+| ↑, ↓, Tab | Select or scroll, and go to the other pane |
+| Enter | Explain the selected team or flip, step by step |
+| s, q | Save, or quit |
+
+## Results
+A CSV file with a row for each game that's been played. `week` is optional, other columns are
+ignored, and a score may have up to four decimals.
+
+    week,home,home_points,away,away_points
+    1,Otters,97,Ravens,127.5
+
+## Sentences
+They're tried from the top, and the first is tried on the whole league.
+
+    Most wins.
+    Best record in games between the tied teams, if they have all played each other.
+    If only two teams are tied, most points head to head.
+    Fewest points allowed; when a team drops out, carry on.
+    When a team drops out, start over.
+
+- **What's compared:** most, fewest, highest, lowest or best, and then wins, losses, record (win
+  percentage, with a draw as half a win), points, points allowed or point difference.
+- **Which games:** all of them, unless it says "in games between the tied teams" or "head to head".
+- **When:** always, unless it says "if only two teams are tied", "if three or more teams are tied",
+  "if they have all played each other" or "if they have all played each other equally often".
+- **What next:** "when a team drops out, start over", "when a team drops out, carry on" or "place
+  only the leaders, and start over with the rest". As a sentence of its own, that covers the whole
+  rulebook. At the end of a sentence, it covers that one.
+
+To reproduce a saved example, copy its CSV block to a file, and open that with the rulebook.
+
+## What's proved, and what's tested
+Proved of the ranking, for any games and rules, whenever it returns:
+- Every team gets a place, and is behind another only if a step of the working scored the other
+  higher. Each step applies one of the rules, and its scores are the amounts that the rule names.
+- A step is about the whole league, or about a group that some step left tied. Its games between the
+  tied teams are exactly the games within that group.
+- Putting the games in another order changes no team's totals.
+
+Only tested:
+- That the steps come in the rulebook's order, obey its conditions, start over when it says, and
+  separate every team that they can. The standings and the flips are compared with a plain model on
+  generated leagues. Shuffling the games and renaming the teams has to move nobody.
+- Reading sentences and files, the screen, and the wording of explanations.
+- That an example comes out the same from its own results. One that has only some of the games is
+  also checked at each save, and gets all of them if it differs.
+- Saving, including two editors at once, a full disk, a crash and a power cut.
+
+Flipping 2,430 games takes about 0.2 s. The time grows with the square of the games, up to about a
+minute for 10,000 among 2,000 teams. You can edit during a search, but a save waits for it.
