@@ -24,6 +24,139 @@ test "starting over is stated for the rulebook or for one sentence" {
     == "Most wins in all games; when a team drops out, carry on."
 }
 
+// Every phrase that's accepted, under what it means in English. These are written out, and not
+// taken from the grammar, so that a phrase which moves to another meaning there is noticed.
+const direction_meanings: List<(Direction, Text)> = [
+  (:highest, "most|more|highest|higher|greatest"),
+  (:lowest, "fewest|fewer|least|lowest|lower"),
+]
+
+const measure_meanings: List<(Measure, Text)> = [
+  (:wins, "wins|total wins"),
+  (:losses, "losses|total losses"),
+  (:win_percentage, "win percentage|winning percentage|record"),
+  (:points_scored, "points|points scored|points for|total points"),
+  (:points_allowed, "points allowed|points against|points conceded"),
+  (:point_difference, "point difference|points difference|point differential"),
+]
+
+const scope_meanings: List<(Scope, Text)> = [
+  (:all_games, "overall|in all games"),
+  (:between_tied, "head-to-head|in head-to-head games|against each other"),
+  (:between_tied, "in games between the tied teams|in games among the tied teams"),
+  (:between_tied, "between the tied teams|among the tied teams"),
+]
+
+const condition_meanings: List<(Condition, Text)> = [
+  (:two_tied, "if only two teams are tied|if exactly two teams are tied|if two teams are tied"),
+  (:three_or_more, "if three or more teams are tied|if more than two teams are tied"),
+  (:all_played, "if they have all played each other|if they've all played each other"),
+  (:played_equally, "if they have all played each other equally often"),
+  (:played_equally, "if they've all played each other equally often"),
+]
+
+const action_meanings: List<(Restart, Text)> = [
+  (:start_over, "start over|start again|restart"),
+  (:carry_on, "carry on|continue|keep going|do not start over|don't start over"),
+]
+
+const leaders_wordings: List<Text> = [
+  "place only the leaders, and start over with the rest",
+  "place only the leader, and start over with the rest",
+]
+
+const drop_out_wordings: List<Text> = [
+  "when a team drops out",
+  "if a team drops out",
+  "when one team drops out",
+  "if one team drops out",
+  "whenever a team drops out",
+]
+
+const lead_in_wordings: List<Text> = [
+  "then", "next", "if still tied", "rank by", "rank teams by", "break ties by",
+]
+
+// Gives each phrase a row of its own.
+fn wordings<T: Copy + Owned>(meanings: [(T, Text)]) -> List<(T, Text)> {
+  meanings.flat_map(row => row.1.split('|').map(phrase => (row.0, "{phrase}")))
+}
+
+const most_wins = Comparison { direction: :highest, measure: :wins }
+
+test "each wording of a direction and a measure means what it says" {
+  for (direction, end) in wordings(direction_meanings) {
+    for (measure, noun) in wordings(measure_meanings) {
+      expect parse("{end} {noun}") == :compare(Comparison { direction, measure })
+    }
+  }
+}
+
+test "best is the most, or the fewest losses, and is never guessed for points allowed" {
+  best = each("best", "better", "")
+  for (measure, noun) in wordings(measure_meanings) {
+    if measure is :points_allowed {
+      expect parse("{best} {noun}") fails Misread { .. }
+    } else {
+      direction = if measure is :losses { Direction.lowest } else { Direction.highest }
+      expect parse("{best} {noun}") == :compare(Comparison { direction, measure })
+    }
+  }
+}
+
+test "each wording of which games count means what it says, before or after the measure" {
+  for (scope, games) in wordings(scope_meanings) {
+    expect parse("Most wins {games}") == :compare(Comparison { ..most_wins, scope })
+    expect parse("Most {games} wins") == :compare(Comparison { ..most_wins, scope })
+  }
+}
+
+test "each wording of a condition means what it says, at either end" {
+  for (condition, clause) in wordings(condition_meanings) {
+    expect parse("Most wins, {clause}") == :compare(Comparison { ..most_wins, condition })
+    expect parse("{clause}, most wins") == :compare(Comparison { ..most_wins, condition })
+  }
+}
+
+test "each wording of what happens next means what it says, alone or after a comparison" {
+  var clauses = leaders_wordings.map(clause => (Restart.leaders_first, clause))
+  for (restart, action) in wordings(action_meanings) {
+    for drop_out in drop_out_wordings {
+      clauses += [(restart, "{drop_out}, {action}"), (restart, "{action} {drop_out}")]
+    }
+  }
+
+  for (restart, clause) in clauses {
+    expect parse(clause) == :restart(restart)
+    expect parse("Most wins; {clause}") == :compare(Comparison { ..most_wins, restart })
+  }
+}
+
+test "a lead-in changes nothing" {
+  for lead_in in lead_in_wordings { expect parse("{lead_in}, most wins") == :compare(most_wins) }
+}
+
+test "the grammar has no phrase whose meaning isn't fixed above" {
+  accepted = Direction.all.flat_map(direction_phrases)
+    + Measure.all.flat_map(measure_phrases)
+    + Scope.all.flat_map(scope_phrases)
+    + Condition.all.flat_map(condition_phrases)
+    + start_overs
+    + carry_ons
+    + leaders_first
+    + drop_outs
+    + lead_ins
+  fixed = wordings(direction_meanings).map(row => row.1)
+    + wordings(measure_meanings).map(row => row.1)
+    + wordings(scope_meanings).map(row => row.1)
+    + wordings(condition_meanings).map(row => row.1)
+    + wordings(action_meanings).map(row => row.1)
+    + leaders_wordings
+    + drop_out_wordings
+    + lead_in_wordings
+  expect accepted.sorted() == fixed.map(phrase => Words.of(phrase).words.join(" ")).sorted()
+}
+
 test "a refusal says what was expected" {
   expect reading("Most goals")
     == `Expected wins, losses, record, points, points allowed or point difference, not "goals".`
