@@ -22,6 +22,19 @@ pub fn rulebook_of(sentences: Str) -> Rulebook {
 
 pub fn rules_of(sentences: Str) -> List<Rule> { rulebook_of(sentences).rules() }
 
+// Types each rule in its full wording, but leaves out a second restart for the whole rulebook.
+pub fn rulebook_from(rules: [Rule]) -> Rulebook {
+  var book = Rulebook.new()
+  for meaning in rules {
+    is_second = meaning is :restart(_) and book.rules().any(other => other is :restart(_))
+    if not is_second {
+      book.insert(book.sentences.size, Sentence(meaning.wording()))
+    }
+  }
+
+  book
+}
+
 // A, B and C have two wins each, and have beaten each other in a circle. A has the most points, and
 // B and C have the same. C beat B, though B allowed fewer points.
 pub const circle = "A 30 C 10, C 20 B 19, B 11 A 10, A 50 D 0, B 10 D 0, C 10 E 5, D 9 E 1"
