@@ -29,37 +29,19 @@ test "a tie that the real results have isn't blamed on a flip" {
   expect found("A 3 B 3, C 9 D 8", "Most points.").is_empty()
 }
 
-// Returns each set of teams that the model leaves level.
-fn model_ties(team_count: Size, games: [Game], rules: [Rule]) -> List<List<Size>> {
-  teams = List.filled_by(team_count, team => Size(team))
-  ahead = teams.map(team => model.teams_ahead(team_count, games, rules, team))
-  teams.map(count => teams.filter(team => ahead[team] == count)).filter(level => level.size > 1)
-}
-
 test "the search finds the same flips as the model, in batches of any size" (
   games: List<SmallGame>,
   rules: List<Rule>,
   batch: u8,
 ) {
   season = small_league(games.first_items(12))
-  known = model_ties(season.names.size, season.games, rules)
-  var expected = List<(Size, List<List<Size>>)>()
-  for at, real in season.games {
-    (home, away) = (real.home_points, real.away_points)
-    endings: List<(league.Points, league.Points)> = if home == away {
-      [(home + 1, away), (home, away + 1)]
-    } else {
-      [(away, home)]
-    }
+  flipped = model.flipped_seasons(season.games)
+  expected = flipped
+    .map(flip => (Flip { at: flip.at, game: flip.game }, model.new_ties(season, rules, flip)))
+    .filter(((_, ties)) => not ties.is_empty())
 
-    for (home_points, away_points) in endings {
-      changed =
-        season.games[..at] + [Game { ..real, home_points, away_points }] + season.games[at + 1..]
-      ties = model_ties(season.names.size, changed, rules).filter(tie => not known.has(tie))
-      if not ties.is_empty() { expected.push((at, ties)) }
-    }
-  }
-
-  findings = searched(season, rules, Int(batch) + 1).findings
-  expect findings.map(finding => (finding.flip.at, finding.ties.map(tie => tie.teams))) == expected
+  search = searched(season, rules, Int(batch) + 1)
+  expect search.flips_tried == flipped.size
+  expect search.findings.map(finding => (finding.flip, finding.ties.map(tie => tie.teams)))
+    == expected
 }

@@ -1,6 +1,6 @@
 // A slow, plain reading of the rules, which follows one team at a time and shares no code with the
 // program.
-import ./league { Game, Team }
+import ./league { Game, League, Points, Team }
 import ./rule { Comparison, Restart, Rule }
 
 // Returns how many teams finish ahead of this one.
@@ -92,4 +92,38 @@ fn fraction(games: [Game], comparison: Comparison, tied: [Team], team: Team) -> 
     :points_allowed => (scores.sum(score => score.1), 1)
     :point_difference => (scores.sum(score => score.0 - score.1), 1)
   }
+}
+
+// The game at `at` with another ending, and the whole season with that in its place.
+pub data FlippedSeason { at: Size, game: Game, games: List<Game> }
+
+pub fn flipped_seasons(games: [Game]) -> List<FlippedSeason> {
+  var flipped = List<FlippedSeason>()
+  for at, real in games {
+    (home, away) = (real.home_points, real.away_points)
+    endings: List<(Points, Points)> = if home == away {
+      [(home + 1, away), (home, away + 1)]
+    } else {
+      [(away, home)]
+    }
+
+    for (home_points, away_points) in endings {
+      game = Game { ..real, home_points, away_points }
+      flipped.push(FlippedSeason { at, game, games: games[..at] + [game] + games[at + 1..] })
+    }
+  }
+
+  flipped
+}
+
+// Returns each set of teams that the flip leaves level and the real results don't, best first.
+pub fn new_ties(season: League, rules: [Rule], flipped: FlippedSeason) -> List<List<Team>> {
+  known = ties(season.names.size, season.games, rules)
+  ties(season.names.size, flipped.games, rules).filter(tie => not known.has(tie))
+}
+
+fn ties(team_count: Size, games: [Game], rules: [Rule]) -> List<List<Team>> {
+  teams = List.filled_by(team_count, team => Team(team))
+  ahead = teams.map(team => teams_ahead(team_count, games, rules, team))
+  teams.map(count => teams.filter(team => ahead[team] == count)).filter(level => level.size > 1)
 }

@@ -2,7 +2,8 @@
 import io
 import system { FakeDisk }
 import ./helpers { SmallGame, league_of, rulebook_from, rulebook_of, rules_of, small_league }
-import ./league { League }
+import ./league { Game, League, Team }
+import ./model
 import ./results
 import ./rulebook { Rulebook }
 import ./standings
@@ -145,5 +146,110 @@ test "examples reproduce though names and weeks look like CSV or Markdown" {
   expect printed_examples(file).size > 2
   expect results.parse(printed_examples(file)[0].results) == season
   expect document.parse(file) == document.Document { rulebook: book }
+  expect_examples_to_reproduce(file)
+}
+
+fn listed_flips(file: Str) -> List<Text> {
+  section = between(file, "\n## Flips that leave an unresolved tie\n", "\n<!-- End")
+  section.lines().filter_map(line => line.strip_prefix("- ")).map(line => "{line}")
+}
+
+// The scores in these tests are whole numbers, and their games have no weeks.
+fn flip_words(season: League, game: Game) -> Text {
+  [loser, winner] = [(game.home_points, game.home), (game.away_points, game.away)].sorted()
+    else panic("a game has two teams")
+  scores = "{winner.0.units / 10_000} to {loser.0.units / 10_000}"
+  "{season.names[winner.1]} had beaten {season.names[loser.1]} {scores}"
+}
+
+fn tie_words(season: League, tie: [Team]) -> Text {
+  names = tie.map(team => season.names[team])
+  "{names[..names.size - 1].join(", ")} and {names[names.size - 1]}"
+}
+
+// The example shows `outcome`, and its games are some of the flipped season's.
+fn expect_to_show(
+  example: PrintedExample,
+  season: League,
+  flip: model.FlippedSeason,
+  outcome: Str,
+) {
+  rows = example.results.lines()
+  flipped_file = results.write(season.names, flip.games)
+  expect rows.all(row => rows.count(other => other == row) <= flipped_file.count("{row}\n"))
+  expect example.working.contains(outcome)
+}
+
+// Compares the file's flips, and the ties that it works out, with those that the model finds.
+fn expect_the_models_ties(file: Str, season: League, rules: [Rule]) {
+  var notes = List<Text>(), first_flips = Map<Text, model.FlippedSeason>()
+  for flip in model.flipped_seasons(season.games) {
+    ties = model.new_ties(season, rules, flip).map(tie => tie_words(season, tie))
+    if ties.is_empty() { continue }
+
+    notes.push("If {flip_words(season, flip.game)}, nothing separates {ties.join(", or ")}.")
+    for tie in ties { _ = first_flips.get_or_insert(tie, flip) }
+  }
+
+  expect listed_flips(file) == notes
+  expect file.contains("There are none.") == notes.is_empty()
+
+  worked = printed_examples(file).filter(example => example.title.contains("would be unresolved"))
+  expect worked.size == min(first_flips.size, 5)
+  for at, example in worked {
+    first = first_flips.entry_list()[at]
+    expect example.title
+      == "{first.key} would be unresolved if {flip_words(season, first.value.game)}"
+    expect_to_show(example, season, first.value, "\n  {first.key} are unresolved: ")
+  }
+}
+
+// Each team has beaten all the later ones.
+const round_robin = "A 1 B 0, A 2 C 0, A 3 D 0, A 4 E 0, A 5 F 0, B 1 C 0, B 2 D 0, B 3 E 0,"
+  + "B 4 F 0, C 1 D 0, C 2 E 0, C 3 F 0, D 1 E 0, D 2 F 0, E 1 F 0"
+
+test "every flip that leaves a tie is listed, and the first five different ties are worked out" {
+  season = league_of(round_robin)
+  book = rulebook_of("Most wins.")
+  file = saved_file(season, book)
+
+  // A and B are left tied by three flips, and are worked out once. B and C would be the sixth tie.
+  expect printed_examples(file).map(example => example.title) == [
+    "The real standings",
+    "A, B and C would be unresolved if C had beaten A 2 to 0",
+    "A and B would be unresolved if D had beaten A 3 to 0",
+    "C and D would be unresolved if D had beaten A 3 to 0",
+    "D and E would be unresolved if E had beaten A 4 to 0",
+    "E and F would be unresolved if F had beaten A 5 to 0",
+  ]
+  expect listed_flips(file).size == 10
+  expect listed_flips(file).last() == "If F had beaten D 2 to 0, nothing separates D, E and F."
+  expect_the_models_ties(file, season, book.rules())
+  expect_examples_to_reproduce(file)
+}
+
+test "the file has the flips and the ties that the model finds" (
+  games: List<SmallGame>,
+  rules: List<Rule>,
+) {
+  book = rulebook_from(each(rules, rules_of("Most wins.") + rules))
+  season = small_league(games.first_items(12))
+  expect_the_models_ties(saved_file(season, book), season, book.rules())
+}
+
+test "each sentence that only a flip brings into play is worked out, from the first such flip" {
+  season = league_of("A 1 B 0, A 3 C 2, B 1 C 0")
+  book = rulebook_of("Wins. Losses. Wins head to head. Points. Start over if a team drops out.")
+  file = saved_file(season, book)
+  examples = printed_examples(file)
+  expect examples.map(example => example.title) == [
+    "The real standings",
+    "Sentence 3 would be needed if C had beaten A 3 to 2",
+    "Sentence 4 would be needed if C had beaten A 3 to 2",
+    "Sentence 5 would be needed if C had beaten A 3 to 2",
+  ]
+  expect examples[1].working.contains("Sentence 3, on A and C\n  Separates C > A")
+  expect examples[2].working.contains("Sentence 4, on the whole league\n  Separates A = C > B")
+  expect examples[3].working.contains("A and C start over, by sentence 5.")
   expect_examples_to_reproduce(file)
 }
