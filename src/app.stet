@@ -45,6 +45,8 @@ pub type App {
   pub selected_team: Size = 0,
   pub selected_finding: Size = 0,
 }
+  // The standings on the screen are never those of an earlier rulebook.
+  claim @standings.value == standings.rank(@league.names.size, @league.games, @rulebook.rules())
 
 pub fn App.new(take season: League, take book: Rulebook) -> App {
   ranked = standings.rank(season.names.size, season.games, book.rules())

@@ -13,8 +13,10 @@ const max_flipped_ties = 5
 pub data Example { title: Text, working: List<Line>, results: Text }
 
 // Works out the real standings, each sentence that only a flip brings into play, and the first few
-// ties that a flip leaves unresolved. `search` has to be finished.
+// ties that a flip leaves unresolved.
 pub fn choose(season: League, rules: [Rule], search: Search) -> List<Example> {
+  proved require search.is_done(season)
+
   real = standings.rank(season.names.size, season.games, rules)
   var examples: List<Example> = [whole_league(season, rules, real)]
   for sentence in 0..rules.size {

@@ -1,7 +1,9 @@
 // These tests save, and then read the file as a member of the league would.
 import io
 import system { FakeDisk }
-import ./helpers { SmallGame, league_of, rulebook_from, rulebook_of, rules_of, small_league }
+import ./helpers {
+  SmallGame, circle, league_of, rulebook_from, rulebook_of, rules_of, small_league,
+}
 import ./league { Game, League, Team }
 import ./model
 import ./results
@@ -11,12 +13,18 @@ import ./rule { Rule }
 
 with Fs, Disk, FileInfo, FileControl = FakeDisk.new()
 
-// Opens the editor with no rulebook on the disk, and saves at once.
-fn saved_file(season: League, book: Rulebook) -> Text {
+// Saves with no rulebook on the disk, and returns what was written.
+fn saved_by(take state: App) -> Text {
   io.remove("rules.md")
-  var state = App.new(season, book)
   expect save(edit state, "rules.md")
   io.read_text("rules.md")
+}
+
+// Opens the editor, and saves once the search has ended.
+fn saved_file(season: League, book: Rulebook) -> Text {
+  var state = App.new(season, book)
+  while state.is_searching() { state.continue_search() }
+  saved_by(state)
 }
 
 fn between(text: Str, start: Str, end: Str) -> Text {
@@ -213,7 +221,7 @@ test "every flip that leaves a tie is listed, and the first five different ties 
   book = rulebook_of("Most wins.")
   file = saved_file(season, book)
 
-  // A and B are left tied by three flips, and are worked out once. B and C would be the sixth tie.
+  // A and B are left tied by three flips, and are worked out once. Later flips leave other ties.
   expect printed_examples(file).map(example => example.title) == [
     "The real standings",
     "A, B and C would be unresolved if C had beaten A 2 to 0",
@@ -252,4 +260,51 @@ test "each sentence that only a flip brings into play is worked out, from the fi
   expect examples[2].working.contains("Sentence 4, on the whole league\n  Separates A = C > B")
   expect examples[3].working.contains("A and C start over, by sentence 5.")
   expect_examples_to_reproduce(file)
+}
+
+test "a save during the search has all that the search would find" {
+  set_time_limit(120s)
+
+  // The search takes three turns, and only the last two games' flips leave a tie.
+  season = league_of("A 1 B 0,".repeat(1000) + "B 1 C 0, ".repeat(5) + "C 1 D 0, C 2 D 0")
+  book = rulebook_of("Most wins.")
+  finished = saved_file(season, book)
+  expect listed_flips(finished) == [
+    "If D had beaten C 1 to 0, nothing separates C and D.",
+    "If D had beaten C 2 to 0, nothing separates C and D.",
+  ]
+  expect printed_examples(finished).size == 2
+
+  var state = App.new(season, book)
+  for _ in 0..3 {
+    expect state.is_searching()
+    expect saved_by(state) == finished
+    state.continue_search()
+  }
+}
+
+type Action = search | add(Rule) | replace(Rule) | delete | move_up | move_down | undo
+type Actions = List<Action> where it.size <= 12
+
+test "a save has nothing left over from earlier rules" (actions: Actions) {
+  season = league_of(circle)
+  var state = App.new(season, rulebook_of("Most wins. Most wins head to head. Most points."))
+  state.continue_search()
+  for action in actions {
+    match action {
+      :search => state.continue_search()
+      :add(meaning) | :replace(meaning) => {
+        if action is :add(_) { state.start_adding() } else { state.start_editing() }
+        if edit state.draft is some(draft) { draft.text = meaning.wording() }
+        state.accept_draft()
+        state.draft = none
+      }
+      :delete => state.delete_selected()
+      :move_up => state.move_selected(-1)
+      :move_down => state.move_selected(1)
+      :undo => state.undo()
+    }
+
+    expect saved_by(state) == saved_file(season, state.rulebook)
+  }
 }
