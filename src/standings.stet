@@ -71,7 +71,25 @@ spec fn is_placed(places: [Place], team: Team) -> Bool {
   any place in places { place.teams.has(team) }
 }
 
+spec fn times_placed(places: [Place], team: Team) -> Int {
+  places.sum(place => place.teams.count_of(team))
+}
+
+// Whether each place is one team, or several that are marked as unresolved.
+spec fn are_marked(places: [Place]) -> Bool {
+  every place in places {
+    if place.gap is none { place.teams.size == 1 } else { place.teams.size > 1 }
+  }
+}
+
 pub fn rank(team_count: Size, games: [Game], rules: [Rule]) -> Standings {
+  // Every team has one place, nobody else has any, and a tie is shown as a tie.
+  claim every team: Team {
+    times_placed(result.places, team) == if team < team_count { 1 } else { 0 }
+  }
+
+  claim if team_count > 0 { are_marked(result.places) }
+
   // Every team has a place, and is only behind those that a step scored higher.
   claim every team in 0..team_count { is_placed(result.places, team) }
   claim are_justified(result.places, result.steps)
@@ -115,6 +133,8 @@ fn settle(schedules: [List<Meeting>], rules: [Rule], tied: [Team], first: Size) 
   claim are_justified(result.places, result.steps)
   claim every tried in result.steps { is_by_the_book(tried, schedules, rules) }
   claim follow_from(result.steps, tied)
+  claim every team: Team { times_placed(result.places, team) == tied.count_of(team) }
+  claim if tied.size > 0 { are_marked(result.places) }
 
   if tied.size <= 1 { return one_place(tied, none) }
 
@@ -164,6 +184,12 @@ fn settle_groups(schedules: [List<Meeting>], rules: [Rule], split: Step) -> Stan
     split.groups.has(tried.tied) or was_left_tied(result.steps, tried.tied)
   }
 
+  claim every team: Team {
+    times_placed(result.places, team) == step.times_in(split.groups, team)
+  }
+
+  claim if every group in split.groups { group.size > 0 } { are_marked(result.places) }
+
   var all = Standings { places: [], steps: [] }
   for done, group in split.groups {
     invariant every place in all.places {
@@ -208,6 +234,12 @@ fn try_sentence(
   claim every team in tied {
     any group in result.groups { group.has(team) }
   }
+
+  claim if tied.size > 0 {
+    every group in result.groups { group.size > 0 }
+  }
+
+  claim every team: Team { step.times_in(result.groups, team) == tied.count_of(team) }
 
   reading = step.compare(schedules, comparison, tied)
   next = next_after(rules, sentence, comparison)

@@ -43,6 +43,10 @@ pub spec fn are_in_order(groups: [List<Team>], rows: [Row]) -> Bool {
   }
 }
 
+pub spec fn times_in(groups: [List<Team>], team: Team) -> Int {
+  groups.sum(group => group.count_of(team))
+}
+
 pub fn compare(schedules: [List<Meeting>], comparison: Comparison, tied: [Team]) -> Reading {
   claim if result is :compared(rows) { are_right(rows, schedules, comparison, tied) }
 
@@ -93,6 +97,11 @@ pub fn groups_by_score(rows: [Row]) -> List<List<Team>> {
     any group in result { group.has(row.team) }
   }
 
+  claim every group in result { group.size > 0 }
+  claim every team: Team {
+    times_in(result, team) == rows.count(row => row.team == team)
+  }
+
   var groups = List<List<Team>>(), left = copy rows
   while left.map(row => row.score).max() is some(best) {
     invariant every row in left { rows.has(row) }
@@ -109,6 +118,13 @@ pub fn groups_by_score(rows: [Row]) -> List<List<Team>> {
       left.has(row) or any group in groups { group.has(row.team) }
     }
 
+    invariant every group in groups { group.size > 0 }
+    invariant every team: Team {
+      times_in(groups, team) + left.count(row => row.team == team)
+        == rows.count(row => row.team == team)
+    }
+
+    proof best_and_rest_are_all(left, best)
     groups.push(left.filter(row => row.score == best).map(row => row.team))
     left.retain(row => row.score < best)
   }
@@ -129,8 +145,34 @@ pub fn leaders_and_rest(rows: [Row]) -> List<List<Team>> {
     any group in result { group.has(row.team) }
   }
 
+  claim every group in result { group.size > 0 }
+  claim every team: Team {
+    times_in(result, team) == rows.count(row => row.team == team)
+  }
+
   best = rows.map(row => row.score).max() else return []
+  proof best_and_rest_are_all(rows, best)
   leaders = rows.filter(row => row.score == best).map(row => row.team)
   rest = rows.filter(row => row.score < best).map(row => row.team)
+  prove every team: Team {
+    times_in([leaders, rest], team) == leaders.count_of(team) + rest.count_of(team)
+  }
+
   if rest.is_empty() { [leaders] } else { [leaders, rest] }
+}
+
+proof fn best_and_rest_are_all(rows: [Row], best: Int) {
+  require every row in rows { row.score <= best }
+  claim every team: Team {
+    rows.filter(row => row.score == best).map(row => row.team).count_of(team)
+        + rows.filter(row => row.score < best).count(row => row.team == team)
+      == rows.count(row => row.team == team)
+  }
+
+  claim every team: Team {
+    rows.filter(row => row.score < best).map(row => row.team).count_of(team)
+      == rows.filter(row => row.score < best).count(row => row.team == team)
+  }
+
+  if rows.size > 0 { best_and_rest_are_all(rows[..rows.size - 1], best) }
 }
