@@ -1,5 +1,6 @@
 // Applies one sentence to one group of tied teams.
 import ./league { Team }
+import ./meaning
 import ./rule { Comparison, Condition }
 import ./tally { Meeting, Tally }
 
@@ -47,7 +48,24 @@ pub spec fn times_in(groups: [List<Team>], team: Team) -> Int {
   groups.sum(group => group.count_of(team))
 }
 
+// A tie lists its teams by number, and so has none twice.
+pub spec fn is_ascending(teams: [Team]) -> Bool {
+  every j in 0..teams.size {
+    every i in 0..j { teams[i] < teams[j] }
+  }
+}
+
 pub fn compare(schedules: [List<Meeting>], comparison: Comparison, tied: [Team]) -> Reading {
+  claim if is_ascending(tied) {
+    (result is :compared(_)) == meaning.applies(schedules, comparison, tied)
+  }
+
+  claim if result is :compared(rows) {
+    every row in rows {
+      row.score == meaning.score(schedules, comparison, tied, row.team)
+    }
+  }
+
   claim if result is :compared(rows) { are_right(rows, schedules, comparison, tied) }
 
   if comparison.condition is some(condition) and not is_met(schedules, condition, tied) {
@@ -65,6 +83,8 @@ pub fn compare(schedules: [List<Meeting>], comparison: Comparison, tied: [Team])
 }
 
 fn is_met(schedules: [List<Meeting>], condition: Condition, tied: [Team]) -> Bool {
+  claim if is_ascending(tied) { result == meaning.holds(schedules, condition, tied) }
+
   match condition {
     :two_tied => tied.size == 2
     :three_or_more => tied.size >= 3

@@ -15,7 +15,7 @@ pub data Tally {
 
 // Percentages are compared in steps this fine. Two that differ are told apart unless their teams
 // have each played hundreds of millions of games.
-const percentage_scale = 1_000_000_000_000_000_000
+pub const percentage_scale = 1_000_000_000_000_000_000
 
 // The games that this team played, from its own side.
 pub spec fn meetings_of(games: [Game], team: Int) -> [Meeting] {

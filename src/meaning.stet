@@ -1,0 +1,80 @@
+// What a rulebook means for one team. The ranking is proved to agree with this, and calls none of
+// it, so keep the two apart however alike they look.
+import ./league { Team }
+import ./rule { Comparison, Condition, Restart, Rule, Scope }
+import ./tally { Meeting, percentage_scale }
+
+// Each team's games, by its number.
+pub type Schedules = [List<Meeting>]
+
+spec fn games_of(schedules: Schedules, team: Team) -> [Meeting] {
+  if team < schedules.size { schedules[team] } else { [] }
+}
+
+// The games between the tied teams are those against exactly the teams in `tied`.
+pub spec fn counted(schedules: Schedules, scope: Scope, tied: [Team], team: Team) -> [Meeting] {
+  games_of(schedules, team).filter(meeting => scope == :all_games or tied.has(meeting.opponent))
+}
+
+// The amount that the sentence names, with its sign turned if the lowest goes ahead.
+pub spec fn score(schedules: Schedules, comparison: Comparison, tied: [Team], team: Team) -> Int {
+  games = counted(schedules, comparison.scope, tied, team)
+  wins = games.count(game => game.scored > game.allowed)
+  losses = games.count(game => game.scored < game.allowed)
+  draws = games.count(game => game.scored == game.allowed)
+  scored = games.sum(game => game.scored.units)
+  allowed = games.sum(game => game.allowed.units)
+  amount = match comparison.measure {
+    :wins => wins
+    :losses => losses
+    :win_percentage => percentage(wins, losses, draws)
+    :points_scored => scored
+    :points_allowed => allowed
+    :point_difference => scored - allowed
+  }
+
+  if comparison.direction == :highest { amount } else { -amount }
+}
+
+spec fn percentage(wins: Int, losses: Int, draws: Int) -> Int {
+  played = wins + losses + draws
+  if played > 0 { (2 * wins + draws) * percentage_scale / (2 * played) } else { 0 }
+}
+
+pub spec fn times_played(schedules: Schedules, a: Team, b: Team) -> Int {
+  games_of(schedules, a).count(meeting => meeting.opponent == b)
+}
+
+pub spec fn holds(schedules: Schedules, condition: Condition, tied: [Team]) -> Bool {
+  match condition {
+    :two_tied => tied.size == 2
+    :three_or_more => tied.size >= 3
+    :all_played => every a in tied {
+      every b in tied { a == b or times_played(schedules, a, b) > 0 }
+    }
+    :played_equally => every a in tied {
+      every b in tied {
+        a == b or all_played_as_often(schedules, tied, times_played(schedules, a, b))
+      }
+    }
+  }
+}
+
+spec fn all_played_as_often(schedules: Schedules, tied: [Team], times: Int) -> Bool {
+  times > 0 and every a in tied {
+    every b in tied { a == b or times_played(schedules, a, b) == times }
+  }
+}
+
+// A sentence is skipped if its condition doesn't hold, or it needs a percentage of no games.
+pub spec fn applies(schedules: Schedules, comparison: Comparison, tied: [Team]) -> Bool {
+  is_allowed = if comparison.condition is some(condition) {
+    holds(schedules, condition, tied)
+  } else {
+    true
+  }
+
+  is_allowed
+    and (comparison.measure != :win_percentage
+      or every team in tied { counted(schedules, comparison.scope, tied, team).size > 0 })
+}
