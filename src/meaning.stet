@@ -1,11 +1,15 @@
 // What a rulebook means for one team. The ranking is proved to agree with this, and calls none of
 // it, so keep the two apart however alike they look.
-import ./league { Team }
+import ./league { Game, Team }
 import ./rule { Comparison, Condition, Restart, Rule, Scope }
 import ./tally { Meeting, percentage_scale }
 
 // Each team's games, by its number.
 pub type Schedules = [List<Meeting>]
+
+pub spec fn schedules_of(team_count: Size, games: [Game]) -> Schedules {
+  range_list(0, team_count).map(team => tally.meetings_of(games, team))
+}
 
 spec fn games_of(schedules: Schedules, team: Team) -> [Meeting] {
   if team < schedules.size { schedules[team] } else { [] }
@@ -77,4 +81,64 @@ pub spec fn applies(schedules: Schedules, comparison: Comparison, tied: [Team]) 
   is_allowed
     and (comparison.measure != :win_percentage
       or every team in tied { counted(schedules, comparison.scope, tied, team).size > 0 })
+}
+
+// What happens to teams that this sentence leaves tied: what it says itself, or else what the
+// rulebook says. Until some sentence depends on who is tied, they just go on to the next.
+pub spec fn restart_after(rules: [Rule], sentence: Int) -> Restart? {
+  require 0 <= sentence < rules.size
+
+  is_about_the_tie = any earlier in rules[..sentence + 1] {
+    earlier is :compare(seen) and (seen.scope != :all_games or seen.condition is not none)
+  }
+
+  if not is_about_the_tie { return :carry_on }
+  if rules[sentence] is :compare(comparison) and comparison.restart is some(own) { return own }
+
+  at = rules.find_where(other => other is :restart(_)) else return none
+  if rules[at] is :restart(general) { general } else { none }
+}
+
+// This sentence puts a team ahead of those in a lower tier, and leaves it tied with those in its
+// own.
+pub spec fn tier(
+  schedules: Schedules,
+  rules: [Rule],
+  sentence: Int,
+  tied: [Team],
+  team: Team,
+) -> Int {
+  if not (0 <= sentence < rules.size) { return 0 }
+  :compare(comparison) = rules[sentence] else return 0
+  if not applies(schedules, comparison, tied) { return 0 }
+
+  own = score(schedules, comparison, tied, team)
+  if restart_after(rules, sentence) != :leaders_first { return own }
+
+  is_leader = every other in tied { score(schedules, comparison, tied, other) <= own }
+  if is_leader { 1 } else { 0 }
+}
+
+// The teams that are still tied with this one after the sentence, itself included.
+pub spec fn left_level(
+  schedules: Schedules,
+  rules: [Rule],
+  sentence: Int,
+  tied: [Team],
+  team: Team,
+) -> [Team] {
+  own = tier(schedules, rules, sentence, tied, team)
+  tied.filter(other => tier(schedules, rules, sentence, tied, other) == own)
+}
+
+// How many of the tied teams the sentence puts ahead of this one.
+pub spec fn put_ahead(
+  schedules: Schedules,
+  rules: [Rule],
+  sentence: Int,
+  tied: [Team],
+  team: Team,
+) -> Int {
+  own = tier(schedules, rules, sentence, tied, team)
+  tied.count(other => tier(schedules, rules, sentence, tied, other) > own)
 }

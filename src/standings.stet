@@ -1,7 +1,10 @@
 // Ranks a league by a rulebook, and keeps every step of the working.
+part proofs/standings
+
 import ./league { Game, Team }
+import ./meaning { Schedules, tier }
 import ./rule { Comparison, Restart, Rule }
-import ./step { Reading }
+import ./step { Reading, Row }
 import ./tally { Meeting }
 
 // What the rulebook does with teams that are still level after a sentence has separated others.
@@ -55,6 +58,24 @@ spec fn is_by_the_book(tried: Step, schedules: [List<Meeting>], rules: [Rule]) -
     } else {
       true
     }
+}
+
+// Whether each group is exactly the teams that the sentence leaves level with any one of them, and
+// has before it as many teams as the sentence puts ahead.
+spec fn are_left_level(
+  groups: [List<Team>],
+  schedules: Schedules,
+  rules: [Rule],
+  sentence: Size,
+  tied: [Team],
+) -> Bool {
+  every at, group in groups {
+    every team in group {
+      group == meaning.left_level(schedules, rules, sentence, tied, team)
+        and step.teams_before(groups, at)
+          == meaning.put_ahead(schedules, rules, sentence, tied, team)
+    }
+  }
 }
 
 // Whether some step separated exactly these teams, as one group, from the rest of its tie.
@@ -114,6 +135,17 @@ pub fn rank(team_count: Size, games: [Game], rules: [Rule]) -> Standings {
       }
   }
 
+  // A group that a step leaves tied is exactly the teams that its sentence leaves level.
+  claim every tried in result.steps {
+    are_left_level(
+      tried.groups,
+      meaning.schedules_of(team_count, games),
+      rules,
+      tried.sentence,
+      tried.tied,
+    )
+  }
+
   // The teams in a step are the whole league, or a group that a step left tied.
   claim every tried in result.steps {
     tried.tied == range_list(0, team_count) or was_left_tied(result.steps, tried.tied)
@@ -125,6 +157,11 @@ pub fn rank(team_count: Size, games: [Game], rules: [Rule]) -> Standings {
 
 // Ranks the tied teams, beginning at the sentence `first`.
 fn settle(schedules: [List<Meeting>], rules: [Rule], tied: [Team], first: Size) -> Standings {
+  proved require step.is_ascending(tied)
+  claim every tried in result.steps {
+    are_left_level(tried.groups, schedules, rules, tried.sentence, tried.tied)
+  }
+
   claim every team in tied { is_placed(result.places, team) }
   claim every place in result.places {
     every team in place.teams { tied.has(team) }
@@ -168,6 +205,11 @@ spec fn are_explained(places: [Place], steps: [Step], groups: [List<Team>]) -> B
 }
 
 fn settle_groups(schedules: [List<Meeting>], rules: [Rule], split: Step) -> Standings {
+  proved require every group in split.groups { step.is_ascending(group) }
+  claim every tried in result.steps {
+    are_left_level(tried.groups, schedules, rules, tried.sentence, tried.tied)
+  }
+
   claim every group in split.groups {
     every team in group { is_placed(result.places, team) }
   }
@@ -221,6 +263,11 @@ fn try_sentence(
   comparison: Comparison,
   tied: [Team],
 ) -> Step {
+  proved require sentence < rules.size and rules[sentence] == :compare(comparison)
+  proved require step.is_ascending(tied)
+  claim are_left_level(result.groups, schedules, rules, sentence, tied)
+  claim every group in result.groups { step.is_ascending(group) }
+  claim is_next(result.next, rules, sentence)
   claim result.sentence == sentence and result.tied == tied
   claim if result.reading is :compared(rows) { step.are_right(rows, schedules, comparison, tied) }
   claim if result.groups.size > 1 {
@@ -249,10 +296,46 @@ fn try_sentence(
     :compared(rows) => step.groups_by_score(rows)
   }
 
+  prove are_left_level(groups, schedules, rules, sentence, tied) by {
+    if reading is :compared(rows) {
+      if next is :stated(:leaders_first, _) {
+        leaders_are_a_tier(groups, rows, schedules, rules, sentence, tied)
+      } else {
+        scores_are_tiers(groups, rows, schedules, rules, sentence, tied)
+      }
+    } else {
+      prove every team in tied {
+        meaning.left_level(schedules, rules, sentence, tied, team) == tied
+          and meaning.put_ahead(schedules, rules, sentence, tied, team) == 0
+      } by {
+        skipping_leaves_all_level(schedules, rules, sentence, tied, team)
+      }
+    }
+  }
+
+  prove every team: Team { step.times_in(groups, team) == tied.count_of(team) } by {
+    if reading is :compared(rows) {
+      rows_stand_for_teams(rows, tied, row => row.team == team, other => other == team)
+    }
+  }
+
+  proof groups_are_ascending(groups, schedules, rules, sentence, tied)
   Step { sentence, tied, reading, groups, next }
 }
 
+// Whether this is what the rulebook says of the teams that the sentence leaves tied.
+spec fn is_next(next: Next, rules: [Rule], sentence: Size) -> Bool {
+  sentence < rules.size and match next {
+    :makes_no_difference => meaning.restart_after(rules, sentence) == :carry_on
+    :stated(restart, _) => meaning.restart_after(rules, sentence) == restart
+    :unstated => meaning.restart_after(rules, sentence) is none
+  }
+}
+
 fn next_after(rules: [Rule], sentence: Size, comparison: Comparison) -> Next {
+  proved require sentence < rules.size and rules[sentence] == :compare(comparison)
+  claim is_next(result, rules, sentence)
+
   if not rules[..sentence + 1].any(other => other.depends_on_who_is_tied()) {
     return :makes_no_difference
   }

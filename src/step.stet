@@ -104,8 +104,32 @@ fn times_met(schedules: [List<Meeting>], a: Team, b: Team) -> Int {
   schedules[a].count(meeting => meeting.opponent == b)
 }
 
+pub spec fn teams_before(groups: [List<Team>], at: Int) -> Int {
+  require 0 <= at <= groups.size
+
+  groups[..at].sum(group => group.size)
+}
+
+// Whether each group is all the teams with some score, and comes after all those with a better one.
+pub spec fn are_by_score(groups: [List<Team>], rows: [Row]) -> Bool {
+  every at, group in groups {
+    any member in rows {
+      group == rows.filter(row => row.score == member.score).map(row => row.team)
+        and teams_before(groups, at) == rows.count(row => row.score > member.score)
+    }
+  }
+}
+
+// Whether the first group is all the teams with this score, and any second is all those below it.
+pub spec fn are_split_at(groups: [List<Team>], rows: [Row], best: Int) -> Bool {
+  1 <= groups.size <= 2
+    and groups[0] == rows.filter(row => row.score == best).map(row => row.team)
+    and (groups.size == 1 or groups[1] == rows.filter(row => row.score < best).map(row => row.team))
+}
+
 // Returns the teams in groups of equal score, with the best group first.
 pub fn groups_by_score(rows: [Row]) -> List<List<Team>> {
+  claim are_by_score(result, rows)
   claim are_in_order(result, rows)
   claim every group in result {
     every team in group {
@@ -144,7 +168,26 @@ pub fn groups_by_score(rows: [Row]) -> List<List<Team>> {
         == rows.count(row => row.team == team)
     }
 
+    invariant are_by_score(groups, rows)
+    invariant every member in left {
+      left.filter(row => row.score == member.score) == rows.filter(row => row.score == member.score)
+        and teams_before(groups, groups.size) + left.count(row => row.score > member.score)
+          == rows.count(row => row.score > member.score)
+    }
+
     proof best_and_rest_are_all(left, best)
+    prove every member in left {
+      if member.score < best {
+        left.filter(row => row.score < best).filter(row => row.score == member.score)
+            == left.filter(row => row.score == member.score)
+          and left.filter(row => row.score == best).size
+              + left.filter(row => row.score < best).count(row => row.score > member.score)
+            == left.count(row => row.score > member.score)
+      }
+    } by {
+      rest_is_unchanged(left, best, member.score)
+    }
+
     groups.push(left.filter(row => row.score == best).map(row => row.team))
     left.retain(row => row.score < best)
   }
@@ -154,6 +197,12 @@ pub fn groups_by_score(rows: [Row]) -> List<List<Team>> {
 
 // Returns the teams with the best score, and then any others as one group.
 pub fn leaders_and_rest(rows: [Row]) -> List<List<Team>> {
+  claim if rows.map(row => row.score).max() is some(best) {
+    are_split_at(result, rows, best)
+  } else {
+    result.size == 0
+  }
+
   claim are_in_order(result, rows)
   claim every group in result {
     every team in group {
@@ -195,4 +244,15 @@ proof fn best_and_rest_are_all(rows: [Row], best: Int) {
   }
 
   if rows.size > 0 { best_and_rest_are_all(rows[..rows.size - 1], best) }
+}
+
+proof fn rest_is_unchanged(rows: [Row], best: Int, score: Int) {
+  require score < best, every row in rows { row.score <= best }
+
+  spec rest = rows.filter(row => row.score < best)
+  claim rest.filter(row => row.score == score) == rows.filter(row => row.score == score)
+  claim rows.filter(row => row.score == best).size + rest.count(row => row.score > score)
+    == rows.count(row => row.score > score)
+
+  if rows.size > 0 { rest_is_unchanged(rows[..rows.size - 1], best, score) }
 }

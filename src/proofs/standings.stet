@@ -1,0 +1,194 @@
+// Lemmas that tie the ranking's rows and groups to what the rulebook means.
+part of standings
+
+// Whether these are the rows of a sentence that applies, each with the score that it means.
+spec fn are_scored(
+  rows: [Row],
+  schedules: Schedules,
+  rules: [Rule],
+  sentence: Size,
+  tied: [Team],
+) -> Bool {
+  sentence < rules.size
+    and rules[sentence] is :compare(comparison)
+    and meaning.applies(schedules, comparison, tied)
+    and rows.size == tied.size
+    and every at, row in rows {
+      row.team == tied[at] and row.score == meaning.score(schedules, comparison, tied, row.team)
+    }
+}
+
+proof fn rows_stand_for_teams(
+  rows: [Row],
+  tied: [Team],
+  by_row: fn(Row) -> Bool,
+  by_team: fn(Team) -> Bool,
+) {
+  require rows.size == tied.size
+  require every at, row in rows { row.team == tied[at] and by_row(row) == by_team(tied[at]) }
+  claim rows.filter(by_row).map(row => row.team) == tied.filter(by_team)
+  claim rows.count(by_row) == tied.count(by_team)
+
+  if rows.size > 0 {
+    rows_stand_for_teams(rows[..rows.size - 1], tied[..tied.size - 1], by_row, by_team)
+  }
+}
+
+proof fn skipping_leaves_all_level(
+  schedules: Schedules,
+  rules: [Rule],
+  sentence: Size,
+  tied: [Team],
+  team: Team,
+) {
+  require sentence < rules.size
+  require if rules[sentence] is :compare(comparison) {
+    not meaning.applies(schedules, comparison, tied)
+  }
+
+  claim meaning.left_level(schedules, rules, sentence, tied, team) == tied
+  claim meaning.put_ahead(schedules, rules, sentence, tied, team) == 0
+}
+
+proof fn scores_are_tiers(
+  groups: [List<Team>],
+  rows: [Row],
+  schedules: Schedules,
+  rules: [Rule],
+  sentence: Size,
+  tied: [Team],
+) {
+  require are_scored(rows, schedules, rules, sentence, tied), step.are_by_score(groups, rows)
+  require meaning.restart_after(rules, sentence) != :leaders_first
+  claim are_left_level(groups, schedules, rules, sentence, tied)
+
+  prove every row in rows {
+    row.score == tier(schedules, rules, sentence, tied, row.team)
+  }
+
+  prove every team: Team {
+    rows
+          .filter(row => row.score == tier(schedules, rules, sentence, tied, team))
+          .map(row => row.team)
+        == meaning.left_level(schedules, rules, sentence, tied, team)
+      and rows.count(row => row.score > tier(schedules, rules, sentence, tied, team))
+        == meaning.put_ahead(schedules, rules, sentence, tied, team)
+  } by {
+    rows_stand_for_teams(
+      rows,
+      tied,
+      row => row.score == tier(schedules, rules, sentence, tied, team),
+      other => tier(schedules, rules, sentence, tied, other)
+        == tier(schedules, rules, sentence, tied, team),
+    )
+    rows_stand_for_teams(
+      rows,
+      tied,
+      row => row.score > tier(schedules, rules, sentence, tied, team),
+      other => tier(schedules, rules, sentence, tied, other)
+        > tier(schedules, rules, sentence, tied, team),
+    )
+  }
+
+  prove every member in rows {
+    every team in rows.filter(row => row.score == member.score).map(row => row.team) {
+      tier(schedules, rules, sentence, tied, team) == member.score
+    }
+  }
+
+  prove every at, group in groups {
+    every team in group {
+      group == meaning.left_level(schedules, rules, sentence, tied, team)
+        and step.teams_before(groups, at)
+          == meaning.put_ahead(schedules, rules, sentence, tied, team)
+    }
+  } by {
+    spec own = tier(schedules, rules, sentence, tied, team)
+    prove group == rows.filter(row => row.score == own).map(row => row.team)
+      and step.teams_before(groups, at) == rows.count(row => row.score > own)
+  }
+}
+
+proof fn leaders_are_a_tier(
+  groups: [List<Team>],
+  rows: [Row],
+  schedules: Schedules,
+  rules: [Rule],
+  sentence: Size,
+  tied: [Team],
+) {
+  require are_scored(rows, schedules, rules, sentence, tied)
+  require if rows.map(row => row.score).max() is some(best) {
+    step.are_split_at(groups, rows, best)
+  } else {
+    groups.size == 0
+  }
+
+  require meaning.restart_after(rules, sentence) == :leaders_first
+  claim are_left_level(groups, schedules, rules, sentence, tied)
+
+  best = rows.map(row => row.score).max() else return
+  prove every row in rows { row.score <= best }
+  prove any row in rows { row.score == best }
+  prove every row in rows {
+    tier(schedules, rules, sentence, tied, row.team) == if row.score == best { 1 } else { 0 }
+  }
+
+  rows_stand_for_teams(
+    rows,
+    tied,
+    row => row.score == best,
+    other => tier(schedules, rules, sentence, tied, other) == 1,
+  )
+  rows_stand_for_teams(
+    rows,
+    tied,
+    row => row.score < best,
+    other => tier(schedules, rules, sentence, tied, other) == 0,
+  )
+  rows_stand_for_teams(
+    rows,
+    tied,
+    row => row.score == best,
+    other => tier(schedules, rules, sentence, tied, other) > 0,
+  )
+  prove tied.count(other => tier(schedules, rules, sentence, tied, other) > 1) == 0
+  prove every team in groups[0] { tier(schedules, rules, sentence, tied, team) == 1 }
+  prove if groups.size == 2 {
+    every team in groups[1] { tier(schedules, rules, sentence, tied, team) == 0 }
+  }
+
+  prove every team in groups[0] {
+    meaning.put_ahead(schedules, rules, sentence, tied, team) == 0
+  }
+
+  prove step.teams_before(groups, 0) == 0 and step.teams_before(groups, 1) == groups[0].size
+  prove if groups.size == 2 {
+    every team in groups[1] {
+      meaning.put_ahead(schedules, rules, sentence, tied, team) == groups[0].size
+    }
+  }
+}
+
+proof fn groups_are_ascending(
+  groups: [List<Team>],
+  schedules: Schedules,
+  rules: [Rule],
+  sentence: Size,
+  tied: [Team],
+) {
+  require step.is_ascending(tied), are_left_level(groups, schedules, rules, sentence, tied)
+  claim every group in groups { step.is_ascending(group) } by {
+    if group.size > 0 {
+      spec own = tier(schedules, rules, sentence, tied, group[0])
+      filter_is_ascending(tied, other => tier(schedules, rules, sentence, tied, other) == own)
+    }
+  }
+}
+
+proof fn filter_is_ascending(teams: [Team], keeps: fn(Team) -> Bool) {
+  require step.is_ascending(teams)
+  claim step.is_ascending(teams.filter(keeps))
+
+  if teams.size > 0 { filter_is_ascending(teams[..teams.size - 1], keeps) }
+}
