@@ -2,6 +2,7 @@
 // it, so keep the two apart however alike they look.
 import ./league { Game, Team }
 import ./rule { Comparison, Condition, Restart, Rule, Scope }
+import ./standings { Gap }
 import ./tally { Meeting, percentage_scale }
 
 // Each team's games, by its number.
@@ -9,6 +10,10 @@ pub type Schedules = [List<Meeting>]
 
 pub spec fn schedules_of(team_count: Size, games: [Game]) -> Schedules {
   range_list(0, team_count).map(team => tally.meetings_of(games, team))
+}
+
+pub spec fn everyone(team_count: Size) -> [Team] {
+  range_list(0, team_count).map(team => Team(team))
 }
 
 spec fn games_of(schedules: Schedules, team: Team) -> [Meeting] {
@@ -141,4 +146,35 @@ pub spec fn put_ahead(
 ) -> Int {
   own = tier(schedules, rules, sentence, tied, team)
   tied.count(other => tier(schedules, rules, sentence, tied, other) > own)
+}
+
+// How many teams finish ahead of a team, and why it's still tied if it is.
+pub spec data Finish { ahead: Int, gap: Gap? }
+
+// Follows one of the tied teams through the rulebook, from this sentence on.
+pub spec fn finish(
+  schedules: Schedules,
+  rules: [Rule],
+  sentence: Int,
+  tied: [Team],
+  team: Team,
+) -> Finish {
+  decreases (tied.size, max(rules.size - sentence, 0))
+
+  if tied.size <= 1 { return Finish { ahead: 0, gap: none } }
+  if not (0 <= sentence < rules.size) { return Finish { ahead: 0, gap: :out_of_sentences } }
+
+  level = left_level(schedules, rules, sentence, tied, team)
+  if level.size == tied.size { return finish(schedules, rules, sentence + 1, tied, team) }
+
+  within = match restart_after(rules, sentence) {
+    some(:start_over) | some(:leaders_first) => finish(schedules, rules, 0, level, team)
+    some(:carry_on) => finish(schedules, rules, sentence + 1, level, team)
+    none => Finish { ahead: 0, gap: if level.size > 1 { :restart_unstated } else { none } }
+  }
+
+  Finish {
+    ahead: put_ahead(schedules, rules, sentence, tied, team) + within.ahead,
+    gap: within.gap,
+  }
 }

@@ -2,7 +2,7 @@
 part proofs/standings
 
 import ./league { Game, Team }
-import ./meaning { Schedules, tier }
+import ./meaning { Finish, Schedules, tier }
 import ./rule { Comparison, Restart, Rule }
 import ./step { Reading, Row }
 import ./tally { Meeting }
@@ -103,7 +103,38 @@ spec fn are_marked(places: [Place]) -> Bool {
   }
 }
 
+pub spec fn teams_above(places: [Place], at: Int) -> Int {
+  require 0 <= at <= places.size
+
+  places[..at].sum(place => place.teams.size)
+}
+
+// Whether each team is where the rulebook puts it, from this sentence on.
+spec fn are_finished(
+  places: [Place],
+  schedules: Schedules,
+  rules: [Rule],
+  sentence: Int,
+  tied: [Team],
+) -> Bool {
+  every at, place in places {
+    every team in place.teams {
+      meaning.finish(schedules, rules, sentence, tied, team)
+        == Finish { ahead: teams_above(places, at), gap: place.gap }
+    }
+  }
+}
+
 pub fn rank(team_count: Size, games: [Game], rules: [Rule]) -> Standings {
+  // Every team finishes where the rulebook puts it, and is only tied if the rulebook leaves it so.
+  claim are_finished(
+    result.places,
+    meaning.schedules_of(team_count, games),
+    rules,
+    0,
+    meaning.everyone(team_count),
+  )
+
   // Every team has one place, nobody else has any, and a tie is shown as a tie.
   claim every team: Team {
     times_placed(result.places, team) == if team < team_count { 1 } else { 0 }
@@ -158,6 +189,8 @@ pub fn rank(team_count: Size, games: [Game], rules: [Rule]) -> Standings {
 // Ranks the tied teams, beginning at the sentence `first`.
 fn settle(schedules: [List<Meeting>], rules: [Rule], tied: [Team], first: Size) -> Standings {
   proved require step.is_ascending(tied)
+  claim are_finished(result.places, schedules, rules, first, tied)
+  claim teams_above(result.places, result.places.size) == tied.size
   claim every tried in result.steps {
     are_left_level(tried.groups, schedules, rules, tried.sentence, tried.tied)
   }
@@ -177,6 +210,18 @@ fn settle(schedules: [List<Meeting>], rules: [Rule], tied: [Team], first: Size) 
 
   var steps = List<Step>()
   for sentence in first..rules.size {
+    invariant skips_to(schedules, rules, tied, first, sentence)
+
+    prove if rules[sentence] is not :compare(_) {
+      skips_to(schedules, rules, tied, sentence, sentence + 1)
+    } by {
+      prove every team in tied {
+        meaning.left_level(schedules, rules, sentence, tied, team) == tied
+      } by {
+        skipping_leaves_all_level(schedules, rules, sentence, tied, team)
+      }
+    }
+
     :compare(comparison) = rules[sentence] else continue
     tried = try_sentence(schedules, rules, sentence, comparison, tied)
     steps.push(tried)
@@ -184,6 +229,8 @@ fn settle(schedules: [List<Meeting>], rules: [Rule], tied: [Team], first: Size) 
       below = settle_groups(schedules, rules, tried)
       return Standings { places: below.places, steps: steps + below.steps }
     }
+
+    prove skips_to(schedules, rules, tied, sentence, sentence + 1)
   }
 
   Standings { ..one_place(tied, :out_of_sentences), steps }
@@ -206,6 +253,9 @@ spec fn are_explained(places: [Place], steps: [Step], groups: [List<Team>]) -> B
 
 fn settle_groups(schedules: [List<Meeting>], rules: [Rule], split: Step) -> Standings {
   proved require every group in split.groups { step.is_ascending(group) }
+  proved require is_sound(split, schedules, rules) and split.groups.size > 1
+  claim are_finished(result.places, schedules, rules, split.sentence, split.tied)
+  claim teams_above(result.places, result.places.size) == split.tied.size
   claim every tried in result.steps {
     are_left_level(tried.groups, schedules, rules, tried.sentence, tried.tied)
   }
@@ -240,11 +290,16 @@ fn settle_groups(schedules: [List<Meeting>], rules: [Rule], split: Step) -> Stan
       }
     }
 
+    invariant are_finished(all.places, schedules, rules, split.sentence, split.tied)
+    invariant teams_above(all.places, all.places.size) == step.teams_before(split.groups, done)
+
     ranked = match split.resumes_at() {
       some(sentence) => settle(schedules, rules, group, sentence)
       none => one_place(group, :restart_unstated)
     }
 
+    proof group_is_finished(split, schedules, rules, done, ranked.places)
+    proof places_join(all.places, ranked.places, schedules, rules, split.sentence, split.tied)
     all.places += ranked.places
     all.steps += ranked.steps
   }
@@ -268,6 +323,7 @@ fn try_sentence(
   claim are_left_level(result.groups, schedules, rules, sentence, tied)
   claim every group in result.groups { step.is_ascending(group) }
   claim is_next(result.next, rules, sentence)
+  claim step.teams_before(result.groups, result.groups.size) == tied.size
   claim result.sentence == sentence and result.tied == tied
   claim if result.reading is :compared(rows) { step.are_right(rows, schedules, comparison, tied) }
   claim if result.groups.size > 1 {
@@ -377,11 +433,28 @@ pub fn Standings.unresolved(self) -> List<Place> { @places.filter(place => place
 // A line of the standings. Teams in an unresolved tie have the same `position`.
 pub data Entry { position: Size, team: Team, gap: Gap? }
 
+// Whether each line has its team's place, counted from 1.
+spec fn show_places(entries: [Entry], places: [Place]) -> Bool {
+  every entry in entries {
+    any at, place in places {
+      place.teams.has(entry.team)
+        and entry.position == teams_above(places, at) + 1
+        and entry.gap == place.gap
+    }
+  }
+}
+
 pub fn Standings.entries(self) -> List<Entry> {
+  claim result.map(entry => entry.team) == @places.flat_map(place => place.teams)
+  claim show_places(result, @places)
+
   var entries = List<Entry>()
-  for place in @places {
+  for at, place in @places {
+    invariant entries.map(entry => entry.team) == @places[..at].flat_map(above => above.teams)
+    invariant entries.size == teams_above(@places, at) and show_places(entries, @places)
+
     position = entries.size + 1
-    for team in place.teams { entries.push(Entry { position, team, gap: place.gap }) }
+    entries += place.teams.map(team => Entry { position, team, gap: place.gap })
   }
 
   entries

@@ -1,4 +1,6 @@
 // Applies one sentence to one group of tied teams.
+part proofs/step
+
 import ./league { Team }
 import ./meaning
 import ./rule { Comparison, Condition }
@@ -130,6 +132,7 @@ pub spec fn are_split_at(groups: [List<Team>], rows: [Row], best: Int) -> Bool {
 // Returns the teams in groups of equal score, with the best group first.
 pub fn groups_by_score(rows: [Row]) -> List<List<Team>> {
   claim are_by_score(result, rows)
+  claim teams_before(result, result.size) == rows.size
   claim are_in_order(result, rows)
   claim every group in result {
     every team in group {
@@ -169,25 +172,11 @@ pub fn groups_by_score(rows: [Row]) -> List<List<Team>> {
     }
 
     invariant are_by_score(groups, rows)
-    invariant every member in left {
-      left.filter(row => row.score == member.score) == rows.filter(row => row.score == member.score)
-        and teams_before(groups, groups.size) + left.count(row => row.score > member.score)
-          == rows.count(row => row.score > member.score)
-    }
+    invariant teams_before(groups, groups.size) + left.size == rows.size
+    invariant come_next(left, groups, rows)
 
     proof best_and_rest_are_all(left, best)
-    prove every member in left {
-      if member.score < best {
-        left.filter(row => row.score < best).filter(row => row.score == member.score)
-            == left.filter(row => row.score == member.score)
-          and left.filter(row => row.score == best).size
-              + left.filter(row => row.score < best).count(row => row.score > member.score)
-            == left.count(row => row.score > member.score)
-      }
-    } by {
-      rest_is_unchanged(left, best, member.score)
-    }
-
+    proof best_come_next(left, groups, rows, best)
     groups.push(left.filter(row => row.score == best).map(row => row.team))
     left.retain(row => row.score < best)
   }
@@ -203,6 +192,7 @@ pub fn leaders_and_rest(rows: [Row]) -> List<List<Team>> {
     result.size == 0
   }
 
+  claim teams_before(result, result.size) == rows.size
   claim are_in_order(result, rows)
   claim every group in result {
     every team in group {
@@ -228,31 +218,4 @@ pub fn leaders_and_rest(rows: [Row]) -> List<List<Team>> {
   }
 
   if rest.is_empty() { [leaders] } else { [leaders, rest] }
-}
-
-proof fn best_and_rest_are_all(rows: [Row], best: Int) {
-  require every row in rows { row.score <= best }
-  claim every team: Team {
-    rows.filter(row => row.score == best).map(row => row.team).count_of(team)
-        + rows.filter(row => row.score < best).count(row => row.team == team)
-      == rows.count(row => row.team == team)
-  }
-
-  claim every team: Team {
-    rows.filter(row => row.score < best).map(row => row.team).count_of(team)
-      == rows.filter(row => row.score < best).count(row => row.team == team)
-  }
-
-  if rows.size > 0 { best_and_rest_are_all(rows[..rows.size - 1], best) }
-}
-
-proof fn rest_is_unchanged(rows: [Row], best: Int, score: Int) {
-  require score < best, every row in rows { row.score <= best }
-
-  spec rest = rows.filter(row => row.score < best)
-  claim rest.filter(row => row.score == score) == rows.filter(row => row.score == score)
-  claim rows.filter(row => row.score == best).size + rest.count(row => row.score > score)
-    == rows.count(row => row.score > score)
-
-  if rows.size > 0 { rest_is_unchanged(rows[..rows.size - 1], best, score) }
 }

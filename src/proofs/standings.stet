@@ -192,3 +192,80 @@ proof fn filter_is_ascending(teams: [Team], keeps: fn(Team) -> Bool) {
 
   if teams.size > 0 { filter_is_ascending(teams[..teams.size - 1], keeps) }
 }
+
+// Whether the step puts each of its teams in one group, as its sentence means.
+spec fn is_sound(tried: Step, schedules: Schedules, rules: [Rule]) -> Bool {
+  are_left_level(tried.groups, schedules, rules, tried.sentence, tried.tied)
+    and is_next(tried.next, rules, tried.sentence)
+    and (every group in tried.groups { group.size > 0 })
+    and step.teams_before(tried.groups, tried.groups.size) == tried.tied.size
+}
+
+// Whether the sentences before `sentence` make no difference to where these teams finish.
+spec fn skips_to(
+  schedules: Schedules,
+  rules: [Rule],
+  tied: [Team],
+  first: Int,
+  sentence: Int,
+) -> Bool {
+  every team in tied {
+    meaning.finish(schedules, rules, first, tied, team)
+      == meaning.finish(schedules, rules, sentence, tied, team)
+  }
+}
+
+proof fn groups_are_smaller(split: Step, schedules: Schedules, rules: [Rule], at: Int) {
+  require is_sound(split, schedules, rules), split.groups.size > 1, 0 <= at < split.groups.size
+  claim split.groups[at].size < split.tied.size
+}
+
+// A group's places, which come after those of the groups before it.
+proof fn group_is_finished(
+  split: Step,
+  schedules: Schedules,
+  rules: [Rule],
+  at: Int,
+  ranked: [Place],
+) {
+  require is_sound(split, schedules, rules), split.groups.size > 1, 0 <= at < split.groups.size
+  require every place in ranked {
+    every team in place.teams { split.groups[at].has(team) }
+  }
+
+  require match split.resumes_at() {
+    some(sentence) => are_finished(ranked, schedules, rules, sentence, split.groups[at])
+    none => ranked.size == 1
+      and ranked[0].gap == if split.groups[at].size > 1 { some(Gap.restart_unstated) } else { none }
+  }
+
+  claim every i, place in ranked {
+    every team in place.teams {
+      meaning.finish(schedules, rules, split.sentence, split.tied, team) == Finish {
+        ahead: step.teams_before(split.groups, at) + teams_above(ranked, i),
+        gap: place.gap,
+      }
+    }
+  }
+
+  groups_are_smaller(split, schedules, rules, at)
+}
+
+proof fn places_join(
+  above: [Place],
+  below: [Place],
+  schedules: Schedules,
+  rules: [Rule],
+  sentence: Int,
+  tied: [Team],
+) {
+  require are_finished(above, schedules, rules, sentence, tied)
+  require every i, place in below {
+    every team in place.teams {
+      meaning.finish(schedules, rules, sentence, tied, team)
+        == Finish { ahead: teams_above(above, above.size) + teams_above(below, i), gap: place.gap }
+    }
+  }
+
+  claim are_finished(above + below, schedules, rules, sentence, tied)
+}
