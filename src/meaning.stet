@@ -16,7 +16,7 @@ pub spec fn everyone(team_count: Size) -> [Team] {
   range_list(0, team_count).map(team => Team(team))
 }
 
-spec fn games_of(schedules: Schedules, team: Team) -> [Meeting] {
+pub spec fn games_of(schedules: Schedules, team: Team) -> [Meeting] {
   if team < schedules.size { schedules[team] } else { [] }
 }
 

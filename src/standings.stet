@@ -110,7 +110,7 @@ pub spec fn teams_above(places: [Place], at: Int) -> Int {
 }
 
 // Whether each team is where the rulebook puts it, from this sentence on.
-spec fn are_finished(
+pub spec fn are_finished(
   places: [Place],
   schedules: Schedules,
   rules: [Rule],
@@ -122,6 +122,12 @@ spec fn are_finished(
       meaning.finish(schedules, rules, sentence, tied, team)
         == Finish { ahead: teams_above(places, at), gap: place.gap }
     }
+  }
+}
+
+pub spec fn are_among(places: [Place], teams: [Team]) -> Bool {
+  every place in places {
+    every team in place.teams { teams.has(team) }
   }
 }
 
@@ -140,6 +146,7 @@ pub fn rank(team_count: Size, games: [Game], rules: [Rule]) -> Standings {
     times_placed(result.places, team) == if team < team_count { 1 } else { 0 }
   }
 
+  claim are_among(result.places, meaning.everyone(team_count))
   claim if team_count > 0 { are_marked(result.places) }
 
   // Every team has a place, and is only behind those that a step scored higher.
@@ -196,9 +203,7 @@ fn settle(schedules: [List<Meeting>], rules: [Rule], tied: [Team], first: Size) 
   }
 
   claim every team in tied { is_placed(result.places, team) }
-  claim every place in result.places {
-    every team in place.teams { tied.has(team) }
-  }
+  claim are_among(result.places, tied)
 
   claim are_justified(result.places, result.steps)
   claim every tried in result.steps { is_by_the_book(tried, schedules, rules) }

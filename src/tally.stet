@@ -154,7 +154,7 @@ pub proof fn order_is_ignored(
   meetings_are_shuffled(games, shuffled, team)
 }
 
-proof fn meetings_are_shuffled(games: [Game], shuffled: [Game], team: Team) {
+pub proof fn meetings_are_shuffled(games: [Game], shuffled: [Game], team: Team) {
   require is_permutation(games, shuffled)
   claim is_permutation(meetings_of(games, team), meetings_of(shuffled, team))
 

@@ -1,0 +1,278 @@
+// Lemmas that follow one tie through two results files, `a` and `b`, from games up to places.
+part of fairness
+
+spec fn renamed_meetings(meetings: [Meeting], rename: fn(Team) -> Team) -> [Meeting] {
+  meetings.map(meeting => Meeting { ..meeting, opponent: rename(meeting.opponent) })
+}
+
+// Whether `in_a` and `in_b` are one tie, whose teams have played the same games in `a` as in `b`.
+spec fn is_same_tie(
+  a: Schedules,
+  b: Schedules,
+  in_a: [Team],
+  in_b: [Team],
+  rename: fn(Team) -> Team,
+) -> Bool {
+  keeps_apart(rename) and are_same_teams(in_a, in_b, rename) and every team in in_a {
+    is_permutation(
+      renamed_meetings(meaning.games_of(a, team), rename),
+      meaning.games_of(b, rename(team)),
+    )
+  }
+}
+
+proof fn meetings_are_renamed(games: [Game], team: Team, rename: fn(Team) -> Team) {
+  require keeps_apart(rename)
+  claim renamed_meetings(tally.meetings_of(games, team), rename)
+    == tally.meetings_of(renamed_games(games, rename), rename(team))
+
+  if games.size > 0 { meetings_are_renamed(games[..games.size - 1], team, rename) }
+}
+
+proof fn same_members(in_a: [Team], in_b: [Team], rename: fn(Team) -> Team) {
+  require keeps_apart(rename), are_same_teams(in_a, in_b, rename)
+  claim in_a.size == in_b.size
+  claim every team: Team { in_a.has(team) == in_b.has(rename(team)) }
+  claim every other in in_b {
+    any team in in_a { rename(team) == other }
+  }
+}
+
+// Items that pass a test before they're mapped are those that pass its counterpart after.
+proof fn same_matches<T: Exact>(
+  xs: [T],
+  ys: [T],
+  change: fn(T) -> T,
+  before: fn(T) -> Bool,
+  after: fn(T) -> Bool,
+) {
+  require is_permutation(xs.map(change), ys), every x in xs { before(x) == after(change(x)) }
+  claim is_permutation(xs.filter(before).map(change), ys.filter(after))
+  claim xs.count(before) == ys.count(after)
+
+  filter_then_map(xs, change, before, after)
+  permutation_filter(xs.map(change), ys, after)
+  permutation_size(xs.map(change).filter(after), ys.filter(after))
+}
+
+proof fn filter_then_map<T: Exact>(
+  xs: [T],
+  change: fn(T) -> T,
+  before: fn(T) -> Bool,
+  after: fn(T) -> Bool,
+) {
+  require every x in xs { before(x) == after(change(x)) }
+  claim identical(xs.filter(before).map(change), xs.map(change).filter(after))
+
+  if xs.size > 0 { filter_then_map(xs[..xs.size - 1], change, before, after) }
+}
+
+proof fn same_score(
+  a: Schedules,
+  b: Schedules,
+  comparison: Comparison,
+  in_a: [Team],
+  in_b: [Team],
+  rename: fn(Team) -> Team,
+  team: Team,
+) {
+  require is_same_tie(a, b, in_a, in_b, rename), in_a.has(team)
+
+  spec scope = comparison.scope
+  claim meaning.counted(a, scope, in_a, team).size
+    == meaning.counted(b, scope, in_b, rename(team)).size
+  claim meaning.score(a, comparison, in_a, team) == meaning.score(b, comparison, in_b, rename(team))
+
+  same_members(in_a, in_b, rename)
+  same_matches(
+    meaning.games_of(a, team),
+    meaning.games_of(b, rename(team)),
+    meeting => Meeting { ..meeting, opponent: rename(meeting.opponent) },
+    meeting => scope == :all_games or in_a.has(meeting.opponent),
+    meeting => scope == :all_games or in_b.has(meeting.opponent),
+  )
+  same_totals(
+    meaning.counted(a, scope, in_a, team),
+    meaning.counted(b, scope, in_b, rename(team)),
+    rename,
+  )
+}
+
+proof fn same_totals(xs: [Meeting], ys: [Meeting], rename: fn(Team) -> Team) {
+  require is_permutation(renamed_meetings(xs, rename), ys)
+  claim xs.size == ys.size
+  claim xs.count(game => game.scored > game.allowed) == ys.count(game => game.scored > game.allowed)
+  claim xs.count(game => game.scored < game.allowed) == ys.count(game => game.scored < game.allowed)
+  claim xs.count(game => game.scored == game.allowed)
+    == ys.count(game => game.scored == game.allowed)
+  claim xs.sum(game => game.scored.units) == ys.sum(game => game.scored.units)
+  claim xs.sum(game => game.allowed.units) == ys.sum(game => game.allowed.units)
+
+  same_count(xs, ys, rename, game => game.scored > game.allowed)
+  same_count(xs, ys, rename, game => game.scored < game.allowed)
+  same_count(xs, ys, rename, game => game.scored == game.allowed)
+  same_sum(xs, ys, rename, game => game.scored.units)
+  same_sum(xs, ys, rename, game => game.allowed.units)
+}
+
+proof fn same_count(
+  xs: [Meeting],
+  ys: [Meeting],
+  rename: fn(Team) -> Team,
+  counts: fn(Meeting) -> Bool,
+) {
+  require is_permutation(renamed_meetings(xs, rename), ys)
+  require every x in xs {
+    counts(x) == counts(Meeting { ..x, opponent: rename(x.opponent) })
+  }
+
+  claim xs.count(counts) == ys.count(counts)
+
+  same_matches(
+    xs,
+    ys,
+    meeting => Meeting { ..meeting, opponent: rename(meeting.opponent) },
+    counts,
+    counts,
+  )
+}
+
+proof fn same_sum(
+  xs: [Meeting],
+  ys: [Meeting],
+  rename: fn(Team) -> Team,
+  amount: fn(Meeting) -> Int,
+) {
+  require is_permutation(renamed_meetings(xs, rename), ys)
+  require every x in xs {
+    amount(x) == amount(Meeting { ..x, opponent: rename(x.opponent) })
+  }
+
+  claim xs.sum(amount) == ys.sum(amount)
+
+  permutation_sum(renamed_meetings(xs, rename), ys, amount)
+}
+
+proof fn same_condition(
+  a: Schedules,
+  b: Schedules,
+  condition: Condition,
+  in_a: [Team],
+  in_b: [Team],
+  rename: fn(Team) -> Team,
+) {
+  require is_same_tie(a, b, in_a, in_b, rename)
+  claim meaning.holds(a, condition, in_a) == meaning.holds(b, condition, in_b)
+
+  same_members(in_a, in_b, rename)
+  prove every one in in_a {
+    every other in in_a {
+      meaning.times_played(a, one, other) == meaning.times_played(b, rename(one), rename(other))
+    }
+  } by {
+    same_matches(
+      meaning.games_of(a, one),
+      meaning.games_of(b, rename(one)),
+      meeting => Meeting { ..meeting, opponent: rename(meeting.opponent) },
+      meeting => meeting.opponent == other,
+      meeting => meeting.opponent == rename(other),
+    )
+  }
+}
+
+proof fn same_tiers(
+  a: Schedules,
+  b: Schedules,
+  rules: [Rule],
+  sentence: Int,
+  in_a: [Team],
+  in_b: [Team],
+  rename: fn(Team) -> Team,
+) {
+  require is_same_tie(a, b, in_a, in_b, rename), 0 <= sentence < rules.size
+  claim every team in in_a {
+    meaning.tier(a, rules, sentence, in_a, team)
+      == meaning.tier(b, rules, sentence, in_b, rename(team))
+  }
+
+  :compare(comparison) = rules[sentence] else return
+  same_members(in_a, in_b, rename)
+  if comparison.condition is some(condition) { same_condition(a, b, condition, in_a, in_b, rename) }
+  prove every team in in_a {
+    meaning.counted(a, comparison.scope, in_a, team).size
+        == meaning.counted(b, comparison.scope, in_b, rename(team)).size
+      and meaning.score(a, comparison, in_a, team)
+        == meaning.score(b, comparison, in_b, rename(team))
+  } by {
+    same_score(a, b, comparison, in_a, in_b, rename, team)
+  }
+
+  prove meaning.applies(a, comparison, in_a) == meaning.applies(b, comparison, in_b)
+}
+
+proof fn same_finish(
+  a: Schedules,
+  b: Schedules,
+  rules: [Rule],
+  sentence: Int,
+  in_a: [Team],
+  in_b: [Team],
+  rename: fn(Team) -> Team,
+  team: Team,
+) {
+  require is_same_tie(a, b, in_a, in_b, rename), in_a.has(team)
+  claim meaning.finish(a, rules, sentence, in_a, team)
+    == meaning.finish(b, rules, sentence, in_b, rename(team))
+  decreases (in_a.size, max(rules.size - sentence, 0))
+
+  same_members(in_a, in_b, rename)
+  if in_a.size <= 1 or not (0 <= sentence < rules.size) { return }
+
+  same_split(a, b, rules, sentence, in_a, in_b, rename, team)
+  spec level_a = meaning.left_level(a, rules, sentence, in_a, team)
+  spec level_b = meaning.left_level(b, rules, sentence, in_b, rename(team))
+  if level_a.size == in_a.size {
+    same_finish(a, b, rules, sentence + 1, in_a, in_b, rename, team)
+  } else {
+    same_finish(a, b, rules, 0, level_a, level_b, rename, team)
+    same_finish(a, b, rules, sentence + 1, level_a, level_b, rename, team)
+  }
+}
+
+proof fn same_split(
+  a: Schedules,
+  b: Schedules,
+  rules: [Rule],
+  sentence: Int,
+  in_a: [Team],
+  in_b: [Team],
+  rename: fn(Team) -> Team,
+  team: Team,
+) {
+  require is_same_tie(a, b, in_a, in_b, rename), in_a.has(team), 0 <= sentence < rules.size
+
+  spec level_a = meaning.left_level(a, rules, sentence, in_a, team)
+  spec level_b = meaning.left_level(b, rules, sentence, in_b, rename(team))
+  claim is_same_tie(a, b, level_a, level_b, rename)
+    and level_a.has(team)
+    and level_a.size == level_b.size
+  claim meaning.put_ahead(a, rules, sentence, in_a, team)
+    == meaning.put_ahead(b, rules, sentence, in_b, rename(team))
+
+  same_tiers(a, b, rules, sentence, in_a, in_b, rename)
+  spec own = meaning.tier(a, rules, sentence, in_a, team)
+  same_matches(
+    in_a,
+    in_b,
+    rename,
+    other => meaning.tier(a, rules, sentence, in_a, other) == own,
+    other => meaning.tier(b, rules, sentence, in_b, other) == own,
+  )
+  same_matches(
+    in_a,
+    in_b,
+    rename,
+    other => meaning.tier(a, rules, sentence, in_a, other) > own,
+    other => meaning.tier(b, rules, sentence, in_b, other) > own,
+  )
+}
