@@ -21,3 +21,35 @@ test "a mistake is reported with its line" {
   expect problem_with("## Rules\n{examples_start}\nMine")
     .starts_with("2: the worked examples don't")
 }
+
+test "a byte-order mark doesn't hide the rules" {
+  expect parse("\u{feff}## Rules\n1. Most wins.\n").rulebook.sentences.size == 1
+}
+
+test "a rulebook that says twice whether to start over is refused" {
+  expect problem_with("## Rules\n1. Restart if a team drops out.\n2. Continue if a team drops out.")
+    == "3: Another sentence already says whether to start over."
+}
+
+table OwnLine | text: Str {
+  blank       | ""
+  heading     | "## Dues"
+  indented    | "    $20 by August  "
+  numbered    | "1. Most points."
+  like_ours   | "## Worked examples"
+}
+
+test "saving keeps each of the commissioner's lines, wherever it is" (
+  above: List<OwnLine>,
+  between: List<OwnLine>,
+  below: List<OwnLine>,
+) {
+  before = above.map(line => "{line.text}")
+  middle = ["# Notes"] + between.map(line => "{line.text}")
+  after = below.map(line => "{line.text}")
+  lines =
+    before + ["## Rules", "1. Most wins."] + middle + [examples_start, "Old", examples_end] + after
+  found = parse("{lines.join("\n")}\n")
+  expect found.surroundings == Surroundings { before, after: middle + after }
+  expect parse(write(found.surroundings, found.rulebook, [], [])) == found
+}

@@ -153,3 +153,19 @@ test "whatever fails during a save, the file has the old rules or the new ones" 
     expect saved_file().ends_with("## Dues\n$20\n")
   })
 }
+
+test "saving on the way out asks about changed rules too, and leaving them prints mine"
+    with scenarios {
+  scenarios.run(main, autostart: false, () => {
+    editor = start_on_one_rule()
+    theirs = one_rule.replace("Most wins", "Fewest losses")
+    write_file("rules.md", theirs)
+    press(editor, "aMost points.\rqs", "Someone else has changed")
+    editor.type_text("\x1b")
+    wait(1s)
+    editor.type_text("qx")
+    expect editor.wait_for_exit(1s) == 0 and saved_file() == theirs
+    expect screen(editor).contains("These rules weren't saved:")
+      and screen(editor).contains("2. Most points.")
+  })
+}

@@ -36,7 +36,7 @@ test "a rulebook says only once whether to start over" {
   var book = Rulebook.new()
   book.insert(0, Sentence("When a team drops out, start over."))
   book.insert(0, Sentence(" Most wins; carry on if a team drops out. "))
-  expect book.insert(2, Sentence("When a team drops out, carry on.")) fails Misread { .. }
+  expect book.insert(each(0..3), Sentence("When a team drops out, carry on.")) fails Misread { .. }
   expect book.sentences.map(sentence => sentence.text)
     == ["Most wins; carry on if a team drops out.", "When a team drops out, start over."]
 }

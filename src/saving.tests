@@ -308,3 +308,34 @@ test "a save has nothing left over from earlier rules" (actions: Actions) {
     expect saved_by(state) == saved_file(season, state.rulebook)
   }
 }
+
+test "a second save doesn't take the first for someone else's" {
+  var state = App.new(league_of(circle), rulebook_of("Most wins. Most points."))
+  expect save(edit state, "rules.md")
+  for _ in 0..2 {
+    state.delete_selected()
+    expect not state.is_saved()
+    expect save(edit state, "rules.md") and state.is_saved()
+    expect storage.load_rulebook("rules.md") == state.rulebook
+  }
+}
+
+test "nothing is asked if someone else made the same change" {
+  var state = App.new(league_of(circle), rulebook_of("Most wins. Most points."))
+  state.delete_selected()
+  io.save("rules.md", "## Rules\n1. Most points.\n")
+  expect save(edit state, "rules.md")
+}
+
+test "a rulebook that can't be read is neither opened nor replaced" {
+  is_denied = each(false, true)
+  contents =
+    concat(["## Rules\n1. Most wins.\n# Dues\n20 ", if is_denied { [u8('$')] } else { [u8(0xa3)] }])
+  Fs.files["rules.md"] = contents
+  if is_denied { Fs.denied = ["rules.md"] }
+  expect storage.load_rulebook("rules.md") fails storage.FileProblem { .. }
+
+  var state = App.new(league_of(circle), rulebook_of("Most wins."))
+  expect not save(edit state, "rules.md", overwrites: true)
+  expect Fs.files["rules.md"] == contents
+}
