@@ -82,3 +82,32 @@ test "teams that start over behind the leaders aren't called level" {
   expect explained(sentences, 1)
     .contains("Separates A > B and C\n  B and C start over, by sentence 2.")
 }
+
+test "each measure shows the amount that it compares" {
+  season = league_of("A 10.5 B 2, A 1 B 4, A 3 B 3, A 2 B 0, A 1 B 0, A 0 B 1")
+  (sentence, first, second) = each(
+    ("Most wins.", "A  3 wins", "B  2 wins"),
+    ("Fewest losses.", "A  2 losses", "B  3 losses"),
+    ("Best record.", "A  3-2-1 (58.3%)", "B  2-3-1 (41.6%)"),
+    ("Most points.", "A  17.5 scored", "B  10 scored"),
+    ("Fewest points allowed.", "A  10 allowed", "B  17.5 allowed"),
+    ("Best point difference.", "A  +7.5", "B  -7.5"),
+  )
+  rules = rules_of(sentence)
+  ranked = standings.rank(season.names.size, season.games, rules)
+  expect sentence_lines(season, rules, ranked, 0).map(line => line.text.trim())[1..]
+    == ["Separates A > B", first, second]
+}
+
+test "carrying on isn't called starting over" {
+  expect explained(restarting.replace("Start over", "Carry on"), 3)
+    .contains("Separates A > B = C\n  B and C carry on, by sentence 4.")
+}
+
+test "a skipped record names the team that has none" {
+  season = league_of("A 1 B 1, C 1 D 1, D 2 E 1")
+  rules = rules_of("Most wins. Head-to-head record.")
+  ranked = standings.rank(season.names.size, season.games, rules)
+  expect sentence_lines(season, rules, ranked, 1)[1].text
+    == "  Skipped: C played none of the others, so has no percentage."
+}

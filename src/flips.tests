@@ -1,5 +1,6 @@
 import ./helpers { SmallGame, league_of, rules_of, small_league }
 import ./model
+import ./results
 
 fn searched(season: League, rules: [Rule], games_at_once: Size) -> Search {
   real = standings.rank(season.names.size, season.games, rules)
@@ -44,4 +45,15 @@ test "the search finds the same flips as the model, in batches of any size" (
   expect search.flips_tried == flipped.size
   expect search.findings.map(finding => (finding.flip, finding.ties.map(tie => tie.teams)))
     == expected
+}
+
+test "a flip names its week, so that it can be found in the results" {
+  season = results.parse("week,home,home_points,away,away_points\n3,Owls,101,Hawks,99.5\n")
+  flip = Flip { at: 0, game: other_endings(season.games[0])[0] }
+  expect flip.describe(season) == "Hawks had beaten Owls 101 to 99.5 in week 3"
+}
+
+test "a sentence's first use is the earliest flip that needs it" {
+  search = searched(league_of("A 9 B 1, A 7 B 2, A 5 B 4, B 3 A 0"), rules_of("Wins. Points."), 1)
+  expect search.first_uses.get(1)?.at == 0
 }

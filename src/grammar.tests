@@ -175,6 +175,10 @@ test "a sentence that could mean something else is refused" {
     "Most head-to-head wins overall",
     "Most points against each other",
     "Not most wins",
+    "Most points / wins",
+    "Most 2 wins",
+    "Most wins (3)",
+    "Most wins?",
     "Most wins, if two teams are tied, start over",
     "If two teams are tied, most wins, if they have all played each other",
     "When a team drops out, start over, most wins",

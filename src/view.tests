@@ -1,5 +1,8 @@
 // A Session runs the view with no terminal.
+import system { FakeDisk }
 import ./helpers { circle, league_of, rulebook_of }
+
+with Fs, Disk, FileInfo, FileControl = FakeDisk.new()
 
 const down = "\x1b[B"
 const escape = "\x1b"
@@ -7,9 +10,9 @@ const erase_line = "\x15"
 
 type Editor { state: App, session: ui.Session }
 
-fn Editor.new(sentences: Str) -> Editor {
+fn Editor.new(sentences: Str, games: Str = circle) -> Editor {
   Editor {
-    state: App.new(league_of(circle), rulebook_of(sentences)),
+    state: App.new(league_of(games), rulebook_of(sentences)),
     session: ui.Session.new((80, 30)),
   }
 }
@@ -131,4 +134,25 @@ test "Enter explains a team's place, or a flip" {
   _ = editor.press(escape)
   _ = editor.wait()
   expect editor.press("3\r").contains("A and D are unresolved: no sentence is left")
+}
+
+test "the standings are listed by place, and Enter explains the selected row" {
+  var editor = Editor("Fewest wins. Most points.")
+  screen = editor.press("2")
+  expect screen.contains("1 E 0-2") and screen.contains("2 D 1-2") and screen.contains("3 A 2-1")
+  expect editor.press("{down}\r").contains("How the rules place D")
+}
+
+test "the title never says that no flip leaves a tie before the search has ended" {
+  var editor = Editor("Most wins.", games: "A 9 B 1, A 7 C 2, B 5 C 4")
+  expect editor.press("").contains("flipping results…")
+  expect editor.wait().contains("1 flip leaves a tie")
+}
+
+test "Enter explains each tie of the selected flip" {
+  var editor = Editor("Most wins.", games: "A 1 B 0, A 2 C 0, A 3 D 0, B 1 C 0, B 2 D 0, C 1 D 0")
+  _ = editor.wait()
+  screen = editor.press("3{down}\r")
+  expect screen.contains("If D had beaten A 3 to 0")
+  expect screen.contains("Result: A = B") and screen.contains("Result: C = D")
 }
