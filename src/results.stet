@@ -87,7 +87,9 @@ fn read_cell(reader: csv.Reader, column: Str) -> Text {
 fn check_total(rows: [Row]) {
   var room = max_total_points
   for row in rows {
-    for points in [row.home.points, row.away.points] {
+    // A flip adds a point to a draw, and an example with that flip has to open too.
+    added_by_flip: Points = if row.home.points == row.away.points { 1 } else { 0 }
+    for points in [row.home.points, row.away.points, added_by_flip] {
       if points > room or points < -room {
         fail BadResults { line: row.line, problem: "the scores are too large to add up" }
       }

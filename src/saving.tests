@@ -339,3 +339,13 @@ test "a rulebook that can't be read is neither opened nor replaced" {
   expect not save(edit state, "rules.md", overwrites: true)
   expect Fs.files["rules.md"] == contents
 }
+
+test "an example reproduces even if the real scores add up to nearly the limit" {
+  // A flip would add a point to the draw, so a file with no room for that is refused.
+  expect league_of("A 1 B 0, A 0 B 0, B 99999999999999 C 0") fails results.BadResults { .. }
+
+  season = league_of("A 1 B 0, A 0 B 0, B 99999999999998 C 0")
+  file = saved_file(season, rulebook_of("Fewest losses."))
+  expect file.contains(",A,0,B,1\n,B,99999999999998,C,0\n")
+  expect_examples_to_reproduce(file)
+}
