@@ -36,7 +36,7 @@ pub spec fn score(schedules: Schedules, comparison: Comparison, tied: [Team], te
   amount = match comparison.measure {
     :wins => wins
     :losses => losses
-    :win_percentage => percentage(wins, losses, draws)
+    :win_percentage => percentage(2 * wins + draws, wins + losses + draws)
     :points_scored => scored
     :points_allowed => allowed
     :point_difference => scored - allowed
@@ -45,9 +45,24 @@ pub spec fn score(schedules: Schedules, comparison: Comparison, tied: [Team], te
   if comparison.direction == :highest { amount } else { -amount }
 }
 
-spec fn percentage(wins: Int, losses: Int, draws: Int) -> Int {
-  played = wins + losses + draws
-  if played > 0 { (2 * wins + draws) * percentage_scale / (2 * played) } else { 0 }
+// `halves` is twice the wins, plus the draws.
+spec fn percentage(halves: Int, played: Int) -> Int {
+  if played > 0 { halves * percentage_scale / (2 * played) } else { 0 }
+}
+
+// Rounding never changes how two records compare, for teams with up to 100 million games each.
+pub proof fn rounding_moves_nobody(a_halves: Int, a_played: Int, b_halves: Int, b_played: Int) {
+  require 0 < a_played <= 100_000_000, 0 < b_played <= 100_000_000, a_halves >= 0, b_halves >= 0
+  claim (percentage(a_halves, a_played) > percentage(b_halves, b_played))
+    == (a_halves * b_played > b_halves * a_played)
+
+  spec above_b = percentage(b_halves, b_played) + 1
+  prove b_halves * percentage_scale < above_b * 2 * b_played
+  prove b_halves * percentage_scale * a_played < above_b * 2 * b_played * a_played
+  if percentage(a_halves, a_played) >= above_b {
+    prove a_halves * percentage_scale >= above_b * 2 * a_played
+    prove a_halves * percentage_scale * b_played >= above_b * 2 * a_played * b_played
+  }
 }
 
 pub spec fn times_played(schedules: Schedules, a: Team, b: Team) -> Int {

@@ -132,6 +132,9 @@ pub spec fn are_among(places: [Place], teams: [Team]) -> Bool {
 }
 
 pub fn rank(team_count: Size, games: [Game], rules: [Rule]) -> Standings {
+  // No rulebook starts over forever.
+  claim terminates
+
   // Every team finishes where the rulebook puts it, and is only tied if the rulebook leaves it so.
   claim are_finished(
     result.places,
@@ -210,6 +213,7 @@ fn settle(schedules: [List<Meeting>], rules: [Rule], tied: [Team], first: Size) 
   claim follow_from(result.steps, tied)
   claim every team: Team { times_placed(result.places, team) == tied.count_of(team) }
   claim if tied.size > 0 { are_marked(result.places) }
+  decreases (tied.size, 1)
 
   if tied.size <= 1 { return one_place(tied, none) }
 
@@ -286,6 +290,7 @@ fn settle_groups(schedules: [List<Meeting>], rules: [Rule], split: Step) -> Stan
   }
 
   claim if every group in split.groups { group.size > 0 } { are_marked(result.places) }
+  decreases (split.tied.size, 0)
 
   var all = Standings { places: [], steps: [] }
   for done, group in split.groups {
@@ -298,6 +303,7 @@ fn settle_groups(schedules: [List<Meeting>], rules: [Rule], split: Step) -> Stan
     invariant are_finished(all.places, schedules, rules, split.sentence, split.tied)
     invariant teams_above(all.places, all.places.size) == step.teams_before(split.groups, done)
 
+    proof groups_are_smaller(split, schedules, rules, done)
     ranked = match split.resumes_at() {
       some(sentence) => settle(schedules, rules, group, sentence)
       none => one_place(group, :restart_unstated)
