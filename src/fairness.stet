@@ -33,9 +33,6 @@ pub proof fn order_of_games_moves_nobody(
     finish_alike(before.places, after.places, team => team)
   }
 
-  prove renamed_games(games, team => team) == games
-  prove meaning.everyone(team_count).map(team => team) == meaning.everyone(team_count)
-
   names_move_nobody(team_count, games, shuffled, rules, team => team)
 }
 
@@ -65,7 +62,6 @@ pub proof fn names_move_nobody(
       meaning.games_of(b, rename(team)),
     )
   } by {
-    same_members(everyone, everyone, rename)
     meetings_are_renamed(games, team, rename)
     tally.meetings_are_shuffled(renamed_games(games, rename), renamed, rename(team))
   }

@@ -56,11 +56,14 @@ pub proof fn rounding_moves_nobody(a_halves: Int, a_played: Int, b_halves: Int, 
   claim (percentage(a_halves, a_played) > percentage(b_halves, b_played))
     == (a_halves * b_played > b_halves * a_played)
 
+  // Undo each division, and then bring both sides to the same denominator.
   spec above_b = percentage(b_halves, b_played) + 1
   prove b_halves * percentage_scale < above_b * 2 * b_played
   prove b_halves * percentage_scale * a_played < above_b * 2 * b_played * a_played
   if percentage(a_halves, a_played) >= above_b {
     prove a_halves * percentage_scale >= above_b * 2 * a_played
+
+    // This is what the bound on b is compared with.
     prove a_halves * percentage_scale * b_played >= above_b * 2 * a_played * b_played
   }
 }

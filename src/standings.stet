@@ -223,12 +223,6 @@ fn settle(schedules: [List<Meeting>], rules: [Rule], tied: [Team], first: Size) 
 
     prove if rules[sentence] is not :compare(_) {
       skips_to(schedules, rules, tied, sentence, sentence + 1)
-    } by {
-      prove every team in tied {
-        meaning.left_level(schedules, rules, sentence, tied, team) == tied
-      } by {
-        skipping_leaves_all_level(schedules, rules, sentence, tied, team)
-      }
     }
 
     :compare(comparison) = rules[sentence] else continue
@@ -239,6 +233,7 @@ fn settle(schedules: [List<Meeting>], rules: [Rule], tied: [Team], first: Size) 
       return Standings { places: below.places, steps: steps + below.steps }
     }
 
+    // A sentence that separates nobody changes nobody's finish.
     prove skips_to(schedules, rules, tied, sentence, sentence + 1)
   }
 
@@ -300,9 +295,11 @@ fn settle_groups(schedules: [List<Meeting>], rules: [Rule], split: Step) -> Stan
       }
     }
 
+    // The groups so far are in their final places.
     invariant are_finished(all.places, schedules, rules, split.sentence, split.tied)
     invariant teams_above(all.places, all.places.size) == step.teams_before(split.groups, done)
 
+    // Starting over comes to an end, because it's always with fewer teams.
     proof groups_are_smaller(split, schedules, rules, done)
     ranked = match split.resumes_at() {
       some(sentence) => settle(schedules, rules, group, sentence)
@@ -310,7 +307,6 @@ fn settle_groups(schedules: [List<Meeting>], rules: [Rule], split: Step) -> Stan
     }
 
     proof group_is_finished(split, schedules, rules, done, ranked.places)
-    proof places_join(all.places, ranked.places, schedules, rules, split.sentence, split.tied)
     all.places += ranked.places
     all.steps += ranked.steps
   }
@@ -461,7 +457,6 @@ pub fn Standings.entries(self) -> List<Entry> {
 
   var entries = List<Entry>()
   for at, place in @places {
-    invariant entries.map(entry => entry.team) == @places[..at].flat_map(above => above.teams)
     invariant entries.size == teams_above(@places, at) and show_places(entries, @places)
 
     position = entries.size + 1

@@ -49,22 +49,6 @@ proof fn same_matches<T: Exact>(
   require is_permutation(xs.map(change), ys), every x in xs { before(x) == after(change(x)) }
   claim is_permutation(xs.filter(before).map(change), ys.filter(after))
   claim xs.count(before) == ys.count(after)
-
-  filter_then_map(xs, change, before, after)
-  permutation_filter(xs.map(change), ys, after)
-  permutation_size(xs.map(change).filter(after), ys.filter(after))
-}
-
-proof fn filter_then_map<T: Exact>(
-  xs: [T],
-  change: fn(T) -> T,
-  before: fn(T) -> Bool,
-  after: fn(T) -> Bool,
-) {
-  require every x in xs { before(x) == after(change(x)) }
-  claim identical(xs.filter(before).map(change), xs.map(change).filter(after))
-
-  if xs.size > 0 { filter_then_map(xs[..xs.size - 1], change, before, after) }
 }
 
 proof fn same_score(
@@ -83,7 +67,6 @@ proof fn same_score(
     == meaning.counted(b, scope, in_b, rename(team)).size
   claim meaning.score(a, comparison, in_a, team) == meaning.score(b, comparison, in_b, rename(team))
 
-  same_members(in_a, in_b, rename)
   same_matches(
     meaning.games_of(a, team),
     meaning.games_of(b, rename(team)),

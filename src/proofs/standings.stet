@@ -250,22 +250,3 @@ proof fn group_is_finished(
 
   groups_are_smaller(split, schedules, rules, at)
 }
-
-proof fn places_join(
-  above: [Place],
-  below: [Place],
-  schedules: Schedules,
-  rules: [Rule],
-  sentence: Int,
-  tied: [Team],
-) {
-  require are_finished(above, schedules, rules, sentence, tied)
-  require every i, place in below {
-    every team in place.teams {
-      meaning.finish(schedules, rules, sentence, tied, team)
-        == Finish { ahead: teams_above(above, above.size) + teams_above(below, i), gap: place.gap }
-    }
-  }
-
-  claim are_finished(above + below, schedules, rules, sentence, tied)
-}

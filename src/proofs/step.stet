@@ -53,7 +53,6 @@ proof fn best_come_next(left: [Row], groups: [List<Team>], rows: [Row], best: In
     teams_before(groups + [leaders], at) == teams_before(groups, at)
   }
 
-  prove left.count(row => row.score > best) == 0
   prove every member in rest {
     rest.filter(row => row.score == member.score) == left.filter(row => row.score == member.score)
       and leaders.size + rest.count(row => row.score > member.score)
