@@ -48,21 +48,40 @@ They're tried from the top, and the first is tried on the whole league.
 To reproduce a saved example, copy its CSV block to a file, and open that with the rulebook.
 
 ## What's proved, and what's tested
-Proved of the ranking, for any games and rules, whenever it returns:
-- Every team gets a place, and is behind another only if a step of the working scored the other
-  higher. Each step applies one of the rules, and its scores are the amounts that the rule names.
-- A step is about the whole league, or about a group that some step left tied. Its games between the
-  tied teams are exactly the games within that group.
-- Putting the games in another order changes no team's totals.
+Proved of the ranking, for any games and rules:
+- Every team has exactly one place, which is where the rulebook puts it. Sentences are tried in
+  order, are skipped only if they don't apply, and start over or carry on as the rulebook says.
+  src/meaning.stet states that for one team at a time.
+- Teams only share a place if no sentence is left to separate them, or the rulebook doesn't say
+  whether to start over. A shared place is always marked as unresolved.
+- A team is behind another only if a step of the working scored the other higher. Each step applies
+  one of the rules, and its scores are the amounts that the rule names.
+- A step is about the whole league, or about a group that some step left tied. That group is exactly
+  the teams that the sentence left level, and its games between the tied teams are exactly the games
+  within it.
+- Putting the games in another order, or renaming the teams, changes nobody's place.
+- Rounding never changes how two records compare, with up to 100 million games for a team.
+- No rulebook starts over forever.
+
+Proved of the editor:
+- The standings that it holds are always those of its current rules.
+- Examples are only chosen once the search has reached the last game.
+
+The proofs begin with games and rules that have been read, and end with places and their numbers.
+They don't rule out a panic. They also take it as given that starting over, or placing only the
+leaders, changes nothing until some sentence depends on who is tied.
 
 Only tested:
-- That the steps come in the rulebook's order, obey its conditions, start over when it says, and
-  separate every team that they can. The standings and the flips are compared with a plain model on
-  generated leagues. Shuffling the games and renaming the teams has to move nobody.
-- Reading sentences and files, the screen, and the wording of explanations.
-- That an example comes out the same from its own results. One that has only some of the games is
-  also checked at each save, and gets all of them if it differs.
-- Saving, including two editors at once, a full disk, a crash and a power cut.
+- That last point, against a plain model that really does start over, on generated leagues. Also
+  that swapping home and away moves nobody.
+- Reading sentences and files. Every accepted phrase has its meaning written out in a test.
+- The screen, the order of the working's steps, and the wording of explanations.
+- That the search finds every flip that leaves a tie, and that the saved file lists them all and
+  works out the first five ties. Both are compared with the model. A save during the search, or
+  after edits, has to write the same file as one after a fresh search.
+- That each example in the saved file comes out the same from the results printed under it. One that
+  has only some of the games is also checked at each save, and gets all of them if it differs.
+- Saving, including your own text, two editors at once, a full disk, a crash and a power cut.
 
 Flipping 2,430 games takes about 0.2 s. The time grows with the square of the games, up to about a
 minute for 10,000 among 2,000 teams. You can edit during a search, but a save waits for it.
