@@ -33,6 +33,7 @@
   rest of the file. It asks before replacing rules that someone else changed. A file that can't be
   read as a rulebook is never opened or overwritten.
 - Rules that aren't saved when the editor ends are printed on the terminal.
+- A results file may be separated by commas, semicolons, tabs or bars, and its header decides which.
 - A results file is refused if it spells a team in two ways (Owls and OWLS), has a team play itself,
   has a game with no score, or has scores that add up to over 100 trillion, counting the point that
   a flip would add to each draw. Blank rows are passed over, and a repeated row is another game.

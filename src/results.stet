@@ -4,6 +4,7 @@ import unicode
 import ./league { Game, League, Points }
 
 const required_columns = ["home", "home_points", "away", "away_points"]
+const separators: List<csv.Separator> = [',', ';', '\t', '|']
 
 // Points holds about nine times this, so no total or difference of a file's scores can overflow.
 const max_total_points: Points = 100_000_000_000_000
@@ -34,9 +35,25 @@ pub fn parse(text: Str) -> League {
   League { names, games }
 }
 
-fn read_rows(text: Str) -> List<Row> {
-  var reader = csv.named_reader(text, csv.guess_separator(text))
+fn reader_for(text: Str, separator: csv.Separator) -> csv.Reader {
+  var reader = csv.named_reader(text, separator)
   reader.rename_columns(name => name.trim().lower_ascii().replace(" ", "_"))
+  reader
+}
+
+// The header decides, since the cells below it can mislead a guess. If no separator gives it every
+// column, the guess only serves to say which one is missing.
+fn separator_of(text: Str) -> csv.Separator {
+  for separator in separators {
+    reader = reader_for(text, separator) catch _ { continue }
+    if required_columns.all(column => reader.names.has(column)) { return separator }
+  }
+
+  csv.guess_separator(text)
+}
+
+fn read_rows(text: Str) -> List<Row> {
+  var reader = reader_for(text, separator_of(text))
   for column in required_columns {
     if not reader.names.has(column) {
       fail BadResults { line: 1, problem: "there's no column called {column}" }

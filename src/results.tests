@@ -18,6 +18,18 @@ test "a spreadsheet's export is read" {
   expect season.describe(season.games[0]) == "Week 3: A, B 100, Owls 90"
 }
 
+test "the header decides the separator, whatever the cells below it hold" {
+  separator = each(",", ";", "\t", "|")
+  other = each(",", ";", "\t", "|")
+  note = "\"{"a{other}b\n".repeat(4)}\""
+  rows = "home,home_points,away,away_points,note\nA,1,B,2,".replace(",", separator)
+  expect parse("{rows}{note}\n") == parse(header + "A,1,B,2\n")
+}
+
+test "a name with semicolons on several lines is refused for its line breaks" {
+  expect problem_with(header + "\";\n;\n\"\",;#\",1,B,2\n") == "2: home has a control character"
+}
+
 test "a spreadsheet's blank rows are passed over" {
   expect parse(header + "A,1,B,2\n,,,\nB,3,A,4\n").games.size == 2
 }
