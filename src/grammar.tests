@@ -187,6 +187,16 @@ test "a sentence that could mean something else is refused" {
   expect parse(sentence) fails Misread { .. }
 }
 
+test "two sentences, or a restart with a condition, aren't read as one comparison" {
+  sentence = each(
+    "Most wins. Head to head.",
+    "Most wins. When a team drops out, start over.",
+    "Head-to-head record; if three or more teams are tied, start over when one team drops out.",
+    "Head-to-head record, if three or more teams are tied, start over when one team drops out.",
+  )
+  expect parse(sentence) fails Misread { .. }
+}
+
 test "a rule's full wording reads back as that rule" (meaning: Rule) {
   expect parse(meaning.wording()) == meaning
 }
