@@ -207,4 +207,38 @@ test "an unknown word is never skipped" (meaning: Rule, position: u8) {
   expect parse(words.join(" ")) fails Misread { .. }
 }
 
+test "nothing after a full stop changes a rule, and only a restart follows a semicolon" (
+  meaning: Rule,
+) {
+  words = meaning.wording().replace(",", "").replace(";", "").words().map(word => "{word}")
+  for at in 1..words.size {
+    (head, tail) = (words[..at].join(" "), words[at..].join(" "))
+    expect parse("{head}. {tail}") fails Misread { .. }
+
+    // Each side of a semicolon means what it would mean alone.
+    whole = parse("{head}; {tail}") catch _ { continue }
+    expect parse(head) is :compare(comparison)
+      and parse(tail) is :restart(restart)
+      and whole == :compare(Comparison { ..comparison, restart })
+  }
+}
+
+test "a condition is accepted only where it's plainly the comparison's" (
+  condition: Condition,
+  restart: Restart,
+) {
+  meant = Rule.compare(Comparison { ..most_wins, condition, restart })
+  for pause in ["", ",", ":", " -"] {
+    expect parse("Most wins{pause} {condition.wording}; {restart.wording}") == meant
+    expect parse("{condition.wording}, most wins{pause} {restart.wording}") == meant
+    expect parse("Most wins, {condition.wording}{pause} {restart.wording}") fails Misread { .. }
+  }
+}
+
+test "a sentence may end like any item of a list" (meaning: Rule) {
+  for ending in ["", ".", ";", ",", " .", "..."] {
+    expect parse("{meaning.wording().trim_suffix(".")}{ending}") == meaning
+  }
+}
+
 test "no text causes a panic" (sentence: Text) { _ = reading(sentence) }
