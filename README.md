@@ -43,7 +43,10 @@ They're tried from the top, and the first is tried on the whole league.
   "if they have all played each other" or "if they have all played each other equally often".
 - **What next:** "when a team drops out, start over", "when a team drops out, carry on" or "place
   only the leaders, and start over with the rest". As a sentence of its own, that covers the whole
-  rulebook. At the end of a sentence, it covers that one.
+  rulebook. At the end of a sentence, it covers that one, and needs a semicolon before it if it
+  follows a condition.
+
+Each rule is one sentence, with no full stop inside it and no other semicolon.
 
 To reproduce a saved example, copy its CSV block to a file, and open that with the rulebook.
 

@@ -1,17 +1,19 @@
 // Reads a typed sentence as a rule. Every word has to belong to a known phrase, so a sentence is
 // either understood in full or refused.
 //
-//     sentence   = restart | [lead-in] comparison [restart]
+//     sentence   = restart | [lead-in] comparison [[";"] restart]
 //     comparison = [condition] [direction] [scope] measure [scope] [condition]
 //     restart    = drop-out action | action drop-out | leaders-first
 //
 // A restart always names the drop-out. Otherwise "most wins, if two teams are tied, start over"
-// could be read in two ways.
+// could be read in two ways. For the same reason, a condition needs the semicolon to part it from a
+// restart.
 import ./rule { Comparison, Condition, Direction, Measure, Restart, Rule, Scope }
 
 pub data Misread { problem: Text }
 
-const separators = ascii_set(" .,;:-")
+const separators = ascii_set(" ,:-")
+const endings = ascii_set(" .,;:-")
 
 // Phrases are in lower case, without "the" or apostrophes.
 const lead_ins: List<Text> = [
@@ -98,8 +100,14 @@ pub fn parse(sentence: Str) -> Rule {
 
 type Words { words: List<Text>, at: Size = 0 }
 
+// A semicolon counts as a word, so that no phrase is read across one.
 fn Words.of(sentence: Str) -> Words {
-  plain = sentence.lower_ascii().replace("'", "").replace("’", "")
+  body = sentence.trim_end_chars(endings)
+  if body.has('.') {
+    fail Misread { problem: "A full stop ends a sentence. Make the rest a sentence of its own." }
+  }
+
+  plain = body.lower_ascii().replace("'", "").replace("’", "").replace(";", " ; ")
   words = plain.split_in(separators).filter(word => not word.is_empty() and word != "the")
   Words { words: words.map(word => "{word}") }
 }
@@ -118,7 +126,7 @@ fn Words.comparison(edit self) -> Comparison {
 
   scope = leading_scope else @choose(Scope.all, scope_phrases) else Scope.all_games
   condition = leading_condition else @choose(Condition.all, condition_phrases)
-  restart = @restart()
+  restart = @closing_restart(follows_condition: leading_condition is none and condition is not none)
   @expect_end(
     if restart is not none {
       "the end of the sentence"
@@ -127,6 +135,22 @@ fn Words.comparison(edit self) -> Comparison {
     }
   )
   Comparison { direction, measure, scope, condition, restart }
+}
+
+fn Words.closing_restart(edit self, follows_condition: Bool) -> Restart? {
+  if @eat([";"]) {
+    return @restart() else fail @expected("\"when a team drops out\" after the semicolon")
+  }
+
+  restart = try @restart()
+  if follows_condition {
+    fail Misread {
+      problem: "Starting over can't have a condition. "
+        + "If the condition is for what's compared, put a semicolon after it.",
+    }
+  }
+
+  restart
 }
 
 fn Words.restart(edit self) -> Restart? {
