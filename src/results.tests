@@ -45,6 +45,11 @@ test "a mistake is reported with its line" {
   expect problem_with(header + "A,1,B\n").starts_with("2: ")
 }
 
+test "a no-break space doesn't make a second team" {
+  expect problem_with(header + "Red Sox,1,B,2\nB,1,Red\u{a0}Sox,2\n")
+    == "3: Red\u{a0}Sox was spelled Red Sox earlier, with other spaces, quotes or unseen characters"
+}
+
 test "a score is never rounded or assumed" {
   score = each("", "ten", "1.00001", "1e30")
   expect problem_with(header + "A,1,B,{score}\n").starts_with("2: away_points isn't a score")
