@@ -50,6 +50,42 @@ test "a no-break space doesn't make a second team" {
     == "3: Red\u{a0}Sox was spelled Red Sox earlier, with other spaces, quotes or unseen characters"
 }
 
+// What a keyboard, a phone or a web page can do to a name without a reader noticing.
+table Respelling   | plain: Str | other: Str {
+  capital          | "b"        | "B"
+  two_spaces       | " "        | "  "
+  no_break_space   | " "        | "\u{a0}"
+  thin_space       | " "        | "\u{2009}"
+  zero_width_space | "s"        | "s\u{200b}"
+  soft_hyphen      | "a"        | "a\u{ad}"
+  emoji_form       | "❤"        | "❤\u{fe0f}"
+  separate_accent  | "é"        | "e\u{301}"
+  curly_apostrophe | "'"        | "’"
+  curly_quotes     | `"A"`      | "“A”"
+}
+
+test "a team is never counted twice, however its name is respelled" (changes: List<Respelling>) {
+  name = `Bob's "A" Café ❤ Owls`
+  var other = "{name}"
+  for change in changes.first_items(4) { other = other.replace(change.plain, change.other) }
+
+  game = Game { week: "", home: 0, home_points: 1, away: 2, away_points: 0 }
+  file = write([name, other, "Hawks"], [game, Game { ..game, home: 1 }])
+  if other == name {
+    expect parse(file).names.size == 2
+  } else {
+    expect problem_with(file).starts_with("3: {other} was spelled {name} earlier")
+  }
+}
+
+test "names that a reader can tell apart are different teams" {
+  england = "🏴\u{e0067}\u{e0062}\u{e0065}\u{e006e}\u{e0067}\u{e007f}"
+  scotland = "🏴\u{e0067}\u{e0062}\u{e0073}\u{e0063}\u{e0074}\u{e007f}"
+  (home, away) =
+    each(("Jose", "José"), ("A B", "AB"), ("As", "A's"), ("🔥", "💀"), (england, scotland))
+  expect parse(header + "{home},1,{away},2\n").names.size == 2
+}
+
 test "a score is never rounded or assumed" {
   score = each("", "ten", "1.00001", "1e30")
   expect problem_with(header + "A,1,B,{score}\n").starts_with("2: away_points isn't a score")
