@@ -37,3 +37,5 @@
 - A results file is refused if it spells a team in two ways (Owls and OWLS), has a team play itself,
   has a game with no score, or has scores that add up to over 100 trillion, counting the point that
   a flip would add to each draw. Blank rows are passed over, and a repeated row is another game.
+- Two names are spellings of one team if they differ only in case, in the kind or number of spaces
+  between words, in straight or curly quotes, or in invisible characters.

@@ -121,14 +121,32 @@ fn team_names(rows: [Row]) -> List<Text> {
   var spellings = Map<Text, Text>()
   for row in rows {
     for name in [row.home.name, row.away.name] {
-      first = spellings.get_or_insert(unicode.name_key(name), name)
+      first = spellings.get_or_insert(appearance(name), name)
       if first != name {
-        fail BadResults { line: row.line, problem: "{name} was spelled {first} earlier" }
+        is_obvious = unicode.name_key(first) == unicode.name_key(name)
+        hint = if is_obvious { "" } else { ", with other spaces, quotes or unseen characters" }
+        fail BadResults { line: row.line, problem: "{name} was spelled {first} earlier{hint}" }
       }
     }
   }
 
   spellings.entry_list().sorted_by(entry => entry.key[..]).map(entry => entry.value)
+}
+
+// Is the same for names that a reader would take for one team.
+fn appearance(name: Str) -> Text {
+  var seen = ""
+  for char in name.chars {
+    match char {
+      '‘' | '’' => seen.push('\'')
+      '“' | '”' => seen.push('"')
+      // These are invisible alone, but they're what tells England's flag from Scotland's.
+      '\u{e0020}'..='\u{e007f}' => seen.push_char(char)
+      else => if not unicode.is_default_ignorable(char) { seen.push_char(char) }
+    }
+  }
+
+  unicode.name_key(unicode.words(seen).join(" "))
 }
 
 // Writes these games as a results file.
