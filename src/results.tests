@@ -34,6 +34,14 @@ test "a spreadsheet's blank rows are passed over" {
   expect parse(header + "A,1,B,2\n,,,\nB,3,A,4\n").games.size == 2
 }
 
+test "a spreadsheet with a blank top row, or an Owner column for each side, is read" {
+  file = each(
+    ",,,\n{header}A,1,B,2\n",
+    "Home,Owner,Home Points,Away,Owner,Away Points\nA,Ann,1,B,Bo,2\n",
+  )
+  expect problem_with(file) == "accepted"
+}
+
 test "a mistake is reported with its line" {
   expect problem_with("") == "1: there's no column called home"
   expect problem_with("home,away\nA,B\n") == "1: there's no column called home_points"
