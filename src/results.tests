@@ -42,6 +42,40 @@ test "a spreadsheet with a blank top row, or an Owner column for each side, is r
   expect problem_with(file) == "accepted"
 }
 
+table Clutter | title: Str | blank_row: Str {
+  owner       | "Owner"    | ",,,,"
+  shouted     | "OWNER"    | "  "
+  untitled    | ""         | ""
+  notes       | "Notes"    | " ,"
+}
+
+test "other columns and blank rows change nothing, wherever they are" (
+  columns: List<(u8, Clutter)>,
+  blanks: List<(u8, Clutter)>,
+) {
+  plain = "week,{header}1,A,1,B,2\n2,B,3,C,4\n"
+  var rows = plain.lines().map(line => line.split(',').map(cell => "{cell}"))
+  for (position, clutter) in columns {
+    for edit row in rows { row.insert(position % (row.size + 1), clutter.title) }
+  }
+
+  var lines = rows.map(row => row.join(","))
+  for (position, clutter) in blanks { lines.insert(position % (lines.size + 1), clutter.blank_row) }
+  for separator in [",", ";", "\t", "|"] {
+    expect parse(lines.join("\n").replace(",", separator)) == parse(plain)
+  }
+}
+
+test "a cell is never guessed at, if its column is given twice or its row doesn't fit" {
+  file = each(
+    "Home Points,{header}3,A,1,B,2\n",
+    "week,week,{header}1,2,A,1,B,2\n",
+    "{header}A,1,B,2,5\n",
+    "home,away,home_points,away_points,note\nA,B,1,2\n",
+  )
+  expect parse(file) fails BadResults { .. }
+}
+
 test "a mistake is reported with its line" {
   expect problem_with("") == "1: there's no column called home"
   expect problem_with("home,away\nA,B\n") == "1: there's no column called home_points"
