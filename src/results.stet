@@ -35,70 +35,94 @@ pub fn parse(text: Str) -> League {
   League { names, games }
 }
 
-fn reader_for(text: Str, separator: csv.Separator) -> csv.Reader {
-  var reader = csv.named_reader(text, separator)
-  reader.rename_columns(name => name.trim().lower_ascii().replace(" ", "_"))
-  reader
+// The file's rows, read one at a time. csv's own named reader won't do, since it refuses two
+// columns with one name even if neither is read, and would take a blank row for the header.
+type Sheet { reader: csv.Reader, columns: List<Text> = [] }
+
+fn Sheet.new(text: Str, separator: csv.Separator) -> Sheet {
+  var sheet = Sheet { reader: csv.reader(text, separator) }
+  if sheet.next() {
+    sheet.columns = sheet.reader.row.map(name => name.trim().lower_ascii().replace(" ", "_"))
+  }
+
+  sheet
 }
+
+fn Sheet.next(edit self) -> Bool {
+  while @reader.next() {
+    // A spreadsheet writes a blank row as a line of commas.
+    if not @reader.row.all(cell => cell.is_blank()) { return true }
+  }
+
+  false
+}
+
+// A column that the file leaves out reads as empty.
+fn Sheet.cell(self, column: Str) -> Text {
+  at = @columns.find(column) else return ""
+  cell = unicode.trim(@reader.row[at])
+  if cell.chars.any(char => char.is_unsafe_to_print()) {
+    fail @mistake("{column} has a control character")
+  }
+
+  cell
+}
+
+fn Sheet.mistake(self, problem: Str) -> BadResults { BadResults { line: @reader.line, problem } }
 
 // The header decides, since the cells below it can mislead a guess. If no separator gives it every
 // column, the guess only serves to say which one is missing.
 fn separator_of(text: Str) -> csv.Separator {
   for separator in separators {
-    reader = reader_for(text, separator) catch _ { continue }
-    if required_columns.all(column => reader.names.has(column)) { return separator }
+    sheet = Sheet(text, separator) catch _ { continue }
+    if required_columns.all(column => sheet.columns.has(column)) { return separator }
   }
 
   csv.guess_separator(text)
 }
 
-fn read_rows(text: Str) -> List<Row> {
-  var reader = reader_for(text, separator_of(text))
+fn check_header(sheet: Sheet) {
   for column in required_columns {
-    if not reader.names.has(column) {
-      fail BadResults { line: 1, problem: "there's no column called {column}" }
-    }
+    if not sheet.columns.has(column) { fail sheet.mistake("there's no column called {column}") }
   }
 
-  var rows = List<Row>()
-  while reader.next() {
-    // A spreadsheet writes a blank row as a line of commas.
-    if reader.row.all(cell => cell.is_blank()) { continue }
+  for column in sheet.columns {
+    is_read = column == "week" or required_columns.has(column)
+    if is_read and sheet.columns.count(other => other == column) > 1 {
+      fail sheet.mistake("two columns are called {column}")
+    }
+  }
+}
 
-    home = read_side(reader, "home")
-    away = read_side(reader, "away")
-    if home.name == away.name {
-      fail BadResults { line: reader.line, problem: "{home.name} can't play itself" }
+fn read_rows(text: Str) -> List<Row> {
+  var sheet = Sheet(text, separator_of(text))
+  check_header(sheet)
+
+  var rows = List<Row>()
+  while sheet.next() {
+    if sheet.reader.row.size != sheet.columns.size {
+      fail sheet.mistake("a row has a different number of cells than the header")
     }
 
-    rows.push(Row { line: reader.line, week: read_cell(reader, "week"), home, away })
+    home = read_side(sheet, "home")
+    away = read_side(sheet, "away")
+    if home.name == away.name { fail sheet.mistake("{home.name} can't play itself") }
+
+    rows.push(Row { line: sheet.reader.line, week: sheet.cell("week"), home, away })
   }
 
   rows
 }
 
-fn read_side(reader: csv.Reader, side: Str) -> Side {
-  name = read_cell(reader, side)
-  if name.is_empty() {
-    fail BadResults { line: reader.line, problem: "{side} has no team" }
-  }
+fn read_side(sheet: Sheet, side: Str) -> Side {
+  name = sheet.cell(side)
+  if name.is_empty() { fail sheet.mistake("{side} has no team") }
 
-  points = Points.read(read_cell(reader, "{side}_points")) else fail BadResults {
-    line: reader.line,
-    problem: "{side}_points isn't a score such as 98 or 101.25, with up to four decimals",
-  }
+  points = Points.read(sheet.cell("{side}_points")) else fail sheet.mistake(
+    "{side}_points isn't a score such as 98 or 101.25, with up to four decimals"
+  )
 
   Side { name, points }
-}
-
-// A column that the file leaves out reads as empty.
-fn read_cell(reader: csv.Reader, column: Str) -> Text {
-  cell = unicode.trim(reader.get(column) else "")
-  if cell.chars.any(char => char.is_unsafe_to_print()) {
-    fail BadResults { line: reader.line, problem: "{column} has a control character" }
-  }
-
-  cell
 }
 
 fn check_total(rows: [Row]) {
