@@ -349,3 +349,10 @@ test "an example reproduces even if the real scores add up to nearly the limit" 
   expect file.contains(",A,0,B,1\n,B,99999999999998,C,0\n")
   expect_examples_to_reproduce(file)
 }
+
+test "a listed flip says whether the game was drawn, so that the right one is changed" {
+  // Either game could have ended 6 to 5 for B, but only the draw's flip leaves a tie.
+  file = saved_file(league_of("A 6 B 5, A 5 B 5"), rulebook_of("Most wins."))
+  expect listed_flips(file)
+    == ["If B had beaten A 6 to 5 instead of drawing, nothing separates A and B."]
+}
