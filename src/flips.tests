@@ -57,3 +57,20 @@ test "a sentence's first use is the earliest flip that needs it" {
   search = searched(league_of("A 9 B 1, A 7 B 2, A 5 B 4, B 3 A 0"), rules_of("Wins. Points."), 1)
   expect search.first_uses.get(1)?.at == 0
 }
+
+// The season's results, whatever their order and whoever was at home.
+fn outcomes(games: [Game]) -> List<List<(Size, Int)>> {
+  sides = games.map(
+    game => [(game.home, game.home_points.units), (game.away, game.away_points.units)].sorted()
+  )
+  sides.sorted()
+}
+
+test "flips that are worded alike give the same results" (games: List<SmallGame>) {
+  season = small_league(games.first_items(30))
+  var by_wording = Map<Text, List<Game>>()
+  for flipped in model.flipped_seasons(season.games) {
+    wording = Flip { at: flipped.at, game: flipped.game }.describe(season)
+    expect outcomes(by_wording.get_or_insert(wording, flipped.games)) == outcomes(flipped.games)
+  }
+}
