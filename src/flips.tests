@@ -22,8 +22,10 @@ test "a flip that makes a circle of wins is found, until a sentence settles it" 
 }
 
 test "a draw is flipped both ways" {
-  expect found("A 2 B 1, A 5 B 5", "Most wins.") == [("B had beaten A 6 to 5", [[0, 1]])]
-  expect found("A 1 B 2, A 5 B 5", "Most wins.") == [("A had beaten B 6 to 5", [[0, 1]])]
+  expect found("A 2 B 1, A 5 B 5", "Most wins.")
+    == [("B had beaten A 6 to 5 instead of drawing", [[0, 1]])]
+  expect found("A 1 B 2, A 5 B 5", "Most wins.")
+    == [("A had beaten B 6 to 5 instead of drawing", [[0, 1]])]
 }
 
 test "a tie that the real results have isn't blamed on a flip" {

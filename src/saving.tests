@@ -163,11 +163,13 @@ fn listed_flips(file: Str) -> List<Text> {
 }
 
 // The scores in these tests are whole numbers, and their games have no weeks.
-fn flip_words(season: League, game: Game) -> Text {
+fn flip_words(season: League, flip: model.FlippedSeason) -> Text {
+  (real, game) = (season.games[flip.at], flip.game)
   [loser, winner] = [(game.home_points, game.home), (game.away_points, game.away)].sorted()
     else panic("a game has two teams")
   scores = "{winner.0.units / 10_000} to {loser.0.units / 10_000}"
-  "{season.names[winner.1]} had beaten {season.names[loser.1]} {scores}"
+  words = "{season.names[winner.1]} had beaten {season.names[loser.1]} {scores}"
+  if real.home_points == real.away_points { "{words} instead of drawing" } else { words }
 }
 
 fn tie_words(season: League, tie: [Team]) -> Text {
@@ -195,7 +197,7 @@ fn expect_the_models_ties(file: Str, season: League, rules: [Rule]) {
     ties = model.new_ties(season, rules, flip).map(tie => tie_words(season, tie))
     if ties.is_empty() { continue }
 
-    notes.push("If {flip_words(season, flip.game)}, nothing separates {ties.join(", or ")}.")
+    notes.push("If {flip_words(season, flip)}, nothing separates {ties.join(", or ")}.")
     for tie in ties { _ = first_flips.get_or_insert(tie, flip) }
   }
 
@@ -206,8 +208,7 @@ fn expect_the_models_ties(file: Str, season: League, rules: [Rule]) {
   expect worked.size == min(first_flips.size, 5)
   for at, example in worked {
     first = first_flips.entry_list()[at]
-    expect example.title
-      == "{first.key} would be unresolved if {flip_words(season, first.value.game)}"
+    expect example.title == "{first.key} would be unresolved if {flip_words(season, first.value)}"
     expect_to_show(example, season, first.value, "\n  {first.key} are unresolved: ")
   }
 }
