@@ -357,3 +357,14 @@ test "a listed flip says whether the game was drawn, so that the right one is ch
   expect listed_flips(file)
     == ["If B had beaten A 6 to 5 instead of drawing, nothing separates A and B."]
 }
+
+test "worked examples that were moved above the rules don't outlive those rules" {
+  season = league_of("A 9 B 1")
+  (rules, some(rest)) =
+    saved_file(season, rulebook_of("Fewest wins.")).cut_text("<!--") else panic("there's no marker")
+  io.save("rules.md", "<!--{rest}{rules.replace("Fewest", "Most")}")
+
+  var state = App.new(season, storage.load_rulebook("rules.md"))
+  expect save(edit state, "rules.md")
+  expect not io.read_text("rules.md").contains("Result: B > A")
+}
