@@ -53,3 +53,37 @@ test "saving keeps each of the commissioner's lines, wherever it is" (
   expect found.surroundings == Surroundings { before, after: middle + after }
   expect parse(write(found.surroundings, found.rulebook, [], [])) == found
 }
+
+type Piece = own(OwnLine) | old_examples
+
+fn lines_of(pieces: [Piece]) -> List<Text> {
+  var lines = List<Text>()
+  for piece in pieces {
+    match piece {
+      :own(line) => lines.push(line.text)
+      :old_examples => lines += [examples_start, "Old", examples_end]
+    }
+  }
+
+  lines
+}
+
+fn resaved(above: [Piece], below: [Piece]) -> Text {
+  lines = lines_of(above) + ["## Rules", "1. Most wins.", "# Notes"] + lines_of(below)
+  found = parse("{lines.join("\n")}\n")
+  write(found.surroundings, found.rulebook, [], [])
+}
+
+test "old examples make no difference to a save, wherever they are" (
+  above: List<Piece>,
+  below: List<Piece>,
+) {
+  expect resaved(above, below)
+    == resaved(above.filter(piece => piece is :own(_)), below.filter(piece => piece is :own(_)))
+}
+
+test "a marker without its partner is refused, since either side could be the commissioner's" {
+  var lines = lines_of([:old_examples]) + ["## Rules", "1. Most wins."] + lines_of([:old_examples])
+  lines.insert(each(0..=lines.size), each(examples_start, examples_end))
+  expect parse(lines.join("\n")) fails BadDocument { .. }
+}
