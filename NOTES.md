@@ -32,6 +32,8 @@
 - A save rewrites the list under "## Rules" and what's between the examples' markers, and keeps the
   rest of the file. It asks before replacing rules that someone else changed. A file that can't be
   read as a rulebook is never opened or overwritten.
+- The list of rules ends at the first line that starts with #, or at the examples. A save puts the
+  examples just below it, wherever they were. A marker without its partner is refused.
 - Rules that aren't saved when the editor ends are printed on the terminal.
 - A results file may be separated by commas, semicolons, tabs or bars, and its header decides which.
 - A results file is refused if it spells a team in two ways (Owls and OWLS), has a team play itself,

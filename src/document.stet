@@ -37,7 +37,7 @@ pub fn parse(text: Str) -> Document {
     at += 1
   }
 
-  before = lines[..heading].map(line => "{line}")
+  before = own_lines(lines[..heading], 0)
   Document { rulebook: book, surroundings: Surroundings { before, after: own_lines(lines, at) } }
 }
 
@@ -61,15 +61,36 @@ fn without_number(line: Str) -> Str? {
 
 // Returns the lines from `first` on, without the worked examples.
 fn own_lines(lines: [Str], first: Size) -> List<Text> {
-  var own = lines[first..].map(line => "{line}")
-  start = own.find_where(line => line.trim() == examples_start) else return own
-  size = own[start..].find_where(line => line.trim() == examples_end) else fail BadDocument {
-    line: first + start + 1,
-    problem: "the worked examples don't end with \"{examples_end}\"",
+  var own = List<Text>(), at = first
+  while at < lines.size {
+    if lines[at].trim() == examples_start {
+      at = end_of_examples(lines, at)
+    } else if lines[at].trim() == examples_end {
+      fail BadDocument {
+        line: at + 1,
+        problem: "the worked examples don't start with \"{examples_start}\"",
+      }
+    } else {
+      own.push(lines[at])
+    }
+
+    at += 1
   }
 
-  own.remove_range(start, start + size + 1)
   own
+}
+
+// Returns the position of the marker that closes the one at `start`.
+fn end_of_examples(lines: [Str], start: Size) -> Size {
+  for at in start + 1..lines.size {
+    if lines[at].trim() == examples_end { return at }
+    if lines[at].trim() == examples_start { break }
+  }
+
+  fail BadDocument {
+    line: start + 1,
+    problem: "the worked examples don't end with \"{examples_end}\"",
+  }
 }
 
 // `tie_notes` has a line for each flip that leaves an unresolved tie.
