@@ -44,6 +44,9 @@ const standings_columns = [
 
 // `file` is where the rulebook is saved.
 pub fn show(edit state: App, file: Path) {
+  // Whatever was pressed, the search only gets one turn here, so keys and signals are still heard.
+  claim App.continue_search.calls.size <= 1
+
   title_line(state)
   title = if state.is_saved() { "Rules" } else { "Rules (not saved)" }
   ui.panel(title, height: :fit, padding: (1, 0), () => rules_list(edit state))
