@@ -87,4 +87,5 @@ Only tested:
 - Saving, including your own text, two editors at once, a full disk, a crash and a power cut.
 
 Flipping 2,430 games takes about 0.2 s. The time grows with the square of the games, up to about a
-minute for 10,000 among 2,000 teams. You can edit during a search, but a save waits for it.
+minute for 10,000 among 2,000 teams. You can edit during a search. A save waits for it, and Esc
+calls the save off.

@@ -25,6 +25,9 @@ pub data Working { title: Text, lines: List<Line> }
 // What the editor needs an answer to before it goes on.
 pub type Question = quit_unsaved | replace_changed_file
 
+// A save that's been asked for. It waits for the search, which the examples come from.
+pub data SaveRequest { overwrites: Bool = false, then_quits: Bool = false }
+
 data Version { rulebook: Rulebook, selected: Size }
 
 // The state is copied for every key, so its large parts are frozen.
@@ -39,6 +42,7 @@ pub type App {
   pub draft: Draft? = none,
   pub working: Frozen<Working>? = none,
   pub question: Question? = none,
+  pub save_request: SaveRequest? = none,
   pub notice: Line? = none,
   pub page: Page = :sentence,
   pub selected: Size = 0,
@@ -71,6 +75,11 @@ pub fn App.continue_search(edit self) {
 }
 
 pub fn App.is_saved(self) -> Bool { @rulebook == @saved }
+
+pub fn App.request_save(edit self, request: SaveRequest) {
+  @question = none
+  @save_request = request
+}
 
 pub fn App.explain_team(edit self) {
   team = @standings.entries()[@selected_team].team

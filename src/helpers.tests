@@ -39,6 +39,9 @@ pub fn rulebook_from(rules: [Rule]) -> Rulebook {
 // B and C have the same. C beat B, though B allowed fewer points.
 pub const circle = "A 30 C 10, C 20 B 19, B 11 A 10, A 50 D 0, B 10 D 0, C 10 E 5, D 9 E 1"
 
+// The search takes three turns, and by most wins only the last two games' flips leave a tie.
+pub const three_turns = "A 1 B 0,".repeat(1000) + "B 1 C 0, ".repeat(5) + "C 1 D 0, C 2 D 0"
+
 // With few teams and low scores, a generated league is full of ties.
 type SmallTeam = Int where 0 <= it <= 5
 type SmallScore = Int where 0 <= it <= 2

@@ -7,10 +7,9 @@ import ./storage
 
 // Returns whether it saved. With `overwrites`, it replaces rules that someone else has changed.
 pub fn save(edit state: App, file: Path, overwrites: Bool = false) -> Bool {
-  while state.is_searching() { state.continue_search() }
-  state.question = none
-  state.notice = none
+  proved require not state.is_searching()
 
+  state.notice = none
   season = state.league
   book = state.rulebook
   worked = examples.choose(season, book.rules(), state.search)

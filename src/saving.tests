@@ -2,7 +2,7 @@
 import io
 import system { FakeDisk }
 import ./helpers {
-  SmallGame, circle, league_of, rulebook_from, rulebook_of, rules_of, small_league,
+  SmallGame, circle, league_of, rulebook_from, rulebook_of, rules_of, small_league, three_turns,
 }
 import ./league { Game, League, Team }
 import ./model
@@ -13,19 +13,21 @@ import ./rule { Rule }
 
 with Fs, Disk, FileInfo, FileControl = FakeDisk.new()
 
+// The view does this over several turns.
+fn search_and_save(edit state: App, overwrites: Bool = false) -> Bool {
+  while state.is_searching() { state.continue_search() }
+  save(edit state, "rules.md", overwrites)
+}
+
 // Saves with no rulebook on the disk, and returns what was written.
 fn saved_by(take state: App) -> Text {
   io.remove("rules.md")
-  expect save(edit state, "rules.md")
+  expect search_and_save(edit state)
   io.read_text("rules.md")
 }
 
 // Opens the editor, and saves once the search has ended.
-fn saved_file(season: League, book: Rulebook) -> Text {
-  var state = App.new(season, book)
-  while state.is_searching() { state.continue_search() }
-  saved_by(state)
-}
+fn saved_file(season: League, book: Rulebook) -> Text { saved_by(App.new(season, book)) }
 
 fn between(text: Str, start: Str, end: Str) -> Text {
   rest = text.cut_text(start).1 else panic("there's no {start}")
@@ -263,25 +265,15 @@ test "each sentence that only a flip brings into play is worked out, from the fi
   expect_examples_to_reproduce(file)
 }
 
-test "a save during the search has all that the search would find" {
+test "a save has what the search finds in its last turn" {
   set_time_limit(120s)
 
-  // The search takes three turns, and only the last two games' flips leave a tie.
-  season = league_of("A 1 B 0,".repeat(1000) + "B 1 C 0, ".repeat(5) + "C 1 D 0, C 2 D 0")
-  book = rulebook_of("Most wins.")
-  finished = saved_file(season, book)
+  finished = saved_file(league_of(three_turns), rulebook_of("Most wins."))
   expect listed_flips(finished) == [
     "If D had beaten C 1 to 0, nothing separates C and D.",
     "If D had beaten C 2 to 0, nothing separates C and D.",
   ]
   expect printed_examples(finished).size == 2
-
-  var state = App.new(season, book)
-  for _ in 0..3 {
-    expect state.is_searching()
-    expect saved_by(state) == finished
-    state.continue_search()
-  }
 }
 
 type Action = search | add(Rule) | replace(Rule) | delete | move_up | move_down | undo
@@ -312,11 +304,11 @@ test "a save has nothing left over from earlier rules" (actions: Actions) {
 
 test "a second save doesn't take the first for someone else's" {
   var state = App.new(league_of(circle), rulebook_of("Most wins. Most points."))
-  expect save(edit state, "rules.md")
+  expect search_and_save(edit state)
   for _ in 0..2 {
     state.delete_selected()
     expect not state.is_saved()
-    expect save(edit state, "rules.md") and state.is_saved()
+    expect search_and_save(edit state) and state.is_saved()
     expect storage.load_rulebook("rules.md") == state.rulebook
   }
 }
@@ -325,7 +317,7 @@ test "nothing is asked if someone else made the same change" {
   var state = App.new(league_of(circle), rulebook_of("Most wins. Most points."))
   state.delete_selected()
   io.save("rules.md", "## Rules\n1. Most points.\n")
-  expect save(edit state, "rules.md")
+  expect search_and_save(edit state)
 }
 
 test "a rulebook that can't be read is neither opened nor replaced" {
@@ -337,7 +329,7 @@ test "a rulebook that can't be read is neither opened nor replaced" {
   expect storage.load_rulebook("rules.md") fails storage.FileProblem { .. }
 
   var state = App.new(league_of(circle), rulebook_of("Most wins."))
-  expect not save(edit state, "rules.md", overwrites: true)
+  expect not search_and_save(edit state, overwrites: true)
   expect Fs.files["rules.md"] == contents
 }
 
@@ -365,6 +357,6 @@ test "worked examples that were moved above the rules don't outlive those rules"
   io.save("rules.md", "<!--{rest}{rules.replace("Fewest", "Most")}")
 
   var state = App.new(season, storage.load_rulebook("rules.md"))
-  expect save(edit state, "rules.md")
+  expect search_and_save(edit state)
   expect not io.read_text("rules.md").contains("Result: B > A")
 }

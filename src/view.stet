@@ -1,7 +1,7 @@
 // What the screen shows, and what each key does.
 import extra/term_ui as ui
 import extra/tui { Style }
-import ./app { App, Draft, Page }
+import ./app { App, Draft, Page, SaveRequest }
 import ./explain { Line, Tone }
 import ./league { League, points_text }
 import ./rulebook { Rulebook }
@@ -53,7 +53,7 @@ pub fn show(edit state: App, file: Path) {
   if state.draft is none {
     page_tabs(edit state)
     current_page(edit state)
-    shortcuts(edit state, file)
+    shortcuts(edit state)
   } else {
     draft_editor(edit state)
   }
@@ -63,9 +63,10 @@ pub fn show(edit state: App, file: Path) {
   working_dialog(edit state)
   question_dialog(edit state, file)
   if state.is_searching() and ui.every("search", 1ms) { state.continue_search() }
+  save_when_ready(edit state, file)
 }
 
-fn shortcuts(edit state: App, file: Path) {
+fn shortcuts(edit state: App) {
   if ui.is_pressed(:char('a'), help: "add") { state.start_adding() }
   if not state.rulebook.sentences.is_empty() {
     if ui.is_pressed(:char('e'), help: "edit") { state.start_editing() }
@@ -77,7 +78,7 @@ fn shortcuts(edit state: App, file: Path) {
   if state.page is :standings and ui.is_pressed(:enter, help: "why") { state.explain_team() }
   if state.page is :flips and ui.is_pressed(:enter, help: "why") { state.explain_finding() }
   if state.can_undo() and ui.is_pressed(:char('u'), help: "undo") { state.undo() }
-  if ui.is_pressed(:char('s'), help: "save") { _ = saving.save(edit state, file) }
+  if ui.is_pressed(:char('s'), help: "save") { state.request_save(SaveRequest {}) }
   if ui.is_pressed(:char('q'), help: "quit") {
     if state.is_saved() { ui.quit() } else { state.question = :quit_unsaved }
   }
@@ -291,8 +292,8 @@ fn question_dialog(edit state: App, file: Path) {
     match question {
       :quit_unsaved => {
         ui.text("The rules have changes that aren't saved.")
-        if ui.is_pressed(:char('s'), help: "save and quit") and saving.save(edit state, file) {
-          ui.quit()
+        if ui.is_pressed(:char('s'), help: "save and quit") {
+          state.request_save(SaveRequest { then_quits: true })
         }
 
         if ui.is_pressed(:char('x'), help: "quit without saving") { ui.quit() }
@@ -300,7 +301,7 @@ fn question_dialog(edit state: App, file: Path) {
       :replace_changed_file => {
         ui.text("Someone else has changed the rules in {file.display()}.")
         if ui.is_pressed(:char('r'), help: "replace theirs") {
-          _ = saving.save(edit state, file, overwrites: true)
+          state.request_save(SaveRequest { overwrites: true })
         }
       }
     }
@@ -308,4 +309,20 @@ fn question_dialog(edit state: App, file: Path) {
     if ui.is_pressed(:escape, help: "go back") { state.question = none }
     ui.key_help()
   })
+}
+
+// The dialog takes every key, so the rules that are saved are those that were asked for.
+fn save_when_ready(edit state: App, file: Path) {
+  request = state.save_request else return
+  if state.is_searching() {
+    return ui.dialog("saving", "Not saved yet", width: :fixed(60), gap: 1, () => {
+      ui.text("The rules will be saved when every flip has been tried.")
+      ui.progress_bar(state.search.games_done, state.league.games.size)
+      if ui.is_pressed(:escape, help: "don't save") { state.save_request = none }
+      ui.key_help()
+    })
+  }
+
+  state.save_request = none
+  if saving.save(edit state, file, request.overwrites) and request.then_quits { ui.quit() }
 }

@@ -1,6 +1,7 @@
 // A Session runs the view with no terminal.
+import io
 import system { FakeDisk }
-import ./helpers { circle, league_of, rulebook_of }
+import ./helpers { circle, league_of, rulebook_of, three_turns }
 
 with Fs, Disk, FileInfo, FileControl = FakeDisk.new()
 
@@ -155,4 +156,52 @@ test "Enter explains each tie of the selected flip" {
   screen = editor.press("3{down}\r")
   expect screen.contains("If D had beaten A 3 to 0")
   expect screen.contains("Result: A = B") and screen.contains("Result: C = D")
+}
+
+test "a save during the search waits, and has all that the search finds" {
+  set_time_limit(120s)
+
+  var files = List<Text>()
+  for turns_before in 0..=3 {
+    io.remove("rules.md")
+    var editor = Editor("Most wins.", games: three_turns)
+    for _ in 0..turns_before { _ = editor.wait() }
+
+    var screen = editor.press("s")
+    for _ in turns_before..3 {
+      expect screen.contains("Not saved yet") and not io.exists("rules.md")
+      screen = editor.wait()
+    }
+
+    expect screen.contains("Saved rules.md") and not editor.session.has_quit()
+    files.push_unique(io.read_text("rules.md"))
+  }
+
+  expect files.size == 1
+}
+
+test "a waiting save can be called off" {
+  set_time_limit(120s)
+
+  var editor = Editor("Most points. Most wins.", games: three_turns)
+  _ = editor.press(each("ds", "dqs"))
+  expect not editor.press(escape).contains("Not saved yet")
+  for _ in 0..3 { _ = editor.wait() }
+  expect not editor.state.is_searching()
+  expect not io.exists("rules.md") and not editor.session.has_quit()
+}
+
+test "saving on the way out waits too, and no key changes the rules meanwhile" {
+  set_time_limit(120s)
+
+  var editor = Editor("Most points. Most wins.", games: three_turns)
+  _ = editor.press("dqs")
+  for key in ["d", "u", "q"] {
+    _ = editor.press(key)
+    expect not editor.session.has_quit() and editor.sentences() == "Most wins."
+    _ = editor.wait()
+  }
+
+  expect editor.session.has_quit()
+  expect io.read_text("rules.md").contains("## Rules\n\n1. Most wins.\n\n")
 }
