@@ -55,6 +55,8 @@ Proved of the ranking, for any games and rules:
 - Every team has exactly one place, which is where the rulebook puts it. Sentences are tried in
   order, are skipped only if they don't apply, and start over or carry on as the rulebook says.
   src/meaning.stet states that for one team at a time.
+- Until some sentence depends on who is tied, the working just carries on. Starting over there, or
+  placing only the leaders, would give the same places, so long as every team has played a game.
 - Teams only share a place if no sentence is left to separate them, or the rulebook doesn't say
   whether to start over. A shared place is always marked as unresolved.
 - A team is behind another only if a step of the working scored the other higher. Each step applies
@@ -71,12 +73,10 @@ Proved of the editor:
 - Examples are only chosen once the search has reached the last game.
 
 The proofs begin with games and rules that have been read, and end with places and their numbers.
-They don't rule out a panic. They also take it as given that starting over, or placing only the
-leaders, changes nothing until some sentence depends on who is tied.
+They don't rule out a panic.
 
 Only tested:
-- That last point, against a plain model that really does start over, on generated leagues. Also
-  that swapping home and away moves nobody.
+- That swapping home and away moves nobody.
 - Reading sentences and files. Every accepted phrase has its meaning written out in a test.
 - The screen, the order of the working's steps, and the wording of explanations.
 - That the search finds every flip that leaves a tie, and that the saved file lists them all and

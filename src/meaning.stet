@@ -107,7 +107,8 @@ pub spec fn applies(schedules: Schedules, comparison: Comparison, tied: [Team]) 
 }
 
 // What happens to teams that this sentence leaves tied: what it says itself, or else what the
-// rulebook says. Until some sentence depends on who is tied, they just go on to the next.
+// rulebook says. Until some sentence depends on who is tied, they just go on to the next, which
+// restarting.stet proves to move nobody.
 pub spec fn restart_after(rules: [Rule], sentence: Int) -> Restart? {
   require 0 <= sentence < rules.size
 
