@@ -36,10 +36,6 @@ proof fn ignores_the_tie(schedules: Schedules, comparison: Comparison, tied: [Te
   claim meaning.counted(schedules, comparison.scope, tied, team)
     == meaning.games_of(schedules, team)
   claim score(schedules, comparison, tied, team) == score(schedules, comparison, [], team)
-
-  prove meaning.counted(schedules, comparison.scope, tied, team)
-    == meaning.games_of(schedules, team)
-  prove meaning.counted(schedules, comparison.scope, [], team) == meaning.games_of(schedules, team)
 }
 
 proof fn early_tiers(schedules: Schedules, rules: [Rule], sentence: Int, tied: [Team]) {
@@ -55,8 +51,6 @@ proof fn early_tiers(schedules: Schedules, rules: [Rule], sentence: Int, tied: [
       score(schedules, comparison, tied, team) == early_score(schedules, rules, sentence, team)
     }
   }
-
-  prove meaning.restart_after(rules, sentence) == :carry_on
 
   :compare(seen) = rules[sentence] else return
   prove every team in tied {
@@ -114,13 +108,7 @@ proof fn repeats_change_nothing(
 
   repeats_change_nothing(schedules, rules, count - 1, tied, team)
   early_step(schedules, rules, count - 1, tied, team)
-  prove every other in tied {
-    early_score(schedules, rules, count - 1, other)
-      == early_score(schedules, rules, count - 1, team)
-  }
-
   prove left_level(schedules, rules, count - 1, tied, team) == tied
-  prove put_ahead(schedules, rules, count - 1, tied, team) == 0
 }
 
 proof fn without_leaders(
@@ -168,24 +156,7 @@ proof fn same_split(schedules: Schedules, rules: [Rule], sentence: Int, tied: [T
   claim is_early(rules, sentence)
     or written_restart(rules, sentence) == meaning.restart_after(rules, sentence)
 
-  if is_early(rules, sentence) {
-    early_tiers(schedules, rules, sentence, tied)
-  } else {
-    prove written_restart(rules, sentence) == meaning.restart_after(rules, sentence)
-  }
-
-  spec written = written_tier(schedules, rules, sentence, tied, team)
-  spec own = meaning.tier(schedules, rules, sentence, tied, team)
-  same_matches(
-    tied,
-    other => written_tier(schedules, rules, sentence, tied, other) == written,
-    other => meaning.tier(schedules, rules, sentence, tied, other) == own,
-  )
-  same_matches(
-    tied,
-    other => written_tier(schedules, rules, sentence, tied, other) > written,
-    other => meaning.tier(schedules, rules, sentence, tied, other) > own,
-  )
+  if is_early(rules, sentence) { early_tiers(schedules, rules, sentence, tied) }
 }
 
 // The teams behind the leaders come back to this sentence, which orders them as it would have.
@@ -250,7 +221,6 @@ proof fn same_finish(schedules: Schedules, rules: [Rule], sentence: Int, tied: [
   if tied.size <= 1 or not (0 <= sentence < rules.size) { return }
 
   spec level = written_level(schedules, rules, sentence, tied, team)
-  prove level.has(team) and every other in level { tied.has(other) }
   if level.size < tied.size { same_finish(schedules, rules, 0, level, team) }
   if is_among_the_rest(schedules, rules, sentence, tied, team) {
     rest_start_over(schedules, rules, sentence, tied, team)
@@ -260,14 +230,8 @@ proof fn same_finish(schedules: Schedules, rules: [Rule], sentence: Int, tied: [
   same_split(schedules, rules, sentence, tied, team)
   if is_early(rules, sentence) {
     early_step(schedules, rules, sentence, tied, team)
-    prove every other in level {
-      early_score(schedules, rules, sentence, other)
-        == early_score(schedules, rules, sentence, team)
-    }
-
     repeats_change_nothing(schedules, rules, sentence + 1, level, team)
   }
 
   same_finish(schedules, rules, sentence + 1, level, team)
-  prove if level.size == tied.size { level == tied }
 }
