@@ -1,14 +1,17 @@
 #!/usr/bin/env python3
-"""Stops the built program while a save is waiting for a minute-long search."""
-import fcntl, os, pty, select, signal, struct, termios, time
+"""Stops the built program while a save is waiting for a long search."""
+import fcntl, os, pty, random, select, signal, struct, termios, time
 
+rng = random.Random(1)
 with open("stopped.csv", "w") as results:
     results.write("home,home_points,away,away_points\n")
     for game in range(10_000):
-        results.write(f"H{game % 1000},{game % 7},A{game % 997},{game % 11}\n")
+        results.write(f"H{game % 1000},{rng.randrange(300)},A{game % 997},{rng.randrange(300)}\n")
 
+# Placing only the leaders makes each flip take thousands of steps.
 with open("stopped.md", "w") as rules:
-    rules.write("## Rules\n1. Most wins.\n2. Most wins head to head.\n")
+    rules.write("## Rules\n1. Most wins.\n2. Most wins head to head.\n3. Most points.\n")
+    rules.write("4. Place only the leaders, and start over with the rest.\n")
 
 child, terminal = pty.fork()
 if child == 0:
