@@ -87,5 +87,6 @@ Only tested:
 - Saving, including your own text, two editors at once, a full disk, a crash and a power cut.
 
 Flipping 2,430 games takes about 0.2 s. The time grows with the square of the games, up to about a
-minute for 10,000 among 2,000 teams. You can edit during a search. A save waits for it, and Esc
-calls the save off.
+minute for 10,000 among 2,000 teams. Placing only the leaders is far slower where hundreds of teams
+are tied, and takes some 20 minutes at that size. You can edit during a search. A save waits for it,
+and Esc calls the save off.

@@ -5,8 +5,7 @@ import ./league { League }
 import ./rulebook { Rulebook, Sentence }
 import ./standings { Standings }
 
-// How many games the search reads between one look at the keyboard and the next. It reads the whole
-// season for each flip.
+// How many games the search reads between one look at the keyboard and the next.
 const games_per_turn = 500_000
 
 // What the lower part of the screen shows.
@@ -64,12 +63,14 @@ pub fn App.standings_by(self, book: Rulebook) -> Standings {
 pub fn App.is_searching(self) -> Bool { not @search.is_done(@league) }
 
 pub fn App.continue_search(edit self) {
+  // A flip takes about as many steps as the real results do, and each reads its teams' games.
+  seasons_per_flip = max(@standings.steps.sum(tried => tried.tied.size) / @league.names.size, 1)
   var search = @search.value
   search.advance(
     @league,
     @rulebook.rules(),
     @standings,
-    games_per_turn.ceil_div(@league.games.size),
+    games_per_turn.ceil_div(seasons_per_flip * @league.games.size),
   )
   @search = Frozen.of(search)
 }
