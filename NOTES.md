@@ -9,6 +9,11 @@
   over would change nothing, and they go on to the next sentence.
 - **What is a "flip"?** We swap one game's two scores. A drawn game has two flips, in which one side
   or the other scores one more point.
+- **Is "Most wins, head to head" one rule or two?** We read a comma as a pause, so it's one rule about
+  games between the tied teams, and the preview says so. It could be refused instead.
+- **Should games between the tied teams count if they haven't all played each other?** They do,
+  unless the sentence says otherwise. So a team that met none of the others has 0, which puts it
+  first by "fewest points allowed". The sentence could be skipped instead, as one about record is.
 
 ## Rules that must always hold
 1. My team is only ever placed behind another by a sentence in the rulebook. A tie that no sentence
@@ -26,6 +31,8 @@
 - A sentence about record is skipped for a tie if one of its teams has no games that count. For the
   other measures, such a team has 0.
 - A rulebook has at most one sentence of its own about starting over, and its position doesn't matter.
+- If several leaders are level when only the leaders are placed, they start over among themselves.
+- A percentage is shown cut to one decimal, as in 66.6%, but is compared in full.
 - A flip is listed if it leaves an unresolved tie that the real results don't have.
 - A save works out the real standings, each sentence that only a flip brings into play, and the first
   five different ties that flips leave. Every flip that leaves a tie is listed below those.

@@ -71,6 +71,8 @@ Proved of the ranking, for any games and rules:
 Proved of the editor:
 - The standings that it holds are always those of its current rules.
 - Examples are only chosen once the search has reached the last game.
+- Handling a key, even a save, never gives the search more than one turn at a time. That a turn is
+  short is only tested.
 
 The proofs begin with games and rules that have been read, and end with places and their numbers.
 They don't rule out a panic.
@@ -88,5 +90,4 @@ Only tested:
 
 Flipping 2,430 games takes about 0.2 s. The time grows with the square of the games, up to about a
 minute for 10,000 among 2,000 teams. Placing only the leaders is far slower where hundreds of teams
-are tied, and takes some 20 minutes at that size. You can edit during a search. A save waits for it,
-and Esc calls the save off.
+are tied. You can edit during a search. A save waits for it, and Esc calls the save off.
