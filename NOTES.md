@@ -1,14 +1,6 @@
 # Notes
 
 ## Open questions about the spec
-- **What does "drops out" mean when a sentence tells three or more teams apart at once?** We order
-  all the teams that it can tell apart, and only those still level start over or carry on. Some
-  leagues place only the leaders and start over with everyone else, so a rulebook can say that too.
-- **What if the rulebook doesn't say whether to start over?** We assume neither. If any sentence so
-  far depends on who is tied, the teams left level are reported as unresolved. If none does, starting
-  over would change nothing, and they go on to the next sentence.
-- **What is a "flip"?** We swap one game's two scores. A drawn game has two flips, in which one side
-  or the other scores one more point.
 - **Is "Most wins, head to head" one rule or two?** We read a comma as a pause, so it's one rule about
   games between the tied teams, and the preview says so. It could be refused instead.
 - **Should games between the tied teams count if they haven't all played each other?** They do,
@@ -26,6 +18,13 @@
 7. Saving never loses my rules or damages another file.
 
 ## Other rules
+- A sentence orders all the teams that it can tell apart, unless the rulebook places only the
+  leaders. Only those still level start over or carry on.
+- If the rulebook doesn't say whether to start over, neither is assumed. If any sentence so far
+  depends on who is tied, the teams left level are unresolved. If none does, starting over would
+  change nothing, and they go on to the next sentence.
+- A flip swaps a game's two scores. A draw has two flips, in which one side or the other scores one
+  more point.
 - "Points" means points scored. "Best" means the most, or the fewest losses. For points allowed, a
   sentence has to say most or fewest.
 - A sentence about record is skipped for a tie if one of its teams has no games that count. For the
