@@ -39,6 +39,15 @@ pub fn rulebook_from(rules: [Rule]) -> Rulebook {
 // B and C have the same. C beat B, though B allowed fewer points.
 pub const circle = "A 30 C 10, C 20 B 19, B 11 A 10, A 50 D 0, B 10 D 0, C 10 E 5, D 9 E 1"
 
+// Ants, Bees and Cats have one win each, and Cats have met neither of the others. Eels and Foxes
+// have two each, and haven't met.
+pub const mid_season = "Ants 100 Bees 90, Cats 80 Dogs 70, "
+  + "Ants 60 Eels 95, Bees 110 Dogs 50, Cats 40 Foxes 85, "
+  + "Eels 99 Dogs 10, Foxes 98 Dogs 11"
+
+pub const by_fewest_allowed =
+  "Most wins. Fewest points allowed head to head. Most points. When a team drops out, start over."
+
 // The search takes three turns, and by most wins only the last two games' flips leave a tie.
 pub const three_turns = "A 1 B 0,".repeat(1000) + "B 1 C 0, ".repeat(5) + "C 1 D 0, C 2 D 0"
 

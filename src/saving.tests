@@ -2,7 +2,8 @@
 import io
 import system { FakeDisk }
 import ./helpers {
-  SmallGame, circle, league_of, rulebook_from, rulebook_of, rules_of, small_league, three_turns,
+  SmallGame, by_fewest_allowed, circle, league_of, mid_season, rulebook_from, rulebook_of, rules_of,
+  small_league, three_turns,
 }
 import ./league { Game, League, Team }
 import ./model
@@ -128,6 +129,17 @@ test "a saved file has the rules, how they're read, and each example with its ow
     <!-- End of the worked examples. -->
 
     """
+}
+
+test "a saved example says that a sentence was skipped, and for which team" {
+  file = saved_file(league_of(mid_season), rulebook_of(by_fewest_allowed))
+  expect printed_examples(file)[0].working.contains("""
+    Sentence 2, on Ants, Bees and Cats
+      Skipped: Cats played none of the others.
+
+    Sentence 3, on Ants, Bees and Cats
+    """)
+  expect_examples_to_reproduce(file)
 }
 
 test "every example comes out the same from the results that are printed under it" (

@@ -1,5 +1,7 @@
 import random
-import ./helpers { SmallGame, circle, league_of, rules_of, small_league }
+import ./helpers {
+  SmallGame, by_fewest_allowed, circle, league_of, mid_season, rules_of, small_league,
+}
 import ./league { League }
 import ./model
 
@@ -53,6 +55,48 @@ test "a rulebook that doesn't say whether to start over leaves the tie unresolve
 
 test "it needn't say, if starting over would change nothing" {
   expect order(circle, "Most wins. Most points. Fewest points allowed.") == "A B C D E"
+}
+
+test "games between the tied teams are skipped if one of them has played none of the others" {
+  sentence = each(
+    "Fewest points allowed",
+    "Most wins",
+    "Fewest losses",
+    "Most points",
+    "Best point difference",
+    "Best record",
+  )
+  expect order(mid_season, by_fewest_allowed.replace("Fewest points allowed", sentence))
+    == "Eels Foxes Bees Ants Cats Dogs"
+}
+
+test "a skipped sentence leaves its whole tie unresolved if no other is left" {
+  sentences = by_fewest_allowed.replace("Most points.", "")
+  expect order(mid_season, sentences) == "Eels=Foxes Ants=Bees=Cats Dogs"
+  expect ranked(league_of(mid_season), rules_of(sentences)).unresolved().map(tie => tie.gap)
+    == [:out_of_sentences, :out_of_sentences]
+}
+
+test "nobody drops out at a skipped sentence, so the rulebook needn't say whether to start over" {
+  expect order(mid_season, "Most wins. Most wins head to head. Most points.")
+    == "Eels Foxes Bees Ants Cats Dogs"
+}
+
+test "one game against any of the others is enough, even a draw" {
+  games = "{mid_season}, Bees 70 Cats 70"
+  expect order(games, by_fewest_allowed) == "Eels Foxes Cats Ants Bees Dogs"
+
+  every_pair = by_fewest_allowed.replace("to head", "to head if they have all played each other")
+  expect order(games, every_pair) == "Eels Foxes Bees Cats Ants Dogs"
+}
+
+test "a sentence is skipped once a team's only opponent has dropped out of the tie" {
+  games = "Ants 100 Bees 90, Cats 100 Dogs 90, Bees 100 Ants 80, Dogs 100 Cats 70"
+  sentences = by_fewest_allowed.replace(
+    "When a team drops out, start over.",
+    "Place only the leaders, and start over with the rest.",
+  )
+  expect order(games, sentences) == "Dogs Bees Ants Cats"
 }
 
 test "every team finishes where the plain model puts it" (

@@ -49,6 +49,13 @@ test "a team with no games among the tied teams has no percentage to compare" {
   expect reading("Head-to-head record", [1, 2, 3]) == :skipped(:no_games(3))
 }
 
+test "a condition that fails is the reason given, though a team has played none of the others" {
+  expect reading("Most wins head to head if two teams are tied", [1, 2, 3])
+    == :skipped(:unmet(:two_tied))
+  expect reading("Most wins head to head if they have all played each other", [1, 2, 3])
+    == :skipped(:unmet(:all_played))
+}
+
 test "percentages are compared as exact fractions" (a: (u16, u16, u16), b: (u16, u16, u16)) {
   by_record = Comparison { direction: :highest, measure: :win_percentage }
   first = Tally { wins: a.0, losses: Int(a.1) + 1, draws: a.2 }

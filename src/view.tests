@@ -1,7 +1,7 @@
 // A Session runs the view with no terminal.
 import io
 import system { FakeDisk }
-import ./helpers { circle, league_of, rulebook_of, three_turns }
+import ./helpers { by_fewest_allowed, circle, league_of, mid_season, rulebook_of, three_turns }
 
 with Fs, Disk, FileInfo, FileControl = FakeDisk.new()
 
@@ -57,6 +57,13 @@ test "the selected sentence shows which teams it separates" {
   expect screen.contains("Reads as: Most points scored in all games.")
   expect screen.contains("Separates A > B = C")
   expect screen.contains("2. Most wins head to head. separates nobody")
+}
+
+test "a skipped sentence names a team that played none of the others" {
+  var editor = Editor(by_fewest_allowed, games: mid_season)
+  screen = editor.press(down)
+  expect screen.contains("on Ants, Bees and Cats")
+    and screen.contains("Skipped: Cats played none of the others.")
 }
 
 test "a sentence is previewed as it's typed, and added below the selected one" {
