@@ -93,7 +93,8 @@ spec fn all_played_as_often(schedules: Schedules, tied: [Team], times: Int) -> B
   }
 }
 
-// A sentence is skipped if its condition doesn't hold, or it needs a percentage of no games.
+// A sentence is skipped if its condition doesn't hold. One that's about games between the tied
+// teams, or about a percentage, is also skipped if any of the teams has no games that count.
 pub spec fn applies(schedules: Schedules, comparison: Comparison, tied: [Team]) -> Bool {
   is_allowed = if comparison.condition is some(condition) {
     holds(schedules, condition, tied)
@@ -101,8 +102,9 @@ pub spec fn applies(schedules: Schedules, comparison: Comparison, tied: [Team]) 
     true
   }
 
+  needs_games = comparison.scope == :between_tied or comparison.measure == :win_percentage
   is_allowed
-    and (comparison.measure != :win_percentage
+    and (not needs_games
       or every team in tied { counted(schedules, comparison.scope, tied, team).size > 0 })
 }
 

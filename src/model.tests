@@ -50,10 +50,7 @@ fn general_restart(rules: [Rule]) -> Restart? {
 }
 
 fn applies(games: [Game], comparison: Comparison, tied: [Team]) -> Bool {
-  counts = tied.flat_map(a => tied.filter(b => a < b).map(b => {
-    games.count(game => (game.home, game.away) == (a, b) or (game.home, game.away) == (b, a))
-  }))
-
+  counts = tied.flat_map(a => tied.filter(b => a < b).map(b => times_met(games, a, b)))
   is_met = match comparison.condition {
     none => true
     some(:two_tied) => tied.size == 2
@@ -62,7 +59,14 @@ fn applies(games: [Game], comparison: Comparison, tied: [Team]) -> Bool {
     some(:played_equally) => not counts.has(0) and counts.min() == counts.max()
   }
 
+  has_stranger = tied.any(a => tied.all(b => a == b or times_met(games, a, b) == 0))
+  if comparison.scope == :between_tied and has_stranger { return false }
+
   is_met and tied.all(team => fraction(games, comparison, tied, team).1 != 0)
+}
+
+fn times_met(games: [Game], a: Team, b: Team) -> Int {
+  games.count(game => (game.home, game.away) == (a, b) or (game.home, game.away) == (b, a))
 }
 
 // Is positive if the sentence puts `a` ahead of `b`, and 0 if they're level.

@@ -88,6 +88,12 @@ spec fn follow_from(steps: [Step], tied: [Team]) -> Bool {
   every tried in steps { tried.tied == tied or was_left_tied(steps, tried.tied) }
 }
 
+spec fn has_played_within(games: [Game], tied: [Team], team: Team) -> Bool {
+  any game in games {
+    (game.home == team and tied.has(game.away)) or (game.away == team and tied.has(game.home))
+  }
+}
+
 spec fn is_placed(places: [Place], team: Team) -> Bool {
   any place in places { place.teams.has(team) }
 }
@@ -174,6 +180,16 @@ pub fn rank(team_count: Size, games: [Game], rules: [Rule]) -> Standings {
       } else {
         true
       }
+  }
+
+  // No team is placed by games that it never played. A tie is only scored on the games within it if
+  // each of its teams was in one.
+  claim every tried in result.steps {
+    if tried.reading is :compared(_)
+        and rules[tried.sentence] is :compare(comparison)
+        and comparison.scope is :between_tied {
+      every team in tried.tied { has_played_within(games, tried.tied, team) }
+    }
   }
 
   // A group that a step leaves tied is exactly the teams that its sentence leaves level.

@@ -70,6 +70,15 @@ pub fn compare(schedules: [List<Meeting>], comparison: Comparison, tied: [Team])
 
   claim if result is :compared(rows) { are_right(rows, schedules, comparison, tied) }
 
+  // A team is only named if it has no games that count, and a condition that fails comes first.
+  claim if result is :skipped(:no_games(team)) {
+    tied.has(team) and meaning.counted(schedules, comparison.scope, tied, team).size == 0
+  }
+
+  claim if is_ascending(tied) and comparison.condition is some(condition) {
+    (result == :skipped(:unmet(condition))) == not meaning.holds(schedules, condition, tied)
+  }
+
   if comparison.condition is some(condition) and not is_met(schedules, condition, tied) {
     return :skipped(:unmet(condition))
   }
