@@ -3,15 +3,13 @@
 ## Open questions about the spec
 - **Is "Most wins, head to head" one rule or two?** We read a comma as a pause, so it's one rule about
   games between the tied teams, and the preview says so. It could be refused instead.
-- **Should games between the tied teams count if they haven't all played each other?** They do,
-  unless the sentence says otherwise. So a team that met none of the others has 0, which puts it
-  first by "fewest points allowed". The sentence could be skipped instead, as one about record is.
 
 ## Rules that must always hold
 1. My team is only ever placed behind another by a sentence in the rulebook. A tie that no sentence
    settles is shown as a tie.
 2. The order of the results file, and the teams' names, never change who finishes where.
 3. Games between the tied teams are the games between exactly the teams still tied at that step.
+   They never separate a tie in which some team has played none of the others.
 4. We start over when the rulebook says so, and carry on when it says so.
 5. A sentence is either understood in full or refused. No word of it is guessed at.
 6. Every saved example comes out the same when I run the results printed in it.
@@ -27,8 +25,9 @@
   more point.
 - "Points" means points scored. "Best" means the most, or the fewest losses. For points allowed, a
   sentence has to say most or fewest.
-- A sentence about record is skipped for a tie if one of its teams has no games that count. For the
-  other measures, such a team has 0.
+- If several tied teams have played none of the others, the working names the first by name. If the
+  sentence's own condition fails too, the working gives that as the reason instead.
+- A skipped sentence still counts as one that depends on who is tied, since it might apply to fewer.
 - A rulebook has at most one sentence of its own about starting over, and its position doesn't matter.
 - If several leaders are level when only the leaders are placed, they start over among themselves.
 - A percentage is shown cut to one decimal, as in 66.6%, but is compared in full.

@@ -46,6 +46,11 @@ They're tried from the top, and the first is tried on the whole league.
   rulebook. At the end of a sentence, it covers that one, and needs a semicolon before it if it
   follows a condition.
 
+A sentence about games between the tied teams is skipped if any team that's still tied has played
+none of the others, whatever it compares. The same teams go on to the next sentence, and the working
+names such a team. One game against any of the others is enough, even a draw. To demand that every
+pair has met, add "if they have all played each other".
+
 Each rule is one sentence, with no full stop inside it and no other semicolon.
 
 To reproduce a saved example, copy its CSV block to a file, and open that with the rulebook.
@@ -64,6 +69,8 @@ Proved of the ranking, for any games and rules:
 - A step is about the whole league, or about a group that some step left tied. That group is exactly
   the teams that the sentence left level, and its games between the tied teams are exactly the games
   within it.
+- Games between the tied teams are only compared if each of those teams was in one. A team that's
+  named as the reason for a skip has no games that count, and a condition that fails comes first.
 - Putting the games in another order, or renaming the teams, changes nobody's place.
 - Rounding never changes how two records compare, with up to 100 million games for a team.
 - No rulebook starts over forever.

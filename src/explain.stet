@@ -112,7 +112,7 @@ fn comparison_at(rules: [Rule], sentence: Size) -> Comparison {
 fn skip_reason(season: League, skip: Skip) -> Text {
   match skip {
     :unmet(condition) => "it applies {condition.wording}"
-    :no_games(team) => "{season.names[team]} played none of the others, so has no percentage"
+    :no_games(team) => "{season.names[team]} played none of the others"
   }
 }
 
@@ -142,10 +142,6 @@ fn amount(measure: Measure, totals: Tally) -> Text {
 
 fn counted_games(season: League, tied: [Team]) -> List<Line> {
   games = season.games.filter(game => tied.has(game.home) and tied.has(game.away))
-  if games.is_empty() {
-    return [Line { text: "  They haven't played each other.", tone: :muted }]
-  }
-
   games.map(game => Line { text: "  Counts {season.describe(game)}", tone: :muted })
 }
 

@@ -109,5 +109,5 @@ test "a skipped record names the team that has none" {
   rules = rules_of("Most wins. Head-to-head record.")
   ranked = standings.rank(season.names.size, season.games, rules)
   expect sentence_lines(season, rules, ranked, 1)[1].text
-    == "  Skipped: C played none of the others, so has no percentage."
+    == "  Skipped: C played none of the others."
 }

@@ -14,6 +14,7 @@ pub type Skip = unmet(Condition) | no_games(Team)
 pub type Reading = skipped(Skip) | compared(List<Row>)
 
 // Whether there's a row for each tied team, with that team's totals and the score that they give.
+// Totals between the tied teams are of at least one game.
 pub spec fn are_right(
   rows: [Row],
   schedules: [List<Meeting>],
@@ -25,6 +26,9 @@ pub spec fn are_right(
       and row.team < schedules.size
       and tally.adds_up(row.tally, schedules[row.team], comparison.scope, tied)
       and tally.is_score(row.score, row.tally, comparison)
+      and if comparison.scope is :between_tied {
+        any meeting in schedules[row.team] { tied.has(meeting.opponent) }
+      }
   }
 }
 
@@ -86,6 +90,10 @@ pub fn compare(schedules: [List<Meeting>], comparison: Comparison, tied: [Team])
   var rows = List<Row>()
   for team in tied {
     totals = Tally.of(schedules[team], comparison.scope, tied)
+    if comparison.scope is :between_tied and totals.games() == 0 {
+      return :skipped(:no_games(team))
+    }
+
     score = totals.score(comparison) else return :skipped(:no_games(team))
     rows.push(Row { team, tally: totals, score })
   }

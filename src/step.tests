@@ -1,5 +1,6 @@
 import ./helpers { league_of }
 import ./grammar
+import ./rule { Measure }
 
 // A has played B twice, and C once. D has only played A.
 const games = "A 10 B 5, B 7 A 7, C 9 A 8, B 3 C 1, D 50 A 0"
@@ -45,8 +46,9 @@ test "a sentence is skipped unless its condition holds" {
   expect reading(equally, [0, 1, 2]) is :skipped(_) and reading(equally, [1, 3]) is :skipped(_)
 }
 
-test "a team with no games among the tied teams has no percentage to compare" {
-  expect reading("Head-to-head record", [1, 2, 3]) == :skipped(:no_games(3))
+test "a team with no games among the tied teams has nothing to compare, whatever the measure" {
+  sentence = "{each("Highest", "Lowest")} {each(Measure.all).noun} head to head"
+  expect reading(sentence, [1, 2, 3]) == :skipped(:no_games(3))
 }
 
 test "a condition that fails is the reason given, though a team has played none of the others" {
