@@ -197,6 +197,33 @@ test "two sentences, or a restart with a condition, aren't read as one compariso
   expect parse(sentence) fails Misread { .. }
 }
 
+const ways_out = "Remove the comma if this is one rule, or write two sentences."
+
+test "a list of two tiebreaks is refused, with both ways out" {
+  sentence = each(
+    "Most points, head to head.",
+    "Head to head, total points.",
+    "Best record, head to head.",
+    "Most points, allowed.",
+    "Points, allowed.",
+    "Head to head, most points.",
+    "Most wins, the most points.",
+  )
+  expect reading(sentence).ends_with(ways_out)
+}
+
+test "other commas, and colons, are only pauses" {
+  between = "Most points scored in games between the tied teams"
+  expect reading("Head to head: total points.") == "{between}."
+  expect reading("If only two teams are tied, most points head to head.")
+    == "{between}, if only two teams are tied."
+  expect reading("Most wins, when a team drops out, start over.")
+    == "Most wins in all games; when a team drops out, start over."
+  expect reading(
+    "Then, most points head to head, if only two teams are tied; when a team drops out, carry on."
+  ) == "{between}, if only two teams are tied; when a team drops out, carry on."
+}
+
 test "a rule's full wording reads back as that rule" (meaning: Rule) {
   expect parse(meaning.wording()) == meaning
 }

@@ -55,6 +55,19 @@ test "it says why it can't start" with scenarios {
   })
 }
 
+test "a rulebook that lists two tiebreaks in a sentence is refused, and left alone" with scenarios {
+  scenarios.run(main, autostart: false, () => {
+    listed = "## Rules\n1. Most wins.\n2. Most points, head to head.\n"
+      + "3. When a team drops out, start over.\n"
+    write_file("results.csv", two_games)
+    write_file("rules.md", listed)
+    refused = run_command(command)
+    expect refused.stderr.starts_with("tiebreak: rules.md, line 3: ")
+    expect refused.stderr.contains("Remove the comma")
+    expect refused.exit_code == 1 and saved_file() == listed
+  })
+}
+
 const one_rule = "# Ours\n\n## Rules\n\n1. Most wins.\n\n## Dues\n$20\n"
 
 fn start_on_one_rule() -> HostProcess {

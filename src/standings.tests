@@ -99,6 +99,14 @@ test "a sentence is skipped once a team's only opponent has dropped out of the t
   expect order(games, sentences) == "Dogs Bees Ants Cats"
 }
 
+test "points head to head is one rule, and points and then head to head is two" {
+  games = "Ants 100 Bees 90, Bees 130 Cats 70"
+  restart = "When a team drops out, start over."
+  expect order(games, "Most wins. Most points head to head. {restart}") == "Ants Bees Cats"
+  expect order(games, "Most wins. Most points. Most wins head to head. {restart}")
+    == "Bees Ants Cats"
+}
+
 test "every team finishes where the plain model puts it" (
   games: List<SmallGame>,
   rules: List<Rule>,

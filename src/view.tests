@@ -85,6 +85,13 @@ test "a sentence that isn't understood can't be accepted" {
   expect editor.sentences() == "Most wins." and editor.state.draft is none
 }
 
+test "a draft that lists two tiebreaks stays open, and says how to mend it" {
+  var editor = Editor("Most wins.")
+  screen = editor.press("aMost points, head to head.\r")
+  expect editor.sentences() == "Most wins." and editor.state.draft is not none
+  expect screen.contains("Remove the comma") and screen.contains("write two sentences")
+}
+
 test "the rulebook's restart can be changed, but not given twice" {
   var editor = Editor("When a team drops out, carry on.")
   expect editor.press("aStart over if a team drops out.\r")
