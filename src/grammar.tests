@@ -250,6 +250,66 @@ test "nothing after a full stop changes a rule, and only a restart follows a sem
   }
 }
 
+// Which wording each part of a sentence has. A part that's none is left out.
+data Choices {
+  lead_in: u8?,
+  direction: u8?,
+  measure: u8,
+  scope: u8?,
+  is_scope_first: Bool,
+  condition: u8?,
+  is_condition_first: Bool,
+  restart: Restart?,
+}
+
+fn chosen_words(phrases: [Text], choice: u8?) -> List<Text> {
+  at = choice else return []
+  phrases[at % phrases.size].replace("-", " ").words().map(word => "{word}")
+}
+
+fn phrases_of<T: Copy + Owned>(meanings: [(T, Text)]) -> List<Text> {
+  wordings(meanings).map(row => row.1)
+}
+
+// Returns the words that say what's compared and which games count, between those on either side.
+fn Choices.parts(self) -> (List<Text>, List<Text>, List<Text>) {
+  lead_in = chosen_words(lead_in_wordings, @lead_in)
+  direction = chosen_words(phrases_of(direction_meanings) + ["best", "better"], @direction)
+  measure = chosen_words(phrases_of(measure_meanings), @measure)
+  scope = chosen_words(phrases_of(scope_meanings), @scope)
+  condition = chosen_words(phrases_of(condition_meanings), @condition)
+  ending = if @restart is some(restart) { "; {restart.wording}" } else { "" }
+  restart = ending.words().map(word => "{word}")
+
+  compared = direction + if @is_scope_first { scope + measure } else { measure + scope }
+  if @is_condition_first {
+    (lead_in + condition, compared, restart)
+  } else {
+    (lead_in, compared, condition + restart)
+  }
+}
+
+test "a comma is refused within what's compared, and no other pause changes a rule" (
+  choices: Choices,
+) {
+  (before, compared, after) = choices.parts()
+  words = before + compared + after
+  meaning: Rule? = parse(words.join(" ")) catch _ { none }
+  for at in 0..=words.size {
+    is_within = before.size < at < before.size + compared.size
+    for pause in [", ", ",", " , the ", " the,, ", ": ", "-"] {
+      sentence = "{words[..at].join(" ")}{pause}{words[at..].join(" ")}"
+      if meaning is not some(meant) {
+        expect parse(sentence) fails Misread { .. }
+      } else if is_within and pause.has(',') {
+        expect reading(sentence).ends_with(ways_out)
+      } else {
+        expect parse(sentence) == meant
+      }
+    }
+  }
+}
+
 test "a condition is accepted only where it's plainly the comparison's" (
   condition: Condition,
   restart: Restart,
