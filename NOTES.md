@@ -1,8 +1,7 @@
 # Notes
 
 ## Open questions about the spec
-- **Is "Most wins, head to head" one rule or two?** We read a comma as a pause, so it's one rule about
-  games between the tied teams, and the preview says so. It could be refused instead.
+None.
 
 ## Rules that must always hold
 1. My team is only ever placed behind another by a sentence in the rulebook. A tie that no sentence

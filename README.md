@@ -51,7 +51,9 @@ none of the others, whatever it compares. The same teams go on to the next sente
 names such a team. One game against any of the others is enough, even a draw. To demand that every
 pair has met, add "if they have all played each other".
 
-Each rule is one sentence, with no full stop inside it and no other semicolon.
+Each rule is one sentence, with no full stop inside it and no other semicolon. A comma among the
+words that say what's compared and which games count is refused, since "Most points, head to head"
+could be one rule or two. Remove the comma, or write two sentences.
 
 To reproduce a saved example, copy its CSV block to a file, and open that with the rulebook.
 

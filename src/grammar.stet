@@ -7,12 +7,13 @@
 //
 // A restart always names the drop-out. Otherwise "most wins, if two teams are tied, start over"
 // could be read in two ways. For the same reason, a condition needs the semicolon to part it from a
-// restart.
+// restart. A comma is only a pause, except among the words of the direction, measure and scope,
+// where it could make a list of two tiebreaks.
 import ./rule { Comparison, Condition, Direction, Measure, Restart, Rule, Scope }
 
 pub data Misread { problem: Text }
 
-const separators = ascii_set(" ,:-")
+const separators = ascii_set(" :-")
 const endings = ascii_set(" .,;:-")
 
 // Phrases are in lower case, without "the" or apostrophes.
@@ -32,6 +33,8 @@ table direction_phrases(direction: Direction) -> List<Text> {
   :highest => ["most", "more", "highest", "higher", "greatest"]
   :lowest  => ["fewest", "fewer", "least", "lowest", "lower"]
 }
+
+const bests: List<Text> = ["best", "better"]
 
 table measure_phrases(measure: Measure) -> List<Text> {
   :wins             => ["wins", "total wins"]
@@ -69,6 +72,12 @@ table condition_phrases(condition: Condition) -> List<Text> {
   ]
 }
 
+// All the phrases that say what's compared, or which games count.
+const comparing: List<Text> = Direction.all.flat_map(direction_phrases)
+  + bests
+  + Measure.all.flat_map(measure_phrases)
+  + Scope.all.flat_map(scope_phrases)
+
 const start_overs: List<Text> = ["start over", "start again", "restart"]
 
 const carry_ons: List<Text> = [
@@ -98,7 +107,8 @@ pub fn parse(sentence: Str) -> Rule {
   :compare(words.comparison())
 }
 
-type Words { words: List<Text>, at: Size = 0 }
+// `after_commas` has the position of each word that follows a comma.
+type Words { words: List<Text>, after_commas: List<Size>, at: Size = 0 }
 
 // A semicolon counts as a word, so that no phrase is read across one.
 fn Words.of(sentence: Str) -> Words {
@@ -108,14 +118,24 @@ fn Words.of(sentence: Str) -> Words {
   }
 
   plain = body.lower_ascii().replace("'", "").replace("’", "").replace(";", " ; ")
-  words = plain.split_in(separators).filter(word => not word.is_empty() and word != "the")
-  Words { words: words.map(word => "{word}") }
+  var words = List<Text>(), after_commas = List<Size>()
+  for word in plain.replace(",", " , ").split_in(separators) {
+    match word {
+      "," => after_commas.push(words.size)
+      "" | "the" => {}
+      else => words.push(word)
+    }
+  }
+
+  Words { words, after_commas }
 }
 
 fn Words.comparison(edit self) -> Comparison {
   leading_condition = @choose(Condition.all, condition_phrases)
+  @expect_no_list()
+
   stated = @choose(Direction.all, direction_phrases)
-  if stated is none { _ = @eat(["best", "better"]) }
+  if stated is none { _ = @eat(bests) }
 
   leading_scope = @choose(Scope.all, scope_phrases)
   measure = @choose(Measure.all, measure_phrases)
@@ -135,6 +155,19 @@ fn Words.comparison(edit self) -> Comparison {
     }
   )
   Comparison { direction, measure, scope, condition, restart }
+}
+
+// Looks ahead over the words that say what's compared and which games count, whatever their order,
+// so that "head to head, most points" is refused as a list too.
+fn Words.expect_no_list(self) {
+  var ahead = copy self
+  while ahead.eat(comparing) {}
+  if @after_commas.any(at => @at < at < ahead.at) {
+    fail Misread {
+      problem: "This could be a list of two tiebreaks. "
+        + "Remove the comma if this is one rule, or write two sentences.",
+    }
+  }
 }
 
 fn Words.closing_restart(edit self, follows_condition: Bool) -> Restart? {
