@@ -53,10 +53,9 @@ spec fn are_justified(places: [Place], steps: [Step]) -> Bool {
 spec fn is_by_the_book(tried: Step, schedules: [List<Meeting>], rules: [Rule]) -> Bool {
   tried.sentence < rules.size
     and rules[tried.sentence] is :compare(comparison)
-    and if tried.reading is :compared(rows) {
-      step.are_right(rows, schedules, comparison, tried.tied)
-    } else {
-      true
+    and match tried.reading {
+      :compared(rows) => step.are_right(rows, schedules, comparison, tried.tied)
+      :skipped(skip) => step.is_the_reason(skip, schedules, comparison, tried.tied)
     }
 }
 
@@ -192,6 +191,13 @@ pub fn rank(team_count: Size, games: [Game], rules: [Rule]) -> Standings {
     }
   }
 
+  // A step that's skipped gives the right reason.
+  claim every tried in result.steps {
+    if tried.reading is :skipped(skip) and rules[tried.sentence] is :compare(comparison) {
+      step.is_the_reason(skip, meaning.schedules_of(team_count, games), comparison, tried.tied)
+    }
+  }
+
   // A group that a step leaves tied is exactly the teams that its sentence leaves level.
   claim every tried in result.steps {
     are_left_level(
@@ -209,7 +215,18 @@ pub fn rank(team_count: Size, games: [Game], rules: [Rule]) -> Standings {
   }
 
   everyone = List.filled_by(team_count, team => Team(team))
-  settle(tally.schedules(team_count, games), rules, everyone, 0)
+  ranked = settle(tally.schedules(team_count, games), rules, everyone, 0)
+  prove every tried in ranked.steps {
+    every team in tried.tied {
+      if any meeting in tally.meetings_of(games, team) { tried.tied.has(meeting.opponent) } {
+        has_played_within(games, tried.tied, team)
+      }
+    }
+  } by {
+    meetings_were_played(games, tried.tied, team)
+  }
+
+  ranked
 }
 
 // Ranks the tied teams, beginning at the sentence `first`.
@@ -349,6 +366,10 @@ fn try_sentence(
   claim step.teams_before(result.groups, result.groups.size) == tied.size
   claim result.sentence == sentence and result.tied == tied
   claim if result.reading is :compared(rows) { step.are_right(rows, schedules, comparison, tied) }
+  claim if result.reading is :skipped(skip) {
+    step.is_the_reason(skip, schedules, comparison, tied)
+  }
+
   claim if result.groups.size > 1 {
     result.reading is :compared(rows) and step.are_in_order(result.groups, rows)
   }

@@ -32,6 +32,22 @@ pub spec fn are_right(
   }
 }
 
+// A team is only named if it has no games that count, and a condition that fails comes first.
+pub spec fn is_the_reason(
+  skip: Skip,
+  schedules: meaning.Schedules,
+  comparison: Comparison,
+  tied: [Team],
+) -> Bool {
+  if comparison.condition is some(condition) and not meaning.holds(schedules, condition, tied) {
+    return skip == :unmet(condition)
+  }
+
+  skip is :no_games(team)
+    and tied.has(team)
+    and meaning.counted(schedules, comparison.scope, tied, team).size == 0
+}
+
 // Whether these rows give `a` a better score than `b`.
 pub spec fn outscores(rows: [Row], a: Team, b: Team) -> Bool {
   any first in rows {
@@ -74,13 +90,8 @@ pub fn compare(schedules: [List<Meeting>], comparison: Comparison, tied: [Team])
 
   claim if result is :compared(rows) { are_right(rows, schedules, comparison, tied) }
 
-  // A team is only named if it has no games that count, and a condition that fails comes first.
-  claim if result is :skipped(:no_games(team)) {
-    tied.has(team) and meaning.counted(schedules, comparison.scope, tied, team).size == 0
-  }
-
-  claim if is_ascending(tied) and comparison.condition is some(condition) {
-    (result == :skipped(:unmet(condition))) == not meaning.holds(schedules, condition, tied)
+  claim if is_ascending(tied) and result is :skipped(skip) {
+    is_the_reason(skip, schedules, comparison, tied)
   }
 
   if comparison.condition is some(condition) and not is_met(schedules, condition, tied) {
