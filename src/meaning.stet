@@ -61,6 +61,7 @@ pub proof fn rounding_moves_nobody(a_halves: Int, a_played: Int, b_halves: Int, 
   prove b_halves * percentage_scale < above_b * 2 * b_played
   prove b_halves * percentage_scale * a_played < above_b * 2 * b_played * a_played
   if percentage(a_halves, a_played) >= above_b {
+    // This undoes a's division.
     prove a_halves * percentage_scale >= above_b * 2 * a_played
 
     // This is what the bound on b is compared with.

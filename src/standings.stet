@@ -216,14 +216,14 @@ pub fn rank(team_count: Size, games: [Game], rules: [Rule]) -> Standings {
 
   everyone = List.filled_by(team_count, team => Team(team))
   ranked = settle(tally.schedules(team_count, games), rules, everyone, 0)
+
+  // Each of a team's meetings comes from a game in the results.
   prove every tried in ranked.steps {
     every team in tried.tied {
       if any meeting in tally.meetings_of(games, team) { tried.tied.has(meeting.opponent) } {
         has_played_within(games, tried.tied, team)
       }
     }
-  } by {
-    meetings_were_played(games, tried.tied, team)
   }
 
   ranked

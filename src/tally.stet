@@ -161,9 +161,11 @@ pub proof fn meetings_are_shuffled(games: [Game], shuffled: [Game], team: Team) 
   prove every meeting: Meeting {
     meetings_of(games, team).count_of(meeting) == meetings_of(shuffled, team).count_of(meeting)
   } by {
-    // Each count is a sum over the games, and a sum doesn't depend on their order.
+    // Each count is a sum over the games.
     count_by_game(games, team, meeting)
     count_by_game(shuffled, team, meeting)
+
+    // A sum doesn't depend on their order.
     permutation_sum(games, shuffled, game => sides_of(game, team).count_of(meeting))
   }
 }

@@ -250,12 +250,3 @@ proof fn group_is_finished(
 
   groups_are_smaller(split, schedules, rules, at)
 }
-
-// Each of a team's meetings comes from a game in the results.
-proof fn meetings_were_played(games: [Game], tied: [Team], team: Team) {
-  claim if any meeting in tally.meetings_of(games, team) { tied.has(meeting.opponent) } {
-    has_played_within(games, tied, team)
-  }
-
-  if games.size > 0 { meetings_were_played(games[..games.size - 1], tied, team) }
-}
