@@ -1,7 +1,12 @@
 # Notes
 
 ## Open questions about the spec
-None.
+1. Is a seed below the last playoff place a "playoff seed"? I took it not to be, so a flip isn't
+   listed for leaving teams level in the seeding if they're all out.
+2. A flip can make a team newly undecided through a tie that the real results have too, as when two
+   level teams slip from seed 2 to the last place. Should it be listed? It is, and it's marked.
+3. If a division's first place is unresolved, every team but the other winners is undecided, as the
+   ticket says, even if there are places for all the teams. Should they be in then?
 
 ## Rules that must always hold
 1. My team is only ever placed behind another by a sentence in the rulebook. A tie that no sentence
@@ -13,6 +18,12 @@ None.
 5. A sentence is either understood in full or refused. No word of it is guessed at.
 6. Every saved example comes out the same when I run the results printed in it.
 7. Saving never loses my rules or damages another file.
+8. A team is only in, out or seeded ahead of another because the written rules put it there. There
+   are never more teams in than places.
+9. Every rule that holds of the standings holds of division races and seeding too. Divisions' names
+   never matter.
+10. Without divisions or the playoff sentences, nothing about them shows in the standings, the flips
+    or the saved file. The playoff sentences never change the standings.
 
 ## Other rules
 - A sentence orders all the teams that it can tell apart, unless the rulebook places only the
@@ -24,15 +35,25 @@ None.
   more point.
 - "Points" means points scored. "Best" means the most, or the fewest losses. For points allowed, a
   sentence has to say most or fewest.
-- If several tied teams have played none of the others, the working names the first by name. If the
-  sentence's own condition fails too, the working gives that as the reason instead.
+- If several tied teams have played none of the others, or no division game, the working names the
+  first by name. If the sentence's own condition fails too, the working gives that reason instead.
+- "Division" alone only comes before what's compared, since "most points against the division" could
+  be misread as points allowed.
+- A number of places is refused if it has a sign or other punctuation, or is too large to hold, which
+  is over 9 quintillion.
+- Divisions only have races and winners if the rulebook has both playoff sentences.
+- A sentence is needed if it separates any teams in a division's race, even below its first place.
 - A skipped sentence still counts as one that depends on who is tied, since it might apply to fewer.
 - A rulebook has at most one sentence of its own about starting over, and its position doesn't matter.
 - If several leaders are level when only the leaders are placed, they start over among themselves.
 - A percentage is shown cut to one decimal, as in 66.6%, but is compared in full.
-- A flip is listed if it leaves an unresolved tie that the real results don't have.
-- A save works out the real standings, each sentence that only a flip brings into play, and the first
-  five different ties that flips leave. Every flip that leaves a tie is listed below those.
+- A flip is listed if it leaves an unresolved tie that the real results don't have: in the standings,
+  for a division's first place or for a playoff seed. The same teams at another seed are the same
+  tie. Marked flips come first, and otherwise flips are in the order of their games.
+- A save works out the real standings, the real playoffs, each sentence that only a flip brings into
+  play, and the first five different ties that the listed flips leave, of whatever kind. Every flip
+  that leaves a tie is listed below those. An example about the playoffs has every game.
+- Adding, editing or undoing also names the teams whose in, out or undecided it changes.
 - A save rewrites the list under "## Rules" and what's between the examples' markers, and keeps the
   rest of the file. It asks before replacing rules that someone else changed. A file that can't be
   read as a rulebook is never opened or overwritten.
@@ -43,5 +64,6 @@ None.
 - A results file is refused if it spells a team in two ways (Owls and OWLS), has a team play itself,
   has a game with no score, or has scores that add up to over 100 trillion, counting the point that
   a flip would add to each draw. Blank rows are passed over, and a repeated row is another game.
-- Two names are spellings of one team if they differ only in case, in the kind or number of spaces
-  between words, in straight or curly quotes, or in invisible characters.
+- Two names are spellings of one team, or of one division, if they differ only in case, in the kind
+  or number of spaces between words, in straight or curly quotes, or in invisible characters.
+- A results file may have just one of the division columns. If they're blank, it gives no divisions.
