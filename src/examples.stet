@@ -42,7 +42,7 @@ fn whole_league(season: League, rules: [Rule], real: Standings) -> Example {
   Example {
     title: "The real standings",
     working: explain.tie_lines(season, rules, real, season.everyone()),
-    results: results.write(season.names, season.games),
+    results: results.write(season, season.games),
   }
 }
 
@@ -74,12 +74,12 @@ fn tie_example(
   tie = ranked.tie_around(teams)
   working = explain.tie_lines(season, rules, ranked, tie)
   own_games = season.games.filter(game => tie.has(game.home) or tie.has(game.away))
-  short = results.write(season.names, own_games)
+  short = results.write(season, own_games)
   is_enough = working_from(short, rules, tie.map(team => season.names[team])) == working
   Example {
     title,
     working,
-    results: if is_enough { short } else { results.write(season.names, season.games) },
+    results: if is_enough { short } else { results.write(season, season.games) },
   }
 }
 

@@ -45,6 +45,23 @@ pub const mid_season = "Ants 100 Bees 90, Cats 80 Dogs 70, "
   + "Ants 60 Eels 95, Bees 110 Dogs 50, Cats 40 Foxes 85, "
   + "Eels 99 Dogs 10, Foxes 98 Dogs 11"
 
+// Ants, Bees and Cats have two wins each, and are 1-1 against each other. Foxes have two too.
+pub const season_p = """
+  week,home,home_points,away,away_points,home_division,away_division
+  1,Ants,90,Bees,120,East,East
+  1,Cats,90,Dogs,100,East,West
+  1,Eels,60,Foxes,120,West,West
+  2,Ants,100,Cats,90,,
+  2,Bees,90,Eels,120,,
+  2,Dogs,60,Foxes,80,,
+  3,Bees,60,Cats,100,,
+  3,Dogs,90,Eels,70,,
+  3,Ants,90,Foxes,60,,
+  4,Ants,80,Dogs,110,,
+  4,Bees,80,Foxes,70,,
+  4,Cats,100,Eels,70,,
+  """
+
 pub const by_fewest_allowed =
   "Most wins. Fewest points allowed head to head. Most points. When a team drops out, start over."
 

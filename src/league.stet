@@ -6,11 +6,21 @@ pub type Points = Decimal(4)
 // A position in a league's `names`.
 pub type Team = Size
 
+// A position in a league's `division_names`.
+pub type Division = Size
+
 // `week` is only a label, and is empty if the results file has none.
 pub data Game { week: Text, home: Team, home_points: Points, away: Team, away_points: Points }
 
 // `names` is in alphabetical order, so a team's number says nothing about the order of the file.
-pub data League { names: List<Text>, games: List<Game> }
+pub data League {
+  names: List<Text>,
+  games: List<Game>,
+  // These are in alphabetical order too.
+  division_names: List<Text> = [],
+  // Each team's division, by its number. This is empty if the results give none.
+  divisions: List<Division> = [],
+}
 
 pub fn points_text(points: Points) -> Text { points.text().without_trailing_zeros() }
 
@@ -23,3 +33,7 @@ pub fn League.describe(self, game: Game) -> Text {
 }
 
 pub fn League.everyone(self) -> List<Team> { List.filled_by(@names.size, team => Team(team)) }
+
+pub fn League.has_divisions(self) -> Bool { not @divisions.is_empty() }
+
+pub fn League.division_name(self, team: Team) -> Str? { @division_names[try @divisions.get(team)] }

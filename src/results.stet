@@ -1,9 +1,10 @@
 // The results file, which is a CSV with one row for each game.
 import csv
 import unicode
-import ./league { Game, League, Points }
+import ./league { Division, Game, League, Points }
 
 const required_columns = ["home", "home_points", "away", "away_points"]
+const division_columns = ["home_division", "away_division"]
 const separators: List<csv.Separator> = [',', ';', '\t', '|']
 
 // Points holds about nine times this, so no total or difference of a file's scores can overflow.
@@ -11,7 +12,8 @@ const max_total_points: Points = 100_000_000_000_000
 
 pub data BadResults { line: Size, problem: Text }
 
-data Side { name: Text, points: Points }
+// `division` is empty if this row doesn't give it.
+data Side { name: Text, points: Points, division: Text }
 data Row { line: Size, week: Text, home: Side, away: Side }
 
 pub fn parse(text: Str) -> League {
@@ -22,7 +24,7 @@ pub fn parse(text: Str) -> League {
   if rows.is_empty() { fail BadResults { line: 1, problem: "there are no games" } }
   check_total(rows)
 
-  names = team_names(rows)
+  names = sorted_names(rows, side => side.name)
   teams = Map.of(List.filled_by(names.size, team => team), team => (names[team], team))
   games = rows.map(row => Game {
     week: row.week,
@@ -32,7 +34,8 @@ pub fn parse(text: Str) -> League {
     away_points: row.away.points,
   })
 
-  League { names, games }
+  division_names = sorted_names(rows, side => side.division)
+  League { names, games, division_names, divisions: divisions_of(rows, names, division_names) }
 }
 
 // The file's rows, read one at a time. csv's own named reader won't do, since it refuses two
@@ -87,7 +90,7 @@ fn check_header(sheet: Sheet) {
   }
 
   for column in sheet.columns {
-    is_read = column == "week" or required_columns.has(column)
+    is_read = column == "week" or required_columns.has(column) or division_columns.has(column)
     if is_read and sheet.columns.count(other => other == column) > 1 {
       fail sheet.mistake("two columns are called {column}")
     }
@@ -122,7 +125,7 @@ fn read_side(sheet: Sheet, side: Str) -> Side {
     "{side}_points isn't a score such as 98 or 101.25, with up to four decimals"
   )
 
-  Side { name, points }
+  Side { name, points, division: sheet.cell("{side}_division") }
 }
 
 fn check_total(rows: [Row]) {
@@ -140,11 +143,13 @@ fn check_total(rows: [Row]) {
   }
 }
 
-// Two spellings of one name are refused, since counting them as two teams would split a record.
-fn team_names(rows: [Row]) -> List<Text> {
+// Two spellings of one name are refused, since they would split a team's record or a division.
+fn sorted_names(rows: [Row], name_of: fn(Side) -> Text) -> List<Text> {
   var spellings = Map<Text, Text>()
   for row in rows {
-    for name in [row.home.name, row.away.name] {
+    for name in [name_of(row.home), name_of(row.away)] {
+      if name.is_empty() { continue }
+
       first = spellings.get_or_insert(appearance(name), name)
       if first != name {
         is_obvious = unicode.name_key(first) == unicode.name_key(name)
@@ -157,7 +162,38 @@ fn team_names(rows: [Row]) -> List<Text> {
   spellings.entry_list().sorted_by(entry => entry.key[..]).map(entry => entry.value)
 }
 
-// Is the same for names that a reader would take for one team.
+// Returns the division of each of the teams in `names`, which any one of its rows may give.
+fn divisions_of(rows: [Row], names: [Text], division_names: [Text]) -> List<Division> {
+  if division_names.is_empty() { return [] }
+
+  var given = Map<Text, Text>()
+  for row in rows {
+    for side in [row.home, row.away] {
+      if side.division.is_empty() { continue }
+
+      first = given.get_or_insert(side.name, side.division)
+      if first != side.division {
+        problem = "{side.name} is in two divisions, {first} and {side.division}"
+        fail BadResults { line: row.line, problem }
+      }
+    }
+  }
+
+  for row in rows {
+    for name in [row.home.name, row.away.name] {
+      if not given.has(name) {
+        fail BadResults { line: row.line, problem: "{name} has no division, but other teams do" }
+      }
+    }
+  }
+
+  names.map(name => {
+    division = given.get(name) else panic("every team has one")
+    division_names.find(division) else panic("every division was listed")
+  })
+}
+
+// Is the same for names that a reader would take for one.
 fn appearance(name: Str) -> Text {
   var seen = ""
   for char in name.chars {
@@ -173,18 +209,25 @@ fn appearance(name: Str) -> Text {
   unicode.name_key(unicode.words(seen).join(" "))
 }
 
-// Writes these games as a results file.
-pub fn write(names: [Text], games: [Game]) -> Text {
+// Writes these games of the league as a results file. Every row has its teams' divisions, if any.
+pub fn write(season: League, games: [Game]) -> Text {
   var writer = csv.Writer.for_programs(',', line_ending: :lf)
-  writer.write_row(["week", "home", "home_points", "away", "away_points"])
+  var header: List<Text> = ["week", "home", "home_points", "away", "away_points"]
+  if season.has_divisions() { header += division_columns.map(column => "{column}") }
+  writer.write_row(header)
   for game in games {
-    writer.write_row([
+    var cells: List<Text> = [
       game.week,
-      names[game.home],
+      season.names[game.home],
       league.points_text(game.home_points),
-      names[game.away],
+      season.names[game.away],
       league.points_text(game.away_points),
-    ])
+    ]
+    for team in [game.home, game.away] {
+      if season.division_name(team) is some(division) { cells.push(division) }
+    }
+
+    writer.write_row(cells)
   }
 
   writer.take_text()

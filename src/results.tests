@@ -1,3 +1,5 @@
+import ./helpers { season_p }
+
 const header = "home,home_points,away,away_points\n"
 
 fn problem_with(text: Str) -> Text {
@@ -112,7 +114,8 @@ test "a team is never counted twice, however its name is respelled" (changes: Li
   for change in changes.first_items(4) { other = other.replace(change.plain, change.other) }
 
   game = Game { week: "", home: 0, home_points: 1, away: 2, away_points: 0 }
-  file = write([name, other, "Hawks"], [game, Game { ..game, home: 1 }])
+  file =
+    write(League { names: [name, other, "Hawks"], games: [] }, [game, Game { ..game, home: 1 }])
   if other == name {
     expect parse(file).names.size == 2
   } else {
@@ -144,12 +147,58 @@ test "no text causes a panic" (rows: Text) { _ = problem_with(header + rows) }
 
 test "whatever was read is written so that it reads back the same" (name: Text, week: Text) {
   odd = "{name}\",;#"
-  season = parse(
-    write([odd, "B"], [Game { week, home: 0, home_points: -0.0001, away: 1, away_points: 100 }])
-  ) catch e {
+  game = Game { week, home: 0, home_points: -0.0001, away: 1, away_points: 100 }
+  plain = League { names: [odd, "B"], games: [game] }
+  written = each(plain, League { ..plain, division_names: [odd], divisions: [0, 0] })
+  season = parse(write(written, written.games)) catch e {
     expect e.problem.contains("control character")
     return
   }
 
-  expect parse(write(season.names, season.games)) == season
+  expect parse(write(season, season.games)) == season
+}
+
+test "a team's division need only be on one of its rows" {
+  season = parse(season_p)
+  expect season.division_names == ["East", "West"] and season.divisions == [0, 0, 0, 1, 1, 1]
+
+  late = parse("Away Division,{header},A,1,B,2\nWest,B,1,A,2\n East ,A,3,B,4\n")
+  expect late.division_name(0) == "West" and late.division_name(1) == "East"
+}
+
+test "blank division columns give no divisions" {
+  expect parse("home_division,away_division,{header} ,,A,1,B,2\n") == parse("{header}A,1,B,2\n")
+}
+
+test "a team in two divisions or in none, and a division with two spellings, are refused" {
+  expect problem_with(season_p.replace("Ants,100,Cats,90,,", "Ants,100,Cats,90,West,"))
+    == "5: Ants is in two divisions, East and West"
+  expect problem_with(season_p.replace("West,West", "West,"))
+    == "4: Foxes has no division, but other teams do"
+  expect problem_with(season_p.replace("East,West", "EAST,West"))
+    == "3: EAST was spelled East earlier"
+  expect problem_with("home_division,home_division,{header}E,W,A,1,B,2\n")
+    == "1: two columns are called home_division"
+}
+
+test "a division is never counted twice, however its name is respelled" {
+  name = `Bob's "A" Café ❤ East`
+  change = each(Respelling.all)
+  other = name.replace(change.plain, change.other)
+  game = Game { week: "", home: 0, home_points: 1, away: 1, away_points: 0 }
+  season = League {
+    names: ["A", "B"],
+    games: [game],
+    division_names: [name, other],
+    divisions: [0, 1],
+  }
+
+  expect problem_with(write(season, [game])).starts_with("2: {other} was spelled {name} earlier")
+}
+
+test "any of a league's games are written with their teams' divisions" {
+  season = parse(season_p)
+  expect write(season, season.games[4..5]).lines()
+    == [season_p.lines()[0], "2,Bees,90,Eels,120,East,West"]
+  expect parse(write(season, season.games)) == season
 }

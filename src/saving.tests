@@ -199,7 +199,7 @@ fn expect_to_show(
   outcome: Str,
 ) {
   rows = example.results.lines()
-  flipped_file = results.write(season.names, flip.games)
+  flipped_file = results.write(season, flip.games)
   expect rows.all(row => rows.count(other => other == row) <= flipped_file.count("{row}\n"))
   expect example.working.contains(outcome)
 }
