@@ -49,16 +49,14 @@ pub type App {
   pub selected_finding: Size = 0,
 }
   // The standings on the screen are never those of an earlier rulebook.
-  claim @standings.value == standings.rank(@league.names.size, @league.games, @rulebook.rules())
+  claim @standings.value == standings.rank(@league, @rulebook.rules())
 
 pub fn App.new(take season: League, take book: Rulebook) -> App {
-  ranked = standings.rank(season.names.size, season.games, book.rules())
+  ranked = standings.rank(season, book.rules())
   App { league: Frozen.of(season), rulebook: book, saved: book, standings: Frozen.of(ranked) }
 }
 
-pub fn App.standings_by(self, book: Rulebook) -> Standings {
-  standings.rank(@league.names.size, @league.games, book.rules())
-}
+pub fn App.standings_by(self, book: Rulebook) -> Standings { standings.rank(@league, book.rules()) }
 
 pub fn App.is_searching(self) -> Bool { not @search.is_done(@league) }
 
@@ -92,7 +90,7 @@ pub fn App.explain_finding(edit self) {
   finding = @search.findings.get(@selected_finding) else return
   flipped = finding.flip.applied_to(@league)
   rules = @rulebook.rules()
-  ranked = standings.rank(flipped.names.size, flipped.games, rules)
+  ranked = standings.rank(flipped, rules)
 
   // Two unresolved ties may have come from one larger tie, which is only explained once.
   var ties = List<List<Line>>()

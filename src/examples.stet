@@ -17,7 +17,7 @@ pub data Example { title: Text, working: List<Line>, results: Text }
 pub fn choose(season: League, rules: [Rule], search: Search) -> List<Example> {
   proved require search.is_done(season)
 
-  real = standings.rank(season.names.size, season.games, rules)
+  real = standings.rank(season, rules)
   var examples: List<Example> = [whole_league(season, rules, real)]
   for sentence in 0..rules.size {
     if not real.relies_on(sentence) and search.first_uses.get(sentence) is some(flip) {
@@ -48,7 +48,7 @@ fn whole_league(season: League, rules: [Rule], real: Standings) -> Example {
 
 fn sentence_at_work(season: League, rules: [Rule], flip: Flip, sentence: Size) -> Example {
   flipped = flip.applied_to(season)
-  ranked = standings.rank(flipped.names.size, flipped.games, rules)
+  ranked = standings.rank(flipped, rules)
   tried = ranked.steps.first_where(candidate => candidate.relies_on(sentence))
     else panic("the search saw it used")
   title = "Sentence {sentence + 1} would be needed if {flip.describe(season)}"
@@ -57,7 +57,7 @@ fn sentence_at_work(season: League, rules: [Rule], flip: Flip, sentence: Size) -
 
 fn unresolved_tie(season: League, rules: [Rule], flip: Flip, teams: [Team]) -> Example {
   flipped = flip.applied_to(season)
-  ranked = standings.rank(flipped.names.size, flipped.games, rules)
+  ranked = standings.rank(flipped, rules)
   title = "{explain.name_list(season, teams)} would be unresolved if {flip.describe(season)}"
   tie_example(title, flipped, rules, ranked, teams)
 }
@@ -86,7 +86,7 @@ fn tie_example(
 // Returns what the editor would show about these teams if it were opened on this results file.
 fn working_from(file: Str, rules: [Rule], names: [Text]) -> List<Line>? {
   season = results.parse(file) catch _ { return none }
-  ranked = standings.rank(season.names.size, season.games, rules)
+  ranked = standings.rank(season, rules)
   teams: List<Team> =
     names.map(name => season.names.find(name) else panic("its games are in the file"))
   explain.tie_lines(season, rules, ranked, ranked.tie_around(teams))

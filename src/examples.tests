@@ -2,19 +2,14 @@ import ./helpers { SmallGame, league_of, rules_of, small_league }
 
 fn examples_for(season: League, rules: [Rule]) -> List<Example> {
   var search = Search.new()
-  search.advance(
-    season,
-    rules,
-    standings.rank(season.names.size, season.games, rules),
-    season.games.size,
-  )
+  search.advance(season, rules, standings.rank(season, rules), season.games.size)
   choose(season, rules, search)
 }
 
 // Whether the editor, opened on the example's results, shows its working for some team or league.
 fn is_reproduced(example: Example, rules: [Rule]) -> Bool {
   season = results.parse(example.results)
-  ranked = standings.rank(season.names.size, season.games, rules)
+  ranked = standings.rank(season, rules)
   ties = [season.everyone()] + season.everyone().map(team => ranked.tie_around([team]))
   ties.any(tie => explain.tie_lines(season, rules, ranked, tie) == example.working)
 }

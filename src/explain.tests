@@ -6,7 +6,7 @@ const restarting =
 fn explained(sentences: Str, sentence: Size) -> Text {
   season = league_of(circle)
   rules = rules_of(sentences)
-  ranked = standings.rank(season.names.size, season.games, rules)
+  ranked = standings.rank(season, rules)
   sentence_lines(season, rules, ranked, sentence).map(line => line.text).join("\n")
 }
 
@@ -49,7 +49,7 @@ test "a sentence that does nothing says why" {
 test "each sentence is summed up" {
   season = league_of(circle)
   rules = rules_of(restarting)
-  ranked = standings.rank(season.names.size, season.games, rules)
+  ranked = standings.rank(season, rules)
   expect List.filled_by(5, sentence => sentence_summary(rules, ranked, sentence))
     == ["splits 1 tie", "splits 1 tie", "splits 1 tie", "used 1 time", "not needed"]
 }
@@ -57,7 +57,7 @@ test "each sentence is summed up" {
 test "a tie is followed from how it arose to why it's unresolved" {
   season = league_of(circle)
   rules = rules_of("Most wins. Most points if three or more teams are tied. Fewest points allowed.")
-  ranked = standings.rank(season.names.size, season.games, rules)
+  ranked = standings.rank(season, rules)
   expect tie_lines(season, rules, ranked, [0, 1, 2]).map(line => line.text).join("\n") == """
     Sentence 1 leaves A, B and C tied
       A  2 wins
@@ -94,7 +94,7 @@ test "each measure shows the amount that it compares" {
     ("Best point difference.", "A  +7.5", "B  -7.5"),
   )
   rules = rules_of(sentence)
-  ranked = standings.rank(season.names.size, season.games, rules)
+  ranked = standings.rank(season, rules)
   expect sentence_lines(season, rules, ranked, 0).map(line => line.text.trim())[1..]
     == ["Separates A > B", first, second]
 }
@@ -107,7 +107,7 @@ test "carrying on isn't called starting over" {
 test "a skipped record names the team that has none" {
   season = league_of("A 1 B 1, C 1 D 1, D 2 E 1")
   rules = rules_of("Most wins. Head-to-head record.")
-  ranked = standings.rank(season.names.size, season.games, rules)
+  ranked = standings.rank(season, rules)
   expect sentence_lines(season, rules, ranked, 1)[1].text
     == "  Skipped: C played none of the others."
 }

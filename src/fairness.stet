@@ -1,7 +1,7 @@
 // Proves that neither the order of the results file nor the teams' names change who finishes where.
 part proofs/fairness
 
-import ./league { Game, Team }
+import ./league { Game, League, Team }
 import ./meaning { Schedules }
 import ./rule { Comparison, Condition, Rule, Scope }
 import ./standings { Place, teams_above }
@@ -21,57 +21,48 @@ spec fn finish_alike(before: [Place], after: [Place], rename: fn(Team) -> Team) 
   }
 }
 
-pub proof fn order_of_games_moves_nobody(
-  team_count: Size,
-  games: [Game],
-  shuffled: [Game],
-  rules: [Rule],
-) {
-  require is_permutation(games, shuffled)
-  claim if standings.rank(team_count, games, rules) returns before
-      and standings.rank(team_count, shuffled, rules) returns after {
+pub proof fn order_of_games_moves_nobody(season: League, shuffled: League, rules: [Rule]) {
+  require shuffled.names == season.names, is_permutation(season.games, shuffled.games)
+  claim if standings.rank(season, rules) returns before
+      and standings.rank(shuffled, rules) returns after {
     finish_alike(before.places, after.places, team => team)
   }
 
-  names_move_nobody(team_count, games, shuffled, rules, team => team)
+  names_move_nobody(season, shuffled, rules, team => team)
 }
 
 // Teams are numbered by their names, so other names give them other numbers. The games may be in
 // another order too.
 pub proof fn names_move_nobody(
-  team_count: Size,
-  games: [Game],
-  renamed: [Game],
+  season: League,
+  renamed: League,
   rules: [Rule],
   rename: fn(Team) -> Team,
 ) {
-  require keeps_apart(rename),
-    are_same_teams(meaning.everyone(team_count), meaning.everyone(team_count), rename)
-  require is_permutation(renamed_games(games, rename), renamed)
-  claim if standings.rank(team_count, games, rules) returns before
-      and standings.rank(team_count, renamed, rules) returns after {
+  require is_same_league(season, renamed, rename)
+  claim if standings.rank(season, rules) returns before
+      and standings.rank(renamed, rules) returns after {
     finish_alike(before.places, after.places, rename)
   }
 
-  spec everyone = meaning.everyone(team_count)
-  spec a = meaning.schedules_of(team_count, games)
-  spec b = meaning.schedules_of(team_count, renamed)
-  prove every team in everyone {
-    is_permutation(
-      renamed_meetings(meaning.games_of(a, team), rename),
-      meaning.games_of(b, rename(team)),
-    )
-  } by {
-    meetings_are_renamed(games, team, rename)
-    tally.meetings_are_shuffled(renamed_games(games, rename), renamed, rename(team))
+  spec everyone = meaning.everyone(season.names.size)
+  if tally.schedules(season) returns a and tally.schedules(renamed) returns b {
+    same_league(season, renamed, a, b, rename)
+    prove every team in everyone {
+      meaning.finish(a, rules, 0, everyone, team)
+        == meaning.finish(b, rules, 0, everyone, rename(team))
+    } by {
+      same_finish(a, b, rules, 0, everyone, everyone, rename, team)
+    }
   }
+}
 
-  prove every team in everyone {
-    meaning.finish(a, rules, 0, everyone, team)
-      == meaning.finish(b, rules, 0, everyone, rename(team))
-  } by {
-    same_finish(a, b, rules, 0, everyone, everyone, rename, team)
-  }
+spec fn is_same_league(season: League, renamed: League, rename: fn(Team) -> Team) -> Bool {
+  everyone = meaning.everyone(season.names.size)
+  keeps_apart(rename)
+    and renamed.names.size == season.names.size
+    and are_same_teams(everyone, everyone, rename)
+    and is_permutation(renamed_games(season.games, rename), renamed.games)
 }
 
 spec fn keeps_apart(rename: fn(Team) -> Team) -> Bool {

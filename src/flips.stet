@@ -27,18 +27,18 @@ pub fn Search.is_done(self, season: League) -> Bool { @games_done == season.game
 pub fn Search.advance(edit self, season: League, rules: [Rule], real: Standings, game_count: Size) {
   known = real.unresolved().map(tie => tie.teams)
   end = min(@games_done + game_count, season.games.size)
-  var games = season.games
+  var flipped = season
   for at in @games_done..end {
     for game in other_endings(season.games[at]) {
-      games[at] = game
-      ranked = standings.rank(season.names.size, games, rules)
+      flipped.games[at] = game
+      ranked = standings.rank(flipped, rules)
       ties = ranked.unresolved().filter(tie => not known.has(tie.teams))
       if not ties.is_empty() { @findings.push(Finding { flip: Flip { at, game }, ties }) }
       @note_uses(rules.size, ranked, Flip { at, game })
       @flips_tried += 1
     }
 
-    games[at] = season.games[at]
+    flipped.games[at] = season.games[at]
   }
 
   @games_done = end

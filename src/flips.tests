@@ -3,7 +3,7 @@ import ./model
 import ./results
 
 fn searched(season: League, rules: [Rule], games_at_once: Size) -> Search {
-  real = standings.rank(season.names.size, season.games, rules)
+  real = standings.rank(season, rules)
   var search = Search.new()
   while not search.is_done(season) { search.advance(season, rules, real, games_at_once) }
   search

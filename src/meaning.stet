@@ -1,23 +1,19 @@
 // What a rulebook means for one team. The ranking is proved to agree with this, and calls none of
 // it, so keep the two apart however alike they look.
-import ./league { Game, Team }
+import ./league { Team }
 import ./rule { Comparison, Condition, Restart, Rule, Scope }
 import ./standings { Gap }
-import ./tally { Meeting, percentage_scale }
+import ./tally { Meeting, Schedule, percentage_scale }
 
-// Each team's games, by its number.
-pub type Schedules = [List<Meeting>]
-
-pub spec fn schedules_of(team_count: Size, games: [Game]) -> Schedules {
-  range_list(0, team_count).map(team => tally.meetings_of(games, team))
-}
+// Each team's division and games, by its number.
+pub type Schedules = [Schedule]
 
 pub spec fn everyone(team_count: Size) -> [Team] {
   range_list(0, team_count).map(team => Team(team))
 }
 
 pub spec fn games_of(schedules: Schedules, team: Team) -> [Meeting] {
-  if team < schedules.size { schedules[team] } else { [] }
+  if team < schedules.size { schedules[team].meetings } else { [] }
 }
 
 // The games between the tied teams are those against exactly the teams in `tied`.

@@ -55,7 +55,7 @@ fn expect_examples_to_reproduce(file: Str) {
   rules = document.parse(file).rulebook.rules()
   for example in printed_examples(file) {
     season = results.parse(example.results)
-    ranked = standings.rank(season.names.size, season.games, rules)
+    ranked = standings.rank(season, rules)
     ties = [season.everyone()] + season.everyone().map(team => ranked.tie_around([team]))
     shown = ties.map(tie => explain.tie_lines(season, rules, ranked, tie).map(line => line.text))
     expect shown.map(lines => lines.join("\n")).has(example.working)

@@ -1,11 +1,11 @@
 // Ranks a league by a rulebook, and keeps every step of the working.
 part proofs/standings
 
-import ./league { Game, Team }
+import ./league { Game, League, Team }
 import ./meaning { Finish, Schedules, tier }
 import ./rule { Comparison, Restart, Rule }
 import ./step { Reading, Row }
-import ./tally { Meeting }
+import ./tally
 
 // What the rulebook does with teams that are still level after a sentence has separated others.
 pub type Next =
@@ -50,7 +50,7 @@ spec fn are_justified(places: [Place], steps: [Step]) -> Bool {
 }
 
 // Whether the step applies a sentence of the rulebook, to the games that it says for its teams.
-spec fn is_by_the_book(tried: Step, schedules: [List<Meeting>], rules: [Rule]) -> Bool {
+spec fn is_by_the_book(tried: Step, schedules: Schedules, rules: [Rule]) -> Bool {
   tried.sentence < rules.size
     and rules[tried.sentence] is :compare(comparison)
     and match tried.reading {
@@ -136,29 +136,29 @@ pub spec fn are_among(places: [Place], teams: [Team]) -> Bool {
   }
 }
 
-pub fn rank(team_count: Size, games: [Game], rules: [Rule]) -> Standings {
+pub fn rank(season: League, rules: [Rule]) -> Standings {
   // No rulebook starts over forever.
   claim terminates
 
   // Every team finishes where the rulebook puts it, and is only tied if the rulebook leaves it so.
   claim are_finished(
     result.places,
-    meaning.schedules_of(team_count, games),
+    tally.schedules(season),
     rules,
     0,
-    meaning.everyone(team_count),
+    meaning.everyone(season.names.size),
   )
 
   // Every team has one place, nobody else has any, and a tie is shown as a tie.
   claim every team: Team {
-    times_placed(result.places, team) == if team < team_count { 1 } else { 0 }
+    times_placed(result.places, team) == if team < season.names.size { 1 } else { 0 }
   }
 
-  claim are_among(result.places, meaning.everyone(team_count))
-  claim if team_count > 0 { are_marked(result.places) }
+  claim are_among(result.places, meaning.everyone(season.names.size))
+  claim if season.names.size > 0 { are_marked(result.places) }
 
   // Every team has a place, and is only behind those that a step scored higher.
-  claim every team in 0..team_count { is_placed(result.places, team) }
+  claim every team in 0..season.names.size { is_placed(result.places, team) }
   claim are_justified(result.places, result.steps)
 
   // Each of those scores comes from a written sentence, and from exactly the games that it names.
@@ -170,7 +170,7 @@ pub fn rank(team_count: Size, games: [Game], rules: [Rule]) -> Standings {
           tried.tied.has(row.team)
             and tally.adds_up(
               row.tally,
-              tally.meetings_of(games, row.team),
+              tally.meetings_of(season.games, row.team),
               comparison.scope,
               tried.tied,
             )
@@ -187,41 +187,34 @@ pub fn rank(team_count: Size, games: [Game], rules: [Rule]) -> Standings {
     if tried.reading is :compared(_)
         and rules[tried.sentence] is :compare(comparison)
         and comparison.scope is :between_tied {
-      every team in tried.tied { has_played_within(games, tried.tied, team) }
+      every team in tried.tied { has_played_within(season.games, tried.tied, team) }
     }
   }
 
   // A step that's skipped gives the right reason.
   claim every tried in result.steps {
     if tried.reading is :skipped(skip) and rules[tried.sentence] is :compare(comparison) {
-      step.is_the_reason(skip, meaning.schedules_of(team_count, games), comparison, tried.tied)
+      step.is_the_reason(skip, tally.schedules(season), comparison, tried.tied)
     }
   }
 
   // A group that a step leaves tied is exactly the teams that its sentence leaves level.
   claim every tried in result.steps {
-    are_left_level(
-      tried.groups,
-      meaning.schedules_of(team_count, games),
-      rules,
-      tried.sentence,
-      tried.tied,
-    )
+    are_left_level(tried.groups, tally.schedules(season), rules, tried.sentence, tried.tied)
   }
 
   // The teams in a step are the whole league, or a group that a step left tied.
   claim every tried in result.steps {
-    tried.tied == range_list(0, team_count) or was_left_tied(result.steps, tried.tied)
+    tried.tied == range_list(0, season.names.size) or was_left_tied(result.steps, tried.tied)
   }
 
-  everyone = List.filled_by(team_count, team => Team(team))
-  ranked = settle(tally.schedules(team_count, games), rules, everyone, 0)
+  ranked = settle(tally.schedules(season), rules, season.everyone(), 0)
 
   // Each of a team's meetings comes from a game in the results.
   prove every tried in ranked.steps {
     every team in tried.tied {
-      if any meeting in tally.meetings_of(games, team) { tried.tied.has(meeting.opponent) } {
-        has_played_within(games, tried.tied, team)
+      if any meeting in tally.meetings_of(season.games, team) { tried.tied.has(meeting.opponent) } {
+        has_played_within(season.games, tried.tied, team)
       }
     }
   }
@@ -230,7 +223,7 @@ pub fn rank(team_count: Size, games: [Game], rules: [Rule]) -> Standings {
 }
 
 // Ranks the tied teams, beginning at the sentence `first`.
-fn settle(schedules: [List<Meeting>], rules: [Rule], tied: [Team], first: Size) -> Standings {
+fn settle(schedules: Schedules, rules: [Rule], tied: [Team], first: Size) -> Standings {
   proved require step.is_ascending(tied)
   claim are_finished(result.places, schedules, rules, first, tied)
   claim teams_above(result.places, result.places.size) == tied.size
@@ -288,7 +281,7 @@ spec fn are_explained(places: [Place], steps: [Step], groups: [List<Team>]) -> B
   }
 }
 
-fn settle_groups(schedules: [List<Meeting>], rules: [Rule], split: Step) -> Standings {
+fn settle_groups(schedules: Schedules, rules: [Rule], split: Step) -> Standings {
   proved require every group in split.groups { step.is_ascending(group) }
   proved require is_sound(split, schedules, rules) and split.groups.size > 1
   claim are_finished(result.places, schedules, rules, split.sentence, split.tied)
@@ -352,7 +345,7 @@ fn one_place(teams: [Team], gap: Gap?) -> Standings {
 }
 
 fn try_sentence(
-  schedules: [List<Meeting>],
+  schedules: Schedules,
   rules: [Rule],
   sentence: Size,
   comparison: Comparison,

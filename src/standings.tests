@@ -2,17 +2,12 @@ import random
 import ./helpers {
   SmallGame, by_fewest_allowed, circle, league_of, mid_season, rules_of, small_league,
 }
-import ./league { League }
 import ./model
-
-fn ranked(season: League, rules: [Rule]) -> Standings {
-  rank(season.names.size, season.games, rules)
-}
 
 // Writes the standings as in "A B=C D".
 fn order(games: Str, sentences: Str) -> Text {
   season = league_of(games)
-  places = ranked(season, rules_of(sentences)).places
+  places = rank(season, rules_of(sentences)).places
   places.map(place => place.teams.map(team => season.names[team]).join("=")).join(" ")
 }
 
@@ -26,7 +21,7 @@ const ladder = "Most wins. Most wins head to head. Most points. Fewest points al
 test "teams that no sentence separates stay tied" {
   expect order(circle, "") == "A=B=C=D=E"
   expect order(circle, "Most wins. Most wins head to head.") == "A=B=C D E"
-  expect ranked(league_of(circle), rules_of("Most wins.")).unresolved()
+  expect rank(league_of(circle), rules_of("Most wins.")).unresolved()
     == [Place { teams: [0, 1, 2], gap: :out_of_sentences }]
 }
 
@@ -49,7 +44,7 @@ test "a rulebook can place only the leaders, though the others' scores differ" {
 }
 
 test "a rulebook that doesn't say whether to start over leaves the tie unresolved" {
-  expect ranked(league_of(circle), rules_of(ladder)).unresolved()
+  expect rank(league_of(circle), rules_of(ladder)).unresolved()
     == [Place { teams: [1, 2], gap: :restart_unstated }]
 }
 
@@ -73,7 +68,7 @@ test "games between the tied teams are skipped if one of them has played none of
 test "a skipped sentence leaves its whole tie unresolved if no other is left" {
   sentences = by_fewest_allowed.replace("Most points.", "")
   expect order(mid_season, sentences) == "Eels=Foxes Ants=Bees=Cats Dogs"
-  expect ranked(league_of(mid_season), rules_of(sentences)).unresolved().map(tie => tie.gap)
+  expect rank(league_of(mid_season), rules_of(sentences)).unresolved().map(tie => tie.gap)
     == [:out_of_sentences, :out_of_sentences]
 }
 
@@ -112,7 +107,7 @@ test "every team finishes where the plain model puts it" (
   rules: List<Rule>,
 ) {
   season = small_league(games)
-  standings = ranked(season, rules)
+  standings = rank(season, rules)
   expect standings.places.sum(place => place.teams.size) == season.names.size
   for team in 0..season.names.size {
     expect teams_ahead(standings, team)
@@ -135,8 +130,8 @@ test "shuffling the file and renaming the teams moves nobody" (
     }
   }
 
-  before = ranked(season, rules)
-  after = ranked(renamed, rules)
+  before = rank(season, rules)
+  after = rank(renamed, rules)
   for team in 0..season.names.size {
     expect teams_ahead(before, team) == teams_ahead(after, season.names.size - 1 - team)
   }

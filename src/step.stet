@@ -2,9 +2,9 @@
 part proofs/step
 
 import ./league { Team }
-import ./meaning
+import ./meaning { Schedules }
 import ./rule { Comparison, Condition }
-import ./tally { Meeting, Tally }
+import ./tally { Tally }
 
 pub data Row { team: Team, tally: Tally, score: Int }
 
@@ -17,17 +17,17 @@ pub type Reading = skipped(Skip) | compared(List<Row>)
 // Totals between the tied teams are of at least one game.
 pub spec fn are_right(
   rows: [Row],
-  schedules: [List<Meeting>],
+  schedules: Schedules,
   comparison: Comparison,
   tied: [Team],
 ) -> Bool {
   rows.size == tied.size and every at, row in rows {
     row.team == tied[at]
       and row.team < schedules.size
-      and tally.adds_up(row.tally, schedules[row.team], comparison.scope, tied)
+      and tally.adds_up(row.tally, schedules[row.team].meetings, comparison.scope, tied)
       and tally.is_score(row.score, row.tally, comparison)
       and if comparison.scope is :between_tied {
-        any meeting in schedules[row.team] { tied.has(meeting.opponent) }
+        any meeting in schedules[row.team].meetings { tied.has(meeting.opponent) }
       }
   }
 }
@@ -35,7 +35,7 @@ pub spec fn are_right(
 // A team is only named if it has no games that count, and a condition that fails comes first.
 pub spec fn is_the_reason(
   skip: Skip,
-  schedules: meaning.Schedules,
+  schedules: Schedules,
   comparison: Comparison,
   tied: [Team],
 ) -> Bool {
@@ -77,7 +77,7 @@ pub spec fn is_ascending(teams: [Team]) -> Bool {
   }
 }
 
-pub fn compare(schedules: [List<Meeting>], comparison: Comparison, tied: [Team]) -> Reading {
+pub fn compare(schedules: Schedules, comparison: Comparison, tied: [Team]) -> Reading {
   claim if is_ascending(tied) {
     (result is :compared(_)) == meaning.applies(schedules, comparison, tied)
   }
@@ -100,7 +100,7 @@ pub fn compare(schedules: [List<Meeting>], comparison: Comparison, tied: [Team])
 
   var rows = List<Row>()
   for team in tied {
-    totals = Tally.of(schedules[team], comparison.scope, tied)
+    totals = Tally.of(schedules[team].meetings, comparison.scope, tied)
     if comparison.scope is :between_tied and totals.games() == 0 {
       return :skipped(:no_games(team))
     }
@@ -112,7 +112,7 @@ pub fn compare(schedules: [List<Meeting>], comparison: Comparison, tied: [Team])
   :compared(rows)
 }
 
-fn is_met(schedules: [List<Meeting>], condition: Condition, tied: [Team]) -> Bool {
+fn is_met(schedules: Schedules, condition: Condition, tied: [Team]) -> Bool {
   claim if is_ascending(tied) { result == meaning.holds(schedules, condition, tied) }
 
   match condition {
@@ -126,12 +126,12 @@ fn is_met(schedules: [List<Meeting>], condition: Condition, tied: [Team]) -> Boo
   }
 }
 
-fn every_pair_met(schedules: [List<Meeting>], tied: [Team], is_enough: fn(Int) -> Bool) -> Bool {
+fn every_pair_met(schedules: Schedules, tied: [Team], is_enough: fn(Int) -> Bool) -> Bool {
   tied.all(a => tied.all(b => a == b or is_enough(times_met(schedules, a, b))))
 }
 
-fn times_met(schedules: [List<Meeting>], a: Team, b: Team) -> Int {
-  schedules[a].count(meeting => meeting.opponent == b)
+fn times_met(schedules: Schedules, a: Team, b: Team) -> Int {
+  schedules[a].meetings.count(meeting => meeting.opponent == b)
 }
 
 pub spec fn teams_before(groups: [List<Team>], at: Int) -> Int {

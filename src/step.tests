@@ -8,7 +8,7 @@ const games = "A 10 B 5, B 7 A 7, C 9 A 8, B 3 C 1, D 50 A 0"
 fn reading(sentence: Str, tied: [Team]) -> Reading {
   season = league_of(games)
   :compare(comparison) = grammar.parse(sentence) else panic("that isn't a comparison")
-  compare(tally.schedules(season.names.size, season.games), comparison, tied)
+  compare(tally.schedules(season), comparison, tied)
 }
 
 fn groups(sentence: Str, tied: [Team]) -> List<List<Team>> {

@@ -1,9 +1,12 @@
 // Adds up a team's games, and turns the totals into the number that a sentence compares.
-import ./league { Game, Points, Team }
+import ./league { Division, Game, League, Points, Team }
 import ./rule { Comparison, Measure, Scope }
 
 // A game as one of its teams saw it.
 pub data Meeting { opponent: Team, scored: Points, allowed: Points }
+
+// All that a sentence can ask about one team.
+pub data Schedule { division: Division?, meetings: List<Meeting> }
 
 pub data Tally {
   wins: Size = 0,
@@ -38,22 +41,35 @@ pub spec fn adds_up(totals: Tally, schedule: [Meeting], scope: Scope, tied: [Tea
     and totals.allowed.units == counted.sum(meeting => meeting.allowed.units)
 }
 
+pub spec fn are_schedules_of(all: [Schedule], season: League) -> Bool {
+  all.size == season.names.size and every team, schedule in all {
+    schedule.division == season.divisions.get(team)
+      and schedule.meetings == meetings_of(season.games, team)
+  }
+}
+
 // Returns each team's games, so that a tie's steps needn't read the rest of the league's.
-pub fn schedules(team_count: Size, games: [Game]) -> List<List<Meeting>> {
-  claim result.size == team_count
-  claim every team in 0..team_count { result[team] == meetings_of(games, team) }
+pub fn schedules(season: League) -> List<Schedule> {
+  claim are_schedules_of(result, season)
 
-  var by_team = List.filled(team_count, List<Meeting>())
-  for at, game in games {
-    invariant every team in 0..team_count { by_team[team] == meetings_of(games[..at], team) }
+  var by_team = List.filled_by(season.names.size, team => Schedule {
+    division: season.divisions.get(team),
+    meetings: [],
+  })
 
-    by_team[game.home].push(Meeting {
+  for at, game in season.games {
+    invariant every team, schedule in by_team {
+      schedule.division == season.divisions.get(team)
+        and schedule.meetings == meetings_of(season.games[..at], team)
+    }
+
+    by_team[game.home].meetings.push(Meeting {
       opponent: game.away,
       scored: game.home_points,
       allowed: game.away_points,
     })
 
-    by_team[game.away].push(Meeting {
+    by_team[game.away].meetings.push(Meeting {
       opponent: game.home,
       scored: game.away_points,
       allowed: game.home_points,

@@ -227,8 +227,8 @@ fn indented_line(line: Line) {
 
 fn standings_table(edit state: App) {
   entries = state.standings.entries()
-  totals = tally.schedules(state.league.names.size, state.league.games)
-    .map(schedule => Tally.of(schedule, :all_games, []))
+  totals =
+    tally.schedules(state.league).map(schedule => Tally.of(schedule.meetings, :all_games, []))
   ui.autofocus("standings")
   state.selected_team = ui.table_list(
     "standings",

@@ -21,6 +21,30 @@ spec fn is_same_tie(
   }
 }
 
+proof fn same_league(
+  season: League,
+  renamed: League,
+  a: Schedules,
+  b: Schedules,
+  rename: fn(Team) -> Team,
+) {
+  require is_same_league(season, renamed, rename)
+  require tally.are_schedules_of(a, season), tally.are_schedules_of(b, renamed)
+
+  spec everyone = meaning.everyone(season.names.size)
+  claim is_same_tie(a, b, everyone, everyone, rename)
+
+  prove every team in everyone {
+    is_permutation(
+      renamed_meetings(meaning.games_of(a, team), rename),
+      meaning.games_of(b, rename(team)),
+    )
+  } by {
+    meetings_are_renamed(season.games, team, rename)
+    tally.meetings_are_shuffled(renamed_games(season.games, rename), renamed.games, rename(team))
+  }
+}
+
 proof fn meetings_are_renamed(games: [Game], team: Team, rename: fn(Team) -> Team) {
   require keeps_apart(rename)
   claim renamed_meetings(tally.meetings_of(games, team), rename)
