@@ -118,7 +118,7 @@ pub fn App.start_editing(edit self) {
 pub fn App.rulebook_with(self, draft: Draft) -> Rulebook {
   var book = @rulebook
   if draft.is_replacement { book.remove(draft.at) }
-  book.insert(draft.at, Sentence(draft.text))
+  book.insert(draft.at, Sentence(draft.text, @league.has_divisions()))
   book
 }
 

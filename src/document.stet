@@ -22,7 +22,8 @@ pub data Document {
 
 pub data BadDocument { line: Size, problem: Text }
 
-pub fn parse(text: Str) -> Document {
+// `has_divisions` is whether the results that it's opened with give any.
+pub fn parse(text: Str, has_divisions: Bool = true) -> Document {
   if text.is_blank() { return Document {} }
 
   lines = text.trim_prefix("\u{feff}").lines()
@@ -33,7 +34,7 @@ pub fn parse(text: Str) -> Document {
 
   var book = Rulebook.new(), at = heading + 1
   while at < lines.size and not lines[at].starts_with("#") and lines[at].trim() != examples_start {
-    if not lines[at].is_blank() { add_sentence(edit book, lines[at], at + 1) }
+    if not lines[at].is_blank() { add_sentence(edit book, lines[at], at + 1, has_divisions) }
     at += 1
   }
 
@@ -42,13 +43,13 @@ pub fn parse(text: Str) -> Document {
 }
 
 // A line with no number is refused, as it may be the second half of the sentence above it.
-fn add_sentence(edit book: Rulebook, line: Str, line_number: Size) {
+fn add_sentence(edit book: Rulebook, line: Str, line_number: Size, has_divisions: Bool) {
   typed = without_number(line) else fail BadDocument {
     line: line_number,
     problem: "Expected a rule such as \"1. Most wins.\"",
   }
 
-  book.insert(book.sentences.size, Sentence(typed)) catch e {
+  book.insert(book.sentences.size, Sentence(typed, has_divisions)) catch e {
     fail BadDocument { line: line_number, problem: e.problem }
   }
 }

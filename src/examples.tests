@@ -1,4 +1,4 @@
-import ./helpers { SmallGame, league_of, rules_of, small_league }
+import ./helpers { SmallDivisions, SmallGame, league_for, league_of, rules_of }
 
 fn examples_for(season: League, rules: [Rule]) -> List<Example> {
   var search = Search.new()
@@ -43,9 +43,12 @@ test "it has every game if an opponent would otherwise join the tie" {
 
 test "every example comes out the same from its own results" (
   games: List<SmallGame>,
+  divisions: SmallDivisions,
   rules: List<Rule>,
 ) {
   // Most leagues begin with wins, and generated rules seldom do.
   book = each(rules, rules_of("Most wins.") + rules)
-  for example in examples_for(small_league(games), book) { expect is_reproduced(example, book) }
+  for example in examples_for(league_for(rules, games, divisions), book) {
+    expect is_reproduced(example, book)
+  }
 }

@@ -1,7 +1,7 @@
 // Puts the working behind the standings into words, for the screen and for saved examples.
 import unicode
 import ./league { League, Team, points_text }
-import ./rule { Comparison, Measure, Rule }
+import ./rule { Comparison, Measure, Rule, Scope }
 import ./standings { Gap, Standings, Step }
 import ./step { Row, Skip }
 import ./tally { Tally }
@@ -93,11 +93,12 @@ fn step_lines(season: League, rules: [Rule], tried: Step) -> List<Line> {
 
   var lines: List<Line> = [Line { text: "Sentence {tried.sentence + 1}, on {who}", tone: :heading }]
   match tried.reading {
-    :skipped(skip) => lines.push(Line { text: "  Skipped: {skip_reason(season, skip)}." })
+    :skipped(skip) =>
+      lines.push(Line { text: "  Skipped: {skip_reason(season, comparison.scope, skip)}." })
     :compared(rows) => {
       lines += verdict_lines(season, tried)
       lines += row_lines(season, comparison.measure, rows)
-      if comparison.scope is :between_tied { lines += counted_games(season, tried.tied) }
+      lines += counted_games(season, comparison.scope, tried.tied)
     }
   }
 
@@ -109,9 +110,10 @@ fn comparison_at(rules: [Rule], sentence: Size) -> Comparison {
   comparison
 }
 
-fn skip_reason(season: League, skip: Skip) -> Text {
+fn skip_reason(season: League, scope: Scope, skip: Skip) -> Text {
   match skip {
     :unmet(condition) => "it applies {condition.wording}"
+    :no_games(team) if scope is :own_division => "{season.names[team]} played no division game"
     :no_games(team) => "{season.names[team]} played none of the others"
   }
 }
@@ -140,8 +142,17 @@ fn amount(measure: Measure, totals: Tally) -> Text {
   }
 }
 
-fn counted_games(season: League, tied: [Team]) -> List<Line> {
-  games = season.games.filter(game => tied.has(game.home) and tied.has(game.away))
+// All games would be too many to list.
+fn counted_games(season: League, scope: Scope, tied: [Team]) -> List<Line> {
+  games = match scope {
+    :all_games => return []
+    :between_tied => season.games.filter(game => tied.has(game.home) and tied.has(game.away))
+    :own_division => season.games.filter(game => {
+      season.divisions.get(game.home) == season.divisions.get(game.away)
+        and (tied.has(game.home) or tied.has(game.away))
+    })
+  }
+
   games.map(game => Line { text: "  Counts {season.describe(game)}", tone: :muted })
 }
 

@@ -1,4 +1,5 @@
-import ./helpers { circle, league_of, rules_of }
+import ./helpers { circle, league_of, rules_of, season_p }
+import ./results
 
 const restarting =
   "Most wins. Head-to-head record. Most points. Start over if a team drops out. Fewest losses."
@@ -110,4 +111,31 @@ test "a skipped record names the team that has none" {
   ranked = standings.rank(season, rules)
   expect sentence_lines(season, rules, ranked, 1)[1].text
     == "  Skipped: C played none of the others."
+}
+
+test "a division sentence shows the games that counted, or a team that has played none" {
+  rules = rules_of("Most wins. Best division record.")
+  season = results.parse(season_p.replace("4,Ants,80,Dogs,110", "4,Ants,110,Dogs,80"))
+  expect sentence_lines(season, rules, standings.rank(season, rules), 1)
+      .map(line => line.text)
+      .join("\n")
+    == """
+      Sentence 2, on Bees, Cats, Dogs and Foxes
+        Separates Foxes > Bees = Cats = Dogs
+        Nothing says whether Bees, Cats and Dogs start over.
+        Foxes  2-0 (100.0%)
+        Bees   1-1 (50.0%)
+        Cats   1-1 (50.0%)
+        Dogs   1-1 (50.0%)
+        Counts Week 1: Ants 90, Bees 120
+        Counts Week 1: Eels 60, Foxes 120
+        Counts Week 2: Ants 100, Cats 90
+        Counts Week 2: Dogs 60, Foxes 80
+        Counts Week 3: Bees 60, Cats 100
+        Counts Week 3: Dogs 90, Eels 70
+      """
+
+  week_1 = results.parse(season_p.lines()[..4].join("\n"))
+  expect sentence_lines(week_1, rules, standings.rank(week_1, rules), 1)[..2].map(line => line.text)
+    == ["Sentence 2, on Bees, Dogs and Foxes", "  Skipped: Dogs played no division game."]
 }

@@ -1,4 +1,4 @@
-import ./helpers { SmallGame, league_of, rules_of, small_league }
+import ./helpers { SmallDivisions, SmallGame, league_for, league_of, rules_of, small_league }
 import ./model
 import ./results
 
@@ -34,10 +34,11 @@ test "a tie that the real results have isn't blamed on a flip" {
 
 test "the search finds the same flips as the model, in batches of any size" (
   games: List<SmallGame>,
+  divisions: SmallDivisions,
   rules: List<Rule>,
   batch: u8,
 ) {
-  season = small_league(games.first_items(12))
+  season = league_for(rules, games.first_items(12), divisions)
   flipped = model.flipped_seasons(season.games)
   expected = flipped
     .map(flip => (Flip { at: flip.at, game: flip.game }, model.new_ties(season, rules, flip)))

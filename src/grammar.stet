@@ -56,7 +56,12 @@ table scope_phrases(scope: Scope) -> List<Text> {
     "among tied teams",
     "against each other",
   ]
+  :own_division => ["in division games"]
 }
+
+// This only comes before the measure. After it, "points against the division" would be read as
+// points allowed.
+const division_adjectives: List<Text> = ["division"]
 
 table condition_phrases(condition: Condition) -> List<Text> {
   :two_tied       => [
@@ -70,6 +75,7 @@ table condition_phrases(condition: Condition) -> List<Text> {
     "if they have all played each other equally often",
     "if theyve all played each other equally often",
   ]
+  :same_division  => ["if they are all in same division", "if theyre all in same division"]
 }
 
 // All the phrases that say what's compared, or which games count.
@@ -77,6 +83,7 @@ const comparing: List<Text> = Direction.all.flat_map(direction_phrases)
   + bests
   + Measure.all.flat_map(measure_phrases)
   + Scope.all.flat_map(scope_phrases)
+  + division_adjectives
 
 const start_overs: List<Text> = ["start over", "start again", "restart"]
 
@@ -137,7 +144,12 @@ fn Words.comparison(edit self) -> Comparison {
   stated = @choose(Direction.all, direction_phrases)
   if stated is none { _ = @eat(bests) }
 
-  leading_scope = @choose(Scope.all, scope_phrases)
+  leading_scope: Scope? = if @eat(division_adjectives) {
+    :own_division
+  } else {
+    @choose(Scope.all, scope_phrases)
+  }
+
   measure = @choose(Measure.all, measure_phrases)
     else fail @expected("wins, losses, record, points, points allowed or point difference")
   direction = stated

@@ -45,6 +45,7 @@ const scope_meanings: List<(Scope, Text)> = [
   (:between_tied, "head-to-head|in head-to-head games|against each other"),
   (:between_tied, "in games between the tied teams|in games among the tied teams"),
   (:between_tied, "between the tied teams|among the tied teams"),
+  (:own_division, "in division games"),
 ]
 
 const condition_meanings: List<(Condition, Text)> = [
@@ -53,6 +54,7 @@ const condition_meanings: List<(Condition, Text)> = [
   (:all_played, "if they have all played each other|if they've all played each other"),
   (:played_equally, "if they have all played each other equally often"),
   (:played_equally, "if they've all played each other equally often"),
+  (:same_division, "if they are all in the same division|if they're all in the same division"),
 ]
 
 const action_meanings: List<(Restart, Text)> = [
@@ -108,6 +110,14 @@ test "each wording of which games count means what it says, before or after the 
   for (scope, games) in wordings(scope_meanings) {
     expect parse("Most wins {games}") == :compare(Comparison { ..most_wins, scope })
     expect parse("Most {games} wins") == :compare(Comparison { ..most_wins, scope })
+  }
+}
+
+test "division, before any measure, counts only division games" {
+  expect division_adjectives == ["division"]
+  for (measure, noun) in wordings(measure_meanings) {
+    expect parse("Most division {noun}")
+      == :compare(Comparison { direction: :highest, measure, scope: :own_division })
   }
 }
 
@@ -172,6 +182,9 @@ test "a sentence that could mean something else is refused" {
     "Most wins, then most points",
     "Most away wins",
     "Most wins in the division",
+    "Most points against the division",
+    "Best division record head to head.",
+    "Best head-to-head division record",
     "Most head-to-head wins overall",
     "Most points against each other",
     "Not most wins",
@@ -206,6 +219,8 @@ test "a list of two tiebreaks is refused, with both ways out" {
     "Best record, head to head.",
     "Most points, allowed.",
     "Points, allowed.",
+    "Most points, in division games.",
+    "Best division, record.",
     "Head to head, most points.",
     "Most wins, the most points.",
   )

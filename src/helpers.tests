@@ -89,3 +89,37 @@ pub fn small_league(games: [SmallGame], names: Str = "ABCDEF") -> League {
 
   league_of(rows.join(","))
 }
+
+// Which of three divisions each of the six teams is in.
+pub type SmallDivisions = [SmallDivision; 6]
+type SmallDivision = Int where 0 <= it <= 2
+
+// Is `small_league` with divisions, which have a name each in `division_names`.
+pub fn divided_league(
+  games: [SmallGame],
+  divisions: SmallDivisions,
+  names: Str = "ABCDEF",
+  division_names: Str = "XYZ",
+) -> League {
+  plain = small_league(games, names)
+  var file = "home,home_points,home_division,away,away_points,away_division\n"
+  for game in plain.games {
+    sides = [(game.home, game.home_points), (game.away, game.away_points)].map(((team, points)) => {
+      at = names.find(plain.names[team][0]) else panic("that's where its name came from")
+      "{plain.names[team]},{points},{Char(division_names[divisions[at]])}"
+    })
+
+    file.add("{sides.join(",")}\n")
+  }
+
+  results.parse(file)
+}
+
+// Gives the league divisions if a sentence needs them, as the editor would refuse it otherwise.
+pub fn league_for(rules: [Rule], games: [SmallGame], divisions: SmallDivisions) -> League {
+  if rules.any(meaning => meaning.mentions_divisions()) {
+    divided_league(games, divisions)
+  } else {
+    small_league(games)
+  }
+}

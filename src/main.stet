@@ -34,7 +34,7 @@ fn run_on_screen(edit app: App, file: Path) -> ui.Ending {
 
 fn load(options: Options) -> App {
   season = storage.load_results(options.results.path())
-  App.new(season, storage.load_rulebook(options.rulebook.path()))
+  App.new(season, storage.load_rulebook(options.rulebook.path(), season.has_divisions()))
 }
 
 // However the editor ended, what the commissioner typed can still be copied from the terminal.

@@ -68,6 +68,20 @@ test "a rulebook that lists two tiebreaks in a sentence is refused, and left alo
   })
 }
 
+test "a rulebook that mentions divisions only opens with results that give them" with scenarios {
+  scenarios.run(main, autostart: false, () => {
+    write_file("results.csv", two_games)
+    write_file("rules.md", "## Rules\n1. Most wins.\n2. Best division record.\n")
+    refused = run_command(command)
+    expect refused.exit_code == 1
+    expect refused.stderr.starts_with("tiebreak: rules.md, line 3: The results give no divisions.")
+
+    divided = "home,home_points,away,away_points,home_division\nA,1,B,2,East\nB,3,A,4,West\n"
+    write_file("results.csv", divided)
+    press(start_editor(), "", "2. Best division record.")
+  })
+}
+
 const one_rule = "# Ours\n\n## Rules\n\n1. Most wins.\n\n## Dues\n$20\n"
 
 fn start_on_one_rule() -> HostProcess {

@@ -3,7 +3,7 @@
 import ./league { Team }
 import ./rule { Comparison, Condition, Restart, Rule, Scope }
 import ./standings { Gap }
-import ./tally { Meeting, Schedule, percentage_scale }
+import ./tally { Meeting, Schedule, division_of, percentage_scale }
 
 // Each team's division and games, by its number.
 pub type Schedules = [Schedule]
@@ -16,9 +16,25 @@ pub spec fn games_of(schedules: Schedules, team: Team) -> [Meeting] {
   if team < schedules.size { schedules[team].meetings } else { [] }
 }
 
-// The games between the tied teams are those against exactly the teams in `tied`.
+// The games between the tied teams are those against exactly the teams in `tied`. A team's
+// division games are those against its own division.
 pub spec fn counted(schedules: Schedules, scope: Scope, tied: [Team], team: Team) -> [Meeting] {
-  games_of(schedules, team).filter(meeting => scope == :all_games or tied.has(meeting.opponent))
+  games_of(schedules, team)
+    .filter(meeting => counts(schedules, scope, tied, team, meeting.opponent))
+}
+
+pub spec fn counts(
+  schedules: Schedules,
+  scope: Scope,
+  tied: [Team],
+  team: Team,
+  opponent: Team,
+) -> Bool {
+  match scope {
+    :all_games => true
+    :between_tied => tied.has(opponent)
+    :own_division => division_of(schedules, opponent) == division_of(schedules, team)
+  }
 }
 
 // The amount that the sentence names, with its sign turned if the lowest goes ahead.
@@ -81,6 +97,9 @@ pub spec fn holds(schedules: Schedules, condition: Condition, tied: [Team]) -> B
         a == b or all_played_as_often(schedules, tied, times_played(schedules, a, b))
       }
     }
+    :same_division => every a in tied {
+      every b in tied { division_of(schedules, a) == division_of(schedules, b) }
+    }
   }
 }
 
@@ -91,7 +110,7 @@ spec fn all_played_as_often(schedules: Schedules, tied: [Team], times: Int) -> B
 }
 
 // A sentence is skipped if its condition doesn't hold. One that's about games between the tied
-// teams, or about a percentage, is also skipped if any of the teams has no games that count.
+// teams, division games or a percentage is also skipped if any team has no games that count.
 pub spec fn applies(schedules: Schedules, comparison: Comparison, tied: [Team]) -> Bool {
   is_allowed = if comparison.condition is some(condition) {
     holds(schedules, condition, tied)
@@ -99,7 +118,7 @@ pub spec fn applies(schedules: Schedules, comparison: Comparison, tied: [Team]) 
     true
   }
 
-  needs_games = comparison.scope == :between_tied or comparison.measure == :win_percentage
+  needs_games = comparison.scope != :all_games or comparison.measure == :win_percentage
   is_allowed
     and (not needs_games
       or every team in tied { counted(schedules, comparison.scope, tied, team).size > 0 })

@@ -4,17 +4,17 @@ import ./league { Game, League, Points, Team }
 import ./rule { Comparison, Restart, Rule }
 
 // Returns how many teams finish ahead of this one.
-pub fn teams_ahead(team_count: Size, games: [Game], rules: [Rule], team: Team) -> Int {
-  var tied = List.filled_by(team_count, other => Team(other))
+pub fn teams_ahead(season: League, rules: [Rule], team: Team) -> Int {
+  var tied = List.filled_by(season.names.size, other => Team(other))
   var ahead = 0, at = 0
   while tied.size > 1 and at < rules.size {
     current = at
     at += 1
     :compare(comparison) = rules[current] else continue
-    if not applies(games, comparison, tied) { continue }
+    if not applies(season, comparison, tied) { continue }
 
     restart = comparison.restart else general_restart(rules)
-    leaders = tied.filter(a => tied.all(b => lead(games, comparison, tied, a, b) >= 0))
+    leaders = tied.filter(a => tied.all(b => lead(season, comparison, tied, a, b) >= 0))
     if restart == :leaders_first and not leaders.has(team) {
       ahead += leaders.size
       tied = tied.filter(other => not leaders.has(other))
@@ -22,10 +22,10 @@ pub fn teams_ahead(team_count: Size, games: [Game], rules: [Rule], team: Team) -
       continue
     }
 
-    level = tied.filter(other => lead(games, comparison, tied, other, team) == 0)
+    level = tied.filter(other => lead(season, comparison, tied, other, team) == 0)
     if level.size == tied.size { continue }
 
-    ahead += tied.count(other => lead(games, comparison, tied, other, team) > 0)
+    ahead += tied.count(other => lead(season, comparison, tied, other, team) > 0)
     tied = level
     could_differ = rules[..at].any(earlier => {
       earlier is :compare(seen) and (seen.scope != :all_games or seen.condition is not none)
@@ -49,7 +49,8 @@ fn general_restart(rules: [Rule]) -> Restart? {
   none
 }
 
-fn applies(games: [Game], comparison: Comparison, tied: [Team]) -> Bool {
+fn applies(season: League, comparison: Comparison, tied: [Team]) -> Bool {
+  games = season.games
   counts = tied.flat_map(a => tied.filter(b => a < b).map(b => times_met(games, a, b)))
   is_met = match comparison.condition {
     none => true
@@ -57,12 +58,23 @@ fn applies(games: [Game], comparison: Comparison, tied: [Team]) -> Bool {
     some(:three_or_more) => tied.size > 2
     some(:all_played) => not counts.has(0)
     some(:played_equally) => not counts.has(0) and counts.min() == counts.max()
+    some(:same_division) => Set.of(tied.map(team => season.divisions.get(team))).size == 1
   }
 
   has_stranger = tied.any(a => tied.all(b => a == b or times_met(games, a, b) == 0))
   if comparison.scope == :between_tied and has_stranger { return false }
 
-  is_met and tied.all(team => fraction(games, comparison, tied, team).1 != 0)
+  has_outsider = tied.any(team => {
+    not games.any(game => (game.home == team or game.away == team) and is_in_division(season, game))
+  })
+
+  if comparison.scope == :own_division and has_outsider { return false }
+
+  is_met and tied.all(team => fraction(season, comparison, tied, team).1 != 0)
+}
+
+fn is_in_division(season: League, game: Game) -> Bool {
+  season.division_name(game.home) == season.division_name(game.away)
 }
 
 fn times_met(games: [Game], a: Team, b: Team) -> Int {
@@ -70,16 +82,18 @@ fn times_met(games: [Game], a: Team, b: Team) -> Int {
 }
 
 // Is positive if the sentence puts `a` ahead of `b`, and 0 if they're level.
-fn lead(games: [Game], comparison: Comparison, tied: [Team], a: Team, b: Team) -> Int {
-  (a_top, a_bottom) = fraction(games, comparison, tied, a)
-  (b_top, b_bottom) = fraction(games, comparison, tied, b)
+fn lead(season: League, comparison: Comparison, tied: [Team], a: Team, b: Team) -> Int {
+  (a_top, a_bottom) = fraction(season, comparison, tied, a)
+  (b_top, b_bottom) = fraction(season, comparison, tied, b)
   difference = a_top * b_bottom - b_top * a_bottom
   if comparison.direction == :highest { difference } else { -difference }
 }
 
-fn fraction(games: [Game], comparison: Comparison, tied: [Team], team: Team) -> (Int, Int) {
-  counted = games.filter(game => {
-    comparison.scope == :all_games or (tied.has(game.home) and tied.has(game.away))
+fn fraction(season: League, comparison: Comparison, tied: [Team], team: Team) -> (Int, Int) {
+  counted = season.games.filter(game => match comparison.scope {
+    :all_games => true
+    :between_tied => tied.has(game.home) and tied.has(game.away)
+    :own_division => is_in_division(season, game)
   })
 
   at_home = counted.filter(game => game.home == team)
@@ -122,12 +136,12 @@ pub fn flipped_seasons(games: [Game]) -> List<FlippedSeason> {
 
 // Returns each set of teams that the flip leaves level and the real results don't, best first.
 pub fn new_ties(season: League, rules: [Rule], flipped: FlippedSeason) -> List<List<Team>> {
-  known = ties(season.names.size, season.games, rules)
-  ties(season.names.size, flipped.games, rules).filter(tie => not known.has(tie))
+  known = ties(season, rules)
+  ties(League { ..season, games: flipped.games }, rules).filter(tie => not known.has(tie))
 }
 
-fn ties(team_count: Size, games: [Game], rules: [Rule]) -> List<List<Team>> {
-  teams = List.filled_by(team_count, team => Team(team))
-  ahead = teams.map(team => teams_ahead(team_count, games, rules, team))
+fn ties(season: League, rules: [Rule]) -> List<List<Team>> {
+  teams = List.filled_by(season.names.size, team => Team(team))
+  ahead = teams.map(team => teams_ahead(season, rules, team))
   teams.map(count => teams.filter(team => ahead[team] == count)).filter(level => level.size > 1)
 }

@@ -15,6 +15,8 @@ pub type Direction = highest | lowest
 pub table Scope | wording: Str {
   all_games     | "in all games"
   between_tied  | "in games between the tied teams"
+  // Each team's games against its own division, whoever it's tied with.
+  own_division  | "in division games"
 }
 
 pub table Condition | wording: Str {
@@ -22,6 +24,7 @@ pub table Condition | wording: Str {
   three_or_more     | "if three or more teams are tied"
   all_played        | "if they have all played each other"
   played_equally    | "if they have all played each other equally often"
+  same_division     | "if they are all in the same division"
 }
 
 // What happens to the teams that are still level after a sentence has separated others from them.
@@ -69,5 +72,10 @@ fn Comparison.wording(self) -> Text {
 // Whether the rule could treat two teams differently once a third has dropped out of their tie.
 pub fn Rule.depends_on_who_is_tied(self) -> Bool {
   self is :compare(comparison)
-    and (comparison.scope is :between_tied or comparison.condition is not none)
+    and (comparison.scope is not :all_games or comparison.condition is not none)
+}
+
+pub fn Rule.mentions_divisions(self) -> Bool {
+  self is :compare(comparison)
+    and (comparison.scope is :own_division or comparison.condition == :same_division)
 }

@@ -6,9 +6,18 @@ import ./rule { Rule }
 // A sentence as it was typed, with its meaning.
 pub type Sentence { pub readonly text: Text, pub readonly rule: Rule }
 
-pub fn Sentence.new(typed: Str) -> Sentence {
+// `has_divisions` is whether the results that it's for give any.
+pub fn Sentence.new(typed: Str, has_divisions: Bool = true) -> Sentence {
   text = unicode.trim(typed)
-  Sentence { text, rule: grammar.parse(text) }
+  meaning = grammar.parse(text)
+  if meaning.mentions_divisions() and not has_divisions {
+    fail Misread {
+      problem: "The results give no divisions. "
+        + "Add the columns home_division and away_division to that file.",
+    }
+  }
+
+  Sentence { text, rule: meaning }
 }
 
 pub type Rulebook { pub readonly sentences: List<Sentence> = [] }

@@ -2,8 +2,8 @@
 import io
 import system { FakeDisk }
 import ./helpers {
-  SmallGame, by_fewest_allowed, circle, league_of, mid_season, rulebook_from, rulebook_of, rules_of,
-  small_league, three_turns,
+  SmallDivisions, SmallGame, by_fewest_allowed, circle, league_for, league_of, mid_season,
+  rulebook_from, rulebook_of, rules_of, three_turns,
 }
 import ./league { Game, League, Team }
 import ./model
@@ -144,11 +144,12 @@ test "a saved example says that a sentence was skipped, and for which team" {
 
 test "every example comes out the same from the results that are printed under it" (
   games: List<SmallGame>,
+  divisions: SmallDivisions,
   rules: List<Rule>,
 ) {
   // Most leagues begin with wins, and generated rules seldom do.
   book = rulebook_from(each(rules, rules_of("Most wins.") + rules))
-  season = small_league(games.first_items(12))
+  season = league_for(rules, games.first_items(12), divisions)
   file = saved_file(season, book)
   expect document.parse(file).rulebook == book
   expect results.parse(printed_examples(file)[0].results) == season
@@ -253,10 +254,11 @@ test "every flip that leaves a tie is listed, and the first five different ties 
 
 test "the file has the flips and the ties that the model finds" (
   games: List<SmallGame>,
+  divisions: SmallDivisions,
   rules: List<Rule>,
 ) {
   book = rulebook_from(each(rules, rules_of("Most wins.") + rules))
-  season = small_league(games.first_items(12))
+  season = league_for(rules, games.first_items(12), divisions)
   expect_the_models_ties(saved_file(season, book), season, book.rules())
 }
 
@@ -321,7 +323,7 @@ test "a second save doesn't take the first for someone else's" {
     state.delete_selected()
     expect not state.is_saved()
     expect search_and_save(edit state) and state.is_saved()
-    expect storage.load_rulebook("rules.md") == state.rulebook
+    expect storage.load_rulebook("rules.md", has_divisions: false) == state.rulebook
   }
 }
 
@@ -338,7 +340,7 @@ test "a rulebook that can't be read is neither opened nor replaced" {
     concat(["## Rules\n1. Most wins.\n# Dues\n20 ", if is_denied { [u8('$')] } else { [u8(0xa3)] }])
   Fs.files["rules.md"] = contents
   if is_denied { Fs.denied = ["rules.md"] }
-  expect storage.load_rulebook("rules.md") fails storage.FileProblem { .. }
+  expect storage.load_rulebook("rules.md", has_divisions: false) fails storage.FileProblem { .. }
 
   var state = App.new(league_of(circle), rulebook_of("Most wins."))
   expect not search_and_save(edit state, overwrites: true)
@@ -368,7 +370,7 @@ test "worked examples that were moved above the rules don't outlive those rules"
     saved_file(season, rulebook_of("Fewest wins.")).cut_text("<!--") else panic("there's no marker")
   io.save("rules.md", "<!--{rest}{rules.replace("Fewest", "Most")}")
 
-  var state = App.new(season, storage.load_rulebook("rules.md"))
+  var state = App.new(season, storage.load_rulebook("rules.md", has_divisions: false))
   expect search_and_save(edit state)
   expect not io.read_text("rules.md").contains("Result: B > A")
 }

@@ -171,8 +171,10 @@ pub fn rank(season: League, rules: [Rule]) -> Standings {
             and tally.adds_up(
               row.tally,
               tally.meetings_of(season.games, row.team),
+              tally.schedules(season),
               comparison.scope,
               tried.tied,
+              row.team,
             )
             and tally.is_score(row.score, row.tally, comparison)
         }

@@ -1,12 +1,15 @@
 import random
 import ./helpers {
-  SmallGame, by_fewest_allowed, circle, league_of, mid_season, rules_of, small_league,
+  SmallDivisions, SmallGame, by_fewest_allowed, circle, divided_league, league_for, league_of,
+  mid_season, rules_of, season_p,
 }
 import ./model
+import ./results
 
 // Writes the standings as in "A B=C D".
-fn order(games: Str, sentences: Str) -> Text {
-  season = league_of(games)
+fn order(games: Str, sentences: Str) -> Text { order_in(league_of(games), sentences) }
+
+fn order_in(season: League, sentences: Str) -> Text {
   places = rank(season, rules_of(sentences)).places
   places.map(place => place.teams.map(team => season.names[team]).join("=")).join(" ")
 }
@@ -102,26 +105,51 @@ test "points head to head is one rule, and points and then head to head is two" 
     == "Bees Ants Cats"
 }
 
+const by_division_record =
+  "Most wins. Best division record. Most points. When a team drops out, start over."
+
+test "a sentence may count only division games, and may need the teams to share a division" {
+  season = results.parse(season_p)
+  expect order_in(season, by_division_record) == "Dogs Foxes Cats Ants Bees Eels"
+
+  if_shared = by_division_record.replace("record.", "record, if they are all in the same division.")
+  expect order_in(season, if_shared) == "Dogs Cats Ants Bees Foxes Eels"
+}
+
+test "division games are skipped if a tied team has played none, whatever the measure" {
+  week_1 = results.parse(season_p.lines()[..4].join("\n"))
+  measure = each("Best division record", "Most points in division games", "Fewest division losses")
+  expect order_in(week_1, by_division_record.replace("Best division record", measure))
+    == "Bees=Foxes Dogs Ants=Cats Eels"
+}
+
+test "after a sentence about division games, the rulebook has to say whether to start over" {
+  rules = rules_of("Most wins. Best division record. Most points.")
+  expect rank(results.parse(season_p), rules).unresolved()
+    == [Place { teams: [0, 1, 2], gap: :restart_unstated }]
+}
+
 test "every team finishes where the plain model puts it" (
   games: List<SmallGame>,
+  divisions: SmallDivisions,
   rules: List<Rule>,
 ) {
-  season = small_league(games)
+  season = league_for(rules, games, divisions)
   standings = rank(season, rules)
   expect standings.places.sum(place => place.teams.size) == season.names.size
   for team in 0..season.names.size {
-    expect teams_ahead(standings, team)
-      == model.teams_ahead(season.names.size, season.games, rules, team)
+    expect teams_ahead(standings, team) == model.teams_ahead(season, rules, team)
   }
 }
 
-test "shuffling the file and renaming the teams moves nobody" (
+test "shuffling the file and renaming the teams and divisions moves nobody" (
   games: List<SmallGame>,
+  divisions: SmallDivisions,
   rules: List<Rule>,
   seed: u64,
 ) {
-  season = small_league(games)
-  var rng = random.new(seed), renamed = small_league(games, "FEDCBA")
+  season = divided_league(games, divisions)
+  var rng = random.new(seed), renamed = divided_league(games, divisions, "FEDCBA", "ZXY")
   rng.shuffle(edit renamed.games)
   for edit game in renamed.games {
     if rng.below(2) == 0 {

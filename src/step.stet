@@ -14,7 +14,7 @@ pub type Skip = unmet(Condition) | no_games(Team)
 pub type Reading = skipped(Skip) | compared(List<Row>)
 
 // Whether there's a row for each tied team, with that team's totals and the score that they give.
-// Totals between the tied teams are of at least one game.
+// Totals between the tied teams, or within a division, are of at least one game.
 pub spec fn are_right(
   rows: [Row],
   schedules: Schedules,
@@ -24,10 +24,19 @@ pub spec fn are_right(
   rows.size == tied.size and every at, row in rows {
     row.team == tied[at]
       and row.team < schedules.size
-      and tally.adds_up(row.tally, schedules[row.team].meetings, comparison.scope, tied)
+      and tally.adds_up(
+        row.tally,
+        schedules[row.team].meetings,
+        schedules,
+        comparison.scope,
+        tied,
+        row.team,
+      )
       and tally.is_score(row.score, row.tally, comparison)
-      and if comparison.scope is :between_tied {
-        any meeting in schedules[row.team].meetings { tied.has(meeting.opponent) }
+      and if comparison.scope is not :all_games {
+        any meeting in schedules[row.team].meetings {
+          meaning.counts(schedules, comparison.scope, tied, row.team, meeting.opponent)
+        }
       }
   }
 }
@@ -100,8 +109,8 @@ pub fn compare(schedules: Schedules, comparison: Comparison, tied: [Team]) -> Re
 
   var rows = List<Row>()
   for team in tied {
-    totals = Tally.of(schedules[team].meetings, comparison.scope, tied)
-    if comparison.scope is :between_tied and totals.games() == 0 {
+    totals = Tally.of(schedules, comparison.scope, tied, team)
+    if comparison.scope is not :all_games and totals.games() == 0 {
       return :skipped(:no_games(team))
     }
 
@@ -123,6 +132,7 @@ fn is_met(schedules: Schedules, condition: Condition, tied: [Team]) -> Bool {
       usual = times_met(schedules, tied[0], tied[1])
       usual > 0 and every_pair_met(schedules, tied, times => times == usual)
     }
+    :same_division => tied.all(team => schedules[team].division == schedules[tied[0]].division)
   }
 }
 

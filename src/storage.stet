@@ -15,18 +15,18 @@ pub fn load_results(path: Path) -> League {
 }
 
 // A file that isn't there yet is an empty rulebook.
-pub fn load_rulebook(path: Path) -> Rulebook {
+pub fn load_rulebook(path: Path, has_divisions: Bool) -> Rulebook {
   contents = io.read(path) catch e {
     if e.reason is :missing { return Rulebook.new() }
     fail FileProblem { message: "{e.unquoted()}" }
   }
 
-  read_document(path, contents).rulebook
+  read_document(path, contents, has_divisions).rulebook
 }
 
-fn read_document(path: Path, contents: [u8]) -> Document {
+fn read_document(path: Path, contents: [u8], has_divisions: Bool) -> Document {
   text = contents.utf8() else fail FileProblem { message: "{path.display()} isn't UTF-8 text" }
-  document.parse(text) catch e {
+  document.parse(text, has_divisions) catch e {
     fail FileProblem { message: "{path.display()}, line {e.line}: {e.problem}" }
   }
 }
@@ -43,7 +43,9 @@ pub fn save_rulebook(
 ) {
   io.update(path, had => {
     contents = had else return write(Surroundings {}).into_bytes()
-    current = read_document(path, contents)
+
+    // Someone else's rules may be for results with divisions, and are asked about like any others.
+    current = read_document(path, contents, has_divisions: true)
     if not may_replace(current.rulebook) { fail Conflict {} }
     write(current.surroundings).into_bytes()
   }) catch io.Error(e) {

@@ -31,9 +31,25 @@ spec fn sides_of(game: Game, team: Int) -> [Meeting] {
   (if game.home == team { [at_home] } else { [] }) + (if game.away == team { [away] } else { [] })
 }
 
+pub spec fn division_of(all: [Schedule], team: Team) -> Division? {
+  if team < all.size { all[team].division } else { none }
+}
+
 // Whether these totals count every game in the scope once, and no other game.
-pub spec fn adds_up(totals: Tally, schedule: [Meeting], scope: Scope, tied: [Team]) -> Bool {
-  counted = schedule.filter(meeting => scope == :all_games or tied.has(meeting.opponent))
+pub spec fn adds_up(
+  totals: Tally,
+  meetings: [Meeting],
+  all: [Schedule],
+  scope: Scope,
+  tied: [Team],
+  team: Team,
+) -> Bool {
+  counted = meetings.filter(meeting => match scope {
+    :all_games => true
+    :between_tied => tied.has(meeting.opponent)
+    :own_division => division_of(all, meeting.opponent) == division_of(all, team)
+  })
+
   totals.wins == counted.count(meeting => meeting.scored > meeting.allowed)
     and totals.losses == counted.count(meeting => meeting.scored < meeting.allowed)
     and totals.draws == counted.count(meeting => meeting.scored == meeting.allowed)
@@ -79,12 +95,13 @@ pub fn schedules(season: League) -> List<Schedule> {
   by_team
 }
 
-pub fn Tally.of(schedule: [Meeting], scope: Scope, tied: [Team]) -> Tally {
-  claim adds_up(result, schedule, scope, tied)
+pub fn Tally.of(all: [Schedule], scope: Scope, tied: [Team], team: Team) -> Tally {
+  claim team < all.size and adds_up(result, all[team].meetings, all, scope, tied, team)
 
   var tally = Tally {}
-  for meeting in schedule {
+  for meeting in all[team].meetings {
     if scope is :between_tied and not tied.has(meeting.opponent) { continue }
+    if scope is :own_division and all[meeting.opponent].division != all[team].division { continue }
 
     if meeting.scored > meeting.allowed {
       tally.wins += 1
@@ -99,6 +116,12 @@ pub fn Tally.of(schedule: [Meeting], scope: Scope, tied: [Team]) -> Tally {
   }
 
   tally
+}
+
+// Returns each team's totals over all its games.
+pub fn season_totals(season: League) -> List<Tally> {
+  all = schedules(season)
+  season.everyone().map(team => Tally.of(all, :all_games, [], team))
 }
 
 pub fn Tally.games(self) -> Int { @wins + @losses + @draws }
@@ -159,13 +182,14 @@ pub proof fn order_is_ignored(
   games: [Game],
   shuffled: [Game],
   team: Team,
+  all: [Schedule],
   scope: Scope,
   tied: [Team],
   totals: Tally,
 ) {
   require is_permutation(games, shuffled)
-  claim adds_up(totals, meetings_of(games, team), scope, tied)
-    == adds_up(totals, meetings_of(shuffled, team), scope, tied)
+  claim adds_up(totals, meetings_of(games, team), all, scope, tied, team)
+    == adds_up(totals, meetings_of(shuffled, team), all, scope, tied, team)
 
   meetings_are_shuffled(games, shuffled, team)
 }

@@ -17,9 +17,10 @@ const max_rule_rows = 7
 const wording_help = """
   Begin with  most, fewest, highest, lowest or best
   then        wins, losses, record, points, points allowed, point difference
-  Optionally  in games between the tied teams
+  Optionally  in games between the tied teams, in division games,
               if only two teams are tied, if three or more teams are tied,
-              if they have all played each other (equally often)
+              if they have all played each other (equally often),
+              if they are all in the same division
   At the end of a sentence, or as one for the whole rulebook:
               when a team drops out, start over (or carry on)
               place only the leaders, and start over with the rest
@@ -227,8 +228,7 @@ fn indented_line(line: Line) {
 
 fn standings_table(edit state: App) {
   entries = state.standings.entries()
-  totals =
-    tally.schedules(state.league).map(schedule => Tally.of(schedule.meetings, :all_games, []))
+  totals = tally.season_totals(state.league)
   ui.autofocus("standings")
   state.selected_team = ui.table_list(
     "standings",

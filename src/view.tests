@@ -92,6 +92,13 @@ test "a draft that lists two tiebreaks stays open, and says how to mend it" {
   expect screen.contains("Remove the comma") and screen.contains("write two sentences")
 }
 
+test "a sentence about divisions can't be accepted if the results give none" {
+  var editor = Editor("Most wins.")
+  sentence = each("Best division record.", "Most points, if they are all in the same division.")
+  expect editor.press("a{sentence}\r").contains("The results give no divisions.")
+  expect editor.sentences() == "Most wins."
+}
+
 test "the rulebook's restart can be changed, but not given twice" {
   var editor = Editor("When a team drops out, carry on.")
   expect editor.press("aStart over if a team drops out.\r")
