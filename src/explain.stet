@@ -35,7 +35,7 @@ pub fn sentence_summary(rules: [Rule], ranked: Standings, sentence: Size) -> Tex
 
   match rules[sentence] {
     :compare(_) => "splits {times.with_noun("tie")}"
-    :restart(_) => "used {times.with_noun("time")}"
+    else => "used {times.with_noun("time")}"
   }
 }
 

@@ -1,15 +1,16 @@
 // Reads a typed sentence as a rule. Every word has to belong to a known phrase, so a sentence is
 // either understood in full or refused.
 //
-//     sentence   = restart | [lead-in] comparison [[";"] restart]
+//     sentence   = restart | playoffs | winners-first | [lead-in] comparison [[";"] restart]
 //     comparison = [condition] [direction] [scope] measure [scope] [condition]
 //     restart    = drop-out action | action drop-out | leaders-first
+//     playoffs   = "top" number make-playoffs
 //
 // A restart always names the drop-out. Otherwise "most wins, if two teams are tied, start over"
 // could be read in two ways. For the same reason, a condition needs the semicolon to part it from a
 // restart. A comma is only a pause, except among the words of the direction, measure and scope,
 // where it could make a list of two tiebreaks.
-import ./rule { Comparison, Condition, Direction, Measure, Restart, Rule, Scope }
+import ./rule { Berths, Comparison, Condition, Direction, Measure, Restart, Rule, Scope }
 
 pub data Misread { problem: Text }
 
@@ -96,6 +97,14 @@ const leaders_first: List<Text> = [
   "place only leader and start over with rest",
 ]
 
+const make_playoffs: List<Text> = ["teams make playoffs", "team makes playoffs"]
+const winners_first: List<Text> = ["division winners take top seeds"]
+
+const number_words: List<Text> = [
+  "zero", "one", "two", "three", "four", "five", "six", "seven", "eight", "nine", "ten", "eleven",
+  "twelve", "thirteen", "fourteen", "fifteen", "sixteen",
+]
+
 // Leagues disagree about whether allowing many points is good, so that has to be spelled out.
 table best_direction(measure: Measure) -> Direction? {
   :losses         => :lowest
@@ -105,9 +114,9 @@ table best_direction(measure: Measure) -> Direction? {
 
 pub fn parse(sentence: Str) -> Rule {
   var words = Words.of(sentence)
-  if words.restart() is some(restart) {
+  if words.rule_for_whole_book(sentence) is some(meaning) {
     words.expect_end("the end of the sentence")
-    return :restart(restart)
+    return meaning
   }
 
   while words.eat(lead_ins) {}
@@ -135,6 +144,34 @@ fn Words.of(sentence: Str) -> Words {
   }
 
   Words { words, after_commas }
+}
+
+fn Words.rule_for_whole_book(edit self, sentence: Str) -> Rule? {
+  if @eat(winners_first) { return :winners_first }
+  if not @eat(["top"]) { return :restart(try @restart()) }
+
+  berths = @berths(sentence)
+  if not @eat(make_playoffs) { fail @expected("\"teams make the playoffs\"") }
+  :playoffs(berths)
+}
+
+fn Words.berths(edit self, sentence: Str) -> Berths {
+  wanted = "a number of teams, in digits or in words up to sixteen"
+  word = @words.get(@at) else fail @expected(wanted)
+  number: Int = if word.bytes.all(byte => byte.is_digit()) {
+    word.to_int() else fail Misread { problem: "That number is too large." }
+  } else {
+    number_words.find(word) else fail @expected(wanted)
+  }
+
+  // The words have lost their hyphens and apostrophes, so -3 would pass for 3, and 1'2 for 12.
+  typed = sentence.lower_ascii().replace("top-", "top ").replace(",", " ").replace(":", " ")
+  if not "{typed.words().list().join(" ")} ".contains("top {word} ") {
+    fail Misread { problem: "Write the number of teams with no sign or punctuation." }
+  }
+
+  @at += 1
+  Berths.of(number) else fail Misread { problem: "At least 1 team has to make the playoffs." }
 }
 
 fn Words.comparison(edit self) -> Comparison {

@@ -167,6 +167,49 @@ test "the grammar has no phrase whose meaning isn't fixed above" {
   expect accepted.sorted() == fixed.map(phrase => Words.of(phrase).words.join(" ")).sorted()
 }
 
+test "the number of playoff places is in digits, or in words up to sixteen" {
+  spelled = "one two three four five six seven eight nine ten eleven twelve thirteen fourteen "
+    + "fifteen sixteen"
+  for at, word in spelled.words().list() {
+    expect parse("The top {word} teams make the playoffs.") == :playoffs(at + 1)
+    expect parse("The top {at + 1} teams make the playoffs.") == :playoffs(at + 1)
+  }
+
+  expect reading("TOP-100 teams make playoffs") == "The top 100 teams make the playoffs."
+  expect reading("The top one team makes the playoffs") == "The top 1 team makes the playoffs."
+  expect parse("Division winners take the top seeds.") == :winners_first
+}
+
+test "any other number of places is refused, and never read as one that's near it" {
+  number = each(
+    "0",
+    "zero",
+    "-3",
+    "-three",
+    "- 3",
+    "+3",
+    "3-4",
+    "3 4",
+    "1,000",
+    "1'2",
+    "3.5",
+    "3%",
+    "3rd",
+    "seventeen",
+    "twenty-one",
+    "one hundred",
+    "",
+    "99999999999999999999",
+  )
+  expect parse("The top {number} teams make the playoffs.") fails Misread { .. }
+}
+
+test "a playoff sentence takes nothing more" {
+  sentence = each("The top 3 teams make the playoffs", "Division winners take the top seeds")
+  more = each(", if two teams are tied", " head to head", "; when a team drops out, start over")
+  expect parse("{sentence}{more}.") fails Misread { .. }
+}
+
 test "a refusal says what was expected" {
   expect reading("Most goals")
     == `Expected wins, losses, record, points, points allowed or point difference, not "goals".`

@@ -22,11 +22,12 @@ pub fn rulebook_of(sentences: Str) -> Rulebook {
 
 pub fn rules_of(sentences: Str) -> List<Rule> { rulebook_of(sentences).rules() }
 
-// Types each rule in its full wording, but leaves out a second restart for the whole rulebook.
+// Types each rule in its full wording, but leaves out a second sentence on the same subject.
 pub fn rulebook_from(rules: [Rule]) -> Rulebook {
   var book = Rulebook.new()
   for meaning in rules {
-    is_second = meaning is :restart(_) and book.rules().any(other => other is :restart(_))
+    is_second =
+      meaning.subject() is some(subject) and book.rules().any(other => other.subject() == subject)
     if not is_second {
       book.insert(book.sentences.size, Sentence(meaning.wording()))
     }

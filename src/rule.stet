@@ -44,14 +44,20 @@ pub data Comparison {
   restart: Restart? = none,
 }
 
-// A `restart` sentence applies to the whole rulebook, wherever it stands.
-pub type Rule = compare(Comparison) | restart(Restart)
+// How many teams make the playoffs.
+pub type Berths = Int where it >= 1
+
+// Only comparisons are tried in order. The others apply to the whole rulebook, wherever they stand.
+pub type Rule = compare(Comparison) | restart(Restart) | playoffs(Berths) | winners_first
 
 // Words the rule in full, leaving nothing implied.
 pub fn Rule.wording(self) -> Text {
   words = match self {
     :compare(comparison) => comparison.wording()
     :restart(restart) => "{restart.wording}"
+    :playoffs(berths) =>
+      "the top {berths} {if berths == 1 { "team makes" } else { "teams make" }} the playoffs"
+    :winners_first => "division winners take the top seeds"
   }
 
   "{words[..1].upper_ascii()}{words[1..]}."
@@ -76,6 +82,20 @@ pub fn Rule.depends_on_who_is_tied(self) -> Bool {
 }
 
 pub fn Rule.mentions_divisions(self) -> Bool {
-  self is :compare(comparison)
-    and (comparison.scope is :own_division or comparison.condition == :same_division)
+  match self {
+    :compare(comparison) =>
+      comparison.scope is :own_division or comparison.condition == :same_division
+    :winners_first => true
+    :restart(_) | :playoffs(_) => false
+  }
+}
+
+// What the rule settles for the whole rulebook, if anything. Only one sentence may settle each.
+pub fn Rule.subject(self) -> Str? {
+  match self {
+    :compare(_) => none
+    :restart(_) => "whether to start over"
+    :playoffs(_) => "how many teams make the playoffs"
+    :winners_first => "that division winners take the top seeds"
+  }
 }

@@ -26,12 +26,13 @@ pub fn Rulebook.new() -> Rulebook { Rulebook {} }
 
 pub fn Rulebook.rules(self) -> List<Rule> { @sentences.map(sentence => sentence.rule) }
 
-// A second restart for the whole rulebook is refused, since it could contradict the first.
+// A second sentence on the same subject is refused, since it could contradict the first.
 pub fn Rulebook.insert(edit self, at: Size, take sentence: Sentence) {
   require at <= @sentences.size
 
-  if sentence.rule is :restart(_) and @sentences.any(other => other.rule is :restart(_)) {
-    fail Misread { problem: "Another sentence already says whether to start over." }
+  if sentence.rule.subject() is some(subject)
+      and @sentences.any(other => other.rule.subject() == subject) {
+    fail Misread { problem: "Another sentence already says {subject}." }
   }
 
   @sentences.insert(at, sentence)
@@ -48,4 +49,18 @@ test "a rulebook says only once whether to start over" {
   expect book.insert(each(0..3), Sentence("When a team drops out, carry on.")) fails Misread { .. }
   expect book.sentences.map(sentence => sentence.text)
     == ["Most wins; carry on if a team drops out.", "When a team drops out, start over."]
+}
+
+test "a rulebook has at most one of each playoff sentence" {
+  var book = Rulebook.new()
+  book.insert(0, Sentence("The top 3 teams make the playoffs."))
+  book.insert(0, Sentence("Division winners take the top seeds."))
+  book.insert(0, Sentence("When a team drops out, start over."))
+  second = Sentence(each("The top 4 teams make the playoffs.", "Division winners take top seeds."))
+  expect book.insert(each(0..=3), second) fails Misread { .. }
+}
+
+test "division winners need divisions, but the playoffs don't" {
+  expect Sentence("Division winners take the top seeds.", has_divisions: false) fails Misread { .. }
+  expect Sentence("The top 3 teams make the playoffs.", has_divisions: false).rule == :playoffs(3)
 }

@@ -164,3 +164,13 @@ test "shuffling the file and renaming the teams and divisions moves nobody" (
     expect teams_ahead(before, team) == teams_ahead(after, season.names.size - 1 - team)
   }
 }
+
+test "the playoff sentences move nobody in the standings" (
+  games: List<SmallGame>,
+  divisions: SmallDivisions,
+  rules: List<Rule>,
+) {
+  season = divided_league(games, divisions)
+  others = rules.filter(meaning => meaning is :compare(_) | :restart(_))
+  expect rank(season, rules).places == rank(season, others).places
+}
