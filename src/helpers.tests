@@ -63,6 +63,14 @@ pub const season_p = """
   4,Cats,100,Eels,70,,
   """
 
+pub const rulebook_r = "Most wins. Best record head to head. Most points. "
+  + "When a team drops out, start over. The top 3 teams make the playoffs."
+
+pub const winners_sentence = "Division winners take the top seeds."
+
+pub const by_division_record =
+  "Most wins. Best division record. Most points. When a team drops out, start over."
+
 pub const by_fewest_allowed =
   "Most wins. Fewest points allowed head to head. Most points. When a team drops out, start over."
 
@@ -123,4 +131,14 @@ pub fn league_for(rules: [Rule], games: [SmallGame], divisions: SmallDivisions) 
   } else {
     small_league(games)
   }
+}
+
+pub type SmallBerths = Int where 1 <= it <= 7
+
+// Gives the rules these playoff sentences in place of any that they have.
+pub fn with_playoffs(rules: [Rule], berths: SmallBerths, winners_first: Bool) -> List<Rule> {
+  var book = rules.filter(meaning => meaning is :compare(_) | :restart(_))
+  book.insert(book.size / 2, :playoffs(berths))
+  if winners_first { book.insert(book.size / 3, :winners_first) }
+  book
 }

@@ -5,7 +5,11 @@ import ./rule { Comparison, Restart, Rule }
 
 // Returns how many teams finish ahead of this one.
 pub fn teams_ahead(season: League, rules: [Rule], team: Team) -> Int {
-  var tied = List.filled_by(season.names.size, other => Team(other))
+  teams_ahead_among(season, rules, List.filled_by(season.names.size, other => Team(other)), team)
+}
+
+fn teams_ahead_among(season: League, rules: [Rule], rivals: [Team], team: Team) -> Int {
+  var tied = copy rivals
   var ahead = 0, at = 0
   while tied.size > 1 and at < rules.size {
     current = at
@@ -110,6 +114,48 @@ fn fraction(season: League, comparison: Comparison, tied: [Team], team: Team) ->
     :points_allowed => (scores.sum(score => score.1), 1)
     :point_difference => (scores.sum(score => score.0 - score.1), 1)
   }
+}
+
+// `seeds` and `statuses` have an item for each team, and `leaders` for each division that's raced.
+pub data Playoffs {
+  berths: Int,
+  leaders: List<List<Team>>,
+  winners: List<Team>,
+  seeds: List<Size?>,
+  statuses: List<Text>,
+}
+
+// The rules have to give a number of places.
+pub fn playoffs_of(season: League, rules: [Rule]) -> Playoffs {
+  some(:playoffs(berths)) =
+    rules.first_where(other => other is :playoffs(_)) else panic("there are no playoffs")
+  teams = List.filled_by(season.names.size, team => Team(team))
+  raced: List<Text> = if rules.has(:winners_first) { season.division_names } else { [] }
+  leaders = raced.map(name => {
+    members = teams.filter(team => season.division_name(team) == name)
+    members.filter(team => teams_ahead_among(season, rules, members, team) == 0)
+  })
+
+  winners = teams.filter(team => leaders.has([team]))
+  if winners.size < raced.size {
+    statuses: List<Text> =
+      teams.map(team => if winners.has(team) and berths >= raced.size { "in" } else { "undecided" })
+    return Playoffs { berths, leaders, winners, seeds: teams.map(_ => none), statuses }
+  }
+
+  seeds = teams.map(team => {
+    pool = teams.filter(other => winners.has(other) == winners.has(team))
+    1
+      + teams_ahead_among(season, rules, pool, team)
+      + if winners.has(team) { 0 } else { winners.size }
+  })
+
+  statuses: List<Text> = seeds.map(seed => {
+    at_worst = seeds.count(other => other <= seed)
+    if seed > berths { "out" } else if at_worst > berths { "undecided" } else { "in" }
+  })
+
+  Playoffs { berths, leaders, winners, seeds: seeds.map(seed => Size.of(seed)), statuses }
 }
 
 // The game at `at` with another ending, and the whole season with that in its place.

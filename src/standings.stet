@@ -224,6 +224,11 @@ pub fn rank(season: League, rules: [Rule]) -> Standings {
   ranked
 }
 
+// Ranks some of the league's teams from the first sentence, as if just they were tied.
+pub fn rank_among(schedules: Schedules, rules: [Rule], teams: [Team]) -> Standings {
+  settle(schedules, rules, teams, 0)
+}
+
 // Ranks the tied teams, beginning at the sentence `first`.
 fn settle(schedules: Schedules, rules: [Rule], tied: [Team], first: Size) -> Standings {
   proved require step.is_ascending(tied)

@@ -1,7 +1,7 @@
 import random
 import ./helpers {
-  SmallDivisions, SmallGame, by_fewest_allowed, circle, divided_league, league_for, league_of,
-  mid_season, rules_of, season_p,
+  SmallDivisions, SmallGame, by_division_record, by_fewest_allowed, circle, divided_league,
+  league_for, league_of, mid_season, rules_of, season_p,
 }
 import ./model
 import ./results
@@ -104,9 +104,6 @@ test "points head to head is one rule, and points and then head to head is two" 
   expect order(games, "Most wins. Most points. Most wins head to head. {restart}")
     == "Bees Ants Cats"
 }
-
-const by_division_record =
-  "Most wins. Best division record. Most points. When a team drops out, start over."
 
 test "a sentence may count only division games, and may need the teams to share a division" {
   season = results.parse(season_p)

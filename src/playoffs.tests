@@ -1,0 +1,112 @@
+import random
+import ./helpers {
+  SmallBerths, SmallDivisions, SmallGame, by_division_record, divided_league, league_of, rulebook_r,
+  rules_of, season_p, winners_sentence, with_playoffs,
+}
+import ./model
+import ./results
+
+fn decided(season: League, rules: [Rule]) -> Playoffs {
+  decide(season, rules) else panic("a sentence gives the places")
+}
+
+// Writes each team as in "2= Ants undecided", with a star if it won its division.
+fn lines(sentences: Str, season: League = results.parse(season_p)) -> Text {
+  found = decided(season, rules_of(sentences))
+  found.entries
+    .map(entry => {
+      seed = if entry.seed is some(number) { "{number}" } else { "-" }
+      shared = if entry.is_shared { "=" } else { "" }
+      star = if found.winners.has(entry.team) { "*" } else { "" }
+      "{seed}{shared} {season.names[entry.team]}{star} {entry.status.word}"
+    })
+    .join(", ")
+}
+
+test "alone, the playoff sentence seeds the teams as the standings place them" {
+  expect lines(rulebook_r.replace("3", each("3", "three")))
+    == "1 Dogs in, 2 Bees in, 3 Ants in, 4 Cats out, 5 Foxes out, 6 Eels out"
+  expect lines(rulebook_r.replace("3", "8"))
+    == "1 Dogs in, 2 Bees in, 3 Ants in, 4 Cats in, 5 Foxes in, 6 Eels in"
+}
+
+test "division winners take the top seeds, and are found by their own race" {
+  expect lines(each(rulebook_r + winners_sentence, winners_sentence + rulebook_r))
+    == "1 Dogs* in, 2 Cats* in, 3 Bees in, 4 Ants out, 5 Foxes out, 6 Eels out"
+}
+
+test "a division winner is out if there's no place left for it" {
+  expect lines(rulebook_r.replace("3", "1") + winners_sentence)
+    == "1 Dogs* in, 2 Cats* out, 3 Bees out, 4 Ants out, 5 Foxes out, 6 Eels out"
+}
+
+test "without a number of places there are no playoffs" {
+  expect decide(results.parse(season_p), rules_of("Most wins." + winners_sentence)) is none
+}
+
+test "level teams share a seed, and are undecided if there are places for only some" {
+  with_3 = "1 Dogs in, 2= Ants undecided, 2= Bees undecided, 2= Cats undecided, "
+    + "2= Foxes undecided, 6 Eels out"
+  expect lines("Most wins. The top 3 teams make the playoffs.") == with_3
+  expect lines("Most wins. The top 5 teams make the playoffs.") == with_3.replace("undecided", "in")
+  expect lines("Most wins. The top 1 teams make the playoffs.")
+    == with_3.replace("undecided", "out")
+}
+
+test "if a division's first place is unresolved, only the other winners can be in" {
+  others =
+    "- Ants undecided, - Bees undecided, - Cats undecided, - Eels undecided, " + "- Foxes undecided"
+  expect lines("Most wins. The top {each(2, 3, 8)} teams make the playoffs. {winners_sentence}")
+    == "- Dogs* in, {others}"
+  expect lines("Most wins. The top 1 teams make the playoffs. {winners_sentence}")
+    == "- Dogs* undecided, {others}"
+}
+
+test "teams that share a seed are in if all of them fit" {
+  week_1 = results.parse(season_p.lines()[..4].join("\n"))
+  expect lines("{by_division_record} The top 3 teams make the playoffs.", week_1)
+    == "1= Bees in, 1= Foxes in, 3 Dogs in, 4= Ants out, 4= Cats out, 6 Eels out"
+}
+
+test "a team that's alone in its division wins it" {
+  season = League { ..league_of("A 1 B 2"), division_names: ["X", "Y"], divisions: [0, 1] }
+  expect lines(rulebook_r + winners_sentence, season) == "1 B* in, 2 A* in"
+}
+
+test "every team has the seed and the status that the plain model gives it" (
+  games: List<SmallGame>,
+  divisions: SmallDivisions,
+  drawn: List<Rule>,
+  berths: SmallBerths,
+) {
+  season = divided_league(games, divisions)
+  rules = with_playoffs(drawn, berths, winners_first: each(false, true))
+  found = decided(season, rules)
+  expected = model.playoffs_of(season, rules)
+  expect found.entries.map(entry => entry.team).sorted() == season.everyone()
+  expect found.winners == expected.winners
+  expect found.entries.count(entry => entry.status is :qualified) <= berths
+  for entry in found.entries {
+    seed = expected.seeds[entry.team]
+    expect entry.seed == seed and entry.status.word == expected.statuses[entry.team]
+    expect entry.is_shared
+      == (seed is not none and expected.seeds.count(other => other == seed) > 1)
+  }
+}
+
+test "shuffling the file and renaming the teams and divisions changes nobody's playoffs" (
+  games: List<SmallGame>,
+  divisions: SmallDivisions,
+  drawn: List<Rule>,
+  berths: SmallBerths,
+  seed: u64,
+) {
+  season = divided_league(games, divisions)
+  var rng = random.new(seed), renamed = divided_league(games, divisions, "FEDCBA", "ZXY")
+  rng.shuffle(edit renamed.games)
+  rules = with_playoffs(drawn, berths, winners_first: true)
+  after = decided(renamed, rules).entries
+  for entry in decided(season, rules).entries {
+    expect after.has(Entry { ..entry, team: season.names.size - 1 - entry.team })
+  }
+}
