@@ -2,8 +2,10 @@
 import ./explain { Line }
 import ./flips { Search }
 import ./league { League }
+import ./playoffs { Playoffs }
 import ./rulebook { Rulebook, Sentence }
 import ./standings { Standings }
+import ./seeding
 
 // How many games the search reads between one look at the keyboard and the next.
 const games_per_turn = 500_000
@@ -13,12 +15,13 @@ pub table Page | title: Str {
   sentence     | "Sentence"
   standings    | "Standings"
   flips        | "Flips"
+  playoffs     | "Playoffs"
 }
 
 // A sentence that's being typed. It goes in at `at`, either before what's there or in place of it.
 pub data Draft { at: Size, is_replacement: Bool, text: Text }
 
-// The steps behind one place in the standings, or one flip.
+// The steps behind one place in the standings or the playoffs, or one flip.
 pub data Working { title: Text, lines: List<Line> }
 
 // What the editor needs an answer to before it goes on.
@@ -34,6 +37,7 @@ pub type App {
   pub readonly league: Frozen<League>,
   pub readonly rulebook: Rulebook,
   pub readonly standings: Frozen<Standings>,
+  pub readonly playoffs: Frozen<Playoffs?>,
   pub readonly search: Frozen<Search> = Frozen.of(Search.new()),
   // The rules that the file had when it was last read or saved.
   pub saved: Rulebook,
@@ -47,16 +51,27 @@ pub type App {
   pub selected: Size = 0,
   pub selected_team: Size = 0,
   pub selected_finding: Size = 0,
+  pub selected_seed: Size = 0,
 }
-  // The standings on the screen are never those of an earlier rulebook.
+  // The standings and the playoffs on the screen are never those of an earlier rulebook.
   claim @standings.value == standings.rank(@league, @rulebook.rules())
+  claim @playoffs.value == playoffs.decide(@league, @rulebook.rules())
 
 pub fn App.new(take season: League, take book: Rulebook) -> App {
   ranked = standings.rank(season, book.rules())
-  App { league: Frozen.of(season), rulebook: book, saved: book, standings: Frozen.of(ranked) }
+  seeded = playoffs.decide(season, book.rules())
+  App {
+    league: Frozen.of(season),
+    rulebook: book,
+    saved: book,
+    standings: Frozen.of(ranked),
+    playoffs: Frozen.of(seeded),
+  }
 }
 
 pub fn App.standings_by(self, book: Rulebook) -> Standings { standings.rank(@league, book.rules()) }
+
+pub fn App.playoffs_by(self, book: Rulebook) -> Playoffs? { playoffs.decide(@league, book.rules()) }
 
 pub fn App.is_searching(self) -> Bool { not @search.is_done(@league) }
 
@@ -84,6 +99,14 @@ pub fn App.explain_team(edit self) {
   team = @standings.entries()[@selected_team].team
   lines = explain.tie_lines(@league, @rulebook.rules(), @standings, @standings.tie_around([team]))
   @working = Frozen.of(Working { title: "How the rules place {@league.names[team]}", lines })
+}
+
+pub fn App.explain_seed(edit self) {
+  seeded = @playoffs.value else return
+  entry = seeded.entries[@selected_seed]
+  lines = seeding.working(@league, @rulebook.rules(), seeded, seeded.tie_around(entry.team))
+  title = "Why {@league.names[entry.team]} are {entry.status.word}"
+  @working = Frozen.of(Working { title, lines })
 }
 
 pub fn App.explain_finding(edit self) {
@@ -164,6 +187,7 @@ fn App.change_to(edit self, take book: Rulebook, selected: Size) {
 // Everything that follows from the rulebook is worked out again here.
 fn App.show(edit self, take book: Rulebook, selected: Size) {
   @standings = Frozen.of(@standings_by(book))
+  @playoffs = Frozen.of(@playoffs_by(book))
   @search = Frozen.of(Search.new())
   @notice = none
   @rulebook = book

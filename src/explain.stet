@@ -68,7 +68,7 @@ table gap_reason(gap: Gap) -> Str {
   :restart_unstated => "the rules don't say whether to start over when a team drops out"
 }
 
-fn result_lines(season: League, ranked: Standings, teams: [Team]) -> List<Line> {
+pub fn result_lines(season: League, ranked: Standings, teams: [Team]) -> List<Line> {
   places = ranked.places.filter(place => place.teams.all(team => teams.has(team)))
   finish = order(season, places.map(place => place.teams))
   var lines: List<Line> = [Line { text: "Result: {finish}", tone: :heading }]
@@ -83,7 +83,7 @@ fn result_lines(season: League, ranked: Standings, teams: [Team]) -> List<Line> 
 
 pub fn paragraphs(parts: [List<Line>]) -> List<Line> { parts.join([Line { text: "" }]) }
 
-fn step_lines(season: League, rules: [Rule], tried: Step) -> List<Line> {
+pub fn step_lines(season: League, rules: [Rule], tried: Step) -> List<Line> {
   comparison = comparison_at(rules, tried.sentence)
   who = if tried.tied.size == season.names.size {
     "the whole league"

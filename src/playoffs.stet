@@ -68,7 +68,7 @@ fn seed_winners_first(
 
   winners = everyone.filter(team => races[season.divisions[team]].first_place().teams == [team])
   others = everyone.filter(team => not winners.has(team))
-  if races.any(race => race.first_place().gap is not none) {
+  if races.any(race => race.is_unresolved_race()) {
     has_room = races.size <= berths
     entries = unseeded(winners, if has_room { :qualified } else { :undecided })
       + unseeded(others, :undecided)
@@ -82,6 +82,11 @@ fn seed_winners_first(
 }
 
 pub fn Contest.first_place(self) -> read Place { @ranked.places[0] }
+
+// A tie further down a race doesn't matter, since the seeding ranks those teams afresh.
+pub fn Contest.is_unresolved_race(self) -> Bool {
+  @stage is :race(_) and @first_place().gap is not none
+}
 
 fn unseeded(teams: [Team], status: Status) -> List<Entry> {
   teams.map(team => Entry { team, seed: none, is_shared: false, status })
@@ -112,4 +117,12 @@ fn status_of(ahead: Size, level: Size, berths: Berths) -> Status {
   } else {
     :eliminated
   }
+}
+
+// Returns the teams that share this one's seed or its division's first place, itself included.
+pub fn Playoffs.tie_around(self, team: Team) -> List<Team> {
+  if @seeds.first_where(place => place.teams.has(team)) is some(place) { return place.teams }
+
+  race = @contests.first_where(contest => contest.first_place().teams.has(team)) else return [team]
+  race.first_place().teams
 }

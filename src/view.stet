@@ -4,15 +4,18 @@ import extra/tui { Style }
 import ./app { App, Draft, Page, SaveRequest }
 import ./explain { Line, Tone }
 import ./league { League, points_text }
+import ./playoffs { Playoffs }
 import ./rulebook { Rulebook }
 import ./saving
 import ./standings { Entry, Standings }
 import ./tally { Tally }
+import ./seeding
 
 const muted = Style { dim: true }
 const warning = Style { color: :yellow, bold: true }
 
 const max_rule_rows = 7
+const max_note_rows = 3
 
 const wording_help = """
   Begin with  most, fewest, highest, lowest or best
@@ -24,6 +27,16 @@ const wording_help = """
   At the end of a sentence, or as one for the whole rulebook:
               when a team drops out, start over (or carry on)
               place only the leaders, and start over with the rest
+  Playoffs:   The top 6 teams make the playoffs.
+              Division winners take the top seeds.
+  """
+
+const playoffs_help = """
+  No sentence says who makes the playoffs. Press a, and write one such as:
+    The top 6 teams make the playoffs.
+  If the results give divisions, you can also add:
+    Division winners take the top seeds.
+  That one does nothing without the first.
   """
 
 table tone_style(tone: Tone) -> Style {
@@ -42,6 +55,15 @@ const standings_columns = [
   ui.TableColumn { title: "Allowed", width: :fit, align: :right },
   ui.TableColumn { title: "Settled by" },
 ]
+
+table SeedColumn | title: Str | width: ui.Length {
+  seed           | "Seed"     | :fit
+  team           | "Team"     | :weighted(3)
+  division       | "Division" | :weighted(2)
+  race           | ""         | :fit
+  record         | "Record"   | :fit
+  status         | "Playoffs" | :fit
+}
 
 // `file` is where the rulebook is saved.
 pub fn show(edit state: App, file: Path) {
@@ -78,6 +100,7 @@ fn shortcuts(edit state: App) {
 
   if state.page is :standings and ui.is_pressed(:enter, help: "why") { state.explain_team() }
   if state.page is :flips and ui.is_pressed(:enter, help: "why") { state.explain_finding() }
+  if state.page is :playoffs and ui.is_pressed(:enter, help: "why") { state.explain_seed() }
   if state.can_undo() and ui.is_pressed(:char('u'), help: "undo") { state.undo() }
   if ui.is_pressed(:char('s'), help: "save") { state.request_save(SaveRequest {}) }
   if ui.is_pressed(:char('q'), help: "quit") {
@@ -184,6 +207,8 @@ fn current_page(edit state: App) {
     :standings => ui.panel("Standings", height: :fill, () => standings_table(edit state))
     :flips =>
       ui.panel("Flipping one result", height: :fill, padding: (1, 0), () => flips_page(edit state))
+    :playoffs =>
+      ui.panel("Playoffs", height: :fill, padding: (1, 0), () => playoffs_page(edit state))
   }
 }
 
@@ -257,6 +282,62 @@ fn standings_cell(state: App, entry: Entry, totals: Tally, column: Size) -> Text
       "sentence {sentence + 1}"
     else => "unresolved"
   }
+}
+
+fn playoffs_page(edit state: App) {
+  seeded = state.playoffs.value else return ui.text(playoffs_help)
+  if seeding.hold_up(state.league, seeded) is some(reason) { short_note("hold-up", reason) }
+
+  columns =
+    SeedColumn.all.filter(column => state.league.has_divisions() or column is not :division | :race)
+  totals = tally.season_totals(state.league)
+  ui.autofocus("playoffs")
+  state.selected_seed = ui.table_list(
+    "playoffs",
+    columns.map(column => ui.TableColumn { title: column.title, width: column.width }),
+    seeded.entries.size,
+    state.selected_seed,
+    (row, column) => {
+      entry = seeded.entries[row]
+      ui.label(
+        seed_cell(state.league, seeded, entry, totals[entry.team], columns[column]),
+        style: status_style(entry.status),
+      )
+    },
+  )
+}
+
+table status_style(status: playoffs.Status) -> Style {
+  :qualified  => Style { color: :green }
+  :eliminated => Style {}
+  :undecided  => warning
+}
+
+fn seed_cell(
+  season: League,
+  seeded: Playoffs,
+  entry: playoffs.Entry,
+  totals: Tally,
+  column: SeedColumn,
+) -> Text {
+  match column {
+    :seed => match entry.seed {
+      some(seed) => if entry.is_shared { "T-{seed} unresolved" } else { "{seed}" }
+      none => "-"
+    }
+    :team => season.names[entry.team]
+    :division => season.division_name(entry.team) else panic("the column is only for divisions")
+    :race if seeded.winners.has(entry.team) => "winner"
+    :race if entry.seed is none and seeded.tie_around(entry.team).size > 1 => "tied for first"
+    :race => ""
+    :record => totals.record()
+    :status => entry.status.word
+  }
+}
+
+// A note that names many teams scrolls, so that it can't crowd out the page.
+fn short_note(name: Str, note: Line) {
+  ui.scroll(name, height: :at_most(max_note_rows), () => indented_line(note))
 }
 
 fn flips_page(edit state: App) {

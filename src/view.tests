@@ -1,7 +1,11 @@
 // A Session runs the view with no terminal.
 import io
 import system { FakeDisk }
-import ./helpers { by_fewest_allowed, circle, league_of, mid_season, rulebook_of, three_turns }
+import ./helpers {
+  by_fewest_allowed, circle, league_of, mid_season, rulebook_of, rulebook_r, season_p, three_turns,
+  winners_sentence,
+}
+import ./results
 
 with Fs, Disk, FileInfo, FileControl = FakeDisk.new()
 
@@ -9,12 +13,22 @@ const down = "\x1b[B"
 const escape = "\x1b"
 const erase_line = "\x15"
 
+const unresolved_east = "Most wins. The top 3 teams make the playoffs. {winners_sentence}"
+
 type Editor { state: App, session: ui.Session }
 
 fn Editor.new(sentences: Str, games: Str = circle) -> Editor {
   Editor {
     state: App.new(league_of(games), rulebook_of(sentences)),
     session: ui.Session.new((80, 30)),
+  }
+}
+
+// Opens a results file with divisions, on the smallest screen that has to read well.
+fn Editor.divided(sentences: Str, file: Str = season_p) -> Editor {
+  Editor {
+    state: App.new(results.parse(file), rulebook_of(sentences)),
+    session: ui.Session.new((80, 24)),
   }
 }
 
@@ -133,7 +147,11 @@ test "whatever is pressed, the standings follow the rulebook" (choices: List<u8>
 test "a screen of any size can be drawn" (columns: u8, rows: u8) {
   var editor = Editor("Most wins.")
   editor.session.resize((Int(columns), Int(rows)))
-  for keys in ["", "2", "3", "aMost"] { _ = editor.press(keys) }
+  for keys in ["", "2", "3", "4", "aMost"] { _ = editor.press(keys) }
+
+  editor = Editor.divided(unresolved_east)
+  editor.session.resize((Int(columns), Int(rows)))
+  for keys in ["4", "d", "\r"] { _ = editor.press(keys) }
 }
 
 test "flips are searched again when the rules change" {
@@ -225,4 +243,42 @@ test "saving on the way out waits too, and no key changes the rules meanwhile" {
 
   expect editor.session.has_quit()
   expect io.read_text("rules.md").contains("## Rules\n\n1. Most wins.\n\n")
+}
+
+test "the Playoffs page gives each team's seed, division and record, and whether it's in" {
+  var editor = Editor.divided(rulebook_r + winners_sentence)
+  expect editor.press("4").contains("""
+    │ Seed Team Division Record Playoffs │
+    │ 1 Dogs West winner 3-1 in │
+    │ 2 Cats East winner 2-2 in │
+    │ 3 Bees East 2-2 in │
+    │ 4 Ants East 2-2 out │
+    │ 5 Foxes West 2-2 out │
+    │ 6 Eels West 1-3 out │
+    """)
+
+  screen = editor.press("{down}\r")
+  expect screen.contains("Why Cats are in") and screen.contains("Division race: East")
+}
+
+test "a shared seed is marked as unresolved, with or without divisions" {
+  var editor = Editor("Most wins. The top 2 teams make the playoffs.")
+  screen = editor.press("4")
+  expect screen.contains("Seed Team Record Playoffs") and screen.contains("4 D 1-2 out")
+  expect screen.contains("T-1 unresolved B 2-1 undecided")
+}
+
+test "the Playoffs page names a tie for a division's first place, and gives no seeds" {
+  var editor = Editor.divided(unresolved_east)
+  screen = editor.press("4")
+  expect screen.contains("No seeds: nothing separates Ants, Bees and Cats for first place in East.")
+  expect screen.contains("- Dogs West winner 3-1 in")
+    and screen.contains("- Eels West 1-3 undecided")
+  expect screen.contains("- Bees East tied for first 2-2 undecided")
+  expect editor.press("{down}\r").contains("Why Ants are undecided")
+}
+
+test "with no playoff sentence, the page shows how to write one" {
+  var editor = Editor.divided(each("", "Most wins.", winners_sentence))
+  expect editor.press("4\r").contains("The top 6 teams make the playoffs.")
 }

@@ -1,0 +1,102 @@
+// Puts the working behind the playoffs into words, for the screen and for saved examples.
+import ./explain { Line, name_list }
+import ./league { League, Team }
+import ./playoffs { Contest, Entry, Playoffs, Stage, Status }
+import ./rule { Rule }
+import ./standings { Step }
+
+// Follows these teams through their divisions' races and the seeding, to whether they're in.
+pub fn working(season: League, rules: [Rule], seeded: Playoffs, teams: [Team]) -> List<Line> {
+  var parts = List<List<Line>>()
+  for contest in seeded.contests {
+    // A race that's unresolved holds up every team.
+    if not (contest.teams.any(team => teams.has(team)) or contest.is_unresolved_race()) { continue }
+
+    steps = contest.ranked.steps.filter(
+      tried => contest.stage is :race(_) or tried.tied.any(team => teams.has(team))
+    )
+    parts.push(contest_lines(season, rules, contest, steps, outcome_lines(season, contest)))
+  }
+
+  parts.push(verdict_lines(season, seeded, teams))
+  explain.paragraphs(parts)
+}
+
+// Puts some of a contest's steps under its title, with `ending` below them.
+fn contest_lines(
+  season: League,
+  rules: [Rule],
+  contest: Contest,
+  steps: [Step],
+  ending: [Line],
+) -> List<Line> {
+  lines = steps.flat_map(tried => explain.step_lines(season, rules, tried)) + ending
+  [Line { text: title(season, contest.stage), tone: :heading }]
+    + lines.map(line => Line { ..line, text: "  {line.text}" })
+}
+
+fn title(season: League, stage: Stage) -> Text {
+  match stage {
+    :whole_league => "Seeding, as in the standings"
+    :race(division) => "Division race: {season.division_names[division]}"
+    :winners => "Seeding the division winners"
+    :others => "Seeding the other teams, below the winners"
+  }
+}
+
+fn outcome_lines(season: League, contest: Contest) -> List<Line> {
+  var lines = explain.result_lines(season, contest.ranked, contest.teams)
+  if contest.stage is :race(_) and not contest.is_unresolved_race() {
+    winner = name_list(season, contest.first_place().teams)
+    lines.push(Line { text: "  {winner} win the division.", tone: :settled })
+  }
+
+  lines
+}
+
+// Says why there are no seeds, if there are none.
+pub fn hold_up(season: League, seeded: Playoffs) -> Line? {
+  var ties = List<Text>()
+  for race in seeded.contests {
+    if race.is_unresolved_race() and race.stage is :race(division) {
+      teams = name_list(season, race.first_place().teams)
+      ties.push("{teams} for first place in {season.division_names[division]}")
+    }
+  }
+
+  if ties.is_empty() { return none }
+  Line { text: "No seeds: nothing separates {ties.join(", or ")}.", tone: :unresolved }
+}
+
+fn verdict_lines(season: League, seeded: Playoffs, teams: [Team]) -> List<Line> {
+  var lines: List<Line> = [Line { text: Rule.playoffs(seeded.berths).wording(), tone: :heading }]
+  if hold_up(season, seeded) is some(reason) {
+    lines.push(Line { ..reason, text: "  {reason.text}" })
+  }
+
+  shown = seeded.entries.filter(entry => teams.has(entry.team))
+  for alike in shown.chunks_by(entry => (entry.seed, seeded.winners.has(entry.team))) {
+    tone = if alike[0].status is :undecided { explain.Tone.unresolved } else { explain.Tone.plain }
+    lines.push(Line { text: "  {verdict(season, seeded, alike)}.", tone })
+  }
+
+  lines
+}
+
+// `alike` is teams that have one seed, or that have none and are all winners or all not.
+fn verdict(season: League, seeded: Playoffs, alike: [Entry]) -> Text {
+  first = alike[0]
+  who = name_list(season, alike.map(entry => entry.team))
+  status = first.status.word
+  match first.seed {
+    some(seed) if first.status is :undecided => {
+      left = (seeded.berths - seed + 1).with_noun("place")
+      "{who} share seed {seed}, and are {status}, with {left} left for them"
+    }
+    some(seed) if first.is_shared => "{who} share seed {seed}, and are {status}"
+    some(seed) => "{who} take seed {seed}, and are {status}"
+    none if not seeded.winners.has(first.team) => "{who} are {status}"
+    none if first.status is :qualified => "{who} are in, as every division's winner has a place"
+    none => "{who} are {status}, as there are fewer places than divisions"
+  }
+}
