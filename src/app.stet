@@ -47,6 +47,8 @@ pub type App {
   pub question: Question? = none,
   pub save_request: SaveRequest? = none,
   pub notice: Line? = none,
+  // Whose in, out or undecided the last change to the rules altered.
+  pub readonly playoff_changes: Line? = none,
   pub page: Page = :sentence,
   pub selected: Size = 0,
   pub selected_team: Size = 0,
@@ -187,7 +189,9 @@ fn App.change_to(edit self, take book: Rulebook, selected: Size) {
 // Everything that follows from the rulebook is worked out again here.
 fn App.show(edit self, take book: Rulebook, selected: Size) {
   @standings = Frozen.of(@standings_by(book))
-  @playoffs = Frozen.of(@playoffs_by(book))
+  seeded = @playoffs_by(book)
+  @playoff_changes = seeding.changes(@league, @playoffs.value, seeded)
+  @playoffs = Frozen.of(seeded)
   @search = Frozen.of(Search.new())
   @notice = none
   @rulebook = book

@@ -126,3 +126,8 @@ pub fn Playoffs.tie_around(self, team: Team) -> List<Team> {
   race = @contests.first_where(contest => contest.first_place().teams.has(team)) else return [team]
   race.first_place().teams
 }
+
+// Returns each team's status, by its number.
+pub fn Playoffs.statuses(self) -> List<Status> {
+  @entries.sorted_by(entry => entry.team).map(entry => entry.status)
+}

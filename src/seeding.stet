@@ -100,3 +100,25 @@ fn verdict(season: League, seeded: Playoffs, alike: [Entry]) -> Text {
     none => "{who} are {status}, as there are fewer places than divisions"
   }
 }
+
+// Names each team whose in, out or undecided differs, or returns none if there's no such team.
+pub fn changes(season: League, before: Playoffs?, after: Playoffs?) -> Line? {
+  had = before?.statuses() else []
+  has = after?.statuses() else []
+  var by_change = Map<Text, List<Team>>()
+  for team in season.everyone() {
+    change = match (had.get(team), has.get(team)) {
+      (some(was), some(now)) if was != now => "go from {was.word} to {now.word}"
+      (none, some(now)) => "are now {now.word}"
+      (some(was), none) => "are no longer {was.word}"
+      else => continue
+    }
+
+    by_change.get_or_insert(change, []).push(team)
+  }
+
+  if by_change.is_empty() { return none }
+
+  sentences = by_change.map((change, teams) => "{name_list(season, teams)} {change}.")
+  Line { text: "Playoffs: {sentences.join(" ")}", tone: :unresolved }
+}

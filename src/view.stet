@@ -76,6 +76,7 @@ pub fn show(edit state: App, file: Path) {
   if state.draft is none {
     page_tabs(edit state)
     current_page(edit state)
+    if state.playoff_changes is some(changes) { short_note("changes", changes) }
     shortcuts(edit state)
   } else {
     draft_editor(edit state)
@@ -183,7 +184,15 @@ fn preview_lines(state: App, draft: Draft) -> List<Line> {
     return if draft.text.is_blank() { help } else { [problem] + help }
   }
 
-  sentence_effect(state.league, book, state.standings_by(book), draft.at)
+  seeded = state.playoffs_by(book)
+  var lines = sentence_effect(state.league, book, state.standings_by(book), draft.at)
+
+  // This goes just below how the sentence is read, where it's seen without scrolling.
+  if seeding.changes(state.league, state.playoffs.value, seeded) is some(changes) {
+    lines.insert(1, changes)
+  }
+
+  lines
 }
 
 fn page_tabs(edit state: App) {

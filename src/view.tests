@@ -282,3 +282,37 @@ test "with no playoff sentence, the page shows how to write one" {
   var editor = Editor.divided(each("", "Most wins.", winners_sentence))
   expect editor.press("4\r").contains("The top 6 teams make the playoffs.")
 }
+
+test "a draft, and then deleting it, names each team that it puts in or out" {
+  var editor = Editor.divided(rulebook_r)
+  expect editor.press("a{winners_sentence}")
+    .contains("Playoffs: Ants go from in to out. Cats go from out to in.")
+
+  _ = editor.press("\r")
+  expect editor.press("d").contains("Playoffs: Ants go from out to in. Cats go from in to out.")
+  expect not editor.press("aFewest losses.").contains("go from")
+}
+
+test "moving a sentence names the teams that it puts in or out, and only until the next change" {
+  var editor = Editor.divided(rulebook_r)
+  expect editor.press("{down}]")
+    .contains("Playoffs: Bees go from in to out. Cats go from out to in.")
+  expect not editor.press("]").contains("go from")
+}
+
+test "the playoff sentence itself changes every team" {
+  var editor = Editor.divided("Most wins.")
+  expect editor.press("aThe top 5 teams make the playoffs.\r")
+    .contains("Playoffs: Ants, Bees, Cats, Dogs and Foxes are now in. Eels are now out.")
+  expect editor.press("e{erase_line}The top 3 teams make the playoffs.")
+    .contains("Playoffs: Ants, Bees, Cats and Foxes go from in to undecided.")
+  expect editor.press("\rd").contains("Ants, Bees, Cats and Foxes are no longer undecided.")
+}
+
+test "a change that names many teams doesn't crowd out the page" {
+  games = List.filled_by(100, game => "Home{game} 1 Away{game} 0").join(",")
+  var editor = Editor("Most wins. The top 100 teams make the playoffs.", games)
+  screen = editor.press("2d")
+  expect screen.contains("Playoffs: Away0, Away1,") and screen.contains("T-1 Away11 0-1")
+  expect editor.press("\t\x1b[F").contains("Home99 go from")
+}
