@@ -17,7 +17,7 @@ pub fn sentence_lines(
   ranked: Standings,
   sentence: Size,
 ) -> List<Line> {
-  steps = ranked.steps.filter(tried => tried.sentence == sentence or tried.restarts_by(sentence))
+  steps = ranked.steps.filter(tried => tried.involves(sentence))
   if steps.is_empty() {
     return [Line { text: "No tie in these results needs this sentence." }]
   }
@@ -25,11 +25,11 @@ pub fn sentence_lines(
   paragraphs(steps.map(tried => step_lines(season, rules, tried)))
 }
 
-// Says in a few words what this sentence does to the standings.
-pub fn sentence_summary(rules: [Rule], ranked: Standings, sentence: Size) -> Text {
-  times = ranked.steps.count(tried => tried.relies_on(sentence))
+// Says in a few words what this sentence does in these steps.
+pub fn sentence_summary(rules: [Rule], steps: [Step], sentence: Size) -> Text {
+  times = steps.count(tried => tried.relies_on(sentence))
   if times == 0 {
-    is_tried = ranked.steps.any(tried => tried.sentence == sentence)
+    is_tried = steps.any(tried => tried.sentence == sentence)
     return if is_tried { "separates nobody" } else { "not needed" }
   }
 

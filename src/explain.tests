@@ -51,7 +51,7 @@ test "each sentence is summed up" {
   season = league_of(circle)
   rules = rules_of(restarting)
   ranked = standings.rank(season, rules)
-  expect List.filled_by(5, sentence => sentence_summary(rules, ranked, sentence))
+  expect List.filled_by(5, sentence => sentence_summary(rules, ranked.steps, sentence))
     == ["splits 1 tie", "splits 1 tie", "splits 1 tie", "used 1 time", "not needed"]
 }
 

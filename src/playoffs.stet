@@ -2,7 +2,7 @@
 import ./league { Division, League, Team }
 import ./meaning { Schedules }
 import ./rule { Berths, Rule }
-import ./standings { Place, Standings }
+import ./standings { Place, Standings, Step }
 import ./tally
 
 // Which teams are ranked together.
@@ -130,4 +130,12 @@ pub fn Playoffs.tie_around(self, team: Team) -> List<Team> {
 // Returns each team's status, by its number.
 pub fn Playoffs.statuses(self) -> List<Status> {
   @entries.sorted_by(entry => entry.team).map(entry => entry.status)
+}
+
+pub fn Playoffs.steps_involving(self, sentence: Size) -> List<Step> {
+  @contests.flat_map(contest => contest.ranked.steps.filter(tried => tried.involves(sentence)))
+}
+
+pub fn Playoffs.relies_on(self, sentence: Size) -> Bool {
+  @contests.any(contest => contest.ranked.relies_on(sentence))
 }

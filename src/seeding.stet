@@ -3,7 +3,7 @@ import ./explain { Line, name_list }
 import ./league { League, Team }
 import ./playoffs { Contest, Entry, Playoffs, Stage, Status }
 import ./rule { Rule }
-import ./standings { Step }
+import ./standings { Standings, Step }
 
 // Follows these teams through their divisions' races and the seeding, to whether they're in.
 pub fn working(season: League, rules: [Rule], seeded: Playoffs, teams: [Team]) -> List<Line> {
@@ -20,6 +20,67 @@ pub fn working(season: League, rules: [Rule], seeded: Playoffs, teams: [Team]) -
 
   parts.push(verdict_lines(season, seeded, teams))
   explain.paragraphs(parts)
+}
+
+// Explains what this sentence does in the standings, and then in the playoffs.
+pub fn sentence_lines(
+  season: League,
+  rules: [Rule],
+  ranked: Standings,
+  seeded: Playoffs?,
+  sentence: Size,
+) -> List<Line> {
+  if rules[sentence] is :playoffs(_) | :winners_first {
+    if seeded is some(found) { return working(season, rules, found, season.everyone()) }
+
+    text = "This does nothing without a sentence such as \"The top 6 teams make the playoffs.\""
+    return [Line { text, tone: :unresolved }]
+  }
+
+  var parts = List<List<Line>>()
+  if seeded is some(found) {
+    for contest in found.contests {
+      if contest.stage is :whole_league { continue }  // Its steps are those of the standings.
+
+      steps = contest.ranked.steps.filter(tried => tried.involves(sentence))
+      if not steps.is_empty() { parts.push(contest_lines(season, rules, contest, steps, [])) }
+    }
+  }
+
+  if parts.is_empty() or ranked.steps.any(tried => tried.involves(sentence)) {
+    parts.insert(0, explain.sentence_lines(season, rules, ranked, sentence))
+  }
+
+  explain.paragraphs(parts)
+}
+
+// Says in a few words what this sentence does to the standings, or else to the playoffs.
+pub fn sentence_summary(
+  rules: [Rule],
+  ranked: Standings,
+  seeded: Playoffs?,
+  sentence: Size,
+) -> Text {
+  match (rules[sentence], seeded) {
+    (:winners_first, none) => "does nothing"
+    (:winners_first, some(found)) => found.winners.size.with_noun("winner")
+    (:playoffs(_), some(found)) => status_counts(found)
+    (_, some(found)) if not ranked.relies_on(sentence) => {
+      steps =
+        ranked.steps.filter(tried => tried.involves(sentence)) + found.steps_involving(sentence)
+      summary = explain.sentence_summary(rules, steps, sentence)
+      if found.relies_on(sentence) { "playoffs: {summary}" } else { summary }
+    }
+    else => explain.sentence_summary(rules, ranked.steps, sentence)
+  }
+}
+
+fn status_counts(seeded: Playoffs) -> Text {
+  Status.all
+    .map(status => (seeded.entries.count(entry => entry.status == status), status))
+    .filter(((count, _)) => count > 0)
+    .map(((count, status)) => "{count} {status.word}")
+    .join(", ")
 }
 
 // Puts some of a contest's steps under its title, with `ending` below them.

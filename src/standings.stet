@@ -463,6 +463,11 @@ pub fn Step.relies_on(self, sentence: Size) -> Bool {
   (@separates() and @sentence == sentence) or @restarts_by(sentence)
 }
 
+// Whether this step tried that sentence, or went on as it says.
+pub fn Step.involves(self, sentence: Size) -> Bool {
+  @sentence == sentence or @restarts_by(sentence)
+}
+
 // Returns the sentence that the teams who are still level go to, if the rulebook says.
 fn Step.resumes_at(self) -> Size? {
   match @next {

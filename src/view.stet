@@ -151,7 +151,7 @@ fn rules_list(edit state: App) {
     at => ui.row(gap: 1, () => {
       ui.label("{at + 1}.")
       ui.text(sentences[at].text, width: :fill)
-      ui.label(explain.sentence_summary(rules, state.standings, at), style: muted)
+      ui.label(seeding.sentence_summary(rules, state.standings, state.playoffs, at), style: muted)
     }),
   )
   if state.draft is none { state.selected = selected }
@@ -185,7 +185,7 @@ fn preview_lines(state: App, draft: Draft) -> List<Line> {
   }
 
   seeded = state.playoffs_by(book)
-  var lines = sentence_effect(state.league, book, state.standings_by(book), draft.at)
+  var lines = sentence_effect(state.league, book, state.standings_by(book), seeded, draft.at)
 
   // This goes just below how the sentence is read, where it's seen without scrolling.
   if seeding.changes(state.league, state.playoffs.value, seeded) is some(changes) {
@@ -231,7 +231,8 @@ fn sentence_page(state: App) {
     )
   }
 
-  lines = sentence_effect(state.league, state.rulebook, state.standings, state.selected)
+  lines =
+    sentence_effect(state.league, state.rulebook, state.standings, state.playoffs, state.selected)
   ui.panel("What sentence {state.selected + 1} does", height: :fill, padding: (1, 0), () => {
     scrolling_lines("sentence {state.selected}", lines)
   })
@@ -241,10 +242,11 @@ fn sentence_effect(
   season: League,
   book: Rulebook,
   ranked: Standings,
+  seeded: Playoffs?,
   sentence: Size,
 ) -> List<Line> {
   reads_as = Line { text: "Reads as: {book.sentences[sentence].rule.wording()}", tone: :muted }
-  [reads_as] + explain.sentence_lines(season, book.rules(), ranked, sentence)
+  [reads_as] + seeding.sentence_lines(season, book.rules(), ranked, seeded, sentence)
 }
 
 fn scrolling_lines(name: Str, lines: [Line]) {

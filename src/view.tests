@@ -316,3 +316,23 @@ test "a change that names many teams doesn't crowd out the page" {
   expect screen.contains("Playoffs: Away0, Away1,") and screen.contains("T-1 Away11 0-1")
   expect editor.press("\t\x1b[F").contains("Home99 go from")
 }
+
+test "a sentence that only a division's race needs is shown as needed, with that working" {
+  var editor = Editor.divided(rulebook_r)
+  expect editor.press("").contains("3. Most points. not needed")
+  _ = editor.press("{down}{down}{down}{down}a{winners_sentence}\r")
+
+  screen = editor.press("\x1b[H{down}{down}")
+  expect screen.contains("3. Most points. playoffs: splits 1 tie")
+  expect screen.contains("Division race: East") and screen.contains("Separates Cats > Ants > Bees")
+  expect screen.contains("playoffs. 3 in, 3 out") and screen.contains("top seeds. 2 winners")
+  expect not screen.contains("No tie in these results needs")
+}
+
+test "division winners do nothing without a number of places, and the editor says so" {
+  var editor = Editor.divided("Most wins.")
+  expect editor.press("a{winners_sentence}")
+    .contains("This does nothing without a sentence such as")
+  screen = editor.press("\r")
+  expect screen.contains("top seeds. does nothing") and screen.contains("This does nothing without")
+}
