@@ -79,12 +79,18 @@ pub fn App.is_searching(self) -> Bool { not @search.is_done(@league) }
 
 pub fn App.continue_search(edit self) {
   // A flip takes about as many steps as the real results do, and each reads its teams' games.
-  seasons_per_flip = max(@standings.steps.sum(tried => tried.tied.size) / @league.names.size, 1)
+  var work = @standings.work()
+  if @playoffs.value is some(seeded) {
+    work += seeded.contests.sum(contest => contest.ranked.work())
+  }
+
+  seasons_per_flip = max(work / @league.names.size, 1)
   var search = @search.value
   search.advance(
     @league,
     @rulebook.rules(),
     @standings,
+    @playoffs.value,
     games_per_turn.ceil_div(seasons_per_flip * @league.games.size),
   )
   @search = Frozen.of(search)
@@ -117,15 +123,22 @@ pub fn App.explain_finding(edit self) {
   rules = @rulebook.rules()
   ranked = standings.rank(flipped, rules)
 
+  var parts = List<List<Line>>()
+  in_playoffs = finding.ties.filter(tie => tie.stake is not :place).flat_map(tie => tie.teams)
+  if not in_playoffs.is_empty() and playoffs.decide(flipped, rules) is some(seeded) {
+    parts.push(seeding.working(flipped, rules, seeded, in_playoffs + finding.undecided))
+  }
+
   // Two unresolved ties may have come from one larger tie, which is only explained once.
-  var ties = List<List<Line>>()
   for tie in finding.ties {
-    ties.push_unique(explain.tie_lines(flipped, rules, ranked, ranked.tie_around(tie.teams)))
+    if tie.stake is :place {
+      parts.push_unique(explain.tie_lines(flipped, rules, ranked, ranked.tie_around(tie.teams)))
+    }
   }
 
   @working = Frozen.of(Working {
     title: "If {finding.flip.describe(@league)}",
-    lines: explain.paragraphs(ties),
+    lines: explain.paragraphs(parts),
   })
 }
 

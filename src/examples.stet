@@ -28,7 +28,7 @@ pub fn choose(season: League, rules: [Rule], search: Search) -> List<Example> {
   var shown = List<List<Team>>()
   for finding in search.findings {
     for tie in finding.ties {
-      if shown.size < max_flipped_ties and not shown.has(tie.teams) {
+      if tie.stake is :place and shown.size < max_flipped_ties and not shown.has(tie.teams) {
         shown.push(tie.teams)
         examples.push(unresolved_tie(season, rules, finding.flip, tie.teams))
       }

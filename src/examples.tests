@@ -1,8 +1,15 @@
 import ./helpers { SmallDivisions, SmallGame, league_for, league_of, rules_of }
+import ./playoffs
 
 fn examples_for(season: League, rules: [Rule]) -> List<Example> {
   var search = Search.new()
-  search.advance(season, rules, standings.rank(season, rules), season.games.size)
+  search.advance(
+    season,
+    rules,
+    standings.rank(season, rules),
+    playoffs.decide(season, rules),
+    season.games.size,
+  )
   choose(season, rules, search)
 }
 

@@ -1,19 +1,23 @@
 // Flips one result at a time, to find the ties that the rules wouldn't have settled.
 import ./explain
-import ./league { Game, League }
+import ./league { Game, League, Team }
+import ./playoffs { Playoffs }
 import ./rule { Rule }
-import ./standings { Place, Standings }
+import ./standings { Standings }
+import ./ties { Tie }
 
 // The game at this position, as it might have ended.
 pub data Flip { at: Size, game: Game }
 
 // A flip, and the unresolved ties that it causes. Ties that the real results have are left out.
-pub data Finding { flip: Flip, ties: List<Place> }
+// `undecided` is the teams that it makes newly undecided for the playoffs.
+pub data Finding { flip: Flip, ties: List<Tie>, undecided: List<Team> }
 
 // A search goes through the games a few at a time, so that a long season doesn't freeze the screen.
 pub type Search {
   pub readonly games_done: Size = 0,
   pub readonly flips_tried: Size = 0,
+  // Those that make a team newly undecided come first.
   pub readonly findings: List<Finding> = [],
   // For each sentence, the first flip in which it has an effect.
   pub readonly first_uses: Map<Size, Flip> = Map(),
@@ -23,17 +27,25 @@ pub fn Search.new() -> Search { Search {} }
 
 pub fn Search.is_done(self, season: League) -> Bool { @games_done == season.games.size }
 
-// Tries up to `game_count` more games. `real` is the standings that the real results give.
-pub fn Search.advance(edit self, season: League, rules: [Rule], real: Standings, game_count: Size) {
-  known = real.unresolved().map(tie => tie.teams)
+// Tries up to `game_count` more games. The real results give `real` and `real_playoffs`.
+pub fn Search.advance(
+  edit self,
+  season: League,
+  rules: [Rule],
+  real: Standings,
+  real_playoffs: Playoffs?,
+  game_count: Size,
+) {
+  known = ties.all(real, real_playoffs)
+  statuses = real_playoffs?.statuses() else []
   end = min(@games_done + game_count, season.games.size)
   var flipped = season
   for at in @games_done..end {
     for game in other_endings(season.games[at]) {
       flipped.games[at] = game
       ranked = standings.rank(flipped, rules)
-      ties = ranked.unresolved().filter(tie => not known.has(tie.teams))
-      if not ties.is_empty() { @findings.push(Finding { flip: Flip { at, game }, ties }) }
+      seeded = playoffs.decide(flipped, rules)
+      @note_finding(Finding(Flip { at, game }, known, statuses, ranked, seeded))
       @note_uses(rules.size, ranked, Flip { at, game })
       @flips_tried += 1
     }
@@ -42,6 +54,50 @@ pub fn Search.advance(edit self, season: League, rules: [Rule], real: Standings,
   }
 
   @games_done = end
+}
+
+// The real results have the ties `known`, and give the teams these `statuses`.
+fn Finding.new(
+  flip: Flip,
+  known: [Tie],
+  statuses: [playoffs.Status],
+  ranked: Standings,
+  seeded: Playoffs?,
+) -> Finding {
+  var in_standings = ties.in_standings(ranked).filter(tie => not known.has(tie))
+  found = seeded else return Finding { flip, ties: in_standings, undecided: [] }
+  undecided = found.entries
+    .filter(entry => entry.status is :undecided and statuses[entry.team] is not :undecided)
+    .map(entry => entry.team)
+    .sorted()
+
+  // A tie that the real results have is only blamed if it's why a team is newly undecided.
+  all = ties.in_playoffs(found)
+  var in_playoffs = all.filter(tie => {
+    not known.any(other => other.is_like(tie))
+      or (tie.stake is :seed(_) and tie.teams.any(team => undecided.has(team)))
+  })
+
+  if in_playoffs.is_empty() and not undecided.is_empty() { in_playoffs = all }
+
+  // If the seeds are just the standings, a tie in both is one tie.
+  if found.follow_the_standings() {
+    in_standings.retain(tie => not in_playoffs.any(other => other.teams == tie.teams))
+  }
+
+  Finding { flip, ties: in_playoffs + in_standings, undecided }
+}
+
+fn Search.note_finding(edit self, take finding: Finding) {
+  if finding.ties.is_empty() { return }
+
+  at = if finding.is_marked() {
+    @findings.partition_point(other => other.is_marked())
+  } else {
+    @findings.size
+  }
+
+  @findings.insert(at, finding)
 }
 
 fn Search.note_uses(edit self, sentence_count: Size, ranked: Standings, flip: Flip) {
@@ -79,6 +135,10 @@ pub fn Flip.describe(self, season: League) -> Text {
   "{winner.0} had beaten {loser.0} {winner.1} to {loser.1}{week}{instead}"
 }
 
-pub fn Finding.tied_names(self, season: League) -> Text {
-  @ties.map(tie => explain.name_list(season, tie.teams)).join(", or ")
+pub fn Finding.is_marked(self) -> Bool { not @undecided.is_empty() }
+
+// Returns what marks the flip, if it makes some team newly undecided.
+pub fn Finding.mark(self, season: League) -> Text? {
+  if not @is_marked() { return none }
+  "{explain.name_list(season, @undecided)} would become undecided"
 }

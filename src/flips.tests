@@ -1,11 +1,15 @@
-import ./helpers { SmallDivisions, SmallGame, league_for, league_of, rules_of, small_league }
+import ./helpers {
+  SmallDivisions, SmallGame, league_for, SmallBerths, divided_league, league_of, rulebook_r,
+  rules_of, season_p, winners_sentence, with_playoffs, small_league,
+}
 import ./model
 import ./results
 
 fn searched(season: League, rules: [Rule], games_at_once: Size) -> Search {
   real = standings.rank(season, rules)
+  seeded = playoffs.decide(season, rules)
   var search = Search.new()
-  while not search.is_done(season) { search.advance(season, rules, real, games_at_once) }
+  while not search.is_done(season) { search.advance(season, rules, real, seeded, games_at_once) }
   search
 }
 
@@ -38,16 +42,84 @@ test "the search finds the same flips as the model, in batches of any size" (
   rules: List<Rule>,
   batch: u8,
 ) {
-  season = league_for(rules, games.first_items(12), divisions)
-  flipped = model.flipped_seasons(season.games)
-  expected = flipped
-    .map(flip => (Flip { at: flip.at, game: flip.game }, model.new_ties(season, rules, flip)))
-    .filter(((_, ties)) => not ties.is_empty())
+  expect_the_models_flips(league_for(rules, games.first_items(12), divisions), rules, batch)
+}
 
+fn expect_the_models_flips(season: League, rules: [Rule], batch: u8) {
   search = searched(season, rules, Int(batch) + 1)
-  expect search.flips_tried == flipped.size
-  expect search.findings.map(finding => (finding.flip, finding.ties.map(tie => tie.teams)))
-    == expected
+  expect search.flips_tried == model.flipped_seasons(season.games).size
+  expect search.findings == model.listed_flips(season, rules).map(flip => Finding {
+    flip: Flip { at: flip.at, game: flip.game },
+    ties: model.new_ties(season, rules, flip),
+    undecided: model.newly_undecided(season, rules, flip),
+  })
+
+  // No flip that puts a team's playoff place in doubt goes unmarked.
+  expect search.findings.count(finding => finding.is_marked())
+    == model.flipped_seasons(season.games)
+      .count(flip => not model.newly_undecided(season, rules, flip).is_empty())
+}
+
+test "the search finds the same playoff ties as the model" (
+  games: List<SmallGame>,
+  divisions: SmallDivisions,
+  drawn: List<Rule>,
+  berths: SmallBerths,
+  batch: u8,
+) {
+  rules = with_playoffs(rules_of("Most wins.") + drawn, berths, winners_first: each(false, true))
+  expect_the_models_flips(divided_league(games.first_items(12), divisions), rules, batch)
+}
+
+// Writes each flip that's listed as in "A had beaten B 2 to 1: A and B for seed 1 (A and B …)".
+fn listed(season: League, sentences: Str) -> List<Text> {
+  searched(season, rules_of(sentences), 100).findings.map(finding => {
+    mark = if finding.mark(season) is some(words) { " ({words})" } else { "" }
+    "{finding.flip.describe(season)}: {ties.describe(season, finding.ties)}{mark}"
+  })
+}
+
+test "a flip is listed for a tie that only the seeding has" {
+  season = results.parse(season_p)
+  expect listed(season, rulebook_r).is_empty()
+  expect listed(season, rulebook_r + winners_sentence) == [
+    "Cats had beaten Dogs 100 to 90 in week 1: Bees and Dogs for seed 3 "
+      + "(Bees and Dogs would become undecided)",
+  ]
+
+  // With two places, they're both out.
+  expect listed(season, rulebook_r.replace("3", "2") + winners_sentence).is_empty()
+}
+
+test "a tie that the real results have is listed if a flip moves it to the last place" {
+  // B and C have 5 points each, behind A's 9. The first flip takes D from 2 to 7, and A to 4.
+  games = "A 6 D 1, A 3 B 5, C 5 D 1"
+  expect not listed(league_of(games), "Most points. The top 3 teams make the playoffs.")
+    .any(line => line.starts_with("D had beaten A"))
+
+  // Now A stays ahead too, so B and C slip from seed 2 to seed 3.
+  expect listed(league_of("{games}, A 9 E 0"), "Most points. The top 3 teams make the playoffs.")[0]
+    == "D had beaten A 6 to 1: B and C for seed 3 (B and C would become undecided)"
+}
+
+test "a division's first place is listed when it's newly unresolved, or holds up another team" {
+  sentences = "Most wins. The top 3 teams make the playoffs. {winners_sentence}"
+  lines = listed(results.parse(season_p), sentences)
+  expect lines.has(
+    "Eels had beaten Dogs 90 to 70 in week 3: Dogs, Eels and Foxes for first place in West, "
+      + "or Ants, Bees, Cats, Dogs, Eels and Foxes in the standings (Dogs would become undecided)"
+  )
+
+  // The East is unresolved either way, but only the West's winner is in.
+  season = League {
+    ..league_of("A 0 B 0, C 1 D 0"),
+    division_names: ["East", "West"],
+    divisions: [0, 0, 1, 1],
+  }
+
+  expect listed(season, sentences.replace("Most wins", "Most points"))[0]
+    == "D had beaten C 1 to 0: A and B for first place in East, or A, B and C in the standings "
+      + "(C would become undecided)"
 }
 
 test "a flip names its week, so that it can be found in the results" {

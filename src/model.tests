@@ -2,6 +2,7 @@
 // program.
 import ./league { Game, League, Points, Team }
 import ./rule { Comparison, Restart, Rule }
+import ./ties { Stake, Tie }
 
 // Returns how many teams finish ahead of this one.
 pub fn teams_ahead(season: League, rules: [Rule], team: Team) -> Int {
@@ -181,7 +182,7 @@ pub fn flipped_seasons(games: [Game]) -> List<FlippedSeason> {
 }
 
 // Returns each set of teams that the flip leaves level and the real results don't, best first.
-pub fn new_ties(season: League, rules: [Rule], flipped: FlippedSeason) -> List<List<Team>> {
+fn new_places(season: League, rules: [Rule], flipped: FlippedSeason) -> List<List<Team>> {
   known = ties(season, rules)
   ties(League { ..season, games: flipped.games }, rules).filter(tie => not known.has(tie))
 }
@@ -190,4 +191,52 @@ fn ties(season: League, rules: [Rule]) -> List<List<Team>> {
   teams = List.filled_by(season.names.size, team => Team(team))
   ahead = teams.map(team => teams_ahead(season, rules, team))
   teams.map(count => teams.filter(team => ahead[team] == count)).filter(level => level.size > 1)
+}
+
+// Returns the teams that are undecided after the flip, and aren't in the real results.
+pub fn newly_undecided(season: League, rules: [Rule], flipped: FlippedSeason) -> List<Team> {
+  if not rules.any(other => other is :playoffs(_)) { return [] }
+
+  before = playoffs_of(season, rules).statuses
+  after = playoffs_of(League { ..season, games: flipped.games }, rules).statuses
+  season.everyone().filter(team => after[team] == "undecided" and before[team] != "undecided")
+}
+
+// Returns all the ties that the flip is listed for, with those in the playoffs first.
+pub fn new_ties(season: League, rules: [Rule], flipped: FlippedSeason) -> List<Tie> {
+  places = new_places(season, rules, flipped).map(teams => Tie { stake: :place, teams })
+  if not rules.any(other => other is :playoffs(_)) { return places }
+
+  before = playoffs_of(season, rules)
+  after = playoffs_of(League { ..season, games: flipped.games }, rules)
+  undecided = newly_undecided(season, rules, flipped)
+  races = after.leaders.filter(teams => teams.size > 1)
+  new_races = races.filter(teams => not before.leaders.has(teams))
+  var found = (if new_races.is_empty() and undecided.size > 0 { races } else { new_races }).map(
+    teams => Tie { stake: :first_in(season.divisions[teams[0]]), teams }
+  )
+  for (seed, teams) in shared_seeds(after) {
+    is_new = shared_seeds(before).all(known => known.1 != teams)
+    if is_new or teams.any(team => undecided.has(team)) {
+      found.push(Tie { stake: :seed(seed), teams })
+    }
+  }
+
+  is_one_tie = not rules.has(:winners_first)
+  found + places.filter(tie => not (is_one_tie and found.any(other => other.teams == tie.teams)))
+}
+
+// Returns each seed within the playoffs that several teams have.
+fn shared_seeds(found: Playoffs) -> List<(Size, List<Team>)> {
+  teams = List.filled_by(found.seeds.size, team => Team(team))
+  teams
+    .map(above => (Size(above + 1), teams.filter(team => found.seeds[team] == above + 1)))
+    .filter(((seed, level)) => seed <= found.berths and level.size > 1)
+}
+
+// Returns the flips that leave a tie, with those that make a team newly undecided first.
+pub fn listed_flips(season: League, rules: [Rule]) -> List<FlippedSeason> {
+  flipped_seasons(season.games)
+    .filter(flip => not new_ties(season, rules, flip).is_empty())
+    .sorted_by(flip => newly_undecided(season, rules, flip).is_empty())
 }

@@ -132,6 +132,10 @@ pub fn Playoffs.statuses(self) -> List<Status> {
   @entries.sorted_by(entry => entry.team).map(entry => entry.status)
 }
 
+pub fn Playoffs.follow_the_standings(self) -> Bool {
+  @contests.any(contest => contest.stage is :whole_league)
+}
+
 pub fn Playoffs.steps_involving(self, sentence: Size) -> List<Step> {
   @contests.flat_map(contest => contest.ranked.steps.filter(tried => tried.involves(sentence)))
 }

@@ -4,6 +4,7 @@ import ./document
 import ./examples
 import ./explain { Line }
 import ./storage
+import ./ties
 
 // Returns whether it saved. With `overwrites`, it replaces rules that someone else has changed.
 pub fn save(edit state: App, file: Path, overwrites: Bool = false) -> Bool {
@@ -14,7 +15,9 @@ pub fn save(edit state: App, file: Path, overwrites: Bool = false) -> Bool {
   book = state.rulebook
   worked = examples.choose(season, book.rules(), state.search)
   tie_notes = state.search.findings.map(finding => {
-    "If {finding.flip.describe(season)}, nothing separates {finding.tied_names(season)}."
+    tied = ties.describe(season, finding.ties)
+    mark = if finding.mark(season) is some(words) { " **{words}.**" } else { "" }
+    "If {finding.flip.describe(season)}, nothing separates {tied}.{mark}"
   })
 
   storage.save_rulebook(

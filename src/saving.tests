@@ -189,7 +189,33 @@ fn flip_words(season: League, flip: model.FlippedSeason) -> Text {
 
 fn tie_words(season: League, tie: [Team]) -> Text {
   names = tie.map(team => season.names[team])
+  if names.size == 1 { return names[0] }
   "{names[..names.size - 1].join(", ")} and {names[names.size - 1]}"
+}
+
+fn stake_words(season: League, tie: ties.Tie) -> Text {
+  match tie.stake {
+    :place => ""
+    :first_in(_) => " for first place in {season.division_names[season.divisions[tie.teams[0]]]}"
+    :seed(seed) => " for seed {seed}"
+  }
+}
+
+fn note_words(
+  season: League,
+  flip: model.FlippedSeason,
+  found: [ties.Tie],
+  undecided: [Team],
+) -> Text {
+  tied = found.map(tie => {
+    is_other = tie.stake is :place and found[0].stake is not :place
+    tie_words(season, tie.teams)
+      + if is_other { " in the standings" } else { stake_words(season, tie) }
+  })
+
+  note = "If {flip_words(season, flip)}, nothing separates {tied.join(", or ")}."
+  if undecided.is_empty() { return note }
+  "{note} **{tie_words(season, undecided)} would become undecided.**"
 }
 
 // The example shows `outcome`, and its games are some of the flipped season's.
@@ -208,12 +234,14 @@ fn expect_to_show(
 // Compares the file's flips, and the ties that it works out, with those that the model finds.
 fn expect_the_models_ties(file: Str, season: League, rules: [Rule]) {
   var notes = List<Text>(), first_flips = Map<Text, model.FlippedSeason>()
-  for flip in model.flipped_seasons(season.games) {
-    ties = model.new_ties(season, rules, flip).map(tie => tie_words(season, tie))
-    if ties.is_empty() { continue }
-
-    notes.push("If {flip_words(season, flip)}, nothing separates {ties.join(", or ")}.")
-    for tie in ties { _ = first_flips.get_or_insert(tie, flip) }
+  for flip in model.listed_flips(season, rules) {
+    found = model.new_ties(season, rules, flip)
+    notes.push(note_words(season, flip, found, model.newly_undecided(season, rules, flip)))
+    for tie in found {
+      if tie.stake is :place {
+        _ = first_flips.get_or_insert(tie_words(season, tie.teams), flip)
+      }
+    }
   }
 
   expect listed_flips(file) == notes

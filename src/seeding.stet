@@ -4,6 +4,7 @@ import ./league { League, Team }
 import ./playoffs { Contest, Entry, Playoffs, Stage, Status }
 import ./rule { Rule }
 import ./standings { Standings, Step }
+import ./ties
 
 // Follows these teams through their divisions' races and the seeding, to whether they're in.
 pub fn working(season: League, rules: [Rule], seeded: Playoffs, teams: [Team]) -> List<Line> {
@@ -38,10 +39,8 @@ pub fn sentence_lines(
   }
 
   var parts = List<List<Line>>()
-  if seeded is some(found) {
+  if seeded is some(found) and not found.follow_the_standings() {
     for contest in found.contests {
-      if contest.stage is :whole_league { continue }  // Its steps are those of the standings.
-
       steps = contest.ranked.steps.filter(tried => tried.involves(sentence))
       if not steps.is_empty() { parts.push(contest_lines(season, rules, contest, steps, [])) }
     }
@@ -117,16 +116,9 @@ fn outcome_lines(season: League, contest: Contest) -> List<Line> {
 
 // Says why there are no seeds, if there are none.
 pub fn hold_up(season: League, seeded: Playoffs) -> Line? {
-  var ties = List<Text>()
-  for race in seeded.contests {
-    if race.is_unresolved_race() and race.stage is :race(division) {
-      teams = name_list(season, race.first_place().teams)
-      ties.push("{teams} for first place in {season.division_names[division]}")
-    }
-  }
-
-  if ties.is_empty() { return none }
-  Line { text: "No seeds: nothing separates {ties.join(", or ")}.", tone: :unresolved }
+  races = ties.in_playoffs(seeded).filter(tie => tie.stake is :first_in(_))
+  if races.is_empty() { return none }
+  Line { text: "No seeds: nothing separates {ties.describe(season, races)}.", tone: :unresolved }
 }
 
 fn verdict_lines(season: League, seeded: Playoffs, teams: [Team]) -> List<Line> {

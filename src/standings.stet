@@ -530,3 +530,6 @@ pub fn Standings.first_split(self) -> Step? { @steps.first_where(tried => tried.
 pub fn Standings.relies_on(self, sentence: Size) -> Bool {
   @steps.any(tried => tried.relies_on(sentence))
 }
+
+// How many times a step looked at a team.
+pub fn Standings.work(self) -> Int { @steps.sum(tried => tried.tied.size) }

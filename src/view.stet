@@ -9,6 +9,7 @@ import ./rulebook { Rulebook }
 import ./saving
 import ./standings { Entry, Standings }
 import ./tally { Tally }
+import ./ties
 import ./seeding
 
 const muted = Style { dim: true }
@@ -121,7 +122,8 @@ fn title_line(state: App) {
 }
 
 fn verdict(state: App) {
-  real_ties = state.standings.unresolved().size
+  // The same teams may be tied both in the standings and in the playoffs.
+  real_ties = Set.of(ties.all(state.standings, state.playoffs).map(tie => tie.teams)).size
   near_ties = state.search.findings.size
   if real_ties > 0 {
     ui.label(real_ties.with_noun("unresolved tie"), style: warning)
@@ -363,9 +365,12 @@ fn flips_page(edit state: App) {
   ui.autofocus("flips")
   state.selected_finding = ui.list("flips", findings.size, state.selected_finding, at => {
     finding = findings[at]
-    ties = finding.tied_names(state.league)
-    ui.text("If {finding.flip.describe(state.league)}")
-    indented_line(Line { text: "  nothing separates {ties}", tone: :unresolved })
+    tied = ties.describe(state.league, finding.ties)
+    ui.text("{if finding.is_marked() { "! " } else { "" }}If {finding.flip.describe(state.league)}")
+    indented_line(Line { text: "  nothing separates {tied}", tone: :unresolved })
+    if finding.mark(state.league) is some(mark) {
+      indented_line(Line { text: "  {mark}", tone: :unresolved })
+    }
   })
 }
 

@@ -336,3 +336,28 @@ test "division winners do nothing without a number of places, and the editor say
   screen = editor.press("\r")
   expect screen.contains("top seeds. does nothing") and screen.contains("This does nothing without")
 }
+
+test "a flip that makes teams undecided is marked, and Enter shows their races and seeding" {
+  var editor = Editor.divided(rulebook_r + winners_sentence)
+  expect editor.wait().contains("1 flip leaves a tie")
+  expect editor.press("3").contains("""
+    │ ! If Cats had beaten Dogs 100 to 90 in week 1 │
+    │ nothing separates Bees and Dogs for seed 3 │
+    │ Bees and Dogs would become undecided │
+    """)
+
+  editor.session.resize((80, 100))
+  screen = editor.press("\r")
+  expect screen.contains("Cats win the division.") and screen.contains("Foxes win the division.")
+  expect screen.contains("Skipped: Bees played none of the others.")
+  expect screen.contains("Bees 350 scored") and screen.contains("Dogs 350 scored")
+  expect screen.contains("Bees and Dogs share seed 3, and are undecided, with 1 place left")
+}
+
+test "the title counts a tie that only the playoffs have" {
+  flipped = season_p.replace("Cats,90,Dogs,100", "Cats,100,Dogs,90")
+  expect not Editor.divided(rulebook_r, flipped).press("").contains("unresolved tie")
+  expect Editor.divided(rulebook_r + winners_sentence, flipped)
+    .press("")
+    .contains("1 unresolved tie")
+}
