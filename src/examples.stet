@@ -2,9 +2,12 @@
 import ./explain { Line }
 import ./flips { Flip, Search }
 import ./league { League, Team }
+import ./playoffs
 import ./results
 import ./rule { Rule }
+import ./seeding
 import ./standings { Standings }
+import ./ties { Tie }
 
 // A weak rulebook leaves a tie after almost any flip, and nobody would read them all.
 const max_flipped_ties = 5
@@ -12,25 +15,31 @@ const max_flipped_ties = 5
 // `results` is a whole results file, from which the rules give this `working`.
 pub data Example { title: Text, working: List<Line>, results: Text }
 
-// Works out the real standings, each sentence that only a flip brings into play, and the first few
-// ties that a flip leaves unresolved.
+// Works out the real standings and playoffs, each sentence that only a flip brings into play, and
+// the first few ties that a flip leaves unresolved.
 pub fn choose(season: League, rules: [Rule], search: Search) -> List<Example> {
   proved require search.is_done(season)
 
   real = standings.rank(season, rules)
   var examples: List<Example> = [whole_league(season, rules, real)]
+  seeded = playoffs.decide(season, rules)
+  if seeded is not none {
+    examples.push(playoff_example("The real playoffs", season, rules, season.everyone()))
+  }
+
   for sentence in 0..rules.size {
-    if not real.relies_on(sentence) and search.first_uses.get(sentence) is some(flip) {
+    if not playoffs.is_needed(real, seeded, sentence)
+        and search.first_uses.get(sentence) is some(flip) {
       examples.push(sentence_at_work(season, rules, flip, sentence))
     }
   }
 
-  var shown = List<List<Team>>()
+  var shown = List<Tie>()
   for finding in search.findings {
     for tie in finding.ties {
-      if tie.stake is :place and shown.size < max_flipped_ties and not shown.has(tie.teams) {
-        shown.push(tie.teams)
-        examples.push(unresolved_tie(season, rules, finding.flip, tie.teams))
+      if shown.size < max_flipped_ties and not shown.any(other => other.is_like(tie)) {
+        shown.push(tie)
+        examples.push(unresolved_tie(season, rules, finding.flip, tie))
       }
     }
   }
@@ -49,17 +58,31 @@ fn whole_league(season: League, rules: [Rule], real: Standings) -> Example {
 fn sentence_at_work(season: League, rules: [Rule], flip: Flip, sentence: Size) -> Example {
   flipped = flip.applied_to(season)
   ranked = standings.rank(flipped, rules)
-  tried = ranked.steps.first_where(candidate => candidate.relies_on(sentence))
-    else panic("the search saw it used")
   title = "Sentence {sentence + 1} would be needed if {flip.describe(season)}"
+
+  // The search saw it used, so if that wasn't in the standings, it was in the playoffs.
+  tried = ranked.steps.first_where(candidate => candidate.relies_on(sentence))
+    else return playoff_example(title, flipped, rules, flipped.everyone())
   tie_example(title, flipped, rules, ranked, tried.tied)
 }
 
-fn unresolved_tie(season: League, rules: [Rule], flip: Flip, teams: [Team]) -> Example {
+fn unresolved_tie(season: League, rules: [Rule], flip: Flip, tie: Tie) -> Example {
   flipped = flip.applied_to(season)
-  ranked = standings.rank(flipped, rules)
-  title = "{explain.name_list(season, teams)} would be unresolved if {flip.describe(season)}"
-  tie_example(title, flipped, rules, ranked, teams)
+  who = explain.name_list(season, tie.teams)
+  title = "{who} would be unresolved{tie.stake_words(season)} if {flip.describe(season)}"
+  if tie.stake is not :place { return playoff_example(title, flipped, rules, tie.teams) }
+
+  tie_example(title, flipped, rules, standings.rank(flipped, rules), tie.teams)
+}
+
+// Whether a team is in depends on all the others, so this has every game.
+fn playoff_example(title: Str, season: League, rules: [Rule], teams: [Team]) -> Example {
+  seeded = playoffs.decide(season, rules) else panic("the rules have playoffs")
+  Example {
+    title,
+    working: seeding.working(season, rules, seeded, teams),
+    results: results.write(season, season.games),
+  }
 }
 
 // The tied teams' own games are usually enough. But an opponent with half a season can land in the

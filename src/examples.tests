@@ -1,4 +1,4 @@
-import ./helpers { SmallDivisions, SmallGame, league_for, league_of, rules_of }
+import ./helpers { SmallDivisions, SmallGame, all_workings, league_for, league_of, rules_of }
 import ./playoffs
 
 fn examples_for(season: League, rules: [Rule]) -> List<Example> {
@@ -15,10 +15,7 @@ fn examples_for(season: League, rules: [Rule]) -> List<Example> {
 
 // Whether the editor, opened on the example's results, shows its working for some team or league.
 fn is_reproduced(example: Example, rules: [Rule]) -> Bool {
-  season = results.parse(example.results)
-  ranked = standings.rank(season, rules)
-  ties = [season.everyone()] + season.everyone().map(team => ranked.tie_around([team]))
-  ties.any(tie => explain.tie_lines(season, rules, ranked, tie) == example.working)
+  all_workings(results.parse(example.results), rules).has(example.working)
 }
 
 test "a sentence that the real results don't need gets an example from a flip" {

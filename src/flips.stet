@@ -46,7 +46,7 @@ pub fn Search.advance(
       ranked = standings.rank(flipped, rules)
       seeded = playoffs.decide(flipped, rules)
       @note_finding(Finding(Flip { at, game }, known, statuses, ranked, seeded))
-      @note_uses(rules.size, ranked, Flip { at, game })
+      @note_uses(rules.size, ranked, seeded, Flip { at, game })
       @flips_tried += 1
     }
 
@@ -100,9 +100,17 @@ fn Search.note_finding(edit self, take finding: Finding) {
   @findings.insert(at, finding)
 }
 
-fn Search.note_uses(edit self, sentence_count: Size, ranked: Standings, flip: Flip) {
+fn Search.note_uses(
+  edit self,
+  sentence_count: Size,
+  ranked: Standings,
+  seeded: Playoffs?,
+  flip: Flip,
+) {
   for sentence in 0..sentence_count {
-    if not @first_uses.has(sentence) and ranked.relies_on(sentence) { @first_uses[sentence] = flip }
+    if not @first_uses.has(sentence) and playoffs.is_needed(ranked, seeded, sentence) {
+      @first_uses[sentence] = flip
+    }
   }
 }
 

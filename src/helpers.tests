@@ -1,8 +1,12 @@
 // Short ways to write a league and a rulebook in a test.
+import ./explain { Line }
 import ./league { League }
 import ./results
 import ./rule { Rule }
 import ./rulebook { Rulebook, Sentence }
+import ./standings
+import ./playoffs
+import ./seeding
 
 // Reads games that are written as in "A 10 B 5, B 7 C 7".
 pub fn league_of(games: Str) -> League {
@@ -141,4 +145,14 @@ pub fn with_playoffs(rules: [Rule], berths: SmallBerths, winners_first: Bool) ->
   book.insert(book.size / 2, :playoffs(berths))
   if winners_first { book.insert(book.size / 3, :winners_first) }
   book
+}
+
+// Returns each working that the editor can show of the standings or the playoffs.
+pub fn all_workings(season: League, rules: [Rule]) -> List<List<Line>> {
+  ranked = standings.rank(season, rules)
+  ties = [season.everyone()] + season.everyone().map(team => ranked.tie_around([team]))
+  shown = ties.map(tie => explain.tie_lines(season, rules, ranked, tie))
+  seeded = playoffs.decide(season, rules) else return shown
+  seeds = [season.everyone()] + season.everyone().map(team => seeded.tie_around(team))
+  shown + seeds.map(teams => seeding.working(season, rules, seeded, teams))
 }

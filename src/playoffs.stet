@@ -143,3 +143,8 @@ pub fn Playoffs.steps_involving(self, sentence: Size) -> List<Step> {
 pub fn Playoffs.relies_on(self, sentence: Size) -> Bool {
   @contests.any(contest => contest.ranked.relies_on(sentence))
 }
+
+// Whether that sentence has an effect in the standings or in the playoffs.
+pub fn is_needed(ranked: Standings, seeded: Playoffs?, sentence: Size) -> Bool {
+  ranked.relies_on(sentence) or (seeded is some(found) and found.relies_on(sentence))
+}

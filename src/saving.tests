@@ -2,14 +2,14 @@
 import io
 import system { FakeDisk }
 import ./helpers {
-  SmallDivisions, SmallGame, by_fewest_allowed, circle, league_for, league_of, mid_season,
+  SmallBerths, SmallDivisions, SmallGame, all_workings, divided_league, rulebook_r, season_p,
+  winners_sentence, with_playoffs, by_fewest_allowed, circle, league_for, league_of, mid_season,
   rulebook_from, rulebook_of, rules_of, three_turns,
 }
 import ./league { Game, League, Team }
 import ./model
 import ./results
 import ./rulebook { Rulebook }
-import ./standings
 import ./rule { Rule }
 
 with Fs, Disk, FileInfo, FileControl = FakeDisk.new()
@@ -52,12 +52,10 @@ fn printed_examples(file: Str) -> List<PrintedExample> {
 
 // Opens each example's CSV block with the saved rulebook, and looks for the printed working.
 fn expect_examples_to_reproduce(file: Str) {
-  rules = document.parse(file).rulebook.rules()
   for example in printed_examples(file) {
     season = results.parse(example.results)
-    ranked = standings.rank(season, rules)
-    ties = [season.everyone()] + season.everyone().map(team => ranked.tie_around([team]))
-    shown = ties.map(tie => explain.tie_lines(season, rules, ranked, tie).map(line => line.text))
+    rules = document.parse(file, season.has_divisions()).rulebook.rules()
+    shown = all_workings(season, rules).map(lines => lines.map(line => line.text))
     expect shown.map(lines => lines.join("\n")).has(example.working)
   }
 }
@@ -233,14 +231,13 @@ fn expect_to_show(
 
 // Compares the file's flips, and the ties that it works out, with those that the model finds.
 fn expect_the_models_ties(file: Str, season: League, rules: [Rule]) {
-  var notes = List<Text>(), first_flips = Map<Text, model.FlippedSeason>()
+  var notes = List<Text>(), first_flips = Map<(Text, Bool, Bool), (ties.Tie, model.FlippedSeason)>()
   for flip in model.listed_flips(season, rules) {
     found = model.new_ties(season, rules, flip)
     notes.push(note_words(season, flip, found, model.newly_undecided(season, rules, flip)))
     for tie in found {
-      if tie.stake is :place {
-        _ = first_flips.get_or_insert(tie_words(season, tie.teams), flip)
-      }
+      kind = (tie_words(season, tie.teams), tie.stake is :place, tie.stake is :seed(_))
+      _ = first_flips.get_or_insert(kind, (tie, flip))
     }
   }
 
@@ -250,9 +247,12 @@ fn expect_the_models_ties(file: Str, season: League, rules: [Rule]) {
   worked = printed_examples(file).filter(example => example.title.contains("would be unresolved"))
   expect worked.size == min(first_flips.size, 5)
   for at, example in worked {
-    first = first_flips.entry_list()[at]
-    expect example.title == "{first.key} would be unresolved if {flip_words(season, first.value)}"
-    expect_to_show(example, season, first.value, "\n  {first.key} are unresolved: ")
+    (tie, flip) = first_flips.values()[at]
+    who = tie_words(season, tie.teams)
+    indent = if tie.stake is :place { "  " } else { "    " }
+    expect example.title
+      == "{who} would be unresolved{stake_words(season, tie)} if {flip_words(season, flip)}"
+    expect_to_show(example, season, flip, "\n{indent}{who} are unresolved: ")
   }
 }
 
@@ -322,8 +322,11 @@ type Action = search | add(Rule) | replace(Rule) | delete | move_up | move_down 
 type Actions = List<Action> where it.size <= 12
 
 test "a save has nothing left over from earlier rules" (actions: Actions) {
-  season = league_of(circle)
-  var state = App.new(season, rulebook_of("Most wins. Most wins head to head. Most points."))
+  (season, sentences) = each(
+    (league_of(circle), "Most wins. Most wins head to head. Most points."),
+    (results.parse(season_p), rulebook_r + winners_sentence),
+  )
+  var state = App.new(season, rulebook_of(sentences))
   state.continue_search()
   for action in actions {
     match action {
@@ -401,4 +404,54 @@ test "worked examples that were moved above the rules don't outlive those rules"
   var state = App.new(season, storage.load_rulebook("rules.md", has_divisions: false))
   expect search_and_save(edit state)
   expect not io.read_text("rules.md").contains("Result: B > A")
+}
+
+test "a save works out the playoffs, and a flip that leaves a tie for the last place" {
+  file = saved_file(results.parse(season_p), rulebook_of(rulebook_r + winners_sentence))
+  examples = printed_examples(file)
+  expect examples.map(example => example.title) == [
+    "The real standings",
+    "The real playoffs",
+    "Bees and Dogs would be unresolved for seed 3 if Cats had beaten Dogs 100 to 90 in week 1",
+  ]
+  expect examples[1].working.ends_with("""
+    The top 3 teams make the playoffs.
+      Dogs take seed 1, and are in.
+      Cats take seed 2, and are in.
+      Bees take seed 3, and are in.
+      Ants take seed 4, and are out.
+      Foxes take seed 5, and are out.
+      Eels take seed 6, and are out.
+    """)
+  expect listed_flips(file) == [
+    "If Cats had beaten Dogs 100 to 90 in week 1, nothing separates Bees and Dogs for seed 3. "
+      + "**Bees and Dogs would become undecided.**",
+  ]
+  expect examples.all(example => results.parse(example.results).has_divisions())
+  expect_examples_to_reproduce(file)
+}
+
+test "a sentence that only a flip's playoffs need is worked out in those playoffs" {
+  rules = rulebook_r + winners_sentence + "Fewest points allowed."
+  file = saved_file(results.parse(season_p), rulebook_of(rules))
+  example = printed_examples(file).last() else panic("there are examples")
+  expect example.title == "Sentence 7 would be needed if Cats had beaten Dogs 100 to 90 in week 1"
+  expect example.working.contains("Sentence 7, on Bees and Dogs\n    Separates Dogs > Bees")
+  expect_examples_to_reproduce(file)
+}
+
+test "with playoffs, the file has the model's flips and ties, and every example reproduces" (
+  games: List<SmallGame>,
+  divisions: SmallDivisions,
+  drawn: List<Rule>,
+  berths: SmallBerths,
+) {
+  rules = with_playoffs(rules_of("Most wins.") + drawn, berths, winners_first: each(false, true))
+  book = rulebook_from(rules)
+  season = divided_league(games.first_items(12), divisions)
+  file = saved_file(season, book)
+  expect printed_examples(file)[1].title == "The real playoffs"
+  expect results.parse(printed_examples(file)[1].results) == season
+  expect_the_models_ties(file, season, book.rules())
+  expect_examples_to_reproduce(file)
 }
