@@ -201,9 +201,9 @@ fn App.change_to(edit self, take book: Rulebook, selected: Size) {
 
 // Everything that follows from the rulebook is worked out again here.
 fn App.show(edit self, take book: Rulebook, selected: Size) {
-  @standings = Frozen.of(@standings_by(book))
   seeded = @playoffs_by(book)
   @playoff_changes = seeding.changes(@league, @playoffs.value, seeded)
+  @standings = Frozen.of(@standings_by(book))
   @playoffs = Frozen.of(seeded)
   @search = Frozen.of(Search.new())
   @notice = none

@@ -5,7 +5,7 @@ import ./league { Game, League, Team }
 import ./meaning { Schedules }
 import ./rule { Comparison, Condition, Rule, Scope }
 import ./standings { Place, teams_above }
-import ./tally { Meeting }
+import ./tally { Meeting, division_of }
 
 // Whether each team, under its new number, has as many teams above it, and is tied for the same
 // reason.
@@ -22,7 +22,8 @@ spec fn finish_alike(before: [Place], after: [Place], rename: fn(Team) -> Team) 
 }
 
 pub proof fn order_of_games_moves_nobody(season: League, shuffled: League, rules: [Rule]) {
-  require shuffled.names == season.names, is_permutation(season.games, shuffled.games)
+  require shuffled.names == season.names, shuffled.divisions == season.divisions
+  require is_permutation(season.games, shuffled.games)
   claim if standings.rank(season, rules) returns before
       and standings.rank(shuffled, rules) returns after {
     finish_alike(before.places, after.places, team => team)
@@ -31,8 +32,8 @@ pub proof fn order_of_games_moves_nobody(season: League, shuffled: League, rules
   names_move_nobody(season, shuffled, rules, team => team)
 }
 
-// Teams are numbered by their names, so other names give them other numbers. The games may be in
-// another order too.
+// Teams are numbered by their names, so other names give them other numbers. So are divisions,
+// which need only hold the same teams. The games may be in another order too.
 pub proof fn names_move_nobody(
   season: League,
   renamed: League,
@@ -63,6 +64,13 @@ spec fn is_same_league(season: League, renamed: League, rename: fn(Team) -> Team
     and renamed.names.size == season.names.size
     and are_same_teams(everyone, everyone, rename)
     and is_permutation(renamed_games(season.games, rename), renamed.games)
+    and every one in everyone {
+      (season.divisions.get(one) is none) == (renamed.divisions.get(rename(one)) is none)
+        and every other in everyone {
+          (season.divisions.get(one) == season.divisions.get(other))
+            == (renamed.divisions.get(rename(one)) == renamed.divisions.get(rename(other)))
+        }
+    }
 }
 
 spec fn keeps_apart(rename: fn(Team) -> Team) -> Bool {

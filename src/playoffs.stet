@@ -3,6 +3,7 @@ import ./league { Division, League, Team }
 import ./meaning { Schedules }
 import ./rule { Berths, Rule }
 import ./standings { Place, Standings, Step }
+import ./step
 import ./tally
 
 // Which teams are ranked together.
@@ -50,6 +51,8 @@ fn berths_in(rules: [Rule]) -> Berths? {
 }
 
 fn Contest.new(schedules: Schedules, rules: [Rule], stage: Stage, teams: [Team]) -> Contest {
+  proved require step.is_ascending(teams)
+
   Contest { stage, teams, ranked: standings.rank_among(schedules, rules, teams) }
 }
 
@@ -63,6 +66,7 @@ fn seed_winners_first(
   var races = List<Contest>()
   for division in 0..season.division_names.size {
     teams = everyone.filter(team => season.divisions[team] == division)
+    proof standings.filter_is_ascending(everyone, team => season.divisions[team] == division)
     races.push(Contest(schedules, rules, :race(division), teams))
   }
 

@@ -93,11 +93,18 @@ spec fn has_played_within(games: [Game], tied: [Team], team: Team) -> Bool {
   }
 }
 
+spec fn has_played_in_division(season: League, team: Team) -> Bool {
+  any game in season.games {
+    (game.home == team or game.away == team)
+      and season.divisions.get(game.home) == season.divisions.get(game.away)
+  }
+}
+
 spec fn is_placed(places: [Place], team: Team) -> Bool {
   any place in places { place.teams.has(team) }
 }
 
-spec fn times_placed(places: [Place], team: Team) -> Int {
+pub spec fn times_placed(places: [Place], team: Team) -> Int {
   places.sum(place => place.teams.count_of(team))
 }
 
@@ -193,6 +200,15 @@ pub fn rank(season: League, rules: [Rule]) -> Standings {
     }
   }
 
+  // Nor is a tie scored on division games unless each of its teams has played one.
+  claim every tried in result.steps {
+    if tried.reading is :compared(_)
+        and rules[tried.sentence] is :compare(comparison)
+        and comparison.scope is :own_division {
+      every team in tried.tied { has_played_in_division(season, team) }
+    }
+  }
+
   // A step that's skipped gives the right reason.
   claim every tried in result.steps {
     if tried.reading is :skipped(skip) and rules[tried.sentence] is :compare(comparison) {
@@ -224,8 +240,44 @@ pub fn rank(season: League, rules: [Rule]) -> Standings {
   ranked
 }
 
+// Whether each of these teams has one place, which is where the rulebook puts it among them.
+pub spec fn is_placing(
+  places: [Place],
+  schedules: Schedules,
+  rules: [Rule],
+  teams: [Team],
+) -> Bool {
+  are_finished(places, schedules, rules, 0, teams)
+    and are_among(places, teams)
+    and teams_above(places, places.size) == teams.size
+    and (every team in teams { is_placed(places, team) })
+    and (every team: Team { times_placed(places, team) == teams.count_of(team) })
+    and if teams.size > 0 { are_marked(places) }
+}
+
+// Whether the steps account for the places, and each is by the book, as `rank` claims of its own.
+pub spec fn is_working(
+  ranked: Standings,
+  schedules: Schedules,
+  rules: [Rule],
+  teams: [Team],
+) -> Bool {
+  opaque
+  are_justified(ranked.places, ranked.steps)
+    and follow_from(ranked.steps, teams)
+    and every tried in ranked.steps {
+      is_by_the_book(tried, schedules, rules)
+        and are_left_level(tried.groups, schedules, rules, tried.sentence, tried.tied)
+    }
+}
+
 // Ranks some of the league's teams from the first sentence, as if just they were tied.
 pub fn rank_among(schedules: Schedules, rules: [Rule], teams: [Team]) -> Standings {
+  proved require step.is_ascending(teams)
+  claim terminates
+  claim is_placing(result.places, schedules, rules, teams)
+  claim is_working(result, schedules, rules, teams)
+
   settle(schedules, rules, teams, 0)
 }
 

@@ -5,6 +5,15 @@ spec fn renamed_meetings(meetings: [Meeting], rename: fn(Team) -> Team) -> [Meet
   meetings.map(meeting => Meeting { ..meeting, opponent: rename(meeting.opponent) })
 }
 
+spec fn are_same_divisions(a: Schedules, b: Schedules, rename: fn(Team) -> Team) -> Bool {
+  every one: Team {
+    every other: Team {
+      (division_of(a, one) == division_of(a, other))
+        == (division_of(b, rename(one)) == division_of(b, rename(other)))
+    }
+  }
+}
+
 // Whether `in_a` and `in_b` are one tie, whose teams have played the same games in `a` as in `b`.
 spec fn is_same_tie(
   a: Schedules,
@@ -13,12 +22,15 @@ spec fn is_same_tie(
   in_b: [Team],
   rename: fn(Team) -> Team,
 ) -> Bool {
-  keeps_apart(rename) and are_same_teams(in_a, in_b, rename) and every team in in_a {
-    is_permutation(
-      renamed_meetings(meaning.games_of(a, team), rename),
-      meaning.games_of(b, rename(team)),
-    )
-  }
+  keeps_apart(rename)
+    and are_same_divisions(a, b, rename)
+    and are_same_teams(in_a, in_b, rename)
+    and every team in in_a {
+      is_permutation(
+        renamed_meetings(meaning.games_of(a, team), rename),
+        meaning.games_of(b, rename(team)),
+      )
+    }
 }
 
 proof fn same_league(
@@ -34,6 +46,9 @@ proof fn same_league(
   spec everyone = meaning.everyone(season.names.size)
   claim is_same_tie(a, b, everyone, everyone, rename)
 
+  same_members(everyone, everyone, rename)
+  prove every team: Team { everyone.has(team) == (team < season.names.size) }
+  prove are_same_divisions(a, b, rename)
   prove every team in everyone {
     is_permutation(
       renamed_meetings(meaning.games_of(a, team), rename),
@@ -95,8 +110,8 @@ proof fn same_score(
     meaning.games_of(a, team),
     meaning.games_of(b, rename(team)),
     meeting => Meeting { ..meeting, opponent: rename(meeting.opponent) },
-    meeting => scope == :all_games or in_a.has(meeting.opponent),
-    meeting => scope == :all_games or in_b.has(meeting.opponent),
+    meeting => meaning.counts(a, scope, in_a, team, meeting.opponent),
+    meeting => meaning.counts(b, scope, in_b, rename(team), meeting.opponent),
   )
   same_totals(
     meaning.counted(a, scope, in_a, team),

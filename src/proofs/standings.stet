@@ -186,7 +186,7 @@ proof fn groups_are_ascending(
   }
 }
 
-proof fn filter_is_ascending(teams: [Team], keeps: fn(Team) -> Bool) {
+pub proof fn filter_is_ascending(teams: [Team], keeps: fn(Team) -> Bool) {
   require step.is_ascending(teams)
   claim step.is_ascending(teams.filter(keeps))
 
