@@ -215,3 +215,34 @@ pub spec fn finish(
     gap: within.gap,
   }
 }
+
+// Follows a team through its division's race, as if just that division's teams were tied.
+pub spec fn race_finish(schedules: Schedules, rules: [Rule], teams: [Team], team: Team) -> Finish {
+  rivals = teams.filter(other => division_of(schedules, other) == division_of(schedules, team))
+  finish(schedules, rules, 0, rivals, team)
+}
+
+// Divisions only have winners if the rulebook says that they take the top seeds.
+pub spec fn wins_division(schedules: Schedules, rules: [Rule], teams: [Team], team: Team) -> Bool {
+  rules.has(:winners_first)
+    and race_finish(schedules, rules, teams, team) == Finish { ahead: 0, gap: none }
+}
+
+// There are no seeds if a division's first place is unresolved.
+pub spec fn has_seeds(schedules: Schedules, rules: [Rule], teams: [Team]) -> Bool {
+  not rules.has(:winners_first) or every team in teams {
+    race_finish(schedules, rules, teams, team).ahead > 0
+      or race_finish(schedules, rules, teams, team).gap is none
+  }
+}
+
+// How many teams are seeded ahead of this one, and why its seed is shared if it is. The winners are
+// ranked among themselves, and so are the others, who follow.
+pub spec fn seeding(schedules: Schedules, rules: [Rule], teams: [Team], team: Team) -> Finish {
+  winners = teams.filter(other => wins_division(schedules, rules, teams, other))
+  others = teams.filter(other => not wins_division(schedules, rules, teams, other))
+  if winners.has(team) { return finish(schedules, rules, 0, winners, team) }
+
+  below = finish(schedules, rules, 0, others, team)
+  Finish { ahead: winners.size + below.ahead, gap: below.gap }
+}

@@ -1,8 +1,10 @@
 // Seeds the teams, and says who is in the playoffs. All its ranking is done as for the standings.
+part proofs/playoffs
+
 import ./league { Division, League, Team }
-import ./meaning { Schedules }
+import ./meaning { Finish, Schedules }
 import ./rule { Berths, Rule }
-import ./standings { Place, Standings, Step }
+import ./standings { Place, Standings, Step, teams_above }
 import ./step
 import ./tally
 
@@ -31,15 +33,100 @@ pub data Playoffs {
   entries: List<Entry>,
 }
 
-// Returns none if no sentence says how many teams make the playoffs.
+// Whether the contest's places and working meet all that's claimed of the standings.
+spec fn is_fair(contest: Contest, schedules: Schedules, rules: [Rule]) -> Bool {
+  standings.is_placing(contest.ranked.places, schedules, rules, contest.teams)
+    and standings.is_working(contest.ranked, schedules, rules, contest.teams)
+}
+
+// Whether each team has the seed that the rulebook gives it, marked if it's shared.
+spec fn are_seeded(entries: [Entry], schedules: Schedules, rules: [Rule], teams: [Team]) -> Bool {
+  every entry in entries {
+    entry.seed is some(seed)
+      and seed == meaning.seeding(schedules, rules, teams, entry.team).ahead + 1
+      and entry.is_shared == (meaning.seeding(schedules, rules, teams, entry.team).gap is not none)
+  }
+}
+
+// A team is out if its seed is past the last place. It's in if there's a place for it and for every
+// team that's level with it or ahead.
+spec fn follow_seeds(entries: [Entry], berths: Int) -> Bool {
+  every entry in entries {
+    (entry.status is :eliminated) == (seed_of(entry) > berths)
+      and (entry.status is :qualified) == (seeded_up_to(entries, seed_of(entry)) <= berths)
+  }
+}
+
+spec fn seed_of(entry: Entry) -> Int { entry.seed else 0 }
+
+spec fn seeded_up_to(entries: [Entry], seed: Int) -> Int {
+  entries.count(other => seed_of(other) <= seed)
+}
+
+// With no seeds, winners are in if each division has a place, and every other team is undecided.
+spec fn are_held_up(found: Playoffs, division_count: Int) -> Bool {
+  every entry in found.entries {
+    entry.seed is none
+      and entry.status is not :eliminated
+      and (entry.status is :qualified)
+        == (found.winners.has(entry.team) and division_count <= found.berths)
+  }
+}
+
+pub spec fn is_by_the_book(
+  found: Playoffs,
+  schedules: Schedules,
+  rules: [Rule],
+  teams: [Team],
+  division_count: Int,
+) -> Bool {
+  found.winners == teams.filter(team => meaning.wins_division(schedules, rules, teams, team))
+    and if meaning.has_seeds(schedules, rules, teams) {
+      are_seeded(found.entries, schedules, rules, teams)
+        and follow_seeds(found.entries, found.berths)
+    } else {
+      are_held_up(found, division_count)
+    }
+}
+
+spec fn has_each_once(entries: [Entry], teams: [Team]) -> Bool {
+  every team: Team {
+    entries.count(entry => entry.team == team) == teams.count_of(team)
+  }
+}
+
+spec fn teams_in(entries: [Entry]) -> Int { entries.count(entry => entry.status is :qualified) }
+
 pub fn decide(season: League, rules: [Rule]) -> Playoffs? {
+  spec teams = meaning.everyone(season.names.size)
+
+  // There are playoffs just if a sentence gives their places.
+  claim (result is none) == every sentence in rules { sentence is not :playoffs(_) }
+  claim if result is some(found) { rules.has(:playoffs(found.berths)) }
+
+  // Every team is listed once, and there are never more teams in than places.
+  claim if result is some(found) { has_each_once(found.entries, teams) }
+  claim if result is some(found) { teams_in(found.entries) <= found.berths }
+
+  // A team only wins its division, has its seed, and is in or out as the rulebook says.
+  claim if result is some(found) {
+    is_by_the_book(found, tally.schedules(season), rules, teams, season.division_names.size)
+  }
+
+  // Each race and each part of the seeding is ranked as the standings are.
+  claim if result is some(found) {
+    every contest in found.contests { is_fair(contest, tally.schedules(season), rules) }
+  }
+
   berths = try berths_in(rules)
   schedules = tally.schedules(season)
-  if rules.has(:winners_first) { return seed_winners_first(season, schedules, rules, berths) }
-
-  all = Contest(schedules, rules, :whole_league, season.everyone())
-  seeds = all.ranked.places
-  Playoffs { berths, contests: [all], winners: [], seeds, entries: seeded(seeds, berths) }
+  everyone = season.everyone()
+  prove everyone == teams
+  if rules.has(:winners_first) {
+    seed_winners_first(season, schedules, rules, everyone, berths)
+  } else {
+    seed_by_standings(schedules, rules, everyone, berths)
+  }
 }
 
 fn berths_in(rules: [Rule]) -> Berths? {
@@ -52,26 +139,61 @@ fn berths_in(rules: [Rule]) -> Berths? {
 
 fn Contest.new(schedules: Schedules, rules: [Rule], stage: Stage, teams: [Team]) -> Contest {
   proved require step.is_ascending(teams)
+  claim result.stage == stage and result.teams == teams and is_fair(result, schedules, rules)
 
   Contest { stage, teams, ranked: standings.rank_among(schedules, rules, teams) }
+}
+
+fn seed_by_standings(
+  schedules: Schedules,
+  rules: [Rule],
+  everyone: [Team],
+  berths: Berths,
+) -> Playoffs {
+  proved require step.is_ascending(everyone) and not rules.has(:winners_first)
+  claim result.berths == berths and teams_in(result.entries) <= berths
+  claim has_each_once(result.entries, everyone)
+  claim result.winners.size == 0 and follow_seeds(result.entries, berths)
+  claim are_seeded(result.entries, schedules, rules, everyone)
+  claim every contest in result.contests { is_fair(contest, schedules, rules) }
+
+  all = Contest(schedules, rules, :whole_league, everyone)
+  seeds = all.ranked.places
+  prove everyone.filter(team => meaning.wins_division(schedules, rules, everyone, team)).size == 0
+  prove everyone.filter(team => not meaning.wins_division(schedules, rules, everyone, team))
+    == everyone
+  prove are_seeds(seeds, schedules, rules, everyone)
+  Playoffs { berths, contests: [all], winners: [], seeds, entries: seeded(seeds, berths) }
 }
 
 fn seed_winners_first(
   season: League,
   schedules: Schedules,
   rules: [Rule],
+  everyone: [Team],
   berths: Berths,
 ) -> Playoffs {
-  everyone = season.everyone()
-  var races = List<Contest>()
-  for division in 0..season.division_names.size {
-    teams = everyone.filter(team => season.divisions[team] == division)
-    proof standings.filter_is_ascending(everyone, team => season.divisions[team] == division)
-    races.push(Contest(schedules, rules, :race(division), teams))
-  }
+  proved require tally.are_schedules_of(schedules, season) and rules.has(:winners_first)
+  proved require everyone == meaning.everyone(season.names.size)
+  claim result.berths == berths and teams_in(result.entries) <= berths
+  claim has_each_once(result.entries, everyone)
+  claim is_by_the_book(result, schedules, rules, everyone, season.division_names.size)
+  claim every contest in result.contests { is_fair(contest, schedules, rules) }
 
+  races = run_races(season, schedules, rules, everyone)
   winners = everyone.filter(team => races[season.divisions[team]].first_place().teams == [team])
   others = everyone.filter(team => not winners.has(team))
+  prove every team in everyone {
+    team < season.divisions.size and season.divisions[team] < races.size
+  }
+
+  proof races_decide(races, season, schedules, rules, everyone, winners)
+  proof split_is_whole(
+    everyone,
+    winners,
+    others,
+    team => meaning.wins_division(schedules, rules, everyone, team),
+  )
   if races.any(race => race.is_unresolved_race()) {
     has_room = races.size <= berths
     entries = unseeded(winners, if has_room { :qualified } else { :undecided })
@@ -82,7 +204,33 @@ fn seed_winners_first(
   top = Contest(schedules, rules, :winners, winners)
   rest = Contest(schedules, rules, :others, others)
   seeds = top.ranked.places + rest.ranked.places
+  proof others_follow(
+    top.ranked.places, rest.ranked.places, schedules, rules, everyone, winners, others,
+  )
   Playoffs { berths, contests: races + [top, rest], winners, seeds, entries: seeded(seeds, berths) }
+}
+
+// Returns each division's race, by its number.
+fn run_races(
+  season: League,
+  schedules: Schedules,
+  rules: [Rule],
+  everyone: [Team],
+) -> List<Contest> {
+  proved require step.is_ascending(everyone)
+  claim result.size == season.division_names.size
+  claim are_races(result, season, schedules, rules, everyone)
+
+  var races = List<Contest>()
+  for division in 0..season.division_names.size {
+    invariant races.size == division and are_races(races, season, schedules, rules, everyone)
+
+    teams = everyone.filter(team => season.divisions.get(team) == division)
+    proof standings.filter_is_ascending(everyone, team => season.divisions.get(team) == division)
+    races.push(Contest(schedules, rules, :race(division), teams))
+  }
+
+  races
 }
 
 pub fn Contest.first_place(self) -> read Place { @ranked.places[0] }
@@ -93,20 +241,41 @@ pub fn Contest.is_unresolved_race(self) -> Bool {
 }
 
 fn unseeded(teams: [Team], status: Status) -> List<Entry> {
+  claim has_each_once(result, teams) and result.size == teams.size
+  claim every entry in result {
+    teams.has(entry.team) and entry.seed is none and entry.status == status
+  }
+
   teams.map(team => Entry { team, seed: none, is_shared: false, status })
 }
 
 fn seeded(seeds: [Place], berths: Berths) -> List<Entry> {
+  claim show_seeds(result, seeds) and follow_seeds(result, berths) and teams_in(result) <= berths
+  claim every team: Team {
+    result.count(entry => entry.team == team) == standings.times_placed(seeds, team)
+  }
+
   var entries = List<Entry>()
-  for place in seeds {
+  for at, place in seeds {
+    invariant entries.size == teams_above(seeds, at) and show_seeds(entries, seeds)
+    invariant every entry in entries { seed_of(entry) <= entries.size }
+    invariant follow_seeds(entries, berths) and teams_in(entries) <= berths
+    invariant every team: Team {
+      entries.count(entry => entry.team == team) == standings.times_placed(seeds[..at], team)
+    }
+
     ahead = entries.size
     status = status_of(ahead, place.teams.size, berths)
-    entries += place.teams.map(team => Entry {
+    level = place.teams.map(team => Entry {
       team,
       seed: ahead + 1,
       is_shared: place.gap is not none,
       status,
     })
+
+    proof entries_stand_for_teams(level, place.teams)
+    proof next_seed_follows(entries, level, berths)
+    entries += level
   }
 
   entries

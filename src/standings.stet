@@ -252,7 +252,7 @@ pub spec fn is_placing(
     and teams_above(places, places.size) == teams.size
     and (every team in teams { is_placed(places, team) })
     and (every team: Team { times_placed(places, team) == teams.count_of(team) })
-    and if teams.size > 0 { are_marked(places) }
+    and if teams.size > 0 { are_marked(places) } else { places.size == 1 and places[0].gap is none }
 }
 
 // Whether the steps account for the places, and each is by the book, as `rank` claims of its own.
@@ -297,7 +297,12 @@ fn settle(schedules: Schedules, rules: [Rule], tied: [Team], first: Size) -> Sta
   claim every tried in result.steps { is_by_the_book(tried, schedules, rules) }
   claim follow_from(result.steps, tied)
   claim every team: Team { times_placed(result.places, team) == tied.count_of(team) }
-  claim if tied.size > 0 { are_marked(result.places) }
+  claim if tied.size > 0 {
+    are_marked(result.places)
+  } else {
+    result.places.size == 1 and result.places[0].gap is none
+  }
+
   decreases (tied.size, 1)
 
   if tied.size <= 1 { return one_place(tied, none) }
