@@ -1,8 +1,10 @@
-// Proves that neither the order of the results file nor the teams' names change who finishes where.
+// Proves that neither the order of the results file nor any name changes who finishes where, in
+// the standings or in the playoffs.
 part proofs/fairness
 
 import ./league { Game, League, Team }
 import ./meaning { Schedules }
+import ./playoffs { Entry, Playoffs }
 import ./rule { Comparison, Condition, Rule, Scope }
 import ./standings { Place, teams_above }
 import ./tally { Meeting, division_of }
@@ -55,6 +57,52 @@ pub proof fn names_move_nobody(
     } by {
       same_finish(a, b, rules, 0, everyone, everyone, rename, team)
     }
+  }
+}
+
+// Whether each team, under its new number, has the same seed and status, and wins its division or
+// doesn't.
+spec fn qualify_alike(before: Playoffs, after: Playoffs, rename: fn(Team) -> Team) -> Bool {
+  every was in before.entries {
+    every now in after.entries {
+      if now.team == rename(was.team) {
+        now == Entry { ..was, team: now.team }
+          and before.winners.has(was.team) == after.winners.has(now.team)
+      }
+    }
+  }
+}
+
+pub proof fn order_of_games_changes_no_playoffs(season: League, games: List<Game>, rules: [Rule]) {
+  require is_permutation(season.games, games)
+  claim if playoffs.decide(season, rules) returns some(before)
+      and playoffs.decide(League { ..season, games }, rules) returns some(after) {
+    qualify_alike(before, after, team => team)
+  }
+
+  names_change_no_playoffs(season, League { ..season, games }, rules, team => team)
+}
+
+pub proof fn names_change_no_playoffs(
+  season: League,
+  renamed: League,
+  rules: [Rule],
+  rename: fn(Team) -> Team,
+) {
+  require is_same_league(season, renamed, rename)
+  require season.division_names.size == renamed.division_names.size
+  claim if playoffs.decide(season, rules) returns some(before)
+      and playoffs.decide(renamed, rules) returns some(after) {
+    qualify_alike(before, after, rename)
+  }
+
+  spec everyone = meaning.everyone(season.names.size)
+  if playoffs.decide(season, rules) returns some(before)
+      and playoffs.decide(renamed, rules) returns some(after)
+      and tally.schedules(season) returns a
+      and tally.schedules(renamed) returns b {
+    same_league(season, renamed, a, b, rename)
+    same_playoffs(before, after, a, b, rules, everyone, season.division_names.size, rename)
   }
 }
 

@@ -57,9 +57,9 @@ spec fn follow_seeds(entries: [Entry], berths: Int) -> Bool {
   }
 }
 
-spec fn seed_of(entry: Entry) -> Int { entry.seed else 0 }
+pub spec fn seed_of(entry: Entry) -> Int { entry.seed else 0 }
 
-spec fn seeded_up_to(entries: [Entry], seed: Int) -> Int {
+pub spec fn seeded_up_to(entries: [Entry], seed: Int) -> Int {
   entries.count(other => seed_of(other) <= seed)
 }
 
@@ -67,6 +67,7 @@ spec fn seeded_up_to(entries: [Entry], seed: Int) -> Int {
 spec fn are_held_up(found: Playoffs, division_count: Int) -> Bool {
   every entry in found.entries {
     entry.seed is none
+      and not entry.is_shared
       and entry.status is not :eliminated
       and (entry.status is :qualified)
         == (found.winners.has(entry.team) and division_count <= found.berths)
@@ -89,7 +90,7 @@ pub spec fn is_by_the_book(
     }
 }
 
-spec fn has_each_once(entries: [Entry], teams: [Team]) -> Bool {
+pub spec fn has_each_once(entries: [Entry], teams: [Team]) -> Bool {
   every team: Team {
     entries.count(entry => entry.team == team) == teams.count_of(team)
   }
@@ -102,7 +103,10 @@ pub fn decide(season: League, rules: [Rule]) -> Playoffs? {
 
   // There are playoffs just if a sentence gives their places.
   claim (result is none) == every sentence in rules { sentence is not :playoffs(_) }
-  claim if result is some(found) { rules.has(:playoffs(found.berths)) }
+  claim if result is some(found) {
+    rules.find_where(sentence => sentence is :playoffs(_)) is some(at)
+      and rules[at] == :playoffs(found.berths)
+  }
 
   // Every team is listed once, and there are never more teams in than places.
   claim if result is some(found) { has_each_once(found.entries, teams) }
@@ -243,7 +247,7 @@ pub fn Contest.is_unresolved_race(self) -> Bool {
 fn unseeded(teams: [Team], status: Status) -> List<Entry> {
   claim has_each_once(result, teams) and result.size == teams.size
   claim every entry in result {
-    teams.has(entry.team) and entry.seed is none and entry.status == status
+    teams.has(entry.team) and entry.seed is none and not entry.is_shared and entry.status == status
   }
 
   teams.map(team => Entry { team, seed: none, is_shared: false, status })

@@ -298,3 +298,152 @@ proof fn same_split(
     other => meaning.tier(b, rules, sentence, in_b, other) > own,
   )
 }
+
+// Some of a tie's teams are one tie too, if the same ones are picked from each side.
+proof fn same_part(
+  a: Schedules,
+  b: Schedules,
+  rules: [Rule],
+  teams: [Team],
+  picks_in_a: fn(Team) -> Bool,
+  picks_in_b: fn(Team) -> Bool,
+  rename: fn(Team) -> Team,
+  team: Team,
+) {
+  require is_same_tie(a, b, teams, teams, rename), teams.has(team)
+  require every other in teams { picks_in_a(other) == picks_in_b(rename(other)) }
+
+  spec in_a = teams.filter(picks_in_a)
+  spec in_b = teams.filter(picks_in_b)
+  claim in_a.size == in_b.size and in_a.has(team) == in_b.has(rename(team))
+  claim if picks_in_a(team) {
+    meaning.finish(a, rules, 0, in_a, team) == meaning.finish(b, rules, 0, in_b, rename(team))
+  }
+
+  same_matches(teams, teams, rename, picks_in_a, picks_in_b)
+  same_members(in_a, in_b, rename)
+  if picks_in_a(team) { same_finish(a, b, rules, 0, in_a, in_b, rename, team) }
+}
+
+proof fn same_seeding(
+  a: Schedules,
+  b: Schedules,
+  rules: [Rule],
+  teams: [Team],
+  rename: fn(Team) -> Team,
+) {
+  require is_same_tie(a, b, teams, teams, rename)
+  claim meaning.has_seeds(a, rules, teams) == meaning.has_seeds(b, rules, teams)
+  claim every team in teams {
+    meaning.wins_division(a, rules, teams, team)
+      == meaning.wins_division(b, rules, teams, rename(team))
+  }
+
+  claim every team in teams {
+    meaning.seeding(a, rules, teams, team) == meaning.seeding(b, rules, teams, rename(team))
+  }
+
+  same_members(teams, teams, rename)
+  prove every team in teams {
+    meaning.race_finish(a, rules, teams, team) == meaning.race_finish(b, rules, teams, rename(team))
+  } by {
+    same_part(
+      a,
+      b,
+      rules,
+      teams,
+      other => division_of(a, other) == division_of(a, team),
+      other => division_of(b, other) == division_of(b, rename(team)),
+      rename,
+      team,
+    )
+  }
+
+  prove every team in teams {
+    meaning.seeding(a, rules, teams, team) == meaning.seeding(b, rules, teams, rename(team))
+  } by {
+    same_part(
+      a,
+      b,
+      rules,
+      teams,
+      other => meaning.wins_division(a, rules, teams, other),
+      other => meaning.wins_division(b, rules, teams, other),
+      rename,
+      team,
+    )
+    same_part(
+      a,
+      b,
+      rules,
+      teams,
+      other => not meaning.wins_division(a, rules, teams, other),
+      other => not meaning.wins_division(b, rules, teams, other),
+      rename,
+      team,
+    )
+  }
+}
+
+// Counting lines by their seeds is counting teams by the seeds that the rulebook gives them.
+proof fn lines_count_teams(entries: [Entry], teams: [Team], ahead: fn(Team) -> Int, seed: Int) {
+  require playoffs.has_each_once(entries, teams)
+  require every entry in entries { playoffs.seed_of(entry) == ahead(entry.team) + 1 }
+  claim playoffs.seeded_up_to(entries, seed) == teams.count(team => ahead(team) < seed)
+
+  spec listed = entries.map(entry => entry.team)
+  prove every team: Team {
+    listed.count_of(team) == entries.count(entry => entry.team == team)
+  }
+
+  prove is_permutation(listed, teams)
+  prove listed.count(team => ahead(team) < seed) == teams.count(team => ahead(team) < seed)
+}
+
+proof fn same_playoffs(
+  before: Playoffs,
+  after: Playoffs,
+  a: Schedules,
+  b: Schedules,
+  rules: [Rule],
+  teams: [Team],
+  division_count: Int,
+  rename: fn(Team) -> Team,
+) {
+  require is_same_tie(a, b, teams, teams, rename), before.berths == after.berths
+  require playoffs.is_by_the_book(before, a, rules, teams, division_count)
+  require playoffs.is_by_the_book(after, b, rules, teams, division_count)
+  require playoffs.has_each_once(before.entries, teams),
+    playoffs.has_each_once(after.entries, teams)
+  claim qualify_alike(before, after, rename)
+
+  same_members(teams, teams, rename)
+  same_seeding(a, b, rules, teams, rename)
+  prove every was in before.entries { teams.has(was.team) }
+  prove every team in teams { before.winners.has(team) == after.winners.has(rename(team)) }
+  if not meaning.has_seeds(a, rules, teams) { return }
+
+  prove every seed: Int {
+    playoffs.seeded_up_to(before.entries, seed) == playoffs.seeded_up_to(after.entries, seed)
+  } by {
+    lines_count_teams(
+      before.entries,
+      teams,
+      team => meaning.seeding(a, rules, teams, team).ahead,
+      seed,
+    )
+    lines_count_teams(
+      after.entries,
+      teams,
+      team => meaning.seeding(b, rules, teams, team).ahead,
+      seed,
+    )
+    same_matches(
+      teams,
+      teams,
+      rename,
+      team => meaning.seeding(a, rules, teams, team).ahead < seed,
+      team => meaning.seeding(b, rules, teams, team).ahead < seed,
+    )
+  }
+}
