@@ -48,8 +48,8 @@
 - If several leaders are level when only the leaders are placed, they start over among themselves.
 - A percentage is shown cut to one decimal, as in 66.6%, but is compared in full.
 - A flip is listed if it leaves an unresolved tie that the real results don't have: in the standings,
-  for a division's first place or for a playoff seed. The same teams at another seed are the same
-  tie. Marked flips come first, and otherwise flips are in the order of their games.
+  for a division's first place or for a playoff seed. The same teams at another playoff seed are the
+  same tie, unless that makes them undecided. Marked flips come first, and otherwise flips are in the order of their games.
 - A save works out the real standings, the real playoffs, each sentence that only a flip brings into
   play, and the first five different ties that the listed flips leave, of whatever kind. Every flip
   that leaves a tie is listed below those. An example about the playoffs has every game.

@@ -1,31 +1,36 @@
 # League Tiebreak Writer
 
 A full-screen editor for a fantasy league's tiebreak rules. You type the rules as simple sentences,
-and it shows which teams each one separates in your real results. It flips every result in turn to
-find ties that the rules wouldn't settle, and saves the rules as Markdown with worked examples.
+and it shows which teams each one separates in your real results, and who makes the playoffs. It flips
+every result in turn to find ties that the rules wouldn't settle, and saves the rules as Markdown
+with worked examples.
 
     stet build
     cp sample/rules.md tmp/rules.md
     tmp/main sample/results.csv tmp/rules.md
 
-Press 3 to see the two flips that the sample's rules can't settle. If the rulebook doesn't exist
-yet, saving creates it.
+Press 4 to see the sample's playoffs, and 3 for the two flips that its rules can't settle. If the
+rulebook doesn't exist yet, saving creates it.
 
 | Key | What it does |
 |-|-|
 | a, e, d | Add a sentence below the selected one, edit it or delete it. A draft is previewed as you type |
 | [, ], u | Move the sentence up or down, or undo |
-| 1, 2, 3 or ←, → | Show what the sentence does, the standings or the flips |
+| 1, 2, 3, 4 or ←, → | Show what the sentence does, the standings, the flips or the playoffs |
 | ↑, ↓, Tab | Select or scroll, and go to the other pane |
 | Enter | Explain the selected team or flip, step by step |
 | s, q | Save, or quit |
 
 ## Results
-A CSV file with a row for each game that's been played. `week` is optional, other columns are
-ignored, and a score may have up to four decimals.
+A CSV file with a row for each game that's been played. `week` and the divisions are optional, other
+columns are ignored, and a score may have up to four decimals.
 
-    week,home,home_points,away,away_points
-    1,Otters,97,Ravens,127.5
+    week,home,home_points,away,away_points,home_division,away_division
+    1,Otters,97,Ravens,127.5,West,East
+    2,Ravens,102,Otters,101,,
+
+A team's division need only be on one of its rows. A file is refused if it puts a team in two
+divisions, gives only some teams one, or spells a division in two ways.
 
 ## Sentences
 They're tried from the top, and the first is tried on the whole league.
@@ -33,14 +38,18 @@ They're tried from the top, and the first is tried on the whole league.
     Most wins.
     Best record in games between the tied teams, if they have all played each other.
     If only two teams are tied, most points head to head.
+    Best division record, if they are all in the same division.
     Fewest points allowed; when a team drops out, carry on.
     When a team drops out, start over.
 
 - **What's compared:** most, fewest, highest, lowest or best, and then wins, losses, record (win
   percentage, with a draw as half a win), points, points allowed or point difference.
 - **Which games:** all of them, unless it says "in games between the tied teams" or "head to head".
+  "Best division record" or "most points in division games" counts only each team's games against
+  its own division, with any measure.
 - **When:** always, unless it says "if only two teams are tied", "if three or more teams are tied",
-  "if they have all played each other" or "if they have all played each other equally often".
+  "if they have all played each other", "if they have all played each other equally often" or "if
+  they are all in the same division".
 - **What next:** "when a team drops out, start over", "when a team drops out, carry on" or "place
   only the leaders, and start over with the rest". As a sentence of its own, that covers the whole
   rulebook. At the end of a sentence, it covers that one, and needs a semicolon before it if it
@@ -51,11 +60,41 @@ none of the others, whatever it compares. The same teams go on to the next sente
 names such a team. One game against any of the others is enough, even a draw. To demand that every
 pair has met, add "if they have all played each other".
 
+A sentence about division games is likewise skipped if a tied team has played none, so it depends on
+who is tied. Any sentence that mentions divisions is refused if the results give none.
+
 Each rule is one sentence, with no full stop inside it and no other semicolon. A comma among the
 words that say what's compared and which games count is refused, since "Most points, head to head"
 could be one rule or two. Remove the comma, or write two sentences.
 
 To reproduce a saved example, copy its CSV block to a file, and open that with the rulebook.
+
+## Playoffs
+A rulebook may have one of each of these, in any position. Neither changes the standings.
+
+    The top 6 teams make the playoffs.
+    Division winners take the top seeds.
+
+The number is 1 or more, in digits or in words up to sixteen, and may exceed the number of teams.
+Alone, the first sentence seeds the teams as the standings place them. The second does nothing
+without it.
+
+With both, each division is ranked apart, from the first sentence, as if just its teams were tied,
+and its first team wins it. The winners are ranked among themselves in the same way, and take the top
+seeds. All the other teams are ranked together, and follow. "All games" is still the whole season.
+
+- Teams that the rules leave level share a seed, which is marked as unresolved. If there are places
+  for only some of them, they're all undecided.
+- If a division's first place is unresolved, no seeds are given. The other divisions' winners are in
+  if there are at least as many places as divisions, and every other team is undecided.
+
+As you type a sentence, and after you move or delete one, the editor names each team whose in, out
+or undecided changes. A sentence that only a division's race or the seeding needs has "playoffs"
+beside it.
+
+A flip is also listed if it leaves a new tie for a division's first place or for a seed within the
+playoffs. Those that make a team newly undecided come first, and are marked by ! on the screen and in
+bold when saved. A save also works out the playoffs.
 
 ## What's proved, and what's tested
 Proved of the ranking, for any games and rules:
@@ -71,14 +110,28 @@ Proved of the ranking, for any games and rules:
 - A step is about the whole league, or about a group that some step left tied. That group is exactly
   the teams that the sentence left level, and its games between the tied teams are exactly the games
   within it.
-- Games between the tied teams are only compared if each of those teams was in one. A team that's
-  named as the reason for a skip has no games that count, and a condition that fails comes first.
-- Putting the games in another order, or renaming the teams, changes nobody's place.
+- Games between the tied teams, or division games, are only compared if each tied team was in one. A
+  team that's named as the reason for a skip has no games that count, and a condition that fails
+  comes first.
+- Putting the games in another order, or renaming the teams or divisions, changes nobody's place.
 - Rounding never changes how two records compare, with up to 100 million games for a team.
 - No rulebook starts over forever.
 
+Proved of the playoffs, for any games and rules:
+- There are playoffs just if a sentence gives their places. Every team is listed once, and there are
+  never more teams in than places.
+- A team wins its division, and has its seed, just as the rulebook says. A shared seed is marked.
+- A team is out just if its seed is past the last place, and in just if there are places for it and
+  for all the teams that are level with it or ahead.
+- There are no seeds just if a division's first place is unresolved. Then nobody is out, and just the
+  winners are in, if each division has a place.
+- Each race and each part of the seeding follows the rulebook as the standings do, and its working
+  meets the same rules, with its own teams in place of the whole league.
+- Putting the games in another order, or renaming the teams or divisions, changes nobody's seed, or
+  who wins a division, or who is in, out or undecided.
+
 Proved of the editor:
-- The standings that it holds are always those of its current rules.
+- The standings and playoffs that it holds are always those of its current rules.
 - Examples are only chosen once the search has reached the last game.
 - Handling a key, even a save, never gives the search more than one turn at a time. That a turn is
   short is only tested.
@@ -87,16 +140,18 @@ The proofs begin with games and rules that have been read, and end with places a
 They don't rule out a panic.
 
 Only tested:
-- That swapping home and away moves nobody.
+- That swapping home and away moves nobody, and that the playoff sentences don't change the standings.
 - Reading sentences and files. Every accepted phrase has its meaning written out in a test.
-- The screen, the order of the working's steps, and the wording of explanations.
-- That the search finds every flip that leaves a tie, and that the saved file lists them all and
-  works out the first five ties. Both are compared with the model. A save during the search, or
+- The screen, the order of the working's steps, and the wording of explanations. That includes which
+  teams are named when the rules change.
+- That the search finds and marks the flips that it should, and that the saved file lists them all
+  and works out the first five ties. Both are compared with the model. A save during the search, or
   after edits, has to write the same file as one after a fresh search.
 - That each example in the saved file comes out the same from the results printed under it. One that
   has only some of the games is also checked at each save, and gets all of them if it differs.
 - Saving, including your own text, two editors at once, a full disk, a crash and a power cut.
 
 Flipping 2,430 games takes about 0.2 s. The time grows with the square of the games, up to about a
-minute for 10,000 among 2,000 teams. Placing only the leaders is far slower where hundreds of teams
-are tied. You can edit during a search. A save waits for it, and Esc calls the save off.
+minute for 10,000 among 2,000 teams. Playoffs make it two or three times as long. Placing only the
+leaders is far slower where hundreds of teams are tied. You can edit during a search. A save waits
+for it, and Esc calls the save off.
