@@ -70,6 +70,8 @@ pub proof fn rounding_moves_nobody(a_halves: Int, a_played: Int, b_halves: Int, 
 
   // Undo each division, and then bring both sides to the same denominator.
   spec above_b = percentage(b_halves, b_played) + 1
+
+  // This undoes b's division.
   prove b_halves * percentage_scale < above_b * 2 * b_played
   prove b_halves * percentage_scale * a_played < above_b * 2 * b_played * a_played
   if percentage(a_halves, a_played) >= above_b {

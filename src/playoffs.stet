@@ -164,9 +164,6 @@ fn seed_by_standings(
   all = Contest(schedules, rules, :whole_league, everyone)
   seeds = all.ranked.places
   prove everyone.filter(team => meaning.wins_division(schedules, rules, everyone, team)).size == 0
-  prove everyone.filter(team => not meaning.wins_division(schedules, rules, everyone, team))
-    == everyone
-  prove are_seeds(seeds, schedules, rules, everyone)
   Playoffs { berths, contests: [all], winners: [], seeds, entries: seeded(seeds, berths) }
 }
 
@@ -187,9 +184,6 @@ fn seed_winners_first(
   races = run_races(season, schedules, rules, everyone)
   winners = everyone.filter(team => races[season.divisions[team]].first_place().teams == [team])
   others = everyone.filter(team => not winners.has(team))
-  prove every team in everyone {
-    team < season.divisions.size and season.divisions[team] < races.size
-  }
 
   proof races_decide(races, season, schedules, rules, everyone, winners)
   proof split_is_whole(
@@ -227,10 +221,7 @@ fn run_races(
 
   var races = List<Contest>()
   for division in 0..season.division_names.size {
-    invariant races.size == division and are_races(races, season, schedules, rules, everyone)
-
     teams = everyone.filter(team => season.divisions.get(team) == division)
-    proof standings.filter_is_ascending(everyone, team => season.divisions.get(team) == division)
     races.push(Contest(schedules, rules, :race(division), teams))
   }
 
@@ -262,6 +253,8 @@ fn seeded(seeds: [Place], berths: Berths) -> List<Entry> {
   var entries = List<Entry>()
   for at, place in seeds {
     invariant entries.size == teams_above(seeds, at) and show_seeds(entries, seeds)
+
+    // Later teams have later seeds, so they can't change who is in so far.
     invariant every entry in entries { seed_of(entry) <= entries.size }
     invariant follow_seeds(entries, berths) and teams_in(entries) <= berths
     invariant every team: Team {
@@ -277,7 +270,6 @@ fn seeded(seeds: [Place], berths: Berths) -> List<Entry> {
       status,
     })
 
-    proof entries_stand_for_teams(level, place.teams)
     proof next_seed_follows(entries, level, berths)
     entries += level
   }

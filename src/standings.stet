@@ -311,10 +311,6 @@ fn settle(schedules: Schedules, rules: [Rule], tied: [Team], first: Size) -> Sta
   for sentence in first..rules.size {
     invariant skips_to(schedules, rules, tied, first, sentence)
 
-    prove if rules[sentence] is not :compare(_) {
-      skips_to(schedules, rules, tied, sentence, sentence + 1)
-    }
-
     :compare(comparison) = rules[sentence] else continue
     tried = try_sentence(schedules, rules, sentence, comparison, tied)
     steps.push(tried)

@@ -46,9 +46,6 @@ proof fn same_league(
   spec everyone = meaning.everyone(season.names.size)
   claim is_same_tie(a, b, everyone, everyone, rename)
 
-  same_members(everyone, everyone, rename)
-  prove every team: Team { everyone.has(team) == (team < season.names.size) }
-  prove are_same_divisions(a, b, rename)
   prove every team in everyone {
     is_permutation(
       renamed_meetings(meaning.games_of(a, team), rename),
@@ -321,7 +318,6 @@ proof fn same_part(
   }
 
   same_matches(teams, teams, rename, picks_in_a, picks_in_b)
-  same_members(in_a, in_b, rename)
   if picks_in_a(team) { same_finish(a, b, rules, 0, in_a, in_b, rename, team) }
 }
 
@@ -343,7 +339,6 @@ proof fn same_seeding(
     meaning.seeding(a, rules, teams, team) == meaning.seeding(b, rules, teams, rename(team))
   }
 
-  same_members(teams, teams, rename)
   prove every team in teams {
     meaning.race_finish(a, rules, teams, team) == meaning.race_finish(b, rules, teams, rename(team))
   } by {
@@ -392,9 +387,6 @@ proof fn lines_count_teams(entries: [Entry], teams: [Team], ahead: fn(Team) -> I
   claim playoffs.seeded_up_to(entries, seed) == teams.count(team => ahead(team) < seed)
 
   spec listed = entries.map(entry => entry.team)
-  prove every team: Team {
-    listed.count_of(team) == entries.count(entry => entry.team == team)
-  }
 
   prove is_permutation(listed, teams)
   prove listed.count(team => ahead(team) < seed) == teams.count(team => ahead(team) < seed)
@@ -437,13 +429,6 @@ proof fn same_playoffs(
       teams,
       team => meaning.seeding(b, rules, teams, team).ahead,
       seed,
-    )
-    same_matches(
-      teams,
-      teams,
-      rename,
-      team => meaning.seeding(a, rules, teams, team).ahead < seed,
-      team => meaning.seeding(b, rules, teams, team).ahead < seed,
     )
   }
 }

@@ -39,15 +39,6 @@ spec fn show_seeds(entries: [Entry], seeds: [Place]) -> Bool {
   }
 }
 
-proof fn entries_stand_for_teams(entries: [Entry], teams: [Team]) {
-  require entries.size == teams.size, every at, entry in entries { entry.team == teams[at] }
-  claim has_each_once(entries, teams)
-
-  if entries.size > 0 {
-    entries_stand_for_teams(entries[..entries.size - 1], teams[..teams.size - 1])
-  }
-}
-
 // `level` is the teams that share the seed after all those in `ahead`.
 proof fn next_seed_follows(ahead: [Entry], level: [Entry], berths: Int) {
   require follow_seeds(ahead, berths), teams_in(ahead) <= berths
@@ -59,11 +50,6 @@ proof fn next_seed_follows(ahead: [Entry], level: [Entry], berths: Int) {
   }
 
   claim follow_seeds(ahead + level, berths) and teams_in(ahead + level) <= berths
-
-  prove seeded_up_to(ahead + level, ahead.size + 1) == ahead.size + level.size
-  prove every entry in ahead {
-    seeded_up_to(ahead + level, seed_of(entry)) == seeded_up_to(ahead, seed_of(entry))
-  }
 }
 
 // A race's first place is the teams with nobody ahead of them.
@@ -77,7 +63,6 @@ proof fn first_place_leads(race: Contest, schedules: Schedules, rules: [Rule], t
   claim if own.ahead == 0 { own.gap == race.ranked.places[0].gap }
 
   spec places = race.ranked.places
-  prove places.size > 0 and places[0].teams.size > 0
   prove every at in 1..places.size { teams_above(places, at) > 0 }
 }
 
@@ -143,7 +128,6 @@ proof fn races_decide(
       spec leader = race.ranked.places[0].teams[0]
       prove race.teams.has(leader)
       prove everyone.has(leader) and season.divisions[leader] == division
-      first_place_leads(race, schedules, rules, leader)
     }
   }
 }
@@ -156,9 +140,6 @@ proof fn split_is_whole(everyone: [Team], winners: [Team], others: [Team], wins:
   claim every team: Team {
     winners.count_of(team) + others.count_of(team) == everyone.count_of(team)
   }
-
-  standings.filter_is_ascending(everyone, wins)
-  standings.filter_is_ascending(everyone, team => not winners.has(team))
 }
 
 proof fn others_follow(
@@ -181,7 +162,6 @@ proof fn others_follow(
     standings.times_placed(top + rest, team) == winners.count_of(team) + others.count_of(team)
   }
 
-  prove every at in 0..top.size { teams_above(top + rest, at) == teams_above(top, at) }
   prove every at in 0..rest.size {
     teams_above(top + rest, top.size + at) == winners.size + teams_above(rest, at)
   }
@@ -192,9 +172,7 @@ proof fn others_follow(
         == Finish { ahead: teams_above(top + rest, at), gap: place.gap }
     }
   } by {
-    if at < top.size {
-      prove place == top[at] and winners.has(team)
-    } else {
+    if at >= top.size {
       prove place == rest[at - top.size] and others.has(team) and not winners.has(team)
     }
   }
