@@ -39,17 +39,19 @@
   first by name. If the sentence's own condition fails too, the working gives that reason instead.
 - "Division" alone only comes before what's compared, since "most points against the division" could
   be misread as points allowed.
-- A number of places is refused if it has a sign or other punctuation, or is too large to hold, which
-  is over 9 quintillion.
+- A number of places is refused if it has a sign or other punctuation, or is too large to hold,
+  which is over 9 quintillion.
 - Divisions only have races and winners if the rulebook has both playoff sentences.
 - A sentence is needed if it separates any teams in a division's race, even below its first place.
 - A skipped sentence still counts as one that depends on who is tied, since it might apply to fewer.
-- A rulebook has at most one sentence of its own about starting over, and its position doesn't matter.
+- A rulebook has at most one sentence of its own about starting over, and its position doesn't
+  matter.
 - If several leaders are level when only the leaders are placed, they start over among themselves.
 - A percentage is shown cut to one decimal, as in 66.6%, but is compared in full.
-- A flip is listed if it leaves an unresolved tie that the real results don't have: in the standings,
-  for a division's first place or for a playoff seed. The same teams at another playoff seed are the
-  same tie, unless that makes them undecided. Marked flips come first, and otherwise flips are in the order of their games.
+- A flip is listed if it leaves an unresolved tie that the real results don't have: in the
+  standings, for a division's first place or for a playoff seed. The same teams at another playoff
+  seed are the same tie, unless that makes them undecided. Marked flips come first, and otherwise
+  flips are in the order of their games.
 - A save works out the real standings, the real playoffs, each sentence that only a flip brings into
   play, and the first five different ties that the listed flips leave, of whatever kind. Every flip
   that leaves a tie is listed below those. An example about the playoffs has every game.

@@ -1,9 +1,9 @@
 # League Tiebreak Writer
 
 A full-screen editor for a fantasy league's tiebreak rules. You type the rules as simple sentences,
-and it shows which teams each one separates in your real results, and who makes the playoffs. It flips
-every result in turn to find ties that the rules wouldn't settle, and saves the rules as Markdown
-with worked examples.
+and it shows which teams each one separates in your real results, and who makes the playoffs. It
+flips every result in turn to find ties that the rules wouldn't settle, and saves the rules as
+Markdown with worked examples.
 
     stet build
     cp sample/rules.md tmp/rules.md
@@ -80,8 +80,9 @@ Alone, the first sentence seeds the teams as the standings place them. The secon
 without it.
 
 With both, each division is ranked apart, from the first sentence, as if just its teams were tied,
-and its first team wins it. The winners are ranked among themselves in the same way, and take the top
-seeds. All the other teams are ranked together, and follow. "All games" is still the whole season.
+and its first team wins it. The winners are ranked among themselves in the same way, and take the
+top seeds. All the other teams are ranked together, and follow. "All games" is still the whole
+season.
 
 - Teams that the rules leave level share a seed, which is marked as unresolved. If there are places
   for only some of them, they're all undecided.
@@ -93,8 +94,8 @@ or undecided changes. A sentence that only a division's race or the seeding need
 beside it.
 
 A flip is also listed if it leaves a new tie for a division's first place or for a seed within the
-playoffs. Those that make a team newly undecided come first, and are marked by ! on the screen and in
-bold when saved. A save also works out the playoffs.
+playoffs. Those that make a team newly undecided come first, and are marked by ! on the screen and
+in bold when saved. A save also works out the playoffs.
 
 ## What's proved, and what's tested
 Proved of the ranking, for any games and rules:
@@ -123,10 +124,11 @@ Proved of the playoffs, for any games and rules:
 - A team wins its division, and has its seed, just as the rulebook says. A shared seed is marked.
 - A team is out just if its seed is past the last place, and in just if there are places for it and
   for all the teams that are level with it or ahead.
-- There are no seeds just if a division's first place is unresolved. Then nobody is out, and just the
-  winners are in, if each division has a place.
-- Each race and each part of the seeding follows the rulebook as the standings do, and its working
-  meets the same rules, with its own teams in place of the whole league.
+- There are no seeds just if a division's first place is unresolved. Then nobody is out, and just
+  the winners are in, if each division has a place.
+- The working of each race and each part of the seeding meets the same rules as that of the
+  standings, with its own teams in place of the whole league. That an explanation shows the right
+  ones is only tested.
 - Putting the games in another order, or renaming the teams or divisions, changes nobody's seed, or
   who wins a division, or who is in, out or undecided.
 
@@ -140,7 +142,8 @@ The proofs begin with games and rules that have been read, and end with places a
 They don't rule out a panic.
 
 Only tested:
-- That swapping home and away moves nobody, and that the playoff sentences don't change the standings.
+- That swapping home and away moves nobody, and that the playoff sentences don't change the
+  standings.
 - Reading sentences and files. Every accepted phrase has its meaning written out in a test.
 - The screen, the order of the working's steps, and the wording of explanations. That includes which
   teams are named when the rules change.
