@@ -1,12 +1,10 @@
 # Notes
 
 ## Open questions about the spec
-1. Is a seed below the last playoff place a "playoff seed"? I took it not to be, so a flip isn't
-   listed for leaving teams level in the seeding if they're all out.
-2. A flip can make a team newly undecided through a tie that the real results have too, as when two
-   level teams slip from seed 2 to the last place. Should it be listed? It is, and it's marked.
-3. If a division's first place is unresolved, every team but the other winners is undecided, as the
-   ticket says, even if there are places for all the teams. Should they be in then?
+1. Who plays whom if a seed is shared, or there are no seeds? The ticket doesn't say, and a name
+   mustn't decide. So each place still has its game or bye, but one that the rules give to no single
+   team is written as in "Dogs (1) play seed 4 (unresolved)", below a line that names the tied teams.
+   That's so even if they would all have byes, or would play each other.
 
 ## Rules that must always hold
 1. My team is only ever placed behind another by a sentence in the rulebook. A tie that no sentence
@@ -24,6 +22,9 @@
    never matter.
 10. Without divisions or the playoff sentences, nothing about them shows in the standings, the flips
     or the saved file. The playoff sentences never change the standings.
+11. Every playoff place in a first round has one game or one bye, and a team that's out has neither.
+12. "The highest seed plays the lowest." changes no standing, seed or listed flip, and puts no team
+    in or out.
 
 ## Other rules
 - A sentence orders all the teams that it can tell apart, unless the rulebook places only the
@@ -41,7 +42,15 @@
   be misread as points allowed.
 - A number of places is refused if it has a sign or other punctuation, or is too large to hold,
   which is over 9 quintillion.
-- Divisions only have races and winners if the rulebook has both playoff sentences.
+- Divisions only have races and winners if the rulebook gives the number of places, and says that
+  they take the top seeds.
+- If a division's first place is unresolved but there are places for all the league's teams, they're
+  all in, with no seeds.
+- The first round is made from the playoff places, counting no more than the league has teams. The
+  top seeds have as many byes as that falls short of a power of two. Of the rest, the highest plays
+  the lowest, and so on inwards. One place has no first round.
+- Enter on a team gives its game or bye above the working. If it shares a seed, that's each one that
+  it might have, and with no seeds there's only the reason. A flip's working has no first round.
 - A sentence is needed if it separates any teams in a division's race, even below its first place.
 - A skipped sentence still counts as one that depends on who is tied, since it might apply to fewer.
 - A rulebook has at most one sentence of its own about starting over, and its position doesn't
@@ -50,8 +59,12 @@
 - A percentage is shown cut to one decimal, as in 66.6%, but is compared in full.
 - A flip is listed if it leaves an unresolved tie that the real results don't have: in the
   standings, for a division's first place or for a playoff seed. The same teams at another playoff
-  seed are the same tie, unless that makes them undecided. Marked flips come first, and otherwise
-  flips are in the order of their games.
+  seed are the same tie. Marked flips come first, and otherwise flips are in the order of their
+  games.
+- A seed below the last place isn't a playoff seed, so a flip isn't listed for leaving teams level in
+  the seeding if they're all out.
+- A flip that makes a team newly undecided is listed and marked, even if the real results have the
+  same tie, as when two level teams slip from seed 2 to the last place.
 - A save works out the real standings, the real playoffs, each sentence that only a flip brings into
   play, and the first five different ties that the listed flips leave, of whatever kind. Every flip
   that leaves a tie is listed below those. An example about the playoffs has every game.
