@@ -86,8 +86,9 @@ season.
 
 - Teams that the rules leave level share a seed, which is marked as unresolved. If there are places
   for only some of them, they're all undecided.
-- If a division's first place is unresolved, no seeds are given. The other divisions' winners are in
-  if there are at least as many places as divisions, and every other team is undecided.
+- If a division's first place is unresolved, no seeds are given. If there are places for all the
+  league's teams, they're all in. Otherwise the other divisions' winners are in if there are at least
+  as many places as divisions, and every other team is undecided.
 
 As you type a sentence, and after you move or delete one, the editor names each team whose in, out
 or undecided changes. A sentence that only a division's race or the seeding needs has "playoffs"
@@ -124,8 +125,8 @@ Proved of the playoffs, for any games and rules:
 - A team wins its division, and has its seed, just as the rulebook says. A shared seed is marked.
 - A team is out just if its seed is past the last place, and in just if there are places for it and
   for all the teams that are level with it or ahead.
-- There are no seeds just if a division's first place is unresolved. Then nobody is out, and just
-  the winners are in, if each division has a place.
+- There are no seeds just if a division's first place is unresolved. Then nobody is out. Every team
+  is in if all have places, and otherwise just the winners are, if each division has a place.
 - The working of each race and each part of the seeding meets the same rules as that of the
   standings, with its own teams in place of the whole league. That an explanation shows the right
   ones is only tested.

@@ -139,8 +139,8 @@ pub fn playoffs_of(season: League, rules: [Rule]) -> Playoffs {
 
   winners = teams.filter(team => leaders.has([team]))
   if winners.size < raced.size {
-    statuses: List<Text> =
-      teams.map(team => if winners.has(team) and berths >= raced.size { "in" } else { "undecided" })
+    sure = if berths >= teams.size { teams } else { winners.filter(_ => berths >= raced.size) }
+    statuses: List<Text> = teams.map(team => if sure.has(team) { "in" } else { "undecided" })
     return Playoffs { berths, leaders, winners, seeds: teams.map(_ => none), statuses }
   }
 

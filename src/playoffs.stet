@@ -63,14 +63,16 @@ pub spec fn seeded_up_to(entries: [Entry], seed: Int) -> Int {
   entries.count(other => seed_of(other) <= seed)
 }
 
-// With no seeds, winners are in if each division has a place, and every other team is undecided.
-spec fn are_held_up(found: Playoffs, division_count: Int) -> Bool {
+// With no seeds, a team is in if all the teams have places, or if it's a winner and each division
+// has a place. Every other team is undecided.
+spec fn are_held_up(found: Playoffs, team_count: Int, division_count: Int) -> Bool {
   every entry in found.entries {
     entry.seed is none
       and not entry.is_shared
       and entry.status is not :eliminated
       and (entry.status is :qualified)
-        == (found.winners.has(entry.team) and division_count <= found.berths)
+        == (team_count <= found.berths
+          or (found.winners.has(entry.team) and division_count <= found.berths))
   }
 }
 
@@ -86,7 +88,7 @@ pub spec fn is_by_the_book(
       are_seeded(found.entries, schedules, rules, teams)
         and follow_seeds(found.entries, found.berths)
     } else {
-      are_held_up(found, division_count)
+      are_held_up(found, teams.size, division_count)
     }
 }
 
@@ -193,9 +195,10 @@ fn seed_winners_first(
     team => meaning.wins_division(schedules, rules, everyone, team),
   )
   if races.any(race => race.is_unresolved_race()) {
-    has_room = races.size <= berths
-    entries = unseeded(winners, if has_room { :qualified } else { :undecided })
-      + unseeded(others, :undecided)
+    all_fit = everyone.size <= berths
+    winners_fit = all_fit or races.size <= berths
+    entries = unseeded(winners, if winners_fit { :qualified } else { :undecided })
+      + unseeded(others, if all_fit { :qualified } else { :undecided })
     return Playoffs { berths, contests: races, winners, seeds: [], entries }
   }
 

@@ -56,10 +56,15 @@ test "level teams share a seed, and are undecided if there are places for only s
 test "if a division's first place is unresolved, only the other winners can be in" {
   others =
     "- Ants undecided, - Bees undecided, - Cats undecided, - Eels undecided, " + "- Foxes undecided"
-  expect lines("Most wins. The top {each(2, 3, 8)} teams make the playoffs. {winners_sentence}")
+  expect lines("Most wins. The top {each(2, 3, 5)} teams make the playoffs. {winners_sentence}")
     == "- Dogs* in, {others}"
   expect lines("Most wins. The top 1 teams make the playoffs. {winners_sentence}")
     == "- Dogs* undecided, {others}"
+}
+
+test "if there are places for all the teams, they're in though a division is unresolved" {
+  expect lines("Most wins. The top {each(6, 8)} teams make the playoffs. {winners_sentence}")
+    == "- Dogs* in, - Ants in, - Bees in, - Cats in, - Eels in, - Foxes in"
 }
 
 test "teams that share a seed are in if all of them fit" {

@@ -148,6 +148,7 @@ fn verdict(season: League, seeded: Playoffs, alike: [Entry]) -> Text {
     }
     some(seed) if first.is_shared => "{who} share seed {seed}, and are {status}"
     some(seed) => "{who} take seed {seed}, and are {status}"
+    none if seeded.entries.size <= seeded.berths => "{who} are in, as every team has a place"
     none if not seeded.winners.has(first.team) => "{who} are {status}"
     none if first.status is :qualified => "{who} are in, as every division's winner has a place"
     none => "{who} are {status}, as there are fewer places than divisions"

@@ -66,4 +66,6 @@ test "a race that's unresolved is shown to every team that it holds up" {
     .ends_with("{no_seeds}  Dogs are undecided, as there are fewer places than divisions.")
   expect explained(sentences, "Eels").ends_with("{no_seeds}  Eels are undecided.")
   expect explained(sentences, "Bees").ends_with("{no_seeds}  Ants, Bees and Cats are undecided.")
+  expect explained(sentences.replace("3", "6"), "Bees")
+    .ends_with("{no_seeds}  Ants, Bees and Cats are in, as every team has a place.")
 }

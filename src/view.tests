@@ -278,6 +278,15 @@ test "the Playoffs page names a tie for a division's first place, and gives no s
   expect editor.press("{down}\r").contains("Why Ants are undecided")
 }
 
+test "with places for all, every team is in though there are no seeds" {
+  var editor = Editor.divided(unresolved_east.replace("3", "6"))
+  screen = editor.press("4")
+  expect screen.contains("No seeds: nothing separates Ants, Bees and Cats for first place in East.")
+  expect screen.contains("playoffs. 6 in") and screen.contains("- Bees East tied for first 2-2 in")
+  expect editor.press("\t{down}e{erase_line}The top 5 teams make the playoffs.")
+    .contains("Playoffs: Ants, Bees, Cats, Eels and Foxes go from in to undecided.")
+}
+
 test "with no playoff sentence, the page shows how to write one" {
   var editor = Editor.divided(each("", "Most wins.", winners_sentence))
   expect editor.press("4\r").contains("The top 6 teams make the playoffs.")
