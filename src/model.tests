@@ -159,6 +159,22 @@ pub fn playoffs_of(season: League, rules: [Rule]) -> Playoffs {
   Playoffs { berths, leaders, winners, seeds: seeds.map(seed => Size.of(seed)), statuses }
 }
 
+// The first round, by its seeds.
+pub data Round { byes: List<Int> = [], games: List<(Int, Int)> = [] }
+
+pub fn first_round(found: Playoffs) -> Round {
+  var left = List.filled_by(found.seeds.size, at => at + 1).filter(seed => seed <= found.berths)
+  var round = Round {}
+  places = left.size
+  while not (places + round.byes.size).is_power_of_two() { round.byes.push(left.remove(0)) }
+  while left.size > 1 {
+    highest = left.remove(0)
+    round.games.push((highest, left.remove(left.size - 1)))
+  }
+
+  round
+}
+
 // The game at `at` with another ending, and the whole season with that in its place.
 pub data FlippedSeason { at: Size, game: Game, games: List<Game> }
 
