@@ -71,6 +71,22 @@ test "the search finds the same playoff ties as the model" (
   expect_the_models_flips(divided_league(games.first_items(12), divisions), rules, batch)
 }
 
+test "the sentence about the first round changes no standing, seed, status or listed flip" (
+  games: List<SmallGame>,
+  divisions: SmallDivisions,
+  drawn: List<Rule>,
+  berths: SmallBerths,
+  position: u8,
+) {
+  season = divided_league(games.first_items(12), divisions)
+  rules = with_playoffs(drawn, berths, winners_first: each(false, true))
+  at = position % (rules.size + 1)
+  paired = rules[..at] + [Rule.highest_plays_lowest] + rules[at..]
+  expect standings.rank(season, paired).places == standings.rank(season, rules).places
+  expect playoffs.decide(season, paired)?.entries == playoffs.decide(season, rules)?.entries
+  expect searched(season, paired, 100).findings == searched(season, rules, 100).findings
+}
+
 // Writes each flip that's listed as in "A had beaten B 2 to 1: A and B for seed 1 (A and B …)".
 fn listed(season: League, sentences: Str) -> List<Text> {
   searched(season, rules_of(sentences), 100).findings.map(finding => {

@@ -1,10 +1,11 @@
 // Reads a typed sentence as a rule. Every word has to belong to a known phrase, so a sentence is
 // either understood in full or refused.
 //
-//     sentence   = restart | playoffs | winners-first | [lead-in] comparison [[";"] restart]
+//     sentence   = restart | playoffs | winners-first | pairing | [lead-in] comparison [[";"] restart]
 //     comparison = [condition] [direction] [scope] measure [scope] [condition]
 //     restart    = drop-out action | action drop-out | leaders-first
 //     playoffs   = "top" number make-playoffs
+//     pairing    = "highest seed plays" "lowest"
 //
 // A restart always names the drop-out. Otherwise "most wins, if two teams are tied, start over"
 // could be read in two ways. For the same reason, a condition needs the semicolon to part it from a
@@ -148,6 +149,11 @@ fn Words.of(sentence: Str) -> Words {
 
 fn Words.rule_for_whole_book(edit self, sentence: Str) -> Rule? {
   if @eat(winners_first) { return :winners_first }
+  if @eat(["highest seed plays"]) {
+    if not @eat(["lowest"]) { fail @expected("\"the lowest\"") }
+    return :highest_plays_lowest
+  }
+
   if not @eat(["top"]) { return :restart(try @restart()) }
 
   berths = @berths(sentence)

@@ -204,8 +204,25 @@ test "any other number of places is refused, and never read as one that's near i
   expect parse("The top {number} teams make the playoffs.") fails Misread { .. }
 }
 
+test "the highest seed plays the lowest, and no other pairing is accepted" {
+  expect parse("The highest seed plays the lowest.") == :highest_plays_lowest
+  expect reading("The highest seed plays the second lowest.")
+    == `Expected "the lowest", not "second".`
+  sentence = each(
+    "The highest seed plays.",
+    "The highest seed plays the highest.",
+    "The second highest seed plays the lowest.",
+    "The highest seed plays the lowest but one.",
+  )
+  expect parse(sentence) fails Misread { .. }
+}
+
 test "a playoff sentence takes nothing more" {
-  sentence = each("The top 3 teams make the playoffs", "Division winners take the top seeds")
+  sentence = each(
+    "The top 3 teams make the playoffs",
+    "Division winners take the top seeds",
+    "The highest seed plays the lowest",
+  )
   more = each(", if two teams are tied", " head to head", "; when a team drops out, start over")
   expect parse("{sentence}{more}.") fails Misread { .. }
 }

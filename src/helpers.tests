@@ -72,6 +72,13 @@ pub const rulebook_r = "Most wins. Best record head to head. Most points. "
 
 pub const winners_sentence = "Division winners take the top seeds."
 
+pub const pairing_sentence = "The highest seed plays the lowest."
+
+pub fn rulebook_f(places: Int) -> Text {
+  "Most wins. Best record head to head. Most points. When a team drops out, start over. "
+    + "{pairing_sentence} The top {places} teams make the playoffs."
+}
+
 pub const by_division_record =
   "Most wins. Best division record. Most points. When a team drops out, start over."
 

@@ -48,7 +48,12 @@ pub data Comparison {
 pub type Berths = Int where it >= 1
 
 // Only comparisons are tried in order. The others apply to the whole rulebook, wherever they stand.
-pub type Rule = compare(Comparison) | restart(Restart) | playoffs(Berths) | winners_first
+pub type Rule =
+  | compare(Comparison)
+  | restart(Restart)
+  | playoffs(Berths)
+  | winners_first
+  | highest_plays_lowest
 
 // Words the rule in full, leaving nothing implied.
 pub fn Rule.wording(self) -> Text {
@@ -58,6 +63,7 @@ pub fn Rule.wording(self) -> Text {
     :playoffs(berths) =>
       "the top {berths} {if berths == 1 { "team makes" } else { "teams make" }} the playoffs"
     :winners_first => "division winners take the top seeds"
+    :highest_plays_lowest => "the highest seed plays the lowest"
   }
 
   "{words[..1].upper_ascii()}{words[1..]}."
@@ -86,7 +92,7 @@ pub fn Rule.mentions_divisions(self) -> Bool {
     :compare(comparison) =>
       comparison.scope is :own_division or comparison.condition == :same_division
     :winners_first => true
-    :restart(_) | :playoffs(_) => false
+    :restart(_) | :playoffs(_) | :highest_plays_lowest => false
   }
 }
 
@@ -97,5 +103,6 @@ pub fn Rule.subject(self) -> Str? {
     :restart(_) => "whether to start over"
     :playoffs(_) => "how many teams make the playoffs"
     :winners_first => "that division winners take the top seeds"
+    :highest_plays_lowest => "who plays whom in the first round"
   }
 }

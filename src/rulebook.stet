@@ -56,11 +56,20 @@ test "a rulebook has at most one of each playoff sentence" {
   book.insert(0, Sentence("The top 3 teams make the playoffs."))
   book.insert(0, Sentence("Division winners take the top seeds."))
   book.insert(0, Sentence("When a team drops out, start over."))
-  second = Sentence(each("The top 4 teams make the playoffs.", "Division winners take top seeds."))
-  expect book.insert(each(0..=3), second) fails Misread { .. }
+  book.insert(0, Sentence("The highest seed plays the lowest."))
+  second = Sentence(
+    each(
+      "The top 4 teams make the playoffs.",
+      "Division winners take top seeds.",
+      "Highest seed plays lowest",
+    )
+  )
+  expect book.insert(each(0..=4), second) fails Misread { .. }
 }
 
 test "division winners need divisions, but the playoffs don't" {
   expect Sentence("Division winners take the top seeds.", has_divisions: false) fails Misread { .. }
   expect Sentence("The top 3 teams make the playoffs.", has_divisions: false).rule == :playoffs(3)
+  expect Sentence("The highest seed plays the lowest.", has_divisions: false).rule
+    == :highest_plays_lowest
 }

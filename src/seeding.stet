@@ -1,5 +1,6 @@
 // Puts the working behind the playoffs into words, for the screen and for saved examples.
 import ./explain { Line, name_list }
+import ./first_round { Round, Slot }
 import ./league { League, Team }
 import ./playoffs { Contest, Entry, Playoffs, Stage, Status }
 import ./rule { Rule }
@@ -31,11 +32,14 @@ pub fn sentence_lines(
   seeded: Playoffs?,
   sentence: Size,
 ) -> List<Line> {
-  if rules[sentence] is :playoffs(_) | :winners_first {
-    if seeded is some(found) { return working(season, rules, found, season.everyone()) }
+  if rules[sentence] is :playoffs(_) | :winners_first | :highest_plays_lowest {
+    found = seeded else {
+      text = "This does nothing without a sentence such as \"The top 6 teams make the playoffs.\""
+      return [Line { text, tone: :unresolved }]
+    }
 
-    text = "This does nothing without a sentence such as \"The top 6 teams make the playoffs.\""
-    return [Line { text, tone: :unresolved }]
+    if rules[sentence] is :highest_plays_lowest { return whole_round(season, found) }
+    return working(season, rules, found, season.everyone())
   }
 
   var parts = List<List<Line>>()
@@ -61,7 +65,8 @@ pub fn sentence_summary(
   sentence: Size,
 ) -> Text {
   match (rules[sentence], seeded) {
-    (:winners_first, none) => "does nothing"
+    (:winners_first, none) | (:highest_plays_lowest, none) => "does nothing"
+    (:highest_plays_lowest, some(found)) => round_counts(first_round.draw(found))
     (:winners_first, some(found)) => found.winners.size.with_noun("winner")
     (:playoffs(_), some(found)) => status_counts(found)
     (_, some(found)) if not ranked.relies_on(sentence) => {
@@ -80,6 +85,13 @@ fn status_counts(seeded: Playoffs) -> Text {
     .filter(((count, _)) => count > 0)
     .map(((count, status)) => "{count} {status.word}")
     .join(", ")
+}
+
+fn round_counts(round: Round) -> Text {
+  if round.is_empty() { return "no first round" }
+
+  games = round.games.size.with_noun("game")
+  if round.byes.is_empty() { games } else { "{round.byes.size.with_noun("bye")}, {games}" }
 }
 
 // Puts some of a contest's steps under its title, with `ending` below them.
@@ -153,6 +165,58 @@ fn verdict(season: League, seeded: Playoffs, alike: [Entry]) -> Text {
     none if first.status is :qualified => "{who} are in, as every division's winner has a place"
     none => "{who} are {status}, as there are fewer places than divisions"
   }
+}
+
+fn whole_round(season: League, seeded: Playoffs) -> List<Line> {
+  round = first_round.draw(seeded)
+  if round.is_empty() {
+    return [Line { text: "With one place, there's no first round." }]
+  }
+
+  round_lines(season, seeded, round)
+}
+
+// Lists the byes and then the games, below the reason for any place in them that has no team.
+fn round_lines(season: League, seeded: Playoffs, round: Round) -> List<Line> {
+  var lines = reasons(season, seeded, round.slots())
+  for bye in round.byes {
+    lines.push(Line { text: "{subject(season, bye, "have", "has")} a bye" })
+  }
+
+  for game in round.games {
+    lines.push(Line {
+      text: "{subject(season, game.higher, "play", "plays")} {slot_words(season, game.lower)}",
+    })
+  }
+
+  [Line { text: "First round", tone: :heading }]
+    + lines.map(line => Line { ..line, text: "  {line.text}" })
+}
+
+// Names the teams of each tie once, since there may be hundreds of them for hundreds of places.
+fn reasons(season: League, seeded: Playoffs, slots: [Slot]) -> List<Line> {
+  if hold_up(season, seeded) is some(reason) { return [reason] }
+
+  ties.in_playoffs(seeded).filter_map(tie => {
+    :seed(first) = tie.stake else return none
+    last = min(first + tie.teams.size - 1, seeded.berths)
+    if not slots.any(place => first <= place.seed <= last) { return none }
+
+    seeds = if first == last { "Seed {first} is" } else { "Seeds {first} to {last} are" }
+    text = "{seeds} unresolved: nothing separates {name_list(season, tie.teams)}."
+    Line { text, tone: :unresolved }
+  })
+}
+
+// Begins a line as in "Dogs (1) play", or "Seed 1 (unresolved) plays".
+fn subject(season: League, place: Slot, plural: Str, singular: Str) -> Text {
+  if place.team is none { return "Seed {place.seed} (unresolved) {singular}" }
+  "{slot_words(season, place)} {plural}"
+}
+
+fn slot_words(season: League, place: Slot) -> Text {
+  team = place.team else return "seed {place.seed} (unresolved)"
+  "{season.names[team]} ({place.seed})"
 }
 
 // Names each team whose in, out or undecided differs, or returns none if there's no such team.

@@ -30,6 +30,7 @@ const wording_help = """
               place only the leaders, and start over with the rest
   Playoffs:   The top 6 teams make the playoffs.
               Division winners take the top seeds.
+              The highest seed plays the lowest.
   """
 
 const playoffs_help = """
@@ -37,7 +38,9 @@ const playoffs_help = """
     The top 6 teams make the playoffs.
   If the results give divisions, you can also add:
     Division winners take the top seeds.
-  That one does nothing without the first.
+  To say who plays whom in the first round, add:
+    The highest seed plays the lowest.
+  Those two do nothing without the first.
   """
 
 table tone_style(tone: Tone) -> Style {

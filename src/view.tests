@@ -2,8 +2,8 @@
 import io
 import system { FakeDisk }
 import ./helpers {
-  by_fewest_allowed, circle, league_of, mid_season, rulebook_of, rulebook_r, season_p, three_turns,
-  winners_sentence,
+  by_fewest_allowed, circle, league_of, mid_season, pairing_sentence, rulebook_f, rulebook_of,
+  rulebook_r, season_p, three_turns, winners_sentence,
 }
 import ./results
 
@@ -369,4 +369,39 @@ test "the title counts a tie that only the playoffs have" {
   expect Editor.divided(rulebook_r + winners_sentence, flipped)
     .press("")
     .contains("1 unresolved tie")
+}
+
+test "the first round is previewed, and then shown as what its sentence does" {
+  var editor = Editor.divided(rulebook_r)
+  round = "│ First round │\n│ Dogs (1) have a bye │\n│ Bees (2) play Ants (3) │"
+  expect editor.press("a{pairing_sentence}").contains(round)
+
+  screen = editor.press("\r")
+  expect screen.contains("What sentence 2 does") and screen.contains(round)
+  expect screen.contains("plays the lowest. 1 bye, 1 game") and not screen.contains("Playoffs:")
+  expect Editor.divided(rulebook_f(4)).press("").contains("plays the lowest. 2 games")
+}
+
+test "with one place, the editor says that there's no first round" {
+  var editor = Editor.divided(rulebook_f(1))
+  screen = editor.press(down.repeat(4))
+  expect screen.contains("plays the lowest. no first round")
+    and screen.contains("With one place, there's no first round.")
+  expect editor.press("4").contains("1 Dogs West 3-1 in")
+}
+
+test "the first round's sentence does nothing without a number of places, and the editor says so" {
+  var editor = Editor.divided(rulebook_f(4))
+  screen = editor.press("{down.repeat(5)}d")
+  expect screen.contains("plays the lowest. does nothing")
+    and screen.contains("This does nothing without")
+}
+
+test "a second sentence about the first round is refused, and so is another pairing" {
+  var editor = Editor.divided(rulebook_f(4))
+  (sentence, problem) = each(
+    (pairing_sentence, "Another sentence already says who plays whom in the first round."),
+    ("The highest seed plays the second lowest.", `Expected "the lowest", not "second".`),
+  )
+  expect editor.press("a{sentence}\r").contains(problem) and editor.sentences() == rulebook_f(4)
 }
