@@ -112,7 +112,7 @@ pub fn App.explain_team(edit self) {
 pub fn App.explain_seed(edit self) {
   seeded = @playoffs.value else return
   entry = seeded.entries[@selected_seed]
-  lines = seeding.working(@league, @rulebook.rules(), seeded, seeded.tie_around(entry.team))
+  lines = seeding.team_lines(@league, @rulebook.rules(), seeded, entry)
   title = "Why {@league.names[entry.team]} are {entry.status.word}"
   @working = Frozen.of(Working { title, lines })
 }

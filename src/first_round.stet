@@ -41,3 +41,18 @@ pub fn Round.is_empty(self) -> Bool { @byes.is_empty() and @games.is_empty() }
 pub fn Round.slots(self) -> List<Slot> {
   @byes + @games.flat_map(game => [game.higher, game.lower])
 }
+
+// Keeps the byes and games that this team has or, if it shares a seed, might have. With no seeds,
+// there are none.
+pub fn Round.open_to(self, seeded: Playoffs, entry: Entry) -> Round {
+  seed = entry.seed else return Round { byes: [], games: [] }
+  places = seeded.entries.count(other => other.seed == seed)
+  Round {
+    byes: @byes.filter(bye => bye.is_among(seed, places)),
+    games: @games.filter(
+      game => game.higher.is_among(seed, places) or game.lower.is_among(seed, places)
+    ),
+  }
+}
+
+fn Slot.is_among(self, first: Size, places: Size) -> Bool { first <= @seed < first + places }

@@ -83,6 +83,28 @@ test "the round is the plain model's, and only has teams that are in" (
   }
 }
 
+test "a team is given the bye or game of each place that it might have, and no other" (
+  games: List<SmallGame>,
+  divisions: SmallDivisions,
+  drawn: List<Rule>,
+  berths: SmallBerths,
+) {
+  season = divided_league(games, divisions)
+  rules = with_playoffs(drawn, berths, winners_first: each(false, true))
+  seeded = playoffs.decide(season, rules) else panic("a sentence gives the places")
+  round = draw(seeded)
+  for entry in seeded.entries {
+    places = season.everyone()
+      .filter(row => entry.seed is not none and seeded.entries[row].seed == entry.seed)
+      .map(row => row + 1)
+    own = round.open_to(seeded, entry)
+    expect own.byes == round.byes.filter(bye => places.has(bye.seed))
+    expect own.games
+      == round.games.filter(game => places.has(game.higher.seed) or places.has(game.lower.seed))
+    expect entry.status is not :eliminated or own.is_empty()
+  }
+}
+
 test "shuffling the file and renaming the teams and divisions changes nobody's opponent" (
   games: List<SmallGame>,
   divisions: SmallDivisions,

@@ -24,6 +24,15 @@ pub fn working(season: League, rules: [Rule], seeded: Playoffs, teams: [Team]) -
   explain.paragraphs(parts)
 }
 
+// Explains a team's seed. Any game or bye comes first, where it's seen without scrolling.
+pub fn team_lines(season: League, rules: [Rule], seeded: Playoffs, entry: Entry) -> List<Line> {
+  why = working(season, rules, seeded, seeded.tie_around(entry.team))
+  if not rules.has(:highest_plays_lowest) or entry.status is :eliminated { return why }
+
+  own = first_round.draw(seeded).open_to(seeded, entry)
+  explain.paragraphs([round_lines(season, seeded, own), why])
+}
+
 // Explains what this sentence does in the standings, and then in the playoffs.
 pub fn sentence_lines(
   season: League,
@@ -38,7 +47,10 @@ pub fn sentence_lines(
       return [Line { text, tone: :unresolved }]
     }
 
-    if rules[sentence] is :highest_plays_lowest { return whole_round(season, found) }
+    if rules[sentence] is :highest_plays_lowest {
+      return round_lines(season, found, first_round.draw(found))
+    }
+
     return working(season, rules, found, season.everyone())
   }
 
@@ -167,17 +179,12 @@ fn verdict(season: League, seeded: Playoffs, alike: [Entry]) -> Text {
   }
 }
 
-fn whole_round(season: League, seeded: Playoffs) -> List<Line> {
-  round = first_round.draw(seeded)
-  if round.is_empty() {
+// Lists the byes and then the games, below the reason for any place in them that has no team.
+fn round_lines(season: League, seeded: Playoffs, round: Round) -> List<Line> {
+  if seeded.berths == 1 {
     return [Line { text: "With one place, there's no first round." }]
   }
 
-  round_lines(season, seeded, round)
-}
-
-// Lists the byes and then the games, below the reason for any place in them that has no team.
-fn round_lines(season: League, seeded: Playoffs, round: Round) -> List<Line> {
   var lines = reasons(season, seeded, round.slots())
   for bye in round.byes {
     lines.push(Line { text: "{subject(season, bye, "have", "has")} a bye" })

@@ -7,7 +7,8 @@ fn explained(sentences: Str, name: Str) -> Text {
   rules = rules_of(sentences)
   seeded = playoffs.decide(season, rules) else panic("a sentence gives the places")
   team = season.names.find(name) else panic("it's in the league")
-  working(season, rules, seeded, seeded.tie_around(team)).map(line => line.text).join("\n")
+  entry = seeded.entries.first_where(other => other.team == team) else panic("every team is listed")
+  team_lines(season, rules, seeded, entry).map(line => line.text).join("\n")
 }
 
 test "a team is followed through its division's race and the seeding" {
@@ -131,4 +132,54 @@ test "with no seeds, the first round names no team, and says why" {
       Seed 1 (unresolved) has a bye
       Seed 2 (unresolved) plays seed 3 (unresolved)
     """
+}
+
+test "a team's game or bye comes above the working that it has without that sentence" {
+  sentences = rulebook_r.replace("3", "5")
+  (team, line) = each(
+    ("Dogs", "Dogs (1) have a bye"),
+    ("Ants", "Ants (3) have a bye"),
+    ("Cats", "Cats (4) play Foxes (5)"),
+    ("Foxes", "Cats (4) play Foxes (5)"),
+  )
+  expect explained(sentences + pairing_sentence, team)
+    == "First round\n  {line}\n\n{explained(sentences, team)}"
+}
+
+test "a team that's out has no game or bye" {
+  sentences = rulebook_r.replace("3", each("1", "3", "4"))
+  expect explained(sentences + pairing_sentence, "Foxes") == explained(sentences, "Foxes")
+}
+
+test "a team that shares a seed is given each game or bye that it might have" {
+  sentences = "Most wins. The top 5 teams make the playoffs. {pairing_sentence}"
+  expect explained(sentences, each("Ants", "Foxes")).starts_with("""
+    First round
+      Seeds 2 to 5 are unresolved: nothing separates Ants, Bees, Cats and Foxes.
+      Seed 2 (unresolved) has a bye
+      Seed 3 (unresolved) has a bye
+      Seed 4 (unresolved) plays seed 5 (unresolved)
+
+    Seeding
+    """)
+}
+
+test "a team is only told of a tie if its own game depends on it" {
+  sentences = "Most wins. The top 6 teams make the playoffs. {pairing_sentence}"
+  expect explained(sentences, "Dogs").starts_with("First round\n  Dogs (1) have a bye\n\n")
+  expect explained(sentences, "Eels").starts_with("""
+    First round
+      Seeds 2 to 5 are unresolved: nothing separates Ants, Bees, Cats and Foxes.
+      Seed 3 (unresolved) plays Eels (6)
+
+    Seeding
+    """)
+}
+
+test "with no seeds or one place, a team is told why it has no game or bye" {
+  sentences = "Most wins. The top 6 teams make the playoffs. {winners_sentence} {pairing_sentence}"
+  expect explained(sentences, "Dogs").starts_with(
+    "First round\n  No seeds: nothing separates Ants, Bees and Cats for first place in East.\n\n"
+  )
+  expect explained(rulebook_f(1), "Dogs").starts_with("With one place, there's no first round.\n\n")
 }

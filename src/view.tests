@@ -405,3 +405,15 @@ test "a second sentence about the first round is refused, and so is another pair
   )
   expect editor.press("a{sentence}\r").contains(problem) and editor.sentences() == rulebook_f(4)
 }
+
+test "Enter on a team gives its game, unless it's out" {
+  var editor = Editor.divided(rulebook_f(4))
+  var screen = editor.press("4{down.repeat(3)}\r")
+  expect screen.contains("Why Cats are in") and screen.contains("Dogs (1) play Cats (4)")
+  expect not screen.contains("Bees (2)")
+
+  _ = editor.press(escape)
+  editor.session.resize((80, 100))
+  screen = editor.press("{down}\r")
+  expect screen.contains("Foxes take seed 5, and are out.") and not screen.contains("First round")
+}
