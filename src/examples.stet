@@ -2,7 +2,7 @@
 import ./explain { Line }
 import ./flips { Flip, Search }
 import ./league { League, Team }
-import ./playoffs
+import ./playoffs { Playoffs }
 import ./results
 import ./rule { Rule }
 import ./seeding
@@ -23,9 +23,7 @@ pub fn choose(season: League, rules: [Rule], search: Search) -> List<Example> {
   real = standings.rank(season, rules)
   var examples: List<Example> = [whole_league(season, rules, real)]
   seeded = playoffs.decide(season, rules)
-  if seeded is not none {
-    examples.push(playoff_example("The real playoffs", season, rules, season.everyone()))
-  }
+  if seeded is some(found) { examples.push(real_playoffs(season, rules, found)) }
 
   for sentence in 0..rules.size {
     if not playoffs.is_needed(real, seeded, sentence)
@@ -53,6 +51,15 @@ fn whole_league(season: League, rules: [Rule], real: Standings) -> Example {
     working: explain.tie_lines(season, rules, real, season.everyone()),
     results: results.write(season, season.games),
   }
+}
+
+fn real_playoffs(season: League, rules: [Rule], seeded: Playoffs) -> Example {
+  var example = playoff_example("The real playoffs", season, rules, season.everyone())
+  if rules.has(:highest_plays_lowest) {
+    example.working = explain.paragraphs([example.working, seeding.whole_round(season, seeded)])
+  }
+
+  example
 }
 
 fn sentence_at_work(season: League, rules: [Rule], flip: Flip, sentence: Size) -> Example {

@@ -154,12 +154,19 @@ pub fn with_playoffs(rules: [Rule], berths: SmallBerths, winners_first: Bool) ->
   book
 }
 
-// Returns each working that the editor can show of the standings or the playoffs.
+// Returns each working that the editor can show of the standings or the playoffs. That of the whole
+// playoffs is what the number of places does, and then what any sentence about the first round
+// does.
 pub fn all_workings(season: League, rules: [Rule]) -> List<List<Line>> {
   ranked = standings.rank(season, rules)
   ties = [season.everyone()] + season.everyone().map(team => ranked.tie_around([team]))
   shown = ties.map(tie => explain.tie_lines(season, rules, ranked, tie))
   seeded = playoffs.decide(season, rules) else return shown
   seeds = [season.everyone()] + season.everyone().map(team => seeded.tie_around(team))
-  shown + seeds.map(teams => seeding.working(season, rules, seeded, teams))
+  whole = [Rule.playoffs(seeded.berths), Rule.highest_plays_lowest]
+    .filter_map(meaning => rules.find(meaning))
+    .map(sentence => seeding.sentence_lines(season, rules, ranked, seeded, sentence))
+  shown
+    + seeds.map(teams => seeding.working(season, rules, seeded, teams))
+    + [explain.paragraphs(whole)]
 }

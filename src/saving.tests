@@ -4,7 +4,7 @@ import system { FakeDisk }
 import ./helpers {
   SmallBerths, SmallDivisions, SmallGame, all_workings, divided_league, rulebook_r, season_p,
   winners_sentence, with_playoffs, by_fewest_allowed, circle, league_for, league_of, mid_season,
-  rulebook_from, rulebook_of, rules_of, three_turns,
+  pairing_sentence, rulebook_f, rulebook_from, rulebook_of, rules_of, three_turns,
 }
 import ./league { Game, League, Team }
 import ./model
@@ -454,4 +454,42 @@ test "with playoffs, the file has the model's flips and ties, and every example 
   expect results.parse(printed_examples(file)[1].results) == season
   expect_the_models_ties(file, season, book.rules())
   expect_examples_to_reproduce(file)
+}
+
+test "the example of the real playoffs ends with the first round" {
+  book = rulebook_of(rulebook_f(each(6, 8)) + winners_sentence)
+  file = saved_file(results.parse(season_p), book)
+  example = printed_examples(file)[1]
+  expect example.title == "The real playoffs" and example.working.ends_with("""
+      Eels take seed 6, and are in.
+
+    First round
+      Dogs (1) have a bye
+      Cats (2) have a bye
+      Bees (3) play Eels (6)
+      Ants (4) play Foxes (5)
+    """)
+  expect document.parse(file).rulebook == book
+  expect_examples_to_reproduce(file)
+}
+
+test "the first round reproduces, and changes no other example and no flip" (
+  games: List<SmallGame>,
+  divisions: SmallDivisions,
+  drawn: List<Rule>,
+  berths: SmallBerths,
+) {
+  rules = with_playoffs(rules_of("Most wins.") + drawn, berths, winners_first: each(false, true))
+  season = divided_league(games.first_items(12), divisions)
+  plain = saved_file(season, rulebook_from(rules))
+  paired = saved_file(season, rulebook_from(rules + rules_of(pairing_sentence)))
+  expect listed_flips(paired) == listed_flips(plain)
+  expect_examples_to_reproduce(paired)
+
+  var examples = printed_examples(paired)
+  start = if berths == 1 { "With one place, there's no first round." } else { "First round\n" }
+  (before, round) = examples[1].working.cut_text("\n\n{start}")
+  expect round is not none
+  examples[1].working = "{before}"
+  expect examples == printed_examples(plain)
 }

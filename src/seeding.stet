@@ -47,9 +47,7 @@ pub fn sentence_lines(
       return [Line { text, tone: :unresolved }]
     }
 
-    if rules[sentence] is :highest_plays_lowest {
-      return round_lines(season, found, first_round.draw(found))
-    }
+    if rules[sentence] is :highest_plays_lowest { return whole_round(season, found) }
 
     return working(season, rules, found, season.everyone())
   }
@@ -177,6 +175,10 @@ fn verdict(season: League, seeded: Playoffs, alike: [Entry]) -> Text {
     none if first.status is :qualified => "{who} are in, as every division's winner has a place"
     none => "{who} are {status}, as there are fewer places than divisions"
   }
+}
+
+pub fn whole_round(season: League, seeded: Playoffs) -> List<Line> {
+  round_lines(season, seeded, first_round.draw(seeded))
 }
 
 // Lists the byes and then the games, below the reason for any place in them that has no team.
