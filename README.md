@@ -1,16 +1,16 @@
 # League Tiebreak Writer
 
 A full-screen editor for a fantasy league's tiebreak rules. You type the rules as simple sentences,
-and it shows which teams each one separates in your real results, and who makes the playoffs. It
-flips every result in turn to find ties that the rules wouldn't settle, and saves the rules as
-Markdown with worked examples.
+and it shows which teams each one separates in your real results, who makes the playoffs and who
+plays whom in the first round. It flips every result in turn to find ties that the rules wouldn't
+settle, and saves the rules as Markdown with worked examples.
 
     stet build
     cp sample/rules.md tmp/rules.md
     tmp/main sample/results.csv tmp/rules.md
 
-Press 4 to see the sample's playoffs, and 3 for the two flips that its rules can't settle. If the
-rulebook doesn't exist yet, saving creates it.
+Select the sample's last sentence to see its first round. Press 4 for its playoffs, and 3 for the two
+flips that its rules can't settle. If the rulebook doesn't exist yet, saving creates it.
 
 | Key | What it does |
 |-|-|
@@ -70,19 +70,20 @@ could be one rule or two. Remove the comma, or write two sentences.
 To reproduce a saved example, copy its CSV block to a file, and open that with the rulebook.
 
 ## Playoffs
-A rulebook may have one of each of these, in any position. Neither changes the standings.
+A rulebook may have one of each of these, in any position. None changes the standings.
 
     The top 6 teams make the playoffs.
     Division winners take the top seeds.
+    The highest seed plays the lowest.
 
 The number is 1 or more, in digits or in words up to sixteen, and may exceed the number of teams.
-Alone, the first sentence seeds the teams as the standings place them. The second does nothing
+Alone, the first sentence seeds the teams as the standings place them. The others do nothing
 without it.
 
-With both, each division is ranked apart, from the first sentence, as if just its teams were tied,
-and its first team wins it. The winners are ranked among themselves in the same way, and take the
-top seeds. All the other teams are ranked together, and follow. "All games" is still the whole
-season.
+With the second too, each division is ranked apart, from the first sentence, as if just its teams
+were tied, and its first team wins it. The winners are ranked among themselves in the same way, and
+take the top seeds. All the other teams are ranked together, and follow. "All games" is still the
+whole season.
 
 - Teams that the rules leave level share a seed, which is marked as unresolved. If there are places
   for only some of them, they're all undecided.
@@ -97,6 +98,26 @@ beside it.
 A flip is also listed if it leaves a new tie for a division's first place or for a seed within the
 playoffs. Those that make a team newly undecided come first, and are marked by ! on the screen and
 in bold when saved. A save also works out the playoffs.
+
+## The first round
+"The highest seed plays the lowest." makes a first round from the playoff places, counting no more
+places than the league has teams. It changes no seed or flip, and puts no team in or out.
+
+- If their number isn't a power of two, the top seeds have byes: as many as it falls short of the
+  next power of two. So six places give two byes.
+- Of the rest, the highest seed plays the lowest, the next highest plays the next lowest, and so on.
+- With one place there's no first round.
+
+The byes and then the games are listed as what the sentence does, and at the end of the saved
+example of the real playoffs. On the Playoffs page, Enter on a team also gives its own.
+
+    Dogs (1) have a bye
+    Cats (2) have a bye
+    Bees (3) play Eels (6)
+    Ants (4) play Foxes (5)
+
+If a seed is shared, or there are no seeds, those places keep their games and byes but are given to
+no team, as in "Dogs (1) play seed 4 (unresolved)". A line above the list names the tied teams.
 
 ## What's proved, and what's tested
 Proved of the ranking, for any games and rules:

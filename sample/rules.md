@@ -9,3 +9,4 @@
 5. When a team drops out, start over.
 6. The top 4 teams make the playoffs.
 7. Division winners take the top seeds.
+8. The highest seed plays the lowest.

@@ -27,6 +27,7 @@ with open("rules.md", "w") as rules:
     if divisions:
         rules.write("5. Best division record.\n6. The top 12 teams make the playoffs.\n")
         rules.write("7. Division winners take the top seeds.\n")
+        rules.write("8. The highest seed plays the lowest.\n")
 
 started = time.monotonic()
 child, terminal = pty.fork()
@@ -63,3 +64,4 @@ print(f"{usage.ru_maxrss // 1024} MB at most")
 assert status == 0
 assert open("rules.md").read().count(",Team ") >= 2 * games, "the first example lacks games"
 assert ("The real playoffs" in open("rules.md").read()) == (divisions > 0)
+assert ("\nFirst round\n" in open("rules.md").read()) == (divisions > 0)
