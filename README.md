@@ -154,6 +154,14 @@ Proved of the playoffs, for any games and rules:
 - Putting the games in another order, or renaming the teams or divisions, changes nobody's seed, or
   who wins a division, or who is in, out or undecided.
 
+Proved of the first round, for any games and rules:
+- With two or more places, each has one game or one bye, and no other seed has either.
+- The top seeds have as many byes as the places fall short of a power of two, and the rest are paired
+  highest with lowest. So nobody would need a bye in a second round.
+- A place has the team that has its seed to itself, or else none. A team that's in with such a seed
+  has one game or one bye, if there's a first round. No other team is given either, so none that's
+  out is.
+
 Proved of the editor:
 - The standings and playoffs that it holds are always those of its current rules.
 - Examples are only chosen once the search has reached the last game.
@@ -168,7 +176,7 @@ Only tested:
   standings.
 - Reading sentences and files. Every accepted phrase has its meaning written out in a test.
 - The screen, the order of the working's steps, and the wording of explanations. That includes which
-  teams are named when the rules change.
+  teams are named when the rules change, the first round's lines, and which of them Enter gives.
 - That the search finds and marks the flips that it should, and that the saved file lists them all
   and works out the first five ties. Both are compared with the model. A save during the search, or
   after edits, has to write the same file as one after a fresh search.

@@ -1,6 +1,10 @@
 // Says who plays whom in the first round. It only reads the playoffs, and so can't change them.
-import ./league { Team }
+part proofs/first_round
+
+import ./league { League, Team }
+import ./meaning
 import ./playoffs { Entry, Playoffs }
+import ./rule { Rule }
 
 // A playoff place. It has no team if the rules leave several level for it, or give no seeds.
 pub data Slot { seed: Size, team: Team? }
@@ -10,22 +14,112 @@ pub data Pairing { higher: Slot, lower: Slot }
 // Each list has the highest seed first. With one place, both are empty.
 pub data Round { byes: List<Slot>, games: List<Pairing> }
 
+spec fn is_power_of_two(count: Int) -> Bool {
+  count == 1 or (count > 1 and count % 2 == 0 and is_power_of_two(count / 2))
+}
+
+// How many byes and games this seed has.
+spec fn seed_appearances(round: Round, seed: Int) -> Int {
+  round.byes.count(bye => bye.seed == seed)
+    + round.games.count(game => game.higher.seed == seed)
+    + round.games.count(game => game.lower.seed == seed)
+}
+
+spec fn team_appearances(round: Round, team: Team) -> Int {
+  round.byes.count(bye => bye.team == team)
+    + round.games.count(game => game.higher.team == team)
+    + round.games.count(game => game.lower.team == team)
+}
+
+// The top seeds have the byes. Of the rest, the highest plays the lowest, and so on.
+spec fn is_highest_against_lowest(round: Round, places: Int) -> Bool {
+  (every at, bye in round.byes { bye.seed == at + 1 }) and every at, game in round.games {
+    game.higher.seed == round.byes.size + at + 1 and game.lower.seed == places - at
+  }
+}
+
+// Whether each place has the team that has its seed to itself, or else has none.
+spec fn are_held(round: Round, entries: [Entry]) -> Bool {
+  (every bye in round.byes { is_held(bye, entries) }) and every game in round.games {
+    is_held(game.higher, entries) and is_held(game.lower, entries)
+  }
+}
+
+spec fn is_held(place: Slot, entries: [Entry]) -> Bool {
+  every team: Team {
+    (place.team == team) == any entry in entries {
+      entry.team == team and entry.seed == place.seed and not entry.is_shared
+    }
+  }
+}
+
 pub fn draw(seeded: Playoffs) -> Round {
+  spec size = min(seeded.berths, seeded.entries.size)
+
+  // Every place has one game or one bye, unless it's the only one, and no other seed has any.
+  claim every seed: Int {
+    seed_appearances(result, seed) == if size > 1 and 1 <= seed <= size { 1 } else { 0 }
+  }
+
+  // There are as many byes as the places fall short of the next power of two.
+  claim if size > 0 {
+    is_power_of_two(size + result.byes.size) and result.byes.size < size
+  }
+
+  claim is_highest_against_lowest(result, size)
+
+  // Nobody needs a bye in the second round.
+  claim if size > 1 { is_power_of_two(result.byes.size + result.games.size) }
+
+  claim if playoffs.are_in_order(seeded.entries, seeded.berths) { are_held(result, seeded.entries) }
+
   places = min(seeded.berths, seeded.entries.size)
   bye_count = next_power_of_two(places) - places
-  Round {
+  round = Round {
     byes: List.filled_by(bye_count, at => slot(seeded.entries, at + 1)),
     games: List.filled_by((places - bye_count) / 2, at => Pairing {
       higher: slot(seeded.entries, bye_count + at + 1),
       lower: slot(seeded.entries, places - at),
     }),
   }
+
+  proof each_place_once(round, places)
+  round
+}
+
+// A team that's in, with a seed to itself, has one game or one bye. No other team has either.
+pub proof fn only_teams_that_are_in_play(season: League, rules: [Rule]) {
+  claim if playoffs.decide(season, rules) returns some(seeded) and draw(seeded) returns round {
+    every entry in seeded.entries {
+      team_appearances(round, entry.team)
+        == if min(seeded.berths, seeded.entries.size) > 1
+            and entry.status is :qualified
+            and entry.seed is not none
+            and not entry.is_shared {
+              1
+            } else {
+              0
+            }
+    }
+  }
+
+  if playoffs.decide(season, rules) returns some(seeded) and draw(seeded) returns round {
+    teams_follow_seeds(round, seeded.entries, season.names.size)
+    seeds_are_places(seeded.entries, seeded.berths)
+  }
 }
 
 // Returns `count` itself if it's a power of two.
 fn next_power_of_two(count: Size) -> Int {
+  claim is_power_of_two(result) and count <= result < max(2 * count, 2)
+
   var power = 1
-  while power < count { power *= 2 }
+  while power < count {
+    invariant is_power_of_two(power) and power < max(2 * count, 2)
+
+    power *= 2
+  }
+
   power
 }
 

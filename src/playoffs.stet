@@ -98,6 +98,15 @@ pub spec fn has_each_once(entries: [Entry], teams: [Team]) -> Bool {
   }
 }
 
+// Whether each team that has a seed to itself is on that line, and is in just if that's a place.
+pub spec fn are_in_order(entries: [Entry], berths: Int) -> Bool {
+  every at, entry in entries {
+    if entry.seed is some(seed) and not entry.is_shared {
+      seed == at + 1 and (entry.status is :qualified) == (seed <= berths)
+    }
+  }
+}
+
 spec fn teams_in(entries: [Entry]) -> Int { entries.count(entry => entry.status is :qualified) }
 
 pub fn decide(season: League, rules: [Rule]) -> Playoffs? {
@@ -113,6 +122,7 @@ pub fn decide(season: League, rules: [Rule]) -> Playoffs? {
   // Every team is listed once, and there are never more teams in than places.
   claim if result is some(found) { has_each_once(found.entries, teams) }
   claim if result is some(found) { teams_in(found.entries) <= found.berths }
+  claim if result is some(found) { are_in_order(found.entries, found.berths) }
 
   // A team only wins its division, has its seed, and is in or out as the rulebook says.
   claim if result is some(found) {
@@ -158,7 +168,7 @@ fn seed_by_standings(
 ) -> Playoffs {
   proved require step.is_ascending(everyone) and not rules.has(:winners_first)
   claim result.berths == berths and teams_in(result.entries) <= berths
-  claim has_each_once(result.entries, everyone)
+  claim has_each_once(result.entries, everyone) and are_in_order(result.entries, berths)
   claim result.winners.size == 0 and follow_seeds(result.entries, berths)
   claim are_seeded(result.entries, schedules, rules, everyone)
   claim every contest in result.contests { is_fair(contest, schedules, rules) }
@@ -179,7 +189,7 @@ fn seed_winners_first(
   proved require tally.are_schedules_of(schedules, season) and rules.has(:winners_first)
   proved require everyone == meaning.everyone(season.names.size)
   claim result.berths == berths and teams_in(result.entries) <= berths
-  claim has_each_once(result.entries, everyone)
+  claim has_each_once(result.entries, everyone) and are_in_order(result.entries, berths)
   claim is_by_the_book(result, schedules, rules, everyone, season.division_names.size)
   claim every contest in result.contests { is_fair(contest, schedules, rules) }
 
@@ -248,6 +258,8 @@ fn unseeded(teams: [Team], status: Status) -> List<Entry> {
 }
 
 fn seeded(seeds: [Place], berths: Berths) -> List<Entry> {
+  proved require every place in seeds { place.gap is not none or place.teams.size <= 1 }
+  claim are_in_order(result, berths)
   claim show_seeds(result, seeds) and follow_seeds(result, berths) and teams_in(result) <= berths
   claim every team: Team {
     result.count(entry => entry.team == team) == standings.times_placed(seeds, team)
@@ -256,6 +268,7 @@ fn seeded(seeds: [Place], berths: Berths) -> List<Entry> {
   var entries = List<Entry>()
   for at, place in seeds {
     invariant entries.size == teams_above(seeds, at) and show_seeds(entries, seeds)
+    invariant are_in_order(entries, berths)
 
     // Later teams have later seeds, so they can't change who is in so far.
     invariant every entry in entries { seed_of(entry) <= entries.size }
