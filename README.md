@@ -161,6 +161,8 @@ Proved of the first round, for any games and rules:
 - A place has the team that has its seed to itself, or else none. A team that's in with such a seed
   has one game or one bye, if there's a first round. No other team is given either, so none that's
   out is.
+- Putting its sentence anywhere in a rulebook changes nobody's place or seed, or who wins a division,
+  or who is in, out or undecided.
 
 Proved of the editor:
 - The standings and playoffs that it holds are always those of its current rules.
@@ -172,8 +174,8 @@ The proofs begin with games and rules that have been read, and end with places a
 They don't rule out a panic.
 
 Only tested:
-- That swapping home and away moves nobody, and that the playoff sentences don't change the
-  standings.
+- That swapping home and away moves nobody, that the other two playoff sentences don't change the
+  standings, and that the first round's changes no listed flip.
 - Reading sentences and files. Every accepted phrase has its meaning written out in a test.
 - The screen, the order of the working's steps, and the wording of explanations. That includes which
   teams are named when the rules change, the first round's lines, and which of them Enter gives.

@@ -1,6 +1,6 @@
 // Proves that neither the order of the results file nor any name changes who finishes where, in
-// the standings or in the playoffs.
-part proofs/fairness
+// the standings or in the playoffs. Nor does the sentence about the first round.
+part proofs/fairness, proofs/pairing
 
 import ./league { Game, League, Team }
 import ./meaning { Schedules }
@@ -103,6 +103,56 @@ pub proof fn names_change_no_playoffs(
       and tally.schedules(renamed) returns b {
     same_league(season, renamed, a, b, rename)
     same_playoffs(before, after, a, b, rules, everyone, season.division_names.size, rename)
+  }
+}
+
+// Whether `paired` is these rules with "The highest seed plays the lowest." put in at `at`.
+spec fn is_paired(rules: [Rule], paired: [Rule], at: Int) -> Bool {
+  0 <= at <= rules.size and paired == rules[..at] + [Rule.highest_plays_lowest] + rules[at..]
+}
+
+pub proof fn first_round_moves_nobody(season: League, rules: [Rule], paired: [Rule], at: Int) {
+  require is_paired(rules, paired, at)
+  claim if standings.rank(season, rules) returns before
+      and standings.rank(season, paired) returns after {
+    finish_alike(before.places, after.places, team => team)
+  }
+
+  spec everyone = meaning.everyone(season.names.size)
+  if tally.schedules(season) returns schedules {
+    prove every team in everyone {
+      meaning.finish(schedules, rules, 0, everyone, team)
+        == meaning.finish(schedules, paired, 0, everyone, team)
+    } by {
+      paired_finish(schedules, rules, paired, at, 0, everyone, team)
+    }
+  }
+}
+
+pub proof fn first_round_changes_no_playoffs(
+  season: League,
+  rules: [Rule],
+  paired: [Rule],
+  at: Int,
+) {
+  require is_paired(rules, paired, at)
+  claim if playoffs.decide(season, rules) returns without
+      and playoffs.decide(season, paired) returns including {
+    if without is some(before) {
+      including is some(after) and qualify_alike(before, after, team => team)
+    } else {
+      including is none
+    }
+  }
+
+  paired_places(rules, paired, at)
+  spec everyone = meaning.everyone(season.names.size)
+  if playoffs.decide(season, rules) returns some(before)
+      and playoffs.decide(season, paired) returns some(after)
+      and tally.schedules(season) returns a {
+    paired_playoffs(after, a, rules, paired, at, everyone, season.division_names.size)
+    same_league(season, season, a, a, team => team)
+    same_playoffs(before, after, a, a, rules, everyone, season.division_names.size, team => team)
   }
 }
 
