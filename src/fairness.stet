@@ -145,7 +145,6 @@ pub proof fn first_round_changes_no_playoffs(
     }
   }
 
-  paired_places(rules, paired, at)
   spec everyone = meaning.everyone(season.names.size)
   if playoffs.decide(season, rules) returns some(before)
       and playoffs.decide(season, paired) returns some(after)

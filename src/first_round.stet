@@ -105,7 +105,6 @@ pub proof fn only_teams_that_are_in_play(season: League, rules: [Rule]) {
 
   if playoffs.decide(season, rules) returns some(seeded) and draw(seeded) returns round {
     teams_follow_seeds(round, seeded.entries, season.names.size)
-    seeds_are_places(seeded.entries, seeded.berths)
   }
 }
 
@@ -114,12 +113,7 @@ fn next_power_of_two(count: Size) -> Int {
   claim is_power_of_two(result) and count <= result < max(2 * count, 2)
 
   var power = 1
-  while power < count {
-    invariant is_power_of_two(power) and power < max(2 * count, 2)
-
-    power *= 2
-  }
-
+  while power < count { power *= 2 }
   power
 }
 

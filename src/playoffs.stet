@@ -268,7 +268,6 @@ fn seeded(seeds: [Place], berths: Berths) -> List<Entry> {
   var entries = List<Entry>()
   for at, place in seeds {
     invariant entries.size == teams_above(seeds, at) and show_seeds(entries, seeds)
-    invariant are_in_order(entries, berths)
 
     // Later teams have later seeds, so they can't change who is in so far.
     invariant every entry in entries { seed_of(entry) <= entries.size }
@@ -286,7 +285,6 @@ fn seeded(seeds: [Place], berths: Berths) -> List<Entry> {
       status,
     })
 
-    proof next_seed_follows(entries, level, berths)
     entries += level
   }
 

@@ -409,7 +409,6 @@ proof fn same_playoffs(
     playoffs.has_each_once(after.entries, teams)
   claim qualify_alike(before, after, rename)
 
-  same_members(teams, teams, rename)
   same_seeding(a, b, rules, teams, rename)
   prove every was in before.entries { teams.has(was.team) }
   prove every team in teams { before.winners.has(team) == after.winners.has(rename(team)) }

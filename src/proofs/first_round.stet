@@ -60,16 +60,6 @@ proof fn teams_follow_seeds(round: Round, entries: [Entry], team_count: Size) {
       }
   } by {
     prove meaning.everyone(team_count).count_of(entry.team) <= 1
-    prove entries.count(other => other.team == entry.team) <= 1
     team_follows_seed(round, entries, entry)
-  }
-}
-
-proof fn seeds_are_places(entries: [Entry], berths: Int) {
-  require playoffs.are_in_order(entries, berths)
-  claim every entry in entries {
-    if entry.seed is some(seed) and not entry.is_shared {
-      (entry.status is :qualified) == (1 <= seed <= min(berths, entries.size))
-    }
   }
 }

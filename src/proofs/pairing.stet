@@ -10,11 +10,6 @@ proof fn paired_restart(rules: [Rule], paired: [Rule], at: Int, sentence: Int) {
   require is_paired(rules, paired, at), 0 <= sentence < rules.size
   claim paired[moved(sentence, at)] == rules[sentence]
   claim meaning.restart_after(paired, moved(sentence, at)) == meaning.restart_after(rules, sentence)
-
-  prove every i in 0..rules.size { paired[moved(i, at)] == rules[i] }
-  prove every i in 0..paired.size {
-    i == at or paired[i] == rules[if i < at { i } else { i - 1 }]
-  }
 }
 
 proof fn paired_finish(
@@ -114,19 +109,4 @@ proof fn paired_playoffs(
   claim playoffs.is_by_the_book(found, schedules, rules, teams, division_count)
 
   paired_seeding(schedules, rules, paired, at, teams)
-}
-
-proof fn paired_places(rules: [Rule], paired: [Rule], at: Int) {
-  require is_paired(rules, paired, at)
-  claim if rules.find_where(sentence => sentence is :playoffs(_)) is some(first) {
-    paired.find_where(sentence => sentence is :playoffs(_)) is some(later)
-      and paired[later] == rules[first]
-  } else {
-    every sentence in paired { sentence is not :playoffs(_) }
-  }
-
-  prove every i in 0..rules.size { paired[moved(i, at)] == rules[i] }
-  prove every i in 0..paired.size {
-    i == at or paired[i] == rules[if i < at { i } else { i - 1 }]
-  }
 }

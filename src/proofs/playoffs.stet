@@ -39,19 +39,6 @@ spec fn show_seeds(entries: [Entry], seeds: [Place]) -> Bool {
   }
 }
 
-// `level` is the teams that share the seed after all those in `ahead`.
-proof fn next_seed_follows(ahead: [Entry], level: [Entry], berths: Int) {
-  require follow_seeds(ahead, berths), teams_in(ahead) <= berths
-  require every entry in ahead { seed_of(entry) <= ahead.size }
-  require every entry in level {
-    seed_of(entry) == ahead.size + 1
-      and (entry.status is :qualified) == (ahead.size + level.size <= berths)
-      and (entry.status is :eliminated) == (ahead.size >= berths)
-  }
-
-  claim follow_seeds(ahead + level, berths) and teams_in(ahead + level) <= berths
-}
-
 // A race's first place is the teams with nobody ahead of them.
 proof fn first_place_leads(race: Contest, schedules: Schedules, rules: [Rule], team: Team) {
   require is_fair(race, schedules, rules), race.teams.has(team)
