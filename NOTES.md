@@ -3,8 +3,8 @@
 ## Open questions about the spec
 1. Who plays whom if a seed is shared, or there are no seeds? The ticket doesn't say, and a name
    mustn't decide. So each place still has its game or bye, but one that the rules give to no single
-   team is written as in "Dogs (1) play seed 4 (unresolved)", below a line that names the tied teams.
-   That's so even if they would all have byes, or would play each other.
+   team is written as in "Dogs (1) play seed 4 (unresolved)", below a line that names the tied
+   teams. That's so even if they would all have byes, or would play each other.
 
 ## Rules that must always hold
 1. My team is only ever placed behind another by a sentence in the rulebook. A tie that no sentence
@@ -61,8 +61,8 @@
   standings, for a division's first place or for a playoff seed. The same teams at another playoff
   seed are the same tie. Marked flips come first, and otherwise flips are in the order of their
   games.
-- A seed below the last place isn't a playoff seed, so a flip isn't listed for leaving teams level in
-  the seeding if they're all out.
+- A seed below the last place isn't a playoff seed, so a flip isn't listed for leaving teams level
+  in the seeding if they're all out.
 - A flip that makes a team newly undecided is listed and marked, even if the real results have the
   same tie, as when two level teams slip from seed 2 to the last place.
 - A save works out the real standings, the real playoffs, each sentence that only a flip brings into

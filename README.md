@@ -9,8 +9,8 @@ settle, and saves the rules as Markdown with worked examples.
     cp sample/rules.md tmp/rules.md
     tmp/main sample/results.csv tmp/rules.md
 
-Select the sample's last sentence to see its first round. Press 4 for its playoffs, and 3 for the two
-flips that its rules can't settle. If the rulebook doesn't exist yet, saving creates it.
+Select the sample's last sentence to see its first round. Press 4 for its playoffs, and 3 for the
+two flips that its rules can't settle. If the rulebook doesn't exist yet, saving creates it.
 
 | Key | What it does |
 |-|-|
@@ -88,8 +88,8 @@ whole season.
 - Teams that the rules leave level share a seed, which is marked as unresolved. If there are places
   for only some of them, they're all undecided.
 - If a division's first place is unresolved, no seeds are given. If there are places for all the
-  league's teams, they're all in. Otherwise the other divisions' winners are in if there are at least
-  as many places as divisions, and every other team is undecided.
+  league's teams, they're all in. Otherwise the other divisions' winners are in if there are at
+  least as many places as divisions, and every other team is undecided.
 
 As you type a sentence, and after you move or delete one, the editor names each team whose in, out
 or undecided changes. A sentence that only a division's race or the seeding needs has "playoffs"
@@ -156,13 +156,13 @@ Proved of the playoffs, for any games and rules:
 
 Proved of the first round, for any games and rules:
 - With two or more places, each has one game or one bye, and no other seed has either.
-- The top seeds have as many byes as the places fall short of a power of two, and the rest are paired
-  highest with lowest. So nobody would need a bye in a second round.
+- The top seeds have as many byes as the places fall short of a power of two, and the rest are
+  paired highest with lowest. So nobody would need a bye in a second round.
 - A place has the team that has its seed to itself, or else none. A team that's in with such a seed
   has one game or one bye, if there's a first round. No other team is given either, so none that's
   out is.
-- Putting its sentence anywhere in a rulebook changes nobody's place or seed, or who wins a division,
-  or who is in, out or undecided.
+- Putting its sentence anywhere in a rulebook changes nobody's place or seed, or who wins a
+  division, or who is in, out or undecided.
 
 Proved of the editor:
 - The standings and playoffs that it holds are always those of its current rules.
