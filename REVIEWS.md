@@ -1,0 +1,66 @@
+# Reviews
+
+## 2027-01-09, at 8ee849a
+Two small bugs, both in how an answer is shown. No wrong place, seed, game or flip was found, and no
+panic.
+
+### What was tried
+All of it was in the built program, on a terminal.
+- 3,000 random leagues and rulebooks, full of draws and ties, against a model written apart from the
+  project's. The saved standings, statuses, first rounds and lists of flips all agreed, and so did
+  each example's result when worked out from its own CSV block.
+- 160 runs of 400 random keys, pastes, clicks and resizes, down to a screen of one cell.
+- Results with emoji, quotes, invisible characters, decimal commas, a repeated header, a last row
+  cut short, or read from a pipe. Seasons of up to 600 teams, and up to 5,400 games.
+- Saving through a link, to a missing folder, from two editors, and with one rulebook inside
+  another.
+
+### Bugs
+**1. Team names are read as markup in the saved file's titles and list of flips.** Open these
+results with the one rule "Most wins.", save, and render the file as Markdown (rustdoc was used).
+
+    week,home,home_points,away,away_points
+    1,<Insert Name>,100,Sh*t Show,90
+    2,Sh*t Show,100,Kick*ss,90
+    3,<Insert Name>,100,Kick*ss,90
+
+- Right: a reader sees "If Kick\*ss had beaten \<Insert Name\> 100 to 90 in week 3, nothing
+  separates \<Insert Name\>, Kick\*ss and Sh\*t Show." README.md says that the file is Markdown, and
+  this line is how a reader finds the game to change.
+- Seen: `If Kick<em>ss had beaten <Insert Name> 100 to 90 in week 3, nothing separates <Insert
+  Name>, Kick</em>ss and Sh*t Show.` One team has become an HTML tag, which a browser doesn't show,
+  and another is misspelled. Example 2's title is damaged too. So whoever names a team can put HTML
+  in the league's page. The raw text and the fenced blocks are right.
+
+**2. The keyboard can't scroll a draft's preview.** Open the sample at 80x24, and press ↓, e and
+then Page Down.
+
+- Right: some key shows the rest of the preview. The program is worked by keys, and the preview is
+  where a commissioner checks which teams a sentence separates before accepting it.
+- Seen: Page Down scrolls the list of rules, or does nothing if that all fits. ↓ and Tab don't move
+  the preview either. Only the mouse wheel does, which neither the screen nor README.md mentions. So
+  the preview shows the first of the sentence's two ties, without its games. With seven rules and 14
+  places, the preview of "The highest seed plays the lowest." hides the last two games, though the
+  ticket asks for the list there. The end of the wording help is out of reach in the same way.
+
+### For the owner to decide
+Each of these was seen, and either follows NOTES.md or README.md or isn't ruled out by them.
+1. **A save deletes an earlier season's examples without asking.** Paste last season's saved file
+   below this season's rules, for the record, and save. Its rules stay, but its worked examples go,
+   with the results in them: 593 lines became 168. A note typed among the examples goes too.
+2. **The first "## Rules" is the rulebook, even inside a code fence.** If last season's file is
+   quoted above this season's rules, the editor opens and rewrites the quotation. It doesn't say
+   that there's a second list.
+3. **A subheading ends the rules without a warning.** With `1. Most wins.`, `### If still tied` and
+   `2. Most points.`, the editor has one rule. A save puts the other below the examples, where it
+   still looks like a rule.
+4. **Placing only the leaders can make a save wait for minutes, with fewer teams tied than README.md
+   says.** The rules were wins, record head to head and points, with 8 divisions and 12 places. For
+   360 teams and 5,400 games, with at most 54 level on wins, it took 77 s, against 5 s with "start
+   over". For 600 teams and 4,200 games it took 200 s, against 4 s. For 130 teams it took 1 s.
+5. **Some faulty results are accepted.** Games still to be played that are exported as 0-0 count as
+   draws, and "BYE" counts as a team. A file cut short within its last score has the shorter score.
+   Names that differ only in - and –, or in ... and …, are two teams.
+6. **The saved file can say "There are none." under "Flips that leave an unresolved tie" when every
+   flip leaves one.** That happens if the real results have the same tie. The screen says "a new
+   unresolved tie", but the file doesn't.
