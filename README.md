@@ -120,68 +120,70 @@ If a seed is shared, or there are no seeds, those places keep their games and by
 no team, as in "Dogs (1) play seed 4 (unresolved)". A line above the list names the tied teams.
 
 ## What's proved, and what's tested
-Proved of the ranking, for any games and rules:
+The proofs hold for any games and rules, once those have been read, and are about the answers that
+the editor works out. Reading the files, and showing or saving those answers, is only tested. No
+proof rules out a crash.
+
+"The working" is the explanation that Enter shows, and each of its steps tries one sentence on one
+tie. A sentence "depends on who is tied" if it has a condition, or counts only some games.
+
+Proved of the standings:
 - Every team has exactly one place, which is where the rulebook puts it. Sentences are tried in
   order, are skipped only if they don't apply, and start over or carry on as the rulebook says.
-  src/meaning.stet states that for one team at a time.
+  src/meaning.stet defines that.
 - Until some sentence depends on who is tied, the working just carries on. Starting over there, or
   placing only the leaders, would give the same places, so long as every team has played a game.
 - Teams only share a place if no sentence is left to separate them, or the rulebook doesn't say
   whether to start over. A shared place is always marked as unresolved.
-- A team is behind another only if a step of the working scored the other higher. Each step applies
-  one of the rules, and its scores are the amounts that the rule names.
-- A step is about the whole league, or about a group that some step left tied. That group is exactly
-  the teams that the sentence left level, and its games between the tied teams are exactly the games
-  within it.
-- Games between the tied teams, or division games, are only compared if each tied team was in one. A
-  team that's named as the reason for a skip has no games that count, and a condition that fails
-  comes first.
+- A team is behind another only if a step put it behind, by the amount that its sentence names.
+- Each step is about the whole league, or exactly the teams that another step left tied. "Games
+  between the tied teams" counts all the games among those teams, and no others.
+- Games between the tied teams, or division games, are only compared if each tied team has played
+  one. The reason given for skipping a sentence is true.
 - Putting the games in another order, or renaming the teams or divisions, changes nobody's place.
 - Rounding never changes how two records compare, with up to 100 million games for a team.
 - No rulebook starts over forever.
 
-Proved of the playoffs, for any games and rules:
-- There are playoffs just if a sentence gives their places. Every team is listed once, and there are
-  never more teams in than places.
-- A team wins its division, and has its seed, just as the rulebook says. A shared seed is marked.
-- A team is out just if its seed is past the last place, and in just if there are places for it and
-  for all the teams that are level with it or ahead.
-- There are no seeds just if a division's first place is unresolved. Then nobody is out. Every team
-  is in if all have places, and otherwise just the winners are, if each division has a place.
-- The working of each race and each part of the seeding meets the same rules as that of the
-  standings, with its own teams in place of the whole league. That an explanation shows the right
-  ones is only tested.
+Proved of the playoffs:
+- There are playoffs if a sentence gives the number of places, and not otherwise. Every team is
+  listed once, and there are never more teams in than places.
+- The division winners and the seeds are those that the rulebook gives. A shared seed is marked.
+- A team is in if there are places for it and for all the teams that are level with it or ahead.
+  It's out if its seed is past the last place. Otherwise it's undecided.
+- Seeds are given unless a division's first place is unresolved. In that case nobody is out. If all
+  the teams have places, they're all in. If not, only the division winners are in, and only if there
+  are at least as many places as divisions.
+- The steps of a division's race, or of the seeding, obey the same rules as those of the standings.
+  That the working shows the right race, with the right teams in it, is only tested.
 - Putting the games in another order, or renaming the teams or divisions, changes nobody's seed, or
   who wins a division, or who is in, out or undecided.
 
-Proved of the first round, for any games and rules:
+Proved of the first round, counting no more places than the league has teams:
 - With two or more places, each has one game or one bye, and no other seed has either.
 - The top seeds have as many byes as the places fall short of a power of two, and the rest are
   paired highest with lowest. So nobody would need a bye in a second round.
-- A place has the team that has its seed to itself, or else none. A team that's in with such a seed
-  has one game or one bye, if there's a first round. No other team is given either, so none that's
-  out is.
-- Putting its sentence anywhere in a rulebook changes nobody's place or seed, or who wins a
-  division, or who is in, out or undecided.
+- With two or more places, a team that's in, and has a seed to itself, gets that seed's game or bye.
+  No team gets one if it's out, shares a seed or has no seed.
+- Putting "The highest seed plays the lowest." anywhere in a rulebook changes nobody's place or
+  seed, or who wins a division, or who is in, out or undecided.
 
 Proved of the editor:
-- The standings and playoffs that it holds are always those of its current rules.
-- Examples are only chosen once the search has reached the last game.
-- Handling a key, even a save, never gives the search more than one turn at a time. That a turn is
-  short is only tested.
-
-The proofs begin with games and rules that have been read, and end with places and their numbers.
-They don't rule out a panic.
+- Its standings and playoffs are always those of its current rules. That its flips are too is only
+  tested.
+- Examples are only chosen once the search for flips has reached the last game.
+- The search runs in batches, and drawing the screen runs at most one, even during a save. That the
+  editor stays quick to answer keys is only tested.
 
 Only tested:
-- That swapping home and away moves nobody, that the other two playoff sentences don't change the
-  standings, and that the first round's changes no listed flip.
+- That swapping home and away moves nobody.
+- That the sentences about the number of places and division winners don't change the standings, and
+  that the one about the first round changes no listed flip.
 - Reading sentences and files. Every accepted phrase has its meaning written out in a test.
 - The screen, the order of the working's steps, and the wording of explanations. That includes which
   teams are named when the rules change, the first round's lines, and which of them Enter gives.
 - That the search finds and marks the flips that it should, and that the saved file lists them all
-  and works out the first five ties. Both are compared with the model. A save during the search, or
-  after edits, has to write the same file as one after a fresh search.
+  and works out the first five ties. Both are compared with a simpler version written for the tests.
+  A save during the search, or after edits, has to write the same file as one after a fresh search.
 - That each example in the saved file comes out the same from the results printed under it. One that
   has only some of the games is also checked at each save, and gets all of them if it differs.
 - Saving, including your own text, two editors at once, a full disk, a crash and a power cut.
