@@ -1,10 +1,7 @@
 # Notes
 
 ## Open questions about the spec
-1. Who plays whom if a seed is shared, or there are no seeds? The ticket doesn't say, and a name
-   mustn't decide. So each place still has its game or bye, but one that the rules give to no single
-   team is written as in "Dogs (1) play seed 4 (unresolved)", below a line that names the tied
-   teams. That's so even if they would all have byes, or would play each other.
+None.
 
 ## Rules that must always hold
 1. My team is only ever placed behind another by a sentence in the rulebook. A tie that no sentence
@@ -49,6 +46,10 @@
 - The first round is made from the playoff places, counting no more than the league has teams. The
   top seeds have as many byes as that falls short of a power of two. Of the rest, the highest plays
   the lowest, and so on inwards. One place has no first round.
+- If a seed is shared, or there are no seeds, each place still has its game or bye, since a name
+  mustn't decide. One that the rules give to no single team is written as in "Dogs (1) play seed 4
+  (unresolved)", below a line that names the tied teams. That's so even if they would all have byes,
+  or would play each other.
 - Enter on a team gives its game or bye above the working. If it shares a seed, that's each one that
   it might have, and with no seeds there's only the reason. A flip's working has no first round.
 - A sentence is needed if it separates any teams in a division's race, even below its first place.
