@@ -31,6 +31,17 @@ test "a rulebook that says twice whether to start over is refused" {
     == "3: Another sentence already says whether to start over."
 }
 
+test "a second list of rules is refused, naming both headings" {
+  expect problem_with("## Rules\n1. Most wins.\n# Last season\n## Rules\n1. Most points.")
+    == `4: there's a "## Rules" heading on lines 1 and 4. Keep one rulebook in a file.`
+}
+
+test "a second set of worked examples is refused, naming where each starts" {
+  examples = "{examples_start}\nOld\n{examples_end}\n"
+  expect problem_with("## Rules\n1. Most wins.\n{examples}# Last season\n{examples}")
+    == "7: a set of worked examples starts on lines 3 and 7. Keep one rulebook in a file."
+}
+
 table OwnLine | text: Str {
   blank       | ""
   heading     | "## Dues"

@@ -151,6 +151,48 @@ test "a file that has stopped being a rulebook is left alone" with scenarios {
   })
 }
 
+const sample_results: [u8] = embed "../sample/results.csv"
+const sample_rules: [u8] = embed "../sample/rules.md"
+
+// Saves one rule, and returns the file. Its "## Rules" is on line 3.
+fn last_season() -> Text {
+  editor = start_on_one_rule()
+  press(editor, "s", "Saved")
+  editor.type_text("q")
+  expect editor.wait_for_exit(1s) == 0
+  saved_file()
+}
+
+test "a rulebook with last season's pasted below it, or quoted above it, isn't opened"
+    with scenarios {
+  is_quoted = each(false, true)
+  scenarios.run(main, autostart: false, () => {
+    (ours, theirs) = (sample_rules.utf8_lossy(), last_season())
+    (both, lines) = if is_quoted {
+      ("````\n{theirs}````\n{ours}", "lines 4 and {theirs.lines().size + 5}")
+    } else {
+      (ours + theirs, "lines 3 and 15")
+    }
+
+    write_file("results.csv", sample_results)
+    write_file("rules.md", both)
+    refused = run_command(command)
+    expect refused.stderr.ends_with("on {lines}. Keep one rulebook in a file.\n")
+    expect refused.exit_code == 1 and saved_file() == both
+  })
+}
+
+test "if last season's is pasted in while the editor is open, nothing is saved" with scenarios {
+  scenarios.run(main, autostart: false, () => {
+    both = one_rule + last_season()
+    editor = start_on_one_rule()
+    write_file("rules.md", both)
+    press(editor, "aMost points.\rs", "Couldn't save")
+    expect screen(editor).words().list().join(" ").contains("lines 3 and 11. Keep one rulebook")
+    expect saved_file() == both
+  })
+}
+
 test "after a failed save the editor stays open, and prints the rules if it's stopped"
     with scenarios {
   scenarios.run(main, autostart: false, () => {
