@@ -48,6 +48,7 @@ table OwnLine | text: Str {
   indented    | "    $20 by August  "
   numbered    | "1. Most points."
   like_ours   | "## Worked examples"
+  fence       | "```"
 }
 
 test "saving keeps each of the commissioner's lines, wherever it is" (
@@ -65,36 +66,68 @@ test "saving keeps each of the commissioner's lines, wherever it is" (
   expect parse(write(found.surroundings, found.rulebook, [], [])) == found
 }
 
-type Piece = own(OwnLine) | old_examples
+type Piece = own(OwnLine) | old_examples | other_rules
 
 fn lines_of(pieces: [Piece]) -> List<Text> {
   var lines = List<Text>()
   for piece in pieces {
     match piece {
       :own(line) => lines.push(line.text)
-      :old_examples => lines += [examples_start, "Old", examples_end]
+      :old_examples =>
+        lines += [examples_start, "## How the rules are read", "1. Old", examples_end]
+      :other_rules => lines += ["## Rules", "1. Fewest wins.", "# Notes"]
     }
   }
 
   lines
 }
 
-fn resaved(above: [Piece], below: [Piece]) -> Text {
+fn file_of(above: [Piece], below: [Piece]) -> Text {
   lines = lines_of(above) + ["## Rules", "1. Most wins.", "# Notes"] + lines_of(below)
-  found = parse("{lines.join("\n")}\n")
+  "{lines.join("\n")}\n"
+}
+
+fn resaved(file: Str) -> Text {
+  found = parse(file)
   write(found.surroundings, found.rulebook, [], [])
 }
 
-test "old examples make no difference to a save, wherever they are" (
+// Returns the numbers of the lines that are `text`, as in "1, 4 and 9".
+fn lines_with(file: Str, text: Str) -> Text {
+  var numbers = List<Text>()
+  for at, line in file.lines() {
+    if line == text { numbers.push("{at + 1}") }
+  }
+
+  "{numbers[..numbers.size - 1].join(", ")} and {numbers[numbers.size - 1]}"
+}
+
+test "a file with two of either part is refused, and old examples never change a save" (
   above: List<Piece>,
   below: List<Piece>,
 ) {
-  expect resaved(above, below)
-    == resaved(above.filter(piece => piece is :own(_)), below.filter(piece => piece is :own(_)))
+  // Short files are tried too, since a long one nearly always has two of something.
+  size = each(1, 2, above.size + below.size)
+  (top, bottom) = (above.first_items(size), below.first_items(size))
+  file = file_of(top, bottom)
+  repeated = if (top + bottom).has(:other_rules) {
+    "## Rules"
+  } else if (top + bottom).count(piece => piece is :old_examples) > 1 {
+    examples_start
+  } else {
+    plain = file_of(top.filter(piece => piece is :own(_)), bottom.filter(piece => piece is :own(_)))
+    expect resaved(file) == resaved(plain)
+    return
+  }
+
+  expect problem_with(file)
+    .ends_with("on lines {lines_with(file, repeated)}. Keep one rulebook in a file.")
 }
 
 test "a marker without its partner is refused, since either side could be the commissioner's" {
-  var lines = lines_of([:old_examples]) + ["## Rules", "1. Most wins."] + lines_of([:old_examples])
+  var lines = lines_of(each([], [Piece.old_examples]))
+    + ["## Rules", "1. Most wins."]
+    + lines_of(each([], [Piece.old_examples]))
   lines.insert(each(0..=lines.size), each(examples_start, examples_end))
   expect parse(lines.join("\n")) fails BadDocument { .. }
 }
