@@ -12,7 +12,8 @@ None.
 4. We start over when the rulebook says so, and carry on when it says so.
 5. A sentence is either understood in full or refused. No word of it is guessed at.
 6. Every saved example comes out the same when I run the results printed in it.
-7. Saving never loses my rules or damages another file.
+7. Saving never loses my rules or damages another file. A file that's refused is left untouched, and
+   every file that's saved opens again, with the same rules.
 8. A team is only in, out or seeded ahead of another because the written rules put it there. There
    are never more teams in than places.
 9. Every rule that holds of the standings holds of division races and seeding too. Divisions' names

@@ -69,6 +69,14 @@ could be one rule or two. Remove the comma, or write two sentences.
 
 To reproduce a saved example, copy its CSV block to a file, and open that with the rulebook.
 
+## The rulebook's file
+The rules are the numbered list under "## Rules". A save rewrites that list and the worked examples,
+and keeps the rest of your text. A file that's refused is never changed, even if it only became so
+while the editor was open.
+
+- Keep one rulebook in a file. It's refused if it has more than one "## Rules" heading, even in a
+  code fence, or more than one set of worked examples.
+
 ## Playoffs
 A rulebook may have one of each of these, in any position. None changes the standings.
 

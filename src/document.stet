@@ -1,6 +1,7 @@
 // The rulebook's file, which is Markdown. The editor owns the numbered list under "## Rules" and
 // the worked examples between two markers. It keeps whatever else the commissioner has written.
 import ./examples { Example }
+import ./prose
 import ./rulebook { Rulebook, Sentence }
 
 const rules_heading = "## Rules"
@@ -27,6 +28,7 @@ pub fn parse(text: Str, has_divisions: Bool = true) -> Document {
   if text.is_blank() { return Document {} }
 
   lines = text.trim_prefix("\u{feff}").lines()
+  expect_one_rulebook(lines)
   heading = lines.find_where(line => line.trim() == rules_heading) else fail BadDocument {
     line: 1,
     problem: "this isn't a rulebook, since it has no line \"{rules_heading}\"",
@@ -40,6 +42,37 @@ pub fn parse(text: Str, has_divisions: Bool = true) -> Document {
 
   before = own_lines(lines[..heading], 0)
   Document { rulebook: book, surroundings: Surroundings { before, after: own_lines(lines, at) } }
+}
+
+// Code fences are searched too, since a rulebook that's quoted in one would be taken for ours.
+fn expect_one_rulebook(lines: [Str]) {
+  headings = line_numbers(lines, rules_heading)
+  if headings.size > 1 {
+    fail repeated("there's a \"{rules_heading}\" heading", headings)
+  }
+
+  // With only one end, what's wrong is that a marker has no partner.
+  starts = line_numbers(lines, examples_start)
+  if starts.size > 1 and line_numbers(lines, examples_end).size > 1 {
+    fail repeated("a set of worked examples starts", starts)
+  }
+}
+
+fn line_numbers(lines: [Str], text: Str) -> List<Size> {
+  var numbers = List<Size>()
+  for at, line in lines {
+    if line.trim() == text { numbers.push(at + 1) }
+  }
+
+  numbers
+}
+
+fn repeated(what: Str, numbers: [Size]) -> BadDocument {
+  listed = prose.list(numbers.map(number => "{number}"))
+  BadDocument {
+    line: numbers[1],
+    problem: "{what} on lines {listed}. Keep one rulebook in a file.",
+  }
 }
 
 // A line with no number is refused, as it may be the second half of the sentence above it.

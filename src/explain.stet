@@ -1,6 +1,7 @@
 // Puts the working behind the standings into words, for the screen and for saved examples.
 import unicode
 import ./league { League, Team, points_text }
+import ./prose
 import ./rule { Comparison, Measure, Rule, Scope }
 import ./standings { Gap, Standings, Step }
 import ./step { Row, Skip }
@@ -190,8 +191,5 @@ fn order(season: League, groups: [List<Team>]) -> Text {
 
 // Writes teams as in "Foxes, Hawks and Owls".
 pub fn name_list(season: League, teams: [Team]) -> Text {
-  names = teams.map(team => season.names[team])
-  if names.size <= 1 { return names.join("") }
-
-  "{names[..names.size - 1].join(", ")} and {names[names.size - 1]}"
+  prose.list(teams.map(team => season.names[team]))
 }
