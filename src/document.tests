@@ -42,6 +42,27 @@ test "a second set of worked examples is refused, naming where each starts" {
     == "7: a set of worked examples starts on lines 3 and 7. Keep one rulebook in a file."
 }
 
+const stray_advice = `Move it into the list, or under a "##" heading.`
+
+test "a rule below a subheading is refused" {
+  problem = problem_with("## Rules\n1. Most wins.\n### If still tied\n2. Most points.")
+  expect problem.starts_with("4: ") and problem.ends_with(stray_advice)
+}
+
+test "a rule below the worked examples is refused" {
+  added = each("", "### If still tied\n")
+  file = resaved("## Rules\n1. Most wins.") + added + "2. Most points.\n"
+  problem = problem_with(file)
+  expect problem.starts_with("{file.lines().size}: ") and problem.ends_with(stray_advice)
+}
+
+test "a subheading, and a numbered list under another heading, are the commissioner's own" {
+  own = "### Why\nWe voted on it.\n## Prizes\n1. A trophy.\n"
+  file = "## Rules\n1. Most wins.\n{own}"
+  expect parse(file).rulebook.sentences.size == 1
+  expect resaved(file).ends_with(own) and parse(resaved(file)) == parse(file)
+}
+
 table OwnLine | text: Str {
   blank       | ""
   heading     | "## Dues"
