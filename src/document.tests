@@ -152,3 +152,44 @@ test "a marker without its partner is refused, since either side could be the co
   lines.insert(each(0..=lines.size), each(examples_start, examples_end))
   expect parse(lines.join("\n")) fails BadDocument { .. }
 }
+
+// What a reader of the rendered file takes some text for.
+type Look = a_rule | a_new_section | neither
+
+table Below        | text: Str                           | look: Look {
+  rule             | "2. Most points."                   | :a_rule
+  indented_rule    | "    10. A coin toss."              | :a_rule
+  pasted_rule      | "\u{a0}2.\u{a0}Most points."        | :a_rule
+  cramped_rule     | "2.Most points."                    | :a_rule
+  bracketed_rule   | "2) Most points."                   | :a_rule
+  nested_rule      | "1.1. Most points."                 | :a_rule
+  title            | "# Prizes"                          | :a_new_section
+  heading          | "## Prizes"                         | :a_new_section
+  indented_heading | "   ##\tPrizes"                     | :a_new_section
+  empty_heading    | "##"                                | :a_new_section
+  subheading       | "### If still tied"                 | :neither
+  hash             | "#1 seed picks first."              | :neither
+  code             | "    # Prizes"                      | :neither
+  fenced           | "```sh\n# Prizes\n~~~\n# Dues\n```" | :neither
+  nested_fences    | "~~~~\n~~~\n## Prizes\n~~~~ x\n# Dues\n~~~~~" | :neither
+  inline_code      | "```wins``` are what count."        | :neither
+  blank            | ""                                  | :neither
+  decimal          | "2.5 points decided it."            | :neither
+  year             | "2026 was close."                   | :neither
+}
+
+test "whatever a reader would take for a rule is either applied or refused" (below: List<Below>) {
+  var lines = below.map(line => "{line.text}")
+  lines.insert(each(0..=min(lines.size, 3)), lines_of([:old_examples]).join("\n"))
+  if not lines[0].starts_with(examples_start) { lines.insert(0, each("### Why", "#why")) }
+  file = "## Rules\n1. Most wins.\n{lines.join("\n")}\n"
+
+  if below.first_where(line => line.look is not :neither) is some(stray) and stray.look is :a_rule {
+    at = file.lines().find(stray.text) else panic("it's in the file")
+    expect problem_with(file).starts_with("{at + 1}: ")
+    expect problem_with(file).ends_with(stray_advice)
+  } else {
+    expect parse(file).rulebook.sentences.map(sentence => sentence.text) == ["Most wins."]
+    expect parse(resaved(file)) == parse(file)
+  }
+}
