@@ -76,6 +76,8 @@ None.
   read as a rulebook is never opened or overwritten.
 - The list of rules ends at the first line that starts with #, or at the examples. A save puts the
   examples just below it, wherever they were. A marker without its partner is refused.
+- Below the list, a line is numbered if it starts like "2.", "2)" or "2.1.", but not like "2.5",
+  even in a code fence. A line of code, or one like "#1 seed", isn't a heading that lets it stay.
 - Rules that aren't saved when the editor ends are printed on the terminal.
 - A results file may be separated by commas, semicolons, tabs or bars, and its header decides which.
 - A results file is refused if it spells a team in two ways (Owls and OWLS), has a team play itself,

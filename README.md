@@ -76,6 +76,9 @@ while the editor was open.
 
 - Keep one rulebook in a file. It's refused if it has more than one "## Rules" heading, even in a
   code fence, or more than one set of worked examples.
+- Keep the rules in one list, which a subheading or the worked examples would end. A file is refused
+  if it has a numbered line after that, but before the next heading with one or two #s. The worked
+  examples' own lines and headings don't count. Move the line into the list, or under a "##" heading.
 
 ## Playoffs
 A rulebook may have one of each of these, in any position. None changes the standings.

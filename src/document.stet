@@ -1,6 +1,7 @@
 // The rulebook's file, which is Markdown. The editor owns the numbered list under "## Rules" and
 // the worked examples between two markers. It keeps whatever else the commissioner has written.
 import ./examples { Example }
+import ./markup
 import ./prose
 import ./rulebook { Rulebook, Sentence }
 
@@ -40,8 +41,21 @@ pub fn parse(text: Str, has_divisions: Bool = true) -> Document {
     at += 1
   }
 
-  before = own_lines(lines[..heading], 0)
-  Document { rulebook: book, surroundings: Surroundings { before, after: own_lines(lines, at) } }
+  before = own_lines(lines[..heading], 0).map(own => "{lines[own]}")
+  below = own_lines(lines, at)
+  after = below.map(own => "{lines[own]}")
+
+  // Until the next section starts, a reader would take a numbered line for a rule.
+  section = below[..markup.section_size(after)]
+  if section.first_where(own => markup.is_numbered(lines[own])) is some(stray) {
+    fail BadDocument {
+      line: stray + 1,
+      problem: "this numbered line comes after the list of rules has ended. "
+        + "Move it into the list, or under a \"##\" heading.",
+    }
+  }
+
+  Document { rulebook: book, surroundings: Surroundings { before, after } }
 }
 
 // Code fences are searched too, since a rulebook that's quoted in one would be taken for ours.
@@ -93,9 +107,9 @@ fn without_number(line: Str) -> Str? {
   rest
 }
 
-// Returns the lines from `first` on, without the worked examples.
-fn own_lines(lines: [Str], first: Size) -> List<Text> {
-  var own = List<Text>(), at = first
+// Returns the positions of the lines from `first` on, without the worked examples.
+fn own_lines(lines: [Str], first: Size) -> List<Size> {
+  var own = List<Size>(), at = first
   while at < lines.size {
     if lines[at].trim() == examples_start {
       at = end_of_examples(lines, at)
@@ -105,7 +119,7 @@ fn own_lines(lines: [Str], first: Size) -> List<Text> {
         problem: "the worked examples don't start with \"{examples_start}\"",
       }
     } else {
-      own.push(lines[at])
+      own.push(at)
     }
 
     at += 1
