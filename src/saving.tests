@@ -493,3 +493,55 @@ test "the first round reproduces, and changes no other example and no flip" (
   examples[1].working = "{before}"
   expect examples == printed_examples(plain)
 }
+
+const results_header = "week,home,home_points,away,away_points\n"
+
+// These mean something within a line, to CommonMark or to a common extension of it.
+const markup_starts: List<Text> =
+  "\\ ` * _ [ ] < > & # ~ | $ ^ \{ } @ : ' \" -- ... www.".words().map(start => "{start}")
+
+// Returns what a reader sees of a title or a listed flip, with � for whatever could act as markup.
+fn rendered(line: Str) -> Text {
+  var seen = "", rest = line
+  while rest.chars.first() is some(char) {
+    if char == '\\' and rest.get(1) is some('!'..='/' | ':'..='@' | '['..='`' | '{'..='~') {
+      seen.add(rest[1..2])
+      rest = rest[2..]
+    } else {
+      seen.push_char(if markup_starts.any(start => rest.starts_with(start)) { '�' } else { char })
+      rest = rest[char.utf8_size()..]
+    }
+  }
+
+  seen
+}
+
+test "names that look like markup are whole in the titles and the list of flips" {
+  games = "{results_header}1,<Insert Name>,100,Sh*t Show,90\n2,Sh*t Show,100,Kick*ss,90\n"
+    + "3,<Insert Name>,100,Kick*ss,90\n"
+  file = saved_file(results.parse(games), rulebook_of("Most wins."))
+  flip = "Kick*ss had beaten <Insert Name> 100 to 90 in week 3"
+  tied = "<Insert Name>, Kick*ss and Sh*t Show"
+  expect listed_flips(file).map(line => rendered(line)) == ["If {flip}, nothing separates {tied}."]
+  expect rendered(printed_examples(file)[1].title) == "{tied} would be unresolved if {flip}"
+  expect "{printed_examples(file)[0].results}\n" == games
+  expect_examples_to_reproduce(file)
+}
+
+test "a week that already says so is shown as it's written" {
+  (label, in_flip, in_working) = each(
+    ("Week ", "Week ", "Week "),
+    ("week ", "week ", "week "),
+    ("WEEK", "WEEK", "WEEK"),
+    ("", "week ", "Week "),
+    ("Wk ", "week Wk ", "Week Wk "),
+    ("Midweek ", "week Midweek ", "Week Midweek "),
+  )
+  games = "{results_header}{label}1,Ants,100,Bees,90\n{label}2,Bees,100,Cats,90\n"
+    + "{label}3,Ants,100,Cats,90\n"
+  file = saved_file(results.parse(games), rulebook_of("Most wins. Most wins head to head."))
+  expect listed_flips(file)
+    == ["If Cats had beaten Ants 100 to 90 in {in_flip}3, nothing separates Ants, Bees and Cats."]
+  expect printed_examples(file)[1].working.contains("Counts {in_working}1: Ants 100, Bees 90")
+  expect_examples_to_reproduce(file)
+}

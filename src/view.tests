@@ -363,6 +363,15 @@ test "a flip that makes teams undecided is marked, and Enter shows their races a
   expect screen.contains("Bees and Dogs share seed 3, and are undecided, with 1 place left")
 }
 
+test "a week that already says so is shown as it's written" {
+  var editor = Editor.divided(rulebook_r + winners_sentence, season_p.replace("\n1,", "\nWeek 1,"))
+  expect editor.wait().contains("1 flip leaves a tie")
+  expect editor.press("3").contains("If Cats had beaten Dogs 100 to 90 in Week 1")
+
+  editor.session.resize((80, 100))
+  expect editor.press("\r").contains("Counts Week 1: Ants 90, Bees 120")
+}
+
 test "the title counts a tie that only the playoffs have" {
   flipped = season_p.replace("Cats,90,Dogs,100", "Cats,100,Dogs,90")
   expect not Editor.divided(rulebook_r, flipped).press("").contains("unresolved tie")
