@@ -545,3 +545,58 @@ test "a week that already says so is shown as it's written" {
   expect printed_examples(file)[1].working.contains("Counts {in_working}1: Ants 100, Bees 90")
   expect_examples_to_reproduce(file)
 }
+
+type Printable = u8 where 33 <= it <= 126
+type Oddity = char(Printable) | markup(u8) | whole(OddName)
+type Oddities = List<Oddity> where it.size <= 4
+
+table OddName | text: Str {
+  fence       | "```"
+  link        | "[a](b)"
+  entity      | "&amp;"
+  heading     | "## Rules"
+  marker      | "<!-- End of the worked examples. -->"
+  accented    | "é ✓"
+}
+
+// Returns the titles and the listed flips as they're read, with "bold:" where a flip's mark starts.
+fn prose_of(file: Str) -> List<Text> {
+  flips = listed_flips(file).map(line => match line.strip_suffix(".**") {
+    some(marked) => marked.split_text(" **").map(part => rendered(part)).join(" bold:")
+    none => rendered(line)
+  })
+
+  printed_examples(file).map(example => rendered(example.title)) + flips
+}
+
+// Returns `season_p` with this text on both sides of each team, division and week.
+fn named_between(text: Str) -> League {
+  var season = results.parse(season_p)
+  season.names = season.names.map(name => "{text}{name}{text}")
+  season.division_names = season.division_names.map(name => "{text}{name}{text}")
+  for edit game in season.games { game.week = "{text}{game.week}{text}" }
+  season
+}
+
+test "whatever the teams, divisions and weeks are called, that's what a reader sees" (
+  oddities: Oddities,
+) {
+  odd = oddities.map(oddity => match oddity {
+    :char(byte) => "{Char(byte)}"
+    :markup(at) => markup_starts[at % markup_starts.size]
+    :whole(name) => "{name.text}"
+  })
+
+  (plain, season) = (named_between("¤"), named_between(odd.join("")))
+
+  // These leave ties for seeds, and for first place in a division.
+  book = rulebook_of(
+    each(rulebook_r, "Most wins. The top 3 teams make the playoffs.") + winners_sentence
+  )
+  file = saved_file(season, book)
+  expect prose_of(file)
+    == prose_of(saved_file(plain, book)).map(line => line.replace("¤", odd.join("")))
+  expect document.parse(file) == document.Document { rulebook: book }
+  expect results.parse(printed_examples(file)[0].results) == season
+  expect_examples_to_reproduce(file)
+}
