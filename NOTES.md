@@ -78,6 +78,8 @@ None.
   examples just below it, wherever they were. A marker without its partner is refused.
 - Below the list, a line is numbered if it starts like "2.", "2)" or "2.1.", but not like "2.5",
   even in a code fence. A line of code, or one like "#1 seed", isn't a heading that lets it stay.
+- In the saved titles and list of flips, a backslash goes before any punctuation that Markdown could
+  act on or restyle, quotes included, so that names read exactly as the results give them.
 - Rules that aren't saved when the editor ends are printed on the terminal.
 - A results file may be separated by commas, semicolons, tabs or bars, and its header decides which.
 - A results file is refused if it spells a team in two ways (Owls and OWLS), has a team play itself,

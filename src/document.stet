@@ -141,8 +141,15 @@ fn end_of_examples(lines: [Str], start: Size) -> Size {
   }
 }
 
-// `tie_notes` has a line for each flip that leaves an unresolved tie.
-pub fn write(around: Surroundings, book: Rulebook, worked: [Example], tie_notes: [Text]) -> Text {
+// What's said of a flip that leaves an unresolved tie. Both parts are plain text, and not Markdown.
+pub data TieNote { text: Text, mark: Text? }
+
+pub fn write(
+  around: Surroundings,
+  book: Rulebook,
+  worked: [Example],
+  tie_notes: [TieNote],
+) -> Text {
   var lines = around.before + [rules_heading, ""]
   for at, sentence in book.sentences { lines.push("{at + 1}. {sentence.text}") }
   lines += ["", examples_start, "", "## How the rules are read", ""]
@@ -153,17 +160,22 @@ pub fn write(around: Surroundings, book: Rulebook, worked: [Example], tie_notes:
   lines += if tie_notes.is_empty() {
     ["There are none."]
   } else {
-    [flipping, ""] + tie_notes.map(note => "- {note}")
+    [flipping, ""] + tie_notes.map(note => tie_line(note))
   }
 
   lines += ["", examples_end]
   "{(lines + around.after).join("\n")}\n"
 }
 
+fn tie_line(note: TieNote) -> Text {
+  mark = if note.mark is some(words) { " **{markup.escaped(words)}.**" } else { "" }
+  "- {markup.escaped(note.text)}{mark}"
+}
+
 fn example_lines(number: Int, example: Example) -> List<Text> {
   working = example.working.map(line => line.text).join("\n")
   [
-    "### Example {number}: {example.title}",
+    "### Example {number}: {markup.escaped(example.title)}",
     "",
     "```text\n{working}\n```",
     "",

@@ -3,6 +3,27 @@ import unicode
 
 const numbering = ascii_set("0123456789.")
 
+// CommonMark's own, and those that its common extensions use for math, links or curly quotes.
+const special = ascii_set("\\`*_[]<>&#~|$^\{}@:'\"")
+
+// Returns Markdown that reads as `text` does. It mustn't go at the very start of a line.
+pub fn escaped(text: Str) -> Text {
+  var markdown = ""
+  for char in text.chars {
+    is_special = match char {
+      // These are common in names, and only matter in a dash, an ellipsis or a web address.
+      '-' => markdown.ends_with("-")
+      '.' => markdown.ends_with("..") or markdown.last_bytes(3).equals_no_case_ascii("www")
+      else => u8.of(Int(char)) is some(byte) and special.has(byte)
+    }
+
+    if is_special { markdown.push('\\') }
+    markdown.push_char(char)
+  }
+
+  markdown
+}
+
 // Whether it starts as an item of a numbered list does, with "2.", "2)" or "2.1.", but not "2.5".
 pub fn is_numbered(line: Str) -> Bool {
   text = unicode.trim(line)

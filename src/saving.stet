@@ -16,8 +16,10 @@ pub fn save(edit state: App, file: Path, overwrites: Bool = false) -> Bool {
   worked = examples.choose(season, book.rules(), state.search)
   tie_notes = state.search.findings.map(finding => {
     tied = ties.describe(season, finding.ties)
-    mark = if finding.mark(season) is some(words) { " **{words}.**" } else { "" }
-    "If {finding.flip.describe(season)}, nothing separates {tied}.{mark}"
+    document.TieNote {
+      text: "If {finding.flip.describe(season)}, nothing separates {tied}.",
+      mark: finding.mark(season),
+    }
   })
 
   storage.save_rulebook(
