@@ -30,7 +30,8 @@ columns are ignored, and a score may have up to four decimals.
     2,Ravens,102,Otters,101,,
 
 A team's division need only be on one of its rows. A file is refused if it puts a team in two
-divisions, gives only some teams one, or spells a division in two ways.
+divisions, gives only some teams one, or spells a division in two ways. A week is only a label, and
+is shown after the word "week" unless it already begins with that, in any case.
 
 ## Sentences
 They're tried from the top, and the first is tried on the whole league.

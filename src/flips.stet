@@ -137,7 +137,7 @@ pub fn Flip.describe(self, season: League) -> Text {
   home = (season.names[@game.home], league.points_text(@game.home_points))
   away = (season.names[@game.away], league.points_text(@game.away_points))
   (winner, loser) = if @game.home_points > @game.away_points { (home, away) } else { (away, home) }
-  week = if @game.week.is_empty() { "" } else { " in week {@game.week}" }
+  week = if @game.week.is_empty() { "" } else { " in {@game.week_after("week")}" }
   real = season.games[@at]
   instead = if real.home_points == real.away_points { " instead of drawing" } else { "" }
   "{winner.0} had beaten {loser.0} {winner.1} to {loser.1}{week}{instead}"

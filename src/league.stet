@@ -24,9 +24,15 @@ pub data League {
 
 pub fn points_text(points: Points) -> Text { points.text().without_trailing_zeros() }
 
+// Puts `word`, such as "Week", before the game's week, unless that already begins with it.
+pub fn Game.week_after(self, word: Str) -> Text {
+  is_said = @week.first_bytes(word.size).equals_no_case_ascii(word)
+  if is_said { @week } else { "{word} {@week}" }
+}
+
 // Describes a game, as in "Week 3: Hawks 101, Owls 99.5".
 pub fn League.describe(self, game: Game) -> Text {
-  week = if game.week.is_empty() { "" } else { "Week {game.week}: " }
+  week = if game.week.is_empty() { "" } else { "{game.week_after("Week")}: " }
   home = "{@names[game.home]} {points_text(game.home_points)}"
   away = "{@names[game.away]} {points_text(game.away_points)}"
   "{week}{home}, {away}"
