@@ -1,6 +1,7 @@
 // A Session runs the view with no terminal.
 import io
 import system { FakeDisk }
+import ./document
 import ./helpers {
   by_fewest_allowed, circle, league_of, mid_season, pairing_sentence, rulebook_f, rulebook_of,
   rulebook_r, season_p, three_turns, winners_sentence,
@@ -10,6 +11,8 @@ import ./results
 with Fs, Disk, FileInfo, FileControl = FakeDisk.new()
 
 const down = "\x1b[B"
+const page_up = "\x1b[5~"
+const page_down = "\x1b[6~"
 const escape = "\x1b"
 const erase_line = "\x15"
 
@@ -425,4 +428,37 @@ test "Enter on a team gives its game, unless it's out" {
   editor.session.resize((80, 100))
   screen = editor.press("{down}\r")
   expect screen.contains("Foxes take seed 5, and are out.") and not screen.contains("First round")
+}
+
+const sample_results: [u8] = embed "../sample/results.csv"
+const sample_rules: [u8] = embed "../sample/rules.md"
+
+fn Editor.sample() -> Editor {
+  book = document.parse(sample_rules.utf8_lossy()).rulebook
+  Editor {
+    state: App.new(results.parse(sample_results.utf8_lossy()), book),
+    session: ui.Session.new((80, 24)),
+  }
+}
+
+fn above_preview(screen: Str) -> Text { screen.cut_text("╭ Preview").0 }
+
+test "Page Down and Page Up scroll a draft's preview, and nothing else" {
+  var editor = Editor.sample()
+  top = editor.press("{down}e")
+  expect top.contains("Reads as") and top.contains("Page Up") and top.contains("Page Down")
+
+  screens = List.filled_by(5, _ => editor.press(page_down))
+  expect screens.any(screen => screen.contains("Sentence 2, on Comets and Foxes"))
+  expect screens.any(screen => screen.contains("Counts Week 7: Foxes 102, Comets 109"))
+  expect screens.all(screen => above_preview(screen) == above_preview(top))
+  expect editor.press(page_up.repeat(5)) == top
+}
+
+test "changing the draft, or opening it again, returns the preview to its top" {
+  var editor = Editor.sample()
+  _ = editor.press("{down}e")
+  expect not editor.press(page_down).contains("Reads as")
+  expect not editor.press("\x1b[D\x1b[C").contains("Reads as")
+  expect editor.press(each(" ", "\x7f", "\x7f.", "\re")).contains("Reads as")
 }
