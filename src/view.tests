@@ -7,6 +7,7 @@ import ./helpers {
   rulebook_r, season_p, three_turns, winners_sentence,
 }
 import ./results
+import ./rule { Rule }
 
 with Fs, Disk, FileInfo, FileControl = FakeDisk.new()
 
@@ -461,4 +462,32 @@ test "changing the draft, or opening it again, returns the preview to its top" {
   expect not editor.press(page_down).contains("Reads as")
   expect not editor.press("\x1b[D\x1b[C").contains("Reads as")
   expect editor.press(each(" ", "\x7f", "\x7f.", "\re")).contains("Reads as")
+}
+
+// With fewer, the sample's rules and a long draft leave no row for the preview.
+type PreviewRows = Int where 19 <= it <= 40
+
+test "every line of any preview can be reached, while the rest of the screen stays still" (
+  meaning: Rule?,
+  rows: PreviewRows,
+  is_narrow: Bool,
+) {
+  var editor = Editor.sample()
+  editor.session.resize((if is_narrow { 50 } else { 80 }, rows))
+  top = editor.press("a{meaning?.wording() else "Most goals"}")
+  var screens: List<Text> = [top, editor.press(page_down)]
+  while screens[screens.size - 1] != screens[screens.size - 2] {
+    screens.push(editor.press(page_down))
+  }
+
+  // A line may wrap, so its two ends are looked for.
+  for line in preview_lines(editor.state, editor.state.draft else panic("it's still open")) {
+    words = line.text.words().list()
+    for end in [words.first_items(3).join(" "), words.last_items(1).join(" ")] {
+      expect screens.any(screen => screen.cut_text("╭ Preview").1?.contains(end) == true)
+    }
+  }
+
+  expect screens.all(screen => above_preview(screen) == above_preview(top))
+  expect editor.press(page_up.repeat(screens.size)) == top
 }
