@@ -15,6 +15,7 @@ two flips that its rules can't settle. If the rulebook doesn't exist yet, saving
 | Key | What it does |
 |-|-|
 | a, e, d | Add a sentence below the selected one, edit it or delete it. A draft is previewed as you type |
+| Page Up, Page Down | Scroll a draft's preview |
 | [, ], u | Move the sentence up or down, or undo |
 | 1, 2, 3, 4 or ←, → | Show what the sentence does, the standings, the flips or the playoffs |
 | ↑, ↓, Tab | Select or scroll, and go to the other pane |

@@ -83,7 +83,8 @@ pub fn show(edit state: App, file: Path) {
     if state.playoff_changes is some(changes) { short_note("changes", changes) }
     shortcuts(edit state)
   } else {
-    draft_editor(edit state)
+    // As one component, the draft and its preview get Page Up and Page Down before the rules do.
+    ui.component("drafting", () => draft_editor(edit state))
   }
 
   if state.notice is some(notice) { indented_line(notice) }
@@ -173,8 +174,10 @@ fn draft_editor(edit state: App) {
     ui.autofocus("draft")
   })
 
+  if ui.has_changed("typed", draft.text) { ui.scroll_to("preview", 0) }
+
   preview = preview_lines(state, state.draft else panic("it's still open"))
-  ui.panel("Preview", height: :fill, padding: (1, 0), () => {
+  ui.panel("Preview (Page Up and Page Down scroll it)", height: :fill, padding: (1, 0), () => {
     ui.scroll_list("preview", preview.size, takes_focus: false, at => indented_line(preview[at]))
   })
 
