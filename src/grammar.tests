@@ -235,6 +235,35 @@ test "a refusal says what was expected" {
     == "Say whether the most or the fewest points allowed go ahead."
 }
 
+test "a refusal names the first word that can't be there" {
+  (sentence, wanted, word) = each(
+    ("The top 4 teams qualify for the playoffs.", "make", "qualify"),
+    ("The top 2 teams get a bye.", "make", "get"),
+    ("Division winners get the top seeds.", "take", "get"),
+    ("Most wins in games between the top teams.", "tied", "top"),
+    ("Most wins, if they have all beaten each other.", "played", "beaten"),
+  )
+  expect reading(sentence) == "Expected \"{wanted}\", not \"{word}\"."
+}
+
+test "a sentence that stops within a phrase ends too soon" {
+  expect reading("The top 4 teams make") == `The sentence ends too soon. Expected "playoffs" next.`
+}
+
+test "points against each other has to say which points" {
+  expect reading(each("Most points against each other.", "Then fewest points against each other"))
+    .contains(`Write "points scored" or "points allowed"`)
+  expect reading("Most points scored against each other.")
+    == "Most points scored in games between the tied teams."
+  expect reading("Most points allowed against each other.")
+    == "Most points allowed in games between the tied teams."
+  expect reading("Fewest points against.") == "Fewest points allowed in all games."
+}
+
+test "a no-break space is a space" {
+  expect reading("Most\u{a0}wins.") == "Most wins in all games."
+}
+
 test "a sentence that could mean something else is refused" {
   sentence = each(
     "",
