@@ -433,3 +433,94 @@ test "a sentence may end like any item of a list" (meaning: Rule) {
 }
 
 test "no text causes a panic" (sentence: Text) { _ = reading(sentence) }
+
+test "any space may be a no-break one, but a sentence never has two lines" (meaning: Rule) {
+  words = "{meaning.wording().trim_suffix(".")} .".words().list()
+  for at in 1..words.size {
+    (head, tail) = (words[..at].join(" "), words[at..].join(" "))
+    for space in ["\u{a0}", "\u{2007}", "\u{202f}", " \u{a0}"] {
+      expect parse("{head}{space}{tail}") == meaning
+    }
+
+    expect parse("{head}\n{tail}") fails Misread { .. }
+  }
+}
+
+// Every phrase that a sentence can have, as it's typed.
+const all_wordings: List<Text> = phrases_of(direction_meanings)
+  + phrases_of(measure_meanings)
+  + phrases_of(scope_meanings)
+  + phrases_of(condition_meanings)
+  + phrases_of(action_meanings)
+  + leaders_wordings
+  + drop_out_wordings
+  + lead_in_wordings
+  + [
+    "best",
+    "better",
+    "division",
+    ";",
+    "top 4 teams make the playoffs",
+    "top one team makes the playoffs",
+    "division winners take the top seeds",
+    "highest seed plays the lowest",
+  ]
+
+// Splits a text into the words that a refusal could name. A comma goes with the word after it.
+fn nameable_words(text: Str) -> List<Text> {
+  spaced = text.lower_ascii().trim_suffix(".").replace("-", " ").replace(";", " ;").replace("'", "")
+  spaced.replace(" the ", " ").trim_prefix("the ").replace(", ", " ,").words().map(word => "{word}")
+}
+
+const all_phrases: List<List<Text>> = all_wordings.map(wording => nameable_words(wording))
+
+// Finds whether an accepted sentence starts with these words, by trying each way to finish the last
+// one's phrase and then the sentence. It doesn't read any refusal.
+fn can_start_a_sentence(words: [Text]) -> Bool {
+  last = words[words.size - 1].trim_prefix(",")
+  for phrase in all_phrases {
+    for at, word in phrase {
+      if word != last { continue }
+
+      start = (words + phrase[at + 1..]).join(" ")
+      for end in ["", "wins", "start over", "if a team drops out", "restart if a team drops out"] {
+        // "The" keeps a semicolon from being taken for the sentence's end.
+        _ = parse("{start} {end} the") catch _ { continue }
+        return true
+      }
+    }
+  }
+
+  false
+}
+
+// A sentence is cut short, and goes on with some other phrase from any of its words.
+data Slip { cut: u8, has_comma: Bool, phrase: u8, skipped: u8 }
+
+test "a refusal for wording names the first word that no accepted sentence could have there" (
+  meaning: Rule,
+  choices: Choices,
+  slip: Slip,
+) {
+  (before, compared, after) = choices.parts()
+  usual = if meaning is :playoffs(_) { Rule.playoffs(4) } else { meaning }
+  whole = nameable_words(each(usual.wording(), (before + compared + after).join(" ")))
+  phrase = all_phrases[slip.phrase % all_phrases.size]
+  var rest = each([], ["never", "wins"], phrase, copy phrase[slip.skipped % phrase.size..])
+  if slip.has_comma and not rest.is_empty() { rest[0] = ",{rest[0].trim_prefix(",")}" }
+  var words = whole[..slip.cut % (whole.size + 1)] + rest
+  while words.last()?.ends_with(";") == true { _ = words.pop() }
+
+  problem = reading(words.join(" "))
+  if not problem.contains("Expected") and not problem.contains("can't come before") { return }
+
+  for at, word in words {
+    if not can_start_a_sentence(words[..at + 1]) {
+      named = "\"{word.trim_prefix(",")}\"."
+      expect problem.ends_with(", not {named}") or problem == "A comma can't come before {named}"
+      return
+    }
+  }
+
+  expect problem.starts_with("The sentence ends too soon.")
+}
