@@ -38,6 +38,9 @@ None.
   first by name. If the sentence's own condition fails too, the working gives that reason instead.
 - "Division" alone only comes before what's compared, since "most points against the division" could
   be misread as points allowed.
+- A refusal names its word in lower case, without apostrophes, and a semicolon counts as a word. The
+  punctuation before a word counts against it, so "Most wins, in the playoffs" is refused at "in",
+  for its comma.
 - A number of places is refused if it has a sign or other punctuation, or is too large to hold,
   which is over 9 quintillion.
 - Divisions only have races and winners if the rulebook gives the number of places, and says that

@@ -69,6 +69,9 @@ Each rule is one sentence, with no full stop inside it and no other semicolon. A
 words that say what's compared and which games count is refused, since "Most points, head to head"
 could be one rule or two. Remove the comma, or write two sentences.
 
+A refusal for wording names the first word that no accepted sentence could have there, or says that
+the sentence ends too soon.
+
 To reproduce a saved example, copy its CSV block to a file, and open that with the rulebook.
 
 ## The rulebook's file

@@ -11,6 +11,7 @@
 // could be read in two ways. For the same reason, a condition needs the semicolon to part it from a
 // restart. A comma is only a pause, except among the words of the direction, measure and scope,
 // where it could make a list of two tiebreaks.
+import ./prose
 import ./rule { Berths, Comparison, Condition, Direction, Measure, Restart, Rule, Scope }
 
 pub data Misread { problem: Text }
@@ -18,7 +19,7 @@ pub data Misread { problem: Text }
 const separators = ascii_set(" :-")
 const endings = ascii_set(" .,;:-")
 
-// Phrases are in lower case, without "the" or apostrophes.
+// Phrases are in lower case, without "the".
 const lead_ins: List<Text> = [
   "then", "next", "if still tied", "rank by", "rank teams by", "break ties by",
 ]
@@ -72,12 +73,12 @@ table condition_phrases(condition: Condition) -> List<Text> {
     "if two teams are tied",
   ]
   :three_or_more  => ["if three or more teams are tied", "if more than two teams are tied"]
-  :all_played     => ["if they have all played each other", "if theyve all played each other"]
+  :all_played     => ["if they have all played each other", "if they've all played each other"]
   :played_equally => [
     "if they have all played each other equally often",
-    "if theyve all played each other equally often",
+    "if they've all played each other equally often",
   ]
-  :same_division  => ["if they are all in same division", "if theyre all in same division"]
+  :same_division  => ["if they are all in same division", "if they're all in same division"]
 }
 
 // All the phrases that say what's compared, or which games count.
@@ -90,7 +91,7 @@ const comparing: List<Text> = Direction.all.flat_map(direction_phrases)
 const start_overs: List<Text> = ["start over", "start again", "restart"]
 
 const carry_ons: List<Text> = [
-  "carry on", "continue", "keep going", "do not start over", "dont start over",
+  "carry on", "continue", "keep going", "do not start over", "don't start over",
 ]
 
 const leaders_first: List<Text> = [
@@ -125,7 +126,18 @@ pub fn parse(sentence: Str) -> Rule {
 }
 
 // `after_commas` has the position of each word that follows a comma.
-type Words { words: List<Text>, after_commas: List<Size>, at: Size = 0 }
+type Words {
+  words: List<Text>,
+  after_commas: List<Size>,
+  at: Size = 0,
+  near_miss: NearMiss = NearMiss {},
+  // The first word that goes on saying what's compared after a comma, as no sentence may.
+  after_bad_comma: Size? = none,
+}
+
+// The furthest word at which a phrase broke off after starting well, and what could have been
+// there.
+data NearMiss { at: Size = 0, wanted: List<Text> = [] }
 
 // A semicolon counts as a word, so that no phrase is read across one.
 fn Words.of(sentence: Str) -> Words {
@@ -201,10 +213,13 @@ fn Words.comparison(edit self) -> Comparison {
 
   scope = leading_scope else @choose(Scope.all, scope_phrases) else Scope.all_games
   condition = leading_condition else @choose(Condition.all, condition_phrases)
-  restart = @closing_restart(follows_condition: leading_condition is none and condition is not none)
+  follows_condition = leading_condition is none and condition is not none
+  restart = @closing_restart(follows_condition)
   @expect_end(
     if restart is not none {
       "the end of the sentence"
+    } else if follows_condition {
+      "a semicolon or the end of the sentence"
     } else {
       "which games count, a condition or \"when a team drops out\""
     }
@@ -214,8 +229,8 @@ fn Words.comparison(edit self) -> Comparison {
 
 // Looks ahead over the words that say what's compared and which games count, whatever their order,
 // so that "head to head, most points" is refused as a list too.
-fn Words.expect_no_list(self) {
-  var ahead = copy self
+fn Words.expect_no_list(edit self) {
+  var ahead = Words { ..copy self, near_miss: NearMiss {} }
   while ahead.eat(comparing) {}
   if @after_commas.any(at => @at < at < ahead.at) {
     fail Misread {
@@ -223,6 +238,8 @@ fn Words.expect_no_list(self) {
         + "Remove the comma if this is one rule, or write two sentences.",
     }
   }
+
+  @after_bad_comma = @after_commas.first_where(at => @at < at < ahead.near_miss.at)
 }
 
 fn Words.closing_restart(edit self, follows_condition: Bool) -> Restart? {
@@ -230,15 +247,18 @@ fn Words.closing_restart(edit self, follows_condition: Bool) -> Restart? {
     return @restart() else fail @expected("\"when a team drops out\" after the semicolon")
   }
 
-  restart = try @restart()
-  if follows_condition {
+  if not follows_condition { return @restart() }
+
+  // No restart can go here, so a part of one is wrong from its first word.
+  var ahead = copy self
+  if (ahead.restart() catch _ { none }) is not none {
     fail Misread {
       problem: "Starting over can't have a condition. "
         + "If the condition is for what's compared, put a semicolon after it.",
     }
   }
 
-  restart
+  none
 }
 
 fn Words.restart(edit self) -> Restart? {
@@ -259,10 +279,12 @@ fn Words.action(edit self) -> Restart? {
 // Takes the longest phrase that comes next, so that "points allowed" isn't read as "points".
 fn Words.choose<T: Copy + Owned>(edit self, choices: [T], phrases: fn(T) -> List<Text>) -> T? {
   best = try choices.max_by(choice => @match_size(phrases(choice)))
-  if @eat(phrases(best)) { best } else { none }
+  if @eat(choices.flat_map(phrases)) { best } else { none }
 }
 
 fn Words.eat(edit self, phrases: [Text]) -> Bool {
+  for phrase in phrases { @note_near_miss(phrase) }
+
   size = @match_size(phrases)
   @at += size
   size > 0
@@ -273,17 +295,49 @@ fn Words.match_size(self, phrases: [Text]) -> Size {
   var longest = 0
   for phrase in phrases {
     size = phrase.words().count()
-    if @words[@at..].first_items(size).join(" ") == phrase { longest = max(longest, size) }
+    if @shared_size(phrase) == size { longest = max(longest, size) }
   }
 
   longest
+}
+
+// Returns how many of the phrase's words come next, before one that doesn't.
+fn Words.shared_size(self, phrase: Str) -> Size {
+  var size = 0
+  for word in phrase.replace("'", "").words() {
+    if @words.get(@at + size) != word { break }
+    size += 1
+  }
+
+  size
+}
+
+fn Words.note_near_miss(edit self, phrase: Str) {
+  size = @shared_size(phrase)
+  wanted = phrase.words().get(size) else return
+  if size == 0 or @at + size < @near_miss.at { return }
+
+  if @at + size > @near_miss.at { @near_miss = NearMiss { at: @at + size } }
+  @near_miss.wanted.push_unique("\"{wanted}\"")
 }
 
 fn Words.expect_end(self, wanted: Str) {
   if @at < @words.size { fail @expected(wanted) }
 }
 
+// Names the first word that no sentence could have. That's the next one, where `wanted` should be,
+// unless it starts a phrase that only goes wrong later.
 fn Words.expected(self, wanted: Str) -> Misread {
-  found = if @words.get(@at) is some(word) { ", not \"{word}\"" } else { " next" }
-  Misread { problem: "Expected {wanted}{found}." }
+  at = max(@at, @near_miss.at)
+  if @after_bad_comma is some(word) and word < at {
+    return Misread { problem: "A comma can't come before \"{@words[word]}\"." }
+  }
+
+  what = if at == @at { "{wanted}" } else { prose.list(@near_miss.wanted, "or") }
+  problem = match @words.get(at) {
+    some(word) => "Expected {what}, not \"{word}\"."
+    none => "The sentence ends too soon. Expected {what} next."
+  }
+
+  Misread { problem }
 }

@@ -164,7 +164,8 @@ test "the grammar has no phrase whose meaning isn't fixed above" {
     + leaders_wordings
     + drop_out_wordings
     + lead_in_wordings
-  expect accepted.sorted() == fixed.map(phrase => Words.of(phrase).words.join(" ")).sorted()
+  expect accepted.map(phrase => phrase.replace("'", "")).sorted()
+    == fixed.map(phrase => Words.of(phrase).words.join(" ")).sorted()
 }
 
 test "the number of playoff places is in digits, or in words up to sixteen" {
@@ -230,7 +231,8 @@ test "a playoff sentence takes nothing more" {
 test "a refusal says what was expected" {
   expect reading("Most goals")
     == `Expected wins, losses, record, points, points allowed or point difference, not "goals".`
-  expect reading("When a team drops out") == `Expected "start over" or "carry on" next.`
+  expect reading("When a team drops out")
+    == `The sentence ends too soon. Expected "start over" or "carry on" next.`
   expect reading("Best points allowed")
     == "Say whether the most or the fewest points allowed go ahead."
 }
@@ -244,6 +246,12 @@ test "a refusal names the first word that can't be there" {
     ("Most wins, if they have all beaten each other.", "played", "beaten"),
   )
   expect reading(sentence) == "Expected \"{wanted}\", not \"{word}\"."
+}
+
+test "a word that's only wrong after a comma, or after a condition, is refused for that" {
+  expect reading("Most wins, in the playoffs.") == `A comma can't come before "in".`
+  expect reading("Most wins, if two teams are tied, start over.")
+    == `Expected a semicolon or the end of the sentence, not "start".`
 }
 
 test "a sentence that stops within a phrase ends too soon" {
@@ -480,7 +488,7 @@ fn can_start_a_sentence(words: [Text]) -> Bool {
   last = words[words.size - 1].trim_prefix(",")
   for phrase in all_phrases {
     for at, word in phrase {
-      if word != last { continue }
+      if word.trim_prefix(",") != last { continue }
 
       start = (words + phrase[at + 1..]).join(" ")
       for end in ["", "wins", "start over", "if a team drops out", "restart if a team drops out"] {
