@@ -211,6 +211,8 @@ fn Words.comparison(edit self) -> Comparison {
     else best_direction(measure)
     else fail Misread { problem: "Say whether the most or the fewest {measure.noun} go ahead." }
 
+  if leading_scope is none { @expect_against_once() }
+
   scope = leading_scope else @choose(Scope.all, scope_phrases) else Scope.all_games
   condition = leading_condition else @choose(Condition.all, condition_phrases)
   follows_condition = leading_condition is none and condition is not none
@@ -240,6 +242,17 @@ fn Words.expect_no_list(edit self) {
   }
 
   @after_bad_comma = @after_commas.first_where(at => @at < at < ahead.near_miss.at)
+}
+
+// In "points against each other", the measure that's just been read has taken the scope's first
+// word.
+fn Words.expect_against_once(self) {
+  if @words[@at - 1..].first_items(3).join(" ") == "against each other" {
+    fail Misread {
+      problem: "This could mean either kind of points. "
+        + "Write \"points scored\" or \"points allowed\" before \"against each other\".",
+    }
+  }
 }
 
 fn Words.closing_restart(edit self, follows_condition: Bool) -> Restart? {
