@@ -70,7 +70,8 @@ words that say what's compared and which games count is refused, since "Most poi
 could be one rule or two. Remove the comma, or write two sentences.
 
 A refusal for wording names the first word that no accepted sentence could have there, or says that
-the sentence ends too soon.
+the sentence ends too soon. "Most points against each other" is refused, so write "points scored" or
+"points allowed" there. A no-break space counts as a space.
 
 To reproduce a saved example, copy its CSV block to a file, and open that with the rulebook.
 

@@ -1,5 +1,6 @@
 // The rulebook's file, which is Markdown. The editor owns the numbered list under "## Rules" and
 // the worked examples between two markers. It keeps whatever else the commissioner has written.
+import unicode
 import ./examples { Example }
 import ./markup
 import ./prose
@@ -37,7 +38,10 @@ pub fn parse(text: Str, has_divisions: Bool = true) -> Document {
 
   var book = Rulebook.new(), at = heading + 1
   while at < lines.size and not lines[at].starts_with("#") and lines[at].trim() != examples_start {
-    if not lines[at].is_blank() { add_sentence(edit book, lines[at], at + 1, has_divisions) }
+    if not unicode.trim(lines[at]).is_empty() {
+      add_sentence(edit book, lines[at], at + 1, has_divisions)
+    }
+
     at += 1
   }
 
@@ -102,7 +106,7 @@ fn add_sentence(edit book: Rulebook, line: Str, line_number: Size, has_divisions
 }
 
 fn without_number(line: Str) -> Str? {
-  (number, rest) = line.trim().cut('.')
+  (number, rest) = unicode.trim(line).cut('.')
   _ = try number.parse_digits(10)
   rest
 }

@@ -26,6 +26,12 @@ test "a byte-order mark doesn't hide the rules" {
   expect parse("\u{feff}## Rules\n1. Most wins.\n").rulebook.sentences.size == 1
 }
 
+test "a list that's pasted with no-break spaces opens, and is saved with the same rules" {
+  file = "## Rules\n\u{a0}\n\u{a0}1.\u{a0}Most\u{a0}wins.\n"
+  expect parse(file).rulebook.rules() == parse("## Rules\n1. Most wins.").rulebook.rules()
+  expect parse(resaved(file)) == parse(file)
+}
+
 test "a rulebook that says twice whether to start over is refused" {
   expect problem_with("## Rules\n1. Restart if a team drops out.\n2. Continue if a team drops out.")
     == "3: Another sentence already says whether to start over."

@@ -114,7 +114,9 @@ table best_direction(measure: Measure) -> Direction? {
   else            => :highest
 }
 
-pub fn parse(sentence: Str) -> Rule {
+pub fn parse(typed: Str) -> Rule {
+  // Each kind of no-break space is a space. A line break isn't, since a saved rule has one line.
+  sentence = typed.replace("\u{a0}", " ").replace("\u{2007}", " ").replace("\u{202f}", " ")
   var words = Words.of(sentence)
   if words.rule_for_whole_book(sentence) is some(meaning) {
     words.expect_end("the end of the sentence")
