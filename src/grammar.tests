@@ -241,6 +241,8 @@ test "a refusal names the first word that can't be there" {
   (sentence, wanted, word) = each(
     ("The top 4 teams qualify for the playoffs.", "make", "qualify"),
     ("The top 2 teams get a bye.", "make", "get"),
+    ("The top two teams are tied.", "make", "are"),
+    ("The top three or more teams.", "teams make the playoffs", "or"),
     ("Division winners get the top seeds.", "take", "get"),
     ("Most wins in games between the top teams.", "tied", "top"),
     ("Most wins, if they have all beaten each other.", "played", "beaten"),
@@ -454,7 +456,8 @@ test "any space may be a no-break one, but a sentence never has two lines" (mean
   }
 }
 
-// Every phrase that a sentence can have, as it's typed.
+// Every phrase that a sentence can have, as it's typed. The places are given in each number word
+// that another phrase has.
 const all_wordings: List<Text> = phrases_of(direction_meanings)
   + phrases_of(measure_meanings)
   + phrases_of(scope_meanings)
@@ -470,6 +473,8 @@ const all_wordings: List<Text> = phrases_of(direction_meanings)
     ";",
     "top 4 teams make the playoffs",
     "top one team makes the playoffs",
+    "top two teams make the playoffs",
+    "top three teams make the playoffs",
     "division winners take the top seeds",
     "highest seed plays the lowest",
   ]
