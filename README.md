@@ -84,7 +84,8 @@ while the editor was open.
   code fence, or more than one set of worked examples.
 - Keep the rules in one list, which a subheading or the worked examples would end. A file is refused
   if it has a numbered line after that, but before the next heading with one or two #s. The worked
-  examples' own lines and headings don't count. Move the line into the list, or under a "##" heading.
+  examples' own lines and headings don't count. Move the line into the list, or under a "##"
+  heading.
 
 ## Playoffs
 A rulebook may have one of each of these, in any position. None changes the standings.
@@ -195,7 +196,9 @@ Only tested:
 - That swapping home and away moves nobody.
 - That the sentences about the number of places and division winners don't change the standings, and
   that the one about the first round changes no listed flip.
-- Reading sentences and files. Every accepted phrase has its meaning written out in a test.
+- Reading sentences and files. Every accepted phrase has its meaning written out in a test. The word
+  that a refusal names is compared with a search for the sentences that are accepted.
+- That names and weeks never act as markup in the saved file, whatever punctuation they have.
 - The screen, the order of the working's steps, and the wording of explanations. That includes which
   teams are named when the rules change, the first round's lines, and which of them Enter gives.
 - That the search finds and marks the flips that it should, and that the saved file lists them all
