@@ -55,6 +55,16 @@ test "a rule below a subheading is refused" {
   expect problem.starts_with("4: ") and problem.ends_with(stray_advice)
 }
 
+test "a second heading is reported before a bad sentence, and that before a stranded rule" {
+  file = "## Rules\n1. Most goals.\n### More\n2. Most points.\n"
+  expect problem_with(file).starts_with("2: ") and problem_with(file).ends_with(`not "goals".`)
+  expect problem_with("{file}## Rules").starts_with(`5: there's a "## Rules" heading on lines 1`)
+}
+
+test "any line that starts with # ends the list" {
+  expect parse("## Rules\n1. Most wins.\n#1 seed picks first.").rulebook.sentences.size == 1
+}
+
 test "a rule below the worked examples is refused" {
   added = each("", "### If still tied\n")
   file = resaved("## Rules\n1. Most wins.") + added + "2. Most points.\n"

@@ -205,6 +205,15 @@ test "any other number of places is refused, and never read as one that's near i
   expect parse("The top {number} teams make the playoffs.") fails Misread { .. }
 }
 
+test "a number of places that's refused is told what's wrong with it" {
+  (number, problem) = each(
+    ("-3", "Write the number of teams with no sign or punctuation."),
+    ("0", "At least 1 team has to make the playoffs."),
+    ("9".repeat(20), "That number is too large."),
+  )
+  expect reading("The top {number} teams make the playoffs.") == problem
+}
+
 test "the highest seed plays the lowest, and no other pairing is accepted" {
   expect parse("The highest seed plays the lowest.") == :highest_plays_lowest
   expect reading("The highest seed plays the second lowest.")
@@ -268,6 +277,11 @@ test "points against each other has to say which points" {
   expect reading("Most points allowed against each other.")
     == "Most points allowed in games between the tied teams."
   expect reading("Fewest points against.") == "Fewest points allowed in all games."
+}
+
+test "with no direction either, points against each other is first asked for that" {
+  expect reading("Points against each other.")
+    == "Say whether the most or the fewest points allowed go ahead."
 }
 
 test "a no-break space is a space" {

@@ -5,6 +5,7 @@ import server/scenarios {
   write_file,
 }
 import ./document
+import ./results
 
 const command = "results.csv rules.md"
 const two_games = "home,home_points,away,away_points\nOwls,90,Hawks,80\nHawks,95,Owls,70\n"
@@ -153,6 +154,39 @@ test "a file that has stopped being a rulebook is left alone" with scenarios {
 
 const sample_results: [u8] = embed "../sample/results.csv"
 const sample_rules: [u8] = embed "../sample/rules.md"
+
+test "rules go by the order of their lines, and a save numbers them and writes LF" with scenarios {
+  scenarios.run(main, autostart: false, () => {
+    write_file("results.csv", sample_results)
+    write_file("rules.md", "## Rules\r\n2. Most points.\r\n1. Most wins.\r\n")
+    editor = start_command(command, has_terminal: true)
+    press(editor, "", "1. Most points.")
+    press(editor, "2", " 1 Foxes")
+    press(editor, "s", "Saved")
+    expect saved_file().starts_with("## Rules\n\n1. Most points.\n2. Most wins.\n")
+    expect not saved_file().has('\r')
+  })
+}
+
+test "a save has the results that were read at the start, and no note from among the examples"
+    with scenarios {
+  scenarios.run(main, autostart: false, () => {
+    write_file("results.csv", sample_results)
+    write_file("rules.md", sample_rules)
+    editor = start_command(command, has_terminal: true)
+    press(editor, "", "8 teams, 40 games")
+    write_file("results.csv", sample_results.utf8_lossy() + "11,Otters,1,Foxes,2,,\n")
+    press(editor, "s", "Saved")
+    first = saved_file()
+    example_1 = first.cut_text("```csv\n").1 else panic("it has examples")
+    expect results.parse(example_1.cut_text("```").0).games.size == 40
+
+    write_file("rules.md", first.replace("## Worked examples\n", "## Worked examples\nMine.\n"))
+    expect saved_file() != first
+    editor.type_text("s")
+    expect becomes_true(1s, () => saved_file() == first)
+  })
+}
 
 // Saves one rule, and returns the file. Its "## Rules" is on line 3.
 fn last_season() -> Text {

@@ -67,6 +67,12 @@ test "the standings say which sentence settled each place, and show a tie as a t
   expect screen.contains("4 D 1-2 9 61 sentence 1")
 }
 
+test "0-0 is a draw, and BYE is a team like any other" {
+  screen = Editor("Best record.", games: "Ants 0 Bees 0, Ants 90 BYE 0").press("2")
+  expect screen.contains("1 Ants 1-0-1") and screen.contains("2 Bees 0-0-1")
+  expect screen.contains("3 BYE 0-1")
+}
+
 test "the selected sentence shows which teams it separates" {
   var editor = Editor("Most wins. Most wins head to head. Most points.")
   expect editor.press("").contains("Separates A = B = C > D > E")
@@ -168,6 +174,14 @@ test "flips are searched again when the rules change" {
 
   _ = editor.press("d")
   expect editor.wait().contains("If C had beaten A 30 to 10 │\n│ nothing separates A and D")
+}
+
+test "a tie that the real results have is in the title, and no flip is listed for it" {
+  var editor = Editor("Most points.", games: "Ants 3 Bees 3, Cats 9 Dogs 8")
+  expect editor.wait().contains("1 unresolved tie")
+  expect editor.press("3").contains("Tried 3 flips. Those that leave a new unresolved tie: 0.")
+  expect editor.press("s").contains("Saved")
+  expect io.read_text("rules.md").contains("unresolved tie\n\nThere are none.\n")
 }
 
 test "Enter explains a team's place, or a flip" {
@@ -434,12 +448,27 @@ test "Enter on a team gives its game, unless it's out" {
 const sample_results: [u8] = embed "../sample/results.csv"
 const sample_rules: [u8] = embed "../sample/rules.md"
 
-fn Editor.sample() -> Editor {
+fn Editor.sample(more_rows: Str = "") -> Editor {
   book = document.parse(sample_rules.utf8_lossy()).rulebook
   Editor {
-    state: App.new(results.parse(sample_results.utf8_lossy()), book),
+    state: App.new(results.parse(sample_results.utf8_lossy() + more_rows), book),
     session: ui.Session.new((80, 24)),
   }
+}
+
+test "a repeated row is another game" {
+  var editor = Editor.sample(more_rows: "3,Otters,106,Foxes,110,,\n")
+  screen = editor.press("4")
+  expect screen.contains("8 teams, 41 games") and screen.contains("4 Foxes East 6-5 in")
+  expect screen.contains("5 Comets West 5-5 out")
+}
+
+test "undoing names the teams that it puts in or out" {
+  var editor = Editor.sample()
+  editor.session.resize((120, 24))
+  _ = editor.press("{down}d")
+  expect editor.press("u")
+    .contains("Playoffs: Comets and Lynx go from out to in. Foxes and Otters go from in to out.")
 }
 
 fn above_preview(screen: Str) -> Text { screen.cut_text("╭ Preview").0 }
