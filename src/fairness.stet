@@ -2,11 +2,12 @@
 // the standings or in the playoffs. Nor does the sentence about the first round.
 part proofs/fairness, proofs/pairing
 
+import ./guarantees { teams_above }
 import ./league { Game, League, Team }
 import ./meaning { Schedules }
 import ./playoffs { Entry, Playoffs }
 import ./rule { Comparison, Condition, Rule, Scope }
-import ./standings { Place, teams_above }
+import ./standings { Place }
 import ./tally { Meeting, division_of }
 
 // Whether each team, under its new number, has as many teams above it, and is tied for the same

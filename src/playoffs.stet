@@ -1,10 +1,11 @@
 // Seeds the teams, and says who is in the playoffs. All its ranking is done as for the standings.
 part proofs/playoffs
 
+import ./guarantees { teams_above }
 import ./league { Division, League, Team }
 import ./meaning { Finish, Schedules }
 import ./rule { Berths, Rule }
-import ./standings { Place, Standings, Step, teams_above }
+import ./standings { Place, Standings, Step }
 import ./step
 import ./tally
 
@@ -35,8 +36,7 @@ pub data Playoffs {
 
 // Whether the contest's places and working meet all that's claimed of the standings.
 spec fn is_fair(contest: Contest, schedules: Schedules, rules: [Rule]) -> Bool {
-  standings.is_placing(contest.ranked.places, schedules, rules, contest.teams)
-    and standings.is_working(contest.ranked, schedules, rules, contest.teams)
+  guarantees.hold(contest.ranked, schedules, rules, 0, contest.teams)
 }
 
 // Whether each team has the seed that the rulebook gives it, marked if it's shared.
@@ -262,7 +262,7 @@ fn seeded(seeds: [Place], berths: Berths) -> List<Entry> {
   claim are_in_order(result, berths)
   claim show_seeds(result, seeds) and follow_seeds(result, berths) and teams_in(result) <= berths
   claim every team: Team {
-    result.count(entry => entry.team == team) == standings.times_placed(seeds, team)
+    result.count(entry => entry.team == team) == guarantees.times_placed(seeds, team)
   }
 
   var entries = List<Entry>()
@@ -273,7 +273,7 @@ fn seeded(seeds: [Place], berths: Berths) -> List<Entry> {
     invariant every entry in entries { seed_of(entry) <= entries.size }
     invariant follow_seeds(entries, berths) and teams_in(entries) <= berths
     invariant every team: Team {
-      entries.count(entry => entry.team == team) == standings.times_placed(seeds[..at], team)
+      entries.count(entry => entry.team == team) == guarantees.times_placed(seeds[..at], team)
     }
 
     ahead = entries.size

@@ -1,7 +1,9 @@
-// Ranks a league by a rulebook, and keeps every step of the working.
+// Ranks a league by a rulebook, and keeps every step of the working. guarantees.stet says what's
+// proved of the result.
 part proofs/standings
 
-import ./league { Game, League, Team }
+import ./guarantees { are_left_level, teams_above }
+import ./league { League, Team }
 import ./meaning { Finish, Schedules, tier }
 import ./rule { Comparison, Restart, Rule }
 import ./step { Reading, Row }
@@ -32,277 +34,25 @@ pub data Place { teams: List<Team>, gap: Gap? }
 
 pub data Standings { places: List<Place>, steps: List<Step> }
 
-// Whether some step gives `a` a better score than `b`.
-spec fn is_justified(steps: [Step], a: Team, b: Team) -> Bool {
-  any tried in steps {
-    tried.reading is :compared(rows) and step.outscores(rows, a, b)
-  }
-}
-
-spec fn are_justified(places: [Place], steps: [Step]) -> Bool {
-  every j in 0..places.size {
-    every i in 0..j {
-      every a in places[i].teams {
-        every b in places[j].teams { is_justified(steps, a, b) }
-      }
-    }
-  }
-}
-
-// Whether the step applies a sentence of the rulebook, to the games that it says for its teams.
-spec fn is_by_the_book(tried: Step, schedules: Schedules, rules: [Rule]) -> Bool {
-  tried.sentence < rules.size
-    and rules[tried.sentence] is :compare(comparison)
-    and match tried.reading {
-      :compared(rows) => step.are_right(rows, schedules, comparison, tried.tied)
-      :skipped(skip) => step.is_the_reason(skip, schedules, comparison, tried.tied)
-    }
-}
-
-// Whether each group is exactly the teams that the sentence leaves level with any one of them, and
-// has before it as many teams as the sentence puts ahead.
-spec fn are_left_level(
-  groups: [List<Team>],
-  schedules: Schedules,
-  rules: [Rule],
-  sentence: Size,
-  tied: [Team],
-) -> Bool {
-  every at, group in groups {
-    every team in group {
-      group == meaning.left_level(schedules, rules, sentence, tied, team)
-        and step.teams_before(groups, at)
-          == meaning.put_ahead(schedules, rules, sentence, tied, team)
-    }
-  }
-}
-
-// Whether some step separated exactly these teams, as one group, from the rest of its tie.
-spec fn was_left_tied(steps: [Step], teams: [Team]) -> Bool {
-  any split in steps { split.groups.size > 1 and split.groups.has(teams) }
-}
-
-// Whether each step is about `tied`, or about a group that a step left tied.
-spec fn follow_from(steps: [Step], tied: [Team]) -> Bool {
-  every tried in steps { tried.tied == tied or was_left_tied(steps, tried.tied) }
-}
-
-spec fn has_played_within(games: [Game], tied: [Team], team: Team) -> Bool {
-  any game in games {
-    (game.home == team and tied.has(game.away)) or (game.away == team and tied.has(game.home))
-  }
-}
-
-spec fn has_played_in_division(season: League, team: Team) -> Bool {
-  any game in season.games {
-    (game.home == team or game.away == team)
-      and season.divisions.get(game.home) == season.divisions.get(game.away)
-  }
-}
-
-spec fn is_placed(places: [Place], team: Team) -> Bool {
-  any place in places { place.teams.has(team) }
-}
-
-pub spec fn times_placed(places: [Place], team: Team) -> Int {
-  places.sum(place => place.teams.count_of(team))
-}
-
-// Whether each place is one team, or several that are marked as unresolved.
-spec fn are_marked(places: [Place]) -> Bool {
-  every place in places {
-    if place.gap is none { place.teams.size == 1 } else { place.teams.size > 1 }
-  }
-}
-
-pub spec fn teams_above(places: [Place], at: Int) -> Int {
-  require 0 <= at <= places.size
-
-  places[..at].sum(place => place.teams.size)
-}
-
-// Whether each team is where the rulebook puts it, from this sentence on.
-pub spec fn are_finished(
-  places: [Place],
-  schedules: Schedules,
-  rules: [Rule],
-  sentence: Int,
-  tied: [Team],
-) -> Bool {
-  every at, place in places {
-    every team in place.teams {
-      meaning.finish(schedules, rules, sentence, tied, team)
-        == Finish { ahead: teams_above(places, at), gap: place.gap }
-    }
-  }
-}
-
-pub spec fn are_among(places: [Place], teams: [Team]) -> Bool {
-  every place in places {
-    every team in place.teams { teams.has(team) }
-  }
-}
-
 pub fn rank(season: League, rules: [Rule]) -> Standings {
+  spec everyone = meaning.everyone(season.names.size)
+
   // No rulebook starts over forever.
   claim terminates
+  claim guarantees.hold(result, tally.schedules(season), rules, 0, everyone)
+  claim guarantees.have_played(result.steps, season, rules)
 
-  // Every team finishes where the rulebook puts it, and is only tied if the rulebook leaves it so.
-  claim are_finished(
-    result.places,
-    tally.schedules(season),
-    rules,
-    0,
-    meaning.everyone(season.names.size),
-  )
-
-  // Every team has one place, nobody else has any, and a tie is shown as a tie.
-  claim every team: Team {
-    times_placed(result.places, team) == if team < season.names.size { 1 } else { 0 }
-  }
-
-  claim are_among(result.places, meaning.everyone(season.names.size))
-  claim if season.names.size > 0 { are_marked(result.places) }
-
-  // Every team has a place, and is only behind those that a step scored higher.
-  claim every team in 0..season.names.size { is_placed(result.places, team) }
-  claim are_justified(result.places, result.steps)
-
-  // Each of those scores comes from a written sentence, and from exactly the games that it names.
-  claim every tried in result.steps {
-    tried.sentence < rules.size
-      and rules[tried.sentence] is :compare(comparison)
-      and if tried.reading is :compared(rows) {
-        every row in rows {
-          tried.tied.has(row.team)
-            and tally.adds_up(
-              row.tally,
-              tally.meetings_of(season.games, row.team),
-              tally.schedules(season),
-              comparison.scope,
-              tried.tied,
-              row.team,
-            )
-            and tally.is_score(row.score, row.tally, comparison)
-        }
-      } else {
-        true
-      }
-  }
-
-  // No team is placed by games that it never played. A tie is only scored on the games within it if
-  // each of its teams was in one.
-  claim every tried in result.steps {
-    if tried.reading is :compared(_)
-        and rules[tried.sentence] is :compare(comparison)
-        and comparison.scope is :between_tied {
-      every team in tried.tied { has_played_within(season.games, tried.tied, team) }
-    }
-  }
-
-  // Nor is a tie scored on division games unless each of its teams has played one.
-  claim every tried in result.steps {
-    if tried.reading is :compared(_)
-        and rules[tried.sentence] is :compare(comparison)
-        and comparison.scope is :own_division {
-      every team in tried.tied { has_played_in_division(season, team) }
-    }
-  }
-
-  // A step that's skipped gives the right reason.
-  claim every tried in result.steps {
-    if tried.reading is :skipped(skip) and rules[tried.sentence] is :compare(comparison) {
-      step.is_the_reason(skip, tally.schedules(season), comparison, tried.tied)
-    }
-  }
-
-  // A group that a step leaves tied is exactly the teams that its sentence leaves level.
-  claim every tried in result.steps {
-    are_left_level(tried.groups, tally.schedules(season), rules, tried.sentence, tried.tied)
-  }
-
-  // The teams in a step are the whole league, or a group that a step left tied.
-  claim every tried in result.steps {
-    tried.tied == range_list(0, season.names.size) or was_left_tied(result.steps, tried.tied)
-  }
-
-  ranked = settle(tally.schedules(season), rules, season.everyone(), 0)
-
-  // Each of a team's meetings comes from a game in the results.
-  prove every tried in ranked.steps {
-    every team in tried.tied {
-      if any meeting in tally.meetings_of(season.games, team) { tried.tied.has(meeting.opponent) } {
-        has_played_within(season.games, tried.tied, team)
-      }
-    }
-  }
-
+  schedules = tally.schedules(season)
+  ranked = rank_among(schedules, rules, season.everyone())
+  proof guarantees.counted_games_were_played(ranked, season, schedules, rules, everyone)
   ranked
 }
 
-// Whether each of these teams has one place, which is where the rulebook puts it among them.
-pub spec fn is_placing(
-  places: [Place],
-  schedules: Schedules,
-  rules: [Rule],
-  teams: [Team],
-) -> Bool {
-  are_finished(places, schedules, rules, 0, teams)
-    and are_among(places, teams)
-    and teams_above(places, places.size) == teams.size
-    and (every team in teams { is_placed(places, team) })
-    and (every team: Team { times_placed(places, team) == teams.count_of(team) })
-    and if teams.size > 0 { are_marked(places) } else { places.size == 1 and places[0].gap is none }
-}
-
-// Whether the steps account for the places, and each is by the book, as `rank` claims of its own.
-pub spec fn is_working(
-  ranked: Standings,
-  schedules: Schedules,
-  rules: [Rule],
-  teams: [Team],
-) -> Bool {
-  opaque
-  are_justified(ranked.places, ranked.steps)
-    and follow_from(ranked.steps, teams)
-    and every tried in ranked.steps {
-      is_by_the_book(tried, schedules, rules)
-        and are_left_level(tried.groups, schedules, rules, tried.sentence, tried.tied)
-    }
-}
-
-// Ranks some of the league's teams from the first sentence, as if just they were tied.
-pub fn rank_among(schedules: Schedules, rules: [Rule], teams: [Team]) -> Standings {
-  proved require step.is_ascending(teams)
-  claim terminates
-  claim is_placing(result.places, schedules, rules, teams)
-  claim is_working(result, schedules, rules, teams)
-
-  settle(schedules, rules, teams, 0)
-}
-
-// Ranks the tied teams, beginning at the sentence `first`.
-fn settle(schedules: Schedules, rules: [Rule], tied: [Team], first: Size) -> Standings {
+// Ranks some of the league's teams as if just they were tied, beginning at the sentence `first`.
+pub fn rank_among(schedules: Schedules, rules: [Rule], tied: [Team], first: Size = 0) -> Standings {
   proved require step.is_ascending(tied)
-  claim are_finished(result.places, schedules, rules, first, tied)
-  claim teams_above(result.places, result.places.size) == tied.size
-  claim every tried in result.steps {
-    are_left_level(tried.groups, schedules, rules, tried.sentence, tried.tied)
-  }
-
-  claim every team in tied { is_placed(result.places, team) }
-  claim are_among(result.places, tied)
-
-  claim are_justified(result.places, result.steps)
-  claim every tried in result.steps { is_by_the_book(tried, schedules, rules) }
-  claim follow_from(result.steps, tied)
-  claim every team: Team { times_placed(result.places, team) == tied.count_of(team) }
-  claim if tied.size > 0 {
-    are_marked(result.places)
-  } else {
-    result.places.size == 1 and result.places[0].gap is none
-  }
-
+  claim terminates
+  claim guarantees.hold(result, schedules, rules, first, tied)
   decreases (tied.size, 1)
 
   if tied.size <= 1 { return one_place(tied, none) }
@@ -310,14 +60,12 @@ fn settle(schedules: Schedules, rules: [Rule], tied: [Team], first: Size) -> Sta
   var steps = List<Step>()
   for sentence in first..rules.size {
     invariant skips_to(schedules, rules, tied, first, sentence)
+    invariant are_about(steps, schedules, rules, tied)
 
     :compare(comparison) = rules[sentence] else continue
     tried = try_sentence(schedules, rules, sentence, comparison, tied)
     steps.push(tried)
-    if tried.separates() {
-      below = settle_groups(schedules, rules, tried)
-      return Standings { places: below.places, steps: steps + below.steps }
-    }
+    if tried.separates() { return rank_groups(schedules, rules, tried, steps) }
 
     // A sentence that separates nobody changes nobody's finish.
     prove skips_to(schedules, rules, tied, sentence, sentence + 1)
@@ -326,73 +74,30 @@ fn settle(schedules: Schedules, rules: [Rule], tied: [Team], first: Size) -> Sta
   Standings { ..one_place(tied, :out_of_sentences), steps }
 }
 
-// Whether each team is ahead of those in later places by one of these steps, or by its group.
-spec fn are_explained(places: [Place], steps: [Step], groups: [List<Team>]) -> Bool {
-  every j in 0..places.size {
-    every i in 0..j {
-      every a in places[i].teams {
-        every b in places[j].teams {
-          is_justified(steps, a, b) or any later in 0..groups.size {
-            groups[later].has(b) and any sooner in 0..later { groups[sooner].has(a) }
-          }
-        }
-      }
-    }
-  }
-}
-
-fn settle_groups(schedules: Schedules, rules: [Rule], split: Step) -> Standings {
-  proved require every group in split.groups { step.is_ascending(group) }
+// Ranks each group that `split` made. `steps` is the working of its tie, up to and including it.
+fn rank_groups(
+  schedules: Schedules,
+  rules: [Rule],
+  split: Step,
+  take steps: List<Step>,
+) -> Standings {
   proved require is_sound(split, schedules, rules) and split.groups.size > 1
-  claim are_finished(result.places, schedules, rules, split.sentence, split.tied)
-  claim teams_above(result.places, result.places.size) == split.tied.size
-  claim every tried in result.steps {
-    are_left_level(tried.groups, schedules, rules, tried.sentence, tried.tied)
-  }
-
-  claim every group in split.groups {
-    every team in group { is_placed(result.places, team) }
-  }
-
-  claim every place in result.places {
-    every team in place.teams {
-      any group in split.groups { group.has(team) }
-    }
-  }
-
-  claim are_explained(result.places, result.steps, split.groups)
-  claim every tried in result.steps { is_by_the_book(tried, schedules, rules) }
-  claim every tried in result.steps {
-    split.groups.has(tried.tied) or was_left_tied(result.steps, tried.tied)
-  }
-
-  claim every team: Team {
-    times_placed(result.places, team) == step.times_in(split.groups, team)
-  }
-
-  claim if every group in split.groups { group.size > 0 } { are_marked(result.places) }
+  proved require steps.has(split) and are_about(steps, schedules, rules, split.tied)
+  claim guarantees.hold(result, schedules, rules, split.sentence, split.tied)
   decreases (split.tied.size, 0)
 
-  var all = Standings { places: [], steps: [] }
+  var all = Standings { places: [], steps }
   for done, group in split.groups {
-    invariant every place in all.places {
-      every team in place.teams {
-        any i in 0..done { split.groups[i].has(team) }
-      }
-    }
-
-    // The groups so far are in their final places.
-    invariant are_finished(all.places, schedules, rules, split.sentence, split.tied)
-    invariant teams_above(all.places, all.places.size) == step.teams_before(split.groups, done)
+    invariant are_ranked_up_to(all.places, all.steps, split, done, schedules, rules)
 
     // Starting over comes to an end, because it's always with fewer teams.
     proof groups_are_smaller(split, schedules, rules, done)
     ranked = match split.resumes_at() {
-      some(sentence) => settle(schedules, rules, group, sentence)
+      some(sentence) => rank_among(schedules, rules, group, sentence)
       none => one_place(group, :restart_unstated)
     }
 
-    proof group_is_finished(split, schedules, rules, done, ranked.places)
+    proof group_comes_next(all, ranked, split, done, schedules, rules)
     all.places += ranked.places
     all.steps += ranked.steps
   }
@@ -412,34 +117,8 @@ fn try_sentence(
   tied: [Team],
 ) -> Step {
   proved require sentence < rules.size and rules[sentence] == :compare(comparison)
-  proved require step.is_ascending(tied)
-  claim are_left_level(result.groups, schedules, rules, sentence, tied)
-  claim every group in result.groups { step.is_ascending(group) }
-  claim is_next(result.next, rules, sentence)
-  claim step.teams_before(result.groups, result.groups.size) == tied.size
-  claim result.sentence == sentence and result.tied == tied
-  claim if result.reading is :compared(rows) { step.are_right(rows, schedules, comparison, tied) }
-  claim if result.reading is :skipped(skip) {
-    step.is_the_reason(skip, schedules, comparison, tied)
-  }
-
-  claim if result.groups.size > 1 {
-    result.reading is :compared(rows) and step.are_in_order(result.groups, rows)
-  }
-
-  claim every group in result.groups {
-    every team in group { tied.has(team) }
-  }
-
-  claim every team in tied {
-    any group in result.groups { group.has(team) }
-  }
-
-  claim if tied.size > 0 {
-    every group in result.groups { group.size > 0 }
-  }
-
-  claim every team: Team { step.times_in(result.groups, team) == tied.count_of(team) }
+  proved require step.is_ascending(tied) and tied.size > 0
+  claim result.sentence == sentence and result.tied == tied and is_sound(result, schedules, rules)
 
   reading = step.compare(schedules, comparison, tied)
   next = next_after(rules, sentence, comparison)

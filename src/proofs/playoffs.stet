@@ -50,6 +50,7 @@ proof fn first_place_leads(race: Contest, schedules: Schedules, rules: [Rule], t
   claim if own.ahead == 0 { own.gap == race.ranked.places[0].gap }
 
   spec places = race.ranked.places
+  guarantees.places_are_the_teams(places, race.teams)
   prove every at in 1..places.size { teams_above(places, at) > 0 }
 }
 
@@ -142,13 +143,15 @@ proof fn others_follow(
     == everyone.filter(team => meaning.wins_division(schedules, rules, everyone, team))
   require others
     == everyone.filter(team => not meaning.wins_division(schedules, rules, everyone, team))
-  require standings.is_placing(top, schedules, rules, winners)
-  require standings.is_placing(rest, schedules, rules, others)
+  require guarantees.is_placing(top, schedules, rules, 0, winners)
+  require guarantees.is_placing(rest, schedules, rules, 0, others)
   claim are_seeds(top + rest, schedules, rules, everyone)
   claim every team: Team {
-    standings.times_placed(top + rest, team) == winners.count_of(team) + others.count_of(team)
+    guarantees.times_placed(top + rest, team) == winners.count_of(team) + others.count_of(team)
   }
 
+  guarantees.places_are_the_teams(top, winners)
+  guarantees.places_are_the_teams(rest, others)
   prove every at in 0..rest.size {
     teams_above(top + rest, top.size + at) == winners.size + teams_above(rest, at)
   }

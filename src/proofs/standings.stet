@@ -193,12 +193,24 @@ pub proof fn filter_is_ascending(teams: [Team], keeps: fn(Team) -> Bool) {
   if teams.size > 0 { filter_is_ascending(teams[..teams.size - 1], keeps) }
 }
 
-// Whether the step puts each of its teams in one group, as its sentence means.
+// Whether the step puts each of its teams in one group, best first, as its sentence means.
 spec fn is_sound(tried: Step, schedules: Schedules, rules: [Rule]) -> Bool {
-  are_left_level(tried.groups, schedules, rules, tried.sentence, tried.tied)
+  groups = tried.groups
+  guarantees.is_by_the_book(tried, schedules, rules)
     and is_next(tried.next, rules, tried.sentence)
-    and (every group in tried.groups { group.size > 0 })
-    and step.teams_before(tried.groups, tried.groups.size) == tried.tied.size
+    and (every group in groups { group.size > 0 and step.is_ascending(group) })
+    and step.teams_before(groups, groups.size) == tried.tied.size
+    and (every team: Team { step.times_in(groups, team) == tried.tied.count_of(team) })
+    and if groups.size > 1 {
+      tried.reading is :compared(rows) and step.are_in_order(groups, rows)
+    }
+}
+
+// Whether each step is by the book, and is about just these teams.
+spec fn are_about(steps: [Step], schedules: Schedules, rules: [Rule], tied: [Team]) -> Bool {
+  every tried in steps {
+    tried.tied == tied and guarantees.is_by_the_book(tried, schedules, rules)
+  }
 }
 
 // Whether the sentences before `sentence` make no difference to where these teams finish.
@@ -234,7 +246,7 @@ proof fn group_is_finished(
   }
 
   require match split.resumes_at() {
-    some(sentence) => are_finished(ranked, schedules, rules, sentence, split.groups[at])
+    some(sentence) => guarantees.are_finished(ranked, schedules, rules, sentence, split.groups[at])
     none => ranked.size == 1
       and ranked[0].gap == if split.groups[at].size > 1 { some(Gap.restart_unstated) } else { none }
   }
@@ -249,4 +261,97 @@ proof fn group_is_finished(
   }
 
   groups_are_smaller(split, schedules, rules, at)
+}
+
+// Whether these are the final places of the first `done` groups, with their working.
+spec fn are_ranked_up_to(
+  places: [Place],
+  steps: [Step],
+  split: Step,
+  done: Int,
+  schedules: Schedules,
+  rules: [Rule],
+) -> Bool {
+  0 <= done <= split.groups.size
+    and steps.has(split)
+    and guarantees.is_working(places, steps, schedules, rules, split.tied)
+    and guarantees.are_finished(places, schedules, rules, split.sentence, split.tied)
+    and guarantees.are_marked(places)
+    and teams_above(places, places.size) == step.teams_before(split.groups, done)
+    and (every team: Team {
+      guarantees.times_placed(places, team) == step.times_in(split.groups[..done], team)
+    })
+    and are_from_groups(places, split.groups, done)
+}
+
+spec fn are_from_groups(places: [Place], groups: [List<Team>], done: Int) -> Bool {
+  done <= groups.size and every place in places {
+    every team in place.teams {
+      any i in 0..done { groups[i].has(team) }
+    }
+  }
+}
+
+// Adding the next group's ranking keeps all of that true.
+proof fn group_comes_next(
+  all: Standings,
+  ranked: Standings,
+  split: Step,
+  done: Int,
+  schedules: Schedules,
+  rules: [Rule],
+) {
+  require is_sound(split, schedules, rules), split.groups.size > 1, 0 <= done < split.groups.size
+  require are_ranked_up_to(all.places, all.steps, split, done, schedules, rules)
+
+  spec group = split.groups[done]
+
+  require match split.resumes_at() {
+    some(sentence) => guarantees.hold(ranked, schedules, rules, sentence, group)
+    none => ranked.steps.size == 0
+      and ranked.places.size == 1
+      and ranked.places[0].teams == group
+      and ranked.places[0].gap == if group.size > 1 { some(Gap.restart_unstated) } else { none }
+  }
+
+  spec places = all.places + ranked.places
+  spec steps = all.steps + ranked.steps
+  claim are_ranked_up_to(places, steps, split, done + 1, schedules, rules)
+
+  guarantees.places_are_the_teams(ranked.places, group)
+  group_is_finished(split, schedules, rules, done, ranked.places)
+  prove guarantees.is_working(ranked.places, ranked.steps, schedules, rules, group)
+  working_goes_on(all, ranked, split, done, schedules, rules)
+  prove every at in 0..ranked.places.size {
+    teams_above(places, all.places.size + at)
+      == step.teams_before(split.groups, done) + teams_above(ranked.places, at)
+  }
+
+  prove guarantees.are_finished(places, schedules, rules, split.sentence, split.tied)
+}
+
+// The split itself justifies putting this group's teams behind those of the groups before it.
+proof fn working_goes_on(
+  all: Standings,
+  ranked: Standings,
+  split: Step,
+  done: Int,
+  schedules: Schedules,
+  rules: [Rule],
+) {
+  require split.groups.size > 1, 0 <= done < split.groups.size, all.steps.has(split)
+  require split.reading is :compared(rows) and step.are_in_order(split.groups, rows)
+  require guarantees.is_working(all.places, all.steps, schedules, rules, split.tied)
+  require guarantees.is_working(ranked.places, ranked.steps, schedules, rules, split.groups[done])
+  require are_from_groups(all.places, split.groups, done)
+  require every place in ranked.places {
+    every team in place.teams { split.groups[done].has(team) }
+  }
+
+  spec places = all.places + ranked.places
+  spec steps = all.steps + ranked.steps
+  claim guarantees.is_working(places, steps, schedules, rules, split.tied)
+
+  prove guarantees.are_justified(places, steps)
+  prove guarantees.follow_from(steps, split.tied)
 }
