@@ -2,9 +2,10 @@
 import ./explain { Line }
 import ./flips { Search }
 import ./league { League }
-import ./playoffs { Playoffs }
+import ./outcome { Outcome }
+import ./playoffs
 import ./rulebook { Rulebook, Sentence }
-import ./standings { Standings }
+import ./standings
 import ./seeding
 
 // How many games the search reads between one look at the keyboard and the next.
@@ -36,8 +37,7 @@ data Version { rulebook: Rulebook, selected: Size }
 pub type App {
   pub readonly league: Frozen<League>,
   pub readonly rulebook: Rulebook,
-  pub readonly standings: Frozen<Standings>,
-  pub readonly playoffs: Frozen<Playoffs?>,
+  pub readonly outcome: Frozen<Outcome>,
   pub readonly search: Frozen<Search> = Frozen.of(Search.new()),
   // The rules that the file had when it was last read or saved.
   pub saved: Rulebook,
@@ -56,43 +56,22 @@ pub type App {
   pub selected_seed: Size = 0,
 }
   // The standings and the playoffs on the screen are never those of an earlier rulebook.
-  claim @standings.value == standings.rank(@league, @rulebook.rules())
-  claim @playoffs.value == playoffs.decide(@league, @rulebook.rules())
+  claim @outcome.standings == standings.rank(@league, @rulebook.rules())
+  claim @outcome.playoffs == playoffs.decide(@league, @rulebook.rules())
 
 pub fn App.new(take season: League, take book: Rulebook) -> App {
-  ranked = standings.rank(season, book.rules())
-  seeded = playoffs.decide(season, book.rules())
-  App {
-    league: Frozen.of(season),
-    rulebook: book,
-    saved: book,
-    standings: Frozen.of(ranked),
-    playoffs: Frozen.of(seeded),
-  }
+  outcome = Frozen.of(Outcome.of(season, book.rules()))
+  App { league: Frozen.of(season), rulebook: book, saved: book, outcome }
 }
-
-pub fn App.standings_by(self, book: Rulebook) -> Standings { standings.rank(@league, book.rules()) }
-
-pub fn App.playoffs_by(self, book: Rulebook) -> Playoffs? { playoffs.decide(@league, book.rules()) }
 
 pub fn App.is_searching(self) -> Bool { not @search.is_done(@league) }
 
 pub fn App.continue_search(edit self) {
   // A flip takes about as many steps as the real results do, and each reads its teams' games.
-  var work = @standings.work()
-  if @playoffs.value is some(seeded) {
-    work += seeded.contests.sum(contest => contest.ranked.work())
-  }
-
-  seasons_per_flip = max(work / @league.names.size, 1)
+  seasons_per_flip = max(@outcome.work() / @league.names.size, 1)
+  game_count = games_per_turn.ceil_div(seasons_per_flip * @league.games.size)
   var search = @search.value
-  search.advance(
-    @league,
-    @rulebook.rules(),
-    @standings,
-    @playoffs.value,
-    games_per_turn.ceil_div(seasons_per_flip * @league.games.size),
-  )
+  search.advance(@league, @rulebook.rules(), @outcome, game_count)
   @search = Frozen.of(search)
 }
 
@@ -104,15 +83,20 @@ pub fn App.request_save(edit self, request: SaveRequest) {
 }
 
 pub fn App.explain_team(edit self) {
-  team = @standings.entries()[@selected_team].team
-  lines = explain.tie_lines(@league, @rulebook.rules(), @standings, @standings.tie_around([team]))
+  team = @outcome.standings.entries()[@selected_team].team
+  lines = explain.tie_lines(
+    @league,
+    @rulebook.rules(),
+    @outcome.standings,
+    @outcome.standings.tie_around([team]),
+  )
   @working = Frozen.of(Working { title: "How the rules place {@league.names[team]}", lines })
 }
 
 pub fn App.explain_seed(edit self) {
-  seeded = @playoffs.value else return
-  entry = seeded.entries[@selected_seed]
-  lines = seeding.team_lines(@league, @rulebook.rules(), seeded, entry)
+  playoffs = @outcome.playoffs else return
+  entry = playoffs.entries[@selected_seed]
+  lines = seeding.team_lines(@league, @rulebook.rules(), playoffs, entry)
   title = "Why {@league.names[entry.team]} are {entry.status.word}"
   @working = Frozen.of(Working { title, lines })
 }
@@ -125,8 +109,8 @@ pub fn App.explain_finding(edit self) {
 
   var parts = List<List<Line>>()
   in_playoffs = finding.ties.filter(tie => tie.stake is not :place).flat_map(tie => tie.teams)
-  if not in_playoffs.is_empty() and playoffs.decide(flipped, rules) is some(seeded) {
-    parts.push(seeding.working(flipped, rules, seeded, in_playoffs + finding.undecided))
+  if not in_playoffs.is_empty() and playoffs.decide(flipped, rules) is some(playoffs) {
+    parts.push(seeding.working(flipped, rules, playoffs, in_playoffs + finding.undecided))
   }
 
   // Two unresolved ties may have come from one larger tie, which is only explained once.
@@ -201,10 +185,9 @@ fn App.change_to(edit self, take book: Rulebook, selected: Size) {
 
 // Everything that follows from the rulebook is worked out again here.
 fn App.show(edit self, take book: Rulebook, selected: Size) {
-  seeded = @playoffs_by(book)
-  @playoff_changes = seeding.changes(@league, @playoffs.value, seeded)
-  @standings = Frozen.of(@standings_by(book))
-  @playoffs = Frozen.of(seeded)
+  outcome = Outcome.of(@league, book.rules())
+  @playoff_changes = seeding.changes(@league, @outcome, outcome)
+  @outcome = Frozen.of(outcome)
   @search = Frozen.of(Search.new())
   @notice = none
   @rulebook = book

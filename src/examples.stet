@@ -2,6 +2,7 @@
 import ./explain { Line }
 import ./flips { Flip, Search }
 import ./league { League, Team }
+import ./outcome { Outcome }
 import ./playoffs { Playoffs }
 import ./results
 import ./rule { Rule }
@@ -16,18 +17,15 @@ const max_flipped_ties = 5
 pub data Example { title: Text, working: List<Line>, results: Text }
 
 // Works out the real standings and playoffs, each sentence that only a flip brings into play, and
-// the first few ties that a flip leaves unresolved.
-pub fn choose(season: League, rules: [Rule], search: Search) -> List<Example> {
+// the first few ties that a flip leaves unresolved. `real` is the outcome of the real results.
+pub fn choose(season: League, rules: [Rule], real: Outcome, search: Search) -> List<Example> {
   proved require search.is_done(season)
 
-  real = standings.rank(season, rules)
-  var examples: List<Example> = [whole_league(season, rules, real)]
-  seeded = playoffs.decide(season, rules)
-  if seeded is some(found) { examples.push(real_playoffs(season, rules, found)) }
+  var examples: List<Example> = [whole_standings(season, rules, real.standings)]
+  if real.playoffs is some(playoffs) { examples.push(whole_playoffs(season, rules, playoffs)) }
 
   for sentence in 0..rules.size {
-    if not playoffs.is_needed(real, seeded, sentence)
-        and search.first_uses.get(sentence) is some(flip) {
+    if not real.relies_on(sentence) and search.first_uses.get(sentence) is some(flip) {
       examples.push(sentence_at_work(season, rules, flip, sentence))
     }
   }
@@ -45,21 +43,23 @@ pub fn choose(season: League, rules: [Rule], search: Search) -> List<Example> {
   examples
 }
 
-fn whole_league(season: League, rules: [Rule], real: Standings) -> Example {
+fn whole_standings(season: League, rules: [Rule], ranked: Standings) -> Example {
   Example {
     title: "The real standings",
-    working: explain.tie_lines(season, rules, real, season.everyone()),
+    working: explain.tie_lines(season, rules, ranked, season.everyone()),
     results: results.write(season, season.games),
   }
 }
 
-fn real_playoffs(season: League, rules: [Rule], seeded: Playoffs) -> Example {
-  var example = playoff_example("The real playoffs", season, rules, season.everyone())
-  if rules.has(:highest_plays_lowest) {
-    example.working = explain.paragraphs([example.working, seeding.whole_round(season, seeded)])
-  }
+fn whole_playoffs(season: League, rules: [Rule], playoffs: Playoffs) -> Example {
+  var parts: List<List<Line>> = [seeding.working(season, rules, playoffs, season.everyone())]
+  if rules.has(:highest_plays_lowest) { parts.push(seeding.whole_round(season, playoffs)) }
 
-  example
+  Example {
+    title: "The real playoffs",
+    working: explain.paragraphs(parts),
+    results: results.write(season, season.games),
+  }
 }
 
 fn sentence_at_work(season: League, rules: [Rule], flip: Flip, sentence: Size) -> Example {
@@ -84,10 +84,10 @@ fn unresolved_tie(season: League, rules: [Rule], flip: Flip, tie: Tie) -> Exampl
 
 // Whether a team is in depends on all the others, so this has every game.
 fn playoff_example(title: Str, season: League, rules: [Rule], teams: [Team]) -> Example {
-  seeded = playoffs.decide(season, rules) else panic("the rules have playoffs")
+  playoffs = playoffs.decide(season, rules) else panic("the rules have playoffs")
   Example {
     title,
-    working: seeding.working(season, rules, seeded, teams),
+    working: seeding.working(season, rules, playoffs, teams),
     results: results.write(season, season.games),
   }
 }

@@ -1,16 +1,10 @@
 import ./helpers { SmallDivisions, SmallGame, all_workings, league_for, league_of, rules_of }
-import ./playoffs
 
 fn examples_for(season: League, rules: [Rule]) -> List<Example> {
+  real = Outcome.of(season, rules)
   var search = Search.new()
-  search.advance(
-    season,
-    rules,
-    standings.rank(season, rules),
-    playoffs.decide(season, rules),
-    season.games.size,
-  )
-  choose(season, rules, search)
+  search.advance(season, rules, real, season.games.size)
+  choose(season, rules, real, search)
 }
 
 // Whether the editor, opened on the example's results, shows its working for some team or league.

@@ -5,7 +5,7 @@ part proofs/fairness, proofs/pairing
 import ./guarantees { teams_above }
 import ./league { Game, League, Team }
 import ./meaning { Schedules }
-import ./playoffs { Entry, Playoffs }
+import ./playoffs { Entry, Playoffs, is_by_the_book }
 import ./rule { Comparison, Condition, Rule, Scope }
 import ./standings { Place }
 import ./tally { Meeting, division_of }

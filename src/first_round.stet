@@ -3,7 +3,7 @@ part proofs/first_round
 
 import ./league { League, Team }
 import ./meaning
-import ./playoffs { Entry, Playoffs }
+import ./playoffs { Entry, Playoffs, are_in_order }
 import ./rule { Rule }
 
 // A playoff place. It has no team if the rules leave several level for it, or give no seeds.
@@ -53,8 +53,8 @@ spec fn is_held(place: Slot, entries: [Entry]) -> Bool {
   }
 }
 
-pub fn draw(seeded: Playoffs) -> Round {
-  spec size = min(seeded.berths, seeded.entries.size)
+pub fn draw(playoffs: Playoffs) -> Round {
+  spec size = min(playoffs.berths, playoffs.entries.size)
 
   // Every place has one game or one bye, unless it's the only one, and no other seed has any.
   claim every seed: Int {
@@ -71,15 +71,15 @@ pub fn draw(seeded: Playoffs) -> Round {
   // Nobody needs a bye in the second round.
   claim if size > 1 { is_power_of_two(result.byes.size + result.games.size) }
 
-  claim if playoffs.are_in_order(seeded.entries, seeded.berths) { are_held(result, seeded.entries) }
+  claim if are_in_order(playoffs.entries, playoffs.berths) { are_held(result, playoffs.entries) }
 
-  places = min(seeded.berths, seeded.entries.size)
+  places = min(playoffs.berths, playoffs.entries.size)
   bye_count = next_power_of_two(places) - places
   round = Round {
-    byes: List.filled_by(bye_count, at => slot(seeded.entries, at + 1)),
+    byes: List.filled_by(bye_count, at => slot(playoffs.entries, at + 1)),
     games: List.filled_by((places - bye_count) / 2, at => Pairing {
-      higher: slot(seeded.entries, bye_count + at + 1),
-      lower: slot(seeded.entries, places - at),
+      higher: slot(playoffs.entries, bye_count + at + 1),
+      lower: slot(playoffs.entries, places - at),
     }),
   }
 
@@ -89,10 +89,10 @@ pub fn draw(seeded: Playoffs) -> Round {
 
 // A team that's in, with a seed to itself, has one game or one bye. No other team has either.
 pub proof fn only_teams_that_are_in_play(season: League, rules: [Rule]) {
-  claim if playoffs.decide(season, rules) returns some(seeded) and draw(seeded) returns round {
-    every entry in seeded.entries {
+  claim if playoffs.decide(season, rules) returns some(playoffs) and draw(playoffs) returns round {
+    every entry in playoffs.entries {
       team_appearances(round, entry.team)
-        == if min(seeded.berths, seeded.entries.size) > 1
+        == if min(playoffs.berths, playoffs.entries.size) > 1
             and entry.status is :qualified
             and entry.seed is not none
             and not entry.is_shared {
@@ -103,8 +103,8 @@ pub proof fn only_teams_that_are_in_play(season: League, rules: [Rule]) {
     }
   }
 
-  if playoffs.decide(season, rules) returns some(seeded) and draw(seeded) returns round {
-    teams_follow_seeds(round, seeded.entries, season.names.size)
+  if playoffs.decide(season, rules) returns some(playoffs) and draw(playoffs) returns round {
+    teams_follow_seeds(round, playoffs.entries, season.names.size)
   }
 }
 
@@ -132,9 +132,9 @@ pub fn Round.slots(self) -> List<Slot> {
 
 // Keeps the byes and games that this team has or, if it shares a seed, might have. With no seeds,
 // there are none.
-pub fn Round.open_to(self, seeded: Playoffs, entry: Entry) -> Round {
+pub fn Round.open_to(self, playoffs: Playoffs, entry: Entry) -> Round {
   seed = entry.seed else return Round { byes: [], games: [] }
-  places = seeded.entries.count(other => other.seed == seed)
+  places = playoffs.entries.count(other => other.seed == seed)
   Round {
     byes: @byes.filter(bye => bye.is_among(seed, places)),
     games: @games.filter(

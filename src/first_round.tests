@@ -91,13 +91,13 @@ test "a team is given the bye or game of each place that it might have, and no o
 ) {
   season = divided_league(games, divisions)
   rules = with_playoffs(drawn, berths, winners_first: each(false, true))
-  seeded = playoffs.decide(season, rules) else panic("a sentence gives the places")
-  round = draw(seeded)
-  for entry in seeded.entries {
+  playoffs = playoffs.decide(season, rules) else panic("a sentence gives the places")
+  round = draw(playoffs)
+  for entry in playoffs.entries {
     places = season.everyone()
-      .filter(row => entry.seed is not none and seeded.entries[row].seed == entry.seed)
+      .filter(row => entry.seed is not none and playoffs.entries[row].seed == entry.seed)
       .map(row => row + 1)
-    own = round.open_to(seeded, entry)
+    own = round.open_to(playoffs, entry)
     expect own.byes == round.byes.filter(bye => places.has(bye.seed))
     expect own.games
       == round.games.filter(game => places.has(game.higher.seed) or places.has(game.lower.seed))

@@ -1,9 +1,9 @@
 // Flips one result at a time, to find the ties that the rules wouldn't have settled.
 import ./explain
 import ./league { Game, League, Team }
-import ./playoffs { Playoffs }
+import ./outcome { Outcome }
+import ./playoffs { Status }
 import ./rule { Rule }
-import ./standings { Standings }
 import ./ties { Tie }
 
 // The game at this position, as it might have ended.
@@ -27,26 +27,18 @@ pub fn Search.new() -> Search { Search {} }
 
 pub fn Search.is_done(self, season: League) -> Bool { @games_done == season.games.size }
 
-// Tries up to `game_count` more games. The real results give `real` and `real_playoffs`.
-pub fn Search.advance(
-  edit self,
-  season: League,
-  rules: [Rule],
-  real: Standings,
-  real_playoffs: Playoffs?,
-  game_count: Size,
-) {
-  known = ties.all(real, real_playoffs)
-  statuses = real_playoffs?.statuses() else []
+// Tries up to `game_count` more games. `real` is the outcome of the real results.
+pub fn Search.advance(edit self, season: League, rules: [Rule], real: Outcome, game_count: Size) {
+  known = ties.all(real)
+  statuses = real.playoffs?.statuses() else []
   end = min(@games_done + game_count, season.games.size)
   var flipped = season
   for at in @games_done..end {
     for game in other_endings(season.games[at]) {
       flipped.games[at] = game
-      ranked = standings.rank(flipped, rules)
-      seeded = playoffs.decide(flipped, rules)
-      @note_finding(Finding(Flip { at, game }, known, statuses, ranked, seeded))
-      @note_uses(rules.size, ranked, seeded, Flip { at, game })
+      outcome = Outcome.of(flipped, rules)
+      @note_finding(Finding(Flip { at, game }, known, statuses, outcome))
+      @note_uses(rules.size, outcome, Flip { at, game })
       @flips_tried += 1
     }
 
@@ -57,22 +49,16 @@ pub fn Search.advance(
 }
 
 // The real results have the ties `known`, and give the teams these `statuses`.
-fn Finding.new(
-  flip: Flip,
-  known: [Tie],
-  statuses: [playoffs.Status],
-  ranked: Standings,
-  seeded: Playoffs?,
-) -> Finding {
-  var in_standings = ties.in_standings(ranked).filter(tie => not known.has(tie))
-  found = seeded else return Finding { flip, ties: in_standings, undecided: [] }
-  undecided = found.entries
+fn Finding.new(flip: Flip, known: [Tie], statuses: [Status], outcome: Outcome) -> Finding {
+  var in_standings = ties.in_standings(outcome.standings).filter(tie => not known.has(tie))
+  playoffs = outcome.playoffs else return Finding { flip, ties: in_standings, undecided: [] }
+  undecided = playoffs.entries
     .filter(entry => entry.status is :undecided and statuses[entry.team] is not :undecided)
     .map(entry => entry.team)
     .sorted()
 
   // A tie that the real results have is only blamed if it's why a team is newly undecided.
-  all = ties.in_playoffs(found)
+  all = ties.in_playoffs(playoffs)
   var in_playoffs = all.filter(tie => {
     not known.any(other => other.is_like(tie))
       or (tie.stake is :seed(_) and tie.teams.any(team => undecided.has(team)))
@@ -81,7 +67,7 @@ fn Finding.new(
   if in_playoffs.is_empty() and not undecided.is_empty() { in_playoffs = all }
 
   // If the seeds are just the standings, a tie in both is one tie.
-  if found.follow_the_standings() {
+  if playoffs.follow_the_standings() {
     in_standings.retain(tie => not in_playoffs.any(other => other.teams == tie.teams))
   }
 
@@ -100,15 +86,9 @@ fn Search.note_finding(edit self, take finding: Finding) {
   @findings.insert(at, finding)
 }
 
-fn Search.note_uses(
-  edit self,
-  sentence_count: Size,
-  ranked: Standings,
-  seeded: Playoffs?,
-  flip: Flip,
-) {
+fn Search.note_uses(edit self, sentence_count: Size, outcome: Outcome, flip: Flip) {
   for sentence in 0..sentence_count {
-    if not @first_uses.has(sentence) and playoffs.is_needed(ranked, seeded, sentence) {
+    if not @first_uses.has(sentence) and outcome.relies_on(sentence) {
       @first_uses[sentence] = flip
     }
   }

@@ -4,12 +4,12 @@ import ./helpers {
 }
 import ./model
 import ./results
+import ./standings
 
 fn searched(season: League, rules: [Rule], games_at_once: Size) -> Search {
-  real = standings.rank(season, rules)
-  seeded = playoffs.decide(season, rules)
+  real = Outcome.of(season, rules)
   var search = Search.new()
-  while not search.is_done(season) { search.advance(season, rules, real, seeded, games_at_once) }
+  while not search.is_done(season) { search.advance(season, rules, real, games_at_once) }
   search
 }
 
@@ -150,7 +150,7 @@ test "a sentence's first use is the earliest flip that needs it" {
 }
 
 // The season's results, whatever their order and whoever was at home.
-fn outcomes(games: [Game]) -> List<List<(Size, Int)>> {
+fn scorelines(games: [Game]) -> List<List<(Size, Int)>> {
   sides = games.map(
     game => [(game.home, game.home_points.units), (game.away, game.away_points.units)].sorted()
   )
@@ -162,6 +162,6 @@ test "flips that are worded alike give the same results" (games: List<SmallGame>
   var by_wording = Map<Text, List<Game>>()
   for flipped in model.flipped_seasons(season.games) {
     wording = Flip { at: flipped.at, game: flipped.game }.describe(season)
-    expect outcomes(by_wording.get_or_insert(wording, flipped.games)) == outcomes(flipped.games)
+    expect scorelines(by_wording.get_or_insert(wording, flipped.games)) == scorelines(flipped.games)
   }
 }

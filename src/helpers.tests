@@ -1,11 +1,10 @@
 // Short ways to write a league and a rulebook in a test.
 import ./explain { Line }
 import ./league { League }
+import ./outcome { Outcome }
 import ./results
 import ./rule { Rule }
 import ./rulebook { Rulebook, Sentence }
-import ./standings
-import ./playoffs
 import ./seeding
 
 // Reads games that are written as in "A 10 B 5, B 7 C 7".
@@ -158,15 +157,16 @@ pub fn with_playoffs(rules: [Rule], berths: SmallBerths, winners_first: Bool) ->
 // playoffs is what the number of places does, and then what any sentence about the first round
 // does.
 pub fn all_workings(season: League, rules: [Rule]) -> List<List<Line>> {
-  ranked = standings.rank(season, rules)
+  outcome = Outcome.of(season, rules)
+  ranked = outcome.standings
   ties = [season.everyone()] + season.everyone().map(team => ranked.tie_around([team]))
   shown = ties.map(tie => explain.tie_lines(season, rules, ranked, tie))
-  seeded = playoffs.decide(season, rules) else return shown
-  seeds = [season.everyone()] + season.everyone().map(team => seeded.tie_around(team))
-  whole = [Rule.playoffs(seeded.berths), Rule.highest_plays_lowest]
+  playoffs = outcome.playoffs else return shown
+  seeds = [season.everyone()] + season.everyone().map(team => playoffs.tie_around(team))
+  whole = [Rule.playoffs(playoffs.berths), Rule.highest_plays_lowest]
     .filter_map(meaning => rules.find(meaning))
-    .map(sentence => seeding.sentence_lines(season, rules, ranked, seeded, sentence))
+    .map(sentence => seeding.sentence_lines(season, rules, outcome, sentence))
   shown
-    + seeds.map(teams => seeding.working(season, rules, seeded, teams))
+    + seeds.map(teams => seeding.working(season, rules, playoffs, teams))
     + [explain.paragraphs(whole)]
 }

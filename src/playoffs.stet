@@ -65,30 +65,30 @@ pub spec fn seeded_up_to(entries: [Entry], seed: Int) -> Int {
 
 // With no seeds, a team is in if all the teams have places, or if it's a winner and each division
 // has a place. Every other team is undecided.
-spec fn are_held_up(found: Playoffs, team_count: Int, division_count: Int) -> Bool {
-  every entry in found.entries {
+spec fn are_held_up(playoffs: Playoffs, team_count: Int, division_count: Int) -> Bool {
+  every entry in playoffs.entries {
     entry.seed is none
       and not entry.is_shared
       and entry.status is not :eliminated
       and (entry.status is :qualified)
-        == (team_count <= found.berths
-          or (found.winners.has(entry.team) and division_count <= found.berths))
+        == (team_count <= playoffs.berths
+          or (playoffs.winners.has(entry.team) and division_count <= playoffs.berths))
   }
 }
 
 pub spec fn is_by_the_book(
-  found: Playoffs,
+  playoffs: Playoffs,
   schedules: Schedules,
   rules: [Rule],
   teams: [Team],
   division_count: Int,
 ) -> Bool {
-  found.winners == teams.filter(team => meaning.wins_division(schedules, rules, teams, team))
+  playoffs.winners == teams.filter(team => meaning.wins_division(schedules, rules, teams, team))
     and if meaning.has_seeds(schedules, rules, teams) {
-      are_seeded(found.entries, schedules, rules, teams)
-        and follow_seeds(found.entries, found.berths)
+      are_seeded(playoffs.entries, schedules, rules, teams)
+        and follow_seeds(playoffs.entries, playoffs.berths)
     } else {
-      are_held_up(found, teams.size, division_count)
+      are_held_up(playoffs, teams.size, division_count)
     }
 }
 
@@ -114,24 +114,24 @@ pub fn decide(season: League, rules: [Rule]) -> Playoffs? {
 
   // There are playoffs just if a sentence gives their places.
   claim (result is none) == every sentence in rules { sentence is not :playoffs(_) }
-  claim if result is some(found) {
+  claim if result is some(playoffs) {
     rules.find_where(sentence => sentence is :playoffs(_)) is some(at)
-      and rules[at] == :playoffs(found.berths)
+      and rules[at] == :playoffs(playoffs.berths)
   }
 
   // Every team is listed once, and there are never more teams in than places.
-  claim if result is some(found) { has_each_once(found.entries, teams) }
-  claim if result is some(found) { teams_in(found.entries) <= found.berths }
-  claim if result is some(found) { are_in_order(found.entries, found.berths) }
+  claim if result is some(playoffs) { has_each_once(playoffs.entries, teams) }
+  claim if result is some(playoffs) { teams_in(playoffs.entries) <= playoffs.berths }
+  claim if result is some(playoffs) { are_in_order(playoffs.entries, playoffs.berths) }
 
   // A team only wins its division, has its seed, and is in or out as the rulebook says.
-  claim if result is some(found) {
-    is_by_the_book(found, tally.schedules(season), rules, teams, season.division_names.size)
+  claim if result is some(playoffs) {
+    is_by_the_book(playoffs, tally.schedules(season), rules, teams, season.division_names.size)
   }
 
   // Each race and each part of the seeding is ranked as the standings are.
-  claim if result is some(found) {
-    every contest in found.contests { is_fair(contest, tally.schedules(season), rules) }
+  claim if result is some(playoffs) {
+    every contest in playoffs.contests { is_fair(contest, tally.schedules(season), rules) }
   }
 
   berths = try berths_in(rules)
@@ -176,7 +176,7 @@ fn seed_by_standings(
   all = Contest(schedules, rules, :whole_league, everyone)
   seeds = all.ranked.places
   prove everyone.filter(team => meaning.wins_division(schedules, rules, everyone, team)).size == 0
-  Playoffs { berths, contests: [all], winners: [], seeds, entries: seeded(seeds, berths) }
+  Playoffs { berths, contests: [all], winners: [], seeds, entries: entries_by_seed(seeds, berths) }
 }
 
 fn seed_winners_first(
@@ -207,8 +207,8 @@ fn seed_winners_first(
   if races.any(race => race.is_unresolved_race()) {
     all_fit = everyone.size <= berths
     winners_fit = all_fit or races.size <= berths
-    entries = unseeded(winners, if winners_fit { :qualified } else { :undecided })
-      + unseeded(others, if all_fit { :qualified } else { :undecided })
+    entries = entries_without_seeds(winners, if winners_fit { :qualified } else { :undecided })
+      + entries_without_seeds(others, if all_fit { :qualified } else { :undecided })
     return Playoffs { berths, contests: races, winners, seeds: [], entries }
   }
 
@@ -218,7 +218,13 @@ fn seed_winners_first(
   proof others_follow(
     top.ranked.places, rest.ranked.places, schedules, rules, everyone, winners, others,
   )
-  Playoffs { berths, contests: races + [top, rest], winners, seeds, entries: seeded(seeds, berths) }
+  Playoffs {
+    berths,
+    contests: races + [top, rest],
+    winners,
+    seeds,
+    entries: entries_by_seed(seeds, berths),
+  }
 }
 
 // Returns each division's race, by its number.
@@ -248,7 +254,7 @@ pub fn Contest.is_unresolved_race(self) -> Bool {
   @stage is :race(_) and @first_place().gap is not none
 }
 
-fn unseeded(teams: [Team], status: Status) -> List<Entry> {
+fn entries_without_seeds(teams: [Team], status: Status) -> List<Entry> {
   claim has_each_once(result, teams) and result.size == teams.size
   claim every entry in result {
     teams.has(entry.team) and entry.seed is none and not entry.is_shared and entry.status == status
@@ -257,7 +263,7 @@ fn unseeded(teams: [Team], status: Status) -> List<Entry> {
   teams.map(team => Entry { team, seed: none, is_shared: false, status })
 }
 
-fn seeded(seeds: [Place], berths: Berths) -> List<Entry> {
+fn entries_by_seed(seeds: [Place], berths: Berths) -> List<Entry> {
   proved require every place in seeds { place.gap is not none or place.teams.size <= 1 }
   claim are_in_order(result, berths)
   claim show_seeds(result, seeds) and follow_seeds(result, berths) and teams_in(result) <= berths
@@ -327,7 +333,4 @@ pub fn Playoffs.relies_on(self, sentence: Size) -> Bool {
   @contests.any(contest => contest.ranked.relies_on(sentence))
 }
 
-// Whether that sentence has an effect in the standings or in the playoffs.
-pub fn is_needed(ranked: Standings, seeded: Playoffs?, sentence: Size) -> Bool {
-  ranked.relies_on(sentence) or (seeded is some(found) and found.relies_on(sentence))
-}
+pub fn Playoffs.work(self) -> Int { @contests.sum(contest => contest.ranked.work()) }

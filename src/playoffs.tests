@@ -12,12 +12,12 @@ fn decided(season: League, rules: [Rule]) -> Playoffs {
 
 // Writes each team as in "2= Ants undecided", with a star if it won its division.
 fn lines(sentences: Str, season: League = results.parse(season_p)) -> Text {
-  found = decided(season, rules_of(sentences))
-  found.entries
+  playoffs = decided(season, rules_of(sentences))
+  playoffs.entries
     .map(entry => {
       seed = if entry.seed is some(number) { "{number}" } else { "-" }
       shared = if entry.is_shared { "=" } else { "" }
-      star = if found.winners.has(entry.team) { "*" } else { "" }
+      star = if playoffs.winners.has(entry.team) { "*" } else { "" }
       "{seed}{shared} {season.names[entry.team]}{star} {entry.status.word}"
     })
     .join(", ")
@@ -86,12 +86,12 @@ test "every team has the seed and the status that the plain model gives it" (
 ) {
   season = divided_league(games, divisions)
   rules = with_playoffs(drawn, berths, winners_first: each(false, true))
-  found = decided(season, rules)
+  playoffs = decided(season, rules)
   expected = model.playoffs_of(season, rules)
-  expect found.entries.map(entry => entry.team).sorted() == season.everyone()
-  expect found.winners == expected.winners
-  expect found.entries.count(entry => entry.status is :qualified) <= berths
-  for entry in found.entries {
+  expect playoffs.entries.map(entry => entry.team).sorted() == season.everyone()
+  expect playoffs.winners == expected.winners
+  expect playoffs.entries.count(entry => entry.status is :qualified) <= berths
+  for entry in playoffs.entries {
     seed = expected.seeds[entry.team]
     expect entry.seed == seed and entry.status.word == expected.statuses[entry.team]
     expect entry.is_shared

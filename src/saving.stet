@@ -13,7 +13,7 @@ pub fn save(edit state: App, file: Path, overwrites: Bool = false) -> Bool {
   state.notice = none
   season = state.league
   book = state.rulebook
-  worked = examples.choose(season, book.rules(), state.search)
+  worked = examples.choose(season, book.rules(), state.outcome, state.search)
   tie_notes = state.search.findings.map(finding => {
     tied = ties.describe(season, finding.ties)
     document.TieNote {

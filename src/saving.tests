@@ -216,17 +216,12 @@ fn note_words(
   "{note} **{tie_words(season, undecided)} would become undecided.**"
 }
 
-// The example shows `outcome`, and its games are some of the flipped season's.
-fn expect_to_show(
-  example: PrintedExample,
-  season: League,
-  flip: model.FlippedSeason,
-  outcome: Str,
-) {
+// The example shows `ending`, and its games are some of the flipped season's.
+fn expect_to_show(example: PrintedExample, season: League, flip: model.FlippedSeason, ending: Str) {
   rows = example.results.lines()
   flipped_file = results.write(season, flip.games)
   expect rows.all(row => rows.count(other => other == row) <= flipped_file.count("{row}\n"))
-  expect example.working.contains(outcome)
+  expect example.working.contains(ending)
 }
 
 // Compares the file's flips, and the ties that it works out, with those that the model finds.

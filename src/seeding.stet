@@ -2,96 +2,91 @@
 import ./explain { Line, name_list }
 import ./first_round { Round, Slot }
 import ./league { League, Team }
+import ./outcome { Outcome }
 import ./playoffs { Contest, Entry, Playoffs, Stage, Status }
 import ./rule { Rule }
-import ./standings { Standings, Step }
+import ./standings { Step }
 import ./ties
 
 // Follows these teams through their divisions' races and the seeding, to whether they're in.
-pub fn working(season: League, rules: [Rule], seeded: Playoffs, teams: [Team]) -> List<Line> {
+pub fn working(season: League, rules: [Rule], playoffs: Playoffs, teams: [Team]) -> List<Line> {
   var parts = List<List<Line>>()
-  for contest in seeded.contests {
+  for contest in playoffs.contests {
     // A race that's unresolved holds up every team.
     if not (contest.teams.any(team => teams.has(team)) or contest.is_unresolved_race()) { continue }
 
     steps = contest.ranked.steps.filter(
       tried => contest.stage is :race(_) or tried.tied.any(team => teams.has(team))
     )
-    parts.push(contest_lines(season, rules, contest, steps, outcome_lines(season, contest)))
+    parts.push(contest_lines(season, rules, contest, steps, contest_result(season, contest)))
   }
 
-  parts.push(verdict_lines(season, seeded, teams))
+  parts.push(verdict_lines(season, playoffs, teams))
   explain.paragraphs(parts)
 }
 
 // Explains a team's seed. Any game or bye comes first, where it's seen without scrolling.
-pub fn team_lines(season: League, rules: [Rule], seeded: Playoffs, entry: Entry) -> List<Line> {
-  why = working(season, rules, seeded, seeded.tie_around(entry.team))
+pub fn team_lines(season: League, rules: [Rule], playoffs: Playoffs, entry: Entry) -> List<Line> {
+  why = working(season, rules, playoffs, playoffs.tie_around(entry.team))
   if not rules.has(:highest_plays_lowest) or entry.status is :eliminated { return why }
 
-  own = first_round.draw(seeded).open_to(seeded, entry)
-  explain.paragraphs([round_lines(season, seeded, own), why])
+  own = first_round.draw(playoffs).open_to(playoffs, entry)
+  explain.paragraphs([round_lines(season, playoffs, own), why])
 }
 
 // Explains what this sentence does in the standings, and then in the playoffs.
 pub fn sentence_lines(
   season: League,
   rules: [Rule],
-  ranked: Standings,
-  seeded: Playoffs?,
+  outcome: Outcome,
   sentence: Size,
 ) -> List<Line> {
   if rules[sentence] is :playoffs(_) | :winners_first | :highest_plays_lowest {
-    found = seeded else {
+    playoffs = outcome.playoffs else {
       text = "This does nothing without a sentence such as \"The top 6 teams make the playoffs.\""
       return [Line { text, tone: :unresolved }]
     }
 
-    if rules[sentence] is :highest_plays_lowest { return whole_round(season, found) }
+    if rules[sentence] is :highest_plays_lowest { return whole_round(season, playoffs) }
 
-    return working(season, rules, found, season.everyone())
+    return working(season, rules, playoffs, season.everyone())
   }
 
   var parts = List<List<Line>>()
-  if seeded is some(found) and not found.follow_the_standings() {
-    for contest in found.contests {
+  if outcome.playoffs is some(playoffs) and not playoffs.follow_the_standings() {
+    for contest in playoffs.contests {
       steps = contest.ranked.steps.filter(tried => tried.involves(sentence))
       if not steps.is_empty() { parts.push(contest_lines(season, rules, contest, steps, [])) }
     }
   }
 
-  if parts.is_empty() or ranked.steps.any(tried => tried.involves(sentence)) {
-    parts.insert(0, explain.sentence_lines(season, rules, ranked, sentence))
+  if parts.is_empty() or outcome.standings.steps.any(tried => tried.involves(sentence)) {
+    parts.insert(0, explain.sentence_lines(season, rules, outcome.standings, sentence))
   }
 
   explain.paragraphs(parts)
 }
 
 // Says in a few words what this sentence does to the standings, or else to the playoffs.
-pub fn sentence_summary(
-  rules: [Rule],
-  ranked: Standings,
-  seeded: Playoffs?,
-  sentence: Size,
-) -> Text {
-  match (rules[sentence], seeded) {
+pub fn sentence_summary(rules: [Rule], outcome: Outcome, sentence: Size) -> Text {
+  match (rules[sentence], outcome.playoffs) {
     (:winners_first, none) | (:highest_plays_lowest, none) => "does nothing"
-    (:highest_plays_lowest, some(found)) => round_counts(first_round.draw(found))
-    (:winners_first, some(found)) => found.winners.size.with_noun("winner")
-    (:playoffs(_), some(found)) => status_counts(found)
-    (_, some(found)) if not ranked.relies_on(sentence) => {
-      steps =
-        ranked.steps.filter(tried => tried.involves(sentence)) + found.steps_involving(sentence)
+    (:highest_plays_lowest, some(playoffs)) => round_counts(first_round.draw(playoffs))
+    (:winners_first, some(playoffs)) => playoffs.winners.size.with_noun("winner")
+    (:playoffs(_), some(playoffs)) => status_counts(playoffs)
+    (_, some(playoffs)) if not outcome.standings.relies_on(sentence) => {
+      steps = outcome.standings.steps.filter(tried => tried.involves(sentence))
+        + playoffs.steps_involving(sentence)
       summary = explain.sentence_summary(rules, steps, sentence)
-      if found.relies_on(sentence) { "playoffs: {summary}" } else { summary }
+      if playoffs.relies_on(sentence) { "playoffs: {summary}" } else { summary }
     }
-    else => explain.sentence_summary(rules, ranked.steps, sentence)
+    else => explain.sentence_summary(rules, outcome.standings.steps, sentence)
   }
 }
 
-fn status_counts(seeded: Playoffs) -> Text {
+fn status_counts(playoffs: Playoffs) -> Text {
   Status.all
-    .map(status => (seeded.entries.count(entry => entry.status == status), status))
+    .map(status => (playoffs.entries.count(entry => entry.status == status), status))
     .filter(((count, _)) => count > 0)
     .map(((count, status)) => "{count} {status.word}")
     .join(", ")
@@ -126,7 +121,7 @@ fn title(season: League, stage: Stage) -> Text {
   }
 }
 
-fn outcome_lines(season: League, contest: Contest) -> List<Line> {
+fn contest_result(season: League, contest: Contest) -> List<Line> {
   var lines = explain.result_lines(season, contest.ranked, contest.teams)
   if contest.stage is :race(_) and not contest.is_unresolved_race() {
     winner = name_list(season, contest.first_place().teams)
@@ -137,57 +132,57 @@ fn outcome_lines(season: League, contest: Contest) -> List<Line> {
 }
 
 // Says why there are no seeds, if there are none.
-pub fn hold_up(season: League, seeded: Playoffs) -> Line? {
-  races = ties.in_playoffs(seeded).filter(tie => tie.stake is :first_in(_))
+pub fn hold_up(season: League, playoffs: Playoffs) -> Line? {
+  races = ties.in_playoffs(playoffs).filter(tie => tie.stake is :first_in(_))
   if races.is_empty() { return none }
   Line { text: "No seeds: nothing separates {ties.describe(season, races)}.", tone: :unresolved }
 }
 
-fn verdict_lines(season: League, seeded: Playoffs, teams: [Team]) -> List<Line> {
-  var lines: List<Line> = [Line { text: Rule.playoffs(seeded.berths).wording(), tone: :heading }]
-  if hold_up(season, seeded) is some(reason) {
+fn verdict_lines(season: League, playoffs: Playoffs, teams: [Team]) -> List<Line> {
+  var lines: List<Line> = [Line { text: Rule.playoffs(playoffs.berths).wording(), tone: :heading }]
+  if hold_up(season, playoffs) is some(reason) {
     lines.push(Line { ..reason, text: "  {reason.text}" })
   }
 
-  shown = seeded.entries.filter(entry => teams.has(entry.team))
-  for alike in shown.chunks_by(entry => (entry.seed, seeded.winners.has(entry.team))) {
+  shown = playoffs.entries.filter(entry => teams.has(entry.team))
+  for alike in shown.chunks_by(entry => (entry.seed, playoffs.winners.has(entry.team))) {
     tone = if alike[0].status is :undecided { explain.Tone.unresolved } else { explain.Tone.plain }
-    lines.push(Line { text: "  {verdict(season, seeded, alike)}.", tone })
+    lines.push(Line { text: "  {verdict(season, playoffs, alike)}.", tone })
   }
 
   lines
 }
 
 // `alike` is teams that have one seed, or that have none and are all winners or all not.
-fn verdict(season: League, seeded: Playoffs, alike: [Entry]) -> Text {
+fn verdict(season: League, playoffs: Playoffs, alike: [Entry]) -> Text {
   first = alike[0]
   who = name_list(season, alike.map(entry => entry.team))
   status = first.status.word
   match first.seed {
     some(seed) if first.status is :undecided => {
-      left = (seeded.berths - seed + 1).with_noun("place")
+      left = (playoffs.berths - seed + 1).with_noun("place")
       "{who} share seed {seed}, and are {status}, with {left} left for them"
     }
     some(seed) if first.is_shared => "{who} share seed {seed}, and are {status}"
     some(seed) => "{who} take seed {seed}, and are {status}"
-    none if seeded.entries.size <= seeded.berths => "{who} are in, as every team has a place"
-    none if not seeded.winners.has(first.team) => "{who} are {status}"
+    none if playoffs.entries.size <= playoffs.berths => "{who} are in, as every team has a place"
+    none if not playoffs.winners.has(first.team) => "{who} are {status}"
     none if first.status is :qualified => "{who} are in, as every division's winner has a place"
     none => "{who} are {status}, as there are fewer places than divisions"
   }
 }
 
-pub fn whole_round(season: League, seeded: Playoffs) -> List<Line> {
-  round_lines(season, seeded, first_round.draw(seeded))
+pub fn whole_round(season: League, playoffs: Playoffs) -> List<Line> {
+  round_lines(season, playoffs, first_round.draw(playoffs))
 }
 
 // Lists the byes and then the games, below the reason for any place in them that has no team.
-fn round_lines(season: League, seeded: Playoffs, round: Round) -> List<Line> {
-  if seeded.berths == 1 {
+fn round_lines(season: League, playoffs: Playoffs, round: Round) -> List<Line> {
+  if playoffs.berths == 1 {
     return [Line { text: "With one place, there's no first round." }]
   }
 
-  var lines = reasons(season, seeded, round.slots())
+  var lines = reasons(season, playoffs, round.slots())
   for bye in round.byes {
     lines.push(Line { text: "{subject(season, bye, "have", "has")} a bye" })
   }
@@ -203,12 +198,12 @@ fn round_lines(season: League, seeded: Playoffs, round: Round) -> List<Line> {
 }
 
 // Names the teams of each tie once, since there may be hundreds of them for hundreds of places.
-fn reasons(season: League, seeded: Playoffs, slots: [Slot]) -> List<Line> {
-  if hold_up(season, seeded) is some(reason) { return [reason] }
+fn reasons(season: League, playoffs: Playoffs, slots: [Slot]) -> List<Line> {
+  if hold_up(season, playoffs) is some(reason) { return [reason] }
 
-  ties.in_playoffs(seeded).filter_map(tie => {
+  ties.in_playoffs(playoffs).filter_map(tie => {
     :seed(first) = tie.stake else return none
-    last = min(first + tie.teams.size - 1, seeded.berths)
+    last = min(first + tie.teams.size - 1, playoffs.berths)
     if not slots.any(place => first <= place.seed <= last) { return none }
 
     seeds = if first == last { "Seed {first} is" } else { "Seeds {first} to {last} are" }
@@ -229,9 +224,9 @@ fn slot_words(season: League, place: Slot) -> Text {
 }
 
 // Names each team whose in, out or undecided differs, or returns none if there's no such team.
-pub fn changes(season: League, before: Playoffs?, after: Playoffs?) -> Line? {
-  had = before?.statuses() else []
-  has = after?.statuses() else []
+pub fn changes(season: League, before: Outcome, after: Outcome) -> Line? {
+  had = before.playoffs?.statuses() else []
+  has = after.playoffs?.statuses() else []
   var by_change = Map<Text, List<Team>>()
   for team in season.everyone() {
     change = match (had.get(team), has.get(team)) {

@@ -5,10 +5,11 @@ import ./results
 fn explained(sentences: Str, name: Str) -> Text {
   season = results.parse(season_p)
   rules = rules_of(sentences)
-  seeded = playoffs.decide(season, rules) else panic("a sentence gives the places")
+  playoffs = playoffs.decide(season, rules) else panic("a sentence gives the places")
   team = season.names.find(name) else panic("it's in the league")
-  entry = seeded.entries.first_where(other => other.team == team) else panic("every team is listed")
-  team_lines(season, rules, seeded, entry).map(line => line.text).join("\n")
+  entry =
+    playoffs.entries.first_where(other => other.team == team) else panic("every team is listed")
+  team_lines(season, rules, playoffs, entry).map(line => line.text).join("\n")
 }
 
 test "a team is followed through its division's race and the seeding" {
@@ -76,9 +77,7 @@ fn listed_round(sentences: Str) -> Text {
   season = results.parse(season_p)
   rules = rules_of(sentences)
   at = rules.find(:highest_plays_lowest) else panic("the rules have it")
-  sentence_lines(season, rules, standings.rank(season, rules), playoffs.decide(season, rules), at)
-    .map(line => line.text)
-    .join("\n")
+  sentence_lines(season, rules, Outcome.of(season, rules), at).map(line => line.text).join("\n")
 }
 
 test "the first round lists the byes and then the games, highest seed first" {

@@ -1,6 +1,7 @@
 // The unresolved ties that a commissioner is warned of, in the standings and in the playoffs.
 import ./explain
 import ./league { Division, League, Team }
+import ./outcome { Outcome }
 import ./playoffs { Playoffs }
 import ./standings { Standings }
 
@@ -14,17 +15,17 @@ pub fn in_standings(ranked: Standings) -> List<Tie> {
 }
 
 // Leaves out teams that are level further down a race, or at a seed that's out of the playoffs.
-pub fn in_playoffs(seeded: Playoffs) -> List<Tie> {
+pub fn in_playoffs(playoffs: Playoffs) -> List<Tie> {
   var found = List<Tie>()
-  for race in seeded.contests {
+  for race in playoffs.contests {
     if race.is_unresolved_race() and race.stage is :race(division) {
       found.push(Tie { stake: :first_in(division), teams: race.first_place().teams })
     }
   }
 
   var seed = 1
-  for place in seeded.seeds {
-    if place.gap is not none and seed <= seeded.berths {
+  for place in playoffs.seeds {
+    if place.gap is not none and seed <= playoffs.berths {
       found.push(Tie { stake: :seed(seed), teams: place.teams })
     }
 
@@ -35,8 +36,9 @@ pub fn in_playoffs(seeded: Playoffs) -> List<Tie> {
 }
 
 // Those in the playoffs come first.
-pub fn all(ranked: Standings, seeded: Playoffs?) -> List<Tie> {
-  (seeded.map(found => in_playoffs(found)) else []) + in_standings(ranked)
+pub fn all(outcome: Outcome) -> List<Tie> {
+  (outcome.playoffs.map(playoffs => in_playoffs(playoffs)) else [])
+    + in_standings(outcome.standings)
 }
 
 // Teams that are level at another seed are still in the same tie.

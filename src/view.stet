@@ -4,10 +4,11 @@ import extra/tui { Style }
 import ./app { App, Draft, Page, SaveRequest }
 import ./explain { Line, Tone }
 import ./league { League, points_text }
+import ./outcome { Outcome }
 import ./playoffs { Playoffs }
 import ./rulebook { Rulebook }
 import ./saving
-import ./standings { Entry, Standings }
+import ./standings { Entry }
 import ./tally { Tally }
 import ./ties
 import ./seeding
@@ -127,7 +128,7 @@ fn title_line(state: App) {
 
 fn verdict(state: App) {
   // The same teams may be tied both in the standings and in the playoffs.
-  real_ties = Set.of(ties.all(state.standings, state.playoffs).map(tie => tie.teams)).size
+  real_ties = Set.of(ties.all(state.outcome).map(tie => tie.teams)).size
   near_ties = state.search.findings.size
   if real_ties > 0 {
     ui.label(real_ties.with_noun("unresolved tie"), style: warning)
@@ -157,7 +158,7 @@ fn rules_list(edit state: App) {
     at => ui.row(gap: 1, () => {
       ui.label("{at + 1}.")
       ui.text(sentences[at].text, width: :fill)
-      ui.label(seeding.sentence_summary(rules, state.standings, state.playoffs, at), style: muted)
+      ui.label(seeding.sentence_summary(rules, state.outcome, at), style: muted)
     }),
   )
   if state.draft is none { state.selected = selected }
@@ -192,11 +193,11 @@ fn preview_lines(state: App, draft: Draft) -> List<Line> {
     return if draft.text.is_blank() { help } else { [problem] + help }
   }
 
-  seeded = state.playoffs_by(book)
-  var lines = sentence_effect(state.league, book, state.standings_by(book), seeded, draft.at)
+  outcome = Outcome.of(state.league, book.rules())
+  var lines = sentence_effect(state.league, book, outcome, draft.at)
 
   // This goes just below how the sentence is read, where it's seen without scrolling.
-  if seeding.changes(state.league, state.playoffs.value, seeded) is some(changes) {
+  if seeding.changes(state.league, state.outcome, outcome) is some(changes) {
     lines.insert(1, changes)
   }
 
@@ -239,22 +240,15 @@ fn sentence_page(state: App) {
     )
   }
 
-  lines =
-    sentence_effect(state.league, state.rulebook, state.standings, state.playoffs, state.selected)
+  lines = sentence_effect(state.league, state.rulebook, state.outcome, state.selected)
   ui.panel("What sentence {state.selected + 1} does", height: :fill, padding: (1, 0), () => {
     scrolling_lines("sentence {state.selected}", lines)
   })
 }
 
-fn sentence_effect(
-  season: League,
-  book: Rulebook,
-  ranked: Standings,
-  seeded: Playoffs?,
-  sentence: Size,
-) -> List<Line> {
+fn sentence_effect(season: League, book: Rulebook, outcome: Outcome, sentence: Size) -> List<Line> {
   reads_as = Line { text: "Reads as: {book.sentences[sentence].rule.wording()}", tone: :muted }
-  [reads_as] + seeding.sentence_lines(season, book.rules(), ranked, seeded, sentence)
+  [reads_as] + seeding.sentence_lines(season, book.rules(), outcome, sentence)
 }
 
 fn scrolling_lines(name: Str, lines: [Line]) {
@@ -271,7 +265,7 @@ fn indented_line(line: Line) {
 }
 
 fn standings_table(edit state: App) {
-  entries = state.standings.entries()
+  entries = state.outcome.standings.entries()
   totals = tally.season_totals(state.league)
   ui.autofocus("standings")
   state.selected_team = ui.table_list(
@@ -297,15 +291,17 @@ fn standings_cell(state: App, entry: Entry, totals: Tally, column: Size) -> Text
     2 => totals.record()
     3 => points_text(totals.scored)
     4 => points_text(totals.allowed)
-    _ if entry.gap is none and state.standings.deciding_sentence(entry.team) is some(sentence) =>
-      "sentence {sentence + 1}"
+    _
+      if entry.gap is none
+        and state.outcome.standings.deciding_sentence(entry.team) is some(sentence) =>
+          "sentence {sentence + 1}"
     else => "unresolved"
   }
 }
 
 fn playoffs_page(edit state: App) {
-  seeded = state.playoffs.value else return ui.text(playoffs_help)
-  if seeding.hold_up(state.league, seeded) is some(reason) { short_note("hold-up", reason) }
+  playoffs = state.outcome.playoffs else return ui.text(playoffs_help)
+  if seeding.hold_up(state.league, playoffs) is some(reason) { short_note("hold-up", reason) }
 
   columns =
     SeedColumn.all.filter(column => state.league.has_divisions() or column is not :division | :race)
@@ -314,12 +310,12 @@ fn playoffs_page(edit state: App) {
   state.selected_seed = ui.table_list(
     "playoffs",
     columns.map(column => ui.TableColumn { title: column.title, width: column.width }),
-    seeded.entries.size,
+    playoffs.entries.size,
     state.selected_seed,
     (row, column) => {
-      entry = seeded.entries[row]
+      entry = playoffs.entries[row]
       ui.label(
-        seed_cell(state.league, seeded, entry, totals[entry.team], columns[column]),
+        seed_cell(state.league, playoffs, entry, totals[entry.team], columns[column]),
         style: status_style(entry.status),
       )
     },
@@ -334,7 +330,7 @@ table status_style(status: playoffs.Status) -> Style {
 
 fn seed_cell(
   season: League,
-  seeded: Playoffs,
+  playoffs: Playoffs,
   entry: playoffs.Entry,
   totals: Tally,
   column: SeedColumn,
@@ -346,8 +342,8 @@ fn seed_cell(
     }
     :team => season.names[entry.team]
     :division => season.division_name(entry.team) else panic("the column is only for divisions")
-    :race if seeded.winners.has(entry.team) => "winner"
-    :race if entry.seed is none and seeded.tie_around(entry.team).size > 1 => "tied for first"
+    :race if playoffs.winners.has(entry.team) => "winner"
+    :race if entry.seed is none and playoffs.tie_around(entry.team).size > 1 => "tied for first"
     :race => ""
     :record => totals.record()
     :status => entry.status.word

@@ -150,7 +150,8 @@ test "whatever is pressed, the standings follow the rulebook" (choices: List<u8>
     events = editor.session.active_events()
     editor.session.send_event(events[choice % events.size])
     _ = editor.press("")
-    expect editor.state.standings.value == editor.state.standings_by(editor.state.rulebook)
+    expect editor.state.outcome.value
+      == Outcome.of(editor.state.league, editor.state.rulebook.rules())
   }
 }
 

@@ -403,8 +403,8 @@ proof fn same_playoffs(
   rename: fn(Team) -> Team,
 ) {
   require is_same_tie(a, b, teams, teams, rename), before.berths == after.berths
-  require playoffs.is_by_the_book(before, a, rules, teams, division_count)
-  require playoffs.is_by_the_book(after, b, rules, teams, division_count)
+  require is_by_the_book(before, a, rules, teams, division_count)
+  require is_by_the_book(after, b, rules, teams, division_count)
   require playoffs.has_each_once(before.entries, teams),
     playoffs.has_each_once(after.entries, teams)
   claim qualify_alike(before, after, rename)

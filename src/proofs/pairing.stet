@@ -96,7 +96,7 @@ proof fn paired_seeding(
 }
 
 proof fn paired_playoffs(
-  found: Playoffs,
+  playoffs: Playoffs,
   schedules: Schedules,
   rules: [Rule],
   paired: [Rule],
@@ -105,8 +105,8 @@ proof fn paired_playoffs(
   division_count: Int,
 ) {
   require is_paired(rules, paired, at)
-  require playoffs.is_by_the_book(found, schedules, paired, teams, division_count)
-  claim playoffs.is_by_the_book(found, schedules, rules, teams, division_count)
+  require is_by_the_book(playoffs, schedules, paired, teams, division_count)
+  claim is_by_the_book(playoffs, schedules, rules, teams, division_count)
 
   paired_seeding(schedules, rules, paired, at, teams)
 }
