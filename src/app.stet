@@ -5,8 +5,9 @@ import ./league { League }
 import ./outcome { Outcome }
 import ./playoffs
 import ./rulebook { Rulebook, Sentence }
-import ./standings
 import ./seeding
+import ./standings
+import ./working { Working }
 
 // How many games the search reads between one look at the keyboard and the next.
 const games_per_turn = 500_000
@@ -21,9 +22,6 @@ pub table Page | title: Str {
 
 // A sentence that's being typed. It goes in at `at`, either before what's there or in place of it.
 pub data Draft { at: Size, is_replacement: Bool, text: Text }
-
-// The steps behind one place in the standings or the playoffs, or one flip.
-pub data Working { title: Text, lines: List<Line> }
 
 // What the editor needs an answer to before it goes on.
 pub type Question = quit_unsaved | replace_changed_file
@@ -84,46 +82,18 @@ pub fn App.request_save(edit self, request: SaveRequest) {
 
 pub fn App.explain_team(edit self) {
   team = @outcome.standings.entries()[@selected_team].team
-  lines = explain.tie_lines(
-    @league,
-    @rulebook.rules(),
-    @outcome.standings,
-    @outcome.standings.tie_around([team]),
-  )
-  @working = Frozen.of(Working { title: "How the rules place {@league.names[team]}", lines })
+  @working = Frozen.of(Working.of_place(@league, @rulebook.rules(), @outcome.standings, team))
 }
 
 pub fn App.explain_seed(edit self) {
   playoffs = @outcome.playoffs else return
   entry = playoffs.entries[@selected_seed]
-  lines = seeding.team_lines(@league, @rulebook.rules(), playoffs, entry)
-  title = "Why {@league.names[entry.team]} are {entry.status.word}"
-  @working = Frozen.of(Working { title, lines })
+  @working = Frozen.of(Working.of_seed(@league, @rulebook.rules(), playoffs, entry))
 }
 
 pub fn App.explain_finding(edit self) {
   finding = @search.findings.get(@selected_finding) else return
-  flipped = finding.flip.applied_to(@league)
-  rules = @rulebook.rules()
-  ranked = standings.rank(flipped, rules)
-
-  var parts = List<List<Line>>()
-  in_playoffs = finding.ties.filter(tie => tie.stake is not :place).flat_map(tie => tie.teams)
-  if not in_playoffs.is_empty() and playoffs.decide(flipped, rules) is some(playoffs) {
-    parts.push(seeding.working(flipped, rules, playoffs, in_playoffs + finding.undecided))
-  }
-
-  // Two unresolved ties may have come from one larger tie, which is only explained once.
-  for tie in finding.ties {
-    if tie.stake is :place {
-      parts.push_unique(explain.tie_lines(flipped, rules, ranked, ranked.tie_around(tie.teams)))
-    }
-  }
-
-  @working = Frozen.of(Working {
-    title: "If {finding.flip.describe(@league)}",
-    lines: explain.paragraphs(parts),
-  })
+  @working = Frozen.of(Working.of_flip(@league, @rulebook.rules(), finding))
 }
 
 pub fn App.start_adding(edit self) {

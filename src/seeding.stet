@@ -25,15 +25,6 @@ pub fn working(season: League, rules: [Rule], playoffs: Playoffs, teams: [Team])
   explain.paragraphs(parts)
 }
 
-// Explains a team's seed. Any game or bye comes first, where it's seen without scrolling.
-pub fn team_lines(season: League, rules: [Rule], playoffs: Playoffs, entry: Entry) -> List<Line> {
-  why = working(season, rules, playoffs, playoffs.tie_around(entry.team))
-  if not rules.has(:highest_plays_lowest) or entry.status is :eliminated { return why }
-
-  own = first_round.draw(playoffs).open_to(playoffs, entry)
-  explain.paragraphs([round_lines(season, playoffs, own), why])
-}
-
 // Explains what this sentence does in the standings, and then in the playoffs.
 pub fn sentence_lines(
   season: League,
@@ -174,6 +165,11 @@ fn verdict(season: League, playoffs: Playoffs, alike: [Entry]) -> Text {
 
 pub fn whole_round(season: League, playoffs: Playoffs) -> List<Line> {
   round_lines(season, playoffs, first_round.draw(playoffs))
+}
+
+// Lists just the games and byes that this team has, or might have.
+pub fn own_round(season: League, playoffs: Playoffs, entry: Entry) -> List<Line> {
+  round_lines(season, playoffs, first_round.draw(playoffs).open_to(playoffs, entry))
 }
 
 // Lists the byes and then the games, below the reason for any place in them that has no team.
