@@ -1,11 +1,11 @@
 // The state of the editor, and what the commissioner can do to it. Nothing here uses a port.
 import ./explain { Line }
+import ./explain_playoffs
 import ./flips { Search }
 import ./league { League }
 import ./outcome { Outcome }
 import ./playoffs
 import ./rulebook { Rulebook, Sentence }
-import ./seeding
 import ./standings
 import ./working { Working }
 
@@ -156,7 +156,7 @@ fn App.change_to(edit self, take book: Rulebook, selected: Size) {
 // Everything that follows from the rulebook is worked out again here.
 fn App.show(edit self, take book: Rulebook, selected: Size) {
   outcome = Outcome.of(@league, book.rules())
-  @playoff_changes = seeding.changes(@league, @outcome, outcome)
+  @playoff_changes = explain_playoffs.changes(@league, @outcome, outcome)
   @outcome = Frozen.of(outcome)
   @search = Frozen.of(Search.new())
   @notice = none

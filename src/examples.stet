@@ -1,12 +1,13 @@
 // Chooses the worked examples for a rulebook, and the results that each one needs.
 import ./explain { Line }
+import ./explain_playoffs
+import ./explain_round
 import ./flips { Flip, Search }
 import ./league { League, Team }
 import ./outcome { Outcome }
 import ./playoffs { Playoffs }
 import ./results
 import ./rule { Rule }
-import ./seeding
 import ./standings { Standings }
 import ./ties { Tie }
 
@@ -52,8 +53,10 @@ fn whole_standings(season: League, rules: [Rule], ranked: Standings) -> Example 
 }
 
 fn whole_playoffs(season: League, rules: [Rule], playoffs: Playoffs) -> Example {
-  var parts: List<List<Line>> = [seeding.working(season, rules, playoffs, season.everyone())]
-  if rules.has(:highest_plays_lowest) { parts.push(seeding.whole_round(season, playoffs)) }
+  var parts: List<List<Line>> = [
+    explain_playoffs.seed_lines(season, rules, playoffs, season.everyone()),
+  ]
+  if rules.has(:highest_plays_lowest) { parts.push(explain_round.whole(season, playoffs)) }
 
   Example {
     title: "The real playoffs",
@@ -87,7 +90,7 @@ fn playoff_example(title: Str, season: League, rules: [Rule], teams: [Team]) -> 
   playoffs = playoffs.decide(season, rules) else panic("the rules have playoffs")
   Example {
     title,
-    working: seeding.working(season, rules, playoffs, teams),
+    working: explain_playoffs.seed_lines(season, rules, playoffs, teams),
     results: results.write(season, season.games),
   }
 }

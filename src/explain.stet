@@ -11,35 +11,6 @@ pub type Tone = heading | plain | muted | settled | unresolved
 
 pub data Line { text: Text, tone: Tone = :plain }
 
-// Explains each step in which this sentence was tried, or said what to do next.
-pub fn sentence_lines(
-  season: League,
-  rules: [Rule],
-  ranked: Standings,
-  sentence: Size,
-) -> List<Line> {
-  steps = ranked.steps.filter(tried => tried.involves(sentence))
-  if steps.is_empty() {
-    return [Line { text: "No tie in these results needs this sentence." }]
-  }
-
-  paragraphs(steps.map(tried => step_lines(season, rules, tried)))
-}
-
-// Says in a few words what this sentence does in these steps.
-pub fn sentence_summary(rules: [Rule], steps: [Step], sentence: Size) -> Text {
-  times = steps.count(tried => tried.relies_on(sentence))
-  if times == 0 {
-    is_tried = steps.any(tried => tried.sentence == sentence)
-    return if is_tried { "separates nobody" } else { "not needed" }
-  }
-
-  match rules[sentence] {
-    :compare(_) => "splits {times.with_noun("tie")}"
-    else => "used {times.with_noun("time")}"
-  }
-}
-
 // Follows a tie from how it arose to how it ends. `teams` is one that `tie_around` returned.
 pub fn tie_lines(season: League, rules: [Rule], ranked: Standings, teams: [Team]) -> List<Line> {
   var parts = List<List<Line>>()

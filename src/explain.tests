@@ -1,14 +1,19 @@
+import ./effect
 import ./helpers { circle, league_of, rules_of, season_p }
+import ./outcome { Outcome }
 import ./results
 
 const restarting =
   "Most wins. Head-to-head record. Most points. Start over if a team drops out. Fewest losses."
 
-fn explained(sentences: Str, sentence: Size) -> Text {
-  season = league_of(circle)
+// Returns the lines that say what this sentence does.
+fn lines_about(season: League, sentences: Str, sentence: Size) -> List<Text> {
   rules = rules_of(sentences)
-  ranked = standings.rank(season, rules)
-  sentence_lines(season, rules, ranked, sentence).map(line => line.text).join("\n")
+  effect.lines(season, rules, Outcome.of(season, rules), sentence).map(line => line.text)
+}
+
+fn explained(sentences: Str, sentence: Size) -> Text {
+  lines_about(league_of(circle), sentences, sentence).join("\n")
 }
 
 test "a sentence is explained once for each tie, with just the games that counted" {
@@ -50,8 +55,8 @@ test "a sentence that does nothing says why" {
 test "each sentence is summed up" {
   season = league_of(circle)
   rules = rules_of(restarting)
-  ranked = standings.rank(season, rules)
-  expect List.filled_by(5, sentence => sentence_summary(rules, ranked.steps, sentence))
+  outcome = Outcome.of(season, rules)
+  expect List.filled_by(5, sentence => effect.summary(rules, outcome, sentence))
     == ["splits 1 tie", "splits 1 tie", "splits 1 tie", "used 1 time", "not needed"]
 }
 
@@ -94,9 +99,7 @@ test "each measure shows the amount that it compares" {
     ("Fewest points allowed.", "A  10 allowed", "B  17.5 allowed"),
     ("Best point difference.", "A  +7.5", "B  -7.5"),
   )
-  rules = rules_of(sentence)
-  ranked = standings.rank(season, rules)
-  expect sentence_lines(season, rules, ranked, 0).map(line => line.text.trim())[1..]
+  expect lines_about(season, sentence, 0).map(line => line.trim())[1..]
     == ["Separates A > B", first, second]
 }
 
@@ -107,35 +110,30 @@ test "carrying on isn't called starting over" {
 
 test "a skipped record names the team that has none" {
   season = league_of("A 1 B 1, C 1 D 1, D 2 E 1")
-  rules = rules_of("Most wins. Head-to-head record.")
-  ranked = standings.rank(season, rules)
-  expect sentence_lines(season, rules, ranked, 1)[1].text
+  expect lines_about(season, "Most wins. Head-to-head record.", 1)[1]
     == "  Skipped: C played none of the others."
 }
 
 test "a division sentence shows the games that counted, or a team that has played none" {
-  rules = rules_of("Most wins. Best division record.")
+  sentences = "Most wins. Best division record."
   season = results.parse(season_p.replace("4,Ants,80,Dogs,110", "4,Ants,110,Dogs,80"))
-  expect sentence_lines(season, rules, standings.rank(season, rules), 1)
-      .map(line => line.text)
-      .join("\n")
-    == """
-      Sentence 2, on Bees, Cats, Dogs and Foxes
-        Separates Foxes > Bees = Cats = Dogs
-        Nothing says whether Bees, Cats and Dogs start over.
-        Foxes  2-0 (100.0%)
-        Bees   1-1 (50.0%)
-        Cats   1-1 (50.0%)
-        Dogs   1-1 (50.0%)
-        Counts Week 1: Ants 90, Bees 120
-        Counts Week 1: Eels 60, Foxes 120
-        Counts Week 2: Ants 100, Cats 90
-        Counts Week 2: Dogs 60, Foxes 80
-        Counts Week 3: Bees 60, Cats 100
-        Counts Week 3: Dogs 90, Eels 70
-      """
+  expect lines_about(season, sentences, 1).join("\n") == """
+    Sentence 2, on Bees, Cats, Dogs and Foxes
+      Separates Foxes > Bees = Cats = Dogs
+      Nothing says whether Bees, Cats and Dogs start over.
+      Foxes  2-0 (100.0%)
+      Bees   1-1 (50.0%)
+      Cats   1-1 (50.0%)
+      Dogs   1-1 (50.0%)
+      Counts Week 1: Ants 90, Bees 120
+      Counts Week 1: Eels 60, Foxes 120
+      Counts Week 2: Ants 100, Cats 90
+      Counts Week 2: Dogs 60, Foxes 80
+      Counts Week 3: Bees 60, Cats 100
+      Counts Week 3: Dogs 90, Eels 70
+    """
 
   week_1 = results.parse(season_p.lines()[..4].join("\n"))
-  expect sentence_lines(week_1, rules, standings.rank(week_1, rules), 1)[..2].map(line => line.text)
+  expect lines_about(week_1, sentences, 1)[..2]
     == ["Sentence 2, on Bees, Dogs and Foxes", "  Skipped: Dogs played no division game."]
 }

@@ -1,11 +1,12 @@
 // Short ways to write a league and a rulebook in a test.
+import ./effect
 import ./explain { Line }
+import ./explain_playoffs
 import ./league { League }
 import ./outcome { Outcome }
 import ./results
 import ./rule { Rule }
 import ./rulebook { Rulebook, Sentence }
-import ./seeding
 
 // Reads games that are written as in "A 10 B 5, B 7 C 7".
 pub fn league_of(games: Str) -> League {
@@ -165,8 +166,8 @@ pub fn all_workings(season: League, rules: [Rule]) -> List<List<Line>> {
   seeds = [season.everyone()] + season.everyone().map(team => playoffs.tie_around(team))
   whole = [Rule.playoffs(playoffs.berths), Rule.highest_plays_lowest]
     .filter_map(meaning => rules.find(meaning))
-    .map(sentence => seeding.sentence_lines(season, rules, outcome, sentence))
+    .map(sentence => effect.lines(season, rules, outcome, sentence))
   shown
-    + seeds.map(teams => seeding.working(season, rules, playoffs, teams))
+    + seeds.map(teams => explain_playoffs.seed_lines(season, rules, playoffs, teams))
     + [explain.paragraphs(whole)]
 }

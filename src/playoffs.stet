@@ -326,7 +326,7 @@ pub fn Playoffs.follow_the_standings(self) -> Bool {
 }
 
 pub fn Playoffs.steps_involving(self, sentence: Size) -> List<Step> {
-  @contests.flat_map(contest => contest.ranked.steps.filter(tried => tried.involves(sentence)))
+  @contests.flat_map(contest => contest.ranked.steps_involving(sentence))
 }
 
 pub fn Playoffs.relies_on(self, sentence: Size) -> Bool {

@@ -196,9 +196,7 @@ pub fn Step.relies_on(self, sentence: Size) -> Bool {
 }
 
 // Whether this step tried that sentence, or went on as it says.
-pub fn Step.involves(self, sentence: Size) -> Bool {
-  @sentence == sentence or @restarts_by(sentence)
-}
+fn Step.involves(self, sentence: Size) -> Bool { @sentence == sentence or @restarts_by(sentence) }
 
 // Returns the sentence that the teams who are still level go to, if the rulebook says.
 fn Step.resumes_at(self) -> Size? {
@@ -258,6 +256,10 @@ pub fn Standings.tie_around(self, teams: [Team]) -> List<Team> {
 }
 
 pub fn Standings.first_split(self) -> Step? { @steps.first_where(tried => tried.separates()) }
+
+pub fn Standings.steps_involving(self, sentence: Size) -> List<Step> {
+  @steps.filter(tried => tried.involves(sentence))
+}
 
 pub fn Standings.relies_on(self, sentence: Size) -> Bool {
   @steps.any(tried => tried.relies_on(sentence))

@@ -2,16 +2,16 @@
 import extra/term_ui as ui
 import extra/tui { Style }
 import ./app { App, Draft, Page, SaveRequest }
+import ./effect
 import ./explain { Line, Tone }
+import ./explain_playoffs
 import ./league { League, points_text }
 import ./outcome { Outcome }
 import ./playoffs { Playoffs }
-import ./rulebook { Rulebook }
 import ./saving
 import ./standings { Entry }
 import ./tally { Tally }
 import ./ties
-import ./seeding
 
 const muted = Style { dim: true }
 const warning = Style { color: :yellow, bold: true }
@@ -158,7 +158,7 @@ fn rules_list(edit state: App) {
     at => ui.row(gap: 1, () => {
       ui.label("{at + 1}.")
       ui.text(sentences[at].text, width: :fill)
-      ui.label(seeding.sentence_summary(rules, state.outcome, at), style: muted)
+      ui.label(effect.summary(rules, state.outcome, at), style: muted)
     }),
   )
   if state.draft is none { state.selected = selected }
@@ -193,15 +193,16 @@ fn preview_lines(state: App, draft: Draft) -> List<Line> {
     return if draft.text.is_blank() { help } else { [problem] + help }
   }
 
-  outcome = Outcome.of(state.league, book.rules())
-  var lines = sentence_effect(state.league, book, outcome, draft.at)
+  rules = book.rules()
+  outcome = Outcome.of(state.league, rules)
+  var lines: List<Line> = [effect.reading(rules[draft.at])]
 
   // This goes just below how the sentence is read, where it's seen without scrolling.
-  if seeding.changes(state.league, state.outcome, outcome) is some(changes) {
-    lines.insert(1, changes)
+  if explain_playoffs.changes(state.league, state.outcome, outcome) is some(changes) {
+    lines.push(changes)
   }
 
-  lines
+  lines + effect.lines(state.league, rules, outcome, draft.at)
 }
 
 fn page_tabs(edit state: App) {
@@ -240,15 +241,12 @@ fn sentence_page(state: App) {
     )
   }
 
-  lines = sentence_effect(state.league, state.rulebook, state.outcome, state.selected)
+  rules = state.rulebook.rules()
+  lines = [effect.reading(rules[state.selected])]
+    + effect.lines(state.league, rules, state.outcome, state.selected)
   ui.panel("What sentence {state.selected + 1} does", height: :fill, padding: (1, 0), () => {
     scrolling_lines("sentence {state.selected}", lines)
   })
-}
-
-fn sentence_effect(season: League, book: Rulebook, outcome: Outcome, sentence: Size) -> List<Line> {
-  reads_as = Line { text: "Reads as: {book.sentences[sentence].rule.wording()}", tone: :muted }
-  [reads_as] + seeding.sentence_lines(season, book.rules(), outcome, sentence)
 }
 
 fn scrolling_lines(name: Str, lines: [Line]) {
@@ -301,7 +299,9 @@ fn standings_cell(state: App, entry: Entry, totals: Tally, column: Size) -> Text
 
 fn playoffs_page(edit state: App) {
   playoffs = state.outcome.playoffs else return ui.text(playoffs_help)
-  if seeding.hold_up(state.league, playoffs) is some(reason) { short_note("hold-up", reason) }
+  if explain_playoffs.hold_up(state.league, playoffs) is some(reason) {
+    short_note("hold-up", reason)
+  }
 
   columns =
     SeedColumn.all.filter(column => state.league.has_divisions() or column is not :division | :race)

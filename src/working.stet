@@ -1,10 +1,11 @@
 // Puts together what Enter shows: the steps behind one place, one seed or one flip.
 import ./explain { Line }
+import ./explain_playoffs
+import ./explain_round
 import ./flips { Finding }
 import ./league { League, Team }
 import ./playoffs { Entry, Playoffs }
 import ./rule { Rule }
-import ./seeding
 import ./standings { Standings }
 
 pub data Working { title: Text, lines: List<Line> }
@@ -20,10 +21,10 @@ pub fn Working.of_place(season: League, rules: [Rule], ranked: Standings, team: 
 pub fn Working.of_seed(season: League, rules: [Rule], playoffs: Playoffs, entry: Entry) -> Working {
   var parts = List<List<Line>>()
   if rules.has(:highest_plays_lowest) and entry.status is not :eliminated {
-    parts.push(seeding.own_round(season, playoffs, entry))
+    parts.push(explain_round.for_team(season, playoffs, entry))
   }
 
-  parts.push(seeding.working(season, rules, playoffs, playoffs.tie_around(entry.team)))
+  parts.push(explain_playoffs.seed_lines(season, rules, playoffs, playoffs.tie_around(entry.team)))
   Working {
     title: "Why {season.names[entry.team]} are {entry.status.word}",
     lines: explain.paragraphs(parts),
@@ -36,7 +37,9 @@ pub fn Working.of_flip(season: League, rules: [Rule], finding: Finding) -> Worki
   var parts = List<List<Line>>()
   in_playoffs = finding.ties.filter(tie => tie.stake is not :place).flat_map(tie => tie.teams)
   if not in_playoffs.is_empty() and playoffs.decide(flipped, rules) is some(playoffs) {
-    parts.push(seeding.working(flipped, rules, playoffs, in_playoffs + finding.undecided))
+    parts.push(
+      explain_playoffs.seed_lines(flipped, rules, playoffs, in_playoffs + finding.undecided)
+    )
   }
 
   // Two unresolved ties may have come from one larger tie, which is only explained once.

@@ -1,6 +1,5 @@
 // Puts the working behind the playoffs into words, for the screen and for saved examples.
 import ./explain { Line, name_list }
-import ./first_round { Round, Slot }
 import ./league { League, Team }
 import ./outcome { Outcome }
 import ./playoffs { Contest, Entry, Playoffs, Stage, Status }
@@ -9,7 +8,7 @@ import ./standings { Step }
 import ./ties
 
 // Follows these teams through their divisions' races and the seeding, to whether they're in.
-pub fn working(season: League, rules: [Rule], playoffs: Playoffs, teams: [Team]) -> List<Line> {
+pub fn seed_lines(season: League, rules: [Rule], playoffs: Playoffs, teams: [Team]) -> List<Line> {
   var parts = List<List<Line>>()
   for contest in playoffs.contests {
     // A race that's unresolved holds up every team.
@@ -25,57 +24,8 @@ pub fn working(season: League, rules: [Rule], playoffs: Playoffs, teams: [Team])
   explain.paragraphs(parts)
 }
 
-// Explains what this sentence does in the standings, and then in the playoffs.
-pub fn sentence_lines(
-  season: League,
-  rules: [Rule],
-  outcome: Outcome,
-  sentence: Size,
-) -> List<Line> {
-  if rules[sentence] is :playoffs(_) | :winners_first | :highest_plays_lowest {
-    playoffs = outcome.playoffs else {
-      text = "This does nothing without a sentence such as \"The top 6 teams make the playoffs.\""
-      return [Line { text, tone: :unresolved }]
-    }
-
-    if rules[sentence] is :highest_plays_lowest { return whole_round(season, playoffs) }
-
-    return working(season, rules, playoffs, season.everyone())
-  }
-
-  var parts = List<List<Line>>()
-  if outcome.playoffs is some(playoffs) and not playoffs.follow_the_standings() {
-    for contest in playoffs.contests {
-      steps = contest.ranked.steps.filter(tried => tried.involves(sentence))
-      if not steps.is_empty() { parts.push(contest_lines(season, rules, contest, steps, [])) }
-    }
-  }
-
-  if parts.is_empty() or outcome.standings.steps.any(tried => tried.involves(sentence)) {
-    parts.insert(0, explain.sentence_lines(season, rules, outcome.standings, sentence))
-  }
-
-  explain.paragraphs(parts)
-}
-
-// Says in a few words what this sentence does to the standings, or else to the playoffs.
-pub fn sentence_summary(rules: [Rule], outcome: Outcome, sentence: Size) -> Text {
-  match (rules[sentence], outcome.playoffs) {
-    (:winners_first, none) | (:highest_plays_lowest, none) => "does nothing"
-    (:highest_plays_lowest, some(playoffs)) => round_counts(first_round.draw(playoffs))
-    (:winners_first, some(playoffs)) => playoffs.winners.size.with_noun("winner")
-    (:playoffs(_), some(playoffs)) => status_counts(playoffs)
-    (_, some(playoffs)) if not outcome.standings.relies_on(sentence) => {
-      steps = outcome.standings.steps.filter(tried => tried.involves(sentence))
-        + playoffs.steps_involving(sentence)
-      summary = explain.sentence_summary(rules, steps, sentence)
-      if playoffs.relies_on(sentence) { "playoffs: {summary}" } else { summary }
-    }
-    else => explain.sentence_summary(rules, outcome.standings.steps, sentence)
-  }
-}
-
-fn status_counts(playoffs: Playoffs) -> Text {
+// Sums them up as in "4 in, 4 out".
+pub fn status_counts(playoffs: Playoffs) -> Text {
   Status.all
     .map(status => (playoffs.entries.count(entry => entry.status == status), status))
     .filter(((count, _)) => count > 0)
@@ -83,15 +33,8 @@ fn status_counts(playoffs: Playoffs) -> Text {
     .join(", ")
 }
 
-fn round_counts(round: Round) -> Text {
-  if round.is_empty() { return "no first round" }
-
-  games = round.games.size.with_noun("game")
-  if round.byes.is_empty() { games } else { "{round.byes.size.with_noun("bye")}, {games}" }
-}
-
 // Puts some of a contest's steps under its title, with `ending` below them.
-fn contest_lines(
+pub fn contest_lines(
   season: League,
   rules: [Rule],
   contest: Contest,
@@ -161,62 +104,6 @@ fn verdict(season: League, playoffs: Playoffs, alike: [Entry]) -> Text {
     none if first.status is :qualified => "{who} are in, as every division's winner has a place"
     none => "{who} are {status}, as there are fewer places than divisions"
   }
-}
-
-pub fn whole_round(season: League, playoffs: Playoffs) -> List<Line> {
-  round_lines(season, playoffs, first_round.draw(playoffs))
-}
-
-// Lists just the games and byes that this team has, or might have.
-pub fn own_round(season: League, playoffs: Playoffs, entry: Entry) -> List<Line> {
-  round_lines(season, playoffs, first_round.draw(playoffs).open_to(playoffs, entry))
-}
-
-// Lists the byes and then the games, below the reason for any place in them that has no team.
-fn round_lines(season: League, playoffs: Playoffs, round: Round) -> List<Line> {
-  if playoffs.berths == 1 {
-    return [Line { text: "With one place, there's no first round." }]
-  }
-
-  var lines = reasons(season, playoffs, round.slots())
-  for bye in round.byes {
-    lines.push(Line { text: "{subject(season, bye, "have", "has")} a bye" })
-  }
-
-  for game in round.games {
-    lines.push(Line {
-      text: "{subject(season, game.higher, "play", "plays")} {slot_words(season, game.lower)}",
-    })
-  }
-
-  [Line { text: "First round", tone: :heading }]
-    + lines.map(line => Line { ..line, text: "  {line.text}" })
-}
-
-// Names the teams of each tie once, since there may be hundreds of them for hundreds of places.
-fn reasons(season: League, playoffs: Playoffs, slots: [Slot]) -> List<Line> {
-  if hold_up(season, playoffs) is some(reason) { return [reason] }
-
-  ties.in_playoffs(playoffs).filter_map(tie => {
-    :seed(first) = tie.stake else return none
-    last = min(first + tie.teams.size - 1, playoffs.berths)
-    if not slots.any(place => first <= place.seed <= last) { return none }
-
-    seeds = if first == last { "Seed {first} is" } else { "Seeds {first} to {last} are" }
-    text = "{seeds} unresolved: nothing separates {name_list(season, tie.teams)}."
-    Line { text, tone: :unresolved }
-  })
-}
-
-// Begins a line as in "Dogs (1) play", or "Seed 1 (unresolved) plays".
-fn subject(season: League, place: Slot, plural: Str, singular: Str) -> Text {
-  if place.team is none { return "Seed {place.seed} (unresolved) {singular}" }
-  "{slot_words(season, place)} {plural}"
-}
-
-fn slot_words(season: League, place: Slot) -> Text {
-  team = place.team else return "seed {place.seed} (unresolved)"
-  "{season.names[team]} ({place.seed})"
 }
 
 // Names each team whose in, out or undecided differs, or returns none if there's no such team.

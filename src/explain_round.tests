@@ -1,4 +1,6 @@
+import ./effect
 import ./helpers { pairing_sentence, rulebook_f, rules_of, season_p, winners_sentence }
+import ./outcome { Outcome }
 import ./results
 
 // Returns what the editor shows that the sentence about the first round does in season P.
@@ -6,7 +8,7 @@ fn listed_round(sentences: Str) -> Text {
   season = results.parse(season_p)
   rules = rules_of(sentences)
   at = rules.find(:highest_plays_lowest) else panic("the rules have it")
-  sentence_lines(season, rules, Outcome.of(season, rules), at).map(line => line.text).join("\n")
+  effect.lines(season, rules, Outcome.of(season, rules), at).map(line => line.text).join("\n")
 }
 
 test "the first round lists the byes and then the games, highest seed first" {
