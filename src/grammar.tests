@@ -165,7 +165,7 @@ test "the grammar has no phrase whose meaning isn't fixed above" {
     + drop_out_wordings
     + lead_in_wordings
   expect accepted.map(phrase => phrase.replace("'", "")).sorted()
-    == fixed.map(phrase => Words.of(phrase).words.join(" ")).sorted()
+    == fixed.map(phrase => Words.of(phrase).plain.join(" ")).sorted()
 }
 
 test "the number of playoff places is in digits, or in words up to sixteen" {

@@ -1,6 +1,7 @@
 // The commissioner's sentences, in the order that they're tried.
 import unicode
-import ./grammar { Misread }
+import ./grammar
+import ./refusal { Misread }
 import ./rule { Rule }
 
 // A sentence as it was typed, with its meaning.
