@@ -25,84 +25,116 @@ pub data Document {
 
 pub data BadDocument { line: Size, problem: Text }
 
+// Each line is compared with the heading and the markers just once, when the file is split.
+type Kind = heading | start_marker | end_marker | other
+
+data FileLine { number: Size, text: Str, kind: Kind }
+
+// The list of rules, and all that's above its heading or below its end.
+data Parts { above: [FileLine], list: [FileLine], below: [FileLine] }
+
 // `has_divisions` is whether the results that it's opened with give any.
 pub fn parse(text: Str, has_divisions: Bool = true) -> Document {
   if text.is_blank() { return Document {} }
 
-  lines = text.trim_prefix("\u{feff}").lines()
+  lines = lines_in(text)
   expect_one_rulebook(lines)
-  heading = lines.find_where(line => line.trim() == rules_heading) else fail BadDocument {
-    line: 1,
-    problem: "this isn't a rulebook, since it has no line \"{rules_heading}\"",
+
+  parts = Parts.of(lines)
+  book = read_rules(parts.list, has_divisions)
+  before = without_examples(parts.above)
+  after = without_examples(parts.below)
+  expect_no_stranded_rule(after)
+  Document {
+    rulebook: book,
+    surroundings: Surroundings { before: texts_of(before), after: texts_of(after) },
   }
-
-  var book = Rulebook.new(), at = heading + 1
-  while at < lines.size and not lines[at].starts_with("#") and lines[at].trim() != examples_start {
-    if not unicode.trim(lines[at]).is_empty() {
-      add_sentence(edit book, lines[at], at + 1, has_divisions)
-    }
-
-    at += 1
-  }
-
-  before = own_lines(lines[..heading], 0).map(own => "{lines[own]}")
-  below = own_lines(lines, at)
-  after = below.map(own => "{lines[own]}")
-
-  // Until the next section starts, a reader would take a numbered line for a rule.
-  section = below[..markup.section_size(after)]
-  if section.first_where(own => markup.is_numbered(lines[own])) is some(stray) {
-    fail BadDocument {
-      line: stray + 1,
-      problem: "this numbered line comes after the list of rules has ended. "
-        + "Move it into the list, or under a \"##\" heading.",
-    }
-  }
-
-  Document { rulebook: book, surroundings: Surroundings { before, after } }
 }
 
+fn lines_in(file: Str) -> List<FileLine> {
+  var lines = List<FileLine>()
+  for at, text in file.trim_prefix("\u{feff}").lines() {
+    lines.push(FileLine { number: at + 1, text, kind: kind_of(text.trim()) })
+  }
+
+  lines
+}
+
+fn kind_of(text: Str) -> Kind {
+  if text == rules_heading { return :heading }
+  if text == examples_start { return :start_marker }
+  if text == examples_end { :end_marker } else { :other }
+}
+
+fn texts_of(lines: [FileLine]) -> List<Text> { lines.map(line => "{line.text}") }
+
 // Code fences are searched too, since a rulebook that's quoted in one would be taken for ours.
-fn expect_one_rulebook(lines: [Str]) {
-  headings = line_numbers(lines, rules_heading)
+fn expect_one_rulebook(lines: [FileLine]) {
+  headings = lines.filter(line => line.kind is :heading)
   if headings.size > 1 {
     fail repeated("there's a \"{rules_heading}\" heading", headings)
   }
 
   // With only one end, what's wrong is that a marker has no partner.
-  starts = line_numbers(lines, examples_start)
-  if starts.size > 1 and line_numbers(lines, examples_end).size > 1 {
+  starts = lines.filter(line => line.kind is :start_marker)
+  if starts.size > 1 and lines.count(line => line.kind is :end_marker) > 1 {
     fail repeated("a set of worked examples starts", starts)
   }
 }
 
-fn line_numbers(lines: [Str], text: Str) -> List<Size> {
-  var numbers = List<Size>()
-  for at, line in lines {
-    if line.trim() == text { numbers.push(at + 1) }
-  }
-
-  numbers
-}
-
-fn repeated(what: Str, numbers: [Size]) -> BadDocument {
-  listed = prose.list(numbers.map(number => "{number}"))
+fn repeated(what: Str, lines: [FileLine]) -> BadDocument {
+  listed = prose.list(lines.map(line => "{line.number}"))
   BadDocument {
-    line: numbers[1],
+    line: lines[1].number,
     problem: "{what} on lines {listed}. Keep one rulebook in a file.",
   }
 }
 
-// A line with no number is refused, as it may be the second half of the sentence above it.
-fn add_sentence(edit book: Rulebook, line: Str, line_number: Size, has_divisions: Bool) {
-  typed = without_number(line) else fail BadDocument {
-    line: line_number,
-    problem: "Expected a rule such as \"1. Most wins.\"",
+fn Parts.of(lines: [FileLine]) -> Parts {
+  heading = lines.find_where(line => line.kind is :heading) else fail BadDocument {
+    line: 1,
+    problem: "this isn't a rulebook, since it has no line \"{rules_heading}\"",
   }
 
-  book.insert(book.sentences.size, Sentence(typed, has_divisions)) catch e {
-    fail BadDocument { line: line_number, problem: e.problem }
+  rest = lines[heading + 1..]
+  end = rest.find_where(line => line.ends_the_list()) else rest.size
+  Parts { above: lines[..heading], list: rest[..end], below: rest[end..] }
+}
+
+// Any # will do, even in "#1 seed picks first.", since such a line can't be a rule and is kept as
+// the commissioner's own. Ending the list too soon hides no rule: one that's stranded is refused.
+fn FileLine.ends_the_list(self) -> Bool { @text.starts_with("#") or @kind is :start_marker }
+
+// Until the next section starts, a reader would take a numbered line for a rule. Starting one lifts
+// this check, so that takes a true heading of the rules' own rank or above, and not just any #.
+fn expect_no_stranded_rule(below: [FileLine]) {
+  section = below[..markup.section_size(below.map(line => line.text))]
+  if section.first_where(line => markup.is_numbered(line.text)) is some(stranded) {
+    fail BadDocument {
+      line: stranded.number,
+      problem: "this numbered line comes after the list of rules has ended. "
+        + "Move it into the list, or under a \"##\" heading.",
+    }
   }
+}
+
+// A line with no number is refused, as it may be the second half of the sentence above it.
+fn read_rules(list: [FileLine], has_divisions: Bool) -> Rulebook {
+  var book = Rulebook.new()
+  for line in list {
+    if unicode.trim(line.text).is_empty() { continue }
+
+    typed = without_number(line.text) else fail BadDocument {
+      line: line.number,
+      problem: "Expected a rule such as \"1. Most wins.\"",
+    }
+
+    book.insert(book.sentences.size, Sentence(typed, has_divisions)) catch e {
+      fail BadDocument { line: line.number, problem: e.problem }
+    }
+  }
+
+  book
 }
 
 fn without_number(line: Str) -> Str? {
@@ -111,38 +143,30 @@ fn without_number(line: Str) -> Str? {
   rest
 }
 
-// Returns the positions of the lines from `first` on, without the worked examples.
-fn own_lines(lines: [Str], first: Size) -> List<Size> {
-  var own = List<Size>(), at = first
-  while at < lines.size {
-    if lines[at].trim() == examples_start {
-      at = end_of_examples(lines, at)
-    } else if lines[at].trim() == examples_end {
-      fail BadDocument {
-        line: at + 1,
-        problem: "the worked examples don't start with \"{examples_start}\"",
-      }
-    } else {
-      own.push(at)
+// Returns the commissioner's own lines, which are those outside any pair of markers.
+fn without_examples(lines: [FileLine]) -> List<FileLine> {
+  var own = List<FileLine>(), open_since: Size? = none
+  for line in lines {
+    match (line.kind, open_since) {
+      (:start_marker, none) => open_since = line.number
+      (:start_marker, some(start)) => fail never_closed(start)
+      (:end_marker, some(_)) => open_since = none
+      (:end_marker, none) => fail never_opened(line.number)
+      (_, some(_)) => {}
+      (_, none) => own.push(line)
     }
-
-    at += 1
   }
 
+  if open_since is some(start) { fail never_closed(start) }
   own
 }
 
-// Returns the position of the marker that closes the one at `start`.
-fn end_of_examples(lines: [Str], start: Size) -> Size {
-  for at in start + 1..lines.size {
-    if lines[at].trim() == examples_end { return at }
-    if lines[at].trim() == examples_start { break }
-  }
+fn never_closed(line: Size) -> BadDocument {
+  BadDocument { line, problem: "the worked examples don't end with \"{examples_end}\"" }
+}
 
-  fail BadDocument {
-    line: start + 1,
-    problem: "the worked examples don't end with \"{examples_end}\"",
-  }
+fn never_opened(line: Size) -> BadDocument {
+  BadDocument { line, problem: "the worked examples don't start with \"{examples_start}\"" }
 }
 
 // What's said of a flip that leaves an unresolved tie. Both parts are plain text, and not Markdown.

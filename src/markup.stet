@@ -33,7 +33,7 @@ pub fn is_numbered(line: Str) -> Bool {
 
 // Returns how many lines come before the first heading with one or two #s. A line of code isn't
 // one.
-pub fn section_size(lines: [Text]) -> Size {
+pub fn section_size(lines: [Str]) -> Size {
   var open_fence: Str? = none
   for at, line in lines {
     if open_fence is some(fence) {
