@@ -34,7 +34,7 @@ pub fn choose(season: League, rules: [Rule], real: Outcome, search: Search) -> L
   var shown = List<Tie>()
   for finding in search.findings {
     for tie in finding.ties {
-      if shown.size < max_flipped_ties and not shown.any(other => other.is_like(tie)) {
+      if shown.size < max_flipped_ties and tie.is_new(shown) {
         shown.push(tie)
         examples.push(unresolved_tie(season, rules, finding.flip, tie))
       }

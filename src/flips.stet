@@ -2,7 +2,7 @@
 import ./explain
 import ./league { Game, League, Team }
 import ./outcome { Outcome }
-import ./playoffs { Status }
+import ./playoffs { Playoffs, Status }
 import ./rule { Rule }
 import ./ties { Tie }
 
@@ -50,28 +50,43 @@ pub fn Search.advance(edit self, season: League, rules: [Rule], real: Outcome, g
 
 // The real results have the ties `known`, and give the teams these `statuses`.
 fn Finding.new(flip: Flip, known: [Tie], statuses: [Status], outcome: Outcome) -> Finding {
-  var in_standings = ties.in_standings(outcome.standings).filter(tie => not known.has(tie))
-  playoffs = outcome.playoffs else return Finding { flip, ties: in_standings, undecided: [] }
-  undecided = playoffs.entries
+  places = ties.in_standings(outcome.standings).filter(tie => tie.is_new(known))
+  playoffs = outcome.playoffs else return Finding { flip, ties: places, undecided: [] }
+  undecided = newly_undecided(playoffs, statuses)
+  in_playoffs = if playoffs.has_seeds() {
+    seeds_to_blame(playoffs, known, undecided)
+  } else {
+    races_to_blame(playoffs, known, undecided)
+  }
+
+  // If the seeds are just the standings, a tie in both is one tie.
+  are_alike = playoffs.follow_the_standings()
+  in_standings =
+    places.filter(tie => not (are_alike and in_playoffs.any(other => other.teams == tie.teams)))
+  Finding { flip, ties: in_playoffs + in_standings, undecided }
+}
+
+fn newly_undecided(playoffs: Playoffs, statuses: [Status]) -> List<Team> {
+  playoffs.entries
     .filter(entry => entry.status is :undecided and statuses[entry.team] is not :undecided)
     .map(entry => entry.team)
     .sorted()
+}
 
-  // A tie that the real results have is only blamed if it's why a team is newly undecided.
-  all = ties.in_playoffs(playoffs)
-  var in_playoffs = all.filter(tie => {
-    not known.any(other => other.is_like(tie))
-      or (tie.stake is :seed(_) and tie.teams.any(team => undecided.has(team)))
-  })
+// A shared seed is blamed if it's new, or if it's now why one of its own teams is undecided, as
+// when two level teams slip to the last place.
+fn seeds_to_blame(playoffs: Playoffs, known: [Tie], undecided: [Team]) -> List<Tie> {
+  ties.in_playoffs(playoffs)
+    .filter(tie => tie.is_new(known) or tie.teams.any(team => undecided.has(team)))
+}
 
-  if in_playoffs.is_empty() and not undecided.is_empty() { in_playoffs = all }
-
-  // If the seeds are just the standings, a tie in both is one tie.
-  if playoffs.follow_the_standings() {
-    in_standings.retain(tie => not in_playoffs.any(other => other.teams == tie.teams))
-  }
-
-  Finding { flip, ties: in_playoffs + in_standings, undecided }
+// An unresolved race holds up the whole league, and not just its own teams. So a team that loses
+// its division in the flip can become undecided though no race is newly unresolved. The races that
+// already were are then the reason, and are blamed, so that the flip is still listed.
+fn races_to_blame(playoffs: Playoffs, known: [Tie], undecided: [Team]) -> List<Tie> {
+  races = ties.in_playoffs(playoffs)
+  new_races = races.filter(tie => tie.is_new(known))
+  if new_races.is_empty() and not undecided.is_empty() { races } else { new_races }
 }
 
 fn Search.note_finding(edit self, take finding: Finding) {

@@ -321,6 +321,8 @@ pub fn Playoffs.statuses(self) -> List<Status> {
   @entries.sorted_by(entry => entry.team).map(entry => entry.status)
 }
 
+pub fn Playoffs.has_seeds(self) -> Bool { not @seeds.is_empty() }
+
 pub fn Playoffs.follow_the_standings(self) -> Bool {
   @contests.any(contest => contest.stage is :whole_league)
 }

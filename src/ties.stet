@@ -41,9 +41,12 @@ pub fn all(outcome: Outcome) -> List<Tie> {
     + in_standings(outcome.standings)
 }
 
-// Teams that are level at another seed are still in the same tie.
-pub fn Tie.is_like(self, other: Tie) -> Bool {
-  @teams == other.teams and (@stake == other.stake or (@stake, other.stake) is (:seed(_), :seed(_)))
+// Whether it's none of these. Teams that are level at another seed are still in the same tie.
+pub fn Tie.is_new(self, known: [Tie]) -> Bool {
+  not known.any(other => {
+    @teams == other.teams
+      and (@stake == other.stake or (@stake, other.stake) is (:seed(_), :seed(_)))
+  })
 }
 
 // Is empty for a place in the standings, and otherwise begins with a space.
