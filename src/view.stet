@@ -9,7 +9,7 @@ import ./league { League, points_text }
 import ./outcome { Outcome }
 import ./playoffs { Playoffs }
 import ./saving
-import ./standings { Entry }
+import ./standings { Entry, Standings }
 import ./tally { Tally }
 import ./ties
 
@@ -52,14 +52,14 @@ table tone_style(tone: Tone) -> Style {
   :unresolved => warning
 }
 
-const standings_columns = [
-  ui.TableColumn { title: "Place", width: :fixed(5), align: :right },
-  ui.TableColumn { title: "Team" },
-  ui.TableColumn { title: "Record", width: :fit, align: :right },
-  ui.TableColumn { title: "Scored", width: :fit, align: :right },
-  ui.TableColumn { title: "Allowed", width: :fit, align: :right },
-  ui.TableColumn { title: "Settled by" },
-]
+table StandingsColumn | title: Str   | width: ui.Length | align: ui.Align {
+  place               | "Place"      | :fixed(5)        | :right
+  team                | "Team"       | :fill            | :left
+  record              | "Record"     | :fit             | :right
+  scored              | "Scored"     | :fit             | :right
+  allowed             | "Allowed"    | :fit             | :right
+  settled_by          | "Settled by" | :fill            | :left
+}
 
 table SeedColumn | title: Str | width: ui.Length {
   seed           | "Seed"     | :fit
@@ -263,37 +263,47 @@ fn indented_line(line: Line) {
 }
 
 fn standings_table(edit state: App) {
-  entries = state.outcome.standings.entries()
+  ranked = state.outcome.standings
+  entries = ranked.entries()
+  columns = StandingsColumn.all
   totals = tally.season_totals(state.league)
   ui.autofocus("standings")
   state.selected_team = ui.table_list(
     "standings",
-    standings_columns,
+    columns.map(column => ui.TableColumn {
+      title: column.title,
+      width: column.width,
+      align: column.align,
+    }),
     entries.size,
     state.selected_team,
     (row, column) => {
       entry = entries[row]
       ui.label(
-        standings_cell(state, entry, totals[entry.team], column),
+        standings_cell(state.league, ranked, entry, totals[entry.team], columns[column]),
         style: if entry.gap is none { Style {} } else { warning },
-        align: standings_columns[column].align,
+        align: columns[column].align,
       )
     },
   )
 }
 
-fn standings_cell(state: App, entry: Entry, totals: Tally, column: Size) -> Text {
+fn standings_cell(
+  season: League,
+  ranked: Standings,
+  entry: Entry,
+  totals: Tally,
+  column: StandingsColumn,
+) -> Text {
   match column {
-    0 => if entry.gap is none { "{entry.position}" } else { "T-{entry.position}" }
-    1 => state.league.names[entry.team]
-    2 => totals.record()
-    3 => points_text(totals.scored)
-    4 => points_text(totals.allowed)
-    _
-      if entry.gap is none
-        and state.outcome.standings.deciding_sentence(entry.team) is some(sentence) =>
-          "sentence {sentence + 1}"
-    else => "unresolved"
+    :place => if entry.gap is none { "{entry.position}" } else { "T-{entry.position}" }
+    :team => season.names[entry.team]
+    :record => totals.record()
+    :scored => points_text(totals.scored)
+    :allowed => points_text(totals.allowed)
+    :settled_by if entry.gap is none and ranked.deciding_sentence(entry.team) is some(sentence) =>
+      "sentence {sentence + 1}"
+    :settled_by => "unresolved"
   }
 }
 
