@@ -1,5 +1,5 @@
 import ./effect
-import ./helpers { circle, league_of, rules_of, season_p }
+import ./helpers { circle, divided_results, first_week, league_of, rules_of }
 import ./outcome { Outcome }
 import ./results
 
@@ -116,7 +116,7 @@ test "a skipped record names the team that has none" {
 
 test "a division sentence shows the games that counted, or a team that has played none" {
   sentences = "Most wins. Best division record."
-  season = results.parse(season_p.replace("4,Ants,80,Dogs,110", "4,Ants,110,Dogs,80"))
+  season = results.parse(divided_results.replace("4,Ants,80,Dogs,110", "4,Ants,110,Dogs,80"))
   expect lines_about(season, sentences, 1).join("\n") == """
     Sentence 2, on Bees, Cats, Dogs and Foxes
       Separates Foxes > Bees = Cats = Dogs
@@ -133,7 +133,6 @@ test "a division sentence shows the games that counted, or a team that has playe
       Counts Week 3: Dogs 90, Eels 70
     """
 
-  week_1 = results.parse(season_p.lines()[..4].join("\n"))
-  expect lines_about(week_1, sentences, 1)[..2]
+  expect lines_about(first_week(), sentences, 1)[..2]
     == ["Sentence 2, on Bees, Dogs and Foxes", "  Skipped: Dogs played no division game."]
 }

@@ -1,23 +1,24 @@
 import ./effect
-import ./helpers { pairing_sentence, rulebook_f, rules_of, season_p, winners_sentence }
+import ./helpers {
+  divided_season, first_round_rules, pairing_sentence, rules_of, unresolved_east, winners_sentence,
+}
 import ./outcome { Outcome }
-import ./results
 
-// Returns what the editor shows that the sentence about the first round does in season P.
+// Returns what the editor shows that the sentence about the first round does in the divided season.
 fn listed_round(sentences: Str) -> Text {
-  season = results.parse(season_p)
+  season = divided_season()
   rules = rules_of(sentences)
   at = rules.find(:highest_plays_lowest) else panic("the rules have it")
   effect.lines(season, rules, Outcome.of(season, rules), at).map(line => line.text).join("\n")
 }
 
 test "the first round lists the byes and then the games, highest seed first" {
-  expect listed_round(rulebook_f(2)) == "First round\n  Dogs (1) play Bees (2)"
-  expect listed_round(rulebook_f(3))
+  expect listed_round(first_round_rules(2)) == "First round\n  Dogs (1) play Bees (2)"
+  expect listed_round(first_round_rules(3))
     == "First round\n  Dogs (1) have a bye\n  Bees (2) play Ants (3)"
-  expect listed_round(rulebook_f(4))
+  expect listed_round(first_round_rules(4))
     == "First round\n  Dogs (1) play Cats (4)\n  Bees (2) play Ants (3)"
-  expect listed_round(rulebook_f(5)) == """
+  expect listed_round(first_round_rules(5)) == """
     First round
       Dogs (1) have a bye
       Bees (2) have a bye
@@ -27,9 +28,9 @@ test "the first round lists the byes and then the games, highest seed first" {
 }
 
 test "the first round follows the seeds that division winners take" {
-  expect listed_round(rulebook_f(3) + winners_sentence)
+  expect listed_round(first_round_rules(3) + winners_sentence)
     == "First round\n  Dogs (1) have a bye\n  Cats (2) play Bees (3)"
-  expect listed_round(rulebook_f(each(6, 8)) + winners_sentence) == """
+  expect listed_round(first_round_rules(each(6, 8)) + winners_sentence) == """
     First round
       Dogs (1) have a bye
       Cats (2) have a bye
@@ -55,7 +56,7 @@ test "a place that's unresolved is shown as that, with the teams that are tied f
 }
 
 test "with no seeds, the first round names no team, and says why" {
-  sentences = "Most wins. The top 3 teams make the playoffs. {winners_sentence} {pairing_sentence}"
+  sentences = "{unresolved_east(3)} {pairing_sentence}"
   expect listed_round(sentences) == """
     First round
       No seeds: nothing separates Ants, Bees and Cats for first place in East.

@@ -1,20 +1,19 @@
 import random
 import ./helpers {
-  SmallBerths, SmallDivisions, SmallGame, divided_league, league_of, rulebook_r, rules_of, season_p,
-  winners_sentence, with_playoffs,
+  SmallBerths, SmallDivisions, SmallGame, divided_league, divided_season, league_of, playoff_rules,
+  rules_of, unresolved_east, winners_sentence, with_playoffs,
 }
 import ./league { League }
 import ./model
-import ./results
 import ./rule { Rule }
 
 fn drawn_for(season: League, rules: [Rule]) -> Round {
   draw(playoffs.decide(season, rules) else panic("a sentence gives the places"))
 }
 
-// Writes season P's round as in "1 Dogs, 2 Bees v 3 ?".
+// Writes the divided season's round as in "1 Dogs, 2 Bees v 3 ?".
 fn written(sentences: Str) -> Text {
-  season = results.parse(season_p)
+  season = divided_season()
   round = drawn_for(season, rules_of(sentences))
   byes = round.byes.map(bye => slot_words(season, bye))
   games =
@@ -27,29 +26,28 @@ fn slot_words(season: League, place: Slot) -> Text {
 }
 
 test "the highest seed plays the lowest" {
-  expect written(rulebook_r.replace("3", "4")) == "1 Dogs v 4 Cats, 2 Bees v 3 Ants"
-  expect written(rulebook_r.replace("3", "2")) == "1 Dogs v 2 Bees"
+  expect written(playoff_rules(4)) == "1 Dogs v 4 Cats, 2 Bees v 3 Ants"
+  expect written(playoff_rules(2)) == "1 Dogs v 2 Bees"
 }
 
 test "the top seeds have as many byes as the places fall short of a power of two" {
-  expect written(rulebook_r.replace("3", "5")) == "1 Dogs, 2 Bees, 3 Ants, 4 Cats v 5 Foxes"
-  expect written(rulebook_r) == "1 Dogs, 2 Bees v 3 Ants"
-  expect written(rulebook_r + winners_sentence) == "1 Dogs, 2 Cats v 3 Bees"
+  expect written(playoff_rules(5)) == "1 Dogs, 2 Bees, 3 Ants, 4 Cats v 5 Foxes"
+  expect written(playoff_rules(3)) == "1 Dogs, 2 Bees v 3 Ants"
+  expect written(playoff_rules(3) + winners_sentence) == "1 Dogs, 2 Cats v 3 Bees"
 }
 
 test "no more places count than the league has teams" {
-  expect written(rulebook_r.replace("3", each("6", "8", "{Int.max_value()}")) + winners_sentence)
+  expect written(playoff_rules(each(6, 8, Int.max_value())) + winners_sentence)
     == "1 Dogs, 2 Cats, 3 Bees v 6 Eels, 4 Ants v 5 Foxes"
 }
 
-test "one place has no first round" { expect written(rulebook_r.replace("3", "1")) == "" }
+test "one place has no first round" { expect written(playoff_rules(1)) == "" }
 
 test "a place that the rules give to no single team has its game or bye, and no team" {
   expect written("Most wins. The top 4 teams make the playoffs.") == "1 Dogs v 4 ?, 2 ? v 3 ?"
   expect written("Most wins. The top 6 teams make the playoffs.")
     == "1 Dogs, 2 ?, 3 ? v 6 Eels, 4 ? v 5 ?"
-  expect written("Most wins. The top 3 teams make the playoffs. {winners_sentence}")
-    == "1 ?, 2 ? v 3 ?"
+  expect written(unresolved_east(3)) == "1 ?, 2 ? v 3 ?"
 }
 
 test "every place has one game or one bye, and the next round needs no byes" {

@@ -1,6 +1,6 @@
 import ./helpers {
-  SmallDivisions, SmallGame, league_for, SmallBerths, divided_league, league_of, rulebook_r,
-  rules_of, season_p, winners_sentence, with_playoffs, small_league,
+  SmallBerths, SmallDivisions, SmallGame, divided_league, divided_season, league_for, league_of,
+  playoff_rules, rules_of, small_league, unresolved_east, winners_sentence, with_playoffs,
 }
 import ./model
 import ./results
@@ -96,15 +96,15 @@ fn listed(season: League, sentences: Str) -> List<Text> {
 }
 
 test "a flip is listed for a tie that only the seeding has" {
-  season = results.parse(season_p)
-  expect listed(season, rulebook_r).is_empty()
-  expect listed(season, rulebook_r + winners_sentence) == [
+  season = divided_season()
+  expect listed(season, playoff_rules(3)).is_empty()
+  expect listed(season, playoff_rules(3) + winners_sentence) == [
     "Cats had beaten Dogs 100 to 90 in week 1: Bees and Dogs for seed 3 "
       + "(Bees and Dogs would become undecided)",
   ]
 
   // With two places, they're both out.
-  expect listed(season, rulebook_r.replace("3", "2") + winners_sentence).is_empty()
+  expect listed(season, playoff_rules(2) + winners_sentence).is_empty()
 }
 
 test "a tie that the real results have is listed if a flip moves it to the last place" {
@@ -119,8 +119,8 @@ test "a tie that the real results have is listed if a flip moves it to the last 
 }
 
 test "a division's first place is listed when it's newly unresolved, or holds up another team" {
-  sentences = "Most wins. The top 3 teams make the playoffs. {winners_sentence}"
-  lines = listed(results.parse(season_p), sentences)
+  sentences = unresolved_east(3)
+  lines = listed(divided_season(), sentences)
   expect lines.has(
     "Eels had beaten Dogs 90 to 70 in week 3: Dogs, Eels and Foxes for first place in West, "
       + "or Ants, Bees, Cats, Dogs, Eels and Foxes in the standings (Dogs would become undecided)"

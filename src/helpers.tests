@@ -51,7 +51,7 @@ pub const mid_season = "Ants 100 Bees 90, Cats 80 Dogs 70, "
   + "Eels 99 Dogs 10, Foxes 98 Dogs 11"
 
 // Ants, Bees and Cats have two wins each, and are 1-1 against each other. Foxes have two too.
-pub const season_p = """
+pub const divided_results = """
   week,home,home_points,away,away_points,home_division,away_division
   1,Ants,90,Bees,120,East,East
   1,Cats,90,Dogs,100,East,West
@@ -67,16 +67,30 @@ pub const season_p = """
   4,Cats,100,Eels,70,,
   """
 
-pub const rulebook_r = "Most wins. Best record head to head. Most points. "
-  + "When a team drops out, start over. The top 3 teams make the playoffs."
+pub fn divided_season() -> League { results.parse(divided_results) }
+
+// Only Ants, Bees, Eels and Foxes have played a division game.
+pub fn first_week() -> League { results.parse(divided_results.lines()[..4].join("\n")) }
+
+// These leave no tie in the divided season.
+pub const usual_tiebreaks =
+  "Most wins. Best record head to head. Most points. When a team drops out, start over."
 
 pub const winners_sentence = "Division winners take the top seeds."
 
 pub const pairing_sentence = "The highest seed plays the lowest."
 
-pub fn rulebook_f(places: Int) -> Text {
-  "Most wins. Best record head to head. Most points. When a team drops out, start over. "
-    + "{pairing_sentence} The top {places} teams make the playoffs."
+pub fn places_sentence(places: Int) -> Text { "The top {places} teams make the playoffs." }
+
+pub fn playoff_rules(places: Int) -> Text { "{usual_tiebreaks} {places_sentence(places)}" }
+
+pub fn first_round_rules(places: Int) -> Text {
+  "{usual_tiebreaks} {pairing_sentence} {places_sentence(places)}"
+}
+
+// In the divided season, these leave Ants, Bees and Cats tied for first place in the East.
+pub fn unresolved_east(places: Int) -> Text {
+  "Most wins. {places_sentence(places)} {winners_sentence}"
 }
 
 pub const by_division_record =

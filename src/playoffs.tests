@@ -1,17 +1,17 @@
 import random
 import ./helpers {
-  SmallBerths, SmallDivisions, SmallGame, by_division_record, divided_league, league_of, rulebook_r,
-  rules_of, season_p, winners_sentence, with_playoffs,
+  SmallBerths, SmallDivisions, SmallGame, by_division_record, divided_league, divided_season,
+  first_week, league_of, playoff_rules, rules_of, unresolved_east, usual_tiebreaks,
+  winners_sentence, with_playoffs,
 }
 import ./model
-import ./results
 
 fn decided(season: League, rules: [Rule]) -> Playoffs {
   decide(season, rules) else panic("a sentence gives the places")
 }
 
 // Writes each team as in "2= Ants undecided", with a star if it won its division.
-fn lines(sentences: Str, season: League = results.parse(season_p)) -> Text {
+fn lines(sentences: Str, season: League = divided_season()) -> Text {
   playoffs = decided(season, rules_of(sentences))
   playoffs.entries
     .map(entry => {
@@ -24,24 +24,24 @@ fn lines(sentences: Str, season: League = results.parse(season_p)) -> Text {
 }
 
 test "alone, the playoff sentence seeds the teams as the standings place them" {
-  expect lines(rulebook_r.replace("3", each("3", "three")))
+  expect lines("{usual_tiebreaks} The top {each("3", "three")} teams make the playoffs.")
     == "1 Dogs in, 2 Bees in, 3 Ants in, 4 Cats out, 5 Foxes out, 6 Eels out"
-  expect lines(rulebook_r.replace("3", "8"))
+  expect lines(playoff_rules(8))
     == "1 Dogs in, 2 Bees in, 3 Ants in, 4 Cats in, 5 Foxes in, 6 Eels in"
 }
 
 test "division winners take the top seeds, and are found by their own race" {
-  expect lines(each(rulebook_r + winners_sentence, winners_sentence + rulebook_r))
+  expect lines(each(playoff_rules(3) + winners_sentence, winners_sentence + playoff_rules(3)))
     == "1 Dogs* in, 2 Cats* in, 3 Bees in, 4 Ants out, 5 Foxes out, 6 Eels out"
 }
 
 test "a division winner is out if there's no place left for it" {
-  expect lines(rulebook_r.replace("3", "1") + winners_sentence)
+  expect lines(playoff_rules(1) + winners_sentence)
     == "1 Dogs* in, 2 Cats* out, 3 Bees out, 4 Ants out, 5 Foxes out, 6 Eels out"
 }
 
 test "without a number of places there are no playoffs" {
-  expect decide(results.parse(season_p), rules_of("Most wins." + winners_sentence)) is none
+  expect decide(divided_season(), rules_of("Most wins." + winners_sentence)) is none
 }
 
 test "level teams share a seed, and are undecided if there are places for only some" {
@@ -56,26 +56,23 @@ test "level teams share a seed, and are undecided if there are places for only s
 test "if a division's first place is unresolved, only the other winners can be in" {
   others =
     "- Ants undecided, - Bees undecided, - Cats undecided, - Eels undecided, " + "- Foxes undecided"
-  expect lines("Most wins. The top {each(2, 3, 5)} teams make the playoffs. {winners_sentence}")
-    == "- Dogs* in, {others}"
-  expect lines("Most wins. The top 1 teams make the playoffs. {winners_sentence}")
-    == "- Dogs* undecided, {others}"
+  expect lines(unresolved_east(each(2, 3, 5))) == "- Dogs* in, {others}"
+  expect lines(unresolved_east(1)) == "- Dogs* undecided, {others}"
 }
 
 test "if there are places for all the teams, they're in though a division is unresolved" {
-  expect lines("Most wins. The top {each(6, 8)} teams make the playoffs. {winners_sentence}")
+  expect lines(unresolved_east(each(6, 8)))
     == "- Dogs* in, - Ants in, - Bees in, - Cats in, - Eels in, - Foxes in"
 }
 
 test "teams that share a seed are in if all of them fit" {
-  week_1 = results.parse(season_p.lines()[..4].join("\n"))
-  expect lines("{by_division_record} The top 3 teams make the playoffs.", week_1)
+  expect lines("{by_division_record} The top 3 teams make the playoffs.", first_week())
     == "1= Bees in, 1= Foxes in, 3 Dogs in, 4= Ants out, 4= Cats out, 6 Eels out"
 }
 
 test "a team that's alone in its division wins it" {
   season = League { ..league_of("A 1 B 2"), division_names: ["X", "Y"], divisions: [0, 1] }
-  expect lines(rulebook_r + winners_sentence, season) == "1 B* in, 2 A* in"
+  expect lines(playoff_rules(3) + winners_sentence, season) == "1 B* in, 2 A* in"
 }
 
 test "every team has the seed and the status that the plain model gives it" (

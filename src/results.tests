@@ -1,4 +1,4 @@
-import ./helpers { season_p }
+import ./helpers { divided_results }
 
 const header = "home,home_points,away,away_points\n"
 
@@ -159,7 +159,7 @@ test "whatever was read is written so that it reads back the same" (name: Text, 
 }
 
 test "a team's division need only be on one of its rows" {
-  season = parse(season_p)
+  season = parse(divided_results)
   expect season.division_names == ["East", "West"] and season.divisions == [0, 0, 0, 1, 1, 1]
 
   late = parse("Away Division,{header},A,1,B,2\nWest,B,1,A,2\n East ,A,3,B,4\n")
@@ -171,11 +171,11 @@ test "blank division columns give no divisions" {
 }
 
 test "a team in two divisions or in none, and a division with two spellings, are refused" {
-  expect problem_with(season_p.replace("Ants,100,Cats,90,,", "Ants,100,Cats,90,West,"))
+  expect problem_with(divided_results.replace("Ants,100,Cats,90,,", "Ants,100,Cats,90,West,"))
     == "5: Ants is in two divisions, East and West"
-  expect problem_with(season_p.replace("West,West", "West,"))
+  expect problem_with(divided_results.replace("West,West", "West,"))
     == "4: Foxes has no division, but other teams do"
-  expect problem_with(season_p.replace("East,West", "EAST,West"))
+  expect problem_with(divided_results.replace("East,West", "EAST,West"))
     == "3: EAST was spelled East earlier"
   expect problem_with("home_division,home_division,{header}E,W,A,1,B,2\n")
     == "1: two columns are called home_division"
@@ -197,8 +197,8 @@ test "a division is never counted twice, however its name is respelled" {
 }
 
 test "any of a league's games are written with their teams' divisions" {
-  season = parse(season_p)
+  season = parse(divided_results)
   expect write(season, season.games[4..5]).lines()
-    == [season_p.lines()[0], "2,Bees,90,Eels,120,East,West"]
+    == [divided_results.lines()[0], "2,Bees,90,Eels,120,East,West"]
   expect parse(write(season, season.games)) == season
 }

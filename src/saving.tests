@@ -2,9 +2,9 @@
 import io
 import system { FakeDisk }
 import ./helpers {
-  SmallBerths, SmallDivisions, SmallGame, all_workings, divided_league, rulebook_r, season_p,
-  winners_sentence, with_playoffs, by_fewest_allowed, circle, league_for, league_of, mid_season,
-  pairing_sentence, rulebook_f, rulebook_from, rulebook_of, rules_of, three_turns,
+  SmallBerths, SmallDivisions, SmallGame, all_workings, by_fewest_allowed, circle, divided_league,
+  divided_season, first_round_rules, league_for, league_of, mid_season, pairing_sentence,
+  playoff_rules, rulebook_from, rulebook_of, rules_of, three_turns, winners_sentence, with_playoffs,
 }
 import ./league { Game, League, Team }
 import ./model
@@ -319,7 +319,7 @@ type Actions = List<Action> where it.size <= 12
 test "a save has nothing left over from earlier rules" (actions: Actions) {
   (season, sentences) = each(
     (league_of(circle), "Most wins. Most wins head to head. Most points."),
-    (results.parse(season_p), rulebook_r + winners_sentence),
+    (divided_season(), playoff_rules(3) + winners_sentence),
   )
   var state = App.new(season, rulebook_of(sentences))
   state.continue_search()
@@ -402,7 +402,7 @@ test "worked examples that were moved above the rules don't outlive those rules"
 }
 
 test "a save works out the playoffs, and a flip that leaves a tie for the last place" {
-  file = saved_file(results.parse(season_p), rulebook_of(rulebook_r + winners_sentence))
+  file = saved_file(divided_season(), rulebook_of(playoff_rules(3) + winners_sentence))
   examples = printed_examples(file)
   expect examples.map(example => example.title) == [
     "The real standings",
@@ -427,8 +427,8 @@ test "a save works out the playoffs, and a flip that leaves a tie for the last p
 }
 
 test "a sentence that only a flip's playoffs need is worked out in those playoffs" {
-  rules = rulebook_r + winners_sentence + "Fewest points allowed."
-  file = saved_file(results.parse(season_p), rulebook_of(rules))
+  rules = playoff_rules(3) + winners_sentence + "Fewest points allowed."
+  file = saved_file(divided_season(), rulebook_of(rules))
   example = printed_examples(file).last() else panic("there are examples")
   expect example.title == "Sentence 7 would be needed if Cats had beaten Dogs 100 to 90 in week 1"
   expect example.working.contains("Sentence 7, on Bees and Dogs\n    Separates Dogs > Bees")
@@ -452,8 +452,8 @@ test "with playoffs, the file has the model's flips and ties, and every example 
 }
 
 test "the example of the real playoffs ends with the first round" {
-  book = rulebook_of(rulebook_f(each(6, 8)) + winners_sentence)
-  file = saved_file(results.parse(season_p), book)
+  book = rulebook_of(first_round_rules(each(6, 8)) + winners_sentence)
+  file = saved_file(divided_season(), book)
   example = printed_examples(file)[1]
   expect example.title == "The real playoffs" and example.working.ends_with("""
       Eels take seed 6, and are in.
@@ -564,9 +564,9 @@ fn prose_of(file: Str) -> List<Text> {
   printed_examples(file).map(example => rendered(example.title)) + flips
 }
 
-// Returns `season_p` with this text on both sides of each team, division and week.
+// Returns the divided season with this text on both sides of each team, division and week.
 fn named_between(text: Str) -> League {
-  var season = results.parse(season_p)
+  var season = divided_season()
   season.names = season.names.map(name => "{text}{name}{text}")
   season.division_names = season.division_names.map(name => "{text}{name}{text}")
   for edit game in season.games { game.week = "{text}{game.week}{text}" }
@@ -586,7 +586,7 @@ test "whatever the teams, divisions and weeks are called, that's what a reader s
 
   // These leave ties for seeds, and for first place in a division.
   book = rulebook_of(
-    each(rulebook_r, "Most wins. The top 3 teams make the playoffs.") + winners_sentence
+    each(playoff_rules(3), "Most wins. The top 3 teams make the playoffs.") + winners_sentence
   )
   file = saved_file(season, book)
   expect prose_of(file)

@@ -1,10 +1,9 @@
 import random
 import ./helpers {
   SmallDivisions, SmallGame, by_division_record, by_fewest_allowed, circle, divided_league,
-  league_for, league_of, mid_season, rules_of, season_p,
+  divided_season, first_week, league_for, league_of, mid_season, rules_of,
 }
 import ./model
-import ./results
 
 // Writes the standings as in "A B=C D".
 fn order(games: Str, sentences: Str) -> Text { order_in(league_of(games), sentences) }
@@ -106,7 +105,7 @@ test "points head to head is one rule, and points and then head to head is two" 
 }
 
 test "a sentence may count only division games, and may need the teams to share a division" {
-  season = results.parse(season_p)
+  season = divided_season()
   expect order_in(season, by_division_record) == "Dogs Foxes Cats Ants Bees Eels"
 
   if_shared = by_division_record.replace("record.", "record, if they are all in the same division.")
@@ -114,15 +113,14 @@ test "a sentence may count only division games, and may need the teams to share 
 }
 
 test "division games are skipped if a tied team has played none, whatever the measure" {
-  week_1 = results.parse(season_p.lines()[..4].join("\n"))
   measure = each("Best division record", "Most points in division games", "Fewest division losses")
-  expect order_in(week_1, by_division_record.replace("Best division record", measure))
+  expect order_in(first_week(), by_division_record.replace("Best division record", measure))
     == "Bees=Foxes Dogs Ants=Cats Eels"
 }
 
 test "after a sentence about division games, the rulebook has to say whether to start over" {
   rules = rules_of("Most wins. Best division record. Most points.")
-  expect rank(results.parse(season_p), rules).unresolved()
+  expect rank(divided_season(), rules).unresolved()
     == [Place { teams: [0, 1, 2], gap: :restart_unstated }]
 }
 

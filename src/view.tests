@@ -3,8 +3,8 @@ import io
 import system { FakeDisk }
 import ./document
 import ./helpers {
-  by_fewest_allowed, circle, league_of, mid_season, pairing_sentence, rulebook_f, rulebook_of,
-  rulebook_r, season_p, three_turns, winners_sentence,
+  by_fewest_allowed, circle, divided_results, first_round_rules, league_of, mid_season,
+  pairing_sentence, playoff_rules, rulebook_of, three_turns, unresolved_east, winners_sentence,
 }
 import ./results
 import ./rule { Rule }
@@ -17,8 +17,6 @@ const page_down = "\x1b[6~"
 const escape = "\x1b"
 const erase_line = "\x15"
 
-const unresolved_east = "Most wins. The top 3 teams make the playoffs. {winners_sentence}"
-
 type Editor { state: App, session: ui.Session }
 
 fn Editor.new(sentences: Str, games: Str = circle) -> Editor {
@@ -29,7 +27,7 @@ fn Editor.new(sentences: Str, games: Str = circle) -> Editor {
 }
 
 // Opens a results file with divisions, on the smallest screen that has to read well.
-fn Editor.divided(sentences: Str, file: Str = season_p) -> Editor {
+fn Editor.divided(sentences: Str, file: Str = divided_results) -> Editor {
   Editor {
     state: App.new(results.parse(file), rulebook_of(sentences)),
     session: ui.Session.new((80, 24)),
@@ -160,7 +158,7 @@ test "a screen of any size can be drawn" (columns: u8, rows: u8) {
   editor.session.resize((Int(columns), Int(rows)))
   for keys in ["", "2", "3", "4", "aMost"] { _ = editor.press(keys) }
 
-  editor = Editor.divided(unresolved_east)
+  editor = Editor.divided(unresolved_east(3))
   editor.session.resize((Int(columns), Int(rows)))
   for keys in ["4", "d", "\r"] { _ = editor.press(keys) }
 }
@@ -265,7 +263,7 @@ test "saving on the way out waits too, and no key changes the rules meanwhile" {
 }
 
 test "the Playoffs page gives each team's seed, division and record, and whether it's in" {
-  var editor = Editor.divided(rulebook_r + winners_sentence)
+  var editor = Editor.divided(playoff_rules(3) + winners_sentence)
   expect editor.press("4").contains("""
     │ Seed Team Division Record Playoffs │
     │ 1 Dogs West winner 3-1 in │
@@ -288,7 +286,7 @@ test "a shared seed is marked as unresolved, with or without divisions" {
 }
 
 test "the Playoffs page names a tie for a division's first place, and gives no seeds" {
-  var editor = Editor.divided(unresolved_east)
+  var editor = Editor.divided(unresolved_east(3))
   screen = editor.press("4")
   expect screen.contains("No seeds: nothing separates Ants, Bees and Cats for first place in East.")
   expect screen.contains("- Dogs West winner 3-1 in")
@@ -298,7 +296,7 @@ test "the Playoffs page names a tie for a division's first place, and gives no s
 }
 
 test "with places for all, every team is in though there are no seeds" {
-  var editor = Editor.divided(unresolved_east.replace("3", "6"))
+  var editor = Editor.divided(unresolved_east(6))
   screen = editor.press("4")
   expect screen.contains("No seeds: nothing separates Ants, Bees and Cats for first place in East.")
   expect screen.contains("playoffs. 6 in") and screen.contains("- Bees East tied for first 2-2 in")
@@ -312,7 +310,7 @@ test "with no playoff sentence, the page shows how to write one" {
 }
 
 test "a draft, and then deleting it, names each team that it puts in or out" {
-  var editor = Editor.divided(rulebook_r)
+  var editor = Editor.divided(playoff_rules(3))
   expect editor.press("a{winners_sentence}")
     .contains("Playoffs: Ants go from in to out. Cats go from out to in.")
 
@@ -322,7 +320,7 @@ test "a draft, and then deleting it, names each team that it puts in or out" {
 }
 
 test "moving a sentence names the teams that it puts in or out, and only until the next change" {
-  var editor = Editor.divided(rulebook_r)
+  var editor = Editor.divided(playoff_rules(3))
   expect editor.press("{down}]")
     .contains("Playoffs: Bees go from in to out. Cats go from out to in.")
   expect not editor.press("]").contains("go from")
@@ -346,7 +344,7 @@ test "a change that names many teams doesn't crowd out the page" {
 }
 
 test "a sentence that only a division's race needs is shown as needed, with that working" {
-  var editor = Editor.divided(rulebook_r)
+  var editor = Editor.divided(playoff_rules(3))
   expect editor.press("").contains("3. Most points. not needed")
   _ = editor.press("{down}{down}{down}{down}a{winners_sentence}\r")
 
@@ -366,7 +364,7 @@ test "division winners do nothing without a number of places, and the editor say
 }
 
 test "a flip that makes teams undecided is marked, and Enter shows their races and seeding" {
-  var editor = Editor.divided(rulebook_r + winners_sentence)
+  var editor = Editor.divided(playoff_rules(3) + winners_sentence)
   expect editor.wait().contains("1 flip leaves a tie")
   expect editor.press("3").contains("""
     │ ! If Cats had beaten Dogs 100 to 90 in week 1 │
@@ -383,7 +381,10 @@ test "a flip that makes teams undecided is marked, and Enter shows their races a
 }
 
 test "a week that already says so is shown as it's written" {
-  var editor = Editor.divided(rulebook_r + winners_sentence, season_p.replace("\n1,", "\nWeek 1,"))
+  var editor = Editor.divided(
+    playoff_rules(3) + winners_sentence,
+    divided_results.replace("\n1,", "\nWeek 1,"),
+  )
   expect editor.wait().contains("1 flip leaves a tie")
   expect editor.press("3").contains("If Cats had beaten Dogs 100 to 90 in Week 1")
 
@@ -392,26 +393,26 @@ test "a week that already says so is shown as it's written" {
 }
 
 test "the title counts a tie that only the playoffs have" {
-  flipped = season_p.replace("Cats,90,Dogs,100", "Cats,100,Dogs,90")
-  expect not Editor.divided(rulebook_r, flipped).press("").contains("unresolved tie")
-  expect Editor.divided(rulebook_r + winners_sentence, flipped)
+  flipped = divided_results.replace("Cats,90,Dogs,100", "Cats,100,Dogs,90")
+  expect not Editor.divided(playoff_rules(3), flipped).press("").contains("unresolved tie")
+  expect Editor.divided(playoff_rules(3) + winners_sentence, flipped)
     .press("")
     .contains("1 unresolved tie")
 }
 
 test "the first round is previewed, and then shown as what its sentence does" {
-  var editor = Editor.divided(rulebook_r)
+  var editor = Editor.divided(playoff_rules(3))
   round = "│ First round │\n│ Dogs (1) have a bye │\n│ Bees (2) play Ants (3) │"
   expect editor.press("a{pairing_sentence}").contains(round)
 
   screen = editor.press("\r")
   expect screen.contains("What sentence 2 does") and screen.contains(round)
   expect screen.contains("plays the lowest. 1 bye, 1 game") and not screen.contains("Playoffs:")
-  expect Editor.divided(rulebook_f(4)).press("").contains("plays the lowest. 2 games")
+  expect Editor.divided(first_round_rules(4)).press("").contains("plays the lowest. 2 games")
 }
 
 test "with one place, the editor says that there's no first round" {
-  var editor = Editor.divided(rulebook_f(1))
+  var editor = Editor.divided(first_round_rules(1))
   screen = editor.press(down.repeat(4))
   expect screen.contains("plays the lowest. no first round")
     and screen.contains("With one place, there's no first round.")
@@ -419,23 +420,24 @@ test "with one place, the editor says that there's no first round" {
 }
 
 test "the first round's sentence does nothing without a number of places, and the editor says so" {
-  var editor = Editor.divided(rulebook_f(4))
+  var editor = Editor.divided(first_round_rules(4))
   screen = editor.press("{down.repeat(5)}d")
   expect screen.contains("plays the lowest. does nothing")
     and screen.contains("This does nothing without")
 }
 
 test "a second sentence about the first round is refused, and so is another pairing" {
-  var editor = Editor.divided(rulebook_f(4))
+  var editor = Editor.divided(first_round_rules(4))
   (sentence, problem) = each(
     (pairing_sentence, "Another sentence already says who plays whom in the first round."),
     ("The highest seed plays the second lowest.", `Expected "the lowest", not "second".`),
   )
-  expect editor.press("a{sentence}\r").contains(problem) and editor.sentences() == rulebook_f(4)
+  expect editor.press("a{sentence}\r").contains(problem)
+    and editor.sentences() == first_round_rules(4)
 }
 
 test "Enter on a team gives its game, unless it's out" {
-  var editor = Editor.divided(rulebook_f(4))
+  var editor = Editor.divided(first_round_rules(4))
   var screen = editor.press("4{down.repeat(3)}\r")
   expect screen.contains("Why Cats are in") and screen.contains("Dogs (1) play Cats (4)")
   expect not screen.contains("Bees (2)")

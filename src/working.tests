@@ -1,9 +1,11 @@
-import ./helpers { pairing_sentence, rulebook_f, rulebook_r, rules_of, season_p, winners_sentence }
-import ./results
+import ./helpers {
+  divided_season, first_round_rules, pairing_sentence, playoff_rules, rules_of, unresolved_east,
+  winners_sentence,
+}
 
-// Returns what Enter shows for this team of season P.
+// Returns what Enter shows for this team of the divided season.
 fn explained(sentences: Str, name: Str) -> Text {
-  season = results.parse(season_p)
+  season = divided_season()
   rules = rules_of(sentences)
   playoffs = playoffs.decide(season, rules) else panic("a sentence gives the places")
   team = season.names.find(name) else panic("it's in the league")
@@ -13,7 +15,7 @@ fn explained(sentences: Str, name: Str) -> Text {
 }
 
 test "a team is followed through its division's race and the seeding" {
-  expect explained(rulebook_r + winners_sentence, "Cats") == """
+  expect explained(playoff_rules(3) + winners_sentence, "Cats") == """
     Division race: East
       Sentence 1, on Ants, Bees and Cats
         Separates nobody.
@@ -59,21 +61,21 @@ test "a team that shares a seed is explained with those that share it" {
 }
 
 test "a race that's unresolved is shown to every team that it holds up" {
-  sentences = "Most wins. The top 3 teams make the playoffs. {winners_sentence}"
   no_seeds = "  No seeds: nothing separates Ants, Bees and Cats for first place in East.\n"
-  dogs = explained(sentences, "Dogs")
+  dogs = explained(unresolved_east(3), "Dogs")
   expect dogs.contains("Result: Ants = Bees = Cats") and dogs.contains("Dogs win the division.")
   expect dogs.ends_with("{no_seeds}  Dogs are in, as every division's winner has a place.")
-  expect explained(sentences.replace("3", "1"), "Dogs")
+  expect explained(unresolved_east(1), "Dogs")
     .ends_with("{no_seeds}  Dogs are undecided, as there are fewer places than divisions.")
-  expect explained(sentences, "Eels").ends_with("{no_seeds}  Eels are undecided.")
-  expect explained(sentences, "Bees").ends_with("{no_seeds}  Ants, Bees and Cats are undecided.")
-  expect explained(sentences.replace("3", "6"), "Bees")
+  expect explained(unresolved_east(3), "Eels").ends_with("{no_seeds}  Eels are undecided.")
+  expect explained(unresolved_east(3), "Bees")
+    .ends_with("{no_seeds}  Ants, Bees and Cats are undecided.")
+  expect explained(unresolved_east(6), "Bees")
     .ends_with("{no_seeds}  Ants, Bees and Cats are in, as every team has a place.")
 }
 
 test "a team's game or bye comes above the working that it has without that sentence" {
-  sentences = rulebook_r.replace("3", "5")
+  sentences = playoff_rules(5)
   (team, line) = each(
     ("Dogs", "Dogs (1) have a bye"),
     ("Ants", "Ants (3) have a bye"),
@@ -85,7 +87,7 @@ test "a team's game or bye comes above the working that it has without that sent
 }
 
 test "a team that's out has no game or bye" {
-  sentences = rulebook_r.replace("3", each("1", "3", "4"))
+  sentences = playoff_rules(each(1, 3, 4))
   expect explained(sentences + pairing_sentence, "Foxes") == explained(sentences, "Foxes")
 }
 
@@ -115,9 +117,10 @@ test "a team is only told of a tie if its own game depends on it" {
 }
 
 test "with no seeds or one place, a team is told why it has no game or bye" {
-  sentences = "Most wins. The top 6 teams make the playoffs. {winners_sentence} {pairing_sentence}"
+  sentences = "{unresolved_east(6)} {pairing_sentence}"
   expect explained(sentences, "Dogs").starts_with(
     "First round\n  No seeds: nothing separates Ants, Bees and Cats for first place in East.\n\n"
   )
-  expect explained(rulebook_f(1), "Dogs").starts_with("With one place, there's no first round.\n\n")
+  expect explained(first_round_rules(1), "Dogs")
+    .starts_with("With one place, there's no first round.\n\n")
 }
