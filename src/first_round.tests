@@ -1,20 +1,14 @@
-import random
 import ./helpers {
-  SmallBerths, SmallDivisions, SmallGame, divided_league, divided_season, league_of, playoff_rules,
-  rules_of, unresolved_east, winners_sentence, with_playoffs,
+  PlayoffLeague, decided, divided_season, league_of, playoff_rules, rules_of, unresolved_east,
+  winners_sentence,
 }
 import ./league { League }
 import ./model
-import ./rule { Rule }
-
-fn drawn_for(season: League, rules: [Rule]) -> Round {
-  draw(playoffs.decide(season, rules) else panic("a sentence gives the places"))
-}
 
 // Writes the divided season's round as in "1 Dogs, 2 Bees v 3 ?".
 fn written(sentences: Str) -> Text {
   season = divided_season()
-  round = drawn_for(season, rules_of(sentences))
+  round = draw(decided(season, rules_of(sentences)))
   byes = round.byes.map(bye => slot_words(season, bye))
   games =
     round.games.map(game => "{slot_words(season, game.higher)} v {slot_words(season, game.lower)}")
@@ -53,21 +47,16 @@ test "a place that the rules give to no single team has its game or bye, and no 
 test "every place has one game or one bye, and the next round needs no byes" {
   season = league_of(List.filled_by(35, game => "H{game} {game + 35} A{game} {game}").join(","))
   for places in 2..=70 {
-    round = drawn_for(season, rules_of("Most points.") + [:playoffs(places)])
+    round = draw(decided(season, rules_of("Most points.") + [:playoffs(places)]))
     expect round.slots().map(place => place.seed).sorted() == List.filled_by(places, at => at + 1)
     expect (round.byes.size + round.games.size).is_power_of_two() and round.games.size > 0
   }
 }
 
-test "the round is the plain model's, and only has teams that are in" (
-  games: List<SmallGame>,
-  divisions: SmallDivisions,
-  drawn: List<Rule>,
-  berths: SmallBerths,
-) {
-  season = divided_league(games, divisions)
-  rules = with_playoffs(drawn, berths, winners_first: each(false, true))
-  round = drawn_for(season, rules)
+test "the round is the plain model's, and only has teams that are in" (drawn: PlayoffLeague) {
+  season = drawn.season()
+  rules = drawn.rules(winners_first: each(false, true))
+  round = draw(decided(season, rules))
   expected = model.playoffs_of(season, rules)
   expect model.first_round(expected) == model.Round {
     byes: round.byes.map(bye => bye.seed),
@@ -82,14 +71,11 @@ test "the round is the plain model's, and only has teams that are in" (
 }
 
 test "a team is given the bye or game of each place that it might have, and no other" (
-  games: List<SmallGame>,
-  divisions: SmallDivisions,
-  drawn: List<Rule>,
-  berths: SmallBerths,
+  drawn: PlayoffLeague,
 ) {
-  season = divided_league(games, divisions)
-  rules = with_playoffs(drawn, berths, winners_first: each(false, true))
-  playoffs = playoffs.decide(season, rules) else panic("a sentence gives the places")
+  season = drawn.season()
+  rules = drawn.rules(winners_first: each(false, true))
+  playoffs = decided(season, rules)
   round = draw(playoffs)
   for entry in playoffs.entries {
     places = season.everyone()
@@ -104,18 +90,15 @@ test "a team is given the bye or game of each place that it might have, and no o
 }
 
 test "shuffling the file and renaming the teams and divisions changes nobody's opponent" (
-  games: List<SmallGame>,
-  divisions: SmallDivisions,
-  drawn: List<Rule>,
-  berths: SmallBerths,
+  drawn: PlayoffLeague,
   seed: u64,
 ) {
-  season = divided_league(games, divisions)
-  var rng = random.new(seed), renamed = divided_league(games, divisions, "FEDCBA", "ZXY")
-  rng.shuffle(edit renamed.games)
-  rules = with_playoffs(drawn, berths, winners_first: each(false, true))
-  expect drawn_for(renamed, rules).slots() == drawn_for(season, rules).slots().map(place => Slot {
-    ..place,
-    team: place.team.map(team => Team(season.names.size - 1 - team)),
-  })
+  season = drawn.season()
+  renamed = drawn.renamed_season(seed)
+  rules = drawn.rules(winners_first: each(false, true))
+  expect draw(decided(renamed, rules)).slots()
+    == draw(decided(season, rules)).slots().map(place => Slot {
+      ..place,
+      team: place.team.map(team => Team(season.names.size - 1 - team)),
+    })
 }

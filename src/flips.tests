@@ -1,6 +1,6 @@
 import ./helpers {
-  SmallBerths, SmallDivisions, SmallGame, divided_league, divided_season, league_for, league_of,
-  playoff_rules, rules_of, small_league, unresolved_east, winners_sentence, with_playoffs,
+  PlayoffLeague, SmallDivisions, SmallGame, divided_season, league_for, league_of, playoff_rules,
+  rules_of, small_league, unresolved_east, winners_sentence,
 }
 import ./model
 import ./results
@@ -60,26 +60,17 @@ fn expect_the_models_flips(season: League, rules: [Rule], batch: u8) {
       .count(flip => not model.newly_undecided(season, rules, flip).is_empty())
 }
 
-test "the search finds the same playoff ties as the model" (
-  games: List<SmallGame>,
-  divisions: SmallDivisions,
-  drawn: List<Rule>,
-  berths: SmallBerths,
-  batch: u8,
-) {
-  rules = with_playoffs(rules_of("Most wins.") + drawn, berths, winners_first: each(false, true))
-  expect_the_models_flips(divided_league(games.first_items(12), divisions), rules, batch)
+test "the search finds the same playoff ties as the model" (drawn: PlayoffLeague, batch: u8) {
+  rules = drawn.rules(winners_first: each(false, true), opening: "Most wins.")
+  expect_the_models_flips(drawn.short_season(), rules, batch)
 }
 
 test "the sentence about the first round changes no standing, seed, status or listed flip" (
-  games: List<SmallGame>,
-  divisions: SmallDivisions,
-  drawn: List<Rule>,
-  berths: SmallBerths,
+  drawn: PlayoffLeague,
   position: u8,
 ) {
-  season = divided_league(games.first_items(12), divisions)
-  rules = with_playoffs(drawn, berths, winners_first: each(false, true))
+  season = drawn.short_season()
+  rules = drawn.rules(winners_first: each(false, true))
   at = position % (rules.size + 1)
   paired = rules[..at] + [Rule.highest_plays_lowest] + rules[at..]
   expect standings.rank(season, paired).places == standings.rank(season, rules).places

@@ -1,9 +1,11 @@
 // Short ways to write a league and a rulebook in a test.
+import random
 import ./effect
 import ./explain { Line }
 import ./explain_playoffs
 import ./league { League }
 import ./outcome { Outcome }
+import ./playoffs { Playoffs }
 import ./results
 import ./rule { Rule }
 import ./rulebook { Rulebook, Sentence }
@@ -158,14 +160,41 @@ pub fn league_for(rules: [Rule], games: [SmallGame], divisions: SmallDivisions) 
   }
 }
 
-pub type SmallBerths = Int where 1 <= it <= 7
+type SmallBerths = Int where 1 <= it <= 7
 
-// Gives the rules these playoff sentences in place of any that they have.
-pub fn with_playoffs(rules: [Rule], berths: SmallBerths, winners_first: Bool) -> List<Rule> {
-  var book = rules.filter(meaning => meaning is :compare(_) | :restart(_))
-  book.insert(book.size / 2, :playoffs(berths))
+// All that a test of the playoffs draws.
+pub data PlayoffLeague {
+  games: List<SmallGame>,
+  divisions: SmallDivisions,
+  sentences: List<Rule>,
+  berths: SmallBerths,
+}
+
+pub fn PlayoffLeague.season(self) -> League { divided_league(@games, @divisions) }
+
+// This is for tests that flip every game.
+pub fn PlayoffLeague.short_season(self) -> League {
+  divided_league(@games.first_items(12), @divisions)
+}
+
+// Its games are in another order, and its teams are numbered from the other end.
+pub fn PlayoffLeague.renamed_season(self, seed: u64) -> League {
+  var rng = random.new(seed), renamed = divided_league(@games, @divisions, "FEDCBA", "ZXY")
+  rng.shuffle(edit renamed.games)
+  renamed
+}
+
+// Returns `opening` and the drawn sentences, with these playoff sentences in place of any others.
+pub fn PlayoffLeague.rules(self, winners_first: Bool, opening: Str = "") -> List<Rule> {
+  var book =
+    (rules_of(opening) + @sentences).filter(meaning => meaning is :compare(_) | :restart(_))
+  book.insert(book.size / 2, :playoffs(@berths))
   if winners_first { book.insert(book.size / 3, :winners_first) }
   book
+}
+
+pub fn decided(season: League, rules: [Rule]) -> Playoffs {
+  playoffs.decide(season, rules) else panic("a sentence gives the places")
 }
 
 // Returns each working that the editor can show of the standings or the playoffs. That of the whole

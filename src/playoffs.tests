@@ -1,14 +1,8 @@
-import random
 import ./helpers {
-  SmallBerths, SmallDivisions, SmallGame, by_division_record, divided_league, divided_season,
-  first_week, league_of, playoff_rules, rules_of, unresolved_east, usual_tiebreaks,
-  winners_sentence, with_playoffs,
+  PlayoffLeague, by_division_record, decided, divided_season, first_week, league_of, playoff_rules,
+  rules_of, unresolved_east, usual_tiebreaks, winners_sentence,
 }
 import ./model
-
-fn decided(season: League, rules: [Rule]) -> Playoffs {
-  decide(season, rules) else panic("a sentence gives the places")
-}
 
 // Writes each team as in "2= Ants undecided", with a star if it won its division.
 fn lines(sentences: Str, season: League = divided_season()) -> Text {
@@ -75,19 +69,14 @@ test "a team that's alone in its division wins it" {
   expect lines(playoff_rules(3) + winners_sentence, season) == "1 B* in, 2 A* in"
 }
 
-test "every team has the seed and the status that the plain model gives it" (
-  games: List<SmallGame>,
-  divisions: SmallDivisions,
-  drawn: List<Rule>,
-  berths: SmallBerths,
-) {
-  season = divided_league(games, divisions)
-  rules = with_playoffs(drawn, berths, winners_first: each(false, true))
+test "every team has the seed and the status that the plain model gives it" (drawn: PlayoffLeague) {
+  season = drawn.season()
+  rules = drawn.rules(winners_first: each(false, true))
   playoffs = decided(season, rules)
   expected = model.playoffs_of(season, rules)
   expect playoffs.entries.map(entry => entry.team).sorted() == season.everyone()
   expect playoffs.winners == expected.winners
-  expect playoffs.entries.count(entry => entry.status is :qualified) <= berths
+  expect playoffs.entries.count(entry => entry.status is :qualified) <= drawn.berths
   for entry in playoffs.entries {
     seed = expected.seeds[entry.team]
     expect entry.seed == seed and entry.status.word == expected.statuses[entry.team]
@@ -97,16 +86,12 @@ test "every team has the seed and the status that the plain model gives it" (
 }
 
 test "shuffling the file and renaming the teams and divisions changes nobody's playoffs" (
-  games: List<SmallGame>,
-  divisions: SmallDivisions,
-  drawn: List<Rule>,
-  berths: SmallBerths,
+  drawn: PlayoffLeague,
   seed: u64,
 ) {
-  season = divided_league(games, divisions)
-  var rng = random.new(seed), renamed = divided_league(games, divisions, "FEDCBA", "ZXY")
-  rng.shuffle(edit renamed.games)
-  rules = with_playoffs(drawn, berths, winners_first: true)
+  season = drawn.season()
+  renamed = drawn.renamed_season(seed)
+  rules = drawn.rules(winners_first: true)
   after = decided(renamed, rules).entries
   for entry in decided(season, rules).entries {
     expect after.has(Entry { ..entry, team: season.names.size - 1 - entry.team })

@@ -2,9 +2,9 @@
 import io
 import system { FakeDisk }
 import ./helpers {
-  SmallBerths, SmallDivisions, SmallGame, all_workings, by_fewest_allowed, circle, divided_league,
-  divided_season, first_round_rules, league_for, league_of, mid_season, pairing_sentence,
-  playoff_rules, rulebook_from, rulebook_of, rules_of, three_turns, winners_sentence, with_playoffs,
+  PlayoffLeague, SmallDivisions, SmallGame, all_workings, by_fewest_allowed, circle, divided_season,
+  first_round_rules, league_for, league_of, mid_season, pairing_sentence, playoff_rules,
+  rulebook_from, rulebook_of, rules_of, three_turns, winners_sentence,
 }
 import ./league { Game, League, Team }
 import ./model
@@ -436,14 +436,11 @@ test "a sentence that only a flip's playoffs need is worked out in those playoff
 }
 
 test "with playoffs, the file has the model's flips and ties, and every example reproduces" (
-  games: List<SmallGame>,
-  divisions: SmallDivisions,
-  drawn: List<Rule>,
-  berths: SmallBerths,
+  drawn: PlayoffLeague,
 ) {
-  rules = with_playoffs(rules_of("Most wins.") + drawn, berths, winners_first: each(false, true))
+  rules = drawn.rules(winners_first: each(false, true), opening: "Most wins.")
   book = rulebook_from(rules)
-  season = divided_league(games.first_items(12), divisions)
+  season = drawn.short_season()
   file = saved_file(season, book)
   expect printed_examples(file)[1].title == "The real playoffs"
   expect results.parse(printed_examples(file)[1].results) == season
@@ -468,21 +465,21 @@ test "the example of the real playoffs ends with the first round" {
   expect_examples_to_reproduce(file)
 }
 
-test "the first round reproduces, and changes no other example and no flip" (
-  games: List<SmallGame>,
-  divisions: SmallDivisions,
-  drawn: List<Rule>,
-  berths: SmallBerths,
-) {
-  rules = with_playoffs(rules_of("Most wins.") + drawn, berths, winners_first: each(false, true))
-  season = divided_league(games.first_items(12), divisions)
+test "the first round reproduces, and changes no other example and no flip" (drawn: PlayoffLeague) {
+  rules = drawn.rules(winners_first: each(false, true), opening: "Most wins.")
+  season = drawn.short_season()
   plain = saved_file(season, rulebook_from(rules))
   paired = saved_file(season, rulebook_from(rules + rules_of(pairing_sentence)))
   expect listed_flips(paired) == listed_flips(plain)
   expect_examples_to_reproduce(paired)
 
   var examples = printed_examples(paired)
-  start = if berths == 1 { "With one place, there's no first round." } else { "First round\n" }
+  start = if drawn.berths == 1 {
+    "With one place, there's no first round."
+  } else {
+    "First round\n"
+  }
+
   (before, round) = examples[1].working.cut_text("\n\n{start}")
   expect round is not none
   examples[1].working = "{before}"

@@ -1,13 +1,13 @@
 import ./helpers {
-  divided_season, first_round_rules, pairing_sentence, playoff_rules, rules_of, unresolved_east,
-  winners_sentence,
+  decided, divided_season, first_round_rules, pairing_sentence, playoff_rules, rules_of,
+  unresolved_east, winners_sentence,
 }
 
 // Returns what Enter shows for this team of the divided season.
 fn explained(sentences: Str, name: Str) -> Text {
   season = divided_season()
   rules = rules_of(sentences)
-  playoffs = playoffs.decide(season, rules) else panic("a sentence gives the places")
+  playoffs = decided(season, rules)
   team = season.names.find(name) else panic("it's in the league")
   entry =
     playoffs.entries.first_where(other => other.team == team) else panic("every team is listed")
