@@ -8,6 +8,7 @@ import ./helpers {
 }
 import ./results
 import ./rule { Rule }
+import ./rulebook { Rulebook }
 
 with Fs, Disk, FileInfo, FileControl = FakeDisk.new()
 
@@ -19,19 +20,18 @@ const erase_line = "\x15"
 
 type Editor { state: App, session: ui.Session }
 
-fn Editor.new(sentences: Str, games: Str = circle) -> Editor {
-  Editor {
-    state: App.new(league_of(games), rulebook_of(sentences)),
-    session: ui.Session.new((80, 30)),
-  }
+// Every editor opens on the smallest screen that has to read well. A test that needs more resizes
+// it.
+fn Editor.open(take season: League, take book: Rulebook) -> Editor {
+  Editor { state: App.new(season, book), session: ui.Session.new((80, 24)) }
 }
 
-// Opens a results file with divisions, on the smallest screen that has to read well.
+fn Editor.new(sentences: Str, games: Str = circle) -> Editor {
+  Editor.open(league_of(games), rulebook_of(sentences))
+}
+
 fn Editor.divided(sentences: Str, file: Str = divided_results) -> Editor {
-  Editor {
-    state: App.new(results.parse(file), rulebook_of(sentences)),
-    session: ui.Session.new((80, 24)),
-  }
+  Editor.open(results.parse(file), rulebook_of(sentences))
 }
 
 // Types the keys, and returns the screen's text with each run of spaces as one.
@@ -453,10 +453,7 @@ const sample_rules: [u8] = embed "../sample/rules.md"
 
 fn Editor.sample(more_rows: Str = "") -> Editor {
   book = document.parse(sample_rules.utf8_lossy()).rulebook
-  Editor {
-    state: App.new(results.parse(sample_results.utf8_lossy() + more_rows), book),
-    session: ui.Session.new((80, 24)),
-  }
+  Editor.open(results.parse(sample_results.utf8_lossy() + more_rows), book)
 }
 
 test "a repeated row is another game" {
