@@ -32,6 +32,9 @@ These are the ones that neither SPEC.md nor README.md gives.
   says whether to start over, the teams left level are unresolved once any sentence so far has a
   condition or counts only some games, even one that was skipped. Until then, they go on to the
   next.
+- One game against any of the other tied teams, even a draw, is enough to be compared head to head.
+  Division games are each team's games against its own division, whoever it's tied with. In a race
+  or the seeding, "all games" is still the whole season.
 - The working gives a failed condition as the reason for a skip. Otherwise it names the first team,
   by name, that has played none of the games that count.
 - A percentage is shown cut to one decimal, as in 66.6%, but is compared in full.
@@ -40,18 +43,26 @@ These are the ones that neither SPEC.md nor README.md gives.
 - "Points" means points scored. "Best" means the most, or the fewest losses. For points allowed, a
   sentence has to say most or fewest.
 - "Division" alone only comes before what's compared, since "most points against the division" could
-  be misread as points allowed.
-- A refusal names its word in lower case, without apostrophes, and a semicolon counts as a word. The
-  punctuation before a word counts against it, so "Most wins, in the playoffs" is refused at "in",
-  for its comma.
-- A number of places is refused if it has a sign or other punctuation, or is too large to hold,
-  which is over 9 quintillion.
+  be misread as points allowed. "Most points against each other" has to say which points.
+- Each rule is one sentence, with no full stop inside it. Its only semicolon comes before what
+  happens next, and is needed there after a condition.
+- A comma among the words that say what's compared and which games count is refused, since "Most
+  points, head to head" could be one rule or two. A no-break space is a space.
+- A sentence that mentions divisions is refused if the results give none.
+- A refusal for wording names the first word that no accepted sentence could have there, or says
+  that the sentence ends too soon. The word is in lower case, without apostrophes, and a semicolon
+  counts as one. "Most wins, in the playoffs" is refused at "in", for the comma before it.
+- A number of places is refused if it has a sign or other punctuation.
 
 ### Playoffs and flips
+- The first round lists the byes and then the games, as what its sentence does and at the end of the
+  saved example of the real playoffs. A line above them names the teams tied for any of its places.
 - Enter on a team gives its game or bye above the working. If it shares a seed, that's each one that
   it might have, and with no seeds there's only the reason. A flip's working has no first round.
-- A sentence is needed if it separates any teams in a division's race, even below its first place.
-- Adding, editing or undoing also names the teams whose in, out or undecided it changes.
+- A sentence that only a division's race or the seeding needs has "playoffs" beside it, even if it
+  only separates teams below a race's first place.
+- A draft's preview, and every change to the rules or undo, names each team whose in, out or
+  undecided it changes.
 - A flip swaps a game's two scores. A draw has two flips, in which one side or the other scores one
   more point.
 - A tie that the real results have isn't new at another playoff seed. But a flip that makes a team
@@ -65,8 +76,11 @@ These are the ones that neither SPEC.md nor README.md gives.
 - A save asks before replacing rules that someone else changed.
 - The list of rules ends at the first line that starts with #, or at the examples. A save puts the
   examples just below it, wherever they were. One of their markers without its partner is refused.
-- Below the list, a line is numbered if it starts like "2.", "2)" or "2.1.", but not like "2.5",
-  even in a code fence. A line of code, or one like "#1 seed", isn't a heading that lets it stay.
+- A numbered line is stranded if it's below the list but before the next heading with one or two #s.
+  The examples' own lines and headings don't count, and nor does a heading in code or "#1 seed". A
+  line is numbered if it starts like "2.", "2)" or "2.1.", but not like "2.5".
+- A stranded line, or a second "## Rules", is refused even in a code fence, and even if it was only
+  added while the editor was open.
 - In the saved titles and list of flips, a backslash goes before any punctuation that Markdown could
   act on or restyle, quotes included, so that names read exactly as the results give them.
 - Rules that aren't saved when the editor ends are printed on the terminal.
@@ -74,9 +88,10 @@ These are the ones that neither SPEC.md nor README.md gives.
 ### The results file
 - It may be separated by commas, semicolons, tabs or bars, and its header decides which. Blank rows
   are passed over.
-- It's refused if it spells a team in two ways (Owls and OWLS), has a team play itself, has a game
-  with no score, or has scores that add up to over 100 trillion, counting the point that a flip
-  would add to each draw.
+- It's refused if it spells a team or a division in two ways (Owls and OWLS), has a team play
+  itself, has a game with no score, puts a team in two divisions or gives only some teams one.
+- The limit on the scores' total counts the point that a flip would add to each draw.
+- A week is only a label. It's shown after the word "week", unless it begins with that, in any case.
 - Two names are spellings of one team, or of one division, if they differ only in case, in the kind
   or number of spaces between words, in straight or curly quotes, or in invisible characters.
 - It may have just one of the division columns. If they're blank, it gives no divisions.

@@ -1,41 +1,41 @@
 # League Tiebreak Writer
 
-A full-screen editor for a fantasy league's tiebreak rules. You type the rules as simple sentences,
-and it shows which teams each one separates in your real results, who makes the playoffs and who
-plays whom in the first round. It flips every result in turn to find ties that the rules wouldn't
-settle, and saves the rules as Markdown with worked examples.
+This is a full-screen editor for a fantasy league's tiebreak rules. You type the rules as simple
+sentences, and it shows which teams each one separates in your real results, who makes the playoffs
+and who plays whom in the first round. It flips every result in turn to find ties that the rules
+wouldn't settle, and saves the rules as Markdown with worked examples.
+
+To try it on the sample league, run this in a terminal:
 
     stet build
     cp sample/rules.md tmp/rules.md
     tmp/main sample/results.csv tmp/rules.md
 
-Select the sample's last sentence to see its first round. Press 4 for its playoffs, and 3 for the
-two flips that its rules can't settle. If the rulebook doesn't exist yet, saving creates it.
+Press 2 for the standings, 3 for the two flips that its rules can't settle, and 4 for the playoffs.
+Press s to save, and q to quit. For your own league, name your results and a rulebook. If the
+rulebook doesn't exist yet, saving creates it.
 
 | Key | What it does |
 |-|-|
-| a, e, d | Add a sentence below the selected one, edit it or delete it. A draft is previewed as you type |
-| Page Up, Page Down | Scroll a draft's preview |
+| a, e, d | Add a sentence below the selected one, edit it or delete it |
+| Page Up, Page Down | Scroll the preview of a sentence that you're typing |
 | [, ], u | Move the sentence up or down, or undo |
 | 1, 2, 3, 4 or ←, → | Show what the sentence does, the standings, the flips or the playoffs |
 | ↑, ↓, Tab | Select or scroll, and go to the other pane |
-| Enter | Explain the selected team or flip, step by step |
+| Enter | Show the working for the selected team or flip, step by step |
 | s, q | Save, or quit |
 
 ## Results
-A CSV file with a row for each game that's been played. `week` and the divisions are optional, other
-columns are ignored, and a score may have up to four decimals.
+The results are a CSV file with a row for each game that's been played. The week and the divisions
+are optional, a team's division need only be on one of its rows, and other columns are ignored.
 
     week,home,home_points,away,away_points,home_division,away_division
     1,Otters,97,Ravens,127.5,West,East
     2,Ravens,102,Otters,101,,
 
-A team's division need only be on one of its rows. A file is refused if it puts a team in two
-divisions, gives only some teams one, or spells a division in two ways. A week is only a label, and
-is shown after the word "week" unless it already begins with that, in any case.
-
 ## Sentences
-They're tried from the top, and the first is tried on the whole league.
+Sentences are tried from the top, and the first is tried on the whole league. One that isn't
+understood in full is refused, with the reason.
 
     Most wins.
     Best record in games between the tied teams, if they have all played each other.
@@ -44,171 +44,93 @@ They're tried from the top, and the first is tried on the whole league.
     Fewest points allowed; when a team drops out, carry on.
     When a team drops out, start over.
 
-- **What's compared:** most, fewest, highest, lowest or best, and then wins, losses, record (win
-  percentage, with a draw as half a win), points, points allowed or point difference.
-- **Which games:** all of them, unless it says "in games between the tied teams" or "head to head".
-  "Best division record" or "most points in division games" counts only each team's games against
-  its own division, with any measure.
-- **When:** always, unless it says "if only two teams are tied", "if three or more teams are tied",
+- A sentence begins with most, fewest, highest, lowest or best. It compares wins, losses, record
+  (win percentage, with a draw as half a win), points, points allowed or point difference.
+- It counts all games, unless it says "in games between the tied teams", "head to head" or "in
+  division games". Then it's skipped if any team that's still tied has played no such game.
+- It always applies, unless it says "if only two teams are tied", "if three or more teams are tied",
   "if they have all played each other", "if they have all played each other equally often" or "if
   they are all in the same division".
-- **What next:** "when a team drops out, start over", "when a team drops out, carry on" or "place
-  only the leaders, and start over with the rest". As a sentence of its own, that covers the whole
-  rulebook. At the end of a sentence, it covers that one, and needs a semicolon before it if it
-  follows a condition.
-
-A sentence about games between the tied teams is skipped if any team that's still tied has played
-none of the others, whatever it compares. The same teams go on to the next sentence, and the working
-names such a team. One game against any of the others is enough, even a draw. To demand that every
-pair has met, add "if they have all played each other".
-
-A sentence about division games is likewise skipped if a tied team has played none, so it depends on
-who is tied. Any sentence that mentions divisions is refused if the results give none.
-
-Each rule is one sentence, with no full stop inside it and no other semicolon. A comma among the
-words that say what's compared and which games count is refused, since "Most points, head to head"
-could be one rule or two. Remove the comma, or write two sentences.
-
-A refusal for wording names the first word that no accepted sentence could have there, or says that
-the sentence ends too soon. "Most points against each other" is refused, so write "points scored" or
-"points allowed" there. A no-break space counts as a space.
-
-To reproduce a saved example, copy its CSV block to a file, and open that with the rulebook.
-
-## The rulebook's file
-The rules are the numbered list under "## Rules". A save rewrites that list and the worked examples,
-and keeps the rest of your text. A file that's refused is never changed, even if it only became so
-while the editor was open.
-
-- Keep one rulebook in a file. It's refused if it has more than one "## Rules" heading, even in a
-  code fence, or more than one set of worked examples.
-- Keep the rules in one list, which a subheading or the worked examples would end. A file is refused
-  if it has a numbered line after that, but before the next heading with one or two #s. The worked
-  examples' own lines and headings don't count. Move the line into the list, or under a "##"
-  heading.
+- To say what happens to the teams that are left level, write "when a team drops out, start over",
+  "when a team drops out, carry on" or "place only the leaders, and start over with the rest". As a
+  sentence of its own, that covers the whole rulebook. At the end of a sentence, it covers that one.
 
 ## Playoffs
-A rulebook may have one of each of these, in any position. None changes the standings.
+A rulebook may have one of each of these sentences, in any position. The other two do nothing
+without the first.
 
     The top 6 teams make the playoffs.
     Division winners take the top seeds.
     The highest seed plays the lowest.
 
-The number is 1 or more, in digits or in words up to sixteen, and may exceed the number of teams.
-Alone, the first sentence seeds the teams as the standings place them. The others do nothing
-without it.
+Alone, the first seeds the teams as the standings place them. With the second, each division is
+ranked as if just its teams were tied, and its first team wins it. The winners are ranked among
+themselves and take the top seeds. All the other teams are ranked together, and follow.
 
-With the second too, each division is ranked apart, from the first sentence, as if just its teams
-were tied, and its first team wins it. The winners are ranked among themselves in the same way, and
-take the top seeds. All the other teams are ranked together, and follow. "All games" is still the
-whole season.
+Teams that the rules leave level share a seed. If there are places for only some of them, they're
+all undecided. If a division's first place is unresolved, there are no seeds and nobody is out. All
+the teams are then in if there are places for all. Otherwise the other divisions' winners are in if
+there are at least as many places as divisions, and every other team is undecided.
 
-- Teams that the rules leave level share a seed, which is marked as unresolved. If there are places
-  for only some of them, they're all undecided.
-- If a division's first place is unresolved, no seeds are given. If there are places for all the
-  league's teams, they're all in. Otherwise the other divisions' winners are in if there are at
-  least as many places as divisions, and every other team is undecided.
+The third sentence makes a first round, counting no more places than the league has teams. The top
+seeds have as many byes as the places fall short of a power of two, so six places give two byes. Of
+the rest, the highest plays the lowest, and so on. With one place there's no first round. A place
+whose seed is shared, or that has no seed, keeps its game or bye but is given to no team.
 
-As you type a sentence, and after you move or delete one, the editor names each team whose in, out
-or undecided changes. A sentence that only a division's race or the seeding needs has "playoffs"
-beside it.
+A flip is listed if it leaves a new tie in the standings, for a division's first place or for a seed
+within the playoffs. Those that make a team newly undecided come first, and are marked by ! on the
+screen and in bold when saved.
 
-A flip is also listed if it leaves a new tie for a division's first place or for a seed within the
-playoffs. Those that make a team newly undecided come first, and are marked by ! on the screen and
-in bold when saved. A save also works out the playoffs.
+## The rulebook's file
+The rules are the numbered list under "## Rules". A save rewrites that list and the worked examples,
+and keeps the rest of your text. To reproduce an example, copy its CSV block to a file, and open
+that with the rulebook.
 
-## The first round
-"The highest seed plays the lowest." makes a first round from the playoff places, counting no more
-places than the league has teams. It changes no seed or flip, and puts no team in or out.
+## Limits
+- Results are read once, at the start, and taken as given. A repeated row is another game, a
+  misspelled team or "BYE" is another team, and 0-0 is a draw. Two stray ditto marks can swallow a
+  row.
+- A score may have up to four decimals, and all the scores may add up to 100 trillion.
+- The number of playoff places is 1 or more, in words up to sixteen or in digits up to about 9
+  quintillion. It may exceed the number of teams.
+- A file holds one rulebook, with its rules in one list. It's refused if it has a second "## Rules"
+  heading or a second set of worked examples, or a numbered line that's stranded below the list.
+  Move that line into the list, or under a "##" heading.
+- Rules go by the order of their lines, and not by their numbers. A save drops notes typed among the
+  examples, and writes LF line ends.
+- Only flips are tried, and not corrected scores. A flip isn't listed just for leaving a tie that
+  the real results have.
+- Flipping 2,430 games takes about 0.2 s. The time grows with the square of the games, up to about a
+  minute for 10,000 among 2,000 teams, and playoffs make it two or three times as long. You can edit
+  during the search, but a save waits for it, and Esc calls the save off.
+- Placing only the leaders can make a save wait a minute or more with a few hundred teams.
 
-- If their number isn't a power of two, the top seeds have byes: as many as it falls short of the
-  next power of two. So six places give two byes.
-- Of the rest, the highest seed plays the lowest, the next highest plays the next lowest, and so on.
-- With one place there's no first round.
-
-The byes and then the games are listed as what the sentence does, and at the end of the saved
-example of the real playoffs. On the Playoffs page, Enter on a team also gives its own.
-
-    Dogs (1) have a bye
-    Cats (2) have a bye
-    Bees (3) play Eels (6)
-    Ants (4) play Foxes (5)
-
-If a seed is shared, or there are no seeds, those places keep their games and byes but are given to
-no team, as in "Dogs (1) play seed 4 (unresolved)". A line above the list names the tied teams.
-
-## What's proved, and what's tested
+## What's proved, and what's only tested
 The proofs hold for any games and rules, once those have been read, and are about the answers that
-the editor works out. Reading the files, and showing or saving those answers, is only tested. No
-proof rules out a crash.
-
-"The working" is the explanation that Enter shows, and each of its steps tries one sentence on one
-tie. A sentence "depends on who is tied" if it has a condition, or counts only some games.
-
-Proved of the standings:
-- Every team has exactly one place, which is where the rulebook puts it. Sentences are tried in
-  order, are skipped only if they don't apply, and start over or carry on as the rulebook says.
-  src/meaning.stet defines that.
-- Until some sentence depends on who is tied, the working just carries on. Starting over there, or
-  placing only the leaders, would give the same places, so long as every team has played a game.
-- Teams only share a place if no sentence is left to separate them, or the rulebook doesn't say
-  whether to start over. A shared place is always marked as unresolved.
-- A team is behind another only if a step put it behind, by the amount that its sentence names.
-- Each step is about the whole league, or exactly the teams that another step left tied. "Games
-  between the tied teams" counts all the games among those teams, and no others.
-- Games between the tied teams, or division games, are only compared if each tied team has played
-  one. The reason given for skipping a sentence is true.
-- Putting the games in another order, or renaming the teams or divisions, changes nobody's place.
+the editor works out. None of them rules out a crash. It's proved that:
+- Every team has exactly one place, which is where the rulebook puts it, as src/meaning.stet
+  defines. A shared place is always marked as unresolved, and no rulebook starts over forever.
+- A team is behind another only if a step of the working put it there, by a written sentence and
+  exactly the games that it names. The reason given for skipping a sentence is true. That also holds
+  within each division's race, among the winners, and among the other teams.
+- The division winners, the seeds, and who is in, out or undecided are as described above, and there
+  are never more teams in than places.
+- The first round's byes and games are as described above. With two or more places, a team that's
+  in, with a seed to itself, has that seed's game or bye, and no other team has either.
+- Reordering the games, renaming the teams or divisions, or adding the sentence about the first
+  round changes nobody's place or seed, or who wins a division or is in.
 - Rounding never changes how two records compare, with up to 100 million games for a team.
-- No rulebook starts over forever.
+- The editor's standings and playoffs are always those of its current rules, and the examples are
+  only chosen once the search has reached the last game.
 
-Proved of the playoffs:
-- There are playoffs if a sentence gives the number of places, and not otherwise. Every team is
-  listed once, and there are never more teams in than places.
-- The division winners and the seeds are those that the rulebook gives. A shared seed is marked.
-- A team is in if there are places for it and for all the teams that are level with it or ahead.
-  It's out if its seed is past the last place. Otherwise it's undecided.
-- Seeds are given unless a division's first place is unresolved. In that case nobody is out. If all
-  the teams have places, they're all in. If not, only the division winners are in, and only if there
-  are at least as many places as divisions.
-- The steps of a division's race, or of the seeding, obey the same rules as those of the standings.
-  That the working shows the right race, with the right teams in it, is only tested.
-- Putting the games in another order, or renaming the teams or divisions, changes nobody's seed, or
-  who wins a division, or who is in, out or undecided.
-
-Proved of the first round, counting no more places than the league has teams:
-- With two or more places, each has one game or one bye, and no other seed has either.
-- The top seeds have as many byes as the places fall short of a power of two, and the rest are
-  paired highest with lowest. So nobody would need a bye in a second round.
-- With two or more places, a team that's in, and has a seed to itself, gets that seed's game or bye.
-  No team gets one if it's out, shares a seed or has no seed.
-- Putting "The highest seed plays the lowest." anywhere in a rulebook changes nobody's place or
-  seed, or who wins a division, or who is in, out or undecided.
-
-Proved of the editor:
-- Its standings and playoffs are always those of its current rules. That its flips are too is only
-  tested.
-- Examples are only chosen once the search for flips has reached the last game.
-- The search runs in batches, and drawing the screen runs at most one, even during a save. That the
-  editor stays quick to answer keys is only tested.
-
-Only tested:
-- That swapping home and away moves nobody.
-- That the sentences about the number of places and division winners don't change the standings, and
-  that the one about the first round changes no listed flip.
-- Reading sentences and files. Every accepted phrase has its meaning written out in a test. The word
-  that a refusal names is compared with a search for the sentences that are accepted.
-- That names and weeks never act as markup in the saved file, whatever punctuation they have.
-- The screen, the order of the working's steps, and the wording of explanations. That includes which
-  teams are named when the rules change, the first round's lines, and which of them Enter gives.
-- That the search finds and marks the flips that it should, and that the saved file lists them all
-  and works out the first five ties. Both are compared with a simpler version written for the tests.
-  A save during the search, or after edits, has to write the same file as one after a fresh search.
-- That each example in the saved file comes out the same from the results printed under it. One that
-  has only some of the games is also checked at each save, and gets all of them if it differs.
+These are only tested:
+- Reading sentences and files, and the word that a refusal names.
+- The screen, how quickly it answers keys, and the wording and order of each working, including
+  which races it shows.
+- That the search finds and marks the right flips for the current rules, and that the saved file
+  lists them. Both are compared with a simpler version written for the tests.
+- That the other two playoff sentences, or swapping home and away, move nobody in the standings, and
+  that the first round changes no listed flip.
+- That each saved example comes out the same from the results printed under it, and that names never
+  act as markup.
 - Saving, including your own text, two editors at once, a full disk, a crash and a power cut.
-
-Flipping 2,430 games takes about 0.2 s. The time grows with the square of the games, up to about a
-minute for 10,000 among 2,000 teams. Playoffs make it two or three times as long. Placing only the
-leaders is far slower where hundreds of teams are tied. You can edit during a search. A save waits
-for it, and Esc calls the save off.
