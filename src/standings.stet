@@ -88,6 +88,7 @@ fn rank_groups(
 
   var all = Standings { places: [], steps }
   for done, group in split.groups {
+    // The groups so far are in their final places.
     invariant are_ranked_up_to(all.places, all.steps, split, done, schedules, rules)
 
     // Starting over comes to an end, because it's always with fewer teams.

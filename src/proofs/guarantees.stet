@@ -16,7 +16,6 @@ pub proof fn places_are_the_teams(places: [Place], tied: [Team]) {
   spec listed = places.flat_map(place => place.teams)
   listing_counts_alike(places)
   prove is_permutation(listed, tied)
-  permutation_size(listed, tied)
 }
 
 proof fn listing_counts_alike(places: [Place]) {

@@ -152,9 +152,6 @@ proof fn others_follow(
 
   guarantees.places_are_the_teams(top, winners)
   guarantees.places_are_the_teams(rest, others)
-  prove every at in 0..rest.size {
-    teams_above(top + rest, top.size + at) == winners.size + teams_above(rest, at)
-  }
 
   prove every at, place in top + rest {
     every team in place.teams {

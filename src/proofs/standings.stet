@@ -320,14 +320,7 @@ proof fn group_comes_next(
 
   guarantees.places_are_the_teams(ranked.places, group)
   group_is_finished(split, schedules, rules, done, ranked.places)
-  prove guarantees.is_working(ranked.places, ranked.steps, schedules, rules, group)
   working_goes_on(all, ranked, split, done, schedules, rules)
-  prove every at in 0..ranked.places.size {
-    teams_above(places, all.places.size + at)
-      == step.teams_before(split.groups, done) + teams_above(ranked.places, at)
-  }
-
-  prove guarantees.are_finished(places, schedules, rules, split.sentence, split.tied)
 }
 
 // The split itself justifies putting this group's teams behind those of the groups before it.
@@ -353,5 +346,4 @@ proof fn working_goes_on(
   claim guarantees.is_working(places, steps, schedules, rules, split.tied)
 
   prove guarantees.are_justified(places, steps)
-  prove guarantees.follow_from(steps, split.tied)
 }
